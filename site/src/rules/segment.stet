@@ -73,6 +73,7 @@ proof fn straddles(a: Segment, i: Int, b: Segment, j: Int, steps: Int) {
   prove (b.from.x - a.from.x) * (steps - j) + (b.to.x - a.from.x) * j == (a.to.x - a.from.x) * i
   prove (b.from.y - a.from.y) * (steps - j) + (b.to.y - a.from.y) * j == (a.to.y - a.from.y) * i
   prove a.side_of(b.from) * (steps - j) + a.side_of(b.to) * j == 0
+
   blend_lies_between(a.side_of(b.from), a.side_of(b.to), j, steps)
 }
 
