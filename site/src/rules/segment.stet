@@ -1,4 +1,5 @@
 // Exact geometry in whole millimeters. Whether sound is blocked is decided here, with no rounding.
+import json { Json }
 
 // This reaches far beyond the largest hall, and keeps every product below well inside an Int.
 pub const reach = 1_000_000
@@ -7,6 +8,7 @@ pub type Coordinate = Int where -reach <= it <= reach
 
 // x runs from the front wall toward the back of the hall, and y runs up from the lowest floor.
 pub data Point { x: Coordinate, y: Coordinate }
+pub Point is Json
 
 pub data Segment { from: Point, to: Point }
 

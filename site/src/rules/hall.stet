@@ -1,0 +1,91 @@
+// A hall in side view, and what makes one fit to study. Lengths are in millimeters.
+import json { Json }
+import ./panel { Finish, Letter, Panel, longest, shortest }
+import ./seating { Seating, stage_height }
+import ./segment { Point }
+
+// People need this much height wherever they walk.
+pub const headroom = 2400
+
+// The last row and the speaker keep this far from the walls and the roof.
+const margin = 500
+
+const lowest_mouth = stage_height + 1000
+
+pub type Length = Int where 10_000 <= it <= 45_000, "A hall is 10 to 45 m long."
+pub type Height = Int where 4000 <= it <= 18_000, "The roof is 4 to 18 m high."
+
+// A plan may not make sense, as when its seats run through the rear wall. A Hall always does.
+pub data Plan {
+  length: Length,
+  height: Height,
+  seating: Seating,
+  speaker: Point,
+  panels: List<Panel> = [],
+  front_wall: Finish = :timber,
+  roof: Finish = :plaster,
+  rear_wall: Finish = :plaster,
+}
+
+pub Plan is Json
+
+pub type Hall = Plan where it.flaw() is none, "The parts of this hall don't fit together."
+
+pub type Flaw =
+  | seats_too_long
+  | seats_too_high
+  | speaker_off_stage
+  | letter_repeated(Letter)
+  | wrong_size(Letter)
+  | reversed(Letter)
+  | too_bent(Letter)
+  | outside(Letter)
+
+pub fn Flaw.explanation(self) -> Text {
+  match self {
+    :seats_too_long => "The last row has to be at least 0.5 m from the rear wall."
+    :seats_too_high => "The last row needs 2.4 m of headroom under the roof."
+    :speaker_off_stage => "The speaker has to be over the stage, at least 1 m above it and 0.5 m from the wall and the roof."
+    :letter_repeated(letter) => "There can only be one Panel {letter.capital()}."
+    :wrong_size(letter) => "Panel {letter.capital()} has to be 0.5 to 12 m long."
+    :reversed(letter) => "The front end of Panel {letter.capital()} can't be behind its rear end."
+    :too_bent(letter) => "Panel {letter.capital()} can bulge by at most a quarter of its length."
+    :outside(letter) => "Panel {letter.capital()} has to stay inside the hall."
+  }
+}
+
+pub fn Plan.flaw(self) -> Flaw? {
+  if @seating.last_ear().x > @length - margin { return :seats_too_long }
+  if @seating.level_of(@seating.rows) > @height - headroom { return :seats_too_high }
+  is_on_stage =
+    margin <= @speaker.x <= @seating.stage_edge() and lowest_mouth <= @speaker.y <= @height - margin
+  if not is_on_stage { return :speaker_off_stage }
+  for panel in @panels {
+    if @flaw_in(panel) is some(flaw) { return flaw }
+  }
+
+  none
+}
+
+fn Plan.flaw_in(self, panel: Panel) -> Flaw? {
+  letter = panel.letter
+  if @panels.count(other => other.letter == letter) > 1 { return :letter_repeated(letter) }
+  if not @encloses(panel.front) or not @encloses(panel.rear) { return :outside(letter) }
+  if panel.front.x > panel.rear.x { return :reversed(letter) }
+  if not (shortest <= panel.chord() <= longest) { return :wrong_size(letter) }
+  if panel.bulge.abs() > panel.deepest_bulge() { return :too_bent(letter) }
+  if not panel.arc().outline().all(point => @encloses(point)) { return :outside(letter) }
+  none
+}
+
+fn Plan.encloses(self, point: Point) -> Bool { 0 <= point.x <= @length and 0 <= point.y <= @height }
+
+pub fn Plan.panel(self, letter: Letter) -> Panel? {
+  @panels.first_where(panel => panel.letter == letter)
+}
+
+// Returns the plan with this panel in place of the one that has its letter.
+pub fn Plan.with_panel(self, panel: Panel) -> Plan {
+  panels = @panels.map(other => if other.letter == panel.letter { panel } else { other })
+  Plan { ..self, panels }
+}

@@ -1,0 +1,46 @@
+import json { Json }
+import ./arc { Arc }
+import ./segment { Coordinate, Point }
+import ./vector { Vector, meters, millimeters }
+
+// The share of the sound's energy that a finish reflects is typical of speech, around 1 kHz.
+pub table Finish | label: Str         | reflects: F64 {
+  plaster        | "Plaster"          | 0.97
+  timber         | "Timber"           | 0.90
+  perforated     | "Perforated board" | 0.40
+  absorber       | "Fabric absorber"  | 0.05
+}
+
+pub Finish is Json
+
+// A panel keeps its letter while others come and go.
+pub type Letter = a | b | c | d | e | f | g | h
+pub Letter is Json
+
+pub fn Letter.capital(self) -> Text { @name.upper_ascii() }
+
+pub const shortest = 500
+pub const longest = 12_000
+
+// A positive bulge hangs down toward the seats and spreads sound. A negative one gathers it.
+pub data Panel {
+  key letter: Letter,
+  front: Point,
+  rear: Point,
+  bulge: Coordinate = 0,
+  finish: Finish = :timber,
+}
+
+pub Panel is Json
+
+pub fn Panel.name(self) -> Text { "Panel {@letter.capital()}" }
+
+pub fn Panel.arc(self) -> Arc {
+  Arc(Vector.of(@front), Vector.of(@rear), bulge: meters(@bulge))
+}
+
+// The straight distance between the ends.
+pub fn Panel.chord(self) -> Int { millimeters(Vector.of(@front).distance_to(Vector.of(@rear))) }
+
+// A panel can be bent by a quarter of its chord either way, in whole centimeters.
+pub fn Panel.deepest_bulge(self) -> Int { @chord() / 40 * 10 }
