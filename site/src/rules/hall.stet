@@ -2,7 +2,7 @@
 import json { Json }
 import ./panel { Finish, Letter, Panel, longest, shortest }
 import ./seating { Seating, stage_height }
-import ./segment { Point }
+import ./segment { Point, chains_touch }
 
 // People need this much height wherever they walk.
 pub const headroom = 2400
@@ -40,6 +40,7 @@ pub type Flaw =
   | reversed(Letter)
   | too_bent(Letter)
   | outside(Letter)
+  | crossed(Letter, Letter)
 
 pub fn Flaw.explanation(self) -> Text {
   match self {
@@ -51,6 +52,7 @@ pub fn Flaw.explanation(self) -> Text {
     :reversed(letter) => "The front end of Panel {letter.capital()} can't be behind its rear end."
     :too_bent(letter) => "Panel {letter.capital()} can bulge by at most a quarter of its length."
     :outside(letter) => "Panel {letter.capital()} has to stay inside the hall."
+    :crossed(one, other) => "Panel {one.capital()} can't pass through Panel {other.capital()}."
   }
 }
 
@@ -62,6 +64,19 @@ pub fn Plan.flaw(self) -> Flaw? {
   if not is_on_stage { return :speaker_off_stage }
   for panel in @panels {
     if @flaw_in(panel) is some(flaw) { return flaw }
+  }
+
+  @crossing()
+}
+
+fn Plan.crossing(self) -> Flaw? {
+  pieces = @panels.map(panel => panel.pieces())
+  for later in 0..pieces.size {
+    for earlier in 0..later {
+      if chains_touch(pieces[earlier], pieces[later]) {
+        return :crossed(@panels[earlier].letter, @panels[later].letter)
+      }
+    }
   }
 
   none

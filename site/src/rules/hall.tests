@@ -44,3 +44,10 @@ test "the floor steps up in front of each row" {
   expect [4000, 4001, 6299, 6300, 7200, 9999].map(x => seating.floor_at(x))
     == [600, 0, 0, 200, 400, 400]
 }
+
+test "panels may overlap, but can't pass through each other" {
+  lower = panel_at(:a, (2000, 6000), (6000, 6000))
+  expect flaw_with([lower, panel_at(:b, (3000, 6500), (7000, 6500), bulge: 490)]) is none
+  expect flaw_with([lower, panel_at(:b, (3000, 6500), (7000, 6500), bulge: 510)])
+    == :crossed(:a, :b)
+}

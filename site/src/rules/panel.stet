@@ -1,6 +1,6 @@
 import json { Json }
 import ./arc { Arc }
-import ./segment { Coordinate, Point }
+import ./segment { Coordinate, Point, Segment, chain }
 import ./vector { Vector, meters, millimeters }
 
 // The share of the sound's energy that a finish reflects is typical of speech, around 1 kHz.
@@ -44,3 +44,5 @@ pub fn Panel.chord(self) -> Int { millimeters(Vector.of(@front).distance_to(Vect
 
 // A panel can be bent by a quarter of its chord either way, in whole centimeters.
 pub fn Panel.deepest_bulge(self) -> Int { @chord() / 40 * 10 }
+
+pub fn Panel.pieces(self) -> List<Segment> { chain(@arc().outline()) }

@@ -29,6 +29,10 @@ pub fn Segment.touches(self, other: Segment) -> Bool {
     and not @is_to_one_side_of(other)
 }
 
+pub fn chains_touch(these: [Segment], those: [Segment]) -> Bool {
+  these.any(this => those.any(that => this.touches(that)))
+}
+
 fn spans_overlap(a: Int, b: Int, c: Int, d: Int) -> Bool {
   min(a, b) <= max(c, d) and min(c, d) <= max(a, b)
 }
