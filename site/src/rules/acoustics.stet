@@ -1,0 +1,96 @@
+// Works out how late and how strong a path's sound is, compared with the direct sound.
+import ./fan { Bounce }
+import ./reflection { Contact, Decibels, Milliseconds, Reflection }
+import ./segment { Point }
+import ./vector { Vector }
+
+// In meters a second, for air at 20 °C.
+pub const speed_of_sound = 343.0
+
+// In hertz. This band carries much of what makes speech clear.
+const frequency = 1000.0
+
+// Rays would be infinitely loud at a focus, but waves aren't. This allows 6 dB.
+const strongest_focus = 4.0
+
+// A share of the direct sound's energy, which stands for anything weaker. It's -99 dB.
+const faintest = 1.26e-10
+
+// A contact stands this many meters off its surface. That's more than an outline and rounding can
+// be out by, so a surface can be checked as an obstacle to the very legs that end on it.
+const standoff = 0.005
+
+// There have to be one or two bounces.
+pub fn measure(speaker: Point, bounces: [Bounce], ear: Point) -> Reflection {
+  claim result.speaker == speaker and result.ear == ear
+
+  stops = [Vector.of(speaker)] + bounces.map(bounce => bounce.position()) + [Vector.of(ear)]
+  detour = length_through(stops) - Vector.of(speaker).distance_to(Vector.of(ear))
+  Reflection {
+    speaker,
+    first: contact(bounces[0], stops[0]),
+    second: if bounces.size > 1 { contact(bounces[1], stops[1]) } else { none },
+    ear,
+    delay: Milliseconds.units(tenths(detour / speed_of_sound * 1000.0)),
+    level: Decibels.units(tenths(10.0 * energy(stops, bounces).max_ignoring_nan(faintest).log10())),
+  }
+}
+
+fn tenths(value: F64) -> Int { (value * 10.0).round().to_int_clamped(-100_000, 100_000) }
+
+fn length_through(stops: [Vector]) -> F64 {
+  var length = 0.0
+  for i in 1..stops.size { length += stops[i - 1].distance_to(stops[i]) }
+  length
+}
+
+fn contact(bounce: Bounce, source: Vector) -> Contact {
+  lift = bounce.normal() * standoff.copysign(bounce.normal().dot(source - bounce.position()))
+  Contact { surface: bounce.reflector.surface, point: (bounce.position() + lift).nearest_point() }
+}
+
+// The energy that arrives, as a share of the direct sound's.
+fn energy(stops: [Vector], bounces: [Bounce]) -> F64 {
+  (speaker, ear) = (stops[0], stops[stops.size - 1])
+  spreading = (speaker.distance_to(ear) / length_through(stops)).powi(2)
+  var share =
+    spreading * focusing(stops, bounces) * voice(stops[1] - speaker) / voice(ear - speaker)
+  for i, bounce in bounces {
+    (before, after) = (length_through(stops[..i + 2]), length_through(stops[i + 1..]))
+    face = 2.0 * bounce.reflector.arc.half_chord * incidence(bounce, stops[i]).abs()
+    share *= bounce.reflector.finish.reflects * diffraction(face, before, after)
+  }
+
+  share
+}
+
+// The cosine of the angle of incidence. It's negative for sound that strikes a panel's top.
+fn incidence(bounce: Bounce, source: Vector) -> F64 {
+  bounce.normal().dot((source - bounce.position()).unit())
+}
+
+// Someone who faces the seats is 3 dB quieter straight up, and 12 dB quieter behind.
+fn voice(direction: Vector) -> F64 {
+  turned_away = (1.0 - direction.unit().x) / 2.0
+  10.0.pow(-1.2 * turned_away * turned_away)
+}
+
+// Follows a thin beam along the path, and compares its final width with what flat mirrors would
+// give. A convex surface widens it, and a concave one narrows it.
+fn focusing(stops: [Vector], bounces: [Bounce]) -> F64 {
+  var width = stops[0].distance_to(stops[1]), widening = 1.0
+  for i, bounce in bounces {
+    widening += 2.0 * bounce.reflector.arc.curvature * width / incidence(bounce, stops[i])
+    width += widening * stops[i + 1].distance_to(stops[i + 2])
+  }
+
+  min(length_through(stops) / width.abs(), strongest_focus)
+}
+
+// Sound bends around a reflector that shows it only a small face. This is Rindel's estimate of the
+// share that's still reflected.
+fn diffraction(face: F64, before: F64, after: F64) -> F64 {
+  mean_distance = 2.0 * before * after / (before + after)
+  cutoff = speed_of_sound * mean_distance / (2.0 * face * face)
+  min(frequency / cutoff, 1.0)
+}
