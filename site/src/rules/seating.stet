@@ -1,6 +1,6 @@
 // The stage and the stepped floor. Rows are numbered from 1, and lengths are in millimeters.
 import json { Json }
-import ./segment { Point }
+import ./segment { Coordinate, Point }
 
 pub const stage_height = 600
 pub const ear_height = 1200
@@ -45,7 +45,7 @@ pub fn Seating.floor_at(self, x: Int) -> Int {
 }
 
 // The corners of the floor, from the front wall to the rear wall.
-pub fn Seating.floor(self, hall_length: Int) -> List<Point> {
+pub fn Seating.floor(self, hall_length: Coordinate) -> List<Point> {
   var corners: List<Point> = [
     Point { x: 0, y: stage_height },
     Point { x: @stage_edge(), y: stage_height },

@@ -1,8 +1,8 @@
-// The things in a hall that reflect sound, and those that stop it.
+// The things in a hall that sound can strike.
 import ./arc { Arc }
 import ./hall { Plan }
 import ./panel { Finish, Letter }
-import ./segment { Point, Segment, chain }
+import ./segment { Point, Segment }
 import ./vector { Vector }
 
 pub type Surface = front_wall | roof | rear_wall | floor | panel(Letter)
@@ -53,19 +53,4 @@ pub fn roof(plan: Plan) -> Segment {
 pub fn rear_wall(plan: Plan) -> Segment {
   foot = Point { x: plan.length, y: plan.seating.floor_at(plan.length) }
   Segment { from: Point { x: plan.length, y: plan.height }, to: foot }
-}
-
-// One straight piece of a surface.
-pub data Obstacle { surface: Surface, piece: Segment }
-
-pub fn obstacles(plan: Plan) -> List<Obstacle> {
-  pieces_of(:front_wall, [front_wall(plan)])
-    + pieces_of(:roof, [roof(plan)])
-    + pieces_of(:rear_wall, [rear_wall(plan)])
-    + pieces_of(:floor, chain(plan.seating.floor(plan.length)))
-    + plan.panels.flat_map(panel => pieces_of(:panel(panel.letter), panel.pieces()))
-}
-
-fn pieces_of(surface: Surface, pieces: [Segment]) -> List<Obstacle> {
-  pieces.map(piece => Obstacle { surface, piece })
 }

@@ -1,0 +1,90 @@
+// Decides whether anything stands in a path's way.
+import ./hall { Plan }
+import ./reflection { Reflection }
+import ./segment { Segment, chain }
+import ./surface { Surface, front_wall, rear_wall, roof }
+import ./vector { Vector }
+
+// Whether a leg touches nothing in the hall. Even the surfaces at its own ends count.
+pub spec fn is_clear(leg: Segment, plan: Plan) -> Bool {
+  not leg.touches(front_wall(plan))
+    and not leg.touches(roof(plan))
+    and not leg.touches(rear_wall(plan))
+    and misses(leg, chain(plan.seating.floor(plan.length)))
+    and every panel in plan.panels { misses(leg, panel.pieces()) }
+}
+
+spec fn misses(leg: Segment, pieces: [Segment]) -> Bool {
+  every piece in pieces { not leg.touches(piece) }
+}
+
+pub spec fn is_unobstructed(path: Reflection, plan: Plan) -> Bool {
+  opaque
+
+  is_clear(Segment { from: path.speaker, to: path.first.point }, plan) and match path.second {
+    none => is_clear(Segment { from: path.first.point, to: path.ear }, plan)
+    some(second) => is_clear(Segment { from: path.first.point, to: second.point }, plan)
+      and is_clear(Segment { from: second.point, to: path.ear }, plan)
+  }
+}
+
+data Obstacle { surface: Surface, pieces: List<Segment> }
+
+// Everything in a hall that can stop sound, cut into straight pieces once for all the paths.
+pub type Obstacles { pub readonly plan: Plan, all: List<Obstacle> }
+  claim every leg: Segment {
+    is_clear(leg, @plan) == every obstacle in @all { misses(leg, obstacle.pieces) }
+  }
+
+pub fn Obstacles.new(plan: Plan) -> Obstacles {
+  claim result.plan == plan
+
+  shell: List<Obstacle> = [
+    Obstacle { surface: :front_wall, pieces: [front_wall(plan)] },
+    Obstacle { surface: :roof, pieces: [roof(plan)] },
+    Obstacle { surface: :rear_wall, pieces: [rear_wall(plan)] },
+    Obstacle { surface: :floor, pieces: chain(plan.seating.floor(plan.length)) },
+  ]
+  panels =
+    plan.panels.map(panel => Obstacle { surface: :panel(panel.letter), pieces: panel.pieces() })
+  Obstacles { plan, all: shell + panels }
+}
+
+// Where sound is stopped, and by what.
+pub data Stop { surface: Surface, place: Vector }
+
+// The first thing that a leg runs into.
+pub fn Obstacles.stop_on(self, leg: Segment) -> Stop? {
+  claim (result is none) == is_clear(leg, @plan)
+
+  in_the_way = @all.filter(obstacle => obstacle.pieces.any(piece => leg.touches(piece)))
+  nearest = try in_the_way.min_by(obstacle => obstacle.share_before(leg).ordered_bits())
+  (from, to) = (Vector.of(leg.from), Vector.of(leg.to))
+  Stop { surface: nearest.surface, place: from + (to - from) * nearest.share_before(leg) }
+}
+
+// The share of a leg that sound travels before it meets this obstacle.
+fn Obstacle.share_before(self, leg: Segment) -> F64 {
+  var share = 1.0
+  for piece in @pieces {
+    if not leg.touches(piece) { continue }
+    (start, end) = (F64(piece.side_of(leg.from)), F64(piece.side_of(leg.to)))
+    share = min(share, if start == end { 0.0 } else { start / (start - end) })
+  }
+
+  share
+}
+
+// A path that never arrives, because it's stopped after `clear_legs` of its legs.
+pub data Blocked { path: Reflection, clear_legs: Int, stop: Stop }
+
+pub fn Obstacles.block(self, path: Reflection) -> Blocked? {
+  claim (result is none) == is_unobstructed(path, @plan)
+
+  proof unfold is_unobstructed(path, @plan)
+  for clear_legs, leg in path.legs() {
+    if @stop_on(leg) is some(stop) { return Blocked { path, clear_legs, stop } }
+  }
+
+  none
+}

@@ -1,0 +1,70 @@
+// Listens in every row. The fans propose paths, and the exact test of obstruction decides.
+import ./acoustics { measure }
+import ./fan { Fan, fans }
+import ./hall { Plan }
+import ./obstruction { Blocked, Obstacles, is_unobstructed }
+import ./reflection { Reflection }
+import ./segment { Point, Segment }
+import ./surface { Surface, reflectors }
+import ./vector { Vector }
+import ./verdict { Limits, Verdict, is_fair, judge }
+
+pub data Row {
+  key number: Int,
+  ear: Point,
+  // Both lists are in order of delay.
+  heard: List<Reflection>,
+  blocked: List<Blocked>,
+  // What stands between the speaker and this row, if anything does.
+  hidden_by: Surface?,
+  verdict: Verdict,
+}
+
+spec fn is_sound(row: Row, plan: Plan, limits: Limits) -> Bool {
+  is_fair(row.verdict, row.heard, limits) and every path in row.heard {
+    path.speaker == plan.speaker and path.ear == row.ear and is_unobstructed(path, plan)
+  }
+}
+
+pub fn survey(plan: Plan, limits: Limits) -> List<Row> {
+  claim result.size == plan.seating.rows
+  claim every i, row in result { row.number == i + 1 and row.ear == plan.seating.ear(i + 1) }
+  claim every row in result { is_sound(row, plan, limits) }
+
+  all_fans = fans(Vector.of(plan.speaker), reflectors(plan))
+  obstacles = Obstacles(plan)
+  List.filled_by(plan.seating.rows, i => {
+    ear = plan.seating.ear(i + 1)
+    listen(i + 1, ear, propose(all_fans, plan.speaker, ear), obstacles, limits)
+  })
+}
+
+fn propose(all_fans: [Fan], speaker: Point, ear: Point) -> List<Reflection> {
+  claim every path in result { path.speaker == speaker and path.ear == ear }
+
+  all_fans
+    .flat_map(fan => fan.paths_to(Vector.of(ear)))
+    .map(bounces => measure(speaker, bounces, ear))
+    .sorted_by(path => path.delay)
+}
+
+fn listen(
+  number: Int,
+  ear: Point,
+  proposed: [Reflection],
+  obstacles: Obstacles,
+  limits: Limits,
+) -> Row {
+  claim result.number == number and result.ear == ear
+  claim result.heard == proposed.filter(path => is_unobstructed(path, obstacles.plan))
+  claim is_fair(result.verdict, result.heard, limits)
+  claim every path in result.heard { proposed.has(path) and is_unobstructed(path, obstacles.plan) }
+
+  var heard = List<Reflection>(), blocked = List<Blocked>()
+  for path in proposed {
+    if obstacles.block(path) is some(stopped) { blocked.push(stopped) } else { heard.push(path) }
+  }
+
+  hidden_by = obstacles.stop_on(Segment { from: obstacles.plan.speaker, to: ear })?.surface
+  Row { number, ear, hidden_by, verdict: judge(heard, limits), heard, blocked }
+}
