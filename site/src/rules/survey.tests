@@ -1,5 +1,4 @@
 import ./halls { box, box_with, panel_at }
-import ./panel { Panel }
 
 fn row_in(plan: Plan, number: Int) -> Row { survey(plan, Limits {})[number - 1] }
 

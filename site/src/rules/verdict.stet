@@ -8,9 +8,9 @@ pub type LevelLimit = Decibels where -30 <= it <= 6, "A strength limit is −30 
 
 pub data Limits {
   helpful_within: DelayLimit = 30,
-  helpful_from: LevelLimit = -6,
+  helpful_from: LevelLimit = -8,
   echo_after: DelayLimit = 50,
-  echo_from: LevelLimit = -12,
+  echo_from: LevelLimit = -14,
 } where helpful_within <= echo_after, "Echoes can't begin before helpful reflections end."
 
 pub Limits is Json
@@ -21,6 +21,8 @@ pub table Effect | label: Str {
   in_between     | "In between"
   faint          | "Too faint"
 }
+
+pub fn Effect.matters(self) -> Bool { self is :helpful | :echo }
 
 pub fn Limits.effect_of(self, reflection: Reflection) -> Effect {
   claim (result == :helpful) == helps(reflection, self)
@@ -48,6 +50,20 @@ pub type Verdict =
   | helped(strongest: Reflection)
   | echo(culprit: Surface, strongest: Reflection)
   | nothing
+
+pub table Kind | label: Str {
+  helped       | "Helped"
+  echo         | "Echo"
+  nothing      | "Nothing"
+}
+
+pub fn Verdict.kind(self) -> Kind {
+  match self {
+    :helped(_) => :helped
+    :echo(_, _) => :echo
+    :nothing => :nothing
+  }
+}
 
 // Whether this is the verdict that the limits call for. An echo outranks any amount of help.
 pub spec fn is_fair(verdict: Verdict, heard: [Reflection], limits: Limits) -> Bool {

@@ -1,13 +1,15 @@
 import ./reflection { Contact }
 import ./segment { Point }
 
+const limits = Limits { helpful_within: 30, helpful_from: -6, echo_after: 50, echo_from: -12 }
+
 fn off(surface: Surface, delay: Milliseconds, level: Decibels) -> Reflection {
   place = Point { x: 0, y: 0 }
   Reflection { speaker: place, first: Contact { surface, point: place }, ear: place, delay, level }
 }
 
 fn effect(delay: Milliseconds, level: Decibels) -> Effect {
-  Limits {}.effect_of(off(:roof, delay, level))
+  limits.effect_of(off(:roof, delay, level))
 }
 
 test "a reflection that's exactly on a limit" {
@@ -18,14 +20,14 @@ test "a reflection that's exactly on a limit" {
 }
 
 test "a row that hears nothing, or nothing that matters, gets nothing" {
-  expect judge([], Limits {}) == :nothing
-  expect judge([off(:roof, 40.0, 0.0), off(:roof, 90.0, -20.0)], Limits {}) == :nothing
+  expect judge([], limits) == :nothing
+  expect judge([off(:roof, 40.0, 0.0), off(:roof, 90.0, -20.0)], limits) == :nothing
 }
 
 test "the strongest echo is named, however much help there is" {
   help = off(:panel(:a), 10.0, 3.0)
   loud = off(:rear_wall, 70.0, -8.0)
-  expect judge([off(:roof, 5.0, -4.0), help], Limits {}) == :helped(help)
-  expect judge([help, off(:roof, 55.0, -11.0), loud, off(:roof, 90.0, -9.0)], Limits {})
+  expect judge([off(:roof, 5.0, -4.0), help], limits) == :helped(help)
+  expect judge([help, off(:roof, 55.0, -11.0), loud, off(:roof, 90.0, -9.0)], limits)
     == :echo(:rear_wall, loud)
 }

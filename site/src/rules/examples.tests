@@ -1,0 +1,13 @@
+import ./survey { survey }
+import ./verdict { Limits }
+
+fn verdicts(example: Example) -> Text {
+  survey(example.hall(), Limits {}).map(row => row.verdict.kind().name[..1]).join("")
+}
+
+test "each example shows what its title says" {
+  expect verdicts(:first_sketch) == "nnhheeeehhhhhhhh"
+  expect verdicts(:finished) == "hhhhhhhhhhhhhhhh"
+  expect verdicts(:vault).has('e') and not verdicts(:vault).has('h')
+  expect Example.bare.hall().panels.is_empty()
+}
