@@ -1,0 +1,112 @@
+// The parts of a hall that can be dragged, and what dragging each one does.
+import ./hall { Hall, Plan }
+import ./panel { Letter, Panel }
+import ./seating { Rise, Seating }
+import ./segment { Coordinate, Point, reach }
+import ./vector { Vector, millimeters }
+
+pub type Grip = front | rear | bulge | whole
+pub type Handle = speaker | slope | panel(Letter, Grip)
+
+// Drags go by whole centimeters.
+const grain = 10
+
+// This is none for a panel that isn't there.
+pub fn Handle.place(self, plan: Plan) -> Point? {
+  match self {
+    :speaker => plan.speaker
+    :slope => Point {
+      x: plan.seating.last_ear().x + 450,
+      y: plan.seating.level_of(plan.seating.rows),
+    }
+    :panel(letter, :front | :whole) => plan.panel(letter)?.front
+    :panel(letter, :rear) => plan.panel(letter)?.rear
+    :panel(letter, :bulge) => plan.panel(letter)?.arc().apex.nearest_point()
+  }
+}
+
+// Moves a handle to the target. If the hall wouldn't allow that, the handle slides as far as it
+// can along each axis, so it comes to rest against whatever stops it.
+pub fn drag(hall: Hall, handle: Handle, target: Point) -> Hall {
+  if placed(hall, handle, target) is some(moved) { return moved }
+  start = handle.place(hall) else return hall
+  if handle is :panel(_, :bulge) { return slide(hall, handle, target) }
+  across = slide(hall, handle, Point { x: target.x, y: start.y })
+  slide(across, handle, Point { x: handle.place(across)?.x else start.x, y: target.y })
+}
+
+fn slide(hall: Hall, handle: Handle, target: Point) -> Hall {
+  start = handle.place(hall) else return hall
+  steps = max((target.x - start.x).abs(), (target.y - start.y).abs()) / grain
+  var best = hall, reached = 0, too_far = steps + 1
+  while too_far - reached > 1 {
+    middle = (reached + too_far) / 2
+    place =
+      shifted(start, (target.x - start.x) * middle / steps, (target.y - start.y) * middle / steps)
+    if placed(hall, handle, place) is some(moved) {
+      (best, reached) = (moved, middle)
+    } else {
+      too_far = middle
+    }
+  }
+
+  best
+}
+
+// Moves a point by the nearest whole number of centimeters.
+pub fn shifted(point: Point, right: Int, up: Int) -> Point {
+  Point {
+    x: (point.x + snapped(right)).clamp(-reach, reach),
+    y: (point.y + snapped(up)).clamp(-reach, reach),
+  }
+}
+
+fn snapped(length: Int) -> Int { (length + grain / 2).floor_div(grain) * grain }
+
+fn placed(plan: Plan, handle: Handle, place: Point) -> Hall? {
+  Hall.of(match handle {
+    :speaker => Plan { ..plan, speaker: place }
+    :slope => {
+      rise = try Rise.of(snapped(place.y / (plan.seating.rows - 1)))
+      Plan { ..plan, seating: Seating { ..plan.seating, rise } }
+    }
+    :panel(letter, grip) => plan.with_panel(try reshaped(try plan.panel(letter), grip, place))
+  })
+}
+
+fn reshaped(panel: Panel, grip: Grip, place: Point) -> Panel? {
+  match grip {
+    :front => eased(Panel { ..panel, front: place })
+    :rear => eased(Panel { ..panel, rear: place })
+    :whole => {
+      rear = shifted(panel.rear, place.x - panel.front.x, place.y - panel.front.y)
+      Panel { ..panel, front: place, rear }
+    }
+    :bulge => {
+      (front, rear) = (Vector.of(panel.front), Vector.of(panel.rear))
+      depth = (Vector.of(place) - front).dot((rear - front).unit().turned_right())
+      Panel { ..panel, bulge: try Coordinate.of(snapped(millimeters(depth))) }
+    }
+  }
+}
+
+// A panel that's shortened gives up some of its bulge, and doesn't stop the drag.
+fn eased(panel: Panel) -> Panel {
+  Panel { ..panel, bulge: panel.bulge.clamp(-panel.deepest_bulge(), panel.deepest_bulge()) }
+}
+
+// Moves a handle by a number of small steps, as the arrow keys do.
+pub fn nudge(hall: Hall, handle: Handle, right: Int, up: Int) -> Hall {
+  start = handle.place(hall) else return hall
+  target = match handle {
+    :slope => shifted(start, 0, up * grain * (hall.seating.rows - 1))
+    :panel(letter, :bulge) => {
+      panel = hall.panel(letter) else return hall
+      outward = panel.arc().normal_at(0.0) * (F64((right - up) * grain) / 1000.0)
+      (panel.arc().apex + outward).nearest_point()
+    }
+    else => shifted(start, right * 5 * grain, up * 5 * grain)
+  }
+
+  drag(hall, handle, target)
+}
