@@ -91,3 +91,20 @@
 .panel .rods { stroke: light-dark(#b4bbc6, #46556e); stroke-width: 1 }
 .panel .face { stroke-width: 5 }
 .panel text { fill: var(--ink); font-size: 15px; font-weight: 600 }
+.panel.chosen text { fill: var(--wood) }
+
+.body, .knob { cursor: grab; outline: none; touch-action: none }
+.held { cursor: grabbing }
+.knob .reach { fill: transparent }
+.body .reach { stroke: var(--wood); stroke-opacity: 0; stroke-width: 22 }
+.chosen .body .reach, .body:hover .reach { stroke-opacity: 0.13 }
+.body:focus-visible .reach { stroke-opacity: 0.4 }
+.knob .dot { fill: light-dark(#fff, #111823); stroke: var(--wood); stroke-width: 2 }
+.knob .ring { fill: none; stroke: var(--wood); stroke-width: 2 }
+.chosen .knob .dot, .knob:hover .dot { fill: var(--wood) }
+.knob:hover .reach, .knob.held .reach { fill: var(--wood); fill-opacity: 0.25 }
+.knob:focus-visible .reach { stroke: var(--ink); stroke-width: 2 }
+
+.readout { pointer-events: none }
+.readout rect { fill: var(--ink) }
+.section .readout text { fill: #111823; font-weight: 600 }

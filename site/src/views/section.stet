@@ -1,49 +1,54 @@
 // The hall in side view.
-import ../rules/panel { Panel }
-import ../state/design
+import extra/zoomable { Zoomable }
+import ../state/dragging
+import ../state/studio
 import ../state/selection
 import ./frame { Frame, width }
+import ./handles { HangingPanel, Knob, Readout }
 import ./rays { Coverage, Paths }
 import ./room { Listener, Room, Speaker }
 
 pub view Section() {
-  live frame = Frame(design.hall)
+  <Zoomable label="Drawing"><Drawing/></Zoomable>
+}
+
+view Drawing() {
+  live frame = Frame(studio.hall)
 
   <svg
     class="section"
     viewBox="0 0 {width} {@frame.height()}"
     role="group"
     aria-label="The hall in side view"
+    on.pointermove={dragging.move(event, @frame.scale * event.width / width)}
+    on.pointerup={dragging.release(event)}
+    on.pointercancel={dragging.cancel()}
   >
-    <Room plan={design.hall} frame={@frame}/>
-    <Coverage rows={design.rows} limits={design.limits} frame={@frame}/>
-    for row in design.rows {
+    <Room plan={studio.hall} frame={@frame}/>
+    <Coverage rows={studio.rows} limits={studio.limits} frame={@frame}/>
+    for row in studio.rows {
       <Listener
         row={row}
         frame={@frame}
-        spacing={design.hall.seating.spacing}
+        spacing={studio.hall.seating.spacing}
         is_chosen={row.number == selection.row.number}
         on.choose={selection.choose_row(row.number)}
       />
     }
-    <Paths row={selection.row} speaker={design.hall.speaker} limits={design.limits} frame={@frame}/>
-    <Speaker plan={design.hall} frame={@frame}/>
-    for panel in design.hall.panels { <HangingPanel panel={panel} frame={@frame}/> }
+    <Paths row={selection.row} speaker={studio.hall.speaker} limits={studio.limits} frame={@frame}/>
+    <Speaker plan={studio.hall} frame={@frame}/>
+    <Knob handle={:speaker} plan={studio.hall} frame={@frame}/>
+    for panel in studio.hall.panels {
+      <HangingPanel
+        panel={panel}
+        plan={studio.hall}
+        frame={@frame}
+        is_chosen={panel.letter == selection.panel?.letter}
+      />
+    }
+    <Knob handle={:slope} plan={studio.hall} frame={@frame}/>
+    if dragging.held is some(handle) {
+      <Readout handle={handle} plan={studio.hall} frame={@frame}/>
+    }
   </svg>
-}
-
-view HangingPanel(panel: Panel, frame: Frame) {
-  live apex = panel.arc().apex.nearest_point()
-  live roof = frame.y(design.hall.height)
-
-  <g class="panel" data-panel={panel.letter.name}>
-    <path
-      class="rods"
-      d="M {frame.pair(panel.front)} V {@roof} M {frame.pair(panel.rear)} V {@roof}"
-    />
-    <polyline class="face finish-{panel.finish.name}" points={frame.points(panel.arc().outline())}/>
-    <text x={frame.x(@apex.x)} y={frame.y(@apex.y) - 16.0} text-anchor="middle">
-      {panel.letter.capital()}
-    </text>
-  </g>
 }

@@ -14,3 +14,8 @@ pub fn headline(verdict: Verdict) -> Text {
     :nothing => "Nothing helpful"
   }
 }
+
+// A length in meters, to the nearest centimeter.
+pub type Meters = Decimal(2)
+
+pub fn in_meters(millimeters: Int) -> Meters { Meters.units((millimeters + 5).floor_div(10)) }

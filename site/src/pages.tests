@@ -1,0 +1,28 @@
+// What the page tests share.
+import json
+import test_tabs { BrowserTab, css, open_tab }
+import ./rules/design { Design }
+import ./rules/hall { Hall }
+
+pub fn open_with(hall: Hall) -> BrowserTab {
+  tab = open_tab("/")
+  tab.store(:local, "design", json.encode(Design { hall }))
+  tab.reload()
+  tab
+}
+
+pub fn saved(tab: BrowserTab) -> Design {
+  json.try_decode<Design>(tab.stored(:local, "design") else "") else panic("no design is saved")
+}
+
+// The first letter of each row's verdict, as the drawing shows it.
+pub fn verdicts(tab: BrowserTab) -> Text {
+  var letters = ""
+  for row in 1..=tab.count(css(".listener")) {
+    for kind in ["helped", "echo", "nothing"] {
+      letters.add(kind[..1].repeat(tab.count(css(".listener.{kind}[data-row='{row}']"))))
+    }
+  }
+
+  letters
+}

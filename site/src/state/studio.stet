@@ -1,0 +1,60 @@
+// The design on the page, its history, and what each row hears in it.
+import storage
+import extra/undo { History }
+import ../rules/design { Design }
+import ../rules/examples { Example }
+import ../rules/hall { Hall }
+import ../rules/survey { survey }
+
+live saved = storage.slot(
+  "design",
+  Design { hall: Example.first_sketch.hall() },
+  on.outside_change: forget_history(),
+)
+
+var history = History<Design>.new()
+
+// During a drag this stands in for the saved hall. Any other change ends it.
+pub var draft: Hall? = none
+
+pub live hall = @draft else @saved.value.hall
+pub live limits = @saved.value.limits
+pub live design = Design { hall: @hall, limits: @limits }
+pub live rows = survey(@hall, @limits)
+
+pub live can_undo = @history.can_undo()
+pub live can_redo = @history.can_redo()
+
+// Makes a change as one step that can be undone, or as more of the last step.
+pub fn change(next: Design, continues_last_step: Bool = false) {
+  if next != @saved.value {
+    if not continues_last_step or @can_redo or not @can_undo { @history.record(@saved.value) }
+    @saved.set(next)
+  }
+
+  @draft = none
+}
+
+pub fn change_hall(next: Hall, continues_last_step: Bool = false) {
+  change(Design { hall: next, limits: @limits }, continues_last_step: continues_last_step)
+}
+
+pub fn set_draft(next: Hall?) { @draft = next }
+
+pub fn undo() {
+  var restored = copy @saved.value
+  if @history.undo(edit restored) { @saved.set(restored) }
+  @draft = none
+}
+
+pub fn redo() {
+  var restored = copy @saved.value
+  if @history.redo(edit restored) { @saved.set(restored) }
+  @draft = none
+}
+
+// Another tab has changed the design, and undoing would erase its work.
+fn forget_history() {
+  @history.clear()
+  @draft = none
+}

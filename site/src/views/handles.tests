@@ -1,0 +1,123 @@
+import test_tabs { BrowserTab, css, open_tab, wait }
+import ../pages { open_with, saved, verdicts }
+import ../rules/halls { box_with, panel_at }
+import ../rules/segment { Point }
+
+with test_tabs
+
+fn open_box() -> BrowserTab {
+  open_with(box_with([panel_at(:a, (3000, 6000), (7000, 6000))]))
+}
+
+// Puts the pointer at a place in the box, which is 20 m by 8 m, and is drawn at 55.6 units a meter.
+fn point_to(tab: BrowserTab, x: F64, y: F64) {
+  tab.point_at(css(".section"), 44.0 + x * 55.6, 40.0 + (8.0 - y) * 55.6)
+}
+
+fn start_drag(tab: BrowserTab, from: (F64, F64), to: (F64, F64)) {
+  point_to(tab, from.0, from.1)
+  tab.pointer_down()
+  point_to(tab, to.0, to.1)
+}
+
+fn drag(tab: BrowserTab, from: (F64, F64), to: (F64, F64)) {
+  start_drag(tab, from, to)
+  tab.pointer_up()
+}
+
+fn face(tab: BrowserTab) -> Text? { tab.attribute(css(".panel .face"), "points") }
+
+const first_face = "210.8,151.2 433.2,151.2"
+
+test "each handle follows the pointer" {
+  tab = open_box()
+  drag(tab, (7.0, 6.0), (8.0, 7.0))
+  expect face(tab) == "210.8,151.2 488.8,95.6"
+  drag(tab, (3.0, 6.0), (4.0, 7.0))
+  drag(tab, (5.0, 7.0), (6.0, 6.0))
+  drag(tab, (7.0, 6.0), (7.0, 5.5))
+  drag(tab, (2.0, 2.2), (3.0, 3.2))
+  drag(tab, (15.45, 0.0), (15.45, 1.8))
+
+  hall = saved(tab).hall
+  expect hall.panels == [panel_at(:a, (5000, 6000), (9000, 6000), bulge: 500)]
+  expect hall.speaker == Point { x: 3000, y: 3200 } and hall.seating.rise == 200
+}
+
+test "the verdicts follow a drag, and the whole drag is one step to undo" {
+  tab = open_box()
+  before = verdicts(tab)
+  start_drag(tab, (7.0, 6.0), (7.0, 5.0))
+  point_to(tab, 7.0, 3.0)
+  expect tab.texts(css(".readout")) == ["7.00 m along, 3.00 m up"] and verdicts(tab) != before
+  tab.pointer_up()
+  expect tab.count(css(".readout")) == 0
+
+  tab.click("Undo")
+  expect face(tab) == first_face and verdicts(tab) == before and tab.is_disabled("Undo")
+  tab.press("ctrl+shift+z")
+  expect face(tab) == "210.8,151.2 433.2,318"
+}
+
+test "Escape abandons a drag, though the pointer goes on" {
+  tab = open_box()
+  start_drag(tab, (7.0, 6.0), (8.0, 7.0))
+  tab.press("escape")
+  point_to(tab, 9.0, 7.0)
+  tab.pointer_up()
+  expect face(tab) == first_face and tab.is_disabled("Undo")
+}
+
+test "undoing in the middle of a drag ends the drag" {
+  tab = open_box()
+  drag(tab, (7.0, 6.0), (8.0, 7.0))
+  start_drag(tab, (3.0, 6.0), (2.0, 5.0))
+  tab.press("ctrl+z")
+  point_to(tab, 2.0, 4.0)
+  tab.pointer_up()
+  expect face(tab) == first_face
+}
+
+test "a click on a handle changes nothing" {
+  tab = open_box()
+  drag(tab, (7.0, 6.0), (7.02, 6.0))
+  expect face(tab) == first_face and tab.is_disabled("Undo")
+}
+
+test "a click on a listener chooses that row" {
+  tab = open_box()
+  drag(tab, (8.0, 1.0), (8.0, 1.0))
+  expect tab.texts(css(".listener.chosen text")) == ["3"]
+}
+
+test "a handle still follows the pointer when the drawing is zoomed" {
+  tab = open_box()
+  tab.click("Zoom in")
+  wait(1s)
+  expect tab.bounding_box(css(".section")).width > 1500.0
+  drag(tab, (7.0, 6.0), (8.0, 5.0))
+  expect saved(tab).hall.panels[0].rear == Point { x: 8000, y: 5000 }
+}
+
+test "the arrow keys move a handle, and the design is there after a reload" {
+  tab = open_box()
+  tab.press_in("Move the rear end of Panel A", "up")
+  tab.press_in("Move the rear end of Panel A", "shift+right")
+  tab.reload()
+  expect face(tab) == "210.8,151.2 447.1,148.4"
+}
+
+test "a change in another tab shows here, and can't be undone from here" {
+  tab = open_box()
+  tab.press_in("Move Panel A", "up")
+  other = open_tab("/")
+  other.press_in("Move Panel A", "down")
+  expect face(tab) == first_face and tab.is_disabled("Undo")
+}
+
+test "the page goes on working when nothing can be saved" {
+  tab = open_box()
+  tab.set_storage_full(true)
+  tab.press_in("Move the rear end of Panel A", "shift+right")
+  expect face(tab) == "210.8,151.2 447.1,151.2"
+}
