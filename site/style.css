@@ -108,3 +108,44 @@
 .readout { pointer-events: none }
 .readout rect { fill: var(--ink) }
 .section .readout text { fill: #111823; font-weight: 600 }
+
+/* What the rows hear */
+
+main { display: grid; gap: 1rem; grid-template-columns: minmax(0, 1fr) }
+main h2 { font-size: 1.2rem }
+hgroup p { margin: 0 }
+.tools { --gap: 0.25rem }
+
+.sheet { background: var(--card); border: 1px solid var(--border); border-radius: 12px; padding: 0.9rem 1.1rem }
+
+.chosen-row > header { display: flex; gap: 0.7rem; align-items: start; margin-bottom: 0.5rem }
+.chosen-row > header .verdict-mark { width: 1.7rem; height: 1.7rem; margin-top: 0.1rem }
+.chosen-row hgroup { flex: 1; margin: 0 }
+.chosen-row .alert { margin-block: 0.5rem }
+
+.evidence { display: grid; gap: 0.5rem 1.25rem; grid-template-columns: repeat(auto-fit, minmax(min(100%, 26rem), 1fr)); align-items: start }
+.arrivals { height: 13.5rem; font-size: 0.9rem }
+.arrivals :is(td, th) { padding-block: 0.3rem }
+.outcome { color: var(--muted-foreground) }
+.outcome[data-tone=helpful] { color: var(--helped); font-weight: 600 }
+.outcome[data-tone=echo] { color: var(--echo); font-weight: 600 }
+.outcome[data-tone=in_between] { color: var(--between) }
+.outcome[data-tone=blocked] { font-style: italic }
+
+.chart { display: block; width: 100%; height: auto }
+.chart.large { max-height: 15rem }
+.chart text { fill: var(--muted-foreground); font-size: 11.5px }
+.chart .zone { fill: var(--tone); opacity: 0.12 }
+.chart .zone-name { fill: var(--tone); font-weight: 600 }
+.chart .axes line { stroke: var(--border) }
+.chart .baseline { stroke: var(--muted-foreground); stroke-opacity: 0.6 }
+.chart .direct { --tone: var(--foreground) }
+.chart :is(.stem, .direct) { fill: var(--tone); stroke: var(--tone); stroke-width: 1.5 }
+
+.every-row { margin-top: 0.75rem }
+.cards { display: grid; gap: 0.6rem; grid-template-columns: repeat(auto-fill, minmax(9.8rem, 1fr)); margin-top: 0.7rem }
+.row-card { display: grid; gap: 0.35rem; align-content: start; padding: 0.6rem 0.7rem; text-align: start; background: var(--card); border: 1px solid var(--border); border-radius: 10px }
+.row-card:hover { border-color: var(--muted-foreground) }
+.row-card[aria-pressed=true] { border-color: var(--primary); box-shadow: 0 0 0 1px var(--primary) }
+.row-card .title { display: flex; gap: 0.4rem; align-items: center }
+.row-card small { color: var(--muted-foreground); font-size: 0.8rem }

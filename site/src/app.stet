@@ -3,6 +3,7 @@ import widgets/shortcuts
 import widgets/tooltips
 import ./state/dragging
 import ./state/studio
+import ./views/rows { ChosenRow, EveryRow }
 import ./views/section { Section }
 import ./views/tally { Tally }
 
@@ -57,6 +58,8 @@ view Page() {
         <header><Tally rows={studio.rows}/></header>
         <Section/>
       </section>
+      <ChosenRow/>
+      <EveryRow/>
     </main>
     <tooltips.Tooltips/>
   </div>

@@ -20,6 +20,11 @@ pub data Row {
   verdict: Verdict,
 }
 
+// The blocked paths that would have helped or echoed.
+pub fn Row.losses(self, limits: Limits) -> List<Blocked> {
+  @blocked.filter(blocked => limits.effect_of(blocked.path).matters())
+}
+
 spec fn is_sound(row: Row, plan: Plan, limits: Limits) -> Bool {
   is_fair(row.verdict, row.heard, limits) and every path in row.heard {
     path.speaker == plan.speaker and path.ear == row.ear and is_unobstructed(path, plan)

@@ -3,7 +3,7 @@ import ../rules/obstruction { Blocked }
 import ../rules/reflection { Reflection }
 import ../rules/segment { Point }
 import ../rules/survey { Row }
-import ../rules/verdict { Effect, Limits }
+import ../rules/verdict { Limits }
 import ./frame { Frame }
 
 fn corners(path: Reflection) -> List<Point> {
@@ -27,9 +27,7 @@ pub view Coverage(rows: [Row], limits: Limits, frame: Frame) {
 // All that reaches one row, and the paths that would have mattered to it but are blocked.
 pub view Paths(row: Row, speaker: Point, limits: Limits, frame: Frame) {
   <g class="paths">
-    for i, blocked in row.blocked key i {
-      if limits.effect_of(blocked.path).matters() { <BlockedPath blocked={blocked} frame={frame}/> }
-    }
+    for i, blocked in row.losses(limits) key i { <BlockedPath blocked={blocked} frame={frame}/> }
     if row.hidden_by is none {
       <polyline class="direct" points={frame.points([speaker, row.ear])}/>
     }

@@ -1,6 +1,6 @@
 // How figures and verdicts are put into words.
 import ../rules/reflection { Decibels, Reflection }
-import ../rules/verdict { Verdict }
+import ../rules/verdict { Limits, Verdict }
 
 pub fn signed(level: Decibels) -> Text {
   if level < 0 { "−{level.abs()}" } else if level > 0 { "+{level}" } else { "{level}" }
@@ -13,6 +13,24 @@ pub fn headline(verdict: Verdict) -> Text {
     :echo(culprit, _) => "Echo from {culprit.phrase()}"
     :nothing => "Nothing helpful"
   }
+}
+
+// Why a row has its verdict.
+pub fn reason(verdict: Verdict, limits: Limits) -> Text {
+  match verdict {
+    :helped(strongest) => "The strongest help comes {timing(strongest)}."
+    :echo(culprit, strongest) => {
+      others = strongest.contacts().filter(contact => contact.surface != culprit)
+      way = others.map(other => ", by way of {other.surface.phrase()}").join("")
+      "It comes {timing(strongest)}{way}."
+    }
+    :nothing =>
+      "No reflection within {limits.helpful_within} ms reaches {signed(limits.helpful_from)} dB."
+  }
+}
+
+fn timing(path: Reflection) -> Text {
+  "{path.delay} ms after the direct sound, at {signed(path.level)} dB"
 }
 
 // A length in meters, to the nearest centimeter.

@@ -1,0 +1,134 @@
+// What the rows hear: one in detail, and all of them at a glance.
+import fields
+import icons { Icon }
+import extra/data_table { column }
+import ../rules/reflection { Decibels, Milliseconds, Reflection }
+import ../rules/survey { Row }
+import ../rules/verdict { Limits }
+import ../state/selection
+import ../state/studio
+import ./chart { LargeChart, SmallChart, span_for }
+import ./tally { Mark }
+import ./words
+
+live span = span_for(studio.rows, studio.limits)
+
+pub view ChosenRow() {
+  live row = selection.row
+
+  <section class="sheet chosen-row" id="chosen-row" aria-label="The chosen row">
+    <header>
+      <Mark kind={@row.verdict.kind()}/>
+      <hgroup aria-live="polite">
+        <h2>"Row {@row.number}: {words.headline(@row.verdict)}"</h2>
+        <p>{words.reason(@row.verdict, studio.limits)}</p>
+      </hgroup>
+      <div class="row tools">
+        <button
+          class="ghost icon"
+          aria-label="Previous row"
+          disabled={@row.number == 1}
+          on.click={selection.choose_row(@row.number - 1)}
+        >
+          <Icon name={icons.chevron_left}/>
+        </button>
+        <button
+          class="ghost icon"
+          aria-label="Next row"
+          disabled={@row.number == studio.rows.size}
+          on.click={selection.choose_row(@row.number + 1)}
+        >
+          <Icon name={icons.chevron_right}/>
+        </button>
+      </div>
+    </header>
+    if @row.hidden_by is some(surface) {
+      <p class="alert warning">
+        "The direct sound is blocked by {surface.phrase()}. Delays and strengths are measured against what it would have been."
+      </p>
+    }
+    <div class="evidence">
+      <LargeChart row={@row} limits={studio.limits} span={@span}/>
+      <ArrivalTable row={@row} limits={studio.limits}/>
+    </div>
+  </section>
+}
+
+data Arrival {
+  id: Int,
+  route: Text,
+  delay: Milliseconds,
+  level: Decibels,
+  outcome: Text,
+  tone: Text,
+}
+
+Arrival is fields.Fields
+
+// The reflections that count come first, and then the blocked paths that would have mattered.
+fn arrivals(row: Row, limits: Limits) -> List<Arrival> {
+  var found = List<Arrival>()
+  for path in row.heard {
+    effect = limits.effect_of(path)
+    found.push(arrival(found.size, path, effect.label, effect.name))
+  }
+
+  for lost in row.losses(limits) {
+    found.push(arrival(found.size, lost.path, "Blocked by {lost.stop.surface.phrase()}", "blocked"))
+  }
+
+  found
+}
+
+fn arrival(id: Int, path: Reflection, outcome: Str, tone: Str) -> Arrival {
+  Arrival { id, route: path.route(), delay: path.delay, level: path.level, outcome, tone }
+}
+
+view ArrivalTable(row: Row, limits: Limits) {
+  live columns = [
+    column("route", "Path"), column("delay", "Delay"), column("level", "Strength"),
+    column("outcome", "Outcome"),
+  ]
+  live table = data_table.table(arrivals(row, limits), it => "{it.id}", @columns, is_paged: false)
+
+  <data_table.Table
+    table={@table}
+    label="Arrivals"
+    empty="No reflection reaches this row."
+    class="arrivals"
+    cards={false}
+  >
+    view cell(it, field) {
+      match field {
+        "route" => "{it.route}"
+        "delay" => "{it.delay} ms"
+        "level" => "{words.signed(it.level)} dB"
+        else => <span class="outcome" data-tone={it.tone}>{it.outcome}</span>
+      }
+    }
+  </data_table.Table>
+}
+
+pub view EveryRow() {
+  <section class="every-row" aria-labelledby="every-row-title">
+    <hgroup>
+      <h2 id="every-row-title">"Arrivals in every row"</h2>
+      <p>
+        "Each chart runs from 0 to {@span} ms. The first stem is the direct sound, and a taller stem is stronger."
+      </p>
+    </hgroup>
+    <div class="cards">
+      for row in studio.rows {
+        <button
+          class="plain row-card"
+          aria-pressed={row.number == selection.row.number}
+          on.click={selection.choose_row(row.number)}
+        >
+          <span class="title"><Mark kind={row.verdict.kind()}/><b>"Row {row.number}"</b></span>
+          <SmallChart row={row} limits={studio.limits} span={@span}/>
+          <small>{words.headline(row.verdict)}</small>
+        </button>
+      }
+    </div>
+  </section>
+}

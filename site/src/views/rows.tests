@@ -1,0 +1,64 @@
+import test_tabs { BrowserTab, css }
+import ../pages { open_with }
+import ../rules/halls { box_with, panel_at }
+
+with test_tabs
+
+// In row 5 this panel gives a reflection from (5.53, 6), and blocks the roof's.
+fn open_row_5() -> BrowserTab {
+  tab = open_with(box_with([panel_at(:a, (4000, 6000), (8000, 6000))]))
+  tab.click(css(".row-card:nth-child(5)"))
+  tab
+}
+
+fn lines(tab: BrowserTab) -> List<Text> {
+  tab.texts(css(".arrivals tbody td")).chunks(4).map(cells => cells.join(" | ")).list()
+}
+
+// These were worked out from mirror images of the speaker.
+test "the chosen row lists what it hears, and what's blocked" {
+  tab = open_row_5()
+  expect lines(tab) == [
+    "Panel A | 10.7 ms | −4.0 dB | Helpful",
+    "Front wall | 11.6 ms | −15.9 dB | Too faint",
+    "Rear wall | 58.2 ms | −11.0 dB | Echo",
+    "Roof → Rear wall | 66.0 ms | −11.9 dB | Echo",
+    "Front wall → Rear wall | 69.8 ms | −24.6 dB | Too faint",
+    "Rear wall → Front wall | 116.5 ms | −16.1 dB | Too faint",
+    "Roof | 20.0 ms | −6.1 dB | Blocked by Panel A",
+  ]
+}
+
+test "an echo names its surface, in the heading, on the row's card and in the drawing" {
+  tab = open_row_5()
+  expect tab.texts(css(".chosen-row h2")) == ["Row 5: Echo from the rear wall"]
+  expect tab.is_visible("It comes 58.2 ms after the direct sound, at −11.0 dB.")
+  expect tab.texts(css(".row-card[aria-pressed=true] small")) == ["Echo from the rear wall"]
+  expect tab.count(css(".row-card .chart")) == 10
+}
+
+// The plot is 424 wide for 150 ms from x = 52, and 160 tall for 40 dB down from +10 at y = 8.
+test "the chart puts each stem and each zone where its figures say" {
+  tab = open_row_5()
+  expect tab.attribute(css(".large .stem.helpful circle"), "cx") == "82.2"
+  expect tab.attribute(css(".large .stem.helpful circle"), "cy") == "64"
+  expect tab.attribute(css(".large .zone.helpful"), "d") == "M 52 8 H 136.8 V 80 H 52 Z"
+  expect tab.attribute(css(".large .zone.echo"), "d") == "M 193.3 8 H 476 V 104 H 193.3 Z"
+  expect tab.count(css(".large .stem")) == 6 and tab.count(css(".row-card:nth-child(5) .stem")) == 6
+}
+
+// The drawing has 55.6 units to a meter, with the front wall at x = 44 and the floor at y = 484.8.
+test "the drawing shows the chosen row's paths, and where one is stopped" {
+  tab = open_row_5()
+  expect tab.attribute(css(".paths .ray.helpful"), "points") == "155.2,362.5 351.7,151.5 600,418.1"
+  expect tab.attribute(css(".paths .blocked"), "points") == "155.2,362.5 289.5,151.2"
+}
+
+test "a row that can't see the speaker says so, and has no direct sound" {
+  tab = open_with(box_with([panel_at(:d, (11_500, 800), (11_500, 3000))]))
+  expect tab.has_text(css(".chosen-row .alert"), "The direct sound is blocked by Panel D.")
+  expect tab.count(css(".large .direct")) == 0 and tab.count(css(".paths .direct")) == 0
+  tab.click("Previous row")
+  expect tab.count(css(".chosen-row .alert")) == 0
+  expect tab.count(css(".large .direct")) == 1 and tab.count(css(".paths .direct")) == 1
+}
