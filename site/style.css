@@ -149,3 +149,24 @@ hgroup p { margin: 0 }
 .row-card[aria-pressed=true] { border-color: var(--primary); box-shadow: 0 0 0 1px var(--primary) }
 .row-card .title { display: flex; gap: 0.4rem; align-items: center }
 .row-card small { color: var(--muted-foreground); font-size: 0.8rem }
+
+/* The inspector */
+
+.inspector { display: grid; gap: 1rem; align-content: start; grid-template-columns: repeat(auto-fit, minmax(min(100%, 18rem), 1fr)) }
+.inspector .stack { --gap: 0.7rem }
+.inspector [role=tabpanel] { padding-top: 0.8rem }
+.inspector label { font-size: 0.85rem; gap: 0.15rem; min-width: 0 }
+.inspector :is(input, select) { width: 100%; min-width: 0; font-variant-numeric: tabular-nums }
+.fields { display: grid; gap: 0.55rem 0.7rem; grid-template-columns: 1fr 1fr }
+.hint { margin: 0; color: var(--muted-foreground); font-size: 0.85rem }
+
+.letters { display: flex; flex-wrap: wrap; gap: 0.3rem }
+.letters [aria-pressed] { width: 2.25rem; padding-inline: 0 }
+.letters [aria-pressed=true] { color: var(--primary-foreground); background: var(--primary); border-color: var(--primary) }
+
+@media screen and (min-width: 66rem) {
+  main { grid-template-columns: minmax(0, 1fr) 20.5rem; grid-template-rows: auto 1fr }
+  main > * { grid-column: 1 / -1 }
+  .stage, .chosen-row { grid-column: 1 }
+  .inspector { grid-area: 1 / 2 / 3 }
+}

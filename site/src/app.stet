@@ -1,8 +1,10 @@
 import icons { Icon }
 import widgets/shortcuts
+import widgets/toasts
 import widgets/tooltips
 import ./state/dragging
 import ./state/studio
+import ./views/inspector { Inspector }
 import ./views/rows { ChosenRow, EveryRow }
 import ./views/section { Section }
 import ./views/tally { Tally }
@@ -59,8 +61,10 @@ view Page() {
         <Section/>
       </section>
       <ChosenRow/>
+      <Inspector/>
       <EveryRow/>
     </main>
+    <toasts.ToastList/>
     <tooltips.Tooltips/>
   </div>
 }

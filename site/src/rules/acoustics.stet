@@ -1,6 +1,6 @@
 // Works out how late and how strong a path's sound is, compared with the direct sound.
 import ./fan { Bounce }
-import ./reflection { Contact, Decibels, Milliseconds, Reflection }
+import ./reflection { Contact, Decibels, Milliseconds, Reflection, tenths }
 import ./segment { Point }
 import ./vector { Vector }
 
@@ -35,8 +35,6 @@ pub fn measure(speaker: Point, bounces: [Bounce], ear: Point) -> Reflection {
     level: Decibels.units(tenths(10.0 * energy(stops, bounces).max_ignoring_nan(faintest).log10())),
   }
 }
-
-fn tenths(value: F64) -> Int { (value * 10.0).round().to_int_clamped(-100_000, 100_000) }
 
 fn length_through(stops: [Vector]) -> F64 {
   var length = 0.0

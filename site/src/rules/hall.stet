@@ -12,8 +12,8 @@ const margin = 500
 
 const lowest_mouth = stage_height + 1000
 
-pub type Length = Int where 10_000 <= it <= 45_000, "A hall is 10 to 45 m long."
-pub type Height = Int where 4000 <= it <= 18_000, "The roof is 4 to 18 m high."
+pub type Length = Int where 10_000 <= it <= 45_000
+pub type Height = Int where 4000 <= it <= 18_000
 
 // A plan may not make sense, as when its seats run through the rear wall. A Hall always does.
 pub data Plan {

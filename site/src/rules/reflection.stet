@@ -7,6 +7,8 @@ import ./vector { Vector }
 pub type Milliseconds = Decimal(1)
 pub type Decibels = Decimal(1)
 
+pub fn tenths(value: F64) -> Int { (value * 10.0).round().to_int_clamped(-100_000, 100_000) }
+
 // The point is a few millimeters off the surface, on the side that the sound comes from.
 pub data Contact { surface: Surface, point: Point }
 

@@ -10,13 +10,13 @@ const front_aisle = 2000
 
 pub const most_rows = 30
 
-pub type RowCount = Int where 2 <= it <= most_rows, "A hall has 2 to 30 rows."
+pub type RowCount = Int where 2 <= it <= most_rows
 
 pub type FirstRow = Int
   where 4000 <= it <= 15_000, "The first row is 4 to 15 m from the front wall."
 
-pub type Spacing = Int where 800 <= it <= 1500, "Rows are 0.8 to 1.5 m apart."
-pub type Rise = Int where 0 <= it <= 600, "Each row rises by 0 to 0.6 m."
+pub type Spacing = Int where 800 <= it <= 1500
+pub type Rise = Int where 0 <= it <= 600
 
 pub data Seating { rows: RowCount, first_row: FirstRow, spacing: Spacing, rise: Rise }
 pub Seating is Json

@@ -12,6 +12,11 @@ pub fn millimeters(length: F64) -> Coordinate {
   (length * 1000.0).round().to_int_clamped(-reach, reach)
 }
 
+// A length as people read it, to the nearest centimeter.
+pub type Meters = Decimal(2)
+
+pub fn in_meters(millimeters: Int) -> Meters { Meters.units((millimeters + 5).floor_div(10)) }
+
 pub fn Vector.nearest_point(self) -> Point { Point { x: millimeters(@x), y: millimeters(@y) } }
 
 pub fn Vector.dot(self, other: Vector) -> F64 { @x * other.x + @y * other.y }

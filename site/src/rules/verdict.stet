@@ -3,8 +3,8 @@ import json { Json }
 import ./reflection { Decibels, Milliseconds, Reflection }
 import ./surface { Surface }
 
-pub type DelayLimit = Milliseconds where 1 <= it <= 150, "A delay limit is 1 to 150 ms."
-pub type LevelLimit = Decibels where -30 <= it <= 6, "A strength limit is −30 to +6 dB."
+pub type DelayLimit = Milliseconds where 1 <= it <= 150
+pub type LevelLimit = Decibels where -30 <= it <= 6
 
 pub data Limits {
   helpful_within: DelayLimit = 30,

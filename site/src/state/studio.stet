@@ -1,9 +1,11 @@
 // The design on the page, its history, and what each row hears in it.
 import storage
 import extra/undo { History }
+import widgets/toasts
 import ../rules/design { Design }
 import ../rules/examples { Example }
-import ../rules/hall { Hall }
+import ../rules/hall { Hall, Plan }
+import ../rules/setting { checked }
 import ../rules/survey { survey }
 
 live saved = storage.slot(
@@ -37,6 +39,11 @@ pub fn change(next: Design, continues_last_step: Bool = false) {
 
 pub fn change_hall(next: Hall, continues_last_step: Bool = false) {
   change(Design { hall: next, limits: @limits }, continues_last_step: continues_last_step)
+}
+
+// Changes to this plan, or else says what's wrong with it.
+pub fn propose(plan: Plan) {
+  change_hall(checked(plan)) catch e { toasts.show(e.reason, kind: :warning) }
 }
 
 pub fn set_draft(next: Hall?) { @draft = next }

@@ -2,9 +2,9 @@
 import ../rules/hall { Plan }
 import ../rules/handle { Grip, Handle }
 import ../rules/panel { Panel }
+import ../rules/vector { in_meters }
 import ../state/dragging
 import ./frame { Frame, width }
-import ./words { in_meters }
 
 pub view HangingPanel(panel: Panel, plan: Plan, frame: Frame, is_chosen: Bool) {
   live outline = frame.points(panel.arc().outline())

@@ -32,8 +32,3 @@ pub fn reason(verdict: Verdict, limits: Limits) -> Text {
 fn timing(path: Reflection) -> Text {
   "{path.delay} ms after the direct sound, at {signed(path.level)} dB"
 }
-
-// A length in meters, to the nearest centimeter.
-pub type Meters = Decimal(2)
-
-pub fn in_meters(millimeters: Int) -> Meters { Meters.units((millimeters + 5).floor_div(10)) }

@@ -1,0 +1,131 @@
+// The figures that can be typed, and how each is read into a design.
+import ./design { Design }
+import ./hall { Hall, Height, Length, Plan }
+import ./panel { Letter, Panel }
+import ./reflection { Decibels, Milliseconds, tenths }
+import ./seating { FirstRow, Rise, RowCount, Spacing }
+import ./vector { in_meters, millimeters }
+import ./verdict { DelayLimit, LevelLimit, Limits }
+
+pub table Setting | label: Str        | unit: Str | step: F64 {
+  length          | "Length"          | "m"       | 0.5
+  height          | "Roof height"     | "m"       | 0.5
+  rows            | "Rows"            | ""        | 1.0
+  first_row       | "First row at"    | "m"       | 0.1
+  spacing         | "Row spacing"     | "m"       | 0.05
+  rise            | "Rise per row"    | "m"       | 0.01
+  speaker_x       | "Speaker along"   | "m"       | 0.05
+  speaker_y       | "Speaker up"      | "m"       | 0.05
+  front_x(Letter) | "Front end along" | "m"       | 0.05
+  front_y(Letter) | "Front end up"    | "m"       | 0.05
+  rear_x(Letter)  | "Rear end along"  | "m"       | 0.05
+  rear_y(Letter)  | "Rear end up"     | "m"       | 0.05
+  bulge(Letter)   | "Bulge"           | "m"       | 0.01
+  helpful_within  | "Helpful within"  | "ms"      | 1.0
+  helpful_from    | "Helpful from"    | "dB"      | 1.0
+  echo_after      | "Echo after"      | "ms"      | 1.0
+  echo_from       | "Echo from"       | "dB"      | 1.0
+}
+
+// Why a change wasn't made, as a sentence.
+pub data Refusal { reason: Text }
+
+pub fn checked(plan: Plan) -> Hall {
+  if plan.flaw() is some(flaw) { fail Refusal { reason: flaw.explanation() } }
+  plan
+}
+
+// This is none for a panel that isn't there.
+pub fn Setting.text_in(self, design: Design) -> Text? {
+  (hall, limits) = (design.hall, design.limits)
+  length = match self {
+    :length => hall.length
+    :height => hall.height
+    :first_row => hall.seating.first_row
+    :spacing => hall.seating.spacing
+    :rise => hall.seating.rise
+    :speaker_x => hall.speaker.x
+    :speaker_y => hall.speaker.y
+    :front_x(letter) => try hall.panel(letter)?.front.x
+    :front_y(letter) => try hall.panel(letter)?.front.y
+    :rear_x(letter) => try hall.panel(letter)?.rear.x
+    :rear_y(letter) => try hall.panel(letter)?.rear.y
+    :bulge(letter) => try hall.panel(letter)?.bulge
+    :rows => return "{hall.seating.rows}"
+    :helpful_within => return "{limits.helpful_within}"
+    :helpful_from => return "{limits.helpful_from}"
+    :echo_after => return "{limits.echo_after}"
+    :echo_from => return "{limits.echo_from}"
+  }
+
+  "{in_meters(length)}"
+}
+
+// Lengths are rounded to a centimeter, and limits to a tenth.
+pub fn Setting.entered(self, design: Design, typed: Str) -> Design {
+  number = typed.trim().to_float() else fail Refusal { reason: "{@label} has to be a number." }
+  if self is :helpful_within | :helpful_from | :echo_after | :echo_from {
+    Design { ..design, limits: @put_in_limits(design.limits, number) }
+  } else {
+    Design { ..design, hall: checked(@put_in_plan(design.hall, number)) }
+  }
+}
+
+fn Setting.put_in_plan(self, take plan: Plan, number: F64) -> Plan {
+  length = millimeters((number * 100.0).round() / 100.0)
+  match self {
+    :length => plan.length = Length.of(length) else fail refusal("A hall is 10 to 45 m long.")
+    :height => plan.height = Height.of(length) else fail refusal("The roof is 4 to 18 m high.")
+    :rows =>
+      plan.seating.rows = row_count(number) else fail refusal("A hall has 2 to 30 whole rows.")
+    :first_row => plan.seating.first_row =
+      FirstRow.of(length) else fail refusal("The first row is 4 to 15 m from the front wall.")
+    :spacing =>
+      plan.seating.spacing = Spacing.of(length) else fail refusal("Rows are 0.8 to 1.5 m apart.")
+    :rise => plan.seating.rise = Rise.of(length) else fail refusal("Each row rises by 0 to 0.6 m.")
+    :speaker_x => plan.speaker.x = length
+    :speaker_y => plan.speaker.y = length
+    :front_x(letter) => change_panel(edit plan, letter, panel => panel.front.x = length)
+    :front_y(letter) => change_panel(edit plan, letter, panel => panel.front.y = length)
+    :rear_x(letter) => change_panel(edit plan, letter, panel => panel.rear.x = length)
+    :rear_y(letter) => change_panel(edit plan, letter, panel => panel.rear.y = length)
+    :bulge(letter) => change_panel(edit plan, letter, panel => panel.bulge = length)
+    :helpful_within | :helpful_from | :echo_after | :echo_from => {}
+  }
+
+  plan
+}
+
+fn row_count(number: F64) -> RowCount? {
+  if number == number.round() { RowCount.of(try number.to_int()) } else { none }
+}
+
+fn change_panel(edit plan: Plan, letter: Letter, change: fn(edit Panel)) {
+  for edit panel in plan.panels {
+    if panel.letter == letter { change(edit panel) }
+  }
+}
+
+fn Setting.put_in_limits(self, limits: Limits, number: F64) -> Limits {
+  helpful_within = if self == :helpful_within { delay_limit(number) } else { limits.helpful_within }
+  helpful_from = if self == :helpful_from { level_limit(number) } else { limits.helpful_from }
+  echo_after = if self == :echo_after { delay_limit(number) } else { limits.echo_after }
+  echo_from = if self == :echo_from { level_limit(number) } else { limits.echo_from }
+  if helpful_within > echo_after {
+    fail refusal("Echoes can't begin before helpful reflections end.")
+  }
+
+  Limits { helpful_within, helpful_from, echo_after, echo_from }
+}
+
+fn delay_limit(number: F64) -> DelayLimit {
+  DelayLimit.of(Milliseconds.units(tenths(number)))
+    else fail refusal("A delay limit is 1 to 150 ms.")
+}
+
+fn level_limit(number: F64) -> LevelLimit {
+  LevelLimit.of(Decibels.units(tenths(number)))
+    else fail refusal("A strength limit is −30 to +6 dB.")
+}
+
+fn refusal(reason: Str) -> Refusal { Refusal { reason } }

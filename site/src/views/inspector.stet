@@ -1,0 +1,108 @@
+// The exact figures behind the drawing.
+import widgets/tabs
+import ../rules/hall { Plan }
+import ../rules/panel { Panel }
+import ../state/selection
+import ../state/studio
+import ./inputs { Fields, FinishField }
+
+table Tab | label: Str {
+  panels  | "Panels"
+  seats   | "Seats and speaker"
+  room    | "Room"
+}
+
+pub view Inspector() {
+  var tab = Tab.panels
+
+  <aside class="inspector" aria-label="Settings">
+    <div class="sheet">
+      <tabs.Tabs
+        id="parts"
+        aria-label="Parts"
+        items={Tab.all}
+        selected={@tab}
+        on.select={@tab = value}
+      >
+        view label(tab) { "{tab.label}" }
+      </tabs.Tabs>
+      <tabs.Panel id="parts" class="stack">
+        match @tab {
+          :panels => <Panels/>
+          :seats => <Seats/>
+          :room => <Shell/>
+        }
+      </tabs.Panel>
+    </div>
+    <div class="sheet stack">
+      <h2>"Limits"</h2>
+      <Fields settings={[:helpful_within, :helpful_from, :echo_after, :echo_from]}></Fields>
+      <p class="hint">
+        "Delay and strength are measured against the direct sound. One echo outweighs any help."
+      </p>
+    </div>
+  </aside>
+}
+
+view Panels() {
+  <div class="letters" role="group" aria-label="Panels">
+    for panel in studio.hall.panels {
+      <button
+        aria-label={panel.name()}
+        aria-pressed={panel.letter == selection.panel?.letter}
+        on.click={selection.choose_panel(panel.letter)}
+      >
+        {panel.letter.capital()}
+      </button>
+    }
+  </div>
+  if selection.panel is some(panel) { <PanelFields panel={panel}/> }
+}
+
+view PanelFields(panel: Panel) {
+  live letter = panel.letter
+
+  <Fields
+    settings={[
+      :front_x(@letter),
+      :front_y(@letter),
+      :rear_x(@letter),
+      :rear_y(@letter),
+      :bulge(@letter),
+    ]}
+  >
+    <FinishField
+      label="Finish"
+      finish={panel.finish}
+      on.choose={studio.propose(studio.hall.with_panel(Panel { ..panel, finish: value }))}
+    />
+  </Fields>
+}
+
+view Seats() {
+  <Fields settings={[:rows, :first_row, :spacing, :rise, :speaker_x, :speaker_y]}></Fields>
+  <p class="hint">
+    "The seats slope at {studio.hall.seating.degrees().to_fixed(1)}°, and ears are 1.2 m above each step. The stage is 0.6 m high, and ends 2 m before the first row."
+  </p>
+}
+
+view Shell() {
+  live hall = studio.hall
+
+  <Fields settings={[:length, :height]}></Fields>
+  <FinishField
+    label="Front wall"
+    finish={@hall.front_wall}
+    on.choose={studio.propose(Plan { ..@hall, front_wall: value })}
+  />
+  <FinishField
+    label="Roof"
+    finish={@hall.roof}
+    on.choose={studio.propose(Plan { ..@hall, roof: value })}
+  />
+  <FinishField
+    label="Rear wall"
+    finish={@hall.rear_wall}
+    on.choose={studio.propose(Plan { ..@hall, rear_wall: value })}
+  />
+}

@@ -1,0 +1,62 @@
+import test_tabs { BrowserTab, css, open_tab, role }
+import ../pages { open_with, verdicts }
+import ../rules/halls { box_with }
+
+with test_tabs
+
+fn enter(tab: BrowserTab, label: Str, text: Str) {
+  tab.type(label, text)
+  tab.press("enter")
+}
+
+// These were worked out from mirror images. The roof's reflection comes 26.5 to 14.8 ms late, and
+// reaches -8 dB from row 4 on. The rear wall's, alone or by way of the roof, is an echo in rows 3
+// to 7. Rows 8 to 10 hear one that has been to the rear wall and then the front, 116.5 ms late.
+test "the verdicts follow the limits" {
+  tab = open_with(box_with([]))
+  expect verdicts(tab) == "nneeeeeeee"
+  enter(tab, "Echo after", "70")
+  expect verdicts(tab) == "nnnehhheee"
+  enter(tab, "Echo from", "0")
+  expect verdicts(tab) == "nnnhhhhhhh"
+  enter(tab, "Helpful within", "19")
+  expect verdicts(tab) == "nnnnnhhhhh"
+  enter(tab, "Helpful from", "0")
+  expect verdicts(tab) == "nnnnnnnnnn"
+}
+
+test "an absorber on the rear wall cures the first sketch's echoes" {
+  tab = open_tab("/")
+  tab.click("Room")
+  tab.type("Rear wall", "Fabric absorber")
+  expect verdicts(tab) == "nnhhhhhhhhhhhhhh"
+  expect tab.count(css(".wall.finish-absorber")) == 1
+}
+
+test "a refused entry is put back, and its reason stays until something changes" {
+  tab = open_tab("/")
+  enter(tab, "Rear end up", "14")
+  expect tab.texts(role(:alert)) == ["Panel A has to stay inside the hall."]
+  expect tab.value("Rear end up") == "6.30" and tab.is_disabled("Undo")
+  enter(tab, "Bulge", "")
+  expect tab.texts(role(:alert)) == ["Bulge has to be a number."]
+  tab.press_in("Move Panel A", "up")
+  expect tab.count(css(".alert")) == 0 and tab.value("Rear end up") == "6.35"
+}
+
+test "a half-typed entry goes to its own panel when another is chosen" {
+  tab = open_tab("/")
+  tab.type("Bulge", "0.3")
+  tab.click("Panel B")
+  expect tab.value("Bulge") == "0.06" and tab.value("Front end along") == "6.00"
+  tab.click("Panel A")
+  expect tab.value("Bulge") == "0.30"
+}
+
+test "when the chosen row is taken away, the last one is shown" {
+  tab = open_tab("/")
+  tab.click("Seats and speaker")
+  enter(tab, "Rows", "4")
+  expect tab.count(css(".row-card")) == 4 and tab.has_text(css(".chosen-row h2"), "Row 4:")
+  expect tab.is_disabled("Next row")
+}
