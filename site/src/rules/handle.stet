@@ -76,8 +76,8 @@ fn placed(plan: Plan, handle: Handle, place: Point) -> Hall? {
 
 fn reshaped(panel: Panel, grip: Grip, place: Point) -> Panel? {
   match grip {
-    :front => eased(Panel { ..panel, front: place })
-    :rear => eased(Panel { ..panel, rear: place })
+    :front => Panel { ..panel, front: place }.eased()
+    :rear => Panel { ..panel, rear: place }.eased()
     :whole => {
       rear = shifted(panel.rear, place.x - panel.front.x, place.y - panel.front.y)
       Panel { ..panel, front: place, rear }
@@ -88,11 +88,6 @@ fn reshaped(panel: Panel, grip: Grip, place: Point) -> Panel? {
       Panel { ..panel, bulge: try Coordinate.of(snapped(millimeters(depth))) }
     }
   }
-}
-
-// A panel that's shortened gives up some of its bulge, and doesn't stop the drag.
-fn eased(panel: Panel) -> Panel {
-  Panel { ..panel, bulge: panel.bulge.clamp(-panel.deepest_bulge(), panel.deepest_bulge()) }
 }
 
 // Moves a handle by a number of small steps, as the arrow keys do.

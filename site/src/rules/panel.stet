@@ -45,4 +45,9 @@ pub fn Panel.chord(self) -> Int { millimeters(Vector.of(@front).distance_to(Vect
 // A panel can be bent by a quarter of its chord either way, in whole centimeters.
 pub fn Panel.deepest_bulge(self) -> Int { @chord() / 40 * 10 }
 
+// A panel that has been shortened gives up as much of its bulge as it has to.
+pub fn Panel.eased(self) -> Panel {
+  Panel { ..self, bulge: @bulge.clamp(-@deepest_bulge(), @deepest_bulge()) }
+}
+
 pub fn Panel.pieces(self) -> List<Segment> { chain(@arc().outline()) }

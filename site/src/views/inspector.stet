@@ -1,7 +1,10 @@
 // The exact figures behind the drawing.
+import icons { Icon }
 import widgets/tabs
 import ../rules/hall { Plan }
 import ../rules/panel { Panel }
+import ../rules/rigging { free_letter }
+import ../state/panels
 import ../state/selection
 import ../state/studio
 import ./inputs { Fields, FinishField }
@@ -55,8 +58,21 @@ view Panels() {
         {panel.letter.capital()}
       </button>
     }
+    <button
+      class="ghost"
+      aria-label="Add a panel"
+      disabled={free_letter(studio.hall) is none}
+      on.click={panels.add()}
+    >
+      <Icon name={icons.plus}/>"Add"
+    </button>
   </div>
-  if selection.panel is some(panel) { <PanelFields panel={panel}/> }
+  if selection.panel is some(panel) {
+    <PanelFields panel={panel}/>
+    <PanelButtons panel={panel}/>
+  } else {
+    <p class="hint">"This hall has no panels yet. Add one, and drag it into place."</p>
+  }
 }
 
 view PanelFields(panel: Panel) {
@@ -77,6 +93,17 @@ view PanelFields(panel: Panel) {
       on.choose={studio.propose(studio.hall.with_panel(Panel { ..panel, finish: value }))}
     />
   </Fields>
+}
+
+view PanelButtons(panel: Panel) {
+  <div class="row">
+    <button on.click={panels.aim(panel)}>
+      <Icon name={icons.crosshair}/>"Aim at row {selection.row.number}"
+    </button>
+    <button class="ghost end" aria-label="Remove {panel.name()}" on.click={panels.remove(panel)}>
+      <Icon name={icons.trash_2}/>"Remove"
+    </button>
+  </div>
 }
 
 view Seats() {

@@ -1,6 +1,6 @@
 import test_tabs { BrowserTab, css, open_tab, role }
 import ../pages { open_with, verdicts }
-import ../rules/halls { box_with }
+import ../rules/halls { box_with, panel_at }
 
 with test_tabs
 
@@ -59,4 +59,27 @@ test "when the chosen row is taken away, the last one is shown" {
   enter(tab, "Rows", "4")
   expect tab.count(css(".row-card")) == 4 and tab.has_text(css(".chosen-row h2"), "Row 4:")
   expect tab.is_disabled("Next row")
+}
+
+test "panels can be added, aimed and removed" {
+  tab = open_with(box_with([]))
+  expect tab.is_visible("This hall has no panels yet. Add one, and drag it into place.")
+  for _ in 0..2 { tab.click("Add a panel") }
+  expect tab.texts(css(".letters [aria-pressed=true]")) == ["B"]
+
+  tab.click(css(".row-card:nth-child(10)"))
+  expect not tab.texts(css(".arrivals td")).has("Panel A")
+  tab.click(role(:button, "Panel A"))
+  tab.click("Aim at row 10")
+  expect tab.texts(css(".arrivals td")).has("Panel A")
+
+  tab.click("Remove Panel A")
+  expect tab.texts(css(".panel text")) == ["B"] and tab.is_visible("Remove Panel B")
+}
+
+test "a panel that can't be aimed stays as it is, and the page says why" {
+  tab = open_with(box_with([panel_at(:a, (2000, 7900), (5000, 7900))]))
+  tab.click("Aim at row 7")
+  expect tab.has_text(css(".toast"), "Panel A has to stay inside the hall.")
+    and tab.is_disabled("Undo")
 }

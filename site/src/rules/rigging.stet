@@ -1,0 +1,63 @@
+// Adding, removing and aiming panels.
+import ./hall { Hall, Plan }
+import ./panel { Letter, Panel }
+import ./segment { Point }
+import ./vector { Vector, meters }
+
+const new_length = 3000
+
+pub fn free_letter(plan: Plan) -> Letter? {
+  Letter.all.first_where(letter => plan.panel(letter) is none)
+}
+
+// Hangs a flat panel where it overlaps the others least, and as near to three quarters of the way
+// up as it can. This is none if there's no letter or no room for it.
+pub fn with_new_panel(hall: Hall) -> Hall? {
+  letter = try free_letter(hall)
+  var choices = List<Panel>()
+  for y in 3000..hall.height by 250 {
+    for x in 2000..=hall.length - new_length by 500 {
+      choices.push(Panel { letter, front: Point { x, y }, rear: Point { x: x + new_length, y } })
+    }
+  }
+
+  choices.sort_by(
+    panel => (overlap(panel, hall.panels), (panel.front.y - hall.height * 3 / 4).abs())
+  )
+  for panel in choices {
+    if Hall.of(Plan { ..hall, panels: hall.panels + [panel] }) is some(found) { return found }
+  }
+
+  none
+}
+
+// How much of a panel is above or below the others, or within half a meter of being so.
+fn overlap(panel: Panel, others: [Panel]) -> Int {
+  others.sum(
+    other => max(min(panel.rear.x, other.rear.x) - max(panel.front.x, other.front.x) + 500, 0)
+  )
+}
+
+pub fn without_panel(plan: Plan, letter: Letter) -> Plan {
+  Plan { ..plan, panels: plan.panels.filter(panel => panel.letter != letter) }
+}
+
+// Tilts a panel about its middle, so that the middle reflects the speaker to the ear.
+pub fn aimed(panel: Panel, speaker: Point, ear: Point) -> Panel {
+  apex = panel.arc().apex
+  facing = ((Vector.of(speaker) - apex).unit() + (Vector.of(ear) - apex).unit()).unit()
+
+  // A panel that's below both people has to reflect with its top.
+  down = if facing.y > 0.0 { -facing } else { facing }
+  middle = apex - down * meters(panel.bulge)
+  to_front = down.turned_right() * panel.arc().half_chord
+  Panel {
+    ..panel,
+    front: to_centimeter(middle + to_front),
+    rear: to_centimeter(middle - to_front),
+  }.eased()
+}
+
+fn to_centimeter(place: Vector) -> Point {
+  Vector { x: place.x.round_to(2), y: place.y.round_to(2) }.nearest_point()
+}

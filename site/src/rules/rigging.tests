@@ -1,0 +1,27 @@
+import ./halls { box_with, panel_at }
+import ./survey { survey }
+import ./verdict { Limits }
+
+test "a new panel takes the first free letter, and a place beside the others" {
+  hall =
+    box_with([panel_at(:a, (2000, 5000), (5000, 5500)), panel_at(:c, (9000, 6000), (11_000, 6000))])
+  expect with_new_panel(hall)?.panel(:b) == panel_at(:b, (5500, 6000), (8500, 6000))
+}
+
+test "eight panels can be added, and no more" {
+  var hall = box_with([])
+  for _ in 0..8 { hall = with_new_panel(hall) else panic("there's room") }
+  expect with_new_panel(hall) is none
+}
+
+test "an aimed panel reaches its row from near its middle, which stays put" {
+  row = each(1..=10)
+  panel = panel_at(:a, (4000, 5000), (7000, 6000), bulge: each(-100, 0, 300))
+  turned = aimed(panel, box_with([]).speaker, box_with([]).seating.ear(row))
+  expect turned.arc().apex.distance_to(panel.arc().apex) < 0.01
+  expect (turned.chord() - panel.chord()).abs() <= 15 and turned.bulge == panel.bulge
+
+  paths =
+    survey(box_with([turned]), Limits {})[row - 1].heard.filter(path => path.route() == "Panel A")
+  expect paths.any(path => Vector.of(path.first.point).distance_to(panel.arc().apex) < 0.1)
+}
