@@ -125,7 +125,9 @@ hgroup p { margin: 0 }
 
 .evidence { display: grid; gap: 0.5rem 1.25rem; grid-template-columns: repeat(auto-fit, minmax(min(100%, 26rem), 1fr)); align-items: start }
 .arrivals { height: 13.5rem; font-size: 0.9rem }
-.arrivals :is(td, th) { padding-block: 0.3rem }
+.arrivals :is(td, th) { height: 2rem; padding: 0.2rem 0.5rem }
+.sheet tr { --row-background: var(--card) }
+.sheet th { background: var(--card) }
 .outcome { color: var(--muted-foreground) }
 .outcome[data-tone=helpful] { color: var(--helped); font-weight: 600 }
 .outcome[data-tone=echo] { color: var(--echo); font-weight: 600 }
@@ -149,6 +151,12 @@ hgroup p { margin: 0 }
 .row-card[aria-pressed=true] { border-color: var(--primary); box-shadow: 0 0 0 1px var(--primary) }
 .row-card .title { display: flex; gap: 0.4rem; align-items: center }
 .row-card small { color: var(--muted-foreground); font-size: 0.8rem }
+
+/* The hanging heights */
+
+.hanging > header { display: flex; flex-wrap: wrap; gap: 0.5rem 1rem; align-items: start; justify-content: space-between; margin-bottom: 0.5rem }
+.hanging small { display: block; color: var(--muted-foreground) }
+.hanging small.danger { color: var(--echo) }
 
 /* The inspector */
 

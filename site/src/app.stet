@@ -4,6 +4,7 @@ import widgets/toasts
 import widgets/tooltips
 import ./state/dragging
 import ./state/studio
+import ./views/hanging { HangingHeights }
 import ./views/inspector { Inspector }
 import ./views/rows { ChosenRow, EveryRow }
 import ./views/section { Section }
@@ -63,6 +64,7 @@ view Page() {
       <ChosenRow/>
       <Inspector/>
       <EveryRow/>
+      <HangingHeights/>
     </main>
     <toasts.ToastList/>
     <tooltips.Tooltips/>

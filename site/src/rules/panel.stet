@@ -51,3 +51,10 @@ pub fn Panel.eased(self) -> Panel {
 }
 
 pub fn Panel.pieces(self) -> List<Segment> { chain(@arc().outline()) }
+
+// The shape as someone underneath sees it.
+pub fn Panel.shape(self) -> Text {
+  if @bulge == 0 { return "Flat" }
+  radius = (1.0 / @arc().curvature.abs()).to_fixed(1)
+  "{if @bulge > 0 { "Convex" } else { "Concave" }}, radius {radius} m"
+}

@@ -86,8 +86,10 @@ fn arrival(id: Int, path: Reflection, outcome: Str, tone: Str) -> Arrival {
 
 view ArrivalTable(row: Row, limits: Limits) {
   live columns = [
-    column("route", "Path"), column("delay", "Delay"), column("level", "Strength"),
-    column("outcome", "Outcome"),
+    column("route", "Path", width: 170),
+    column("delay", "Delay", width: 80),
+    column("level", "Strength", width: 90),
+    column("outcome", "Outcome", width: 165),
   ]
   live table = data_table.table(arrivals(row, limits), it => "{it.id}", @columns, is_paged: false)
 

@@ -1,0 +1,129 @@
+// The hanging schedule: where each panel goes, and what it does for the rows.
+import csv
+import fields
+import ./hall { Plan, headroom }
+import ./panel { Panel }
+import ./segment { Point, Segment }
+import ./surface { Surface }
+import ./survey { Row }
+import ./vector { in_meters }
+import ./verdict { Limits }
+
+// A place where a rod holds a panel. The height is above the floor of the first row.
+pub data Hanger { along: Int, height: Int, rod: Int }
+pub Hanger is fields.Fields
+
+pub data Hanging {
+  panel: Panel,
+  front: Hanger,
+  middle: Hanger,
+  rear: Hanger,
+  // The least height above the stage or the steps that are right below the panel.
+  clearance: Int,
+  helped_rows: List<Int>,
+  echoed_rows: List<Int>,
+}
+
+pub fn Hanging.is_too_low(self) -> Bool { @clearance < headroom }
+
+pub fn schedule(plan: Plan, rows: [Row], limits: Limits) -> List<Hanging> {
+  claim result.size == plan.panels.size
+  claim every i, it in result {
+    it.panel == plan.panels[i]
+      and holds(it.front, it.panel.front, plan)
+      and holds(it.rear, it.panel.rear, plan)
+  }
+
+  plan.panels.map(panel => Hanging {
+    panel,
+    front: hanger(panel.front, plan),
+    middle: hanger(panel.arc().apex.nearest_point(), plan),
+    rear: hanger(panel.rear, plan),
+    clearance: clearance(panel, plan),
+    helped_rows: rows_helped_by(:panel(panel.letter), rows, limits),
+    echoed_rows: rows_echoed_by(:panel(panel.letter), rows, limits),
+  })
+}
+
+// A rod of the listed length, hung from the roof at the listed place, ends exactly at the point.
+spec fn holds(it: Hanger, point: Point, plan: Plan) -> Bool {
+  it.along == point.x and it.height == point.y and plan.height - it.rod == point.y
+}
+
+fn hanger(point: Point, plan: Plan) -> Hanger {
+  Hanger { along: point.x, height: point.y, rod: plan.height - point.y }
+}
+
+// A straight piece comes closest to the floor at one of its own ends, or over the edge of a step.
+fn clearance(panel: Panel, plan: Plan) -> Int {
+  edges = plan.seating.floor(plan.length).map(corner => corner.x)
+  var least = plan.height
+  for piece in panel.pieces() {
+    for end in [piece.from, piece.to] { least = min(least, end.y - plan.seating.floor_at(end.x)) }
+    for x in edges {
+      least = min(least, (height_over(piece, x) else continue) - plan.seating.floor_at(x))
+    }
+  }
+
+  least
+}
+
+fn height_over(piece: Segment, x: Int) -> Int? {
+  (from, to) = (piece.from, piece.to)
+  if x <= min(from.x, to.x) or x >= max(from.x, to.x) { return none }
+  from.y + (to.y - from.y) * (x - from.x) / (to.x - from.x)
+}
+
+fn rows_helped_by(surface: Surface, rows: [Row], limits: Limits) -> List<Int> {
+  rows
+    .filter(
+      row => row.heard.any(path => limits.effect_of(path) == :helpful and path.strikes(surface))
+    )
+    .map(row => row.number)
+}
+
+pub fn rows_echoed_by(surface: Surface, rows: [Row], limits: Limits) -> List<Int> {
+  rows
+    .filter(
+      row => row.heard.any(path => limits.effect_of(path) == :echo and path.culprit() == surface)
+    )
+    .map(row => row.number)
+}
+
+// Writes ascending numbers as in "1–3, 7".
+pub fn runs(numbers: [Int]) -> Text {
+  var spans = List<(Int, Int)>()
+  for number in numbers {
+    if edit spans.last() is some(span) and span.1 + 1 == number {
+      span.1 = number
+    } else {
+      spans.push((number, number))
+    }
+  }
+
+  spans.map(((first, last)) => if first == last { "{first}" } else { "{first}–{last}" }).join(", ")
+}
+
+// The first character tells a spreadsheet that the text is UTF-8.
+pub fn to_csv(hangings: [Hanging]) -> Text {
+  var sheet = csv.Writer.for_people(',', [:words, :words])
+  sheet.write_row([
+    "Panel",
+    "Point",
+    "From front wall (m)",
+    "Height (m)",
+    "Rod (m)",
+    "Shape",
+    "Finish",
+  ])
+  for it in hangings {
+    for (point, at) in [("Front end", it.front), ("Middle", it.middle), ("Rear end", it.rear)] {
+      figures = [at.along, at.height, at.rod].map(length => "{in_meters(length)}")
+      sheet.write_row(
+        [it.panel.letter.capital(), point] + figures + [it.panel.shape(), it.panel.finish.label]
+      )
+    }
+  }
+
+  "\u{feff}{sheet.take_text()}"
+}

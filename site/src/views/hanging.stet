@@ -1,0 +1,96 @@
+// The table of hanging heights.
+import browser
+import fields
+import icons { Icon }
+import extra/data_table { column }
+import ../rules/schedule { Hanger, Hanging, runs, schedule, to_csv }
+import ../rules/vector { in_meters }
+import ../state/studio
+
+live hangings = schedule(studio.hall, studio.rows, studio.limits)
+
+data Line {
+  name: Text,
+  shape: Text,
+  front: Hanger,
+  middle: Hanger,
+  rear: Hanger,
+  clearance: Int,
+  is_too_low: Bool,
+  helps: Text,
+  echoes: Text,
+}
+
+Line is fields.Fields
+
+fn line_for(it: Hanging) -> Line {
+  Line {
+    name: it.panel.name(),
+    shape: "{in_meters(it.panel.chord())} m. {it.panel.shape()}",
+    front: it.front,
+    middle: it.middle,
+    rear: it.rear,
+    clearance: it.clearance,
+    is_too_low: it.is_too_low(),
+    helps: if it.helped_rows.is_empty() { "None" } else { runs(it.helped_rows) },
+    echoes: if it.echoed_rows.is_empty() { "None" } else { runs(it.echoed_rows) },
+  }
+}
+
+pub view HangingHeights() {
+  live columns = [
+    column("name", "Panel"),
+    column("front.height", "Front end"),
+    column("middle.height", "Middle"),
+    column("rear.height", "Rear end"),
+    column("clearance", "Headroom"),
+    column("helps", "Helps rows", sortable: false),
+    column("echoes", "Echoes in rows", sortable: false),
+  ]
+  live table = data_table.table(@hangings.map(line_for), it => it.name, @columns)
+
+  <section class="sheet hanging" aria-labelledby="hanging-title">
+    <header>
+      <hgroup>
+        <h2 id="hanging-title">"Hanging heights"</h2>
+        <p>
+          "Heights are above the floor of row 1, distances are from the front wall, and rods hang from the roof."
+        </p>
+      </hgroup>
+      <button
+        disabled={@hangings.is_empty()}
+        on.click={Files.download(File([to_csv(@hangings)], "hanging-heights.csv"))}
+      >
+        <Icon name={icons.download}/>"Download CSV"
+      </button>
+    </header>
+    <data_table.Table table={@table} label="Hanging heights" empty="There are no panels to hang.">
+      view cell(line, field) { <Cell line={line} field={field}/> }
+    </data_table.Table>
+  </section>
+}
+
+view Cell(line: Line, field: Str) {
+  <div>
+    match field {
+      "name" => {
+        <b>{line.name}</b>
+        <small>{line.shape}</small>
+      }
+      "front.height" => <Height hanger={line.front}/>
+      "middle.height" => <Height hanger={line.middle}/>
+      "rear.height" => <Height hanger={line.rear}/>
+      "clearance" => {
+        "{in_meters(line.clearance)} m"
+        if line.is_too_low { <small class="danger">"Too low to walk under"</small> }
+      }
+      "helps" => "{line.helps}"
+      else => "{line.echoes}"
+    }
+  </div>
+}
+
+view Height(hanger: Hanger) {
+  <b>"{in_meters(hanger.height)} m"</b>
+  <small>"at {in_meters(hanger.along)} m, rod {in_meters(hanger.rod)} m"</small>
+}

@@ -1,0 +1,46 @@
+import test_tabs { BrowserTab, css, open_tab }
+import ../pages { open_with }
+import ../rules/halls { box_with, panel_at }
+
+with test_tabs
+
+fn open_two() -> BrowserTab {
+  open_with(box_with([
+    panel_at(:a, (4000, 6000), (6000, 6000)),
+    panel_at(:c, (16_000, 2000), (19_000, 6000), bulge: -500),
+  ]))
+}
+
+// Panel C's chord is 5 m, so its radius is 6.5 m, and its middle is 0.4 m forward of the chord's
+// and 0.3 m above it.
+test "every panel's heights are listed" {
+  tab = open_two()
+  expect tab.texts(css(".hanging td b"))
+    == ["Panel A", "6.00 m", "6.00 m", "6.00 m", "Panel C", "2.00 m", "4.30 m", "6.00 m"]
+  expect tab.texts(css(".hanging tbody tr:last-child small")) == [
+    "5.00 m. Concave, radius 6.5 m",
+    "at 16.00 m, rod 6.00 m",
+    "at 17.10 m, rod 3.70 m",
+    "at 19.00 m, rod 2.00 m",
+    "Too low to walk under",
+  ]
+}
+
+// Panel A's ends reflect to 6.5 m and 11.05 m along, and its front end is over the stage's edge.
+test "a panel's headroom, and the rows that it helps" {
+  tab = open_two()
+  expect tab.texts(css(".hanging tbody tr:first-child td"))[4..] == ["5.40 m", "2–6", "None"]
+}
+
+test "the download has the same figures" {
+  tab = open_two()
+  tab.click("Download CSV")
+  lines = tab.downloads()[0].text().replace("\"", "").lines()
+  expect lines.size == 7 and lines[1] == "A,Front end,4.00,6.00,2.00,Flat,Timber"
+  expect lines[5] == "C,Middle,17.10,4.30,3.70,Concave, radius 6.5 m,Timber"
+}
+
+test "a hall with no panels has nothing to hang" {
+  tab = open_with(box_with([]))
+  expect tab.is_visible("There are no panels to hang.") and tab.is_disabled("Download CSV")
+}
