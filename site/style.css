@@ -52,6 +52,16 @@
 .tally .none { color: var(--dim) }
 .tally .none svg { opacity: 0.4 }
 
+.stage > footer { display: flex; flex-wrap: wrap; gap: 0.2rem 1.5rem; justify-content: space-between; padding: 0.3rem 1rem 0.7rem; color: var(--dim); font-size: 0.85rem }
+.stage > footer p { margin: 0 }
+.legend { display: flex; flex-wrap: wrap; gap: 0.2rem 0.8rem; margin: 0; padding: 0; list-style: none }
+.legend li { display: flex; gap: 0.3rem; align-items: center; margin: 0 }
+.legend li::before { content: ""; width: 0.9rem; border-top: 2px solid var(--tone, var(--ink)) }
+.legend .blocked::before { border-top: 2px dotted var(--dim) }
+
+/* Under the stage, the zoom buttons cover no row's badge. */
+.stage .zoomable-buttons { inset: auto auto 0.5rem 1rem }
+
 .section { display: block; width: 100%; user-select: none; stroke-linejoin: round; stroke-linecap: round }
 .section polyline { fill: none }
 .section text { fill: var(--dim); font-size: 13px }
@@ -177,4 +187,22 @@ hgroup p { margin: 0 }
   main > * { grid-column: 1 / -1 }
   .stage, .chosen-row { grid-column: 1 }
   .inspector { grid-area: 1 / 2 / 3 }
+}
+
+/* Help */
+
+dialog.help { width: min(38rem, 100% - 2rem); max-width: none }
+dialog.help h2 { outline: none }
+
+/* Paper */
+
+@media print {
+  .stage { color-scheme: light }
+  .tools, .letters, .knob, .body .reach, .zoomable-buttons, .stage > footer p, .hanging > header button { display: none !important }
+  .inspector > :first-child { display: none }
+  .page { padding: 0 }
+  main { display: block }
+  main > * { margin-bottom: 1rem }
+  .sheet, .row-card { break-inside: avoid }
+  .arrivals { height: auto }
 }

@@ -1,71 +1,58 @@
-import icons { Icon }
-import widgets/shortcuts
+import widgets/shortcuts { Command }
 import widgets/toasts
 import widgets/tooltips
 import ./state/dragging
+import ./state/selection
 import ./state/studio
 import ./views/hanging { HangingHeights }
+import ./views/help { Help }
 import ./views/inspector { Inspector }
+import ./views/masthead { Masthead }
 import ./views/rows { ChosenRow, EveryRow }
-import ./views/section { Section }
-import ./views/tally { Tally }
+import ./views/section { Stage }
 
-type Command = undo | redo | cancel_drag
+type Shortcut = undo | redo | cancel_drag | previous_row | next_row | help
 
-live commands: List<shortcuts.Command<Command>> = [
-  shortcuts.Command { id: Command.undo, label: "Undo", keys: "mod+z" },
-  shortcuts.Command { id: Command.redo, label: "Redo", keys: "mod+shift+z" },
-  shortcuts.Command { id: Command.cancel_drag, label: "Cancel a drag", keys: "escape" },
+const commands: List<Command<Shortcut>> = [
+  Command { id: Shortcut.undo, label: "Undo", keys: "mod+z" },
+  Command { id: Shortcut.redo, label: "Redo", keys: "mod+shift+z" },
+  Command { id: Shortcut.cancel_drag, label: "Cancel a drag", keys: "escape" },
+  Command { id: Shortcut.previous_row, label: "Previous row", keys: "[" },
+  Command { id: Shortcut.next_row, label: "Next row", keys: "]" },
+  Command { id: Shortcut.help, label: "How it works", keys: "?" },
 ]
 
-fn run(command: Command) {
-  match command {
+var shows_help = false
+
+fn run(shortcut: Shortcut) {
+  match shortcut {
     :undo => studio.undo()
     :redo => studio.redo()
     :cancel_drag => dragging.cancel()
+    :previous_row => selection.choose_row(selection.row.number - 1)
+    :next_row => selection.choose_row(selection.row.number + 1)
+    :help => @shows_help = true
   }
 }
 
 view Page() {
   var listener = shortcuts.Listener()
 
-  <div class="page" on.keydown={if @listener.press(event, @commands) is some(id) { run(id) }}>
-    <header class="masthead">
-      <hgroup>
-        <h1>"Ceiling Reflector Shaper"</h1>
-        <p>"Bend the panels until every row hears an early reflection, and none hears an echo."</p>
-      </hgroup>
-      <div class="row tools">
-        <button
-          class="ghost icon"
-          aria-label="Undo"
-          data-tip="Undo"
-          disabled={not studio.can_undo}
-          on.click={studio.undo()}
-        >
-          <Icon name={icons.undo_2}/>
-        </button>
-        <button
-          class="ghost icon"
-          aria-label="Redo"
-          data-tip="Redo"
-          disabled={not studio.can_redo}
-          on.click={studio.redo()}
-        >
-          <Icon name={icons.redo_2}/>
-        </button>
-      </div>
-    </header>
+  <div
+    class="page"
+    on.keydown={if @listener.press(event, commands) is some(shortcut) { run(shortcut) }}
+  >
+    <Masthead on.help={@shows_help = true}/>
     <main>
-      <section class="stage" aria-label="Drawing">
-        <header><Tally rows={studio.rows}/></header>
-        <Section/>
-      </section>
+      <Stage/>
       <ChosenRow/>
       <Inspector/>
       <EveryRow/>
       <HangingHeights/>
     </main>
+    if @shows_help {
+      <Help on.close={@shows_help = false}><shortcuts.Sheet commands={commands}/></Help>
+    }
     <toasts.ToastList/>
     <tooltips.Tooltips/>
   </div>

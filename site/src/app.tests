@@ -1,4 +1,5 @@
-import test_tabs { css, open_tab }
+import test_tabs { BrowserTab, css, open_tab }
+import ./pages { saved, verdicts }
 
 with test_tabs
 
@@ -9,4 +10,55 @@ test "the first sketch has some rows of each kind" {
   expect tab.count(css(".listener")) == 16 and tab.count(css(".panel")) == 3
   expect tab.texts(css(".listener.echo text")) == ["5", "6", "7", "8"]
   expect tab.texts(css(".listener.nothing text")) == ["1", "2"]
+}
+
+test "an example takes the place of the hall, keeps the limits, and can be undone" {
+  tab = open_tab("/")
+  tab.type("Echo after", "55")
+  tab.click("Examples")
+  tab.click("The same hall, finished")
+  expect verdicts(tab) == "hhhhhhhhhhhhhhhh" and tab.value("Echo after") == "55.0"
+  tab.click("Undo")
+  expect verdicts(tab) == "nnhheeeehhhhhhhh"
+}
+
+fn open_file(tab: BrowserTab, text: Str) {
+  tab.add_file("hall.json", "application/json", text.bytes)
+  tab.type(css("input[type=file]"), "hall.json")
+}
+
+test "a design that's saved to a file opens in another browser" {
+  tab = open_tab("/")
+  tab.type("Echo from", "-11")
+  tab.click("Add a panel")
+  tab.click("Save to a file")
+  other = open_tab("/", browser: "laptop")
+  open_file(other, tab.downloads()[0].text())
+  expect saved(other) == saved(tab) and other.value("Echo from") == "-11.0"
+  expect other.count(css(".panel")) == 4
+}
+
+test "a file that's damaged, or whose hall can't be built, changes nothing" {
+  tab = open_tab("/")
+  tab.click("Save to a file")
+  good = tab.downloads()[0].text()
+  open_file(tab, each("", good[..50], good.replace("25000", "12000"), good.replace(`"b"`, `"a"`)))
+  expect tab.has_text(css(".toast"), "hall.json isn't a design that this page can open.")
+  expect tab.is_disabled("Undo")
+}
+
+test "the keys step through the rows, and stop at the first" {
+  tab = open_tab("/")
+  for _ in 0..9 { tab.press("[") }
+  tab.press("]")
+  expect tab.texts(css(".chosen-row h2")) == ["Row 2: Nothing helpful"]
+  expect tab.is_visible("No reflection within 30.0 ms reaches −8.0 dB.")
+}
+
+test "the help opens and closes" {
+  tab = open_tab("/")
+  tab.click("How it works")
+  expect tab.is_visible("Cancel a drag")
+  tab.click("Close")
+  expect not tab.is_visible("Cancel a drag")
 }

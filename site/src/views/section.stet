@@ -7,9 +7,28 @@ import ./frame { Frame, width }
 import ./handles { HangingPanel, Knob, Readout }
 import ./rays { Coverage, Paths }
 import ./room { Listener, Room, Speaker }
+import ./tally { Tally }
 
-pub view Section() {
-  <Zoomable label="Drawing"><Drawing/></Zoomable>
+pub view Stage() {
+  <section class="stage" aria-label="Drawing">
+    <header><Tally rows={studio.rows}/></header>
+    <Zoomable label="Drawing"><Drawing/></Zoomable>
+    <footer>
+      <p>"Drag a panel, its ends ● or its bulge ◆, the speaker, or the slope ▲. Click a seat."</p>
+      <Legend/>
+    </footer>
+  </section>
+}
+
+view Legend() {
+  <ul class="legend" aria-label="Lines in the drawing">
+    <li class="direct">"direct"</li>
+    <li class="helpful">"helpful"</li>
+    <li class="echo">"echo"</li>
+    <li class="in_between">"in between"</li>
+    <li class="faint">"faint"</li>
+    <li class="blocked">"blocked"</li>
+  </ul>
 }
 
 view Drawing() {

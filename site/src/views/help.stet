@@ -1,0 +1,33 @@
+// What the page works out, and what it leaves out.
+import widgets/dialog
+
+pub view Help(children: view(), on.close) {
+  <dialog.Dialog class="help" aria-labelledby="help-title" on.close={on.close()}>
+    <h2 id="help-title" tabindex="-1" autofocus>"How it works"</h2>
+    <p>
+      "Sound is followed from the speaker to each row through one and two bounces, off the panels, the roof and both walls. A reflection counts only if nothing stands in the way of any leg of its path."
+    </p>
+    <h3>"Verdicts"</h3>
+    <p>
+      "A row has an "
+      <b>"echo"</b>
+      " if any reflection is both later and at least as strong as the echo limits. Otherwise it's "
+      <b>"helped"</b>
+      " if any is early enough and strong enough, and otherwise it gets "
+      <b>"nothing"</b> "."
+    </p>
+    <p>
+      "The strongest echo is the one that's named. If it has bounced twice, the blame goes to the surface that adds more to its delay."
+    </p>
+    <h3>"Strength"</h3>
+    <p>
+      "Strength is an estimate at 1 kHz. It allows for distance, the finish, the spreading or focusing of a curve, the size of a panel, and a voice being quieter behind. The floor absorbs sound, and listeners don't block it. There are no side walls and no reverberation."
+    </p>
+    <h3>"Keys"</h3>
+    <p>
+      "Tab to a handle, and move it with the arrow keys. Shift makes the steps five times as large."
+    </p>
+    children()
+    <footer><button type="button" on.click={on.close()}>"Close"</button></footer>
+  </dialog.Dialog>
+}
