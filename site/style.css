@@ -98,6 +98,16 @@
 .paths .blocked { stroke: var(--dim); stroke-width: 1.2; stroke-dasharray: 2 5 }
 .paths .stop { stroke: var(--ink); stroke-width: 1.8 }
 
+.coverage, .paths { transition: opacity 0.4s }
+.clapping :is(.coverage, .paths) { opacity: 0.25 }
+.wavefront { pointer-events: none; stroke-width: 3 }
+.bounces-0 { stroke: var(--ink) }
+.bounces-1 { stroke: #ffc878 }
+.bounces-2 { stroke: #6cb8ff; stroke-width: 2.6 }
+.clock { color: var(--dim); font-variant-numeric: tabular-nums }
+.clap-button { min-width: 9.5rem; color: #111823; background: var(--wood) }
+.clap-button:hover { background: #ffc878 }
+
 .panel .rods { stroke: light-dark(#b4bbc6, #46556e); stroke-width: 1 }
 .panel .face { stroke-width: 5 }
 .panel text { fill: var(--ink); font-size: 15px; font-weight: 600 }
@@ -198,7 +208,7 @@ dialog.help h2 { outline: none }
 
 @media print {
   .stage { color-scheme: light }
-  .tools, .letters, .knob, .body .reach, .zoomable-buttons, .stage > footer p, .hanging > header button { display: none !important }
+  .tools, .clap-button, .letters, .knob, .body .reach, .zoomable-buttons, .stage > footer p, .hanging > header button { display: none !important }
   .inspector > :first-child { display: none }
   .page { padding: 0 }
   main { display: block }

@@ -3,6 +3,7 @@ import extra/zoomable { Zoomable }
 import ../state/dragging
 import ../state/studio
 import ../state/selection
+import ./clap { Clap, ClapButton }
 import ./frame { Frame, width }
 import ./handles { HangingPanel, Knob, Readout }
 import ./rays { Coverage, Paths }
@@ -11,7 +12,7 @@ import ./tally { Tally }
 
 pub view Stage() {
   <section class="stage" aria-label="Drawing">
-    <header><Tally rows={studio.rows}/></header>
+    <header><Tally rows={studio.rows}/><ClapButton/></header>
     <Zoomable label="Drawing"><Drawing/></Zoomable>
     <footer>
       <p>"Drag a panel, its ends ● or its bulge ◆, the speaker, or the slope ▲. Click a seat."</p>
@@ -36,6 +37,7 @@ view Drawing() {
 
   <svg
     class="section"
+    class.clapping={clap.is_clapping}
     viewBox="0 0 {width} {@frame.height()}"
     role="group"
     aria-label="The hall in side view"
@@ -55,6 +57,7 @@ view Drawing() {
       />
     }
     <Paths row={selection.row} speaker={studio.hall.speaker} limits={studio.limits} frame={@frame}/>
+    <Clap plan={studio.hall} frame={@frame}/>
     <Speaker plan={studio.hall} frame={@frame}/>
     <Knob handle={:speaker} plan={studio.hall} frame={@frame}/>
     for panel in studio.hall.panels {

@@ -1,0 +1,27 @@
+import ./examples { Example }
+import ./survey { survey }
+import ./verdict { Limits }
+
+// The two are worked out in different ways, so each is a check on the other.
+test "the wavefront passes each ear just when the survey says that a reflection does" {
+  hall = each(Example.first_sketch, Example.vault, Example.bare).hall()
+  all = flights(hall)
+  for row in survey(hall, Limits {}) {
+    ear = Vector.of(row.ear)
+    for path in row.heard {
+      if path.level < -14 { continue }
+      traveled = Vector.of(hall.speaker).distance_to(ear) + F64(path.delay.units) * 0.0343
+      specks =
+        all.filter(it => it.bounces == path.contacts().size).filter_map(it => it.position(traveled))
+      expect specks.any(speck => speck.distance_to(ear) < 0.35)
+    }
+  }
+}
+
+test "no sound leaves the hall" {
+  hall = Example.first_sketch.hall()
+  for flight in flights(hall) {
+    end = flight.ray.at(flight.to - flight.from).nearest_point()
+    expect 0 <= end.x <= hall.length and 0 <= end.y <= hall.height
+  }
+}
