@@ -188,6 +188,9 @@ hgroup p { margin: 0 }
 .fields { display: grid; gap: 0.55rem 0.7rem; grid-template-columns: 1fr 1fr }
 .hint { margin: 0; color: var(--muted-foreground); font-size: 0.85rem }
 
+.warning-line { display: flex; gap: 0.5rem; align-items: start; justify-content: start; text-align: start; white-space: normal }
+.warning-line:hover span { text-decoration: underline }
+
 .letters { display: flex; flex-wrap: wrap; gap: 0.3rem }
 .letters [aria-pressed] { width: 2.25rem; padding-inline: 0 }
 .letters [aria-pressed=true] { color: var(--primary-foreground); background: var(--primary); border-color: var(--primary) }

@@ -8,6 +8,7 @@ import ../state/panels
 import ../state/selection
 import ../state/studio
 import ./inputs { Fields, FinishField }
+import ./warnings { Warnings }
 
 table Tab | label: Str {
   panels  | "Panels"
@@ -44,6 +45,7 @@ pub view Inspector() {
         "Delay and strength are measured against the direct sound. One echo outweighs any help."
       </p>
     </div>
+    <Warnings/>
   </aside>
 }
 

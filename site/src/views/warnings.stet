@@ -1,0 +1,37 @@
+// Every surface that causes an echo, and the rows that hear it.
+import ../rules/schedule { rows_echoed_by, runs }
+import ../rules/surface { Surface, reflectors }
+import ../state/selection
+import ../state/studio
+import ./tally { Mark }
+
+data Warning { key surface: Surface, rows: List<Int> }
+
+live warnings = reflectors(studio.hall)
+  .map(it => Warning {
+    surface: it.surface,
+    rows: rows_echoed_by(it.surface, studio.rows, studio.limits),
+  })
+  .filter(warning => not warning.rows.is_empty())
+
+pub view Warnings() {
+  <section class="sheet stack warnings" aria-labelledby="warnings-title">
+    <h2 id="warnings-title">"Echo warnings"</h2>
+    for warning in @warnings {
+      <button class="plain warning-line" on.click={selection.choose_row(warning.rows[0])}>
+        <Mark kind={:echo}/>
+        <span>
+          <b>{warning.surface.label()}</b>
+          " echoes in {if warning.rows.size == 1 { "row" } else { "rows" }} {runs(warning.rows)}"
+        </span>
+      </button>
+    }
+    <p class="hint">
+      if @warnings.is_empty() {
+        "No row hears an echo."
+      } else {
+        "To cure an echo, put a panel across its red path, or give the surface an absorbing finish."
+      }
+    </p>
+  </section>
+}
