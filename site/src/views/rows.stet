@@ -6,6 +6,7 @@ import ../rules/reflection { Decibels, Milliseconds, Reflection }
 import ../rules/survey { Row }
 import ../rules/verdict { Limits }
 import ../state/selection
+import ../state/sound
 import ../state/studio
 import ./chart { LargeChart, SmallChart, span_for }
 import ./tally { Mark }
@@ -24,6 +25,13 @@ pub view ChosenRow() {
         <p>{words.reason(@row.verdict, studio.limits)}</p>
       </hgroup>
       <div class="row tools">
+        <button
+          data-tip="Plays a tap by itself, and then as this row hears it"
+          aria-busy={sound.play.running}
+          on.click={sound.play(@row)}
+        >
+          <Icon name={icons.volume_2}/>"Listen"
+        </button>
         <button
           class="ghost icon"
           aria-label="Previous row"
