@@ -1,5 +1,6 @@
 import test_tabs { BrowserTab, css, open_tab }
-import ./pages { saved, verdicts }
+import ./pages { open_with, saved, verdicts }
+import ./rules/halls { largest }
 
 with test_tabs
 
@@ -61,4 +62,22 @@ test "the help opens and closes" {
   expect tab.is_visible("Cancel a drag")
   tab.click("Close")
   expect not tab.is_visible("Cancel a drag")
+}
+
+test "the largest hall can be shaped" {
+  tab = open_with(largest())
+  for _ in 0..10 { tab.press_in("Move Panel C", "up") }
+  expect tab.count(css(".row-card")) == 30 and tab.count(css(".hanging tbody tr")) == 8
+  expect tab.value("Front end up") == "11.10" and tab.is_disabled("Add a panel")
+}
+
+test "the page fits a phone" {
+  tab = open_tab("/")
+  tab.resize(390, 800)
+  expect not tab.overflows_horizontally(css("html"))
+}
+
+test "nothing that someone does at random breaks the page" {
+  set_time_limit(120s)
+  open_tab("/").run_random_steps(60)
 }
