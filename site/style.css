@@ -52,17 +52,17 @@
 .tally .none { color: var(--dim) }
 .tally .none svg { opacity: 0.4 }
 
-.stage > footer { display: flex; flex-wrap: wrap; gap: 0.2rem 1.5rem; justify-content: space-between; padding: 0.3rem 1rem 0.7rem; color: var(--dim); font-size: 0.85rem }
+.stage > footer { display: grid; gap: 0.1rem; padding: 0.2rem 8.5rem 0.7rem 1rem; color: var(--dim); font-size: 0.85rem }
 .stage > footer p { margin: 0 }
 .legend { display: flex; flex-wrap: wrap; gap: 0.2rem 0.8rem; margin: 0; padding: 0; list-style: none }
 .legend li { display: flex; gap: 0.3rem; align-items: center; margin: 0 }
 .legend li::before { content: ""; width: 0.9rem; border-top: 2px solid var(--tone, var(--ink)) }
 .legend .blocked::before { border-top: 2px dotted var(--dim) }
 
-/* Under the stage, the zoom buttons cover no row's badge. */
-.stage .zoomable-buttons { inset: auto auto 0.5rem 1rem }
+/* In the footer, the zoom buttons cover nothing. */
+.stage .zoomable-buttons { inset: calc(100% + 0.5rem) 1rem auto auto }
 
-.section { display: block; width: 100%; user-select: none; stroke-linejoin: round; stroke-linecap: round }
+.section { display: block; width: 100%; user-select: none; touch-action: none; stroke-linejoin: round; stroke-linecap: round }
 .section polyline { fill: none }
 .section text { fill: var(--dim); font-size: 13px }
 
@@ -93,6 +93,7 @@
 .ray { stroke: var(--tone) }
 .coverage .ray { stroke-width: 1; opacity: 0.26 }
 .paths .ray { stroke-width: 2.2 }
+.paths .ray.in_between { stroke-width: 1.4 }
 .paths .ray.faint { stroke-width: 1; opacity: 0.45 }
 .paths .direct { stroke: var(--ink); stroke-width: 1.5 }
 .paths .blocked { stroke: var(--dim); stroke-width: 1.2; stroke-dasharray: 2 5 }
@@ -113,7 +114,7 @@
 .panel text { fill: var(--ink); font-size: 15px; font-weight: 600 }
 .panel.chosen text { fill: var(--wood) }
 
-.body, .knob { cursor: grab; outline: none; touch-action: none }
+.body, .knob { cursor: grab; outline: none }
 .held { cursor: grabbing }
 .knob .reach { fill: transparent }
 .body .reach { stroke: var(--wood); stroke-opacity: 0; stroke-width: 22 }
@@ -138,14 +139,14 @@ hgroup p { margin: 0 }
 
 .sheet { background: var(--card); border: 1px solid var(--border); border-radius: 12px; padding: 0.9rem 1.1rem }
 
-.chosen-row > header { display: flex; gap: 0.7rem; align-items: start; margin-bottom: 0.5rem }
+.chosen-row > header { display: flex; flex-wrap: wrap; gap: 0.7rem; align-items: start; margin-bottom: 0.5rem }
 .chosen-row > header .verdict-mark { width: 1.7rem; height: 1.7rem; margin-top: 0.1rem }
-.chosen-row hgroup { flex: 1; margin: 0 }
+.chosen-row hgroup { flex: 1 1 15rem; margin: 0 }
 .chosen-row .alert { margin-block: 0.5rem }
 
-.evidence { display: grid; gap: 0.5rem 1.25rem; grid-template-columns: repeat(auto-fit, minmax(min(100%, 26rem), 1fr)); align-items: start }
-.arrivals { height: 13.5rem; font-size: 0.9rem }
-.arrivals :is(td, th) { height: 2rem; padding: 0.2rem 0.5rem }
+.evidence { display: flex; flex-wrap: wrap; gap: 0.5rem 1.25rem; align-items: start }
+.evidence .chart { flex: 1 1 19rem; min-width: 0 }
+.arrivals { flex: 1 1 32rem; min-width: 0; height: 13.5rem; font-size: 0.9rem }
 .sheet tr { --row-background: var(--card) }
 .sheet th { background: var(--card) }
 .outcome { color: var(--muted-foreground) }
@@ -154,8 +155,12 @@ hgroup p { margin: 0 }
 .outcome[data-tone=in_between] { color: var(--between) }
 .outcome[data-tone=blocked] { font-style: italic }
 
+@media (min-width: 40.01rem) {
+  .arrivals :is(td, th) { height: 2rem; padding: 0.2rem 0.5rem }
+}
+
 .chart { display: block; width: 100%; height: auto }
-.chart.large { max-height: 15rem }
+.chart.large { max-height: 15rem; overflow: visible }
 .chart text { fill: var(--muted-foreground); font-size: 11.5px }
 .chart .zone { fill: var(--tone); opacity: 0.12 }
 .chart .zone-name { fill: var(--tone); font-weight: 600 }
@@ -206,6 +211,20 @@ hgroup p { margin: 0 }
 
 dialog.help { width: min(38rem, 100% - 2rem); max-width: none }
 dialog.help h2 { outline: none }
+
+/* Narrower windows */
+
+@media screen and (max-width: 86rem) {
+  .chart text { font-size: 14px }
+}
+
+@media screen and (max-width: 40rem) {
+  .page { padding-inline: 0.6rem }
+  .tally { font-size: 0.85rem; column-gap: 0.8rem }
+  .knob .reach { r: 26px }
+  .arrivals { height: auto; max-height: 24rem }
+  .stage > footer .legend { margin-right: -7.5rem }
+}
 
 /* Paper */
 

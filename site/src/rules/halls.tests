@@ -31,8 +31,14 @@ pub fn box_with(panels: List<Panel>) -> Hall {
 pub fn largest() -> Hall {
   panels = Letter.all.map(letter => {
     (x, y) = (1000 + Int(letter) * 5200, 9000 + Int(letter) * 800)
-    panel_at(letter, (x, y), (x + 5000, y + 500), bulge: if Int(letter) % 3 == 1 { -900 } else { 700 })
+    panel_at(
+      letter,
+      (x, y),
+      (x + 5000, y + 500),
+      bulge: if Int(letter) % 3 == 1 { -900 } else { 700 },
+    )
   })
+
   seating = Seating { rows: 30, first_row: 7000, spacing: 1250, rise: 300 }
   Hall.of(Plan { ..box(), length: 45_000, height: 18_000, seating, panels }) else panic("it fits")
 }

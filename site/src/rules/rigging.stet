@@ -25,7 +25,7 @@ pub fn with_new_panel(hall: Hall) -> Hall? {
     panel => (overlap(panel, hall.panels), (panel.front.y - hall.height * 3 / 4).abs())
   )
   for panel in choices {
-    if Hall.of(Plan { ..hall, panels: hall.panels + [panel] }) is some(found) { return found }
+    if Hall.of(Plan { ..hall, panels: copy hall.panels + [panel] }) is some(found) { return found }
   }
 
   none

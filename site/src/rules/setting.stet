@@ -7,24 +7,33 @@ import ./seating { FirstRow, Rise, RowCount, Spacing }
 import ./vector { in_meters, millimeters }
 import ./verdict { DelayLimit, LevelLimit, Limits }
 
-pub table Setting | label: Str        | unit: Str | step: F64 {
-  length          | "Length"          | "m"       | 0.5
-  height          | "Roof height"     | "m"       | 0.5
-  rows            | "Rows"            | ""        | 1.0
-  first_row       | "First row at"    | "m"       | 0.1
-  spacing         | "Row spacing"     | "m"       | 0.05
-  rise            | "Rise per row"    | "m"       | 0.01
-  speaker_x       | "Speaker along"   | "m"       | 0.05
-  speaker_y       | "Speaker up"      | "m"       | 0.05
-  front_x(Letter) | "Front end along" | "m"       | 0.05
-  front_y(Letter) | "Front end up"    | "m"       | 0.05
-  rear_x(Letter)  | "Rear end along"  | "m"       | 0.05
-  rear_y(Letter)  | "Rear end up"     | "m"       | 0.05
-  bulge(Letter)   | "Bulge"           | "m"       | 0.01
-  helpful_within  | "Helpful within"  | "ms"      | 1.0
-  helpful_from    | "Helpful from"    | "dB"      | 1.0
-  echo_after      | "Echo after"      | "ms"      | 1.0
-  echo_from       | "Echo from"       | "dB"      | 1.0
+pub table Setting | label: Str        | unit: Str {
+  length          | "Length"          | "m"
+  height          | "Roof height"     | "m"
+  rows            | "Rows"            | ""
+  first_row       | "First row at"    | "m"
+  spacing         | "Row spacing"     | "m"
+  rise            | "Rise per row"    | "m"
+  speaker_x       | "Speaker along"   | "m"
+  speaker_y       | "Speaker up"      | "m"
+  front_x(Letter) | "Front end along" | "m"
+  front_y(Letter) | "Front end up"    | "m"
+  rear_x(Letter)  | "Rear end along"  | "m"
+  rear_y(Letter)  | "Rear end up"     | "m"
+  bulge(Letter)   | "Bulge"           | "m"
+  helpful_within  | "Helpful within"  | "ms"
+  helpful_from    | "Helpful from"    | "dB"
+  echo_after      | "Echo after"      | "ms"
+  echo_from       | "Echo from"       | "dB"
+}
+
+// The finest difference that's kept.
+pub fn Setting.step(self) -> F64 {
+  if self == :rows { 1.0 } else if @is_limit() { 0.1 } else { 0.01 }
+}
+
+fn Setting.is_limit(self) -> Bool {
+  self is :helpful_within | :helpful_from | :echo_after | :echo_from
 }
 
 // Why a change wasn't made, as a sentence.
@@ -61,10 +70,10 @@ pub fn Setting.text_in(self, design: Design) -> Text? {
   "{in_meters(length)}"
 }
 
-// Lengths are rounded to a centimeter, and limits to a tenth.
+// Fails with a Refusal if the entry can't be used.
 pub fn Setting.entered(self, design: Design, typed: Str) -> Design {
   number = typed.trim().to_float() else fail Refusal { reason: "{@label} has to be a number." }
-  if self is :helpful_within | :helpful_from | :echo_after | :echo_from {
+  if @is_limit() {
     Design { ..design, limits: @put_in_limits(design.limits, number) }
   } else {
     Design { ..design, hall: checked(@put_in_plan(design.hall, number)) }

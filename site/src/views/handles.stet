@@ -11,6 +11,9 @@ pub view HangingPanel(panel: Panel, plan: Plan, frame: Frame, is_chosen: Bool) {
   live apex = panel.arc().apex.nearest_point()
   live roof = frame.y(plan.height)
 
+  // The letter goes underneath if there's no room for it below the roof.
+  live label_offset = if frame.y(@apex.y) - @roof < 36.0 { 30.0 } else { -18.0 }
+
   <g class="panel" class.chosen={is_chosen} data-panel={panel.letter.name}>
     <path
       class="rods"
@@ -19,7 +22,7 @@ pub view HangingPanel(panel: Panel, plan: Plan, frame: Frame, is_chosen: Bool) {
     <polyline class="face finish-{panel.finish.name}" points={@outline}/>
     <Grabbable handle={:panel(panel.letter, :whole)} class="body">
       <polyline class="reach" points={@outline}/>
-      <text x={frame.x(@apex.x)} y={frame.y(@apex.y) - 18.0} text-anchor="middle">
+      <text x={frame.x(@apex.x)} y={frame.y(@apex.y) + @label_offset} text-anchor="middle">
         {panel.letter.capital()}
       </text>
     </Grabbable>

@@ -121,3 +121,11 @@ test "the page goes on working when nothing can be saved" {
   tab.press_in("Move the rear end of Panel A", "shift+right")
   expect face(tab) == "210.8,151.2 447.1,151.2"
 }
+
+test "a finger drags a handle up and down, and doesn't scroll the page" {
+  tab = open_box()
+  tab.finger_down(css(".section"), 433.2, 151.2)
+  for y in [180.0, 220.0, 262.4] { tab.finger_move(css(".section"), 433.2, y) }
+  tab.finger_up()
+  expect saved(tab).hall.panels[0].rear == Point { x: 7000, y: 4000 }
+}

@@ -11,7 +11,7 @@ pub view Help(children: view(), on.close) {
     <p>
       "A row has an "
       <b>"echo"</b>
-      " if any reflection is both later and at least as strong as the echo limits. Otherwise it's "
+      " if any reflection comes after the echo delay and reaches the echo strength. Otherwise it's "
       <b>"helped"</b>
       " if any is early enough and strong enough, and otherwise it gets "
       <b>"nothing"</b> "."

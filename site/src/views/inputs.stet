@@ -25,7 +25,7 @@ view Field(setting: Setting) {
     <span class="input">
       <input
         type="number"
-        step={setting.step}
+        step={setting.step()}
         aria-label={setting.label}
         value={text}
         on.change={entries.enter(setting, value)}

@@ -83,3 +83,11 @@ test "a panel that can't be aimed stays as it is, and the page says why" {
   expect tab.has_text(css(".toast"), "Panel A has to stay inside the hall.")
     and tab.is_disabled("Undo")
 }
+
+test "any centimeter or tenth is a valid entry" {
+  tab = open_tab("/")
+  _ = tab.bounding_box("Bulge")  // This moves the test to Chromium, which checks steps.
+  enter(tab, "Rear end up", "6.33")
+  enter(tab, "Echo from", "-11.5")
+  expect tab.value("Rear end up") == "6.33" and tab.count(css("input:invalid")) == 0
+}

@@ -64,7 +64,8 @@ pub view Speaker(plan: Plan, frame: Frame) {
   </g>
 }
 
-// A listener, and the badge below the floor that gives the row's number and verdict.
+// A listener, and the badge below the floor that gives the row's number and verdict. The rows'
+// cards do the same job for the keyboard.
 pub view Listener(row: Row, frame: Frame, spacing: Int, is_chosen: Bool, on.choose) {
   live x = frame.x(row.ear.x)
   live width = meters(spacing) * frame.scale
@@ -73,6 +74,7 @@ pub view Listener(row: Row, frame: Frame, spacing: Int, is_chosen: Bool, on.choo
   <g
     class="listener {row.verdict.kind().name}"
     class.chosen={is_chosen}
+    role="presentation"
     data-row="{row.number}"
     on.click={on.choose()}
   >

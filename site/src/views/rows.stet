@@ -106,7 +106,6 @@ view ArrivalTable(row: Row, limits: Limits) {
     label="Arrivals"
     empty="No reflection reaches this row."
     class="arrivals"
-    cards={false}
   >
     view cell(it, field) {
       match field {
@@ -132,7 +131,10 @@ pub view EveryRow() {
         <button
           class="plain row-card"
           aria-pressed={row.number == selection.row.number}
-          on.click={selection.choose_row(row.number)}
+          on.click={
+            selection.choose_row(row.number)
+            Window.scroll_into_view("chosen-row")
+          }
         >
           <span class="title"><Mark kind={row.verdict.kind()}/><b>"Row {row.number}"</b></span>
           <SmallChart row={row} limits={studio.limits} span={@span}/>
