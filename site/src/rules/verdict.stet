@@ -51,11 +51,7 @@ pub type Verdict =
   | echo(culprit: Surface, strongest: Reflection)
   | nothing
 
-pub table Kind | label: Str {
-  helped       | "Helped"
-  echo         | "Echo"
-  nothing      | "Nothing"
-}
+pub type Kind = helped | echo | nothing
 
 pub fn Verdict.kind(self) -> Kind {
   match self {
