@@ -81,7 +81,6 @@ pub data Blocked { path: Reflection, clear_legs: Int, stop: Stop }
 pub fn Obstacles.block(self, path: Reflection) -> Blocked? {
   claim (result is none) == is_unobstructed(path, @plan)
 
-  proof unfold is_unobstructed(path, @plan)
   for clear_legs, leg in path.legs() {
     if @stop_on(leg) is some(stop) { return Blocked { path, clear_legs, stop } }
   }

@@ -62,10 +62,13 @@ pub proof fn no_crossing_is_missed(a: Segment, i: Int, b: Segment, j: Int, steps
   require meet_at(a, i, b, j, steps)
   claim a.touches(b)
 
+  // The shared point is inside both bounding boxes, so they overlap.
   blend_lies_between(a.from.x, a.to.x, i, steps)
   blend_lies_between(a.from.y, a.to.y, i, steps)
   blend_lies_between(b.from.x, b.to.x, j, steps)
   blend_lies_between(b.from.y, b.to.y, j, steps)
+
+  // Nor can either segment lie wholly to one side of the other.
   straddles(a, i, b, j, steps)
   straddles(b, j, a, i, steps)
 }
@@ -76,8 +79,6 @@ proof fn straddles(a: Segment, i: Int, b: Segment, j: Int, steps: Int) {
   require meet_at(a, i, b, j, steps)
   claim not b.is_to_one_side_of(a)
 
-  prove (b.from.x - a.from.x) * (steps - j) + (b.to.x - a.from.x) * j == (a.to.x - a.from.x) * i
-  prove (b.from.y - a.from.y) * (steps - j) + (b.to.y - a.from.y) * j == (a.to.y - a.from.y) * i
   prove a.side_of(b.from) * (steps - j) + a.side_of(b.to) * j == 0
 
   blend_lies_between(a.side_of(b.from), a.side_of(b.to), j, steps)
