@@ -67,3 +67,15 @@ test "two bounces add up their losses, and the wall is blamed and not the ceilin
 
   expect backward.culprit() == :rear_wall
 }
+
+// This is the concave panel above, turned upside down.
+test "a panel that's convex underneath gathers the sound that strikes its top" {
+  arc = Arc(Vector { x: 3.0, y: 6.0 }, Vector { x: 9.0, y: 6.0 }, bulge: 1.0)
+  bounce = Bounce {
+    reflector: Reflector { surface: :panel(:a), arc, finish: :plaster },
+    offset: 0.0,
+  }
+
+  found = measure(Point { x: 2000, y: 8000 }, [bounce], Point { x: 10_000, y: 8000 })
+  expect found.level == -0.4 and found.first.point == Point { x: 6000, y: 5005 }
+}

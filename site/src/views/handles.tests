@@ -129,3 +129,10 @@ test "a finger drags a handle up and down, and doesn't scroll the page" {
   tab.finger_up()
   expect saved(tab).hall.panels[0].rear == Point { x: 7000, y: 4000 }
 }
+
+test "each press of an arrow key is a step to undo" {
+  tab = open_box()
+  for _ in 0..2 { tab.press_in("Move Panel A", "up") }
+  tab.click("Undo")
+  expect saved(tab).hall.panels == [panel_at(:a, (3000, 6050), (7000, 6050))]
+}

@@ -1,5 +1,5 @@
 import test_tabs { BrowserTab, css, open_tab, role }
-import ../pages { open_with, verdicts }
+import ../pages { open_with, saved, verdicts }
 import ../rules/halls { box_with, panel_at }
 
 with test_tabs
@@ -90,4 +90,18 @@ test "any centimeter or tenth is a valid entry" {
   enter(tab, "Rear end up", "6.33")
   enter(tab, "Echo from", "-11.5")
   expect tab.value("Rear end up") == "6.33" and tab.count(css("input:invalid")) == 0
+}
+
+test "each finish goes to its own surface" {
+  tab = open_tab("/")
+  tab.click(role(:button, "Panel B"))
+  tab.type("Finish", "Plaster")
+  tab.click("Room")
+  tab.type("Front wall", "Perforated board")
+  tab.type("Roof", "Fabric absorber")
+  tab.type("Rear wall", "Timber")
+
+  hall = saved(tab).hall
+  expect hall.panels.map(panel => panel.finish) == [:timber, :plaster, :timber]
+  expect [hall.front_wall, hall.roof, hall.rear_wall] == [:perforated, :absorber, :timber]
 }

@@ -62,3 +62,18 @@ test "a row that can't see the speaker says so, and has no direct sound" {
   expect tab.count(css(".chosen-row .alert")) == 0
   expect tab.count(css(".large .direct")) == 1 and tab.count(css(".paths .direct")) == 1
 }
+
+test "the chart's axes are labeled to match" {
+  labels = open_row_5().texts(css(".large .axes text"))
+  expect labels[..5] == ["−30 dB", "−20 dB", "−10 dB", "0 dB", "+10 dB"]
+  expect labels[5..11] == ["0", "30", "60", "90", "120", "150"]
+}
+
+// In the bare box, the rear wall echoes in rows 3 to 6, with the roof in rows 4 to 7, and with the
+// front wall in rows 8 to 10. The roof helps rows 4 to 10, and the rear wall helps row 10.
+test "each card charts its own row, and the drawing has every path that matters" {
+  tab = open_with(box_with([]))
+  echoes = List.filled_by(10, i => tab.count(css(".row-card:nth-child({i + 1}) .stem.echo")))
+  expect echoes == [0, 0, 1, 2, 2, 2, 1, 1, 1, 1]
+  expect tab.count(css(".coverage .echo")) == 11 and tab.count(css(".coverage .helpful")) == 8
+}
