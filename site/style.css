@@ -155,7 +155,7 @@ hgroup p { margin: 0 }
 .outcome[data-tone=in_between] { color: var(--between) }
 .outcome[data-tone=blocked] { font-style: italic }
 
-@media (min-width: 40.01rem) {
+@media (min-width: 48rem) {
   .arrivals :is(td, th) { height: 2rem; padding: 0.2rem 0.5rem }
 }
 
@@ -218,7 +218,7 @@ dialog.help h2 { outline: none }
   .chart text { font-size: 14px }
 }
 
-@media screen and (max-width: 40rem) {
+@media screen and (width < 48rem) {
   .page { padding-inline: 0.6rem }
   .tally { font-size: 0.85rem; column-gap: 0.8rem }
   .knob .reach { r: 26px }
