@@ -1,6 +1,7 @@
 // Halls that the tests share.
+import random
 import ./hall { Hall, Plan }
-import ./panel { Letter, Panel }
+import ./panel { Finish, Letter, Panel }
 import ./seating { Seating }
 import ./segment { Point }
 
@@ -42,3 +43,47 @@ pub fn largest() -> Hall {
   seating = Seating { rows: 30, first_row: 7000, spacing: 1250, rise: 300 }
   Hall.of(Plan { ..box(), length: 45_000, height: 18_000, seating, panels }) else panic("it fits")
 }
+
+// A hall of any size, crowded with flat and curved panels of every finish.
+pub fn random_hall(seed: Int) -> Hall {
+  var rng = random.new(seed)
+  seating = Seating {
+    rows: rng.between(2, 12),
+    first_row: rng.between(400, 900) * 10,
+    spacing: rng.between(80, 150) * 10,
+    rise: rng.between(0, 60) * 10,
+  }
+
+  height = max(seating.level_of(seating.rows) + rng.between(240, 1100) * 10, 4000)
+  var plan = Plan {
+    length: max(seating.last_ear().x + rng.between(50, 1200) * 10, 10_000),
+    height,
+    seating,
+    speaker: Point {
+      x: rng.between(50, seating.stage_edge() / 10) * 10,
+      y: rng.between(160, if rng.chance(0.8) { 240 } else { height / 10 - 50 }) * 10,
+    },
+    front_wall: random_finish(edit rng),
+    roof: random_finish(edit rng),
+    rear_wall: random_finish(edit rng),
+  }
+
+  for letter in rng.sample(Letter.all, rng.between(2, 8)) {
+    for _ in 0..10 {
+      panels = copy plan.panels + [random_panel(edit rng, letter, plan)]
+      plan = Hall.of(Plan { ..plan, panels }) else continue
+      break
+    }
+  }
+
+  Hall.of(plan) else panic("the seats and the speaker fit")
+}
+
+fn random_panel(edit rng: random.Rng, letter: Letter, plan: Plan) -> Panel {
+  (x, y) = (rng.between(1, plan.length / 10) * 10, rng.between(100, plan.height / 10 - 1) * 10)
+  rear = (x + rng.between(0, 600) * 10, y + rng.between(-200, 200) * 10)
+  bulge = if rng.chance(0.4) { 0 } else { rng.between(-80, 80) * 10 }
+  Panel { ..panel_at(letter, (x, y), rear, bulge: bulge), finish: random_finish(edit rng) }
+}
+
+fn random_finish(edit rng: random.Rng) -> Finish { Finish.all[rng.below(Finish.all.size)] }
