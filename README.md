@@ -24,6 +24,7 @@ Bend the panels of a lecture hall's ceiling, and see which rows get helpful earl
 The brief left these open, and they were decided here:
 
 - Panels are circular arcs that reflect from both faces. A hall has up to 8 of them and 30 rows. They can't cross each other or leave the room, and one with under 2.4 m of headroom is marked but allowed.
+- A panel that lies right on a wall, the roof or the floor is in front of it, so it takes over the reflections there.
 - The floor absorbs sound, and listeners don't block it. There are no side walls and no reverberation.
 - Strength is an estimate at 1 kHz, relative to the direct sound. It allows for distance, finish, curvature (with at most 6 dB of focusing), the size of a reflector, and a voice being quieter behind. It hasn't been compared with measurements of a real hall.
 - If the direct sound is blocked, the row says so, and is judged against the direct sound that it would have had.

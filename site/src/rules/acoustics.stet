@@ -44,7 +44,11 @@ fn length_through(stops: [Vector]) -> F64 {
 
 fn contact(bounce: Bounce, source: Vector) -> Contact {
   lift = bounce.normal() * standoff.copysign(bounce.normal().dot(source - bounce.position()))
-  Contact { surface: bounce.reflector.surface, point: (bounce.position() + lift).nearest_point() }
+  Contact {
+    surface: bounce.reflector.surface,
+    spot: bounce.position().nearest_point(),
+    point: (bounce.position() + lift).nearest_point(),
+  }
 }
 
 // The energy that arrives, as a share of the direct sound's.

@@ -81,9 +81,18 @@ pub fn random_hall(seed: Int) -> Hall {
 
 fn random_panel(edit rng: random.Rng, letter: Letter, plan: Plan) -> Panel {
   (x, y) = (rng.between(1, plan.length / 10) * 10, rng.between(100, plan.height / 10 - 1) * 10)
-  rear = (x + rng.between(0, 600) * 10, y + rng.between(-200, 200) * 10)
+  (width, climb) = (rng.between(0, 600) * 10, rng.between(-200, 200) * 10)
+
+  // A drag leaves a panel resting against whatever stops it.
+  (front, rear) = match rng.below(12) {
+    0 => ((x, plan.height), (x + width, plan.height))
+    1 => ((plan.length, y), (plan.length, y - width))
+    2 => ((0, y - width), (0, y))
+    else => ((x, y), (x + width, y + climb))
+  }
+
   bulge = if rng.chance(0.4) { 0 } else { rng.between(-80, 80) * 10 }
-  Panel { ..panel_at(letter, (x, y), rear, bulge: bulge), finish: random_finish(edit rng) }
+  Panel { ..panel_at(letter, front, rear, bulge: bulge), finish: random_finish(edit rng) }
 }
 
 fn random_finish(edit rng: random.Rng) -> Finish { Finish.all[rng.below(Finish.all.size)] }

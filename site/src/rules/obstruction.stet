@@ -1,6 +1,6 @@
 // Decides whether anything stands in a path's way.
 import ./hall { Plan }
-import ./reflection { Reflection }
+import ./reflection { Contact, Reflection }
 import ./segment { Segment, chain }
 import ./surface { Surface, front_wall, rear_wall, roof }
 import ./vector { Vector }
@@ -18,14 +18,28 @@ spec fn misses(leg: Segment, pieces: [Segment]) -> Bool {
   every piece in pieces { not leg.touches(piece) }
 }
 
+// Whether nothing lies over a contact's surface, so closely that the legs stop short of it. A panel
+// that lies right on a wall, the roof or the floor is in front of that.
+spec fn is_exposed(contact: Contact, plan: Plan) -> Bool {
+  every panel in plan.panels {
+    contact.surface == :panel(panel.letter) or misses(contact.gap(), panel.pieces())
+  }
+    and every step in chain(plan.seating.floor(plan.length)) {
+      not contact.gap().touches(step) or step.side_of(contact.spot) == 0
+    }
+}
+
 pub spec fn is_unobstructed(path: Reflection, plan: Plan) -> Bool {
   opaque
 
-  is_clear(Segment { from: path.speaker, to: path.first.point }, plan) and match path.second {
-    none => is_clear(Segment { from: path.first.point, to: path.ear }, plan)
-    some(second) => is_clear(Segment { from: path.first.point, to: second.point }, plan)
-      and is_clear(Segment { from: second.point, to: path.ear }, plan)
-  }
+  is_clear(Segment { from: path.speaker, to: path.first.point }, plan)
+    and is_exposed(path.first, plan)
+    and match path.second {
+      none => is_clear(Segment { from: path.first.point, to: path.ear }, plan)
+      some(second) => is_clear(Segment { from: path.first.point, to: second.point }, plan)
+        and is_exposed(second, plan)
+        and is_clear(Segment { from: second.point, to: path.ear }, plan)
+    }
 }
 
 data Obstacle { surface: Surface, pieces: List<Segment> }
@@ -34,6 +48,9 @@ data Obstacle { surface: Surface, pieces: List<Segment> }
 pub type Obstacles { pub readonly plan: Plan, all: List<Obstacle> }
   claim every leg: Segment {
     is_clear(leg, @plan) == every obstacle in @all { misses(leg, obstacle.pieces) }
+  }
+  claim every contact: Contact {
+    is_exposed(contact, @plan) == every obstacle in @all { not obstacle.covers(contact) }
   }
 
 pub fn Obstacles.new(plan: Plan) -> Obstacles {
@@ -75,14 +92,35 @@ fn Obstacle.share_before(self, leg: Segment) -> F64 {
   share
 }
 
+// What lies over a contact's surface, if anything does.
+fn Obstacles.cover_on(self, contact: Contact) -> Stop? {
+  claim (result is none) == is_exposed(contact, @plan)
+
+  cover = try @all.first_where(obstacle => obstacle.covers(contact))
+  Stop { surface: cover.surface, place: Vector.of(contact.point) }
+}
+
+fn Obstacle.covers(self, contact: Contact) -> Bool {
+  gap = contact.gap()
+  match @surface {
+    :panel(_) => @surface != contact.surface and @pieces.any(piece => gap.touches(piece))
+    :floor => @pieces.any(step => gap.touches(step) and step.side_of(contact.spot) != 0)
+    :front_wall | :roof | :rear_wall => false
+  }
+}
+
 // A path that never arrives, because it's stopped after `clear_legs` of its legs.
 pub data Blocked { path: Reflection, clear_legs: Int, stop: Stop }
 
 pub fn Obstacles.block(self, path: Reflection) -> Blocked? {
   claim (result is none) == is_unobstructed(path, @plan)
 
+  contacts = path.contacts()
   for clear_legs, leg in path.legs() {
     if @stop_on(leg) is some(stop) { return Blocked { path, clear_legs, stop } }
+    if contacts.get(clear_legs) is some(contact) and @cover_on(contact) is some(stop) {
+      return Blocked { path, clear_legs, stop }
+    }
   }
 
   none

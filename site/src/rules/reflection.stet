@@ -9,8 +9,12 @@ pub type Decibels = Decimal(1)
 
 pub fn tenths(value: F64) -> Int { (value * 10.0).round().to_int_clamped(-100_000, 100_000) }
 
-// The point is a few millimeters off the surface, on the side that the sound comes from.
-pub data Contact { surface: Surface, point: Point }
+// The spot is on the surface. The path's legs meet at the point, which is a few millimeters off it,
+// on the side that the sound comes from.
+pub data Contact { surface: Surface, spot: Point, point: Point }
+
+// The last few millimeters of the way to the surface, which no leg covers.
+pub fn Contact.gap(self) -> Segment { Segment { from: @point, to: @spot } }
 
 pub data Reflection {
   speaker: Point,

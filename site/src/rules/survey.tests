@@ -1,4 +1,5 @@
 import ./halls { box, box_with, panel_at }
+import ./panel { Panel }
 
 fn row_in(plan: Plan, number: Int) -> Row { survey(plan, Limits {})[number - 1] }
 
@@ -51,6 +52,40 @@ test "of two panels in the way, the first is named" {
 test "a panel that hides the speaker is named" {
   hall = box_with([panel_at(:d, (9500, 1000), (9500, 3000))])
   expect row_in(hall, 4).hidden_by is none and row_in(hall, 5).hidden_by == :panel(:d)
+}
+
+test "a panel that lies on a wall or the roof takes over its reflection" {
+  (surface, delay, front, rear) = each(
+    (Surface.rear_wall, "58.2", (20_000, 500), (20_000, 7500)),
+    (Surface.front_wall, "11.6", (0, 1000), (0, 4000)),
+    (Surface.roof, "20.0", (2000, 8000), (12_000, 8000)),
+  )
+  row = row_in(box_with([panel_at(:a, front, rear)]), 5)
+  expect heard(row).has("Panel A {delay}") and blocker_of(surface.label(), row) == :panel(:a)
+  expect not row.heard.any(path => path.route() == surface.label())
+}
+
+test "an absorbing panel that's pushed against the rear wall cures its echoes" {
+  lining = Panel { ..panel_at(:a, (20_000, 0), (20_000, 8000)), finish: :absorber }
+  expect survey(box_with([lining]), Limits {}).all(row => row.verdict.kind() != :echo)
+}
+
+// Where the sound strikes, at x = 5.53, the two are 4 mm apart.
+test "a panel that leans on another covers it" {
+  panels = [panel_at(:a, (3000, 6000), (7000, 6000)), panel_at(:b, (3000, 5990), (6800, 5999))]
+  row = row_in(box_with(panels), 5)
+  expect heard(row).has("Panel B 10.7") and blocker_of("Panel A", row) == :panel(:b)
+}
+
+// The first bounce is at x = 7.18. The second is at x = 3.93, 3 mm under the stage.
+test "a panel reflects if it lies on the floor, but not from just under it" {
+  expect heard(row_in(box_with([panel_at(:a, (6000, 0), (9000, 0))]), 5)).has("Panel A 1.8")
+  sunk = Plan {
+    ..box_with([panel_at(:a, (3000, 597), (4000, 597))]),
+    speaker: Point { x: 500, y: 1600 },
+  }
+
+  expect blocker_of("Panel A", row_in(sunk, 1)) == :floor
 }
 
 type Bend = Int where -100 <= it <= 100

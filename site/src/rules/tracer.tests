@@ -41,7 +41,8 @@ fn Face.spans(self, place: Place, center: Place) -> Bool {
 fn Face.range(self, origin: Place, way: Place) -> F64? {
   center = @center else {
     slant = cross(way, @to - @from)
-    (range, share) = (cross(@from - origin, @to - @from) / slant, cross(@from - origin, way) / slant)
+    (range, share) =
+      (cross(@from - origin, @to - @from) / slant, cross(@from - origin, way) / slant)
     return if range > 1e-7 and 0.0 <= share <= 1.0 { range } else { none }
   }
 
@@ -63,7 +64,9 @@ data Leg { origin: Place, way: Place, range: F64, face: Int }
 fn Leg.end(self) -> Place { @origin + @way * @range }
 fn Leg.miss(self, ear: Place) -> F64 { cross(@way, ear - @origin) }
 
-fn are_parted(a: Leg, b: Leg, place: Place) -> Bool { (a.miss(place) > 0.0) != (b.miss(place) > 0.0) }
+fn are_parted(a: Leg, b: Leg, place: Place) -> Bool {
+  (a.miss(place) > 0.0) != (b.miss(place) > 0.0)
+}
 
 data Trace { angle: F64, legs: List<Leg> }
 
@@ -85,8 +88,11 @@ pub fn Model.new(plan: Plan) -> Model {
 fn faces_in(plan: Plan) -> List<Face> {
   var faces = plan.panels.map(face_of)
   (seats, top) = (plan.seating, plan.height)
-  var floor: List<Place> =
-    [at(0, 600), at(seats.first_row - 2000, 600), at(seats.first_row - 2000, 0)]
+  var floor: List<Place> = [
+    at(0, 600),
+    at(seats.first_row - 2000, 600),
+    at(seats.first_row - 2000, 0),
+  ]
   for step in 1..seats.rows {
     x = seats.first_row + step * seats.spacing - seats.spacing * 2 / 3
     floor.extend([at(x, (step - 1) * seats.rise), at(x, step * seats.rise)])
@@ -104,6 +110,7 @@ fn faces_in(plan: Plan) -> List<Face> {
   faces
 }
 
+// The panels come first among the faces, so one that lies on a wall is met before the wall is.
 fn Model.leg_from(self, origin: Place, way: Place) -> Leg? {
   var nearest: Leg? = none
   for i, face in @faces {
@@ -141,12 +148,15 @@ fn Model.fill(self, edit traces: List<Trace>, next: Trace, splits_left: Int) {
 
 fn Model.are_close(self, a: Trace, b: Trace) -> Bool {
   if a.legs.size != b.legs.size { return false }
-  for i in 1..a.legs.size {
-    if a.legs[i - 1].face != b.legs[i - 1].face { return false }
-    if distance(a.legs[i].way, b.legs[i].way) > 0.02 { return false }
+  for i, leg in a.legs {
+    other = b.legs[i]
+    if distance(leg.way, other.way) > 0.02 { return false }
 
-    // A panel that's seen edge on could hide between them.
-    if @faces.any(face => face.surface is :panel(_) and are_parted(a.legs[i - 1], b.legs[i - 1], face.from)) {
+    // It doesn't matter where the third leg ends. Before that, a panel that's seen edge on could
+    // hide between the two rays.
+    if i == 2 { break }
+    if leg.face != other.face { return false }
+    if @faces.any(face => face.surface is :panel(_) and are_parted(leg, other, face.from)) {
       return false
     }
   }
@@ -160,14 +170,32 @@ pub data Arrival { surfaces: List<Surface>, stops: List<Place>, delay: F64 }
 pub fn Model.arrivals(self, ear: Place) -> List<Arrival> {
   var found = List<Arrival>()
   for i in 1..@traces.size {
-    (a, b) = (@traces[i - 1], @traces[i])
-    for bounces in 1..min(a.legs.size, b.legs.size) {
-      if not are_parted(a.legs[bounces], b.legs[bounces], ear) { continue }
-      found.push(@arrival(@ray_between(a, b, bounces, ear) else continue, bounces, ear))
+    for bounces in 1..=2 {
+      @search(edit found, @traces[i - 1], @traces[i], bounces, ear, 4)
     }
   }
 
   found
+}
+
+// Near a focus, two paths can lie between rays that both just miss, so those are split again.
+fn Model.search(
+  self,
+  edit found: List<Arrival>,
+  a: Trace,
+  b: Trace,
+  bounces: Int,
+  ear: Place,
+  splits_left: Int,
+) {
+  if bounces >= min(a.legs.size, b.legs.size) { return }
+  if are_parted(a.legs[bounces], b.legs[bounces], ear) {
+    found.push(@arrival(@ray_between(a, b, bounces, ear) else return, bounces, ear))
+  } else if splits_left > 0 and a.legs[bounces].miss(ear).abs() < 0.02 {
+    middle = @trace((a.angle + b.angle) / 2.0)
+    @search(edit found, a, middle, bounces, ear, splits_left - 1)
+    @search(edit found, middle, b, bounces, ear, splits_left - 1)
+  }
 }
 
 // The ray that passes through the ear after this many bounces, before it meets anything else.
@@ -206,17 +234,24 @@ pub fn length_of(stops: [Place]) -> F64 {
 const doubt = 0.01
 
 // Whether a path comes within a centimeter of the end of a face or of skimming a curve, or starts
-// or ends that close to a face.
+// or ends that close to a face, or bounces where two faces can't be told apart.
 pub fn Model.is_marginal(self, stops: [Place]) -> Bool {
   for person in [stops[0], stops[stops.size - 1]] {
     if @faces.any(face => face.gap_to(person) < doubt) { return true }
   }
 
+  if stops.any(stop => @is_where_faces_meet(stop)) { return true }
   for i in 1..stops.size {
     if @faces.any(face => face.is_grazed(stops[i - 1], stops[i])) { return true }
   }
 
   false
+}
+
+// There's no doubt about a panel that lies exactly on a wall, or is over 3 mm from it.
+fn Model.is_where_faces_meet(self, place: Place) -> Bool {
+  gaps = @faces.map(face => face.gap_to(place)).filter(gap => gap < 0.003)
+  gaps.size > 1 and gaps.any(gap => gap > 1e-9)
 }
 
 fn Face.is_grazed(self, from: Place, to: Place) -> Bool {

@@ -5,7 +5,13 @@ const limits = Limits { helpful_within: 30, helpful_from: -6, echo_after: 50, ec
 
 fn off(surface: Surface, delay: Milliseconds, level: Decibels) -> Reflection {
   place = Point { x: 0, y: 0 }
-  Reflection { speaker: place, first: Contact { surface, point: place }, ear: place, delay, level }
+  Reflection {
+    speaker: place,
+    first: Contact { surface, spot: place, point: place },
+    ear: place,
+    delay,
+    level,
+  }
 }
 
 fn effect(delay: Milliseconds, level: Decibels) -> Effect {

@@ -8,14 +8,14 @@ import ./tracer { Arrival, Model, Place, distance, place_of }
 import ./verdict { Limits }
 
 fn stops_of(path: Reflection) -> List<Place> {
-  ([path.speaker] + path.contacts().map(it => it.point) + [path.ear]).map(place_of)
+  ([path.speaker] + path.contacts().map(it => it.spot) + [path.ear]).map(place_of)
 }
 
-// A contact is 5 mm off its surface, and is rounded to a millimeter.
+// A spot is rounded to a millimeter.
 fn is_same(path: Reflection, arrival: Arrival) -> Bool {
   if path.contacts().map(it => it.surface) != arrival.surfaces { return false }
   for i, stop in stops_of(path) {
-    if distance(stop, arrival.stops[i]) > 0.006 { return false }
+    if distance(stop, arrival.stops[i]) > 0.001 { return false }
   }
 
   true
