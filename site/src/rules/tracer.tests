@@ -3,7 +3,7 @@
 // real code, and has its own geometry, so that one slip can't be in both.
 import math { tau }
 import ./hall { Plan }
-import ./panel { Panel }
+import ./panel { Finish, Panel }
 import ./segment { Point }
 import ./surface { Surface }
 
@@ -70,12 +70,12 @@ fn are_parted(a: Leg, b: Leg, place: Place) -> Bool {
 
 data Trace { angle: F64, legs: List<Leg> }
 
-pub type Model { speaker: Place, faces: List<Face>, traces: List<Trace> }
+pub type Model { plan: Plan, speaker: Place, faces: List<Face>, traces: List<Trace> }
 
 const rays = 720
 
 pub fn Model.new(plan: Plan) -> Model {
-  var model = Model { speaker: place_of(plan.speaker), faces: faces_in(plan), traces: [] }
+  var model = Model { plan, speaker: place_of(plan.speaker), faces: faces_in(plan), traces: [] }
   var traces: List<Trace> = [model.trace(0.001)]
   for i in 1..=rays {
     model.fill(edit traces, model.trace(0.001 + tau * F64(i) / F64(rays)), 24)
@@ -164,8 +164,16 @@ fn Model.are_close(self, a: Trace, b: Trace) -> Bool {
   true
 }
 
-// The stops run from the speaker to the ear, and the delay is in milliseconds.
-pub data Arrival { surfaces: List<Surface>, stops: List<Place>, delay: F64 }
+// The stops run from the speaker to the ear. The figures are in milliseconds and decibels.
+pub data Arrival { surfaces: List<Surface>, stops: List<Place>, delay: F64, level: F64 }
+
+// This is none if leaving out either surface would shorten the path by about as much.
+pub fn Arrival.culprit(self) -> Surface? {
+  [speaker, first, second, ear] = @stops else return @surfaces[0]
+  lead = length_of([speaker, first, ear]) - length_of([speaker, second, ear])
+  if lead.abs() < 0.03 { return none }
+  @surfaces[if lead > 0.0 { 0 } else { 1 }]
+}
 
 pub fn Model.arrivals(self, ear: Place) -> List<Arrival> {
   var found = List<Arrival>()
@@ -221,10 +229,72 @@ fn Model.arrival(self, ray: Trace, bounces: Int, ear: Place) -> Arrival {
     surfaces: ray.legs[..bounces].map(leg => @faces[leg.face].surface),
     stops,
     delay: (length_of(stops) - distance(@speaker, ear)) / 0.343,
+    level: max(10.0 * @energy(ray, stops).log10(), -99.0),
   }
 }
 
-pub fn length_of(stops: [Place]) -> F64 {
+// The share of the direct sound's energy that arrives. The real code works out focusing from the
+// curvature, and this measures how far apart two rays end up.
+fn Model.energy(self, ray: Trace, stops: [Place]) -> F64 {
+  (bounces, ear, length) = (stops.size - 2, stops[stops.size - 1], length_of(stops))
+  widths = [-1e-9, 1e-9].filter_map(turn => @width_at(ear, ray, bounces, turn))
+  width = (widths[0] + widths[widths.size - 1]) / 2.0
+  var share = (distance(@speaker, ear) / length).powi(2) * min(length / width, 4.0)
+  share *= voice(ray.legs[0].way) / voice(heading(@speaker, ear))
+  for i, leg in ray.legs[..bounces] {
+    face = @faces[leg.face]
+    shown = distance(face.from, face.to) * dot(leg.way, face.normal(leg.end()))
+    before = length_of(stops[..i + 2])
+    zone = 0.343 * before * (length - before) / length
+    share *= reflected(@finish_of(face.surface)) * min(shown * shown / zone, 1.0)
+  }
+
+  share
+}
+
+// How wide the beam has become, in meters for each radian that it began with.
+fn Model.width_at(self, ear: Place, ray: Trace, bounces: Int, turn: F64) -> F64? {
+  beside = @trace(ray.angle + turn)
+  leg = try beside.legs.get(bounces)
+  if beside.legs[bounces - 1].face != ray.legs[bounces - 1].face { return none }
+  ((leg.miss(ear) - ray.legs[bounces].miss(ear)) / turn).abs()
+}
+
+fn voice(way: Place) -> F64 { 10.0.pow(-0.3 * (1.0 - way.x).powi(2)) }
+
+table reflected(finish: Finish) -> F64 {
+  :plaster    => 0.97
+  :timber     => 0.9
+  :perforated => 0.4
+  :absorber   => 0.05
+}
+
+fn Model.finish_of(self, surface: Surface) -> Finish {
+  match surface {
+    :front_wall => @plan.front_wall
+    :roof => @plan.roof
+    :rear_wall => @plan.rear_wall
+    :floor => panic("no ray leaves the floor")
+    :panel(letter) => @plan.panels.filter(panel => panel.letter == letter)[0].finish
+  }
+}
+
+// The first surface on the straight way from one place to another.
+pub fn Model.first_between(self, from: Place, to: Place) -> Surface? {
+  leg = try @leg_from(from, heading(from, to))
+  if leg.range < distance(from, to) { @faces[leg.face].surface } else { none }
+}
+
+pub fn Model.gap_to(self, surface: Surface, place: Place) -> F64 {
+  var least = 1e9
+  for face in @faces {
+    if face.surface == surface { least = min(least, face.gap_to(place)) }
+  }
+
+  least
+}
+
+fn length_of(stops: [Place]) -> F64 {
   var length = 0.0
   for i in 1..stops.size { length += distance(stops[i - 1], stops[i]) }
   length

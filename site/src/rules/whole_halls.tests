@@ -2,6 +2,7 @@
 import ./examples { Example }
 import ./hall { Hall }
 import ./halls { largest, random_hall }
+import ./obstruction { Blocked }
 import ./reflection { Reflection }
 import ./survey { Row, survey }
 import ./tracer { Arrival, Model, Place, distance, place_of }
@@ -26,32 +27,57 @@ fn is_rounded(tenths: Int, exact: F64) -> Bool { (F64(tenths) / 10.0 - exact).ab
 
 pub fn disagreements(hall: Hall) -> List<Text> {
   model = Model(hall)
-  survey(hall, Limits {})
-    .flat_map(row => disagreements_in(row, model).map(it => "row {row.number}: {it}"))
+  survey(hall, Limits {}).flat_map(row => {
+    arrivals = model.arrivals(place_of(row.ear))
+    found = arrivals.filter_map(arrival => miscount(arrival, row, model))
+      + row.heard.filter_map(path => misreport(path, arrivals, model))
+      + row.blocked.filter_map(blocked => wrong_stop(blocked, model))
+      + [wrong_shadow(row, place_of(hall.speaker), model)].filter_map(it => it)
+    found.map(it => "row {row.number}: {it}")
+  })
 }
 
-fn disagreements_in(row: Row, model: Model) -> List<Text> {
-  var found = List<Text>()
-  arrivals = model.arrivals(place_of(row.ear))
-  for arrival in arrivals {
-    times = row.heard.count(path => is_same(path, arrival))
-    if times != 1 and not model.is_marginal(arrival.stops) {
-      found.push("{arrival.surfaces.map(it => it.label()).join(" → ")} is counted {times} times")
-    }
+// Each path that the tracer finds has to be counted once.
+fn miscount(arrival: Arrival, row: Row, model: Model) -> Text? {
+  times = row.heard.count(path => is_same(path, arrival))
+  if times == 1 or model.is_marginal(arrival.stops) { return none }
+  "{arrival.surfaces.map(it => it.label()).join(" → ")} is counted {times} times"
+}
+
+// Each path that's counted has to be one that the tracer finds, with the same figures and blame.
+fn misreport(path: Reflection, arrivals: [Arrival], model: Model) -> Text? {
+  arrival = arrivals.first_where(it => is_same(path, it)) else {
+    return if model.is_marginal(stops_of(path)) { none } else { "{path.route()} doesn't arrive" }
   }
 
-  for path in row.heard {
-    arrival = arrivals.first_where(it => is_same(path, it)) else {
-      if not model.is_marginal(stops_of(path)) { found.push("{path.route()} doesn't arrive") }
-      continue
-    }
-
-    if not is_rounded(path.delay.units, arrival.delay) {
-      found.push("{path.route()} comes after {arrival.delay} ms, and not {path.delay}")
-    }
+  if not is_rounded(path.delay.units, arrival.delay) {
+    return "{path.route()} comes after {arrival.delay} ms, and not {path.delay}"
   }
 
-  found
+  if not is_rounded(path.level.units, arrival.level) {
+    return "{path.route()} comes at {arrival.level} dB, and not {path.level}"
+  }
+
+  culprit = try arrival.culprit()
+  if path.culprit() == culprit { none } else { "{path.route()} is the fault of {culprit.phrase()}" }
+}
+
+// A blocked path has to stop on the first thing in its way. If that's nothing, the surface at the
+// end of the leg is covered.
+fn wrong_stop(blocked: Blocked, model: Model) -> Text? {
+  leg = blocked.path.legs()[blocked.clear_legs]
+  (from, to) = (place_of(leg.from), place_of(leg.to))
+  stop = place_of(blocked.stop.place.nearest_point())
+  surface = model.first_between(from, to) else blocked.stop.surface
+  if surface == blocked.stop.surface and model.gap_to(surface, stop) < 0.01 { return none }
+  if model.is_marginal([from, to]) { return none }
+  "{blocked.path.route()} is stopped on {surface.phrase()}"
+}
+
+fn wrong_shadow(row: Row, speaker: Place, model: Model) -> Text? {
+  ear = place_of(row.ear)
+  if row.hidden_by == model.first_between(speaker, ear) { return none }
+  if model.is_marginal([speaker, ear]) { none } else { "the direct sound is misjudged" }
 }
 
 test "the survey agrees with the tracer in each example" {
@@ -65,4 +91,21 @@ test "the survey agrees with the tracer in the largest hall" {
 test "the survey agrees with the tracer in any hall" (seed: Int) {
   set_time_limit(120s)
   expect disagreements(random_hall(seed)) == []
+}
+
+// The comparison would pass in empty halls, or if it let every path off.
+test "the random halls have paths from panel to panel, and few paths are in doubt" {
+  var counted = 0, between_panels = 0, in_doubt = 0
+  for seed in 0..30 {
+    hall = random_hall(seed)
+    model = Model(hall)
+    paths = survey(hall, Limits {}).flat_map(row => row.heard)
+    counted += paths.size
+    between_panels += paths.count(
+      path => path.first.surface is :panel(_) and path.second?.surface is some(:panel(_))
+    )
+    in_doubt += paths.count(path => model.is_marginal(stops_of(path)))
+  }
+
+  expect between_panels >= 30 and in_doubt * 20 < counted
 }

@@ -22,3 +22,11 @@ test "a panel is blamed for its own echoes" {
   tab.press("enter")
   expect tab.count(css(".warning-line")) == 0 and tab.is_visible("No row hears an echo.")
 }
+
+test "an absorbing finish cures a panel's echoes, as the page says it will" {
+  tab = open_tab("/")
+  tab.click("Examples")
+  tab.click("A vault that focuses")
+  tab.type("Finish", "Fabric absorber")
+  expect tab.count(css(".warning-line")) == 0 and tab.count(css(".listener.echo")) == 0
+}
