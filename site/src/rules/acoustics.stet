@@ -20,9 +20,11 @@ const faintest = 1.26e-10
 // be out by, so a surface can be checked as an obstacle to the very legs that end on it.
 const standoff = 0.005
 
-// There have to be one or two bounces.
 pub fn measure(speaker: Point, bounces: [Bounce], ear: Point) -> Reflection {
+  require 1 <= bounces.size <= 2
   claim result.speaker == speaker and result.ear == ear
+  claim result.first.surface == bounces[0].reflector.surface
+  claim result.second?.surface == bounces.get(1)?.reflector.surface
 
   stops = [Vector.of(speaker)] + bounces.map(bounce => bounce.position()) + [Vector.of(ear)]
   detour = length_through(stops) - Vector.of(speaker).distance_to(Vector.of(ear))

@@ -39,8 +39,35 @@ data Strip { left: Shot, right: Shot }
 
 pub type Fan { route: Route, strips: List<Strip> }
 
+pub spec fn Fan.takes(self, source: Vector, first: Reflector, second: Reflector?) -> Bool {
+  identical(@route, Route { source, first, second })
+}
+
+pub spec fn Fan.keeps_to(self, reflectors: [Reflector]) -> Bool {
+  is_among(@route.first, reflectors)
+    and if @route.second is some(second) { is_among(second, reflectors) }
+}
+
+pub spec fn is_among(reflector: Reflector, reflectors: [Reflector]) -> Bool {
+  any other in reflectors { identical(other, reflector) }
+}
+
 // A fan for every route of one bounce or two. A curved panel may follow itself.
 pub fn fans(source: Vector, reflectors: [Reflector]) -> List<Fan> {
+  claim every first in reflectors {
+    any fan in result { fan.takes(source, first, none) }
+  }
+
+  claim every first in reflectors {
+    every second in reflectors {
+      if second.surface != first.surface or first.arc.curvature != 0.0 {
+        any fan in result { fan.takes(source, first, second) }
+      }
+    }
+  }
+
+  claim every fan in result { fan.keeps_to(reflectors) }
+
   var found = List<Fan>()
   for first in reflectors {
     single = spread(Route { source, first, second: none }, [])
@@ -59,6 +86,8 @@ pub fn fans(source: Vector, reflectors: [Reflector]) -> List<Fan> {
 }
 
 fn spread(route: Route, edges: [F64]) -> Fan {
+  claim identical(result.route, route)
+
   half_chord = route.first.arc.half_chord
   stops = ([-half_chord, half_chord] + edges).sorted_by(offset => offset.ordered_bits())
   var strips = List<Strip>()
@@ -130,8 +159,19 @@ fn Route.add_strips(self, edit strips: List<Strip>, left: Shot, right: Shot, spl
   }
 }
 
+pub spec fn Fan.is_route_of(self, path: [Bounce]) -> Bool {
+  match @route.second {
+    none => path.size == 1 and identical(path[0].reflector, @route.first)
+    some(second) => path.size == 2
+      and identical(path[0].reflector, @route.first)
+      and identical(path[1].reflector, second)
+  }
+}
+
 // The bounces of each path that this fan takes to the target. A concave surface may have several.
 pub fn Fan.paths_to(self, target: Vector) -> List<List<Bounce>> {
+  claim every path in result { @is_route_of(path) }
+
   @offsets_reaching(target).filter_map(offset => @route.bounces(offset))
 }
 

@@ -24,8 +24,29 @@ pub fn Surface.phrase(self) -> Text {
 
 pub data Reflector { surface: Surface, arc: Arc, finish: Finish }
 
+// Whether the hall has this surface, and it's one that reflects.
+pub spec fn reflects_in(surface: Surface, plan: Plan) -> Bool {
+  match surface {
+    :front_wall | :roof | :rear_wall => true
+    :floor => false
+    :panel(letter) => any panel in plan.panels { panel.letter == letter }
+  }
+}
+
 // The floor isn't among these, since carpet and people soak up what reaches it.
 pub fn reflectors(plan: Plan) -> List<Reflector> {
+  claim result.size == 3 + plan.panels.size
+  claim is_flat(result[0], :front_wall, front_wall(plan), plan.front_wall)
+  claim is_flat(result[1], :roof, roof(plan), plan.roof)
+  claim is_flat(result[2], :rear_wall, rear_wall(plan), plan.rear_wall)
+  claim every i, panel in plan.panels {
+    result[3 + i].surface == :panel(panel.letter)
+      and result[3 + i].finish == panel.finish
+      and identical(result[3 + i].arc, panel.arc())
+  }
+
+  claim every it in result { reflects_in(it.surface, plan) }
+
   var found: List<Reflector> = [
     flat(:front_wall, front_wall(plan), plan.front_wall),
     flat(:roof, roof(plan), plan.roof),
@@ -36,6 +57,12 @@ pub fn reflectors(plan: Plan) -> List<Reflector> {
   }
 
   found
+}
+
+spec fn is_flat(it: Reflector, surface: Surface, line: Segment, finish: Finish) -> Bool {
+  it.surface == surface
+    and it.finish == finish
+    and identical(it.arc, Arc(Vector.of(line.from), Vector.of(line.to)))
 }
 
 fn flat(surface: Surface, line: Segment, finish: Finish) -> Reflector {

@@ -5,7 +5,7 @@ import ./hall { Plan }
 import ./obstruction { Blocked, Obstacles, is_unobstructed }
 import ./reflection { Reflection }
 import ./segment { Point, Segment }
-import ./surface { Surface, reflectors }
+import ./surface { Surface, reflectors, reflects_in }
 import ./vector { Vector }
 import ./verdict { Limits, Verdict, is_fair, judge }
 
@@ -31,10 +31,23 @@ spec fn is_sound(row: Row, plan: Plan, limits: Limits) -> Bool {
   }
 }
 
+// Every path that any of the fans takes to the ear.
+spec fn found_by(all_fans: [Fan], speaker: Point, ear: Point) -> [Reflection] {
+  all_fans
+    .flat_map(fan => fan.paths_to(Vector.of(ear)))
+    .map(bounces => measure(speaker, bounces, ear))
+}
+
 pub fn survey(plan: Plan, limits: Limits) -> List<Row> {
   claim result.size == plan.seating.rows
   claim every i, row in result { row.number == i + 1 and row.ear == plan.seating.ear(i + 1) }
   claim every row in result { is_sound(row, plan, limits) }
+
+  // Each path that's found and is clear is counted once, and nothing else is.
+  claim every row in result {
+    found = found_by(fans(Vector.of(plan.speaker), reflectors(plan)), plan.speaker, row.ear)
+    is_permutation(row.heard, found.filter(path => is_unobstructed(path, plan)))
+  }
 
   all_fans = fans(Vector.of(plan.speaker), reflectors(plan))
   obstacles = Obstacles(plan)
@@ -46,6 +59,7 @@ pub fn survey(plan: Plan, limits: Limits) -> List<Row> {
 
 fn propose(all_fans: [Fan], speaker: Point, ear: Point) -> List<Reflection> {
   claim every path in result { path.speaker == speaker and path.ear == ear }
+  claim is_permutation(result, found_by(all_fans, speaker, ear))
 
   all_fans
     .flat_map(fan => fan.paths_to(Vector.of(ear)))
