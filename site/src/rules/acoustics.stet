@@ -20,11 +20,39 @@ const faintest = 1.26e-10
 // be out by, so a surface can be checked as an obstacle to the very legs that end on it.
 const standoff = 0.005
 
+// The contact names the bounce's surface and has its place. Its point is 5 mm from there along the
+// normal, on the side that the sound comes from.
+pub spec fn is_contact_at(contact: Contact, bounce: Bounce, source: Vector) -> Bool {
+  (place, normal) = (bounce.position(), bounce.normal())
+  contact.surface == bounce.reflector.surface
+    and contact.spot == place.nearest_point()
+    and if normal.dot(source - place) > 0.0 {
+      contact.point == (place + normal * 0.005).nearest_point()
+    }
+    and if normal.dot(source - place) < 0.0 {
+      contact.point == (place + normal * -0.005).nearest_point()
+    }
+}
+
+// How much farther it is by way of the bounces than straight, in meters.
+spec fn detour_by(bounces: [Bounce], speaker: Vector, ear: Vector) -> F64 {
+  (first, last) = (bounces[0].position(), bounces[bounces.size - 1].position())
+  outward = speaker.distance_to(first)
+  to_last = if bounces.size == 2 { outward + first.distance_to(last) } else { outward }
+  to_last + last.distance_to(ear) - speaker.distance_to(ear)
+}
+
 pub fn measure(speaker: Point, bounces: [Bounce], ear: Point) -> Reflection {
   require 1 <= bounces.size <= 2
   claim result.speaker == speaker and result.ear == ear
-  claim result.first.surface == bounces[0].reflector.surface
-  claim result.second?.surface == bounces.get(1)?.reflector.surface
+  claim is_contact_at(result.first, bounces[0], Vector.of(speaker))
+  claim match result.second {
+    none => bounces.size == 1
+    some(second) => bounces.size == 2 and is_contact_at(second, bounces[1], bounces[0].position())
+  }
+
+  claim result.delay.units
+    == tenths(detour_by(bounces, Vector.of(speaker), Vector.of(ear)) / 343.0 * 1000.0)
 
   stops = [Vector.of(speaker)] + bounces.map(bounce => bounce.position()) + [Vector.of(ear)]
   detour = length_through(stops) - Vector.of(speaker).distance_to(Vector.of(ear))
@@ -39,13 +67,16 @@ pub fn measure(speaker: Point, bounces: [Bounce], ear: Point) -> Reflection {
 }
 
 fn length_through(stops: [Vector]) -> F64 {
-  var length = 0.0
-  for i in 1..stops.size { length += stops[i - 1].distance_to(stops[i]) }
+  var length = stops[0].distance_to(stops[1])
+  for i in 2..stops.size { length += stops[i - 1].distance_to(stops[i]) }
   length
 }
 
 fn contact(bounce: Bounce, source: Vector) -> Contact {
-  lift = bounce.normal() * standoff.copysign(bounce.normal().dot(source - bounce.position()))
+  claim is_contact_at(result, bounce, source)
+
+  is_on_top = bounce.normal().dot(source - bounce.position()) < 0.0
+  lift = bounce.normal() * if is_on_top { -standoff } else { standoff }
   Contact {
     surface: bounce.reflector.surface,
     spot: bounce.position().nearest_point(),

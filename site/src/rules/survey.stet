@@ -3,9 +3,9 @@ import ./acoustics { measure }
 import ./fan { Fan, fans }
 import ./hall { Plan }
 import ./obstruction { Blocked, Obstacles, is_unobstructed }
-import ./reflection { Reflection }
+import ./reflection { Contact, Reflection }
 import ./segment { Point, Segment }
-import ./surface { Surface, reflectors, reflects_in }
+import ./surface { Reflector, Surface, reflectors, reflects_in }
 import ./vector { Vector }
 import ./verdict { Limits, Verdict, is_fair, judge }
 
@@ -31,6 +31,18 @@ spec fn is_sound(row: Row, plan: Plan, limits: Limits) -> Bool {
   }
 }
 
+// Whether a contact is on the line or the circle of the surface that it names.
+spec fn lies_on(contact: Contact, surfaces: [Reflector]) -> Bool {
+  any it in surfaces {
+    it.surface == contact.surface
+      and any offset: F64 { contact.spot == it.arc.point_at(offset).nearest_point() }
+  }
+}
+
+spec fn bounces_on(path: Reflection, surfaces: [Reflector]) -> Bool {
+  lies_on(path.first, surfaces) and if path.second is some(second) { lies_on(second, surfaces) }
+}
+
 // Every path that any of the fans takes to the ear.
 spec fn found_by(all_fans: [Fan], speaker: Point, ear: Point) -> [Reflection] {
   all_fans
@@ -42,6 +54,9 @@ pub fn survey(plan: Plan, limits: Limits) -> List<Row> {
   claim result.size == plan.seating.rows
   claim every i, row in result { row.number == i + 1 and row.ear == plan.seating.ear(i + 1) }
   claim every row in result { is_sound(row, plan, limits) }
+  claim every row in result {
+    every path in row.heard { bounces_on(path, reflectors(plan)) }
+  }
 
   // Each path that's found and is clear is counted once, and nothing else is.
   claim every row in result {
@@ -49,17 +64,24 @@ pub fn survey(plan: Plan, limits: Limits) -> List<Row> {
     is_permutation(row.heard, found.filter(path => is_unobstructed(path, plan)))
   }
 
-  all_fans = fans(Vector.of(plan.speaker), reflectors(plan))
+  surfaces = reflectors(plan)
+  all_fans = fans(Vector.of(plan.speaker), surfaces)
   obstacles = Obstacles(plan)
   List.filled_by(plan.seating.rows, i => {
     ear = plan.seating.ear(i + 1)
-    listen(i + 1, ear, propose(all_fans, plan.speaker, ear), obstacles, limits)
+    proposed = propose(all_fans, plan.speaker, ear)
+    listen(i + 1, ear, proposed, obstacles, limits)
   })
 }
 
 fn propose(all_fans: [Fan], speaker: Point, ear: Point) -> List<Reflection> {
   claim every path in result { path.speaker == speaker and path.ear == ear }
   claim is_permutation(result, found_by(all_fans, speaker, ear))
+  claim every surfaces: List<Reflector> {
+    if every fan in all_fans { fan.keeps_to(surfaces) } {
+      every path in result { bounces_on(path, surfaces) }
+    }
+  }
 
   all_fans
     .flat_map(fan => fan.paths_to(Vector.of(ear)))

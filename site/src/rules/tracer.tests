@@ -294,7 +294,7 @@ pub fn Model.gap_to(self, surface: Surface, place: Place) -> F64 {
   least
 }
 
-fn length_of(stops: [Place]) -> F64 {
+pub fn length_of(stops: [Place]) -> F64 {
   var length = 0.0
   for i in 1..stops.size { length += distance(stops[i - 1], stops[i]) }
   length

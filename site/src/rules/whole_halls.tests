@@ -5,7 +5,7 @@ import ./halls { largest, random_hall }
 import ./obstruction { Blocked }
 import ./reflection { Reflection }
 import ./survey { Row, survey }
-import ./tracer { Arrival, Model, Place, distance, place_of }
+import ./tracer { Arrival, Model, Place, distance, length_of, place_of }
 import ./verdict { Limits }
 
 fn stops_of(path: Reflection) -> List<Place> {
@@ -32,6 +32,9 @@ pub fn disagreements(hall: Hall) -> List<Text> {
     found = arrivals.filter_map(arrival => miscount(arrival, row, model))
       + row.heard.filter_map(path => misreport(path, arrivals, model))
       + row.blocked.filter_map(blocked => wrong_stop(blocked, model))
+      + (copy row.heard + row.blocked.map(it => it.path)).filter_map(
+        path => loose_legs(path, model)
+      )
       + [wrong_shadow(row, place_of(hall.speaker), model)].filter_map(it => it)
     found.map(it => "row {row.number}: {it}")
   })
@@ -60,6 +63,19 @@ fn misreport(path: Reflection, arrivals: [Arrival], model: Model) -> Text? {
 
   culprit = try arrival.culprit()
   if path.culprit() == culprit { none } else { "{path.route()} is the fault of {culprit.phrase()}" }
+}
+
+// Whether or not a path is clear, the legs that are checked have to be those of the sound that's
+// timed. Standing 5 mm off two surfaces can change their length by 0.07 ms, and rounding adds 0.05.
+fn loose_legs(path: Reflection, model: Model) -> Text? {
+  if path.contacts().any(it => model.gap_to(it.surface, place_of(it.point)) > 0.006) {
+    return "{path.route()} turns away from its surface"
+  }
+
+  corners = [place_of(path.speaker)] + path.legs().map(leg => place_of(leg.to))
+  delay = (length_of(corners) - distance(corners[0], place_of(path.ear))) / 0.343
+  if (F64(path.delay.units) / 10.0 - delay).abs() < 0.12 { return none }
+  "the legs of {path.route()} take {delay} ms, and not {path.delay}"
 }
 
 // A blocked path has to stop on the first thing in its way. If that's nothing, the surface at the
