@@ -42,6 +42,19 @@ pub spec fn is_unobstructed(path: Reflection, plan: Plan) -> Bool {
     }
 }
 
+// Whether this very surface is in a leg's way.
+pub spec fn stands_in(surface: Surface, leg: Segment, plan: Plan) -> Bool {
+  match surface {
+    :front_wall => leg.touches(front_wall(plan))
+    :roof => leg.touches(roof(plan))
+    :rear_wall => leg.touches(rear_wall(plan))
+    :floor => not misses(leg, chain(plan.seating.floor(plan.length)))
+    :panel(letter) => any panel in plan.panels {
+      panel.letter == letter and not misses(leg, panel.pieces())
+    }
+  }
+}
+
 data Obstacle { surface: Surface, pieces: List<Segment> }
 
 // Everything in a hall that can stop sound, cut into straight pieces once for all the paths.
@@ -51,6 +64,11 @@ pub type Obstacles { pub readonly plan: Plan, all: List<Obstacle> }
   }
   claim every contact: Contact {
     is_exposed(contact, @plan) == every obstacle in @all { not obstacle.covers(contact) }
+  }
+  claim every obstacle in @all {
+    every leg: Segment {
+      misses(leg, obstacle.pieces) or stands_in(obstacle.surface, leg, @plan)
+    }
   }
 
 pub fn Obstacles.new(plan: Plan) -> Obstacles {
@@ -73,6 +91,7 @@ pub data Stop { surface: Surface, place: Vector }
 // The first thing that a leg runs into.
 pub fn Obstacles.stop_on(self, leg: Segment) -> Stop? {
   claim (result is none) == is_clear(leg, @plan)
+  claim if result is some(stop) { stands_in(stop.surface, leg, @plan) }
 
   in_the_way = @all.filter(obstacle => obstacle.pieces.any(piece => leg.touches(piece)))
   nearest = try in_the_way.min_by(obstacle => obstacle.share_before(leg).ordered_bits())
@@ -95,6 +114,7 @@ fn Obstacle.share_before(self, leg: Segment) -> F64 {
 // What lies over a contact's surface, if anything does.
 fn Obstacles.cover_on(self, contact: Contact) -> Stop? {
   claim (result is none) == is_exposed(contact, @plan)
+  claim if result is some(stop) { stands_in(stop.surface, contact.gap(), @plan) }
 
   cover = try @all.first_where(obstacle => obstacle.covers(contact))
   Stop { surface: cover.surface, place: Vector.of(contact.point) }
@@ -112,8 +132,21 @@ fn Obstacle.covers(self, contact: Contact) -> Bool {
 // A path that never arrives, because it's stopped after `clear_legs` of its legs.
 pub data Blocked { path: Reflection, clear_legs: Int, stop: Stop }
 
+// The legs that are said to be clear are, and the surface that's named is in the way of the next.
+pub spec fn is_rightly_blocked(it: Blocked, plan: Plan) -> Bool {
+  opaque
+
+  legs = it.path.legs()
+  0 <= it.clear_legs < legs.size
+    and every i in 0..it.clear_legs { is_clear(legs[i], plan) }
+    and (stands_in(it.stop.surface, legs[it.clear_legs], plan)
+      or it.path.contacts().get(it.clear_legs) is some(contact)
+        and stands_in(it.stop.surface, contact.gap(), plan))
+}
+
 pub fn Obstacles.block(self, path: Reflection) -> Blocked? {
   claim (result is none) == is_unobstructed(path, @plan)
+  claim if result is some(blocked) { blocked.path == path and is_rightly_blocked(blocked, @plan) }
 
   contacts = path.contacts()
   for clear_legs, leg in path.legs() {

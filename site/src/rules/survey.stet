@@ -2,7 +2,9 @@
 import ./acoustics { measure }
 import ./fan { Fan, fans }
 import ./hall { Plan }
-import ./obstruction { Blocked, Obstacles, is_unobstructed }
+import ./obstruction {
+  Blocked, Obstacles, is_clear, is_rightly_blocked, is_unobstructed, stands_in,
+}
 import ./reflection { Contact, Reflection }
 import ./segment { Point, Segment }
 import ./surface { Reflector, Surface, reflectors, reflects_in }
@@ -31,6 +33,14 @@ spec fn is_sound(row: Row, plan: Plan, limits: Limits) -> Bool {
   }
 }
 
+// A row is hidden exactly when its direct sound is blocked, and whatever is named is in the way.
+spec fn names_its_blockers(row: Row, plan: Plan) -> Bool {
+  direct = Segment { from: plan.speaker, to: row.ear }
+  (row.hidden_by is none) == is_clear(direct, plan)
+    and if row.hidden_by is some(surface) { stands_in(surface, direct, plan) }
+    and every blocked in row.blocked { is_rightly_blocked(blocked, plan) }
+}
+
 // Whether a contact is on the line or the circle of the surface that it names.
 spec fn lies_on(contact: Contact, surfaces: [Reflector]) -> Bool {
   any it in surfaces {
@@ -53,15 +63,22 @@ spec fn found_by(all_fans: [Fan], speaker: Point, ear: Point) -> [Reflection] {
 pub fn survey(plan: Plan, limits: Limits) -> List<Row> {
   claim result.size == plan.seating.rows
   claim every i, row in result { row.number == i + 1 and row.ear == plan.seating.ear(i + 1) }
-  claim every row in result { is_sound(row, plan, limits) }
+  claim every row in result {
+    is_sound(row, plan, limits) and names_its_blockers(row, plan)
+  }
+
   claim every row in result {
     every path in row.heard { bounces_on(path, reflectors(plan)) }
   }
 
-  // Each path that's found and is clear is counted once, and nothing else is.
+  // Each path that's found and is clear is counted once, and the rest are listed as blocked.
   claim every row in result {
     found = found_by(fans(Vector.of(plan.speaker), reflectors(plan)), plan.speaker, row.ear)
     is_permutation(row.heard, found.filter(path => is_unobstructed(path, plan)))
+      and is_permutation(
+        row.blocked.map(it => it.path),
+        found.filter(path => not is_unobstructed(path, plan)),
+      )
   }
 
   surfaces = reflectors(plan)
@@ -98,6 +115,9 @@ fn listen(
 ) -> Row {
   claim result.number == number and result.ear == ear
   claim result.heard == proposed.filter(path => is_unobstructed(path, obstacles.plan))
+  claim result.blocked.map(it => it.path)
+    == proposed.filter(path => not is_unobstructed(path, obstacles.plan))
+  claim names_its_blockers(result, obstacles.plan)
   claim is_fair(result.verdict, result.heard, limits)
   claim every path in result.heard { proposed.has(path) and is_unobstructed(path, obstacles.plan) }
 
