@@ -7,7 +7,8 @@ import ./segment { Point, Segment }
 import ./surface { Surface }
 import ./survey { Row }
 import ./vector { in_meters }
-import ./verdict { Limits }
+import ./verdict { Limits, helps }
+import ./warning { lists_echoes, rows_echoed_by }
 
 // A place where a rod holds a panel. The height is above the floor of the first row.
 pub data Hanger { along: Int, height: Int, rod: Int }
@@ -32,6 +33,11 @@ pub fn schedule(plan: Plan, rows: [Row], limits: Limits) -> List<Hanging> {
     it.panel == plan.panels[i]
       and holds(it.front, it.panel.front, plan)
       and holds(it.rear, it.panel.rear, plan)
+  }
+
+  claim every it in result {
+    lists_help(it.helped_rows, :panel(it.panel.letter), rows, limits)
+      and lists_echoes(it.echoed_rows, :panel(it.panel.letter), rows, limits)
   }
 
   plan.panels.map(panel => Hanging {
@@ -74,18 +80,19 @@ fn height_over(piece: Segment, x: Int) -> Int? {
   from.y + (to.y - from.y) * (x - from.x) / (to.x - from.x)
 }
 
+spec fn lists_help(numbers: [Int], surface: Surface, rows: [Row], limits: Limits) -> Bool {
+  numbers
+    == rows
+      .filter(row => any path in row.heard { helps(path, limits) and path.strikes(surface) })
+      .map(row => row.number)
+}
+
 fn rows_helped_by(surface: Surface, rows: [Row], limits: Limits) -> List<Int> {
+  claim lists_help(result, surface, rows, limits)
+
   rows
     .filter(
       row => row.heard.any(path => limits.effect_of(path) == :helpful and path.strikes(surface))
-    )
-    .map(row => row.number)
-}
-
-pub fn rows_echoed_by(surface: Surface, rows: [Row], limits: Limits) -> List<Int> {
-  rows
-    .filter(
-      row => row.heard.any(path => limits.effect_of(path) == :echo and path.culprit() == surface)
     )
     .map(row => row.number)
 }

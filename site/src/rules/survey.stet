@@ -71,6 +71,10 @@ pub fn survey(plan: Plan, limits: Limits) -> List<Row> {
     every path in row.heard { bounces_on(path, reflectors(plan)) }
   }
 
+  claim every row in result {
+    if row.verdict is :echo(culprit, _) { reflects_in(culprit, plan) }
+  }
+
   // Each path that's found and is clear is counted once, and the rest are listed as blocked.
   claim every row in result {
     found = found_by(fans(Vector.of(plan.speaker), reflectors(plan)), plan.speaker, row.ear)

@@ -37,11 +37,11 @@ pub fn Limits.effect_of(self, reflection: Reflection) -> Effect {
   }
 }
 
-spec fn helps(reflection: Reflection, limits: Limits) -> Bool {
+pub spec fn helps(reflection: Reflection, limits: Limits) -> Bool {
   reflection.delay <= limits.helpful_within and reflection.level >= limits.helpful_from
 }
 
-spec fn echoes(reflection: Reflection, limits: Limits) -> Bool {
+pub spec fn echoes(reflection: Reflection, limits: Limits) -> Bool {
   reflection.delay > limits.echo_after and reflection.level >= limits.echo_from
 }
 
@@ -67,6 +67,7 @@ pub spec fn is_fair(verdict: Verdict, heard: [Reflection], limits: Limits) -> Bo
     :echo(culprit, strongest) => heard.has(strongest)
       and echoes(strongest, limits)
       and strongest.strikes(culprit)
+      and culprit == strongest.culprit()
       and every other in heard {
         if echoes(other, limits) { other.level <= strongest.level }
       }

@@ -1,23 +1,16 @@
 // Every surface that causes an echo, and the rows that hear it.
-import ../rules/schedule { rows_echoed_by, runs }
-import ../rules/surface { Surface, reflectors }
+import ../rules/schedule { runs }
+import ../rules/warning { warnings }
 import ../state/selection
 import ../state/studio
 import ./tally { Mark }
 
-data Warning { key surface: Surface, rows: List<Int> }
-
-live warnings = reflectors(studio.hall)
-  .map(it => Warning {
-    surface: it.surface,
-    rows: rows_echoed_by(it.surface, studio.rows, studio.limits),
-  })
-  .filter(warning => not warning.rows.is_empty())
+live listed = warnings(studio.hall, studio.rows, studio.limits)
 
 pub view Warnings() {
   <section class="sheet stack warnings" aria-labelledby="warnings-title">
     <h2 id="warnings-title">"Echo warnings"</h2>
-    for warning in @warnings {
+    for warning in @listed {
       <button class="plain warning-line" on.click={selection.choose_row(warning.rows[0])}>
         <Mark kind={:echo}/>
         <span>
@@ -27,7 +20,7 @@ pub view Warnings() {
       </button>
     }
     <p class="hint">
-      if @warnings.is_empty() {
+      if @listed.is_empty() {
         "No row hears an echo."
       } else {
         "To cure an echo, put a panel across its red path, or give the surface an absorbing finish."
