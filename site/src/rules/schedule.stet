@@ -6,12 +6,13 @@ import ./panel { Panel }
 import ./segment { Point, Segment }
 import ./surface { Surface }
 import ./survey { Row }
-import ./vector { in_meters }
+import ./vector { Meters, in_meters }
 import ./verdict { Limits, helps }
 import ./warning { lists_echoes, rows_echoed_by }
 
-// A place where a rod holds a panel. The height is above the floor of the first row.
-pub data Hanger { along: Int, height: Int, rod: Int }
+// A place where a rod holds a panel. The height is above the floor of the first row. The
+// figures are rounded here, so the ones that are proved are the ones that are shown.
+pub data Hanger { along: Meters, height: Meters, rod: Meters }
 pub Hanger is fields.Fields
 
 pub data Hanging {
@@ -19,20 +20,26 @@ pub data Hanging {
   front: Hanger,
   middle: Hanger,
   rear: Hanger,
-  // The least height above the stage or the steps that are right below the panel.
-  clearance: Int,
+  // The least height above the stage or the steps that are right below the panel, rounded down.
+  clearance: Meters,
   helped_rows: List<Int>,
   echoed_rows: List<Int>,
 }
 
-pub fn Hanging.is_too_low(self) -> Bool { @clearance < headroom }
+pub fn Hanging.is_too_low(self) -> Bool {
+  claim result == (@clearance < 2.40)
+
+  @clearance < in_meters(headroom)
+}
 
 pub fn schedule(plan: Plan, rows: [Row], limits: Limits) -> List<Hanging> {
   claim result.size == plan.panels.size
   claim every i, it in result {
     it.panel == plan.panels[i]
       and holds(it.front, it.panel.front, plan)
+      and holds(it.middle, it.panel.arc().apex.nearest_point(), plan)
       and holds(it.rear, it.panel.rear, plan)
+      and 0 <= clearance(it.panel, plan) - it.clearance.units * 10 < 10
   }
 
   claim every it in result {
@@ -45,19 +52,23 @@ pub fn schedule(plan: Plan, rows: [Row], limits: Limits) -> List<Hanging> {
     front: hanger(panel.front, plan),
     middle: hanger(panel.arc().apex.nearest_point(), plan),
     rear: hanger(panel.rear, plan),
-    clearance: clearance(panel, plan),
+    clearance: Meters.units(clearance(panel, plan).floor_div(10)),
     helped_rows: rows_helped_by(:panel(panel.letter), rows, limits),
     echoed_rows: rows_echoed_by(:panel(panel.letter), rows, limits),
   })
 }
 
-// A rod of the listed length, hung from the roof at the listed place, ends exactly at the point.
+// The listed place is the point's, to the nearest centimeter, and the listed height and rod add up
+// to the roof's height as that's shown.
 spec fn holds(it: Hanger, point: Point, plan: Plan) -> Bool {
-  it.along == point.x and it.height == point.y and plan.height - it.rod == point.y
+  (it.along.units * 10 - point.x).abs() <= 5
+    and (it.height.units * 10 - point.y).abs() <= 5
+    and it.height.units + it.rod.units == in_meters(plan.height).units
 }
 
 fn hanger(point: Point, plan: Plan) -> Hanger {
-  Hanger { along: point.x, height: point.y, rod: plan.height - point.y }
+  height = in_meters(point.y)
+  Hanger { along: in_meters(point.x), height, rod: in_meters(plan.height) - height }
 }
 
 // A straight piece comes closest to the floor at one of its own ends, or over the edge of a step.
@@ -125,7 +136,7 @@ pub fn to_csv(hangings: [Hanging]) -> Text {
   ])
   for it in hangings {
     for (point, at) in [("Front end", it.front), ("Middle", it.middle), ("Rear end", it.rear)] {
-      figures = [at.along, at.height, at.rod].map(length => "{in_meters(length)}")
+      figures = [at.along, at.height, at.rod].map(length => "{length}")
       sheet.write_row(
         [it.panel.letter.capital(), point] + figures + [it.panel.shape(), it.panel.finish.label]
       )

@@ -285,6 +285,24 @@ pub fn Model.first_between(self, from: Place, to: Place) -> Surface? {
   if leg.range < distance(from, to) { @faces[leg.face].surface } else { none }
 }
 
+// The least height of a panel above the floor, from a plumb line at every millimeter.
+pub fn Model.headroom_under(self, panel: Panel) -> F64 {
+  (face, floor) = (face_of(panel), @faces.filter(face => face.surface == :floor))
+  (below, up) = (-1.0, Place { x: 0.0, y: 1.0 })
+  var least = 1e9
+  for x in 0..=@plan.length {
+    foot = Place { x: F64(x) / 1000.0, y: below }
+    ends = [face.from, face.to].filter(end => end.x == foot.x).map(end => end.y - below)
+    for height in ends + [face.range(foot, up)].filter_map(it => it) {
+      for step in floor {
+        least = min(least, height - (step.range(foot, up) else continue))
+      }
+    }
+  }
+
+  least
+}
+
 pub fn Model.gap_to(self, surface: Surface, place: Place) -> F64 {
   var least = 1e9
   for face in @faces {

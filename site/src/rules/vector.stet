@@ -15,7 +15,11 @@ pub fn millimeters(length: F64) -> Coordinate {
 // A length as people read it, to the nearest centimeter.
 pub type Meters = Decimal(2)
 
-pub fn in_meters(millimeters: Int) -> Meters { Meters.units((millimeters + 5).floor_div(10)) }
+pub fn in_meters(millimeters: Int) -> Meters {
+  claim (result.units * 10 - millimeters).abs() <= 5
+
+  Meters.units((millimeters + 5).floor_div(10))
+}
 
 pub fn Vector.nearest_point(self) -> Point { Point { x: millimeters(@x), y: millimeters(@y) } }
 

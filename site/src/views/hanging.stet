@@ -4,7 +4,7 @@ import fields
 import icons { Icon }
 import extra/data_table { column }
 import ../rules/schedule { Hanger, Hanging, runs, schedule, to_csv }
-import ../rules/vector { in_meters }
+import ../rules/vector { Meters, in_meters }
 import ../state/studio
 
 live hangings = schedule(studio.hall, studio.rows, studio.limits)
@@ -15,7 +15,7 @@ data Line {
   front: Hanger,
   middle: Hanger,
   rear: Hanger,
-  clearance: Int,
+  clearance: Meters,
   is_too_low: Bool,
   helps: Text,
   echoes: Text,
@@ -81,7 +81,7 @@ view Cell(line: Line, field: Str) {
       "middle.height" => <Height hanger={line.middle}/>
       "rear.height" => <Height hanger={line.rear}/>
       "clearance" => {
-        "{in_meters(line.clearance)} m"
+        "{line.clearance} m"
         if line.is_too_low { <small class="danger">"Too low to walk under"</small> }
       }
       "helps" => "{line.helps}"
@@ -91,6 +91,6 @@ view Cell(line: Line, field: Str) {
 }
 
 view Height(hanger: Hanger) {
-  <b>"{in_meters(hanger.height)} m"</b>
-  <small>"at {in_meters(hanger.along)} m, rod {in_meters(hanger.rod)} m"</small>
+  <b>"{hanger.height} m"</b>
+  <small>"at {hanger.along} m, rod {hanger.rod} m"</small>
 }

@@ -1,4 +1,4 @@
-import test_tabs { BrowserTab, css, open_tab }
+import test_tabs { BrowserTab, css, open_tab, role }
 import ../pages { open_with }
 import ../rules/halls { box_with, panel_at }
 
@@ -43,4 +43,28 @@ test "the download has the same figures" {
 test "a hall with no panels has nothing to hang" {
   tab = open_with(box_with([]))
   expect tab.is_visible("There are no panels to hang.") and tab.is_disabled("Download CSV")
+}
+
+// The middle is 7.705 m up, so a height and a rod that were each rounded would come to 10.01 m.
+test "a height and its rod add up to the roof, on the page and in the download" {
+  tab = open_tab("/")
+  tab.click(role(:button, "Panel C"))
+  tab.type("Rear end up", "7.61")
+  tab.press("enter")
+  expect tab.texts(css(".hanging tbody tr:last-child b"))[2] == "7.71 m"
+  expect tab.texts(css(".hanging tbody tr:last-child small"))[2] == "at 12.75 m, rod 2.29 m"
+  tab.click("Download CSV")
+  expect tab.downloads()[0].text().replace("\"", "").lines()[8]
+    == "C,Middle,12.75,7.71,2.29,Flat,Timber"
+}
+
+// The first panel is 2.3975 m above the stage's edge.
+test "a panel that's marked too low isn't shown with 2.40 m of headroom" {
+  (panel, shown, marks) = each(
+    (panel_at(:a, (3000, 3000), (7000, 2990)), "2.39 m", 1),
+    (panel_at(:a, (3000, 3000), (7000, 3000)), "2.40 m", 0),
+  )
+  tab = open_with(box_with([panel]))
+  expect tab.texts(css(".hanging tbody td"))[4].starts_with(shown)
+  expect tab.count(css(".hanging .danger")) == marks
 }
