@@ -2,7 +2,7 @@
 import json { Json }
 import ./panel { Finish, Letter, Panel, longest, shortest }
 import ./seating { Seating, stage_height }
-import ./segment { Point, chains_touch }
+import ./segment { Point, Segment, chains_touch }
 
 // People need this much height wherever they walk.
 pub const headroom = 2400
@@ -56,7 +56,45 @@ pub fn Flaw.explanation(self) -> Text {
   }
 }
 
+// What a Hall promises, in the figures that its refusals give.
+spec fn fits_together(plan: Plan) -> Bool {
+  plan.seating.last_ear().x + 500 <= plan.length
+    and plan.seating.level_of(plan.seating.rows) + 2400 <= plan.height
+    and 500 <= plan.speaker.x <= plan.seating.stage_edge()
+    and 1600 <= plan.speaker.y <= plan.height - 500
+    and every panel in plan.panels { can_hang(panel, plan) }
+    and are_apart(plan.panels)
+}
+
+spec fn can_hang(panel: Panel, plan: Plan) -> Bool {
+  plan.panels.count(other => other.letter == panel.letter) <= 1
+    and panel.front.x <= panel.rear.x
+    and 500 <= panel.chord() <= 12_000
+    and panel.bulge.abs() <= panel.chord() / 40 * 10
+    and is_inside(panel.front, plan)
+    and is_inside(panel.rear, plan)
+    and every point in panel.arc().outline() { is_inside(point, plan) }
+}
+
+spec fn is_inside(point: Point, plan: Plan) -> Bool {
+  point.x >= 0 and point.x <= plan.length and point.y >= 0 and point.y <= plan.height
+}
+
+spec fn are_apart(panels: [Panel]) -> Bool {
+  every later in 0..panels.size {
+    every earlier in 0..later { not meet(panels[earlier].pieces(), panels[later].pieces()) }
+  }
+}
+
+spec fn meet(these: [Segment], those: [Segment]) -> Bool {
+  any this in these {
+    any that in those { this.touches(that) }
+  }
+}
+
 pub fn Plan.flaw(self) -> Flaw? {
+  claim (result is none) == fits_together(self)
+
   if @seating.last_ear().x > @length - margin { return :seats_too_long }
   if @seating.level_of(@seating.rows) > @height - headroom { return :seats_too_high }
   is_on_stage =
@@ -70,6 +108,8 @@ pub fn Plan.flaw(self) -> Flaw? {
 }
 
 fn Plan.crossing(self) -> Flaw? {
+  claim (result is none) == are_apart(@panels)
+
   pieces = @panels.map(panel => panel.pieces())
   for later in 0..pieces.size {
     for earlier in 0..later {
@@ -83,6 +123,8 @@ fn Plan.crossing(self) -> Flaw? {
 }
 
 fn Plan.flaw_in(self, panel: Panel) -> Flaw? {
+  claim (result is none) == can_hang(panel, self)
+
   letter = panel.letter
   if @panels.count(other => other.letter == letter) > 1 { return :letter_repeated(letter) }
   if not @encloses(panel.front) or not @encloses(panel.rear) { return :outside(letter) }
