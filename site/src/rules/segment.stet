@@ -88,3 +88,75 @@ proof fn blend_lies_between(from: Int, to: Int, i: Int, steps: Int) {
   require steps > 0, 0 <= i <= steps
   claim min(from, to) * steps <= from * (steps - i) + to * i <= max(from, to) * steps
 }
+
+// The other harm is a clear path that's thrown away. If `touches` says so, there's a shared point.
+pub proof fn no_crossing_is_made_up(a: Segment, b: Segment) {
+  require a.touches(b)
+  claim share_a_place(a, b)
+
+  (a_from, a_to) = (b.side_of(a.from), b.side_of(a.to))
+  (b_from, b_to) = (a.side_of(b.from), a.side_of(b.to))
+  prove a_from - a_to == b_to - b_from
+  if a_from != a_to {
+    // The lines cross, at a share of each segment that's given by how far its ends are from the
+    // other.
+    prove meet_at(a, a_from, b, -b_from, a_from - a_to)
+    if a_from > a_to {
+      is_shared(a, a_from, b, -b_from, a_from - a_to)
+    } else {
+      prove meet_at(a, -a_from, b, b_from, a_to - a_from)
+      is_shared(a, -a_from, b, b_from, a_to - a_from)
+    }
+  } else {
+    // They're on one line, so an end of one of them is on the other.
+    prove a_from == 0 and a_to == 0 and b_from == 0 and b_to == 0
+    prove a.holds(b.from) or a.holds(b.to) or b.holds(a.from) or b.holds(a.to)
+    if a.holds(b.from) {
+      (i, steps) = a.steps_to(b.from)
+      is_shared(a, i, b, 0, steps)
+    } else if a.holds(b.to) {
+      (i, steps) = a.steps_to(b.to)
+      is_shared(a, i, b, steps, steps)
+    } else if b.holds(a.from) {
+      (j, steps) = b.steps_to(a.from)
+      is_shared(a, 0, b, j, steps)
+    } else {
+      (j, steps) = b.steps_to(a.to)
+      is_shared(a, steps, b, j, steps)
+    }
+  }
+}
+
+spec fn share_a_place(a: Segment, b: Segment) -> Bool {
+  any steps: Int {
+    any i: Int {
+      any j: Int {
+        steps > 0 and 0 <= i <= steps and 0 <= j <= steps and meet_at(a, i, b, j, steps)
+      }
+    }
+  }
+}
+
+proof fn is_shared(a: Segment, i: Int, b: Segment, j: Int, steps: Int) {
+  require 0 < steps <= 100 * reach * reach, 0 <= i <= steps, 0 <= j <= steps
+  require meet_at(a, i, b, j, steps)
+  claim share_a_place(a, b)
+}
+
+spec fn Segment.holds(self, point: Point) -> Bool {
+  @side_of(point) == 0
+    and spans_overlap(@from.x, @to.x, point.x, point.x)
+    and spans_overlap(@from.y, @to.y, point.y, point.y)
+}
+
+// How many steps along the segment a point on it is, and out of how many.
+spec fn Segment.steps_to(self, point: Point) -> (Int, Int) {
+  require @holds(point)
+  claim 0 <= result.0 <= result.1 and 0 < result.1 <= 2 * reach
+  claim @from.x * (result.1 - result.0) + @to.x * result.0 == point.x * result.1
+  claim @from.y * (result.1 - result.0) + @to.y * result.0 == point.y * result.1
+
+  if @from.x != @to.x { return ((point.x - @from.x).abs(), (@to.x - @from.x).abs()) }
+  if @from.y != @to.y { return ((point.y - @from.y).abs(), (@to.y - @from.y).abs()) }
+  (0, 1)
+}
