@@ -72,3 +72,9 @@ test "a panel's headroom is what a plumb line finds" (seed: Int) {
     expect (F64(clearance(panel, hall)) / 1000.0 - model.headroom_under(panel)).abs() < 0.01
   }
 }
+
+test "a panel's shape is named as it's seen from below" {
+  shapes =
+    [500, 0, -500].map(bulge => panel_at(:a, (2000, 6000), (7000, 6000), bulge: bulge).shape())
+  expect shapes == ["Convex, radius 6.5 m", "Flat", "Concave, radius 6.5 m"]
+}
