@@ -3,10 +3,11 @@ import json
 import test_tabs { BrowserTab, css, open_tab }
 import ./rules/design { Design }
 import ./rules/hall { Hall }
+import ./rules/verdict { Limits }
 
-pub fn open_with(hall: Hall) -> BrowserTab {
+pub fn open_with(hall: Hall, limits: Limits = Limits {}) -> BrowserTab {
   tab = open_tab("/")
-  tab.store(:local, "design", json.encode(Design { hall }))
+  tab.store(:local, "design", json.encode(Design { hall, limits }))
   tab.reload()
   tab
 }

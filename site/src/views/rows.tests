@@ -77,3 +77,9 @@ test "each card charts its own row, and the drawing has every path that matters"
   expect echoes == [0, 0, 1, 2, 2, 2, 1, 1, 1, 1]
   expect tab.count(css(".coverage .echo")) == 11 and tab.count(css(".coverage .helpful")) == 8
 }
+
+test "an echo that has bounced twice names the other surface too" {
+  tab = open_with(box_with([]))
+  expect tab.texts(css(".chosen-row h2")) == ["Row 7: Echo from the rear wall"]
+  expect tab.has_text(css(".chosen-row hgroup p"), " dB, by way of the roof.")
+}
