@@ -25,6 +25,8 @@ pub fn Seating.stage_edge(self) -> Int { @first_row - front_aisle }
 
 pub fn Seating.ear(self, row: Int) -> Point {
   require 1 <= row <= @rows
+  claim result.x == @first_row + (row - 1) * @spacing
+  claim result.y == (row - 1) * @rise + 1200
 
   Point { x: @first_row + (row - 1) * @spacing, y: @level_of(row) + ear_height }
 }
@@ -44,8 +46,16 @@ pub fn Seating.floor_at(self, x: Int) -> Int {
   @level_of(((x - @step_of(1)) / @spacing + 1).clamp(1, @rows))
 }
 
+pub proof fn each_ear_is_over_its_own_step(seating: Seating, row: Int) {
+  require 1 <= row <= seating.rows
+  claim seating.ear(row).y == seating.floor_at(seating.ear(row).x) + 1200
+}
+
 // The corners of the floor, from the front wall to the rear wall.
 pub fn Seating.floor(self, hall_length: Coordinate) -> List<Point> {
+  claim result.first() == Point { x: 0, y: 600 }
+  claim result.last() == Point { x: hall_length, y: (@rows - 1) * @rise }
+
   var corners: List<Point> = [
     Point { x: 0, y: stage_height },
     Point { x: @stage_edge(), y: stage_height },

@@ -1,6 +1,6 @@
 // The things in a hall that sound can strike.
 import ./arc { Arc }
-import ./hall { Plan }
+import ./hall { Hall, Plan }
 import ./panel { Finish, Letter }
 import ./segment { Point, Segment }
 import ./vector { Vector }
@@ -80,4 +80,16 @@ pub fn roof(plan: Plan) -> Segment {
 pub fn rear_wall(plan: Plan) -> Segment {
   foot = Point { x: plan.length, y: plan.seating.floor_at(plan.length) }
   Segment { from: Point { x: plan.length, y: plan.height }, to: foot }
+}
+
+// The harm to rule out is a gap in the shell, which the other claims would take as it is. The walls
+// stand upright on the ends of the floor, and the roof joins their tops.
+pub proof fn the_shell_is_closed(hall: Hall) {
+  claim if hall.seating.floor(hall.length) returns floor {
+    floor.first() == front_wall(hall).from and floor.last() == rear_wall(hall).to
+  }
+
+  claim front_wall(hall).to == roof(hall).from and roof(hall).to == rear_wall(hall).from
+  claim roof(hall).from == Point { x: 0, y: hall.height }
+  claim roof(hall).to == Point { x: hall.length, y: hall.height }
 }
