@@ -62,9 +62,11 @@ pub proof fn no_crossing_is_missed(a: Segment, i: Int, b: Segment, j: Int, steps
   require meet_at(a, i, b, j, steps)
   claim a.touches(b)
 
-  // The shared point is inside both bounding boxes, so they overlap.
+  // The shared point is inside a's bounding box.
   blend_lies_between(a.from.x, a.to.x, i, steps)
   blend_lies_between(a.from.y, a.to.y, i, steps)
+
+  // It's inside b's too, so the boxes overlap.
   blend_lies_between(b.from.x, b.to.x, j, steps)
   blend_lies_between(b.from.y, b.to.y, j, steps)
 
@@ -81,6 +83,7 @@ proof fn straddles(a: Segment, i: Int, b: Segment, j: Int, steps: Int) {
 
   prove a.side_of(b.from) * (steps - j) + a.side_of(b.to) * j == 0
 
+  // Zero lies between the two sides, so they can't have the same sign.
   blend_lies_between(a.side_of(b.from), a.side_of(b.to), j, steps)
 }
 
@@ -96,21 +99,14 @@ pub proof fn no_crossing_is_made_up(a: Segment, b: Segment) {
 
   (a_from, a_to) = (b.side_of(a.from), b.side_of(a.to))
   (b_from, b_to) = (a.side_of(b.from), a.side_of(b.to))
-  prove a_from - a_to == b_to - b_from
   if a_from != a_to {
     // The lines cross, at a share of each segment that's given by how far its ends are from the
     // other.
     prove meet_at(a, a_from, b, -b_from, a_from - a_to)
-    if a_from > a_to {
-      is_shared(a, a_from, b, -b_from, a_from - a_to)
-    } else {
-      prove meet_at(a, -a_from, b, b_from, a_to - a_from)
-      is_shared(a, -a_from, b, b_from, a_to - a_from)
-    }
+    if a_from < a_to { prove meet_at(a, -a_from, b, b_from, a_to - a_from) }
   } else {
     // They're on one line, so an end of one of them is on the other.
     prove a_from == 0 and a_to == 0 and b_from == 0 and b_to == 0
-    prove a.holds(b.from) or a.holds(b.to) or b.holds(a.from) or b.holds(a.to)
     if a.holds(b.from) {
       (i, steps) = a.steps_to(b.from)
       is_shared(a, i, b, 0, steps)

@@ -90,9 +90,19 @@ pub fn survey(plan: Plan, limits: Limits) -> List<Row> {
   obstacles = Obstacles(plan)
   List.filled_by(plan.seating.rows, i => {
     ear = plan.seating.ear(i + 1)
-    proposed = propose(all_fans, plan.speaker, ear)
-    listen(i + 1, ear, proposed, obstacles, limits)
+    row = listen(i + 1, ear, propose(all_fans, plan.speaker, ear), obstacles, limits)
+
+    // An echo is blamed on a surface that its path bounces on, which is one of the hall's.
+    proof blames_one_of(row, surfaces, plan, limits)
+    row
   })
+}
+
+proof fn blames_one_of(row: Row, surfaces: [Reflector], plan: Plan, limits: Limits) {
+  require is_fair(row.verdict, row.heard, limits)
+  require every path in row.heard { bounces_on(path, surfaces) }
+  require every it in surfaces { reflects_in(it.surface, plan) }
+  claim if row.verdict is :echo(culprit, _) { reflects_in(culprit, plan) }
 }
 
 fn propose(all_fans: [Fan], speaker: Point, ear: Point) -> List<Reflection> {

@@ -61,12 +61,10 @@ pub proof fn warnings_match_verdicts(plan: Plan, limits: Limits) {
   prove every i, row in rows { agrees(row, all) } by {
     prove is_fair(row.verdict, row.heard, limits)
     if row.verdict is :echo(culprit, _) {
-      prove reflects_in(culprit, plan)
-      prove hears_echo_from(culprit, row, limits)
-      prove is_listed(row, culprit, all)
+      // The strongest echo is one that the row hears, from a surface that the hall has.
+      prove hears_echo_from(culprit, row, limits) and reflects_in(culprit, plan)
     } else {
       prove every warning in all { not warning.rows.has(row.number) } by {
-        prove not hears_echo_from(warning.surface, row, limits)
         is_left_out(warning, rows, i, limits)
       }
     }
