@@ -23,35 +23,43 @@ Bend the panels of a lecture hall's ceiling, and see which rows get helpful earl
 
 The brief left these open, and they were decided here:
 
-- Panels are circular arcs that reflect from both faces. A hall has up to 8 of them and 30 rows. They can't cross each other or leave the room, and one with under 2.4 m of headroom is marked but allowed.
+- Panels are circular arcs that reflect from both faces. A hall has up to 8 of them and 30 rows. They can't cross each other, the walls or the roof. One with under 2.4 m of headroom is marked but allowed, even if it's sunk into the steps.
 - A panel that lies right on a wall, the roof or the floor is in front of it, so it takes over the reflections there.
 - The floor absorbs sound, and listeners don't block it. There are no side walls and no reverberation.
 - Strength is an estimate at 1 kHz, relative to the direct sound. It allows for distance, finish, curvature (with at most 6 dB of focusing), the size of a reflector, and a voice being quieter behind. It hasn't been compared with measurements of a real hall.
+- Hanging figures are to the nearest centimeter, and a rod is the roof's height less the listed height. Headroom is rounded down.
 - If the direct sound is blocked, the row says so, and is judged against the direct sound that it would have had.
 
 ## What's proved
 
-These hold for every hall, in the code under site/src/rules.
+These hold for every hall, in the code under site/src/rules. Each is about a call that returns, so none rules out a panic.
 
-- No leg of a counted reflection touches a wall, the roof, the floor or the outline of any panel, and the path runs from the speaker to that row's ear. Every path that was found and is clear is counted (survey, obstruction).
-- The test for touching is exact, and never misses a point that two segments share (segment).
-- There's one report for each row. Its verdict is the one that rule 2 gives for the reflections counted there and their delays and strengths (survey, verdict).
-- An echo verdict names a surface on the path of the row's strongest echo. More reflections or stricter echo limits never clear an echo (verdict).
-- Every panel is in the hanging schedule, and the rods listed for its two ends reach from the roof exactly to them (schedule).
+- **Nothing stands in the way of a counted reflection.** It runs from the speaker to that row's ear, and no leg touches a wall, the roof, the floor or the outline of any panel. The legs turn 5 mm short of a surface, and neither another panel nor the floor is in that gap (survey, obstruction).
+- **The test for touching is exact.** It says yes just when two segments share a point (segment). The walls, the roof and the floor join up, and each ear is 1.2 m above its own step (surface, seating).
+- **No path that's found is lost.** Both walls, the roof and every panel go into the search with their own shape and finish, and every route of one or two bounces is set up. Each path that it finds is counted if it's clear, and is otherwise listed as blocked, by a surface that's in its way (surface, fan, survey). Whether the search finds them all is only tested.
+- **A bounce is placed from the surface that it names,** on that surface's line or circle, and its legs turn on the side that the sound comes from. The delay is the detour by way of those same bounces, at 343 m/s (acoustics, survey). That a bounce is between the surface's ends, where the angles are equal, is only tested.
+- **Each row has one verdict,** the one that rule 2 gives for the reflections counted there and their delays and strengths. More reflections or stricter echo limits never clear an echo (survey, verdict).
+- **An echo names a surface** that the hall has, on the path of the row's strongest echo. The row is listed in the echo warnings under that surface. A warning lists just the rows that hear an echo which is blamed on its surface, so never a row with another verdict (verdict, warning).
+- **A row says that its direct sound is blocked** exactly when it is, and names something that's in the way (survey).
+- **Every panel is in the hanging schedule.** Its ends and its middle are listed to the nearest centimeter, and each height and its rod add up to the roof's height as that's shown. It's marked too low just when its listed headroom is under 2.40 m, and it lists just the rows that it helps or echoes in (schedule). Working out the middle and the headroom is only tested.
+- **A hall is accepted exactly when its parts fit together:** the seats and the speaker are in range, and the panels have different letters, a size and a bulge that are allowed, and outlines that stay within the walls and the roof and don't touch (hall).
 
-That a hall's parts fit together is checked each time a hall is changed or opened.
+That last check is made at run time, whenever a hall is changed or opened.
 
 ## What's only tested
 
-- **Finding the paths.** The search is numerical. It's compared with mirror images for flat surfaces, and with a slow search of thousands of rays for curved ones.
-- **The outlines that block sound.** A curved panel's is within 3 mm of its arc, and a bounce is placed 5 mm off its surface. So a path that clears an edge by a few millimeters may be judged either way. That segments which don't meet are never said to touch is tested too.
-- **Delays, strengths, and which of two surfaces is blamed,** against figures worked out separately.
-- **A panel's middle height, its headroom, and the rows listed for each surface.**
-- **All that the page shows and does.** Page tests read back the drawing, charts, tables and files, and try interrupted drags, refused entries, damaged files and a second tab. No test hears the sound or sees the printout.
+A slow ray tracer, with geometry of its own, works out whole halls separately: the examples, the largest hall, and random halls of up to 8 panels and 12 rows. It was written from the same description of strength, so it can't show that the estimate suits a real hall.
+
+- **Finding the paths.** The search is numerical. Each row has to count just the paths that the tracer finds, once each, with every bounce within 1 mm. A path is let off if it comes within a centimeter of an edge or of skimming a curve, if someone is that close to a surface, or if it bounces where two surfaces are within 3 mm without coinciding. That's under one path in twenty. The search is also compared with mirror images.
+- **The outlines that block sound.** A curved panel's runs from end to end, within 3 mm of its arc. So a path that clears or clips an edge by a few millimeters may be judged either way.
+- **Strengths,** including what each finish does to them, against the tracer and figures worked out by hand. Delays are compared in the same way, and with the length of the legs that were checked.
+- **Which of two surfaces is blamed** for an echo, and that the first of several obstacles is the one that's named.
+- **A panel's middle and its headroom,** the CSV's text, and how row numbers are written as runs.
+- **All that the page shows and does.** Page tests read back the drawing, charts, tables, warnings and files, including every row of two crowded halls under unusual limits. They try interrupted drags, refused entries, damaged files and a second tab. No test hears the sound or sees the printout.
 
 ## The code
 
-- site/src/rules has the geometry, the acoustics and the verdicts, with no vars or views. `fan` proposes paths in floating point, `obstruction` decides in whole millimeters, and `survey` joins them.
+- site/src/rules has the geometry, the acoustics and the verdicts, with no vars or views. `fan` proposes paths in floating point, `obstruction` decides in whole millimeters, and `survey` joins them. tracer.tests is the model that they're compared with, and has to stay apart from their code.
 - site/src/state has the design, its history, the selection and the drag.
 - site/src/views draws them.
 
