@@ -1,0 +1,26 @@
+import json
+import test_tabs { open_blank_tab, open_tab }
+import ../rules/halls { box_with, panel_at }
+
+with test_tabs
+
+fn design_with_panel_at(height: Int) -> Design {
+  Design { hall: box_with([panel_at(:a, (3000, height), (7000, height))]) }
+}
+
+test "a change is kept where it outlasts a browser that's killed" {
+  tab = open_tab("/")
+  tab.press_in("Move Panel A", "up")
+  kept = json.try_decode<Design>(tab.stored(:unsent, "design") else "")
+  expect kept?.hall.panel(:a)?.front.y == 5050
+}
+
+test "a design that an earlier version kept is opened, and changes to it last" {
+  tab = open_blank_tab()
+  tab.store(:local, "design", json.encode(design_with_panel_at(6000)))
+  tab.visit("/")
+  expect tab.value("Front end up") == "6.00"
+  tab.press_in("Move Panel A", "up")
+  tab.reload()
+  expect tab.value("Front end up") == "6.05"
+}
