@@ -7,13 +7,13 @@ import ./rules/verdict { Limits }
 
 pub fn open_with(hall: Hall, limits: Limits = Limits {}) -> BrowserTab {
   tab = open_tab("/")
-  tab.store(:local, "design", json.encode(Design { hall, limits }))
+  tab.store(:unsent, "design", json.encode(Design { hall, limits }))
   tab.reload()
   tab
 }
 
 pub fn saved(tab: BrowserTab) -> Design {
-  json.try_decode<Design>(tab.stored(:local, "design") else "") else panic("no design is saved")
+  json.try_decode<Design>(tab.stored(:unsent, "design") else "") else panic("no design is saved")
 }
 
 // The first letter of each row's verdict, as the drawing shows it.

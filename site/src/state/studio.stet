@@ -8,11 +8,12 @@ import ../rules/hall { Hall, Plan }
 import ../rules/setting { checked }
 import ../rules/survey { survey }
 
-live saved = storage.slot(
-  "design",
-  Design { hall: Example.first_sketch.hall() },
-  on.outside_change: forget_history(),
-)
+// Earlier versions of the page kept the design here. It stands in until the first change.
+live inherited = storage.slot("design", Design { hall: Example.first_sketch.hall() })
+
+// This area outlasts a browser that's killed.
+live saved =
+  storage.slot("design", @inherited.value, area: :unsent, on.outside_change: forget_history())
 
 var history = History<Design>.new()
 
