@@ -1,5 +1,6 @@
 import json
 import test_tabs { open_blank_tab, open_tab }
+import ../pages { open_with }
 import ../rules/halls { box_with, panel_at }
 
 with test_tabs
@@ -23,4 +24,13 @@ test "a design that an earlier version kept is opened, and changes to it last" {
   tab.press_in("Move Panel A", "up")
   tab.reload()
   expect tab.value("Front end up") == "6.05"
+}
+
+test "a tab that slept through another's work doesn't save over it" {
+  tab = open_with(design_with_panel_at(6000).hall)
+  tab.hide()
+  tab.store(:unsent, "design", json.encode(design_with_panel_at(7000)), is_heard: false)
+  tab.show()
+  tab.press_in("Move the speaker", "up")
+  expect pages.saved(tab).hall.panels[0].front.y == 7000
 }
