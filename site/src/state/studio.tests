@@ -1,5 +1,5 @@
 import json
-import test_tabs { open_blank_tab, open_tab }
+import test_tabs { BrowserTab, css, open_blank_tab, open_tab }
 import ../pages { open_with }
 import ../rules/halls { box_with, panel_at }
 
@@ -33,4 +33,43 @@ test "a tab that slept through another's work doesn't save over it" {
   tab.show()
   tab.press_in("Move the speaker", "up")
   expect pages.saved(tab).hall.panels[0].front.y == 7000
+}
+
+type Step = nudge | enter | finish | add | remove | aim | example | undo | redo
+
+fn perform(tab: BrowserTab, step: Step) {
+  match step {
+    :nudge => tab.press_in("Move Panel A", "left")
+    :enter => {
+      tab.type("Echo after", "60")
+      tab.press("enter")
+    }
+    :finish => tab.type("Finish", "Plaster")
+    :add => tab.click("Add a panel")
+    :remove => tab.click("Remove Panel A")
+    :aim => tab.click("Aim at row 7")
+    :example => {
+      tab.click("Examples")
+      tab.click("A bare room")
+    }
+    :undo => tab.click("Undo")
+    :redo => tab.click("Redo")
+  }
+}
+
+test "no step replaces a design that this tab hasn't shown, and the next step builds on it" {
+  set_time_limit(120s)
+  step = Step.all[each(0..Step.all.size)]
+  tab = open_with(design_with_panel_at(6000).hall)
+  for _ in 0..2 { tab.press_in("Move Panel A", "up") }
+  tab.click("Undo")
+  tab.store(:unsent, "design", json.encode(design_with_panel_at(7000)), is_heard: false)
+
+  perform(tab, step)
+  expect pages.saved(tab) == design_with_panel_at(7000) and tab.value("Front end up") == "7.00"
+  expect tab.texts(css(".toast")).size == 1 and tab.has_text(css(".toast"), "in another tab")
+  expect tab.is_disabled("Undo") and tab.is_disabled("Redo")
+
+  tab.press_in("Move Panel A", "up")
+  expect pages.saved(tab) == design_with_panel_at(7050)
 }
