@@ -10,7 +10,7 @@ import ./studio
 const largest_file = 100_000
 
 pub fn open_example(example: Example) {
-  studio.change_hall(example.hall())
+  if not studio.change(Design { hall: example.hall(), limits: studio.limits }) { return }
   toasts.show("Opened “{example.title}”. Undo brings back the hall you had.")
 }
 
@@ -23,7 +23,7 @@ pub action open(file: File) {
 
   text = if Files.size(file) <= largest_file { await Files.read_text(file) } else { none }
   if json.try_decode<Design>(text else "") is some(design) {
-    studio.change(design)
+    if not studio.change(design) { return }
     toasts.show("Opened {Files.name(file)}. Undo brings back the design you had.")
   } else {
     toasts.show("{Files.name(file)} isn't a design that this page can open.", kind: :error)

@@ -28,14 +28,17 @@ pub live rows = survey(@hall, @limits)
 pub live can_undo = @history.can_undo()
 pub live can_redo = @history.can_redo()
 
-// Makes a change as one step that can be undone, or as more of the last step.
-pub fn change(next: Design, continues_last_step: Bool = false) {
+// Makes a change as one step that can be undone, or as more of the last step. If this returns false
+// it wasn't made, and the person has been told why.
+pub fn change(next: Design, continues_last_step: Bool = false) -> ignorable Bool {
+  if not catch_up() { return false }
   if next != @saved.value {
     if not continues_last_step or @can_redo or not @can_undo { @history.record(@saved.value) }
     @saved.set(next)
   }
 
   @draft = none
+  true
 }
 
 pub fn change_hall(next: Hall, continues_last_step: Bool = false) {
@@ -50,15 +53,31 @@ pub fn propose(plan: Plan) {
 pub fn set_draft(next: Hall?) { @draft = next }
 
 pub fn undo() {
+  if not catch_up() { return }
   var restored = copy @saved.value
   if @history.undo(edit restored) { @saved.set(restored) }
   @draft = none
 }
 
 pub fn redo() {
+  if not catch_up() { return }
   var restored = copy @saved.value
   if @history.redo(edit restored) { @saved.set(restored) }
   @draft = none
+}
+
+// A tab that's frozen doesn't hear what the others save. This takes in what it missed, and returns
+// whether the page was already showing the newest design.
+fn catch_up() -> Bool {
+  shown = copy @saved.value
+  @saved.read_again()
+  if @saved.value == shown { return true }
+  forget_history()
+  toasts.show(
+    "The design was changed in another tab, so here it is. Try that again.",
+    kind: :warning,
+  )
+  false
 }
 
 // Another tab has changed the design, and undoing would erase its work.

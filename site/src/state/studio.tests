@@ -73,3 +73,11 @@ test "no step replaces a design that this tab hasn't shown, and the next step bu
   tab.press_in("Move Panel A", "up")
   expect pages.saved(tab) == design_with_panel_at(7050)
 }
+
+test "changes that couldn't be saved aren't taken for another tab's" {
+  tab = open_with(design_with_panel_at(6000).hall)
+  tab.set_storage_full(true)
+  for _ in 0..3 { tab.press_in("Move Panel A", "up") }
+  tab.click("Undo")
+  expect tab.value("Front end up") == "6.10"
+}
