@@ -1,5 +1,5 @@
-import test_tabs { BrowserTab, css, open_tab }
-import ./pages { open_with, saved, verdicts }
+import test_tabs { css, open_tab }
+import ./pages { open_file, open_with, saved, verdicts }
 import ./rules/halls { largest }
 
 with test_tabs
@@ -21,11 +21,6 @@ test "an example takes the place of the hall, keeps the limits, and can be undon
   expect verdicts(tab) == "hhhhhhhhhhhhhhhh" and tab.value("Echo after") == "55.0"
   tab.click("Undo")
   expect verdicts(tab) == "nnhheeeehhhhhhhh"
-}
-
-fn open_file(tab: BrowserTab, text: Str) {
-  tab.add_file("hall.json", "application/json", text.bytes)
-  tab.type(css("input[type=file]"), "hall.json")
 }
 
 test "a design that's saved to a file opens in another browser" {

@@ -12,6 +12,11 @@ pub fn open_with(hall: Hall, limits: Limits = Limits {}) -> BrowserTab {
   tab
 }
 
+pub fn open_file(tab: BrowserTab, text: Str) {
+  tab.add_file("hall.json", "application/json", text.bytes)
+  tab.type(css("input[type=file]"), "hall.json")
+}
+
 pub fn saved(tab: BrowserTab) -> Design {
   json.try_decode<Design>(tab.stored(:unsent, "design") else "") else panic("no design is saved")
 }
