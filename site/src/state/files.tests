@@ -1,5 +1,5 @@
 import random
-import test_tabs { BrowserTab, css, open_tab }
+import test_tabs { BrowserTab, css, open_tab, wait }
 import ../pages { open_file, open_with, saved }
 import ../rules/halls { box_with, panel_at, random_hall }
 import ../rules/verdict { Limits }
@@ -11,11 +11,11 @@ fn choose_example(tab: BrowserTab, example: Example) {
   tab.click(example.title)
 }
 
-// The first place is the design that was set aside last.
+// Places count from the bottom of the list, so they stay put when another design is set aside.
 fn bring_back(tab: BrowserTab, place: Int) {
   tab.click("Examples")
   tab.click("Your earlier designs")
-  tab.click(css(".earlier-designs [role=menuitem]:nth-child({place})"))
+  tab.click(css(".earlier-designs [role=menuitem]:nth-last-child({place})"))
 }
 
 test "a design that an example took the place of can be had back after a reload" {
@@ -34,6 +34,7 @@ type Step = nudge | limit | example | file | new_tab
 fn wander(seed: Int) -> (BrowserTab, List<Design>) {
   var rng = random.new(seed), tab = open_with(random_hall(seed)), replaced = List<Design>()
   for i in 0..12 {
+    wait(1s)
     before = saved(tab)
     match Step.all[rng.below(Step.all.size)] {
       :nudge => tab.press_in("Move the speaker", "up")
@@ -65,8 +66,7 @@ test "whatever is opened, in whichever tab, every design that it replaced can be
   (tab, replaced) = wander(each(1, 2, 3))
   expect replaced.size >= 2
 
-  // This sets the last design aside too, so that the list holds still while it's gone through.
-  choose_example(tab, :bare)
+  wait(1s)
   tab.reload()
   tab.click("Examples")
   tab.click("Your earlier designs")
@@ -77,8 +77,24 @@ test "whatever is opened, in whichever tab, every design that it replaced can be
   for place in 1..=count {
     bring_back(tab, place)
     offered.push(saved(tab))
-    tab.click("Undo")
   }
 
-  expect replaced.all(design => offered.has(design))
+  expect replaced.all(design => offered.has(design)) and offered[0] == replaced[0]
+}
+
+test "browsing the examples sets aside only the person's own design, and only once" {
+  tab = open_with(box_with([panel_at(:a, (3000, 6000), (7000, 6000))]))
+  choose_example(tab, :vault)
+  tab.click("Undo")
+  for example in Example.all { choose_example(tab, example) }
+  tab.click("Examples")
+  tab.click("Your earlier designs")
+  [line] = tab.texts(css(".earlier-designs [role=menuitem]")) else panic("there should be one")
+  expect line.starts_with("Mar 1, 2027") and line.ends_with(": 10 rows, 1 panel")
+}
+
+test "opening what's already open doesn't promise an Undo" {
+  tab = open_tab("/")
+  choose_example(tab, :first_sketch)
+  expect tab.has_text(css(".toast"), "You already have “A first sketch” open.")
 }

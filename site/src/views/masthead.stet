@@ -1,9 +1,11 @@
 // The page's title, and the buttons that apply to the whole design.
 import icons { Icon }
+import locale
 import uploads
 import widgets/menus
 import ../rules/examples { Example }
 import ../state/files
+import ../state/shelf
 import ../state/studio
 
 pub view Masthead(on.help) {
@@ -18,6 +20,7 @@ pub view Masthead(on.help) {
         for example in Example.all {
           <menus.MenuItem on.click={files.open_example(example)}>{example.title}</menus.MenuItem>
         }
+        if not shelf.newest_first.is_empty() { <EarlierDesigns/> }
       </menus.Menu>
       <Tool label="Undo" disabled={not studio.can_undo} on.click={studio.undo()}>
         <Icon name={icons.undo_2}/>
@@ -40,6 +43,18 @@ pub view Masthead(on.help) {
       <Tool label="How it works" on.click={on.help()}><Icon name={icons.info}/></Tool>
     </div>
   </header>
+}
+
+view EarlierDesigns() {
+  <menus.Submenu popup_class="earlier-designs">
+    view label() { "Your earlier designs" }
+    for i, it in shelf.newest_first key i {
+      hall = it.design.hall
+      <menus.MenuItem on.click={files.open_earlier(it.design)}>
+        "{locale.date_time(it.at)}: {hall.seating.rows} rows, {hall.panels.size.with_noun("panel", "panels")}"
+      </menus.MenuItem>
+    }
+  </menus.Submenu>
 }
 
 view Tool(label: Literal, children: view(), ...button) {
