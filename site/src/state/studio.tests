@@ -81,3 +81,12 @@ test "changes that couldn't be saved aren't taken for another tab's" {
   tab.click("Undo")
   expect tab.value("Front end up") == "6.10"
 }
+
+const unreadable_notice = "The design that was kept in this browser can't be read"
+
+test "the page says so when the design that was kept can't be read" {
+  tab = open_tab("/")
+  tab.store(:unsent, "design", json.encode(design_with_panel_at(6000))[..50])
+  tab.reload()
+  expect tab.has_text(css("body"), unreadable_notice)
+}
