@@ -1,5 +1,5 @@
 import json
-import test_tabs { BrowserTab, css, open_blank_tab, open_tab }
+import test_tabs { BrowserTab, TabStorageArea, css, open_blank_tab, open_tab }
 import ../pages { open_with }
 import ../rules/halls { box_with, panel_at }
 
@@ -89,4 +89,18 @@ test "the page says so when the design that was kept can't be read" {
   tab.store(:unsent, "design", json.encode(design_with_panel_at(6000))[..50])
   tab.reload()
   expect tab.has_text(css("body"), unreadable_notice)
+}
+
+test "the page either shows the design that was kept or says that it can't, until a change" {
+  set_time_limit(120s)
+  good = json.encode(design_with_panel_at(6000))
+  text = each(good, "[]", good.replace("20000", "12000"), good.replace("timber", "glass"))
+  tab = open_tab("/")
+  tab.store(each(TabStorageArea.local, TabStorageArea.unsent), "design", text)
+  tab.reload()
+  is_shown = tab.value("Front end up") == "6.00"
+  expect is_shown == (text == good) and tab.has_text(css("body"), unreadable_notice) != is_shown
+
+  tab.press_in("Move Panel A", "up")
+  expect not tab.has_text(css("body"), unreadable_notice)
 }
