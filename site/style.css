@@ -23,6 +23,7 @@
 /* The page */
 
 .page { max-width: 104rem; margin-inline: auto; padding: 1rem 1.5rem 3rem }
+.page > .alert { margin-bottom: 1rem }
 
 .masthead { display: flex; flex-wrap: wrap; gap: 0.5rem 1.5rem; align-items: center; justify-content: space-between; margin-bottom: 0.9rem }
 .masthead h1 { font-size: 1.55rem }

@@ -43,6 +43,11 @@ view Page() {
     on.keydown={if @listener.press(event, commands) is some(shortcut) { run(shortcut) }}
   >
     <Masthead on.help={@shows_help = true}/>
+    if studio.is_unreadable {
+      <p class="alert danger" role="alert">
+        "The design that was kept in this browser can't be read, so this is another one. It may be damaged, or from a newer version of the page. Any change here will take its place."
+      </p>
+    }
     <main>
       <Stage/>
       <ChosenRow/>

@@ -15,6 +15,9 @@ live inherited = storage.slot("design", Design { hall: Example.first_sketch.hall
 live saved =
   storage.slot("design", @inherited.value, area: :unsent, on.outside_change: forget_history())
 
+// Whether the page is showing something else, because what was kept isn't a design that it knows.
+pub live is_unreadable = @saved.is_unreadable or (@saved.found is none and @inherited.is_unreadable)
+
 var history = History<Design>.new()
 
 // During a drag this stands in for the saved hall. Any other change ends it.
