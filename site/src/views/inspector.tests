@@ -105,3 +105,10 @@ test "each finish goes to its own surface" {
   expect hall.panels.map(panel => panel.finish) == [:timber, :plaster, :timber]
   expect [hall.front_wall, hall.roof, hall.rear_wall] == [:perforated, :absorber, :timber]
 }
+
+test "a refused entry's reason is shown though the click that ended it hides the field" {
+  tab = open_tab("/")
+  tab.type("Rear end up", "14")
+  tab.click("Panel B")
+  expect tab.has_text(css("body"), "Panel A has to stay inside the hall.")
+}
