@@ -112,3 +112,13 @@ test "a refused entry's reason is shown though the click that ended it hides the
   tab.click("Panel B")
   expect tab.has_text(css("body"), "Panel A has to stay inside the hall.")
 }
+
+test "however a refused entry is left, its reason is shown and the design keeps its figure" {
+  set_time_limit(120s)
+  tab = open_tab("/")
+  tab.type("Rear end up", "14")
+  tab.click(each("Bulge", "Room", "Move the rear end of Panel C", "Add a panel", "Aim at row 7"))
+  expect tab.has_text(css("body"), "Panel A has to stay inside the hall.")
+  tab.press_in("Move the speaker", "up")
+  expect saved(tab).hall.panels[0].rear.y < 7000
+}
