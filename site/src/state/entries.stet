@@ -1,4 +1,5 @@
 // Takes what's typed into the settings' fields.
+import widgets/toasts
 import ../rules/setting { Setting }
 import ./studio
 
@@ -21,9 +22,19 @@ task forget_complaint {
 pub fn enter(setting: Setting, typed: Str) {
   @latest = none
   changed = setting.entered(studio.design, typed) catch e {
-    @latest = Complaint { setting, reason: e.reason }
+    complain(setting, e.reason)
     return
   }
 
   studio.change(changed)
+}
+
+// The reason goes under the field only while the person is still in it. A click that leaves the
+// field may take it away, and a line that appeared just then would move what's being clicked.
+fn complain(setting: Setting, reason: Str) {
+  if Window.find("input:focus", "").is_empty() {
+    toasts.show("{setting.label} wasn't changed. {reason}", kind: :warning)
+  } else {
+    @latest = Complaint { setting, reason }
+  }
 }
