@@ -136,3 +136,16 @@ test "each press of an arrow key is a step to undo" {
   tab.click("Undo")
   expect saved(tab).hall.panels == [panel_at(:a, (3000, 6050), (7000, 6050))]
 }
+
+test "a panel's end can be dragged though the next panel begins 20 cm from it" {
+  next = panel_at(:b, (6200, 6000), (9000, 6000))
+  tab = open_with(box_with([panel_at(:a, (3000, 6000), (6000, 6000)), next]))
+  drag(tab, (6.0, 6.0), (6.0, 5.0))
+  expect saved(tab).hall.panels == [panel_at(:a, (3000, 6000), (6000, 5000)), next]
+}
+
+test "the shortest panel can be bent" {
+  tab = open_with(box_with([panel_at(:a, (3000, 6000), (3500, 6000))]))
+  drag(tab, (3.25, 6.0), (3.25, 5.9))
+  expect saved(tab).hall.panels == [panel_at(:a, (3000, 6000), (3500, 6000), bulge: 100)]
+}
