@@ -1,6 +1,7 @@
 import test_tabs { BrowserTab, css, open_tab, wait }
 import ../pages { open_with, saved, verdicts }
-import ../rules/halls { box_with, panel_at }
+import ../rules/hall { Hall }
+import ../rules/halls { box_with, largest, panel_at, random_hall }
 import ../rules/segment { Point }
 
 with test_tabs
@@ -148,4 +149,35 @@ test "the shortest panel can be bent" {
   tab = open_with(box_with([panel_at(:a, (3000, 6000), (3500, 6000))]))
   drag(tab, (3.25, 6.0), (3.25, 5.9))
   expect saved(tab).hall.panels == [panel_at(:a, (3000, 6000), (3500, 6000), bulge: 100)]
+}
+
+fn crowded_halls() -> List<Hall> {
+  shingles = box_with([
+    panel_at(:a, (2100, 2400), (2600, 2500), bulge: 50),
+    panel_at(:b, (3000, 6000), (7000, 6000)),
+    panel_at(:c, (4000, 6100), (9000, 6100)),
+    panel_at(:d, (15_300, 100), (16_000, 200)),
+  ])
+
+  [shingles, largest(), random_hall(24)]
+}
+
+test "in a crowded hall and on any screen, each knob answers a press on its middle" {
+  set_time_limit(120s)
+  hall = crowded_halls()[each(0..3)]
+  tab = open_with(hall)
+  tab.resize(each(1280, 390), 800)
+  var handles: List<Handle> = [:speaker, :slope]
+  for panel in hall.panels {
+    for grip in [Grip.front, Grip.bulge, Grip.rear] { handles.push(:panel(panel.letter, grip)) }
+  }
+
+  frame = Frame(hall)
+  for handle in handles {
+    place = handle.place(hall) else panic("the hall has it")
+    tab.point_at(css(".section"), frame.x(place.x), frame.y(place.y))
+    tab.pointer_down()
+    expect tab.attribute(css(".held"), "aria-label") == name_of(handle)
+    tab.pointer_up()
+  }
 }
