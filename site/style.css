@@ -117,15 +117,16 @@
 
 .body, .knob { cursor: grab; outline: none }
 .held { cursor: grabbing }
-.knob .reach { fill: transparent }
+.knob :is(.reach, .halo) { fill: transparent }
+.knob :not(.reach) { pointer-events: none }
 .body .reach { stroke: var(--wood); stroke-opacity: 0; stroke-width: 22 }
 .chosen .body .reach, .body:hover .reach { stroke-opacity: 0.13 }
 .body:focus-visible .reach { stroke-opacity: 0.4 }
 .knob .dot { fill: light-dark(#fff, #111823); stroke: var(--wood); stroke-width: 2 }
 .knob .ring { fill: none; stroke: var(--wood); stroke-width: 2 }
-.chosen .knob .dot, .knob:hover .dot { fill: var(--wood) }
-.knob:hover .reach, .knob.held .reach { fill: var(--wood); fill-opacity: 0.25 }
-.knob:focus-visible .reach { stroke: var(--ink); stroke-width: 2 }
+.knob.chosen .dot, .knob:hover .dot { fill: var(--wood) }
+.knob:hover .halo, .knob.held .halo { fill: var(--wood); fill-opacity: 0.25 }
+.knob:focus-visible .halo { stroke: var(--ink); stroke-width: 2 }
 
 .readout { pointer-events: none }
 .readout rect { fill: var(--ink) }
@@ -222,7 +223,7 @@ dialog.help h2 { outline: none }
 @media screen and (width < 48rem) {
   .page { padding-inline: 0.6rem }
   .tally { font-size: 0.85rem; column-gap: 0.8rem }
-  .knob .reach { r: 26px }
+  .knob .reach { r: min(26px, var(--room)) }
   .arrivals { height: auto; max-height: 24rem }
   .stage > footer .legend { margin-right: -7.5rem }
 }

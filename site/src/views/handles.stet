@@ -1,8 +1,9 @@
 // The panels in the drawing, and the handles that move things.
 import ../rules/hall { Plan }
 import ../rules/handle { Grip, Handle }
-import ../rules/panel { Panel }
-import ../rules/vector { in_meters }
+import ../rules/panel { Letter, Panel }
+import ../rules/segment { Point }
+import ../rules/vector { Vector, in_meters, meters }
 import ../state/dragging
 import ./frame { Frame, width }
 
@@ -26,17 +27,55 @@ pub view HangingPanel(panel: Panel, plan: Plan, frame: Frame, is_chosen: Bool) {
         {panel.letter.capital()}
       </text>
     </Grabbable>
-    for grip in [Grip.front, Grip.bulge, Grip.rear] {
-      <Knob handle={:panel(panel.letter, grip)} plan={plan} frame={frame}/>
-    }
   </g>
 }
 
-pub view Knob(handle: Handle, plan: Plan, frame: Frame) {
-  place = handle.place(plan) else return
+fn knobs_in(plan: Plan) -> List<Handle> {
+  var knobs: List<Handle> = [:speaker]
+  for panel in plan.panels {
+    for grip in [Grip.front, Grip.bulge, Grip.rear] { knobs.push(:panel(panel.letter, grip)) }
+  }
 
-  <Grabbable handle={handle} class="knob" transform="translate({frame.pair(place)})">
-    <circle class="reach" r="15"/>
+  knobs.push(:slope)
+  knobs
+}
+
+// How far a knob can reach and leave the others their share, in meters.
+fn room_around(knob: Handle, place: Point, plan: Plan) -> F64 {
+  var room = meters(plan.length)
+  for other in knobs_in(plan) {
+    if other != knob and other.place(plan) is some(there) {
+      room = min(room, Vector.of(place).distance_to(Vector.of(there)) / 2.0)
+    }
+  }
+
+  room
+}
+
+// These are drawn after all the panels, so that no panel covers a knob.
+pub view Knobs(plan: Plan, frame: Frame, chosen: Letter?) {
+  for knob in knobs_in(plan) key knob {
+    <Knob
+      handle={knob}
+      plan={plan}
+      frame={frame}
+      is_chosen={knob is :panel(letter, _) and letter == chosen}
+    />
+  }
+}
+
+view Knob(handle: Handle, plan: Plan, frame: Frame, is_chosen: Bool) {
+  place = handle.place(plan) else return
+  room = (room_around(handle, place, plan) * frame.scale).round_to(1)
+
+  <Grabbable
+    handle={handle}
+    class="knob"
+    class.chosen={is_chosen}
+    transform="translate({frame.pair(place)})"
+  >
+    <circle class="halo" r="15"/>
+    <circle class="reach" r={min(room, 15.0)} style.--room="{room}px"/>
     match handle {
       :speaker => <circle class="ring" r="12"/>
       :slope => <path class="dot" d="M 0 -12 l 7 9 h -14 Z M 0 12 l 7 -9 h -14 Z"/>

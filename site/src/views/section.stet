@@ -5,7 +5,7 @@ import ../state/studio
 import ../state/selection
 import ./clap { Clap, ClapButton }
 import ./frame { Frame, width }
-import ./handles { HangingPanel, Knob, Readout }
+import ./handles { HangingPanel, Knobs, Readout }
 import ./rays { Coverage, Paths }
 import ./room { Listener, Room, Speaker }
 import ./tally { Tally }
@@ -59,7 +59,6 @@ view Drawing() {
     <Paths row={selection.row} speaker={studio.hall.speaker} limits={studio.limits} frame={@frame}/>
     <Clap plan={studio.hall} frame={@frame}/>
     <Speaker plan={studio.hall} frame={@frame}/>
-    <Knob handle={:speaker} plan={studio.hall} frame={@frame}/>
     for panel in studio.hall.panels {
       <HangingPanel
         panel={panel}
@@ -68,7 +67,7 @@ view Drawing() {
         is_chosen={panel.letter == selection.panel?.letter}
       />
     }
-    <Knob handle={:slope} plan={studio.hall} frame={@frame}/>
+    <Knobs plan={studio.hall} frame={@frame} chosen={selection.panel?.letter}/>
     if dragging.held is some(handle) {
       <Readout handle={handle} plan={studio.hall} frame={@frame}/>
     }
