@@ -181,3 +181,11 @@ test "in a crowded hall and on any screen, each knob answers a press on its midd
     tab.pointer_up()
   }
 }
+
+test "a panel keeps its bulge when a drag only passes through a shorter length" {
+  tab = open_with(box_with([panel_at(:a, (3000, 6000), (7000, 6000), bulge: 800)]))
+  start_drag(tab, (7.0, 6.0), (3.6, 6.0))
+  point_to(tab, 8.0, 6.0)
+  tab.pointer_up()
+  expect saved(tab).hall.panels == [panel_at(:a, (3000, 6000), (8000, 6000), bulge: 800)]
+}
