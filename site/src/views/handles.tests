@@ -1,3 +1,4 @@
+import random
 import test_tabs { BrowserTab, css, open_tab, wait }
 import ../pages { open_with, saved, verdicts }
 import ../rules/hall { Hall }
@@ -188,4 +189,23 @@ test "a panel keeps its bulge when a drag only passes through a shorter length" 
   point_to(tab, 8.0, 6.0)
   tab.pointer_up()
   expect saved(tab).hall.panels == [panel_at(:a, (3000, 6000), (8000, 6000), bulge: 800)]
+}
+
+test "a drag that wanders anywhere and comes back to where it began changes nothing" {
+  set_time_limit(120s)
+  hall = box_with([
+    panel_at(:a, (3000, 5000), (9000, 5000), bulge: 1500),
+    panel_at(:b, (10_000, 6000), (13_000, 7000), bulge: -300),
+  ])
+  tab = open_with(hall)
+  var rng = random.new(1)
+  knobs = [(3.0, 5.0), (9.0, 5.0), (6.0, 3.5), (10.0, 6.0), (13.0, 7.0), (2.0, 2.2), (15.45, 0.0)]
+  for start in knobs[..] + [(3.9, 4.3)] {
+    start_drag(tab, start, (start.0, start.1 + 0.5))
+    for _ in 0..8 { point_to(tab, rng.float() * 20.0, rng.float() * 8.0) }
+    expect tab.count(css(".held")) == 1
+    point_to(tab, start.0, start.1)
+    tab.pointer_up()
+    expect saved(tab).hall == hall and tab.is_disabled("Undo")
+  }
 }
