@@ -25,17 +25,22 @@ pub fn Handle.place(self, plan: Plan) -> Point? {
   }
 }
 
-// Moves a handle to the target. If the hall wouldn't allow that, the handle slides as far as it
-// can along each axis, so it comes to rest against whatever stops it.
 pub fn drag(hall: Hall, handle: Handle, target: Point) -> Hall {
-  if placed(hall, handle, target) is some(moved) { return moved }
-  start = handle.place(hall) else return hall
-  if handle is :panel(_, :bulge) { return slide(hall, handle, target) }
-  across = slide(hall, handle, Point { x: target.x, y: start.y })
-  slide(across, handle, Point { x: handle.place(across)?.x else start.x, y: target.y })
+  drag_on(hall, hall, handle, target)
 }
 
-fn slide(hall: Hall, handle: Handle, target: Point) -> Hall {
+// Moves a handle on to the target, in a drag that has led from `began` to `hall`. If the hall
+// wouldn't allow that, the handle slides as far as it can along each axis, so it comes to rest
+// against whatever stops it. Each place is tried in `began`, so the way there leaves no mark.
+pub fn drag_on(began: Hall, hall: Hall, handle: Handle, target: Point) -> Hall {
+  if placed(began, handle, target) is some(moved) { return moved }
+  start = handle.place(hall) else return hall
+  if handle is :panel(_, :bulge) { return slide(began, hall, handle, target) }
+  across = slide(began, hall, handle, Point { x: target.x, y: start.y })
+  slide(began, across, handle, Point { x: handle.place(across)?.x else start.x, y: target.y })
+}
+
+fn slide(began: Hall, hall: Hall, handle: Handle, target: Point) -> Hall {
   start = handle.place(hall) else return hall
   steps = max((target.x - start.x).abs(), (target.y - start.y).abs()) / grain
   var best = hall, reached = 0, too_far = steps + 1
@@ -43,7 +48,7 @@ fn slide(hall: Hall, handle: Handle, target: Point) -> Hall {
     middle = (reached + too_far) / 2
     place =
       shifted(start, (target.x - start.x) * middle / steps, (target.y - start.y) * middle / steps)
-    if placed(hall, handle, place) is some(moved) {
+    if placed(began, handle, place) is some(moved) {
       (best, reached) = (moved, middle)
     } else {
       too_far = middle

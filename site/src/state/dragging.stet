@@ -1,5 +1,6 @@
 // Moves the drawing's handles with a pointer or with the arrow keys.
-import ../rules/handle { Handle, drag, nudge, shifted }
+import ../rules/hall { Hall }
+import ../rules/handle { Handle, drag_on, nudge, shifted }
 import ../rules/segment { Point }
 import ../rules/vector { Vector, millimeters }
 import ./selection
@@ -8,11 +9,12 @@ import ./studio
 // A press that wanders less than this many pixels is only a click.
 const slack = 3.0
 
-// `pressed_at` is in the window's pixels, and `start` is where the handle was in the hall.
+// `pressed_at` is in the window's pixels, and `start` is where the handle was in `began`.
 data Grab {
   handle: Handle,
   pointer: Int,
   pressed_at: Vector,
+  began: Hall,
   start: Point,
   has_moved: Bool = false,
 }
@@ -25,7 +27,7 @@ pub fn press(handle: Handle, event: PointerEvent) {
   if event.button != 0 or @held is not none { return }
   start = handle.place(studio.hall) else return
   select(handle)
-  @grab = Grab { handle, pointer: event.id, pressed_at: position(event), start }
+  @grab = Grab { handle, pointer: event.id, pressed_at: position(event), began: studio.hall, start }
   studio.set_draft(studio.hall)
 }
 
@@ -37,7 +39,7 @@ pub fn move(event: PointerEvent, pixels_per_meter: F64) {
     grab.has_moved = true
     shift = travel / pixels_per_meter
     target = shifted(grab.start, millimeters(shift.x), -millimeters(shift.y))
-    studio.set_draft(drag(hall, grab.handle, target))
+    studio.set_draft(drag_on(grab.began, hall, grab.handle, target))
   }
 }
 
