@@ -1,4 +1,4 @@
-import ./halls { box_with, panel_at }
+import ./halls { box_with, largest, panel_at }
 import ./survey { survey }
 import ./verdict { Limits }
 
@@ -24,4 +24,18 @@ test "an aimed panel reaches its row from near its middle, which stays put" {
   paths =
     survey(box_with([turned]), Limits {})[row - 1].heard.filter(path => path.route() == "Panel A")
   expect paths.any(path => Vector.of(path.first.point).distance_to(panel.arc().apex) < 0.1)
+}
+
+fn largest_with(panel: Panel) -> Plan { Plan { ..largest(), panels: [panel] } }
+
+fn reaches(plan: Plan, row: Int) -> Bool {
+  survey(plan, Limits {})[row - 1].heard.any(path => path.route() == "Panel A")
+}
+
+test "the shortest and the longest panel can be aimed at every row" {
+  plan = largest_with(panel_at(:a, (14_000, 11_000), (14_000 + each(500, 12_000), 11_000)))
+  row = each(1..=30)
+  turned = largest_with(aimed(plan.panels[0], plan.speaker, plan.seating.ear(row)))
+  expect turned.flaw() is none
+  expect reaches(turned, row)
 }
