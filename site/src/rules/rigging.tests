@@ -39,3 +39,35 @@ test "the shortest and the longest panel can be aimed at every row" {
   expect turned.flaw() is none
   expect reaches(turned, row)
 }
+
+type Along = Int where 700 <= it <= 2000
+type Up = Int where 1000 <= it <= 1150
+type Extent = shortest | longest | any(Length)
+type Length = Int where 50 <= it <= 1200
+type Quarters = Int where -4 <= it <= 4
+type RowNumber = Int where 1 <= it <= 30
+
+// The bulge is in quarters of the most that a panel may have. A long panel may turn into the roof,
+// and a concave one may hide its own middle.
+test "aiming keeps any panel's size, shape and place, and its reflection reaches the row" (
+  x: Along,
+  y: Up,
+  size: Extent,
+  bend: Quarters,
+  row: RowNumber,
+) {
+  half = 5 * match size {
+    :shortest => 50
+    :longest => 1200
+    :any(length) => length
+  }
+
+  var panel = panel_at(:a, (x * 10 - half, y * 10), (x * 10 + half, y * 10))
+  panel.bulge = panel.deepest_bulge() * bend / 40 * 10
+  turned = aimed(panel, largest().speaker, largest().seating.ear(row))
+
+  expect largest_with(turned).flaw() is none | some(:outside(_))
+  expect (turned.chord() - panel.chord()).abs() <= 15 and (turned.bulge - panel.bulge).abs() <= 10
+  expect turned.arc().apex.distance_to(panel.arc().apex) < 0.02
+  if bend >= 0 { expect reaches(largest_with(turned), row) }
+}
