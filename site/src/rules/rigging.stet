@@ -1,8 +1,8 @@
 // Adding, removing and aiming panels.
 import ./hall { Hall, Plan }
-import ./panel { Letter, Panel }
+import ./panel { Letter, Panel, longest, shortest }
 import ./segment { Point }
-import ./vector { Vector, meters }
+import ./vector { Vector, meters, millimeters }
 
 const new_length = 3000
 
@@ -51,13 +51,30 @@ pub fn aimed(panel: Panel, speaker: Point, ear: Point) -> Panel {
   down = if facing.y > 0.0 { -facing } else { facing }
   middle = apex - down * meters(panel.bulge)
   to_front = down.turned_right() * panel.arc().half_chord
-  Panel {
-    ..panel,
-    front: to_centimeter(middle + to_front),
-    rear: to_centimeter(middle - to_front),
-  }.eased()
+  choices = centimeters_around(middle + to_front).flat_map(
+    front => centimeters_around(middle - to_front)
+      .map(rear => Panel { ..panel, front, rear }.eased())
+  )
+
+  // Moving an end by a few millimeters can make a panel too short or too long, and tilts a short
+  // one enough to miss. So this takes the best aim among those that keep the panel's length and
+  // its middle within a centimeter.
+  best = choices.min_by(
+    it => (
+      not (shortest <= it.chord() <= longest),
+      max((it.chord() - panel.chord()).abs(), 10),
+      max(millimeters(it.arc().apex.distance_to(apex)), 9),
+      it.bulge != panel.bulge,
+      it.arc().reflect(0.0, Vector.of(speaker)).miss(Vector.of(ear)).abs().ordered_bits(),
+    )
+  )
+  best else panic("there are sixteen choices")
 }
 
-fn to_centimeter(place: Vector) -> Point {
-  Vector { x: place.x.round_to(2), y: place.y.round_to(2) }.nearest_point()
+// The corners of the square centimeter that a place is in.
+fn centimeters_around(place: Vector) -> List<Point> {
+  (x, y) = ((place.x * 100.0).floor(), (place.y * 100.0).floor())
+  [(x, y), (x + 1.0, y), (x, y + 1.0), (x + 1.0, y + 1.0)].map(
+    corner => (Vector { x: corner.0, y: corner.1 } / 100.0).nearest_point()
+  )
 }

@@ -18,6 +18,16 @@ pub fn add() {
 
 pub fn remove(panel: Panel) { studio.propose(without_panel(studio.hall, panel.letter)) }
 
+// The way may be blocked, or the panel may be too short to aim finely in whole centimeters.
 pub fn aim(panel: Panel) {
-  studio.propose(studio.hall.with_panel(aimed(panel, studio.hall.speaker, selection.row.ear)))
+  turned = aimed(panel, studio.hall.speaker, selection.row.ear)
+  if not studio.propose(studio.hall.with_panel(turned)) { return }
+  if selection.row.heard.any(path => path.second is none and path.strikes(:panel(panel.letter))) {
+    return
+  }
+
+  toasts.show(
+    "{panel.name()} is tilted toward row {selection.row.number}, but its reflection doesn't get there.",
+    kind: :warning,
+  )
 }

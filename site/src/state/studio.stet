@@ -44,13 +44,16 @@ pub fn change(next: Design, continues_last_step: Bool = false) -> ignorable Bool
   true
 }
 
-pub fn change_hall(next: Hall, continues_last_step: Bool = false) {
+pub fn change_hall(next: Hall, continues_last_step: Bool = false) -> ignorable Bool {
   change(Design { hall: next, limits: @limits }, continues_last_step: continues_last_step)
 }
 
-// Changes to this plan, or else says what's wrong with it.
-pub fn propose(plan: Plan) {
-  change_hall(checked(plan)) catch e { toasts.show(e.reason, kind: :warning) }
+// Changes to this plan, or else says what's wrong with it and returns false.
+pub fn propose(plan: Plan) -> ignorable Bool {
+  change_hall(checked(plan)) catch e {
+    toasts.show(e.reason, kind: :warning)
+    false
+  }
 }
 
 pub fn set_draft(next: Hall?) { @draft = next }

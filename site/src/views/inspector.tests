@@ -122,3 +122,13 @@ test "however a refused entry is left, its reason is shown and the design keeps 
   tab.press_in("Move the speaker", "up")
   expect saved(tab).hall.panels[0].rear.y < 7000
 }
+
+test "aiming says so just when the panel's reflection doesn't reach the row" {
+  panel = panel_at(:a, (4000, 6000), (7000, 6000))
+  screen = panel_at(:b, (2000, 4000), (5000, 4000))
+  is_screened = each(false, true)
+  tab = open_with(box_with(if is_screened { [panel, screen] } else { [panel] }))
+  tab.click("Aim at row 7")
+  expect tab.has_text(css("body"), "but its reflection doesn't get there.") == is_screened
+  expect saved(tab).hall.panels[0] != panel
+}
