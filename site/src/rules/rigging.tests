@@ -1,5 +1,8 @@
-import ./halls { box_with, largest, panel_at }
+import ./halls { box, box_with, largest, panel_at }
+import ./schedule { schedule }
+import ./seating { Seating }
 import ./survey { survey }
+import ./vector { Meters }
 import ./verdict { Limits }
 
 test "a new panel takes the first free letter, and a place beside the others" {
@@ -72,4 +75,17 @@ test "aiming keeps any panel's size, shape and place, and its reflection reaches
   expect (turned.chord() - panel.chord()).abs() <= 15 and (turned.bulge - panel.bulge).abs() <= 10
   expect turned.arc().apex.distance_to(panel.arc().apex) < 0.02
   if bend >= 0 and panel.chord() >= 1000 { expect reaches(largest_with(turned), row) }
+}
+
+// The headroom of each panel, after as many as there can be are added to a hall that had none.
+fn headrooms_when_filled(plan: Plan) -> List<Meters> {
+  var hall = Hall.of(Plan { ..plan, panels: [] }) else panic("the seats fit")
+  for _ in 0..8 { hall = with_new_panel(hall) else panic("there's room") }
+  schedule(hall, [], Limits {}).map(it => it.clearance)
+}
+
+test "a new panel isn't hung among steep seats" {
+  seating = Seating { rows: 16, first_row: 7000, spacing: 1050, rise: 600 }
+  steep = Plan { ..box(), length: 25_000, height: 12_000, seating }
+  expect headrooms_when_filled(steep).filter(it => it < 2.40) == []
 }
