@@ -1,4 +1,4 @@
-import ./halls { box, box_with, largest, panel_at }
+import ./halls { box, box_with, largest, panel_at, random_hall }
 import ./schedule { schedule }
 import ./seating { Seating }
 import ./survey { survey }
@@ -88,4 +88,12 @@ test "a new panel isn't hung among steep seats" {
   seating = Seating { rows: 16, first_row: 7000, spacing: 1050, rise: 600 }
   steep = Plan { ..box(), length: 25_000, height: 12_000, seating }
   expect headrooms_when_filled(steep).filter(it => it < 2.40) == []
+}
+
+// A roof of 5 m leaves room for eight panels, one above another, over the front of any hall.
+test "a new panel has headroom, whatever the seats are like" (seed: Int) {
+  set_time_limit(120s)
+  plan = random_hall(seed)
+  expect headrooms_when_filled(Plan { ..plan, height: max(plan.height, 5000) })
+    .all(it => it >= 2.40)
 }
