@@ -1,5 +1,5 @@
 // Adding, removing and aiming panels.
-import ./hall { Hall, Plan }
+import ./hall { Hall, Plan, headroom }
 import ./panel { Letter, Panel, longest, shortest }
 import ./segment { Point }
 import ./vector { Vector, meters, millimeters }
@@ -10,8 +10,9 @@ pub fn free_letter(plan: Plan) -> Letter? {
   Letter.all.first_where(letter => plan.panel(letter) is none)
 }
 
-// Hangs a flat panel where it overlaps the others least, and as near to three quarters of the way
-// up as it can. This is none if there's no letter or no room for it.
+// Hangs a flat panel where people can walk under it, where it overlaps the others least, and as
+// near to three quarters of the way up as it can. This is none if there's no letter or no room for
+// it.
 pub fn with_new_panel(hall: Hall) -> Hall? {
   letter = try free_letter(hall)
   var choices = List<Panel>()
@@ -22,13 +23,23 @@ pub fn with_new_panel(hall: Hall) -> Hall? {
   }
 
   choices.sort_by(
-    panel => (overlap(panel, hall.panels), (panel.front.y - hall.height * 3 / 4).abs())
+    panel => (
+      lack_of_headroom(panel, hall),
+      overlap(panel, hall.panels),
+      (panel.front.y - hall.height * 3 / 4).abs(),
+    )
   )
   for panel in choices {
     if Hall.of(Plan { ..hall, panels: copy hall.panels + [panel] }) is some(found) { return found }
   }
 
   none
+}
+
+// The floor only drops at the stage's edge, so under a level panel it's highest at one end.
+fn lack_of_headroom(panel: Panel, plan: Plan) -> Int {
+  floor = max(plan.seating.floor_at(panel.front.x), plan.seating.floor_at(panel.rear.x))
+  max(floor + headroom - panel.front.y, 0)
 }
 
 // How much of a panel is above or below the others, or within half a meter of being so.
