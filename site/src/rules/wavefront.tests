@@ -1,4 +1,6 @@
 import ./examples { Example }
+import ./halls { box_with, panel_at }
+import ./panel { Panel }
 import ./survey { survey }
 import ./verdict { Limits }
 
@@ -24,4 +26,9 @@ test "no sound leaves the hall" {
     end = flight.ray.at(flight.to - flight.from).nearest_point()
     expect 0 <= end.x <= hall.length and 0 <= end.y <= hall.height
   }
+}
+
+test "a clap doesn't bounce off a wall that's lined with an absorbing panel" {
+  lining = Panel { ..panel_at(:a, (20_000, 0), (20_000, 8000)), finish: :absorber }
+  expect flights(box_with([lining])).count(flight => flight.ray.origin.x > 19.99) == 0
 }
