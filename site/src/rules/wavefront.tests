@@ -1,7 +1,9 @@
 import ./examples { Example }
-import ./halls { box_with, panel_at }
+import ./halls { box_with, panel_at, random_hall }
 import ./panel { Panel }
+import ./surface { Surface }
 import ./survey { survey }
+import ./tracer { Model, Place }
 import ./verdict { Limits }
 
 // The two are worked out in different ways, so each is a check on the other.
@@ -31,4 +33,27 @@ test "no sound leaves the hall" {
 test "a clap doesn't bounce off a wall that's lined with an absorbing panel" {
   lining = Panel { ..panel_at(:a, (20_000, 0), (20_000, 8000)), finish: :absorber }
   expect flights(box_with([lining])).count(flight => flight.ray.origin.x > 19.99) == 0
+}
+
+fn absorbs(surface: Surface, plan: Plan) -> Bool {
+  reflectors(plan).all(it => it.surface != surface or it.finish == :absorber)
+}
+
+test "each speck flies to what the tracer meets first, and bounces unless that absorbs" (
+  seed: Int,
+) {
+  set_time_limit(120s)
+  hall = random_hall(seed)
+  (model, all) = (Model(hall), flights(hall))
+  for i, flight in all {
+    length = flight.to - flight.from
+    [start, short, beyond] = [0.0, length - 1e-7, length + 1e-7]
+        .map(along => flight.ray.at(along))
+        .map(it => Place { x: it.x, y: it.y })
+      else panic("there are three")
+    surface = model.first_between(start, beyond) else panic("a flight ends on something")
+    expect model.first_between(start, short) is none
+    goes_on = all.get(i + 1)?.bounces == flight.bounces + 1
+    expect goes_on == (flight.bounces < 2 and not absorbs(surface, hall))
+  }
 }
