@@ -15,14 +15,19 @@ pub fn Flight.position(self, traveled: F64) -> Vector? {
   if @from <= traveled < @to { @ray.at(traveled - @from) } else { none }
 }
 
-data Target { arc: Arc, absorbs: Bool }
+// A panel that lies on a wall, the roof or the floor is in front of it. So a panel counts as this
+// much nearer, in meters, which is more than rounding can make the two differ by.
+const panel_lead = 1e-9
+
+data Target { arc: Arc, absorbs: Bool, lead: F64 = 0.0 }
 
 // A speck ends on the floor, on an absorber, or where it would bounce for the third time.
 pub fn flights(plan: Plan) -> List<Flight> {
   targets = targets_in(plan)
   var found = List<Flight>()
   for i in 0..directions {
-    angle = tau * (F64(i) + 0.5) / F64(directions)
+    // No speck sets out at a multiple of 45°, or it could go exactly into a joint and slip through.
+    angle = tau * (F64(i) + 0.4) / F64(directions)
     var ray = Ray {
       origin: Vector.of(plan.speaker),
       direction: Vector { x: angle.cos(), y: angle.sin() },
@@ -43,7 +48,11 @@ pub fn flights(plan: Plan) -> List<Flight> {
 
 fn targets_in(plan: Plan) -> List<Target> {
   steps = chain(plan.seating.floor(plan.length)).filter(step => step.from != step.to)
-  reflectors(plan).map(it => Target { arc: it.arc, absorbs: it.finish == :absorber })
+  reflectors(plan).map(it => Target {
+    arc: it.arc,
+    absorbs: it.finish == :absorber,
+    lead: if it.surface is :panel(_) { panel_lead } else { 0.0 },
+  })
     + steps.map(step => Target {
       arc: Arc(Vector.of(step.from), Vector.of(step.to)),
       absorbs: true,
@@ -52,7 +61,8 @@ fn targets_in(plan: Plan) -> List<Target> {
 
 // The ray that leaves the nearest target, and whether that target absorbs it.
 fn first_bounce(ray: Ray, targets: [Target]) -> (Ray, Bool)? {
-  hits =
-    targets.filter_map(it => (it.arc.reflect(try it.arc.struck_by(ray), ray.origin), it.absorbs))
-  hits.min_by(hit => ray.origin.distance_to(hit.0.origin).ordered_bits())
+  hits = targets.filter_map(it => (it.arc.reflect(try it.arc.struck_by(ray), ray.origin), it))
+  (onward, target) =
+    try hits.min_by(hit => (ray.origin.distance_to(hit.0.origin) - hit.1.lead).ordered_bits())
+  (onward, target.absorbs)
 }

@@ -39,11 +39,8 @@ fn absorbs(surface: Surface, plan: Plan) -> Bool {
   reflectors(plan).all(it => it.surface != surface or it.finish == :absorber)
 }
 
-test "each speck flies to what the tracer meets first, and bounces unless that absorbs" (
-  seed: Int,
-) {
-  set_time_limit(120s)
-  hall = random_hall(seed)
+// Each speck has to fly to what the tracer meets first, and to bounce unless that absorbs it.
+fn expect_true_flights(hall: Plan) {
   (model, all) = (Model(hall), flights(hall))
   for i, flight in all {
     length = flight.to - flight.from
@@ -56,4 +53,13 @@ test "each speck flies to what the tracer meets first, and bounces unless that a
     goes_on = all.get(i + 1)?.bounces == flight.bounces + 1
     expect goes_on == (flight.bounces < 2 and not absorbs(surface, hall))
   }
+}
+
+test "a clap agrees with the tracer in any hall" (seed: Int) {
+  set_time_limit(120s)
+  expect_true_flights(random_hall(seed))
+}
+
+test "a clap agrees with the tracer where a line at 45° would meet a corner" {
+  expect_true_flights(random_hall(each(130_872, -228_425_856)))
 }
