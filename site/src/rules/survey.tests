@@ -1,5 +1,6 @@
 import ./halls { box, box_with, panel_at }
 import ./panel { Panel }
+import ./seating { Seating }
 
 fn row_in(plan: Plan, number: Int) -> Row { survey(plan, Limits {})[number - 1] }
 
@@ -100,4 +101,13 @@ test "a curved panel doesn't block its own reflections" (bend: Bend, tilt: Tilt)
 test "a panel right on the speaker stops everything, and nothing panics" {
   rows = survey(box_with([panel_at(:a, (1000, 2200), (3000, 2200))]), Limits {})
   expect rows.all(row => row.heard.is_empty() and row.verdict == :nothing)
+}
+
+// Row 17's ear is at (22, 6), on the line from the speaker to the top of the rear wall. The sound
+// goes 40.79 m there and 20.40 m back, where the direct sound goes 20.40 m.
+test "an echo that goes right into a corner comes back" {
+  seating = Seating { rows: 17, first_row: 6000, spacing: 1000, rise: 300 }
+  speaker = Point { x: 2000, y: each(1990, 2010, 2000) }
+  row = row_in(Plan { length: 42_000, height: 10_000, seating, speaker }, 17)
+  expect row.verdict is :echo(_, path) and path.delay == 118.9
 }
