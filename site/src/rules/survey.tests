@@ -1,3 +1,4 @@
+import ./hall { Hall }
 import ./halls { box, box_with, panel_at }
 import ./panel { Panel }
 import ./seating { Seating }
@@ -110,4 +111,42 @@ test "an echo that goes right into a corner comes back" {
   speaker = Point { x: 2000, y: each(1990, 2010, 2000) }
   row = row_in(Plan { length: 42_000, height: 10_000, seating, speaker }, 17)
   expect row.verdict is :echo(_, path) and path.delay == 118.9
+}
+
+type Decimeters = Int where 0 <= it <= 6
+type Millimeters = Int where -4 <= it <= 4
+
+// The last row's ear is on the line through the speaker and a top corner, or a few millimeters off.
+test "a bare corner sends one reflection to a row, however squarely it's struck" (
+  is_front: Bool,
+  rise: Decimeters,
+  spacing: Decimeters,
+  along: Decimeters,
+  up: Decimeters,
+  off: Millimeters,
+) {
+  seating = Seating {
+    rows: 9,
+    first_row: 8000,
+    spacing: 800 + spacing * 100,
+    rise: 300 + rise * 50,
+  }
+
+  ear = seating.last_ear()
+  var speaker = Point { x: 1000 + along * 100, y: 1700 + up * 100 }
+  var corner = Point { x: 2 * ear.x - speaker.x, y: 2 * ear.y - speaker.y }
+  if is_front {
+    corner = Point { x: 0, y: 9000 + up * 400 }
+    speaker = Point { x: ear.x / 4, y: (3 * corner.y + ear.y) / 4 }
+  }
+
+  speaker.y += off
+  hall = Hall.of(Plan { length: max(corner.x, 20_000), height: corner.y, seating, speaker })
+  wall = if is_front { Surface.front_wall } else { Surface.rear_wall }
+  row = row_in(hall else panic("it fits"), 9)
+  paths = row.heard.filter(path => path.strikes(:roof) and path.strikes(wall))
+
+  image = Vector.of(corner) * 2.0 - Vector.of(speaker)
+  detour = image.distance_to(Vector.of(ear)) - Vector.of(speaker).distance_to(Vector.of(ear))
+  expect paths.size == 1 and (F64(paths[0].delay.units) / 10.0 - detour / 0.343).abs() < 0.051
 }
