@@ -20,17 +20,23 @@ const faintest = 1.26e-10
 // be out by, so a surface can be checked as an obstacle to the very legs that end on it.
 const standoff = 0.005
 
-// The contact names the bounce's surface and has its place. Its point is 5 mm from there along the
-// normal, on the side that the sound comes from.
+// It also keeps this far in from the ends of its surface, so that in a corner it's clear of both.
+const end_margin = 0.001
+
+// The contact names the bounce's surface and has its place. Its point is 5 mm along the normal, on
+// the side that the sound comes from. That's measured from the place, or from 1 mm inside the
+// surface's end if the place is nearer to that.
 pub spec fn is_contact_at(contact: Contact, bounce: Bounce, source: Vector) -> Bool {
   (place, normal) = (bounce.position(), bounce.normal())
+  inner = bounce.reflector.arc.half_chord - 0.001
+  foot = bounce.reflector.arc.point_at(max(min(bounce.offset, inner), -inner))
   contact.surface == bounce.reflector.surface
     and contact.spot == place.nearest_point()
     and if normal.dot(source - place) > 0.0 {
-      contact.point == (place + normal * 0.005).nearest_point()
+      contact.point == (foot + normal * 0.005).nearest_point()
     }
     and if normal.dot(source - place) < 0.0 {
-      contact.point == (place + normal * -0.005).nearest_point()
+      contact.point == (foot + normal * -0.005).nearest_point()
     }
 }
 
@@ -77,10 +83,12 @@ fn contact(bounce: Bounce, source: Vector) -> Contact {
 
   is_on_top = bounce.normal().dot(source - bounce.position()) < 0.0
   lift = bounce.normal() * if is_on_top { -standoff } else { standoff }
+  inner = bounce.reflector.arc.half_chord - end_margin
+  foot = bounce.reflector.arc.point_at(max(min(bounce.offset, inner), -inner))
   Contact {
     surface: bounce.reflector.surface,
     spot: bounce.position().nearest_point(),
-    point: (bounce.position() + lift).nearest_point(),
+    point: (foot + lift).nearest_point(),
   }
 }
 

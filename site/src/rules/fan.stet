@@ -18,6 +18,10 @@ const inset = 1e-7
 const close_enough = 1e-4
 const near_miss = 0.1
 
+// Sound that goes exactly into a corner is at the very edge of two routes, and would be found in
+// neither. So a route by a wall and the roof is aimed a few microns high, to decide between them.
+const tiebreak = Vector { y: 5e-6 }
+
 pub data Bounce { reflector: Reflector, offset: F64 }
 
 pub fn Bounce.position(self) -> Vector { @reflector.arc.point_at(@offset) }
@@ -172,7 +176,14 @@ pub spec fn Fan.is_route_of(self, path: [Bounce]) -> Bool {
 pub fn Fan.paths_to(self, target: Vector) -> List<List<Bounce>> {
   claim every path in result { @is_route_of(path) }
 
-  @offsets_reaching(target).filter_map(offset => @route.bounces(offset))
+  aim = if @route.turns_a_corner() { target + tiebreak } else { target }
+  @offsets_reaching(aim).filter_map(offset => @route.bounces(offset))
+}
+
+fn Route.turns_a_corner(self) -> Bool {
+  second = @second else return false
+  (@first.surface, second.surface) is (:roof, :front_wall | :rear_wall)
+    | (:front_wall | :rear_wall, :roof)
 }
 
 fn Route.bounces(self, offset: F64) -> List<Bounce>? {
