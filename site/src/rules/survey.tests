@@ -150,3 +150,13 @@ test "a bare corner sends one reflection to a row, however squarely it's struck"
   detour = image.distance_to(Vector.of(ear)) - Vector.of(speaker).distance_to(Vector.of(ear))
   expect paths.size == 1 and (F64(paths[0].delay.units) / 10.0 - detour / 0.343).abs() < 0.051
 }
+
+// The speaker and row 6's ear are both 2.2 m up.
+fn row_6_behind(panels: List<Panel>) -> Row {
+  row_in(Plan { ..box(), seating: Seating { ..box().seating, rise: 200 }, panels }, 6)
+}
+
+test "of two panels that sound meets edge on, the first is named" {
+  panels = [panel_at(:a, (7000, 2200), (8000, 2200)), panel_at(:b, (3000, 2200), (4000, 2200))]
+  expect row_6_behind(panels).hidden_by == :panel(:b)
+}
