@@ -105,10 +105,19 @@ fn Obstacle.share_before(self, leg: Segment) -> F64 {
   for piece in @pieces {
     if not leg.touches(piece) { continue }
     (start, end) = (F64(piece.side_of(leg.from)), F64(piece.side_of(leg.to)))
-    share = min(share, if start == end { 0.0 } else { start / (start - end) })
+    share =
+      min(share, if start == end { share_before_edge(piece, leg) } else { start / (start - end) })
   }
 
   share
+}
+
+// The same for a piece that lies along the leg, which is met at its nearer end.
+fn share_before_edge(piece: Segment, leg: Segment) -> F64 {
+  from = Vector.of(leg.from)
+  along = Vector.of(leg.to) - from
+  nearer = min(along.dot(Vector.of(piece.from) - from), along.dot(Vector.of(piece.to) - from))
+  if nearer > 0.0 { nearer / along.dot(along) } else { 0.0 }
 }
 
 // What lies over a contact's surface, if anything does.
