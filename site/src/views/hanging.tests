@@ -68,3 +68,10 @@ test "a panel that's marked too low isn't shown with 2.40 m of headroom" {
   expect tab.texts(css(".hanging tbody td"))[4].starts_with(shown)
   expect tab.count(css(".hanging .danger")) == marks
 }
+
+test "the download warns of a panel that's too low, as the page does" {
+  tab = open_two()
+  tab.click("Download CSV")
+  lines = tab.downloads()[0].text().replace("\"", "").lines()
+  expect lines[1].ends_with(",5.40,") and lines[4].ends_with(",2.00,Too low to walk under")
+}
