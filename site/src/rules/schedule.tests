@@ -78,3 +78,16 @@ test "a panel's shape is named as it's seen from below" {
     [500, 0, -500].map(bulge => panel_at(:a, (2000, 6000), (7000, 6000), bulge: bulge).shape())
   expect shapes == ["Convex, radius 6.5 m", "Flat", "Concave, radius 6.5 m"]
 }
+
+test "each line of the download has its panel's headroom, and a warning just if that's under 2.40 m" (
+  seed: Int,
+) {
+  hall = random_hall(seed)
+  lines = csv.rows(to_csv(schedule(hall, [], Limits {})), ',')
+  expect lines[0][7..] == ["Headroom (m)", "Warning"]
+  for i, cells in lines[1..] {
+    least = clearance(hall.panels[i / 3], hall)
+    expect 0.0 <= F64(least) - (length_in(cells[7]) * 1000.0).round() < 10.0
+    expect cells[8] == if least < 2400 { "Too low to walk under" } else { "" }
+  }
+}
