@@ -26,6 +26,8 @@ pub data Hanging {
   echoed_rows: List<Int>,
 }
 
+pub const too_low = "Too low to walk under"
+
 pub fn Hanging.is_too_low(self) -> Bool {
   claim result == (@clearance < 2.40)
 
@@ -133,12 +135,17 @@ pub fn to_csv(hangings: [Hanging]) -> Text {
     "Rod (m)",
     "Shape",
     "Finish",
+    "Headroom (m)",
+    "Warning",
   ])
   for it in hangings {
+    warning = if it.is_too_low() { too_low } else { "" }
     for (point, at) in [("Front end", it.front), ("Middle", it.middle), ("Rear end", it.rear)] {
       figures = [at.along, at.height, at.rod].map(length => "{length}")
       sheet.write_row(
-        [it.panel.letter.capital(), point] + figures + [it.panel.shape(), it.panel.finish.label]
+        [it.panel.letter.capital(), point]
+          + figures
+          + [it.panel.shape(), it.panel.finish.label, "{it.clearance}", warning]
       )
     }
   }

@@ -53,7 +53,7 @@ test "the download's places are each panel's ends and middle, and its rods reach
     var places = List<Place>()
     for line in lines[1 + 3 * i..4 + 3 * i] {
       cells = line.split(',').list()
-      expect cells[0] == panel.letter.capital() and line.ends_with(panel.finish.label)
+      expect cells[0] == panel.letter.capital() and cells[cells.size - 3] == panel.finish.label
       expect (length_in(cells[3]) + length_in(cells[4]) - F64(hall.height) / 1000.0).abs() < 1e-9
       places.push(Place { x: length_in(cells[2]), y: length_in(cells[3]) })
     }

@@ -3,7 +3,7 @@ import browser
 import fields
 import icons { Icon }
 import extra/data_table { column }
-import ../rules/schedule { Hanger, Hanging, runs, schedule, to_csv }
+import ../rules/schedule { Hanger, Hanging, runs, schedule, to_csv, too_low }
 import ../rules/vector { Meters, in_meters }
 import ../state/studio
 
@@ -82,7 +82,7 @@ view Cell(line: Line, field: Str) {
       "rear.height" => <Height hanger={line.rear}/>
       "clearance" => {
         "{line.clearance} m"
-        if line.is_too_low { <small class="danger">"Too low to walk under"</small> }
+        if line.is_too_low { <small class="danger">{too_low}</small> }
       }
       "helps" => "{line.helps}"
       else => "{line.echoes}"
