@@ -76,3 +76,11 @@ test "the download warns of a panel that's too low, as the page does" {
   lines = tab.downloads()[0].text().replace("\"", "").lines()
   expect lines[1].ends_with(",5.40,") and lines[4].ends_with(",2.00,Too low to walk under")
 }
+
+// A4 is 718 pixels wide between margins of 1 cm.
+test "the hanging heights fit on a sheet of A4" {
+  tab = open_tab("/")
+  tab.resize(718, 1000)
+  tab.set_printing(true)
+  expect not tab.overflows_horizontally(css(".hanging"))
+}
