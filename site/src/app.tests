@@ -1,6 +1,8 @@
 import test_tabs { css, open_tab }
 import ./pages { open_file, open_with, saved, verdicts }
-import ./rules/halls { largest }
+import ./rules/halls { largest, random_hall }
+import ./rules/survey { survey }
+import ./rules/verdict { Limits }
 
 with test_tabs
 
@@ -75,4 +77,21 @@ test "the page fits a phone" {
 test "nothing that someone does at random breaks the page" {
   set_time_limit(120s)
   open_tab("/").run_random_steps(60)
+}
+
+// These are A4 and Letter with margins of 1 cm, and A4 with margins of 2 cm.
+test "nothing runs off the paper, and every arrival and panel is printed" {
+  set_time_limit(120s)
+  limits = Limits { helpful_within: 50, helpful_from: -30, echo_from: -30 }
+  hall = each(largest(), random_hall(702))
+  tab = open_with(hall, limits: limits)
+  tab.click(css(".row-card:nth-child(1)"))
+  tab.set_printing(true)
+  row = survey(hall, limits)[0]
+  for width in [718, 740, 642] {
+    tab.resize(width, 1000)
+    expect not tab.overflows_horizontally(css("html, .sheet"))
+    expect tab.count(css(".arrivals tbody tr")) == row.heard.size + row.losses(limits).size
+    expect tab.count(css(".hanging tbody tr")) == hall.panels.size
+  }
 }
