@@ -239,4 +239,6 @@ dialog.help h2 { outline: none }
   main > * { margin-bottom: 1rem }
   .sheet, .row-card { break-inside: avoid }
   .arrivals { height: auto }
+  .hanging table { font-size: 0.85rem }
+  .hanging :is(td, th) { padding-inline: 0.3rem; white-space: normal }
 }
