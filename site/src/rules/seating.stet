@@ -55,6 +55,18 @@ pub proof fn each_ear_is_over_its_own_step(seating: Seating, row: Int) {
 pub fn Seating.floor(self, hall_length: Coordinate) -> List<Point> {
   claim result.first() == Point { x: 0, y: 600 }
   claim result.last() == Point { x: hall_length, y: (@rows - 1) * @rise }
+  claim result.size == 2 * @rows + 2
+  claim result[1] == Point { x: @first_row - 2000, y: 600 }
+
+  // After the stage, each row has an upright riser and then a level tread that's under its ear.
+  claim every row in 1..=@rows {
+    (foot, nose, back) = (result[2 * row - 1], result[2 * row], result[2 * row + 1])
+    foot.x == nose.x
+      and nose.y == back.y
+      and nose.y + 1200 == @ear(row).y
+      and nose.x < @ear(row).x
+      and (row == @rows or @ear(row).x < back.x)
+  }
 
   var corners: List<Point> = [
     Point { x: 0, y: stage_height },
