@@ -62,20 +62,36 @@ fn Sketch.built(self, letter: Letter) -> Reflector {
   mirror(letter, from, to, bulge: from.distance_to(to) * F64(@bend - 50) / 200.0)
 }
 
+const slow_rays = 4000
+
+fn slow_ray(source: Vector, route: [Reflector], i: F64) -> Ray? {
+  ray = route[0].arc.reflect(route[0].arc.half_chord * (2.0 * i / F64(slow_rays) - 1.0), source)
+  if route.size == 1 { return ray }
+  route[1].arc.reflect(try route[1].arc.struck_by(ray), ray.origin)
+}
+
+// Whether the rays jump past the target just before the i-th, as they do where they clear the end
+// of a curve and strike its other face. A sweep would come a little nearer with each finer ray.
+fn jumps_past(source: Vector, route: [Reflector], i: Int, target: Vector) -> Bool {
+  misses = List
+    .filled_by(1001, n => slow_ray(source, route, F64(i - 1) + F64(n) / 1000.0))
+    .filter_map(ray => ray?.miss(target))
+  sweep = (misses[misses.size - 1] - misses[0]).abs()
+  misses.all(miss => miss.abs() > sweep / 100.0)
+}
+
 // Counts the paths on a route by trying thousands of evenly spaced rays.
 fn count_slowly(source: Vector, route: [Reflector], target: Vector) -> Int {
   var count = 0, previous: Ray? = none
-  for i in 0..=4000 {
-    var ray: Ray? = route[0].arc.reflect(route[0].arc.half_chord * (F64(i) / 2000.0 - 1.0), source)
-    if route.size == 2 and ray is some(leaving) {
-      ray = route[1].arc.struck_by(leaving)
-        .map(offset => route[1].arc.reflect(offset, leaving.origin))
-    }
-
+  for i in 0..=slow_rays {
+    ray = slow_ray(source, route, F64(i))
     if previous is some(a) and ray is some(b) {
       is_smooth = a.direction.dot(b.direction) > 0.99 and a.origin.distance_to(b.origin) < 0.1
       is_ahead = a.direction.dot(target - a.origin) > 0.0
-      if is_smooth and is_ahead and (a.miss(target) > 0.0) != (b.miss(target) > 0.0) { count += 1 }
+      is_passed = (a.miss(target) > 0.0) != (b.miss(target) > 0.0)
+      if is_smooth and is_ahead and is_passed and not jumps_past(source, route, i, target) {
+        count += 1
+      }
     }
 
     previous = ray
@@ -110,6 +126,14 @@ test "every path obeys the law of reflection, and a slow search finds no others"
       expect taken >= count_slowly(source, route, target)
     }
   }
+}
+
+test "rays that jump past a listener, from one face of a curve to the other, make no path" {
+  a = Sketch { x: 0, y: 0, width: 2, tilt: 0, bend: 0 }.built(:a)
+  b = Sketch { x: 0, y: 4, width: 2, tilt: 2, bend: 100 }.built(:b)
+  (source, target) = (at(2.03, 2.17), at(5.3434, 1.23))
+  expect count_slowly(source, [b, a], target) == 0
+  expect paths(source, [a, b], target).all(path => path.size == 1)
 }
 
 test "a narrow beam that ends by skimming a curve is searched as finely as a wide one" {
