@@ -7,41 +7,50 @@ Bend the panels of a lecture hall's ceiling, and see which rows get helpful earl
     stet prove          # proves the claims
     stet release        # writes the site to site/dist
 
+## Open questions for the owner
+
+1. **Is it all right that an edge is judged only to within about 8 mm?** The brief counts a reflection only when every leg is unobstructed. The legs that are checked turn 5 mm off each surface, and a curved panel blocks by an outline within 3 mm of its arc. So a path that just clips an edge may be counted, and one that just clears it may not. In 5,000 crowded random halls, about one path in 1,200 went wrong each way. That changed the verdict in 16 of 35,018 rows, and two of those lost an echo. The alternative is to call such rows borderline, and let doubtful paths count as echoes but never as help.
+2. **Should a panel be allowed among the seats, or in the steps?** It is now. It's marked too low on the page and in the CSV, and the floor blocks sound from its buried part. Refusing it would stop the seats from being raised under a panel, and some saved designs from opening.
+3. **What should a row that can't hear the speaker directly be judged against?** It's now the direct sound that it would have had, so the first sound to reach it can be called an echo. The alternative is to measure from its first arrival.
+4. **May a rod pass through another panel?** Every rod is measured to the roof, and nothing says when a panel is in its way.
+5. **Is the estimate of strength good enough to design by?** It hasn't been compared with measurements of a real hall.
+
 ## Using it
 
 - **Drag** a panel, its ends or its bulge, the speaker, or the slope of the seats. The arrow keys move a handle too, Escape abandons a drag, and every figure can be typed.
-- **Click a seat** for its paths, its arrival chart, and the reflections that were blocked and by what. **Listen** plays a tap as that row hears it, and **Aim at row** tilts a panel toward it.
+- **Click a seat** for its paths, its arrival chart, and the reflections that were blocked and by what. **Listen** plays a tap as that row hears it, and **Aim at row** tilts a panel toward it. The page says if the reflection still doesn't get there, as when it's blocked, or a panel under 1 m can't be aimed finely enough in whole centimeters.
 - **Enter the limits** for a helpful reflection and for an echo, each as a delay and a strength.
 - **Watch a clap** spread through the hall in slow motion.
 - **Take away** the hanging heights on paper or as CSV. The design is kept in the browser, and can be saved to a file.
+- **Go back** to a design of your own that an example or a file replaced, under Examples. Those stay until the browser's data is cleared. Undo lasts only until a reload, or a change in another tab.
 
 ## The rules
 
-1. A reflection counts only if every leg of its path is unobstructed. The panels, the roof, the walls and the floor all block sound, and grazing an edge counts as blocked.
+1. A reflection counts only if every leg of its path is unobstructed. The panels, the roof, the walls and the floor all block sound. Within about 8 mm of an edge, a path may be judged either way (question 1).
 2. Each row gets exactly one verdict. It's **echo** if any reflection comes after the echo delay and reaches the echo strength. Otherwise it's **helped** if any comes within the helpful delay and reaches the helpful strength, and otherwise it's **nothing**. Figures are rounded to a tenth before they're judged, so what's shown is what's judged.
 3. An echo warning always names the surface responsible. A row names its strongest echo. After two bounces, the blame goes to the surface whose removal would shorten the path more.
 
 The brief left these open, and they were decided here:
 
-- Panels are circular arcs that reflect from both faces. A hall has up to 8 of them and 30 rows. They can't cross each other, the walls or the roof. One with under 2.4 m of headroom is marked but allowed, even if it's sunk into the steps.
+- Panels are circular arcs that reflect from both faces. A hall has up to 8 of them and 30 rows. They can't cross each other, the walls or the roof. One with under 2.4 m of headroom is marked but allowed (question 2). A new panel goes where it has headroom, if there's such a place.
 - A panel that lies right on a wall, the roof or the floor is in front of it, so it takes over the reflections there.
 - The floor absorbs sound, and listeners don't block it. There are no side walls and no reverberation.
-- Strength is an estimate at 1 kHz, relative to the direct sound. It allows for distance, finish, curvature (with at most 6 dB of focusing), the size of a reflector, and a voice being quieter behind. It hasn't been compared with measurements of a real hall.
+- Strength is an estimate at 1 kHz, relative to the direct sound. It allows for distance, finish, curvature (with at most 6 dB of focusing), the size of a reflector, and a voice being quieter behind.
 - Hanging figures are to the nearest centimeter, and a rod is the roof's height less the listed height. Headroom is rounded down.
-- If the direct sound is blocked, the row says so, and is judged against the direct sound that it would have had.
+- If the direct sound is blocked, the row says so, and is judged against the direct sound that it would have had (question 3).
 
 ## What's proved
 
 These hold for every hall, in the code under site/src/rules. Each is about a call that returns, so none rules out a panic.
 
-- **Nothing stands in the way of a counted reflection.** It runs from the speaker to that row's ear, and no leg touches a wall, the roof, the floor or the outline of any panel. The legs turn 5 mm short of a surface, and neither another panel nor the floor is in that gap (survey, obstruction).
-- **The test for touching is exact.** It says yes just when two segments share a point (segment). The walls, the roof and the floor join up, and each ear is 1.2 m above its own step (surface, seating).
+- **Nothing stands in the way of the legs that are drawn for a counted reflection.** They run from the speaker to that row's ear, and none touches a wall, the roof, the floor or the outline of any panel. They turn 5 mm short of a surface, and at least 1 mm in from its ends, and neither another panel nor the floor is in that gap (survey, obstruction). The sound's own path is a few millimeters from them, and isn't proved to be clear.
+- **The test for touching is exact.** It says yes just when two segments share a point (segment). The walls, the roof and the floor join up, and each ear is 1.2 m above its own step of that floor (surface, seating).
 - **No path that's found is lost.** Both walls, the roof and every panel go into the search with their own shape and finish, and every route of one or two bounces is set up. Each path that it finds is counted if it's clear, and is otherwise listed as blocked, by a surface that's in its way (surface, fan, survey). Whether the search finds them all is only tested.
-- **A bounce is placed from the surface that it names,** on that surface's line or circle, and its legs turn on the side that the sound comes from. The delay is the detour by way of those same bounces, at 343 m/s (acoustics, survey). That a bounce is between the surface's ends, where the angles are equal, is only tested.
+- **A bounce is placed from the shape of the surface that it names,** and its legs turn on the side that the sound comes from. The delay is the detour by way of those same bounces, at 343 m/s (acoustics, survey). That a bounce is really on the surface, between its ends and where the angles are equal, is only tested.
 - **Each row has one verdict,** the one that rule 2 gives for the reflections counted there and their delays and strengths. More reflections or stricter echo limits never clear an echo (survey, verdict).
 - **An echo names a surface** that the hall has, on the path of the row's strongest echo. The row is listed in the echo warnings under that surface. A warning lists just the rows that hear an echo which is blamed on its surface, so never a row with another verdict (verdict, warning).
 - **A row says that its direct sound is blocked** exactly when it is, and names something that's in the way (survey).
-- **Every panel is in the hanging schedule.** Its ends and its middle are listed to the nearest centimeter, and each height and its rod add up to the roof's height as that's shown. It's marked too low just when its listed headroom is under 2.40 m, and it lists just the rows that it helps or echoes in (schedule). Working out the middle and the headroom is only tested.
+- **Every panel is in the hanging schedule.** Its ends and its middle are listed to the nearest centimeter, and each height and its rod add up to the roof's height as that's shown. It's marked too low just when its listed headroom is under 2.40 m, and it lists just the rows that it sends a helpful reflection to, and those with an echo that's blamed on it (schedule). Working out the middle and the headroom is only tested.
 - **A hall is accepted exactly when its parts fit together:** the seats and the speaker are in range, and the panels have different letters, a size and a bulge that are allowed, and outlines that stay within the walls and the roof and don't touch (hall).
 
 That last check is made at run time, whenever a hall is changed or opened.
@@ -50,17 +59,18 @@ That last check is made at run time, whenever a hall is changed or opened.
 
 A slow ray tracer, with geometry of its own, works out whole halls separately: the examples, the largest hall, and random halls of up to 8 panels and 12 rows. It was written from the same description of strength, so it can't show that the estimate suits a real hall.
 
-- **Finding the paths.** The search is numerical. Each row has to count just the paths that the tracer finds, once each, with every bounce within 1 mm. A path is let off if it comes within a centimeter of an edge or of skimming a curve, if someone is that close to a surface, or if it bounces where two surfaces are within 3 mm without coinciding. That's under one path in twenty. The search is also compared with mirror images.
+- **Finding the paths.** The search is numerical. Each row has to count just the paths that the tracer finds, once each, with every bounce within 1 mm. A path is let off if it comes within a centimeter of an edge or of skimming a curve, if someone is that close to a surface, or if it bounces where two surfaces are within 3 mm without coinciding. That's under one path in twenty. The search is also compared with mirror images, including sound that goes right into a top corner of a bare hall.
 - **The outlines that block sound.** A curved panel's runs from end to end, within 3 mm of its arc. So a path that clears or clips an edge by a few millimeters may be judged either way.
 - **Strengths,** including what each finish does to them, against the tracer and figures worked out by hand. Delays are compared in the same way, and with the length of the legs that were checked.
 - **Which of two surfaces is blamed** for an echo, and that the first of several obstacles is the one that's named.
+- **Dragging, adding and aiming panels, and the clap,** whose every flight is compared with the tracer.
 - **A panel's middle and its headroom,** the CSV's text, and how row numbers are written as runs.
-- **All that the page shows and does.** Page tests read back the drawing, charts, tables, warnings and files, including every row of two crowded halls under unusual limits. They try interrupted drags, refused entries, damaged files and a second tab. No test hears the sound or sees the printout.
+- **All that the page shows and does.** Page tests read back the drawing, charts, tables, warnings and files, including every row of two crowded halls under unusual limits. They try crowded handles, interrupted drags, refused entries, damaged files and storage, and a second tab that's awake or frozen. They check that the print styles fit the paper's width. No test hears the sound, breaks the printout into pages or kills the browser.
 
 ## The code
 
 - site/src/rules has the geometry, the acoustics and the verdicts, with no vars or views. `fan` proposes paths in floating point, `obstruction` decides in whole millimeters, and `survey` joins them. tracer.tests is the model that they're compared with, and has to stay apart from their code.
-- site/src/state has the design, its history, the selection and the drag.
+- site/src/state has the design, its history, the designs that were set aside, the selection and the drag.
 - site/src/views draws them.
 
 The page uses Stet's look, data_table, zoomable, undo, uploads, icons, dialog, toasts, tabs, menus, tooltips and shortcuts. It leaves out extra/panes, because the page scrolls as a whole and the drawing's height follows from its width. Stet has no part for charts, so those are SVG.
