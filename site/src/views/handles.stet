@@ -66,7 +66,9 @@ pub view Knobs(plan: Plan, frame: Frame, chosen: Letter?) {
 
 view Knob(handle: Handle, plan: Plan, frame: Frame, is_chosen: Bool) {
   place = handle.place(plan) else return
-  room = (room_around(handle, place, plan) * frame.scale).round_to(1)
+
+  // Of two knobs in the very same place, one can still be pressed.
+  room = max(room_around(handle, place, plan) * frame.scale, 3.0).round_to(1)
 
   <Grabbable
     handle={handle}

@@ -209,3 +209,9 @@ test "a drag that wanders anywhere and comes back to where it began changes noth
     expect saved(tab).hall == hall and tab.is_disabled("Undo")
   }
 }
+
+test "an end that's been left right on the speaker can be dragged off again" {
+  tab = open_with(box_with([panel_at(:a, (2000, 2200), (5000, 5000))]))
+  drag(tab, (2.0, 2.2), (2.0, 4.0))
+  expect saved(tab).hall.panels == [panel_at(:a, (2000, 4000), (5000, 5000))]
+}
