@@ -23,21 +23,23 @@ const standoff = 0.005
 // It also keeps this far in from the ends of its surface, so that in a corner it's clear of both.
 const end_margin = 0.001
 
-// The contact names the bounce's surface and has its place. Its point is 5 mm along the normal, on
-// the side that the sound comes from. That's measured from the place, or from 1 mm inside the
-// surface's end if the place is nearer to that.
+// The contact names the bounce's surface, has its place, and turns just off it.
 pub spec fn is_contact_at(contact: Contact, bounce: Bounce, source: Vector) -> Bool {
+  contact.surface == bounce.reflector.surface
+    and contact.spot == bounce.position().nearest_point()
+    and stands_off(contact.point, bounce, source)
+}
+
+// The point is 5 mm along the normal, on the side that the sound comes from. That's measured from
+// the bounce, or from 1 mm inside the surface's end if the bounce is nearer to that.
+spec fn stands_off(point: Point, bounce: Bounce, source: Vector) -> Bool {
+  opaque
+
   (place, normal) = (bounce.position(), bounce.normal())
   inner = bounce.reflector.arc.half_chord - 0.001
   foot = bounce.reflector.arc.point_at(max(min(bounce.offset, inner), -inner))
-  contact.surface == bounce.reflector.surface
-    and contact.spot == place.nearest_point()
-    and if normal.dot(source - place) > 0.0 {
-      contact.point == (foot + normal * 0.005).nearest_point()
-    }
-    and if normal.dot(source - place) < 0.0 {
-      contact.point == (foot + normal * -0.005).nearest_point()
-    }
+  (if normal.dot(source - place) > 0.0 { point == (foot + normal * 0.005).nearest_point() })
+    and if normal.dot(source - place) < 0.0 { point == (foot + normal * -0.005).nearest_point() }
 }
 
 // How much farther it is by way of the bounces than straight, in meters.
