@@ -7,14 +7,6 @@ Bend the panels of a lecture hall's ceiling, and see which rows get helpful earl
     stet prove          # proves the claims
     stet release        # writes the site to site/dist
 
-## Open questions for the owner
-
-1. **Is it all right that an edge is judged only to within about 8 mm?** The brief counts a reflection only when every leg is unobstructed. The legs that are checked turn 5 mm off each surface, and a curved panel blocks by an outline within 3 mm of its arc. So a path that just clips an edge may be counted, and one that just clears it may not. In 5,000 crowded random halls, about one path in 1,200 went wrong each way. That changed the verdict in 16 of 35,018 rows, and two of those lost an echo. The alternative is to call such rows borderline, and let doubtful paths count as echoes but never as help.
-2. **Should a panel be allowed among the seats, or in the steps?** It is now. It's marked too low on the page and in the CSV, and the floor blocks sound from its buried part. Refusing it would stop the seats from being raised under a panel, and some saved designs from opening.
-3. **What should a row that can't hear the speaker directly be judged against?** It's now the direct sound that it would have had, so the first sound to reach it can be called an echo. The alternative is to measure from its first arrival.
-4. **May a rod pass through another panel?** Every rod is measured to the roof, and nothing says when a panel is in its way.
-5. **Is the estimate of strength good enough to design by?** It hasn't been compared with measurements of a real hall.
-
 ## Using it
 
 - **Drag** a panel, its ends or its bulge, the speaker, or the slope of the seats. The arrow keys move a handle too, Escape abandons a drag, and every figure can be typed.
@@ -26,18 +18,21 @@ Bend the panels of a lecture hall's ceiling, and see which rows get helpful earl
 
 ## The rules
 
-1. A reflection counts only if every leg of its path is unobstructed. The panels, the roof, the walls and the floor all block sound. Within about 8 mm of an edge, a path may be judged either way (question 1).
+1. A reflection counts only if every leg of its path is unobstructed. The panels, the roof, the walls and the floor all block sound. Within about 8 mm of an edge, a path may be judged either way, and there's no borderline verdict.
 2. Each row gets exactly one verdict. It's **echo** if any reflection comes after the echo delay and reaches the echo strength. Otherwise it's **helped** if any comes within the helpful delay and reaches the helpful strength, and otherwise it's **nothing**. Figures are rounded to a tenth before they're judged, so what's shown is what's judged.
 3. An echo warning always names the surface responsible. A row names its strongest echo. After two bounces, the blame goes to the surface whose removal would shorten the path more.
+4. A panel stays out of the floor. It's **sunk** when its headroom is below 0.00 m, and nothing that's done to the panels or the seats sinks one that wasn't. An entry or an aim that would is refused, naming the first such panel in the alphabet. A drag or an arrow key stops at the floor, and Add never hangs a sunk panel.
+5. A kept design, an earlier design or a file that already has a sunk panel opens unchanged. That panel is marked "Sunk in the floor" on the page, on paper and in the CSV. It can be moved or removed, and the rest of the design can be changed. Undo and Redo are never refused.
+6. Each of a panel's three rods runs straight up to the roof, and is marked exactly when it touches another panel, even at that panel's very end. The mark names the panel that the rod meets lowest. It's under the rod's figures, and in the CSV it follows any other warning on that point's line. A marked rod keeps its length, and rods block no sound.
 
-The brief left these open, and they were decided here:
+The smaller rules, and the limits:
 
-- Panels are circular arcs that reflect from both faces. A hall has up to 8 of them and 30 rows. They can't cross each other, the walls or the roof. One with under 2.4 m of headroom is marked but allowed (question 2). A new panel goes where it has headroom, if there's such a place.
+- Panels are circular arcs that reflect from both faces. A hall has up to 8 of them and 30 rows. They can't cross each other, the walls or the roof. They may overlap. One with 0.00 to 2.39 m of headroom is allowed, and marked "Too low to walk under". A new panel goes where it has headroom, if there's such a place.
 - A panel that lies right on a wall, the roof or the floor is in front of it, so it takes over the reflections there.
 - The floor absorbs sound, and listeners don't block it. There are no side walls and no reverberation.
-- Strength is an estimate at 1 kHz, relative to the direct sound. It allows for distance, finish, curvature (with at most 6 dB of focusing), the size of a reflector, and a voice being quieter behind.
+- Strength is an estimate at 1 kHz, relative to the direct sound. It allows for distance, finish, curvature (with at most 6 dB of focusing), the size of a reflector, and a voice being quieter behind. It hasn't been compared with a real hall.
 - Hanging figures are to the nearest centimeter, and a rod is the roof's height less the listed height. Headroom is rounded down.
-- If the direct sound is blocked, the row says so, and is judged against the direct sound that it would have had (question 3).
+- If the direct sound is blocked, the row says so, and is judged against the direct sound that it would have had. So the first sound to reach it can be an echo.
 
 ## What's proved
 
