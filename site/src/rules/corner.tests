@@ -1,11 +1,13 @@
 // Sound that goes right into a square corner, or within a few millimeters of one.
-import ./hall { Hall, Plan }
+import random
+import ./hall { Hall, Height, Length, Plan }
 import ./halls { panel_at }
 import ./panel { Finish, Panel }
-import ./seating { Seating }
+import ./seating { FirstRow, Seating }
 import ./segment { Point }
 import ./surface { Surface }
 import ./survey { Row, survey }
+import ./tracer { Model, Place, distance, place_of }
 import ./verdict { Limits }
 
 // Row 17's ear is at (22, 6), on the line from a speaker at (2, 2) to the corner at (42, 10).
@@ -34,4 +36,110 @@ test "an echo comes back once from where a wall's lining touches the roof" {
   row = last_row(long_hall(10_000, each(1990, 2010, 2000), [lining], :absorber))
   expect row.verdict is :echo(_, path) and path.delay == 118.9
   expect row.heard.filter(it => it.delay == 118.9).map(it => it.level) == [-9.8]
+}
+
+// The line from the speaker to the corner passes 5 microns above the last ear.
+test "an echo comes back once from a hair's breadth beside a bare corner" {
+  seating = Seating { rows: 8, first_row: 6610, spacing: 1000, rise: 480 }
+  row = last_row(Plan {
+    ..long_hall(10_000, 2000, [], :plaster),
+    length: 22_000,
+    height: 6410,
+    seating,
+  })
+
+  expect row.heard.count(path => path.strikes(:roof) and path.strikes(:rear_wall)) == 1
+}
+
+// Every way to make a square corner. A shelf is a level panel that touches a wall, and a baffle is
+// an upright one that touches the roof.
+type Build = bare | lined_wall | lined_roof | under_shelf | over_shelf | baffle
+
+data Scene { hall: Hall, level: Surface, upright: Surface }
+
+// A hall whose last ear is on the line through the speaker and a corner, until the speaker is
+// raised by `off`. The line goes `run` along and `rise` up, again and again.
+fn scene(build: Build, is_front: Bool, off: Int, seed: Int) -> Scene {
+  var rng = random.new(seed)
+  loop {
+    seating = Seating {
+      rows: rng.between(2, 12),
+      first_row: rng.between(4000, 9000),
+      spacing: rng.between(800, 1500),
+      rise: rng.between(0, 600),
+    }
+
+    run = rng.between(20, 200)
+    climb = if rng.chance(0.3) { run + rng.between(-1, 1) } else { rng.between(5, 300) }
+    rise = if is_front == (build == :over_shelf) { climb } else { -climb }
+    (ear, back, on) = (seating.last_ear(), rng.between(1, 100), rng.between(3, 100))
+    speaker = Point { x: ear.x - back * run, y: ear.y - back * rise + off }
+    steps = if is_front { -back - on } else { on }
+    corner = Point { x: ear.x + steps * run, y: ear.y + steps * rise }
+
+    // The front wall can't move, so everything else does.
+    shift = if is_front and build != :baffle { corner.x } else { 0 }
+    seats = Seating { ..seating, first_row: FirstRow.of(seating.first_row - shift) else continue }
+    moved = Point { ..speaker, x: speaker.x - shift }
+    extent = rng.between(500, 3000)
+    return around(Point { ..corner, x: corner.x - shift }, build, seats, moved, extent)
+      else continue
+  }
+}
+
+// This is none if the parts don't fit together.
+fn around(corner: Point, build: Build, seating: Seating, speaker: Point, extent: Int) -> Scene? {
+  (x, y, is_front) = (corner.x, corner.y, corner.x < speaker.x)
+  wall = if is_front { Surface.front_wall } else { Surface.rear_wall }
+  flat = if is_front { plaster((x, y), (x + extent, y)) } else { plaster((x - extent, y), (x, y)) }
+  upright = if extent % 2 == 0 {
+    plaster((x, y), (x, y - extent))
+  } else {
+    plaster((x, y - extent), (x, y))
+  }
+
+  (panels, surfaces): (List<Panel>, (Surface, Surface)) = match build {
+    :bare => ([], (:roof, wall))
+    :lined_wall | :baffle => ([upright], (:roof, :panel(:a)))
+    :lined_roof | :under_shelf | :over_shelf => ([flat], (:panel(:a), wall))
+  }
+
+  if y < seating.floor_at(x) { return none }
+  plan = Plan {
+    length: try Length.of(if is_front or build == :baffle { 45_000 } else { x }),
+    height: try Height.of(if build is :under_shelf | :over_shelf { 18_000 } else { y }),
+    seating,
+    speaker,
+    panels,
+  }
+
+  Scene { hall: try Hall.of(plan), level: surfaces.0, upright: surfaces.1 }
+}
+
+type Millimeters = Int where -12 <= it <= 12
+
+// The tracer can't follow a ray right into a corner, so it listens 0.1 mm farther from the line.
+test "any square corner sends one reflection to a row, with the figures of those beside it" (
+  build: Build,
+  is_front: Bool,
+  off: Millimeters?,
+  seed: Int,
+) {
+  set_time_limit(120s)
+  Scene { hall, level, upright } = scene(build, is_front, off else 0, seed)
+  row = last_row(hall)
+  traced = Model(hall)
+    .arrivals(place_of(row.ear) + Place { x: 0.0, y: if (off else 0) < 0 { 1e-4 } else { -1e-4 } })
+    .filter(it => it.surfaces.has(level) and it.surfaces.has(upright))
+  expect traced.size == 1
+
+  // Nor may it come back again by way of a surface that the panel hides.
+  paths = row.heard.filter(
+    path => path.second is not none
+      and path.contacts()
+        .all(it => traced[0].stops[1..3].any(stop => distance(stop, place_of(it.spot)) < 0.02))
+  )
+  expect paths.size == 1 and paths[0].strikes(level) and paths[0].strikes(upright)
+  expect (F64(paths[0].delay.units) / 10.0 - traced[0].delay).abs() < 0.051
+  expect (F64(paths[0].level.units) / 10.0 - traced[0].level).abs() < 0.08
 }
