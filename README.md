@@ -18,7 +18,7 @@ Bend the panels of a lecture hall's ceiling, and see which rows get helpful earl
 
 ## The rules
 
-1. A reflection counts only if every leg of its path is unobstructed. The panels, the roof, the walls and the floor all block sound. Within about 8 mm of an edge, a path may be judged either way, and there's no borderline verdict.
+1. A reflection counts only if every leg of its path is unobstructed. The panels, the roof, the walls and the floor all block sound. Within about 8 mm of an edge, a path may be judged either way, and there's no borderline verdict. A square corner isn't such an edge. Sound that goes right into one comes back exactly once, whether the corner is bare or a flat panel makes it with a wall or the roof.
 2. Each row gets exactly one verdict. It's **echo** if any reflection comes after the echo delay and reaches the echo strength. Otherwise it's **helped** if any comes within the helpful delay and reaches the helpful strength, and otherwise it's **nothing**. Figures are rounded to a tenth before they're judged, so what's shown is what's judged.
 3. An echo warning always names the surface responsible. A row names its strongest echo. After two bounces, the blame goes to the surface whose removal would shorten the path more.
 4. A panel stays out of the floor. It's **sunk** when its headroom is below 0.00 m, and nothing that's done to the panels or the seats sinks one that wasn't. An entry or an aim that would is refused, naming the first such panel in the alphabet. A drag or an arrow key stops at the floor, and Add never hangs a sunk panel.
@@ -41,7 +41,8 @@ These hold for every hall, in the code under site/src/rules. Each is about a cal
 - **Nothing stands in the way of the legs that are drawn for a counted reflection.** They run from the speaker to that row's ear, and none touches a wall, the roof, the floor or the outline of any panel. They turn 5 mm short of a surface, and at least 1 mm in from its ends, and neither another panel nor the floor is in that gap (survey, obstruction). The sound's own path is a few millimeters from them, and isn't proved to be clear.
 - **The test for touching is exact.** It says yes just when two segments share a point (segment). The walls, the roof and the floor join up, and each ear is 1.2 m above its own step of that floor (surface, seating).
 - **No path that's found is lost.** Both walls, the roof and every panel go into the search with their own shape and finish, and every route of one or two bounces is set up. Each path that it finds is counted if it's clear, and is otherwise listed as blocked, by a surface that's in its way (surface, fan, survey). Whether the search finds them all is only tested.
-- **A bounce is placed from the shape of the surface that it names,** and its legs turn on the side that the sound comes from. The delay is the detour by way of those same bounces, at 343 m/s (acoustics, survey). That a bounce is really on the surface, between its ends and where the angles are equal, is only tested.
+- **The way around a square corner is found once.** Where a level surface touches an upright one, their two routes never both give a row a path. One of them does if the speaker and the ear are in line with the corner, between the two surfaces (corner, fan). That such a path isn't then taken for blocked is only tested.
+- **A bounce is placed from the shape of the surface that it names,** or 1 mm along it, to be out of a corner. The legs turn on the speaker's side of the first surface, and the ear's side of the second. The delay is the detour by way of those same bounces, at 343 m/s (acoustics, survey). That a bounce is really on the surface, between its ends and where the angles are equal, is only tested.
 - **Each row has one verdict,** the one that rule 2 gives for the reflections counted there and their delays and strengths. More reflections or stricter echo limits never clear an echo (survey, verdict).
 - **An echo names a surface** that the hall has, on the path of the row's strongest echo. The row is listed in the echo warnings under that surface. A warning lists just the rows that hear an echo which is blamed on its surface, so never a row with another verdict (verdict, warning).
 - **A row says that its direct sound is blocked** exactly when it is, and names something that's in the way (survey).
@@ -54,7 +55,7 @@ That last check is made at run time, whenever a hall is changed or opened.
 
 A slow ray tracer, with geometry of its own, works out whole halls separately: the examples, the largest hall, and random halls of up to 8 panels and 12 rows. It was written from the same description of strength, so it can't show that the estimate suits a real hall.
 
-- **Finding the paths.** The search is numerical. Each row has to count just the paths that the tracer finds, once each, with every bounce within 1 mm. A path is let off if it comes within a centimeter of an edge or of skimming a curve, if someone is that close to a surface, or if it bounces where two surfaces are within 3 mm without coinciding. That's under one path in twenty. The search is also compared with mirror images, including sound that goes right into a top corner of a bare hall.
+- **Finding the paths.** Away from square corners, the search is numerical. Each row has to count just the paths that the tracer finds, once each, with every bounce within 1 mm. A path is let off if it comes within a centimeter of an edge or of skimming a curve, if someone is that close to a surface, or if it bounces where two surfaces are within 3 mm without coinciding. That's under one path in twenty. The search is also compared with mirror images, and sound that goes into or just beside every kind of square corner has to be counted once, with the tracer's delay and strength.
 - **The outlines that block sound.** A curved panel's runs from end to end, within 3 mm of its arc. So a path that clears or clips an edge by a few millimeters may be judged either way.
 - **Strengths,** including what each finish does to them, against the tracer and figures worked out by hand. Delays are compared in the same way, and with the length of the legs that were checked.
 - **Which of two surfaces is blamed** for an echo, and that the first of several obstacles is the one that's named.
@@ -64,7 +65,7 @@ A slow ray tracer, with geometry of its own, works out whole halls separately: t
 
 ## The code
 
-- site/src/rules has the geometry, the acoustics and the verdicts, with no vars or views. `fan` proposes paths in floating point, `obstruction` decides in whole millimeters, and `survey` joins them. tracer.tests is the model that they're compared with, and has to stay apart from their code.
+- site/src/rules has the geometry, the acoustics and the verdicts, with no vars or views. `fan` proposes paths in floating point, with `corner` for those around a square corner, `obstruction` decides in whole millimeters, and `survey` joins them. tracer.tests is the model that they're compared with, and has to stay apart from their code.
 - site/src/state has the design, its history, the designs that were set aside, the selection and the drag.
 - site/src/views draws them.
 

@@ -2,7 +2,7 @@
 import ./fan { Bounce }
 import ./reflection { Contact, Decibels, Milliseconds, Reflection, tenths }
 import ./segment { Point }
-import ./vector { Vector }
+import ./vector { Vector, meters }
 
 // In meters a second, for air at 20 °C.
 pub const speed_of_sound = 343.0
@@ -23,23 +23,25 @@ const standoff = 0.005
 // It also keeps this far in from the ends of its surface, so that in a corner it's clear of both.
 const end_margin = 0.001
 
-// The contact names the bounce's surface, has its place, and turns just off it.
-pub spec fn is_contact_at(contact: Contact, bounce: Bounce, source: Vector) -> Bool {
+// The contact names the bounce's surface, has its place but for any sidestep, and turns just off
+// it.
+pub spec fn is_contact_at(contact: Contact, bounce: Bounce, person: Vector) -> Bool {
+  offset = bounce.offset + meters(bounce.sidestep)
   contact.surface == bounce.reflector.surface
-    and contact.spot == bounce.position().nearest_point()
-    and stands_off(contact.point, bounce, source)
+    and contact.spot == bounce.reflector.arc.point_at(offset).nearest_point()
+    and stands_off(contact.point, bounce, offset, person)
 }
 
-// The point is 5 mm along the normal, on the side that the sound comes from. That's measured from
-// the bounce, or from 1 mm inside the surface's end if the bounce is nearer to that.
-spec fn stands_off(point: Point, bounce: Bounce, source: Vector) -> Bool {
+// The point is 5 mm along the normal, on the person's side. That's measured from the offset, or
+// from 1 mm inside the surface's end if the offset is nearer to that.
+spec fn stands_off(point: Point, bounce: Bounce, offset: F64, person: Vector) -> Bool {
   opaque
 
   (place, normal) = (bounce.position(), bounce.normal())
   inner = bounce.reflector.arc.half_chord - 0.001
-  foot = bounce.reflector.arc.point_at(max(min(bounce.offset, inner), -inner))
-  (if normal.dot(source - place) > 0.0 { point == (foot + normal * 0.005).nearest_point() })
-    and if normal.dot(source - place) < 0.0 { point == (foot + normal * -0.005).nearest_point() }
+  foot = bounce.reflector.arc.point_at(max(min(offset, inner), -inner))
+  (if normal.dot(person - place) > 0.0 { point == (foot + normal * 0.005).nearest_point() })
+    and if normal.dot(person - place) < 0.0 { point == (foot + normal * -0.005).nearest_point() }
 }
 
 // How much farther it is by way of the bounces than straight, in meters.
@@ -56,7 +58,7 @@ pub fn measure(speaker: Point, bounces: [Bounce], ear: Point) -> Reflection {
   claim is_contact_at(result.first, bounces[0], Vector.of(speaker))
   claim match result.second {
     none => bounces.size == 1
-    some(second) => bounces.size == 2 and is_contact_at(second, bounces[1], bounces[0].position())
+    some(second) => bounces.size == 2 and is_contact_at(second, bounces[1], Vector.of(ear))
   }
 
   claim result.delay.units
@@ -66,8 +68,8 @@ pub fn measure(speaker: Point, bounces: [Bounce], ear: Point) -> Reflection {
   detour = length_through(stops) - Vector.of(speaker).distance_to(Vector.of(ear))
   Reflection {
     speaker,
-    first: contact(bounces[0], stops[0]),
-    second: if bounces.size > 1 { contact(bounces[1], stops[1]) } else { none },
+    first: contact(bounces[0], person_facing(0, stops)),
+    second: if bounces.size > 1 { contact(bounces[1], person_facing(1, stops)) } else { none },
     ear,
     delay: Milliseconds.units(tenths(detour / speed_of_sound * 1000.0)),
     level: Decibels.units(tenths(10.0 * energy(stops, bounces).max_ignoring_nan(faintest).log10())),
@@ -80,16 +82,23 @@ fn length_through(stops: [Vector]) -> F64 {
   length
 }
 
-fn contact(bounce: Bounce, source: Vector) -> Contact {
-  claim is_contact_at(result, bounce, source)
+// The speaker for the first bounce, and the ear for the second. Sound leaves a surface at the angle
+// that it came at, and the leg between the two can't show that, since in a corner it has no length.
+fn person_facing(bounce: Int, stops: [Vector]) -> Vector {
+  if bounce == 0 { stops[0] } else { stops[stops.size - 1] }
+}
 
-  is_on_top = bounce.normal().dot(source - bounce.position()) < 0.0
+fn contact(bounce: Bounce, person: Vector) -> Contact {
+  claim is_contact_at(result, bounce, person)
+
+  is_on_top = bounce.normal().dot(person - bounce.position()) < 0.0
   lift = bounce.normal() * if is_on_top { -standoff } else { standoff }
   inner = bounce.reflector.arc.half_chord - end_margin
-  foot = bounce.reflector.arc.point_at(max(min(bounce.offset, inner), -inner))
+  offset = bounce.offset + meters(bounce.sidestep)
+  foot = bounce.reflector.arc.point_at(max(min(offset, inner), -inner))
   Contact {
     surface: bounce.reflector.surface,
-    spot: bounce.position().nearest_point(),
+    spot: bounce.reflector.arc.point_at(offset).nearest_point(),
     point: (foot + lift).nearest_point(),
   }
 }
@@ -102,7 +111,7 @@ fn energy(stops: [Vector], bounces: [Bounce]) -> F64 {
     spreading * focusing(stops, bounces) * voice(stops[1] - speaker) / voice(ear - speaker)
   for i, bounce in bounces {
     (before, after) = (length_through(stops[..i + 2]), length_through(stops[i + 1..]))
-    face = 2.0 * bounce.reflector.arc.half_chord * incidence(bounce, stops[i]).abs()
+    face = 2.0 * bounce.reflector.arc.half_chord * incidence(bounce, person_facing(i, stops)).abs()
     share *= bounce.reflector.finish.reflects * diffraction(face, before, after)
   }
 
@@ -110,8 +119,8 @@ fn energy(stops: [Vector], bounces: [Bounce]) -> F64 {
 }
 
 // The cosine of the angle of incidence. It's negative for sound that strikes a panel's top.
-fn incidence(bounce: Bounce, source: Vector) -> F64 {
-  bounce.normal().dot((source - bounce.position()).unit())
+fn incidence(bounce: Bounce, person: Vector) -> F64 {
+  bounce.normal().dot((person - bounce.position()).unit())
 }
 
 // Someone who faces the seats is 3 dB quieter straight up, and 12 dB quieter behind.
@@ -125,7 +134,8 @@ fn voice(direction: Vector) -> F64 {
 fn focusing(stops: [Vector], bounces: [Bounce]) -> F64 {
   var width = stops[0].distance_to(stops[1]), widening = 1.0
   for i, bounce in bounces {
-    widening += 2.0 * bounce.reflector.arc.curvature * width / incidence(bounce, stops[i])
+    widening += 2.0 * bounce.reflector.arc.curvature * width
+      / incidence(bounce, person_facing(i, stops))
     width += widening * stops[i + 1].distance_to(stops[i + 2])
   }
 

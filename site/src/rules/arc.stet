@@ -36,6 +36,14 @@ pub fn Arc.point_at(self, offset: F64) -> Vector {
   @apex + @along * offset - @along.turned_right() * rise
 }
 
+// Only a flat surface can be level or upright.
+pub type Stance = level | upright | other
+
+pub fn Arc.stance(self) -> Stance {
+  if @curvature != 0.0 { return :other }
+  if @along.y == 0.0 { :level } else if @along.x == 0.0 { :upright } else { :other }
+}
+
 pub fn Arc.ends(self) -> [Vector; 2] { [@point_at(-@half_chord), @point_at(@half_chord)] }
 
 // The unit normal that points out of the underside.

@@ -2,6 +2,7 @@
 //
 // A fan is all the sound that takes one route, such as "Panel A, then the rear wall". Its rays are
 // worked out once. A listener is reached wherever two neighboring rays pass on opposite sides.
+import ./corner { Corner, corner_of }
 import ./surface { Reflector }
 import ./vector { Ray, Vector }
 
@@ -18,11 +19,11 @@ const inset = 1e-7
 const close_enough = 1e-4
 const near_miss = 0.1
 
-// Sound that goes exactly into a corner is at the very edge of two routes, and would be found in
-// neither. So a route by a wall and the roof is aimed a few microns high, to decide between them.
-const tiebreak = Vector { y: 5e-6 }
+// A bounce that rounds to a square corner would be on both of its surfaces. So its contact is moved
+// this many millimeters along its own, out of the corner.
+pub type Sidestep = Int where -1 <= it <= 1
 
-pub data Bounce { reflector: Reflector, offset: F64 }
+pub data Bounce { reflector: Reflector, offset: F64, sidestep: Sidestep = 0 }
 
 pub fn Bounce.position(self) -> Vector { @reflector.arc.point_at(@offset) }
 pub fn Bounce.normal(self) -> Vector { @reflector.arc.normal_at(@offset) }
@@ -91,6 +92,9 @@ pub fn fans(source: Vector, reflectors: [Reflector]) -> List<Fan> {
 
 fn spread(route: Route, edges: [F64]) -> Fan {
   claim identical(result.route, route)
+
+  // The way around a square corner needs no search.
+  if route.corner() is not none { return Fan { route, strips: [] } }
 
   half_chord = route.first.arc.half_chord
   stops = ([-half_chord, half_chord] + edges).sorted_by(offset => offset.ordered_bits())
@@ -176,15 +180,33 @@ pub spec fn Fan.is_route_of(self, path: [Bounce]) -> Bool {
 pub fn Fan.paths_to(self, target: Vector) -> List<List<Bounce>> {
   claim every path in result { @is_route_of(path) }
 
-  aim = if @route.turns_a_corner() { target + tiebreak } else { target }
-  @offsets_reaching(aim).filter_map(offset => @route.bounces(offset))
+  if @route.corner() is some(corner) {
+    // Both routes around a corner get the same path, and it belongs to just one of them.
+    path = corner.path(@route.source.nearest_point(), target.nearest_point()) else return []
+    return if path[0].reflector.arc.stance() == @route.first.arc.stance() { [path] } else { [] }
+  }
+
+  @offsets_reaching(target).filter_map(offset => @route.bounces(offset))
 }
 
-fn Route.turns_a_corner(self) -> Bool {
-  second = @second else return false
-  (@first.surface, second.surface) is (:roof, :front_wall | :rear_wall)
-    | (:front_wall | :rear_wall, :roof)
+// The harms to rule out are an echo from a square corner that's lost, and one that's found twice.
+// Between them, the two routes around a corner find its one path once.
+pub proof fn a_corner_is_turned_once(
+  fan: Fan,
+  opposite: Fan,
+  source: Vector,
+  one: Reflector,
+  other: Reflector,
+  target: Vector,
+) {
+  require fan.takes(source, one, other), opposite.takes(source, other, one)
+  claim if corner_of(one, other) is some(corner) {
+    is_found = corner.path(source.nearest_point(), target.nearest_point()) is not none
+    fan.paths_to(target).size + opposite.paths_to(target).size == if is_found { 1 } else { 0 }
+  }
 }
+
+fn Route.corner(self) -> Corner? { corner_of(@first, try @second) }
 
 fn Route.bounces(self, offset: F64) -> List<Bounce>? {
   first = Bounce { reflector: @first, offset }
