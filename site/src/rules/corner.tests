@@ -1,22 +1,15 @@
 // Sound that goes right into a square corner, or within a few millimeters of one.
 import random
 import ./hall { Hall, Height, Length, Plan }
-import ./halls { panel_at }
+import ./halls { long_hall, panel_at }
 import ./panel { Finish, Panel }
+import ./reflection { Decibels }
 import ./seating { FirstRow, Seating }
 import ./segment { Point }
 import ./surface { Surface }
 import ./survey { Row, survey }
 import ./tracer { Model, Place, distance, place_of }
 import ./verdict { Limits }
-
-// Row 17's ear is at (22, 6), on the line from a speaker at (2, 2) to the corner at (42, 10).
-fn long_hall(height: Int, speaker_up: Int, panels: List<Panel>, rear_wall: Finish) -> Hall {
-  seating = Seating { rows: 17, first_row: 6000, spacing: 1000, rise: 300 }
-  speaker = Point { x: 2000, y: speaker_up }
-  Hall.of(Plan { length: 42_000, height, seating, speaker, panels, rear_wall })
-    else panic("it fits")
-}
 
 fn plaster(front: (Int, Int), rear: (Int, Int)) -> Panel {
   Panel { ..panel_at(:a, front, rear), finish: :plaster }
@@ -36,6 +29,17 @@ test "an echo comes back once from where a wall's lining touches the roof" {
   row = last_row(long_hall(10_000, each(1990, 2010, 2000), [lining], :absorber))
   expect row.verdict is :echo(_, path) and path.delay == 118.9
   expect row.heard.filter(it => it.delay == 118.9).map(it => it.level) == [-9.8]
+}
+
+test "an echo from right in a corner is blamed on the same surface as those beside it" {
+  (height, panels, rear_wall, blamed, level): (Int, List<Panel>, Finish, Surface, Decibels) = each(
+    (10_000, [], :plaster, :rear_wall, -9.8),
+    (12_000, [plaster((34_000, 10_000), (42_000, 10_000))], :plaster, :rear_wall, -12.6),
+    (10_000, [plaster((42_000, 4800), (42_000, 10_000))], :absorber, :panel(:a), -9.8),
+  )
+  row = last_row(long_hall(height, each(1990, 2010, 2000), panels, rear_wall))
+  expect row.verdict is :echo(culprit, path)
+    and (culprit, path.delay, path.level) == (blamed, 118.9, level)
 }
 
 // The line from the speaker to the corner passes 5 microns above the last ear.

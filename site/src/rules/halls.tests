@@ -28,6 +28,14 @@ pub fn box_with(panels: List<Panel>) -> Hall {
   Hall.of(Plan { ..box(), panels }) else panic("those panels don't fit the box")
 }
 
+// Row 17's ear is at (22, 6), on the line from a speaker at (2, 2) to the corner at (42, 10).
+pub fn long_hall(height: Int, speaker_up: Int, panels: List<Panel>, rear_wall: Finish) -> Hall {
+  seating = Seating { rows: 17, first_row: 6000, spacing: 1000, rise: 300 }
+  speaker = Point { x: 2000, y: speaker_up }
+  Hall.of(Plan { length: 42_000, height, seating, speaker, panels, rear_wall })
+    else panic("it fits")
+}
+
 // As many rows and panels as a hall can have, with every panel deeply curved.
 pub fn largest() -> Hall {
   panels = Letter.all.map(letter => {

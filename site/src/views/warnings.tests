@@ -1,6 +1,6 @@
 import test_tabs { css, open_tab }
 import ../pages { open_with }
-import ../rules/halls { box_with }
+import ../rules/halls { box_with, long_hall }
 
 with test_tabs
 
@@ -29,4 +29,13 @@ test "an absorbing finish cures a panel's echoes, as the page says it will" {
   tab.click("A vault that focuses")
   tab.type("Finish", "Fabric absorber")
   expect tab.count(css(".warning-line")) == 0 and tab.count(css(".listener.echo")) == 0
+}
+
+test "an echo from right in a bare corner is listed under the rear wall, and not the roof" {
+  tab = open_with(long_hall(10_000, each(1990, 2010, 2000), [], :plaster))
+  tab.click(css(".row-card:nth-child(17)"))
+  expect tab.texts(css(".chosen-row h2")) == ["Row 17: Echo from the rear wall"]
+  expect tab.is_visible("It comes 118.9 ms after the direct sound, at −9.8 dB, by way of the roof.")
+  [line] = tab.texts(css(".warning-line")) else panic("there should be one warning")
+  expect line.starts_with("Rear wall echoes in rows") and line.ends_with("–17")
 }
