@@ -59,7 +59,7 @@ test "an echo comes back once from a hair's breadth beside a bare corner" {
 // an upright one that touches the roof.
 type Build = bare | lined_wall | lined_roof | under_shelf | over_shelf | baffle
 
-data Scene { hall: Hall, level: Surface, upright: Surface }
+data Scene { hall: Hall, corner: Point, level: Surface, upright: Surface }
 
 // A hall whose last ear is on the line through the speaker and a corner, until the speaker is
 // raised by `off`. The line goes `run` along and `rise` up, again and again.
@@ -117,7 +117,7 @@ fn around(corner: Point, build: Build, seating: Seating, speaker: Point, extent:
     panels,
   }
 
-  Scene { hall: try Hall.of(plan), level: surfaces.0, upright: surfaces.1 }
+  Scene { hall: try Hall.of(plan), corner, level: surfaces.0, upright: surfaces.1 }
 }
 
 type Millimeters = Int where -12 <= it <= 12
@@ -130,7 +130,7 @@ test "any square corner sends one reflection to a row, with the figures of those
   seed: Int,
 ) {
   set_time_limit(120s)
-  Scene { hall, level, upright } = scene(build, is_front, off else 0, seed)
+  Scene { hall, level, upright, .. } = scene(build, is_front, off else 0, seed)
   row = last_row(hall)
   traced = Model(hall)
     .arrivals(place_of(row.ear) + Place { x: 0.0, y: if (off else 0) < 0 { 1e-4 } else { -1e-4 } })
@@ -146,4 +146,29 @@ test "any square corner sends one reflection to a row, with the figures of those
   expect paths.size == 1 and paths[0].strikes(level) and paths[0].strikes(upright)
   expect (F64(paths[0].delay.units) / 10.0 - traced[0].delay).abs() < 0.051
   expect (F64(paths[0].level.units) / 10.0 - traced[0].level).abs() < 0.08
+}
+
+// Unfolded, the path is a straight line to the ear's image behind the corner.
+test "in or beside any square corner, the blame goes to the surface that's met more squarely" (
+  build: Build,
+  is_front: Bool,
+  off: Millimeters?,
+  seed: Int,
+) {
+  Scene { hall, corner, level, upright } = scene(build, is_front, off else 0, seed)
+  row = last_row(hall)
+  way = place_of(corner) * 2.0 - place_of(row.ear) - place_of(hall.speaker)
+  is_steep = way.y.abs() > way.x.abs() + 1e-9
+  paths = row.heard.filter(path => path.strikes(level) and path.strikes(upright))
+  expect paths.map(path => path.culprit()) == [if is_steep { level } else { upright }]
+}
+
+// The speaker and the last ear are 45° below the corner, until the speaker is raised by `off`.
+test "sound that meets both surfaces of a corner alike is blamed on the upright one" {
+  (off, blamed) = each((0, Surface.front_wall), (1, :front_wall), (-1, :roof))
+  seating = Seating { rows: 2, first_row: 6000, spacing: 1000, rise: 0 }
+  speaker = Point { x: 3000, y: 5200 + off }
+  row = last_row(Plan { length: 20_000, height: 8200, seating, speaker })
+  paths = row.heard.filter(path => path.strikes(:roof) and path.strikes(:front_wall))
+  expect paths.map(path => path.culprit()) == [blamed]
 }
