@@ -20,7 +20,7 @@ Bend the panels of a lecture hall's ceiling, and see which rows get helpful earl
 
 1. A reflection counts only if every leg of its path is unobstructed. The panels, the roof, the walls and the floor all block sound. Within about 8 mm of an edge, a path may be judged either way, and there's no borderline verdict. A square corner isn't such an edge. Sound that goes right into one comes back exactly once, whether the corner is bare or a flat panel makes it with a wall or the roof.
 2. Each row gets exactly one verdict. It's **echo** if any reflection comes after the echo delay and reaches the echo strength. Otherwise it's **helped** if any comes within the helpful delay and reaches the helpful strength, and otherwise it's **nothing**. Figures are rounded to a tenth before they're judged, so what's shown is what's judged.
-3. An echo warning always names the surface responsible. A row names its strongest echo. After two bounces, the blame goes to the surface whose removal would shorten the path more.
+3. An echo warning always names the surface responsible. A row names its strongest echo. After two bounces, the blame goes to the surface whose removal would shorten the path more. Right in a square corner, where the bounces are within 2 cm, it goes to the one that the sound meets more squarely, or to the upright one if it meets both alike.
 4. A panel stays out of the floor. It's **sunk** when its headroom is below 0.00 m, and nothing that's done to the panels or the seats sinks one that wasn't. An entry or an aim that would is refused, naming the first such panel in the alphabet. A drag or an arrow key stops at the floor, and Add never hangs a sunk panel.
 5. A kept design, an earlier design or a file that already has a sunk panel opens unchanged. That panel is marked "Sunk in the floor" on the page, on paper and in the CSV. It can be moved or removed, and the rest of the design can be changed. Undo and Redo are never refused.
 6. Each of a panel's three rods runs straight up to the roof, and is marked exactly when it touches another panel, even at that panel's very end. The mark names the panel that the rod meets lowest. It's under the rod's figures, and in the CSV it follows any other warning on that point's line. A marked rod keeps its length, and rods block no sound.
@@ -58,7 +58,7 @@ A slow ray tracer, with geometry of its own, works out whole halls separately: t
 - **Finding the paths.** Away from square corners, the search is numerical. Each row has to count just the paths that the tracer finds, once each, with every bounce within 1 mm. A path is let off if it comes within a centimeter of an edge or of skimming a curve, if someone is that close to a surface, or if it bounces where two surfaces are within 3 mm without coinciding. That's under one path in twenty. The search is also compared with mirror images, and sound that goes into or just beside every kind of square corner has to be counted once, with the tracer's delay and strength.
 - **The outlines that block sound.** A curved panel's runs from end to end, within 3 mm of its arc. So a path that clears or clips an edge by a few millimeters may be judged either way.
 - **Strengths,** including what each finish does to them, against the tracer and figures worked out by hand. Delays are compared in the same way, and with the length of the legs that were checked.
-- **Which of two surfaces is blamed** for an echo, and that the first of several obstacles is the one that's named.
+- **Which of two surfaces is blamed** for an echo, including in every kind of square corner, and that the first of several obstacles is the one that's named.
 - **Dragging, adding and aiming panels, and the clap,** whose every flight is compared with the tracer.
 - **A panel's middle and its headroom,** the CSV's text, and how row numbers are written as runs.
 - **All that the page shows and does.** Page tests read back the drawing, charts, tables, warnings and files, including every row of two crowded halls under unusual limits. They try crowded handles, interrupted drags, refused entries, damaged files and storage, and a second tab that's awake or frozen. They check that the print styles fit the paper's width. No test hears the sound, breaks the printout into pages or kills the browser.

@@ -1,4 +1,5 @@
 // Works out how late and how strong a path's sound is, compared with the direct sound.
+import ./arc { Arc }
 import ./fan { Bounce }
 import ./reflection { Contact, Decibels, Milliseconds, Reflection, tenths }
 import ./segment { Point }
@@ -28,8 +29,16 @@ const end_margin = 0.001
 pub spec fn is_contact_at(contact: Contact, bounce: Bounce, person: Vector) -> Bool {
   offset = bounce.offset + meters(bounce.sidestep)
   contact.surface == bounce.reflector.surface
+    and contact.stance == bounce.reflector.arc.stance()
     and contact.spot == bounce.reflector.arc.point_at(offset).nearest_point()
+    and is_on(contact.spot, bounce.reflector.arc)
     and stands_off(contact.point, bounce, offset, person)
+}
+
+pub spec fn is_on(spot: Point, arc: Arc) -> Bool {
+  opaque
+
+  any offset: F64 { spot == arc.point_at(offset).nearest_point() }
 }
 
 // The point is 5 mm along the normal, on the person's side. That's measured from the offset, or
@@ -98,6 +107,7 @@ fn contact(bounce: Bounce, person: Vector) -> Contact {
   foot = bounce.reflector.arc.point_at(max(min(offset, inner), -inner))
   Contact {
     surface: bounce.reflector.surface,
+    stance: bounce.reflector.arc.stance(),
     spot: bounce.reflector.arc.point_at(offset).nearest_point(),
     point: (foot + lift).nearest_point(),
   }

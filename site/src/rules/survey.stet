@@ -1,5 +1,5 @@
 // Listens in every row. The fans propose paths, and the exact test of obstruction decides.
-import ./acoustics { measure }
+import ./acoustics { is_on, measure }
 import ./fan { Fan, fans }
 import ./hall { Plan }
 import ./obstruction {
@@ -44,8 +44,7 @@ spec fn names_its_blockers(row: Row, plan: Plan) -> Bool {
 // Whether a contact is on the line or the circle of the surface that it names.
 spec fn lies_on(contact: Contact, surfaces: [Reflector]) -> Bool {
   any it in surfaces {
-    it.surface == contact.surface
-      and any offset: F64 { contact.spot == it.arc.point_at(offset).nearest_point() }
+    it.surface == contact.surface and is_on(contact.spot, it.arc)
   }
 }
 

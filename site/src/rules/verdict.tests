@@ -7,7 +7,7 @@ fn off(surface: Surface, delay: Milliseconds, level: Decibels) -> Reflection {
   place = Point { x: 0, y: 0 }
   Reflection {
     speaker: place,
-    first: Contact { surface, spot: place, point: place },
+    first: Contact { surface, stance: :level, spot: place, point: place },
     ear: place,
     delay,
     level,

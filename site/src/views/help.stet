@@ -17,7 +17,7 @@ pub view Help(children: view(), on.close) {
       <b>"nothing"</b> "."
     </p>
     <p>
-      "The strongest echo is the one that's named. If it has bounced twice, the blame goes to the surface that adds more to its delay."
+      "The strongest echo is the one that's named. If it has bounced twice, the blame goes to the surface that adds more to its delay. Right in a square corner, that's the one that the sound meets more squarely."
     </p>
     <h3>"Strength"</h3>
     <p>
