@@ -1,5 +1,6 @@
 // Halls that the tests share.
 import random
+import ./examples { Example }
 import ./hall { Hall, Plan }
 import ./panel { Finish, Letter, Panel }
 import ./seating { Seating }
@@ -34,6 +35,13 @@ pub fn long_hall(height: Int, speaker_up: Int, panels: List<Panel>, rear_wall: F
   speaker = Point { x: 2000, y: speaker_up }
   Hall.of(Plan { length: 42_000, height, seating, speaker, panels, rear_wall })
     else panic("it fits")
+}
+
+// The finished example, with both ends of Panel D at this height. The step under its rear end is
+// 1.98 m up.
+pub fn finished_with_d_at(height: Int) -> Hall {
+  panel = panel_at(:d, (13_000, height), (16_400, height), bulge: 20)
+  Hall.of(Example.finished.hall().with_panel(panel)) else panic("it fits")
 }
 
 // As many rows and panels as a hall can have, with every panel deeply curved.

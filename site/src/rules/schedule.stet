@@ -1,9 +1,10 @@
 // The hanging schedule: where each panel goes, and what it does for the rows.
 import csv
 import fields
+import ./floor { clearance }
 import ./hall { Plan, headroom }
 import ./panel { Panel }
-import ./segment { Point, Segment }
+import ./segment { Point }
 import ./surface { Surface }
 import ./survey { Row }
 import ./vector { Meters, in_meters }
@@ -26,12 +27,16 @@ pub data Hanging {
   echoed_rows: List<Int>,
 }
 
-pub const too_low = "Too low to walk under"
+pub table Lowness | label: Str {
+  too_low         | "Too low to walk under"
+  sunk            | "Sunk in the floor"
+}
 
-pub fn Hanging.is_too_low(self) -> Bool {
-  claim result == (@clearance < 2.40)
+pub fn Hanging.lowness(self) -> Lowness? {
+  claim (result == :sunk) == (@clearance < 0.00)
+  claim (result == :too_low) == (0.00 <= @clearance <= 2.39)
 
-  @clearance < in_meters(headroom)
+  if @clearance < 0 { :sunk } else if @clearance < in_meters(headroom) { :too_low } else { none }
 }
 
 pub fn schedule(plan: Plan, rows: [Row], limits: Limits) -> List<Hanging> {
@@ -71,26 +76,6 @@ spec fn holds(it: Hanger, point: Point, plan: Plan) -> Bool {
 fn hanger(point: Point, plan: Plan) -> Hanger {
   height = in_meters(point.y)
   Hanger { along: in_meters(point.x), height, rod: in_meters(plan.height) - height }
-}
-
-// A straight piece comes closest to the floor at one of its own ends, or over the edge of a step.
-fn clearance(panel: Panel, plan: Plan) -> Int {
-  edges = plan.seating.floor(plan.length).map(corner => corner.x)
-  var least = plan.height
-  for piece in panel.pieces() {
-    for end in [piece.from, piece.to] { least = min(least, end.y - plan.seating.floor_at(end.x)) }
-    for x in edges {
-      least = min(least, (height_over(piece, x) else continue) - plan.seating.floor_at(x))
-    }
-  }
-
-  least
-}
-
-fn height_over(piece: Segment, x: Int) -> Int? {
-  (from, to) = (piece.from, piece.to)
-  if x <= min(from.x, to.x) or x >= max(from.x, to.x) { return none }
-  from.y + (to.y - from.y) * (x - from.x) / (to.x - from.x)
 }
 
 spec fn lists_help(numbers: [Int], surface: Surface, rows: [Row], limits: Limits) -> Bool {
@@ -139,7 +124,7 @@ pub fn to_csv(hangings: [Hanging]) -> Text {
     "Warning",
   ])
   for it in hangings {
-    warning = if it.is_too_low() { too_low } else { "" }
+    warning = it.lowness()?.label else ""
     for (point, at) in [("Front end", it.front), ("Middle", it.middle), ("Rear end", it.rear)] {
       figures = [at.along, at.height, at.rod].map(length => "{length}")
       sheet.write_row(

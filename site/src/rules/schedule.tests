@@ -88,6 +88,13 @@ test "each line of the download has its panel's headroom, and a warning just if 
   for i, cells in lines[1..] {
     least = clearance(hall.panels[i / 3], hall)
     expect 0.0 <= F64(least) - (length_in(cells[7]) * 1000.0).round() < 10.0
-    expect cells[8] == if least < 2400 { "Too low to walk under" } else { "" }
+    expect cells[8]
+      == if least < 0 {
+        "Sunk in the floor"
+      } else if least < 2400 {
+        "Too low to walk under"
+      } else {
+        ""
+      }
   }
 }

@@ -3,7 +3,7 @@ import browser
 import fields
 import icons { Icon }
 import extra/data_table { column }
-import ../rules/schedule { Hanger, Hanging, runs, schedule, to_csv, too_low }
+import ../rules/schedule { Hanger, Hanging, runs, schedule, to_csv }
 import ../rules/vector { Meters, in_meters }
 import ../state/studio
 
@@ -16,7 +16,7 @@ data Line {
   middle: Hanger,
   rear: Hanger,
   clearance: Meters,
-  is_too_low: Bool,
+  warning: Text?,
   helps: Text,
   echoes: Text,
 }
@@ -31,7 +31,7 @@ fn line_for(it: Hanging) -> Line {
     middle: it.middle,
     rear: it.rear,
     clearance: it.clearance,
-    is_too_low: it.is_too_low(),
+    warning: it.lowness()?.label,
     helps: if it.helped_rows.is_empty() { "None" } else { runs(it.helped_rows) },
     echoes: if it.echoed_rows.is_empty() { "None" } else { runs(it.echoed_rows) },
   }
@@ -82,7 +82,7 @@ view Cell(line: Line, field: Str) {
       "rear.height" => <Height hanger={line.rear}/>
       "clearance" => {
         "{line.clearance} m"
-        if line.is_too_low { <small class="danger">{too_low}</small> }
+        if line.warning is some(warning) { <small class="danger">{warning}</small> }
       }
       "helps" => "{line.helps}"
       else => "{line.echoes}"

@@ -1,6 +1,9 @@
+import csv
+import json
 import test_tabs { BrowserTab, css, open_tab, role }
-import ../pages { open_with }
-import ../rules/halls { box_with, panel_at }
+import ../pages { open_file, open_with, saved }
+import ../rules/design { Design }
+import ../rules/halls { box_with, finished_with_d_at, panel_at }
 
 with test_tabs
 
@@ -75,6 +78,33 @@ test "the download warns of a panel that's too low, as the page does" {
   tab.click("Download CSV")
   lines = tab.downloads()[0].text().replace("\"", "").lines()
   expect lines[1].ends_with(",5.40,") and lines[4].ends_with(",2.00,Too low to walk under")
+}
+
+// The Warning column of the download, from its first point to its last.
+fn downloaded_warnings(tab: BrowserTab) -> List<Text> {
+  tab.click("Download CSV")
+  csv.rows(tab.downloads()[0].text(), ',')[1..].map(cells => cells[8])
+}
+
+test "a file or a kept design with a sunk panel opens unchanged, and that panel is marked" {
+  (hall, is_kept) = (finished_with_d_at(500), each(false, true))
+  tab = if is_kept { open_with(hall) } else { open_tab("/") }
+  if not is_kept { open_file(tab, json.encode(Design { hall })) }
+  expect saved(tab).hall == hall and tab.count(css(".alert")) == 0
+  expect tab.texts(css(".hanging tbody tr:last-child .danger")) == ["Sunk in the floor"]
+  expect downloaded_warnings(tab)
+    == List.filled(9, Text("")) + List.filled(3, Text("Sunk in the floor"))
+  tab.set_printing(true)
+  expect tab.is_visible("Sunk in the floor") and not tab.is_visible("Too low to walk under")
+}
+
+// The stage is 0.6 m high.
+test "a panel is sunk as soon as its headroom is below 0.00 m" {
+  (height, shown, mark) =
+    each((600, "0.00 m", "Too low to walk under"), (599, "-0.01 m", "Sunk in the floor"))
+  tab = open_with(box_with([panel_at(:a, (3000, height), (7000, height))]))
+  expect tab.texts(css(".hanging tbody td"))[4].starts_with(shown)
+  expect tab.texts(css(".hanging .danger")) == [mark]
 }
 
 // A4 is 718 pixels wide between margins of 1 cm.
