@@ -1,5 +1,6 @@
 // The figures that can be typed, and how each is read into a design.
 import ./design { Design }
+import ./floor { newly_sunk, sinks_nothing }
 import ./hall { Hall, Height, Length, Plan }
 import ./panel { Letter, Panel }
 import ./reflection { Decibels, Milliseconds, tenths }
@@ -39,8 +40,18 @@ fn Setting.is_limit(self) -> Bool {
 // Why a change wasn't made, as a sentence.
 pub data Refusal { reason: Text }
 
-pub fn checked(plan: Plan) -> Hall {
-  if plan.flaw() is some(flaw) { fail Refusal { reason: flaw.explanation() } }
+// Fails with a Refusal if the hall can't be changed to this plan.
+pub fn checked(before: Hall, plan: Plan) -> Hall {
+  claim succeeds == (plan.flaw() is none and sinks_nothing(before, plan))
+  claim if succeeds { result == plan }
+
+  // A panel that would leave by the bottom of the hall is told of the floor, which it meets first.
+  flaw = plan.flaw()
+  if flaw is none | some(:outside(_)) and newly_sunk(before, plan) is some(letter) {
+    fail refusal("Panel {letter.capital()} has to stay above the floor.")
+  }
+
+  if flaw is some(found) { fail refusal(found.explanation()) }
   plan
 }
 
@@ -72,11 +83,13 @@ pub fn Setting.text_in(self, design: Design) -> Text? {
 
 // Fails with a Refusal if the entry can't be used.
 pub fn Setting.entered(self, design: Design, typed: Str) -> Design {
+  claim if succeeds { sinks_nothing(design.hall, result.hall) }
+
   number = typed.trim().to_float() else fail Refusal { reason: "{@label} has to be a number." }
   if @is_limit() {
     Design { ..design, limits: @put_in_limits(design.limits, number) }
   } else {
-    Design { ..design, hall: checked(@put_in_plan(design.hall, number)) }
+    Design { ..design, hall: checked(design.hall, @put_in_plan(design.hall, number)) }
   }
 }
 

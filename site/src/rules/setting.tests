@@ -1,4 +1,5 @@
-import ./halls { box_with, panel_at }
+import ./halls { box_with, finished_with_d_at, panel_at }
+import ./seating { Seating }
 
 fn design() -> Design {
   Design {
@@ -25,8 +26,8 @@ test "each setting reads back as it was entered, and changes no other" {
   expect changed.hall.panel(:a) == design().hall.panel(:a)
 }
 
-fn reason(setting: Setting, typed: Str) -> Text {
-  _ = setting.entered(design(), typed) catch e { return e.reason }
+fn reason(setting: Setting, typed: Str, hall: Hall = design().hall) -> Text {
+  _ = setting.entered(Design { hall }, typed) catch e { return e.reason }
   "accepted"
 }
 
@@ -38,6 +39,41 @@ test "an entry that can't be used is refused with a reason" {
   expect reason(:height, "6.1") == "Panel B has to stay inside the hall."
   expect reason(:echo_after, "29.9") == "Echoes can't begin before helpful reflections end."
   expect reason(:echo_after, "30") == "accepted"
+}
+
+// Panel D is 2 cm above the step of row 10, and 0.4 m short of the next.
+test "whichever figure would sink a panel, the entry is refused" {
+  (setting, typed) = each(
+    (Setting.rise, "0.23"),
+    (:spacing, "1.00"),
+    (:first_row, "6.00"),
+    (:rear_x(:d), "16.80"),
+    (:rear_y(:d), "1.97"),
+    (:front_y(:d), "1.00"),
+    (:front_y(:d), "-1"),
+    (:bulge(:d), "0.60"),
+  )
+  expect reason(setting, typed, hall: finished_with_d_at(2000))
+    == "Panel D has to stay above the floor."
+}
+
+test "another row can't be put through a panel" {
+  seating = Seating { ..design().hall.seating, rise: 100 }
+  hall = Plan { ..box_with([panel_at(:c, (17_000, 900), (19_000, 900))]), seating }
+  expect reason(:rows, "11", hall: hall) == "Panel C has to stay above the floor."
+}
+
+test "a refusal names the first panel in the alphabet, of those that weren't sunk already" {
+  hall = box_with([
+    panel_at(:e, (9000, 100), (10_000, 100)),
+    panel_at(:a, (1000, 100), (2000, 100)),
+    panel_at(:c, (12_000, 100), (13_000, 100)),
+  ])
+  expect reason(:rise, "0.10", hall: hall) == "Panel C has to stay above the floor."
+}
+
+test "a panel that can't be built is told so, though it would be in the floor too" {
+  expect reason(:bulge(:a), "9") == "Panel A can bulge by at most a quarter of its length."
 }
 
 test "no number breaks a setting" (setting: Setting, number: F64) {

@@ -50,7 +50,7 @@ pub fn change_hall(next: Hall, continues_last_step: Bool = false) -> ignorable B
 
 // Changes to this plan, or else says what's wrong with it and returns false.
 pub fn propose(plan: Plan) -> ignorable Bool {
-  change_hall(checked(plan)) catch e {
+  change_hall(checked(@hall, plan)) catch e {
     toasts.show(e.reason, kind: :warning)
     false
   }

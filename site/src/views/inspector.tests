@@ -1,6 +1,10 @@
+import json
 import test_tabs { BrowserTab, css, open_tab, role }
-import ../pages { open_with, saved, verdicts }
-import ../rules/halls { box_with, panel_at }
+import ../pages { open_file, open_with, saved, verdicts }
+import ../rules/design { Design }
+import ../rules/examples { Example }
+import ../rules/hall { Hall }
+import ../rules/halls { box_with, finished_with_d_at, panel_at }
 
 with test_tabs
 
@@ -131,4 +135,68 @@ test "aiming says so just when the panel's reflection doesn't reach the row" {
   tab.click("Aim at row 7")
   expect tab.has_text(css("body"), "but its reflection doesn't get there.") == is_screened
   expect saved(tab).hall.panels[0] != panel
+}
+
+fn open_panel_d(hall: Hall) -> BrowserTab {
+  tab = open_with(hall)
+  tab.click(role(:button, "Panel D"))
+  tab
+}
+
+fn marks(tab: BrowserTab) -> List<Text> { tab.texts(css(".hanging .danger")) }
+
+test "a panel's end can be put on the floor, but not in it" {
+  tab = open_panel_d(Example.finished.hall())
+  enter(tab, "Rear end up", "1.98")
+  expect tab.texts(css(".hanging tbody tr:last-child td"))[4].starts_with("0.00 m")
+  expect marks(tab) == ["Too low to walk under"]
+  enter(tab, "Rear end up", "1.97")
+  expect tab.texts(role(:alert)) == ["Panel D has to stay above the floor."]
+  expect tab.value("Rear end up") == "1.98" and saved(tab).hall.panels[3].rear.y == 1980
+}
+
+test "the seats can't be raised through a panel" {
+  tab = open_panel_d(Example.finished.hall())
+  for label in ["Front end up", "Rear end up"] { enter(tab, label, "2.50") }
+  tab.click("Seats and speaker")
+  enter(tab, "Rise per row", "0.27")
+  expect tab.count(css(".alert")) == 0
+  enter(tab, "Rise per row", "0.28")
+  expect tab.texts(role(:alert)) == ["Panel D has to stay above the floor."]
+  expect tab.value("Rise per row") == "0.27" and saved(tab).hall.seating.rise == 270
+}
+
+test "a design with a sunk panel can be changed and mended, and Undo sinks it again" {
+  tab = open_panel_d(finished_with_d_at(500))
+  tab.click("Seats and speaker")
+  enter(tab, "Speaker along", "2.50")
+  expect saved(tab).hall.speaker.x == 2500
+  tab.click(role(:tab, "Panels"))
+  enter(tab, "Front end up", "7.70")
+  expect tab.value("Front end up") == "7.70" and marks(tab) == ["Sunk in the floor"]
+  enter(tab, "Rear end up", "7.90")
+  expect marks(tab) == []
+  enter(tab, "Rear end up", "0.50")
+  expect tab.texts(role(:alert)) == ["Panel D has to stay above the floor."] and marks(tab) == []
+
+  tab.click("Undo")
+  expect tab.value("Rear end up") == "0.50" and marks(tab) == ["Sunk in the floor"]
+  tab.click("Remove Panel D")
+  expect marks(tab) == [] and saved(tab).hall.panels.size == 3
+}
+
+test "Redo brings back a sunk panel" {
+  tab = open_tab("/")
+  open_file(tab, json.encode(Design { hall: finished_with_d_at(500) }))
+  tab.click("Undo")
+  expect marks(tab) == []
+  tab.click("Redo")
+  expect marks(tab) == ["Sunk in the floor"]
+}
+
+test "an aim that would tilt a panel into the floor is refused" {
+  tab = open_panel_d(finished_with_d_at(2000))
+  tab.click("Aim at row 7")
+  expect tab.has_text(css(".toast"), "Panel D has to stay above the floor.")
+  expect saved(tab).hall == finished_with_d_at(2000) and tab.is_disabled("Undo")
 }
