@@ -1,5 +1,5 @@
 // How far a panel is above the stage and the steps, and the rule that keeps it out of them.
-import ./hall { Plan }
+import ./hall { Hall, Plan }
 import ./panel { Letter, Panel }
 import ./segment { Segment }
 
@@ -42,4 +42,13 @@ pub fn newly_sunk(before: Plan, after: Plan) -> Letter? {
   claim (result is none) == sinks_nothing(before, after)
 
   Letter.all.first_where(letter => is_sunk(letter, after) and not is_sunk(letter, before))
+}
+
+// The plan as a hall, if its parts fit together and changing to it sinks nothing.
+pub fn changed_to(before: Plan, after: Plan) -> Hall? {
+  claim (result is not none) == (after.flaw() is none and sinks_nothing(before, after))
+  claim if result is some(hall) { hall == after }
+
+  hall = try Hall.of(after)
+  if newly_sunk(before, hall) is none { hall } else { none }
 }

@@ -1,4 +1,5 @@
 // The parts of a hall that can be dragged, and what dragging each one does.
+import ./floor { changed_to, sinks_nothing }
 import ./hall { Hall, Plan }
 import ./panel { Letter, Panel }
 import ./seating { Rise, Seating }
@@ -26,6 +27,8 @@ pub fn Handle.place(self, plan: Plan) -> Point? {
 }
 
 pub fn drag(hall: Hall, handle: Handle, target: Point) -> Hall {
+  claim sinks_nothing(hall, result)
+
   drag_on(hall, hall, handle, target)
 }
 
@@ -33,6 +36,8 @@ pub fn drag(hall: Hall, handle: Handle, target: Point) -> Hall {
 // wouldn't allow that, the handle slides as far as it can along each axis, so it comes to rest
 // against whatever stops it. Each place is tried in `began`, so the way there leaves no mark.
 pub fn drag_on(began: Hall, hall: Hall, handle: Handle, target: Point) -> Hall {
+  claim if sinks_nothing(began, hall) { sinks_nothing(began, result) }
+
   if placed(began, handle, target) is some(moved) { return moved }
   start = handle.place(hall) else return hall
   if handle is :panel(_, :bulge) { return slide(began, hall, handle, target) }
@@ -69,7 +74,7 @@ pub fn shifted(point: Point, right: Int, up: Int) -> Point {
 fn snapped(length: Int) -> Int { (length + grain / 2).floor_div(grain) * grain }
 
 fn placed(plan: Plan, handle: Handle, place: Point) -> Hall? {
-  Hall.of(match handle {
+  changed_to(plan, match handle {
     :speaker => Plan { ..plan, speaker: place }
     :slope => {
       rise = try Rise.of(snapped(place.y / (plan.seating.rows - 1)))
@@ -97,6 +102,8 @@ fn reshaped(panel: Panel, grip: Grip, place: Point) -> Panel? {
 
 // Moves a handle by a number of small steps, as the arrow keys do.
 pub fn nudge(hall: Hall, handle: Handle, right: Int, up: Int) -> Hall {
+  claim sinks_nothing(hall, result)
+
   start = handle.place(hall) else return hall
   target = match handle {
     :slope => shifted(start, 0, up * grain * (hall.seating.rows - 1))

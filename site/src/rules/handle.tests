@@ -1,4 +1,7 @@
-import ./halls { box_with, panel_at }
+import random
+import ./floor { clearance }
+import ./halls { box_with, finished_with_d_at, panel_at, random_hall }
+import ./tracer { Model }
 
 fn hall() -> Hall {
   box_with([
@@ -56,5 +59,47 @@ test "a drag moves nothing but what's held, and holding still moves nothing" (
       is_held = handle is :panel(letter, _) and letter == panel.letter
       expect now.panel(panel.letter) == panel or is_held
     }
+  }
+}
+
+// The step under the rear end of Panel D is 1.98 m up.
+test "an end, a bulge and a whole panel all come to rest on the floor" {
+  (start, handle) =
+    (finished_with_d_at(2020), Handle.panel(:d, each(Grip.front, :rear, :bulge, :whole)))
+  place = handle.place(start) else panic("the hall has it")
+  moved = drag(start, handle, Point { ..place, y: each(100, -5000) })
+  expect 0 <= clearance(moved.panels[3], moved) < 10
+}
+
+// Panel D sags by 12 mm where it crosses the nose of that step.
+test "an arrow key goes as far as the floor, and no farther" {
+  lowered = nudge(finished_with_d_at(2030), :panel(:d, :whole), 0, -1)
+  expect lowered == finished_with_d_at(2000)
+  expect nudge(lowered, :panel(:d, :whole), 0, -1) == lowered
+  expect nudge(lowered, :slope, 0, 1) == lowered
+}
+
+test "a panel that's sunk already can be dragged anywhere" {
+  height = each(100, 1000, 7000)
+  moved = drag(finished_with_d_at(500), :panel(:d, :whole), Point { x: 13_000, y: height })
+  expect moved == finished_with_d_at(height)
+}
+
+// The claims take the headroom as it's worked out. An outline may cut a curve by 3 mm.
+test "after any drag, a plumb line finds no more panels in the floor than before" (seed: Int) {
+  set_time_limit(120s)
+  var rng = random.new(seed)
+  began = random_hall(seed)
+  letter = (rng.choice(began.panels) else return).letter
+  handle = if rng.chance(0.3) { Handle.slope } else { :panel(letter, Grip.all[rng.below(4)]) }
+  var now = began
+  for _ in 0..4 {
+    target = Point { x: rng.between(0, began.length / 10) * 10, y: rng.between(-100, 600) * 10 }
+    now = drag_on(began, now, handle, target)
+  }
+
+  (before, after) = (Model(began), Model(now))
+  for i, panel in now.panels {
+    expect after.headroom_under(panel) > -0.01 or before.headroom_under(began.panels[i]) < 0.01
   }
 }

@@ -41,7 +41,7 @@ test "an entry that can't be used is refused with a reason" {
   expect reason(:echo_after, "30") == "accepted"
 }
 
-// Panel D is 2 cm above the step of row 10, and 0.4 m short of the next.
+// Panel D's rear end is 2 cm above the step of row 10, and 0.4 m short of the next.
 test "whichever figure would sink a panel, the entry is refused" {
   (setting, typed) = each(
     (Setting.rise, "0.23"),

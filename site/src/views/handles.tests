@@ -1,8 +1,9 @@
 import random
 import test_tabs { BrowserTab, css, open_tab, wait }
 import ../pages { open_with, saved, verdicts }
+import ../rules/examples { Example }
 import ../rules/hall { Hall }
-import ../rules/halls { box_with, largest, panel_at, random_hall }
+import ../rules/halls { box_with, finished_with_d_at, largest, panel_at, random_hall }
 import ../rules/segment { Point }
 
 with test_tabs
@@ -214,4 +215,29 @@ test "an end that's been left right on the speaker can be dragged off again" {
   tab = open_with(box_with([panel_at(:a, (2000, 2200), (5000, 5000))]))
   drag(tab, (2.0, 2.2), (2.0, 4.0))
   expect saved(tab).hall.panels == [panel_at(:a, (2000, 4000), (5000, 5000))]
+}
+
+// Drags from a place in any hall, straight up or down to a height.
+fn drag_to_height(tab: BrowserTab, hall: Hall, from: Point, height: Int) {
+  frame = Frame(hall)
+  tab.point_at(css(".section"), frame.x(from.x), frame.y(from.y))
+  tab.pointer_down()
+  tab.point_at(css(".section"), frame.x(from.x), frame.y(height))
+  tab.pointer_up()
+}
+
+// The nose of row 10's step is at (15.75, 1.98). Panel D is 0.15 m higher there than at its front.
+test "a panel that's dragged into the steps stops on them" {
+  hall = Example.finished.hall()
+  tab = open_with(hall)
+  drag_to_height(tab, hall, Point { x: 13_850, y: 7735 }, 300)
+  expect saved(tab).hall.panels[3] == panel_at(:d, (13_000, 1830), (16_400, 2030), bulge: 20)
+  expect tab.texts(css(".hanging tbody tr:last-child td"))[4].starts_with("0.00 m")
+}
+
+test "the slope stops when the steps reach a panel" {
+  hall = finished_with_d_at(2500)
+  tab = open_with(hall)
+  drag_to_height(tab, hall, Handle.slope.place(hall) else panic("the hall has it"), 7000)
+  expect saved(tab).hall.seating.rise == 270
 }
