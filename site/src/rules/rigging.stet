@@ -1,4 +1,5 @@
 // Adding, removing and aiming panels.
+import ./floor { changed_to, sinks_nothing }
 import ./hall { Hall, Plan, headroom }
 import ./panel { Letter, Panel, longest, shortest }
 import ./segment { Point }
@@ -12,8 +13,10 @@ pub fn free_letter(plan: Plan) -> Letter? {
 
 // Hangs a flat panel where people can walk under it, where it overlaps the others least, and as
 // near to three quarters of the way up as it can. This is none if there's no letter or no room for
-// it.
+// it above the floor.
 pub fn with_new_panel(hall: Hall) -> Hall? {
+  claim if result is some(found) { sinks_nothing(hall, found) }
+
   letter = try free_letter(hall)
   var choices = List<Panel>()
   for y in 3000..hall.height by 250 {
@@ -30,7 +33,9 @@ pub fn with_new_panel(hall: Hall) -> Hall? {
     )
   )
   for panel in choices {
-    if Hall.of(Plan { ..hall, panels: copy hall.panels + [panel] }) is some(found) { return found }
+    if changed_to(hall, Plan { ..hall, panels: copy hall.panels + [panel] }) is some(found) {
+      return found
+    }
   }
 
   none

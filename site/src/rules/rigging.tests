@@ -97,3 +97,15 @@ test "a new panel has headroom, whatever the seats are like" (seed: Int) {
   expect headrooms_when_filled(Plan { ..plan, height: max(plan.height, 5000) })
     .all(it => it >= 2.40)
 }
+
+// Upright panels from the roof to the floor leave no gap of 3 m, except down among the steps.
+test "a new panel isn't hung in the floor, though there's no room anywhere else" {
+  seating = Seating { rows: 12, first_row: 4000, spacing: 800, rise: 600 }
+  bare = Plan { ..box(), length: 16_000, height: 9000, seating }
+  var panels = List<Panel>()
+  for i, x in [4000, 6500, 9000, 11_500, 14_000] {
+    panels.push(panel_at(Letter.all[i], (x, seating.floor_at(x)), (x, 9000)))
+  }
+
+  expect with_new_panel(Hall.of(Plan { ..bare, panels }) else panic("they fit")) is none
+}
