@@ -1,5 +1,6 @@
 // Decides whether anything stands in a path's way.
 import ./hall { Plan }
+import ./panel { Letter, Panel }
 import ./reflection { Contact, Reflection }
 import ./segment { Segment, chain }
 import ./surface { Surface, front_wall, rear_wall, roof }
@@ -14,7 +15,7 @@ pub spec fn is_clear(leg: Segment, plan: Plan) -> Bool {
     and every panel in plan.panels { misses(leg, panel.pieces()) }
 }
 
-spec fn misses(leg: Segment, pieces: [Segment]) -> Bool {
+pub spec fn misses(leg: Segment, pieces: [Segment]) -> Bool {
   every piece in pieces { not leg.touches(piece) }
 }
 
@@ -94,15 +95,28 @@ pub fn Obstacles.stop_on(self, leg: Segment) -> Stop? {
   claim if result is some(stop) { stands_in(stop.surface, leg, @plan) }
 
   in_the_way = @all.filter(obstacle => obstacle.pieces.any(piece => leg.touches(piece)))
-  nearest = try in_the_way.min_by(obstacle => obstacle.share_before(leg).ordered_bits())
+  nearest = try in_the_way.min_by(obstacle => share_before(obstacle.pieces, leg).ordered_bits())
   (from, to) = (Vector.of(leg.from), Vector.of(leg.to))
-  Stop { surface: nearest.surface, place: from + (to - from) * nearest.share_before(leg) }
+  Stop { surface: nearest.surface, place: from + (to - from) * share_before(nearest.pieces, leg) }
 }
 
-// The share of a leg that sound travels before it meets this obstacle.
-fn Obstacle.share_before(self, leg: Segment) -> F64 {
+// The first of these panels that a line runs into.
+pub fn first_panel_on(line: Segment, panels: [Panel]) -> Letter? {
+  claim match result {
+    none => every panel in panels { misses(line, panel.pieces()) }
+    some(letter) => any panel in panels {
+      panel.letter == letter and not misses(line, panel.pieces())
+    }
+  }
+
+  in_the_way = panels.filter(panel => panel.pieces().any(piece => line.touches(piece)))
+  in_the_way.min_by(panel => share_before(panel.pieces(), line).ordered_bits())?.letter
+}
+
+// The share of a leg that comes before it meets one of these pieces.
+fn share_before(pieces: [Segment], leg: Segment) -> F64 {
   var share = 1.0
-  for piece in @pieces {
+  for piece in pieces {
     if not leg.touches(piece) { continue }
     (start, end) = (F64(piece.side_of(leg.from)), F64(piece.side_of(leg.to)))
     share =

@@ -3,8 +3,9 @@ import csv
 import fields
 import ./floor { clearance }
 import ./hall { Plan, headroom }
-import ./panel { Panel }
-import ./segment { Point }
+import ./obstruction { first_panel_on, misses }
+import ./panel { Letter, Panel }
+import ./segment { Point, Segment }
 import ./surface { Surface }
 import ./survey { Row }
 import ./vector { Meters, in_meters }
@@ -13,8 +14,17 @@ import ./warning { lists_echoes, rows_echoed_by }
 
 // A place where a rod holds a panel. The height is above the floor of the first row. The
 // figures are rounded here, so the ones that are proved are the ones that are shown.
-pub data Hanger { along: Meters, height: Meters, rod: Meters }
+pub data Hanger {
+  along: Meters,
+  height: Meters,
+  rod: Meters,
+  // The lowest of the other panels that the rod touches on its way to the roof.
+  meets: Letter?,
+}
+
 pub Hanger is fields.Fields
+
+pub fn Hanger.warning(self) -> Text? { "Rod meets Panel {(try @meets).capital()}" }
 
 pub data Hanging {
   panel: Panel,
@@ -50,15 +60,21 @@ pub fn schedule(plan: Plan, rows: [Row], limits: Limits) -> List<Hanging> {
   }
 
   claim every it in result {
+    is_rightly_marked(it.front, it.panel.front, it.panel, plan)
+      and is_rightly_marked(it.middle, it.panel.arc().apex.nearest_point(), it.panel, plan)
+      and is_rightly_marked(it.rear, it.panel.rear, it.panel, plan)
+  }
+
+  claim every it in result {
     lists_help(it.helped_rows, :panel(it.panel.letter), rows, limits)
       and lists_echoes(it.echoed_rows, :panel(it.panel.letter), rows, limits)
   }
 
   plan.panels.map(panel => Hanging {
     panel,
-    front: hanger(panel.front, plan),
-    middle: hanger(panel.arc().apex.nearest_point(), plan),
-    rear: hanger(panel.rear, plan),
+    front: hanger(panel.front, panel, plan),
+    middle: hanger(panel.arc().apex.nearest_point(), panel, plan),
+    rear: hanger(panel.rear, panel, plan),
     clearance: Meters.units(clearance(panel, plan).floor_div(10)),
     helped_rows: rows_helped_by(:panel(panel.letter), rows, limits),
     echoed_rows: rows_echoed_by(:panel(panel.letter), rows, limits),
@@ -73,9 +89,29 @@ spec fn holds(it: Hanger, point: Point, plan: Plan) -> Bool {
     and it.height.units + it.rod.units == in_meters(plan.height).units
 }
 
-fn hanger(point: Point, plan: Plan) -> Hanger {
+// A rod is marked exactly when another panel is in its way, and the one that's named is.
+spec fn is_rightly_marked(it: Hanger, point: Point, own: Panel, plan: Plan) -> Bool {
+  opaque
+
+  rod = Segment { from: point, to: Point { x: point.x, y: plan.height } }
+  match it.meets {
+    none => every other in plan.panels { other.letter == own.letter or misses(rod, other.pieces()) }
+    some(letter) => letter != own.letter
+      and any other in plan.panels { other.letter == letter and not misses(rod, other.pieces()) }
+  }
+}
+
+fn hanger(point: Point, own: Panel, plan: Plan) -> Hanger {
+  claim is_rightly_marked(result, point, own, plan)
+
   height = in_meters(point.y)
-  Hanger { along: in_meters(point.x), height, rod: in_meters(plan.height) - height }
+  rod = Segment { from: point, to: Point { ..point, y: plan.height } }
+  Hanger {
+    along: in_meters(point.x),
+    height,
+    rod: in_meters(plan.height) - height,
+    meets: first_panel_on(rod, plan.panels.filter(other => other.letter != own.letter)),
+  }
 }
 
 spec fn lists_help(numbers: [Int], surface: Surface, rows: [Row], limits: Limits) -> Bool {
@@ -124,9 +160,10 @@ pub fn to_csv(hangings: [Hanging]) -> Text {
     "Warning",
   ])
   for it in hangings {
-    warning = it.lowness()?.label else ""
     for (point, at) in [("Front end", it.front), ("Middle", it.middle), ("Rear end", it.rear)] {
       figures = [at.along, at.height, at.rod].map(length => "{length}")
+      warnings: List<Text?> = [it.lowness()?.label, at.warning()]
+      warning = warnings.filter_map(words => words).join("; ")
       sheet.write_row(
         [it.panel.letter.capital(), point]
           + figures

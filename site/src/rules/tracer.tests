@@ -303,6 +303,30 @@ pub fn Model.headroom_under(self, panel: Panel) -> F64 {
   least
 }
 
+// The lowest panel on a plumb line above a place, other than the one that hangs there.
+pub fn Model.panel_over(self, foot: Place, own: Surface) -> Surface? {
+  var lowest: (F64, Surface)? = none
+  for face in @faces {
+    if face.surface is not :panel(_) or face.surface == own { continue }
+    ends = [face.from, face.to].filter(end => end.x == foot.x).map(end => end.y - foot.y)
+    for height in ends + [face.range(foot, Place { x: 0.0, y: 1.0 })].filter_map(it => it) {
+      if 0.0 <= height < (lowest?.0 else 1e9) { lowest = (height, face.surface) }
+    }
+  }
+
+  lowest?.1
+}
+
+// Whether that plumb line begins within 3 mm of another panel's curve, or all but skims it.
+pub fn Model.is_in_doubt_over(self, foot: Place, own: Surface) -> Bool {
+  @faces.any(face => {
+    center = face.center else return false
+    side = Place { x: distance(center, face.from).copysign(foot.x - center.x), y: 0.0 }
+    is_skimmed = face.spans(center + side, center) and (center.x + side.x - foot.x).abs() < 0.003
+    face.surface != own and (is_skimmed or face.gap_to(foot) < 0.003)
+  })
+}
+
 pub fn Model.gap_to(self, surface: Surface, place: Place) -> F64 {
   var least = 1e9
   for face in @faces {

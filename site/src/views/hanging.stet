@@ -93,4 +93,5 @@ view Cell(line: Line, field: Str) {
 view Height(hanger: Hanger) {
   <b>"{hanger.height} m"</b>
   <small>"at {hanger.along} m, rod {hanger.rod} m"</small>
+  if hanger.warning() is some(warning) { <small class="danger">{warning}</small> }
 }

@@ -3,6 +3,7 @@ import json
 import test_tabs { BrowserTab, css, open_tab, role }
 import ../pages { open_file, open_with, saved }
 import ../rules/design { Design }
+import ../rules/examples { Example }
 import ../rules/halls { box_with, finished_with_d_at, panel_at }
 
 with test_tabs
@@ -105,6 +106,70 @@ test "a panel is sunk as soon as its headroom is below 0.00 m" {
   tab = open_with(box_with([panel_at(:a, (3000, height), (7000, height))]))
   expect tab.texts(css(".hanging tbody td"))[4].starts_with(shown)
   expect tab.texts(css(".hanging .danger")) == [mark]
+}
+
+fn enter(tab: BrowserTab, panel: Str, label: Str, text: Str) {
+  tab.click(role(:button, panel))
+  tab.type(label, text)
+  tab.press("enter")
+}
+
+// Each mark on a rod, after the rod's panel and place.
+fn marked_rods(tab: BrowserTab) -> List<Text> {
+  var found = List<Text>()
+  for row, name in tab.texts(css(".hanging tbody td:first-child b")) {
+    for i, point in ["front", "middle", "rear"] {
+      cell = ".hanging tbody tr:nth-child({row + 1}) td:nth-child({i + 2})"
+      for mark in tab.texts(css("{cell} .danger")) { found.push("{name} {point}: {mark}") }
+    }
+  }
+
+  found
+}
+
+test "a rod is marked when it touches the very end of another panel, and keeps its length" {
+  tab = open_with(Example.finished.hall())
+  expect marked_rods(tab) == []
+  enter(tab, "Panel B", "Front end along", "5.60")
+  expect marked_rods(tab) == ["Panel A rear: Rod meets Panel B"]
+  expect tab.texts(css(".hanging tbody tr:first-child td:nth-child(4) small"))
+    == ["at 5.60 m, rod 5.00 m", "Rod meets Panel B"]
+  enter(tab, "Panel B", "Front end along", "5.61")
+  expect marked_rods(tab) == []
+}
+
+test "each rod names its lowest panel, on paper too, and in the download after any other warning" {
+  tab = open_with(Example.finished.hall())
+  enter(tab, "Panel B", "Front end along", "5.00")
+  enter(tab, "Panel C", "Front end along", "4.50")
+  marked: List<Text> = [
+    "Panel A rear: Rod meets Panel B",
+    "Panel B front: Rod meets Panel C",
+    "Panel B middle: Rod meets Panel C",
+    "Panel B rear: Rod meets Panel C",
+  ]
+  expect marked_rods(tab) == marked
+
+  enter(tab, "Panel A", "Front end up", "2.90")
+  expect downloaded_warnings(tab) == [
+    "Too low to walk under",
+    "Too low to walk under",
+    "Too low to walk under; Rod meets Panel B",
+    "Rod meets Panel C",
+    "Rod meets Panel C",
+    "Rod meets Panel C",
+    "",
+    "",
+    "",
+    "",
+    "",
+    "",
+  ]
+
+  tab.resize(642, 1000)
+  tab.set_printing(true)
+  expect marked_rods(tab) == marked and tab.is_visible("Rod meets Panel B")
+  expect not tab.overflows_horizontally(css(".hanging"))
 }
 
 // A4 is 718 pixels wide between margins of 1 cm.
