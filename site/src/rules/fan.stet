@@ -76,7 +76,13 @@ pub fn fans(source: Vector, reflectors: [Reflector]) -> List<Fan> {
   var found = List<Fan>()
   for first in reflectors {
     single = spread(Route { source, first, second: none }, [])
-    for second in reflectors {
+    for at, second in reflectors {
+      invariant every earlier in reflectors[..at] {
+        if earlier.surface != first.surface or first.arc.curvature != 0.0 {
+          any fan in found { fan.takes(source, first, earlier) }
+        }
+      }
+
       if second.surface == first.surface and first.arc.curvature == 0.0 { continue }
 
       // A small surface could hide between two rays, so rays are aimed at both of its ends.
