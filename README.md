@@ -19,11 +19,15 @@ Bend the panels of a lecture hall's ceiling, and see which rows get helpful earl
 ## The rules
 
 1. A reflection counts only if every leg of its path is unobstructed. The panels, the roof, the walls and the floor all block sound. Within about 8 mm of an edge, a path may be judged either way, and there's no borderline verdict. A square corner isn't such an edge. Sound that goes right into one comes back exactly once, whether the corner is bare or a flat panel makes it with a wall or the roof.
-2. Each row gets exactly one verdict. It's **echo** if any reflection comes after the echo delay and reaches the echo strength. Otherwise it's **helped** if any comes within the helpful delay and reaches the helpful strength, and otherwise it's **nothing**. Figures are rounded to a tenth before they're judged, so what's shown is what's judged.
+2. From each speaker position, each row gets exactly one verdict. It's **echo** if any reflection comes after the echo delay and reaches the echo strength. Otherwise it's **helped** if any comes within the helpful delay and reaches the helpful strength, and otherwise it's **nothing**. Figures are rounded to a tenth before they're judged, so what's shown is what's judged.
 3. An echo warning always names the surface responsible. A row names its strongest echo. After two bounces, the blame goes to the surface whose removal would shorten the path more. Right in a square corner, where the bounces are within 2 cm, it goes to the one that the sound meets more squarely, or to the upright one if it meets both alike.
 4. A panel stays out of the floor. It's **sunk** when its headroom is below 0.00 m, and nothing that's done to the panels or the seats sinks one that wasn't. An entry or an aim that would is refused, naming the first such panel in the alphabet. A drag or an arrow key stops at the floor, and Add never hangs a sunk panel.
 5. A kept design, an earlier design or a file that already has a sunk panel opens unchanged. That panel is marked "Sunk in the floor" on the page, on paper and in the CSV. It can be moved or removed, and the rest of the design can be changed. Undo and Redo are never refused.
 6. Each of a panel's three rods runs straight up to the roof, and is marked exactly when it touches another panel, even at that panel's very end. The mark names the panel that the rod meets lowest. It's under the rod's figures, and in the CSV it follows any other warning on that point's line. A marked rod keeps its length, and rods block no sound.
+7. A design has one to four numbered **positions** for the speaker, each within the speaker's range. They may coincide, and block no sound. Each is judged alone, against its own direct sound, and gives just the reflections and echo warnings that it would give alone.
+8. A row's one verdict is the worst that any position gives it, so adding a position never improves it. The position with the strongest echo **decides**, or else the lowest-numbered that gives nothing, or else the one whose strongest help is weakest. Strengths are compared as shown, and ties go to the lowest number. "Helps rows" and "Echoes in rows" list a row if any position earns it.
+9. One position is **chosen**, which isn't a step for Undo. The rays, the chosen row's chart and table, Listen, the clap, Aim at row and the speaker's two fields use it. Choosing a row chooses its deciding position too.
+10. Positions are kept, saved, set aside and undone with the design. A design from before there were positions opens as position 1, with the same answers. A file with none, over four, a repeated number or one out of range is refused. With one position there's no grid, and no verdict, warning or refusal names it.
 
 The smaller rules, and the limits:
 
