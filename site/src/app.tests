@@ -1,7 +1,6 @@
 import test_tabs { css, open_tab }
 import ./pages { open_file, open_with, saved, verdicts }
-import ./rules/halls { largest, random_hall }
-import ./rules/survey { survey }
+import ./rules/halls { largest, random_hall, rows_of }
 import ./rules/verdict { Limits }
 
 with test_tabs
@@ -87,7 +86,7 @@ test "nothing runs off the paper, and every arrival and panel is printed" {
   tab = open_with(hall, limits: limits)
   tab.click(css(".row-card:nth-child(1)"))
   tab.set_printing(true)
-  row = survey(hall, limits)[0]
+  row = rows_of(hall, limits)[0]
   for width in [718, 740, 642] {
     tab.resize(width, 1000)
     expect not tab.overflows_horizontally(css("html, .sheet"))

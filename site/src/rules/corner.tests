@@ -1,13 +1,13 @@
 // Sound that goes right into a square corner, or within a few millimeters of one.
 import random
 import ./hall { Hall, Height, Length, Plan }
-import ./halls { long_hall, panel_at }
+import ./halls { long_hall, only, panel_at, rows_of, speaker_in }
 import ./panel { Finish, Panel }
 import ./reflection { Decibels }
 import ./seating { FirstRow, Seating }
 import ./segment { Point }
 import ./surface { Surface }
-import ./survey { Row, survey }
+import ./survey { Row }
 import ./tracer { Model, Place, distance, place_of }
 import ./verdict { Limits }
 
@@ -15,7 +15,7 @@ fn plaster(front: (Int, Int), rear: (Int, Int)) -> Panel {
   Panel { ..panel_at(:a, front, rear), finish: :plaster }
 }
 
-fn last_row(hall: Hall) -> Row { survey(hall, Limits {})[hall.seating.rows - 1] }
+fn last_row(hall: Hall) -> Row { rows_of(hall, Limits {})[hall.seating.rows - 1] }
 
 test "an echo comes back once from where a level panel touches the rear wall" {
   panel = plaster((34_000, 10_000), (42_000, 10_000))
@@ -113,7 +113,7 @@ fn around(corner: Point, build: Build, seating: Seating, speaker: Point, extent:
     length: try Length.of(if is_front or build == :baffle { 45_000 } else { x }),
     height: try Height.of(if build is :under_shelf | :over_shelf { 18_000 } else { y }),
     seating,
-    speaker,
+    positions: only(speaker),
     panels,
   }
 
@@ -157,7 +157,7 @@ test "in or beside any square corner, the blame goes to the surface that's met m
 ) {
   Scene { hall, corner, level, upright } = scene(build, is_front, off else 0, seed)
   row = last_row(hall)
-  way = place_of(corner) * 2.0 - place_of(row.ear) - place_of(hall.speaker)
+  way = place_of(corner) * 2.0 - place_of(row.ear) - place_of(speaker_in(hall))
   is_steep = way.y.abs() > way.x.abs() + 1e-9
   paths = row.heard.filter(path => path.strikes(level) and path.strikes(upright))
   expect paths.map(path => path.culprit()) == [if is_steep { level } else { upright }]
@@ -168,7 +168,7 @@ test "sound that meets both surfaces of a corner alike is blamed on the upright 
   (off, blamed) = each((0, Surface.front_wall), (1, :front_wall), (-1, :roof))
   seating = Seating { rows: 2, first_row: 6000, spacing: 1000, rise: 0 }
   speaker = Point { x: 3000, y: 5200 + off }
-  row = last_row(Plan { length: 20_000, height: 8200, seating, speaker })
+  row = last_row(Plan { length: 20_000, height: 8200, seating, positions: only(speaker) })
   paths = row.heard.filter(path => path.strikes(:roof) and path.strikes(:front_wall))
   expect paths.map(path => path.culprit()) == [blamed]
 }

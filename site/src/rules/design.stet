@@ -4,4 +4,4 @@ import ./verdict { Limits }
 
 // All that's saved. Text that describes a flawed hall doesn't read as one of these.
 pub data Design { hall: Hall, limits: Limits = Limits {} }
-pub Design is Json
+pub Design is Json { is_saved = true }

@@ -1,6 +1,7 @@
 // Halls to start from.
 import ./hall { Hall, Plan }
 import ./panel { Letter, Panel }
+import ./position { Position }
 import ./seating { Seating }
 import ./segment { Coordinate, Point }
 
@@ -47,7 +48,7 @@ const lecture_hall = Plan {
   length: 25_000,
   height: 10_000,
   seating: Seating { rows: 16, first_row: 7000, spacing: 1050, rise: 220 },
-  speaker: Point { x: 3000, y: 2250 },
+  positions: [Position { number: 1, place: Point { x: 3000, y: 2250 } }],
 }
 
 type Pair = (Coordinate, Coordinate)

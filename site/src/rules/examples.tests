@@ -1,8 +1,8 @@
-import ./survey { survey }
+import ./halls { rows_of }
 import ./verdict { Limits }
 
 fn verdicts(example: Example) -> Text {
-  survey(example.hall(), Limits {}).map(row => row.verdict.kind().name[..1]).join("")
+  rows_of(example.hall(), Limits {}).map(row => row.verdict.kind().name[..1]).join("")
 }
 
 test "each example shows what its title says" {

@@ -1,6 +1,7 @@
 // A hall in side view, and what makes one fit to study. Lengths are in millimeters.
 import json { Json }
 import ./panel { Finish, Letter, Panel, longest, shortest }
+import ./position { Number, Position }
 import ./seating { Seating, stage_height }
 import ./segment { Point, Segment, chains_touch }
 
@@ -20,6 +21,36 @@ pub data Plan {
   length: Length,
   height: Height,
   seating: Seating,
+  // A file may list these in any order.
+  positions: List<Position>,
+  panels: List<Panel> = [],
+  front_wall: Finish = :timber,
+  roof: Finish = :plaster,
+  rear_wall: Finish = :plaster,
+}
+
+pub Plan is Json {
+  version = 2
+
+  fn upgrade(take old: PlanV1) -> Plan {
+    Plan {
+      length: old.length,
+      height: old.height,
+      seating: old.seating,
+      positions: [Position { number: 1, place: old.speaker }],
+      panels: old.panels,
+      front_wall: old.front_wall,
+      roof: old.roof,
+      rear_wall: old.rear_wall,
+    }
+  }
+}
+
+// A plan as it was saved when there was one speaker.
+data PlanV1 {
+  length: Length,
+  height: Height,
+  seating: Seating,
   speaker: Point,
   panels: List<Panel> = [],
   front_wall: Finish = :timber,
@@ -27,14 +58,16 @@ pub data Plan {
   rear_wall: Finish = :plaster,
 }
 
-pub Plan is Json
+pub PlanV1 is Json
 
 pub type Hall = Plan where it.flaw() is none, "The parts of this hall don't fit together."
 
 pub type Flaw =
   | seats_too_long
   | seats_too_high
+  | misnumbered
   | speaker_off_stage
+  | position_off_stage(Number)
   | letter_repeated(Letter)
   | wrong_size(Letter)
   | reversed(Letter)
@@ -42,11 +75,15 @@ pub type Flaw =
   | outside(Letter)
   | crossed(Letter, Letter)
 
+const speaking_range = "over the stage, at least 1 m above it and 0.5 m from the wall and the roof"
+
 pub fn Flaw.explanation(self) -> Text {
   match self {
     :seats_too_long => "The last row has to be at least 0.5 m from the rear wall."
     :seats_too_high => "The last row needs 2.4 m of headroom under the roof."
-    :speaker_off_stage => "The speaker has to be over the stage, at least 1 m above it and 0.5 m from the wall and the roof."
+    :misnumbered => "There has to be a position, and no two can have the same number."
+    :speaker_off_stage => "The speaker has to be {speaking_range}."
+    :position_off_stage(number) => "Position {number} has to be {speaking_range}."
     :letter_repeated(letter) => "There can only be one Panel {letter.capital()}."
     :wrong_size(letter) => "Panel {letter.capital()} has to be 0.5 to 12 m long."
     :reversed(letter) => "The front end of Panel {letter.capital()} can't be behind its rear end."
@@ -60,10 +97,19 @@ pub fn Flaw.explanation(self) -> Text {
 spec fn fits_together(plan: Plan) -> Bool {
   plan.seating.last_ear().x + 500 <= plan.length
     and plan.seating.level_of(plan.seating.rows) + 2400 <= plan.height
-    and 500 <= plan.speaker.x <= plan.seating.stage_edge()
-    and 1600 <= plan.speaker.y <= plan.height - 500
+    and are_numbered(plan.positions)
+    and every position in plan.positions { can_speak_at(position.place, plan) }
     and every panel in plan.panels { can_hang(panel, plan) }
     and are_apart(plan.panels)
+}
+
+spec fn are_numbered(positions: [Position]) -> Bool {
+  positions.size >= 1
+    and every it in positions { positions.count(other => other.number == it.number) <= 1 }
+}
+
+spec fn can_speak_at(place: Point, plan: Plan) -> Bool {
+  500 <= place.x <= plan.seating.stage_edge() and 1600 <= place.y <= plan.height - 500
 }
 
 spec fn can_hang(panel: Panel, plan: Plan) -> Bool {
@@ -97,14 +143,26 @@ pub fn Plan.flaw(self) -> Flaw? {
 
   if @seating.last_ear().x > @length - margin { return :seats_too_long }
   if @seating.level_of(@seating.rows) > @height - headroom { return :seats_too_high }
-  is_on_stage =
-    margin <= @speaker.x <= @seating.stage_edge() and lowest_mouth <= @speaker.y <= @height - margin
-  if not is_on_stage { return :speaker_off_stage }
+  if @positions.is_empty() or @positions.any(it => @repeats(it.number)) { return :misnumbered }
+  if @lowest_off_stage() is some(number) {
+    return if @has_several_positions() { :position_off_stage(number) } else { :speaker_off_stage }
+  }
+
   for panel in @panels {
     if @flaw_in(panel) is some(flaw) { return flaw }
   }
 
   @crossing()
+}
+
+fn Plan.repeats(self, number: Number) -> Bool { @positions.count(it => it.number == number) > 1 }
+
+fn Plan.lowest_off_stage(self) -> Number? {
+  @positions.filter(it => not @is_on_stage(it.place)).min_by(it => it.number)?.number
+}
+
+fn Plan.is_on_stage(self, place: Point) -> Bool {
+  margin <= place.x <= @seating.stage_edge() and lowest_mouth <= place.y <= @height - margin
 }
 
 fn Plan.crossing(self) -> Flaw? {
@@ -145,4 +203,20 @@ pub fn Plan.panel(self, letter: Letter) -> Panel? {
 pub fn Plan.with_panel(self, panel: Panel) -> Plan {
   panels = @panels.map(other => if other.letter == panel.letter { panel } else { other })
   Plan { ..self, panels }
+}
+
+// With just one, the page speaks of "the speaker", and names no position.
+pub fn Plan.has_several_positions(self) -> Bool { @positions.size > 1 }
+
+pub fn Plan.positions_in_order(self) -> List<Position> { @positions.sorted_by(it => it.number) }
+
+pub fn Plan.position(self, number: Number) -> Position? {
+  @positions.first_where(it => it.number == number)
+}
+
+// Returns the plan with this position in place of the one that has its number.
+pub fn Plan.with_position(self, position: Position) -> Plan {
+  positions =
+    @positions.map(other => if other.number == position.number { position } else { other })
+  Plan { ..self, positions }
 }

@@ -1,4 +1,4 @@
-import ./halls { box, panel_at }
+import ./halls { box, only, panel_at, spoken_from }
 
 fn flaw_with(panels: List<Panel>) -> Flaw? { Plan { ..box(), panels }.flaw() }
 
@@ -13,10 +13,17 @@ test "the seats have to fit the room" {
 
 test "the speaker stays over the stage" {
   (x, y) = each((500, 1600), (4000, 7500))
-  expect Plan { ..box(), speaker: Point { x, y } }.flaw() is none
+  expect Plan { ..box(), positions: only(Point { x, y }) }.flaw() is none
 
   (bad_x, bad_y) = each((490, 2000), (4010, 2000), (2000, 1590), (2000, 7510))
-  expect Plan { ..box(), speaker: Point { x: bad_x, y: bad_y } }.flaw() == :speaker_off_stage
+  expect Plan { ..box(), positions: only(Point { x: bad_x, y: bad_y }) }.flaw()
+    == :speaker_off_stage
+}
+
+test "of several positions, the lowest that's out of range is named" {
+  plan = spoken_from(box(), [(4, 490, 2000), (1, 2000, 2000), (3, 2000, 7510)])
+  expect plan.flaw() == :position_off_stage(3)
+  expect spoken_from(box(), [(3, 2000, 7510)]).flaw() == :speaker_off_stage
 }
 
 test "a panel has to be one that could be built and hung" {

@@ -3,8 +3,33 @@ import random
 import ./examples { Example }
 import ./hall { Hall, Plan }
 import ./panel { Finish, Letter, Panel }
+import ./position { Position }
 import ./seating { Seating }
 import ./segment { Point }
+import ./survey { Row, survey }
+import ./verdict { Limits }
+
+// The positions of a hall that has just one.
+pub fn only(speaker: Point) -> List<Position> { [Position { number: 1, place: speaker }] }
+
+// The hall with these positions in place of its own, each as its number, along and up.
+pub fn spoken_from(plan: Plan, positions: [(Int, Int, Int)]) -> Plan {
+  Plan {
+    ..plan,
+    positions: positions.map(((number, x, y)) => Position { number, place: Point { x, y } }),
+  }
+}
+
+fn only_position(plan: Plan) -> Position {
+  [position] = plan.positions else panic("this is for a hall with one position")
+  position
+}
+
+pub fn speaker_in(plan: Plan) -> Point { only_position(plan).place }
+
+pub fn rows_of(plan: Plan, limits: Limits) -> List<Row> {
+  survey(plan, only_position(plan), limits)
+}
 
 // A bare room with a level floor. The ears are 1.2 m up, at 6, 7 … 15 m from the front wall.
 pub fn box() -> Plan {
@@ -12,7 +37,7 @@ pub fn box() -> Plan {
     length: 20_000,
     height: 8000,
     seating: Seating { rows: 10, first_row: 6000, spacing: 1000, rise: 0 },
-    speaker: Point { x: 2000, y: 2200 },
+    positions: only(Point { x: 2000, y: 2200 }),
   }
 }
 
@@ -33,7 +58,7 @@ pub fn box_with(panels: List<Panel>) -> Hall {
 pub fn long_hall(height: Int, speaker_up: Int, panels: List<Panel>, rear_wall: Finish) -> Hall {
   seating = Seating { rows: 17, first_row: 6000, spacing: 1000, rise: 300 }
   speaker = Point { x: 2000, y: speaker_up }
-  Hall.of(Plan { length: 42_000, height, seating, speaker, panels, rear_wall })
+  Hall.of(Plan { length: 42_000, height, seating, positions: only(speaker), panels, rear_wall })
     else panic("it fits")
 }
 
@@ -75,10 +100,10 @@ pub fn random_hall(seed: Int) -> Hall {
     length: max(seating.last_ear().x + rng.between(50, 1200) * 10, 10_000),
     height,
     seating,
-    speaker: Point {
+    positions: only(Point {
       x: rng.between(50, seating.stage_edge() / 10) * 10,
       y: rng.between(160, if rng.chance(0.8) { 240 } else { height / 10 - 50 }) * 10,
-    },
+    }),
     front_wall: random_finish(edit rng),
     roof: random_finish(edit rng),
     rear_wall: random_finish(edit rng),

@@ -2,20 +2,21 @@
 import ./floor { changed_to, sinks_nothing }
 import ./hall { Hall, Plan }
 import ./panel { Letter, Panel }
+import ./position { Number, Position }
 import ./seating { Rise, Seating }
 import ./segment { Coordinate, Point, reach }
 import ./vector { Vector, millimeters }
 
 pub type Grip = front | rear | bulge | whole
-pub type Handle = speaker | slope | panel(Letter, Grip)
+pub type Handle = speaker(Number) | slope | panel(Letter, Grip)
 
 // Drags go by whole centimeters.
 const grain = 10
 
-// This is none for a panel that isn't there.
+// This is none for a position or a panel that isn't there.
 pub fn Handle.place(self, plan: Plan) -> Point? {
   match self {
-    :speaker => plan.speaker
+    :speaker(number) => plan.position(number)?.place
     :slope => Point {
       x: plan.seating.last_ear().x + 450,
       y: plan.seating.level_of(plan.seating.rows),
@@ -75,7 +76,7 @@ fn snapped(length: Int) -> Int { (length + grain / 2).floor_div(grain) * grain }
 
 fn placed(plan: Plan, handle: Handle, place: Point) -> Hall? {
   changed_to(plan, match handle {
-    :speaker => Plan { ..plan, speaker: place }
+    :speaker(number) => plan.with_position(Position { number, place })
     :slope => {
       rise = try Rise.of(snapped(place.y / (plan.seating.rows - 1)))
       Plan { ..plan, seating: Seating { ..plan.seating, rise } }

@@ -1,6 +1,6 @@
 import random
 import ./floor { clearance }
-import ./halls { box_with, finished_with_d_at, panel_at, random_hall }
+import ./halls { box_with, finished_with_d_at, panel_at, random_hall, speaker_in }
 import ./tracer { Model }
 
 fn hall() -> Hall {
@@ -24,7 +24,8 @@ test "each grip changes only its own part of a panel" {
 test "a handle comes to rest against whatever stops it" {
   expect panel_a_after(:rear, 8000, 20_000)?.rear == Point { x: 8000, y: 8000 }
   expect panel_a_after(:bulge, 5000, 0)?.bulge == 1000
-  expect drag(hall(), :speaker, Point { x: 9000, y: 0 }).speaker == Point { x: 4000, y: 1600 }
+  expect speaker_in(drag(hall(), :speaker(1), Point { x: 9000, y: 0 }))
+    == Point { x: 4000, y: 1600 }
   expect drag(hall(), :slope, Point { x: 0, y: 17_000 }).seating.rise == 600
   expect drag(hall(), :slope, Point { x: 0, y: -3000 }).seating.rise == 0
 }
@@ -38,7 +39,7 @@ test "the slope follows the last row" {
 }
 
 test "a nudge is 5 cm, or 1 cm of bulge or of rise" {
-  expect nudge(hall(), :speaker, 1, -1).speaker == Point { x: 2050, y: 2150 }
+  expect speaker_in(nudge(hall(), :speaker(1), 1, -1)) == Point { x: 2050, y: 2150 }
   expect nudge(hall(), :panel(:a, :bulge), 0, 1).panel(:a)?.bulge == 490
   expect nudge(hall(), :slope, 0, 1).seating.rise == 10
 }
@@ -53,7 +54,7 @@ test "a drag moves nothing but what's held, and holding still moves nothing" (
     before = now
     if handle.place(now) is some(place) { expect drag(now, handle, place) == now }
     now = drag(now, handle, Point { x: x * 10, y: y * 10 })
-    expect now.speaker == before.speaker or handle == :speaker
+    expect speaker_in(now) == speaker_in(before) or handle == :speaker(1)
     expect now.seating == before.seating or handle == :slope
     for panel in before.panels {
       is_held = handle is :panel(letter, _) and letter == panel.letter

@@ -33,13 +33,13 @@ pub fn with_new_panel(hall: Hall) -> Hall? {
     )
   )
   for panel in choices {
-    if changed_to(hall, Plan { ..hall, panels: copy hall.panels + [panel] }) is some(found) {
-      return found
-    }
+    if changed_to(hall, with_another(hall, panel)) is some(found) { return found }
   }
 
   none
 }
+
+fn with_another(plan: Plan, panel: Panel) -> Plan { Plan { ..plan, panels: plan.panels + [panel] } }
 
 // The floor only drops at the stage's edge, so under a level panel it's highest at one end.
 fn lack_of_headroom(panel: Panel, plan: Plan) -> Int {

@@ -1,7 +1,6 @@
-import ./halls { box, box_with, largest, panel_at, random_hall }
+import ./halls { box, box_with, largest, panel_at, random_hall, rows_of, speaker_in }
 import ./schedule { schedule }
 import ./seating { Seating }
-import ./survey { survey }
 import ./vector { Meters }
 import ./verdict { Limits }
 
@@ -20,25 +19,25 @@ test "eight panels can be added, and no more" {
 test "an aimed panel reaches its row from near its middle, which stays put" {
   row = each(1..=10)
   panel = panel_at(:a, (4000, 5000), (7000, 6000), bulge: each(-100, 0, 300))
-  turned = aimed(panel, box_with([]).speaker, box_with([]).seating.ear(row))
+  turned = aimed(panel, speaker_in(box_with([])), box_with([]).seating.ear(row))
   expect turned.arc().apex.distance_to(panel.arc().apex) < 0.01
   expect (turned.chord() - panel.chord()).abs() <= 15 and turned.bulge == panel.bulge
 
   paths =
-    survey(box_with([turned]), Limits {})[row - 1].heard.filter(path => path.route() == "Panel A")
+    rows_of(box_with([turned]), Limits {})[row - 1].heard.filter(path => path.route() == "Panel A")
   expect paths.any(path => Vector.of(path.first.point).distance_to(panel.arc().apex) < 0.1)
 }
 
 fn largest_with(panel: Panel) -> Plan { Plan { ..largest(), panels: [panel] } }
 
 fn reaches(plan: Plan, row: Int) -> Bool {
-  survey(plan, Limits {})[row - 1].heard.any(path => path.route() == "Panel A")
+  rows_of(plan, Limits {})[row - 1].heard.any(path => path.route() == "Panel A")
 }
 
 test "the shortest and the longest panel can be aimed at every row" {
   plan = largest_with(panel_at(:a, (14_000, 11_000), (14_000 + each(500, 12_000), 11_000)))
   row = each(1..=30)
-  turned = largest_with(aimed(plan.panels[0], plan.speaker, plan.seating.ear(row)))
+  turned = largest_with(aimed(plan.panels[0], speaker_in(plan), plan.seating.ear(row)))
   expect turned.flaw() is none
 
   // These rows lie between two tilts that whole centimeters can give the short panel.
@@ -69,7 +68,7 @@ test "aiming keeps any panel's size, shape and place, and its reflection reaches
 
   var panel = panel_at(:a, (x * 10 - half, y * 10), (x * 10 + half, y * 10))
   panel.bulge = panel.deepest_bulge() * bend / 40 * 10
-  turned = aimed(panel, largest().speaker, largest().seating.ear(row))
+  turned = aimed(panel, speaker_in(largest()), largest().seating.ear(row))
 
   expect largest_with(turned).flaw() is none | some(:outside(_))
   expect (turned.chord() - panel.chord()).abs() <= 15 and (turned.bulge - panel.bulge).abs() <= 10

@@ -1,6 +1,5 @@
-import ./halls { box, box_with, panel_at, random_hall }
+import ./halls { box, box_with, panel_at, random_hall, rows_of }
 import ./seating { Seating }
-import ./survey { survey }
 import ./tracer { Model, Place, distance, place_of }
 
 expect runs([]) == ""
@@ -34,7 +33,7 @@ test "a bulge lowers the clearance, and so does the stage" {
 // The path by the roof and then the rear wall is within 50 ms from row 8 on.
 test "a surface is credited with help that it gives on the second bounce" {
   limits = Limits { helpful_within: 50, helpful_from: -10 }
-  var rows = survey(box(), limits)
+  var rows = rows_of(box(), limits)
   for edit row in rows { row.heard.retain(path => path.second is not none) }
   expect rows_helped_by(:rear_wall, rows, limits) == [8, 9, 10]
 }

@@ -3,29 +3,31 @@ import ./design { Design }
 import ./floor { newly_sunk, sinks_nothing }
 import ./hall { Hall, Height, Length, Plan }
 import ./panel { Letter, Panel }
+import ./position { Number }
 import ./reflection { Decibels, Milliseconds, tenths }
 import ./seating { FirstRow, Rise, RowCount, Spacing }
+import ./segment { Point }
 import ./vector { in_meters, millimeters }
 import ./verdict { DelayLimit, LevelLimit, Limits }
 
-pub table Setting | label: Str        | unit: Str {
-  length          | "Length"          | "m"
-  height          | "Roof height"     | "m"
-  rows            | "Rows"            | ""
-  first_row       | "First row at"    | "m"
-  spacing         | "Row spacing"     | "m"
-  rise            | "Rise per row"    | "m"
-  speaker_x       | "Speaker along"   | "m"
-  speaker_y       | "Speaker up"      | "m"
-  front_x(Letter) | "Front end along" | "m"
-  front_y(Letter) | "Front end up"    | "m"
-  rear_x(Letter)  | "Rear end along"  | "m"
-  rear_y(Letter)  | "Rear end up"     | "m"
-  bulge(Letter)   | "Bulge"           | "m"
-  helpful_within  | "Helpful within"  | "ms"
-  helpful_from    | "Helpful from"    | "dB"
-  echo_after      | "Echo after"      | "ms"
-  echo_from       | "Echo from"       | "dB"
+pub table Setting   | label: Str        | unit: Str {
+  length            | "Length"          | "m"
+  height            | "Roof height"     | "m"
+  rows              | "Rows"            | ""
+  first_row         | "First row at"    | "m"
+  spacing           | "Row spacing"     | "m"
+  rise              | "Rise per row"    | "m"
+  speaker_x(Number) | "Speaker along"   | "m"
+  speaker_y(Number) | "Speaker up"      | "m"
+  front_x(Letter)   | "Front end along" | "m"
+  front_y(Letter)   | "Front end up"    | "m"
+  rear_x(Letter)    | "Rear end along"  | "m"
+  rear_y(Letter)    | "Rear end up"     | "m"
+  bulge(Letter)     | "Bulge"           | "m"
+  helpful_within    | "Helpful within"  | "ms"
+  helpful_from      | "Helpful from"    | "dB"
+  echo_after        | "Echo after"      | "ms"
+  echo_from         | "Echo from"       | "dB"
 }
 
 // The finest difference that's kept.
@@ -55,7 +57,7 @@ pub fn checked(before: Hall, plan: Plan) -> Hall {
   plan
 }
 
-// This is none for a panel that isn't there.
+// This is none for a position or a panel that isn't there.
 pub fn Setting.text_in(self, design: Design) -> Text? {
   (hall, limits) = (design.hall, design.limits)
   length = match self {
@@ -64,8 +66,8 @@ pub fn Setting.text_in(self, design: Design) -> Text? {
     :first_row => hall.seating.first_row
     :spacing => hall.seating.spacing
     :rise => hall.seating.rise
-    :speaker_x => hall.speaker.x
-    :speaker_y => hall.speaker.y
+    :speaker_x(number) => try hall.position(number)?.place.x
+    :speaker_y(number) => try hall.position(number)?.place.y
     :front_x(letter) => try hall.panel(letter)?.front.x
     :front_y(letter) => try hall.panel(letter)?.front.y
     :rear_x(letter) => try hall.panel(letter)?.rear.x
@@ -105,8 +107,8 @@ fn Setting.put_in_plan(self, take plan: Plan, number: F64) -> Plan {
     :spacing =>
       plan.seating.spacing = Spacing.of(length) else fail refusal("Rows are 0.8 to 1.5 m apart.")
     :rise => plan.seating.rise = Rise.of(length) else fail refusal("Each row rises by 0 to 0.6 m.")
-    :speaker_x => plan.speaker.x = length
-    :speaker_y => plan.speaker.y = length
+    :speaker_x(which) => move_position(edit plan, which, place => place.x = length)
+    :speaker_y(which) => move_position(edit plan, which, place => place.y = length)
     :front_x(letter) => change_panel(edit plan, letter, panel => panel.front.x = length)
     :front_y(letter) => change_panel(edit plan, letter, panel => panel.front.y = length)
     :rear_x(letter) => change_panel(edit plan, letter, panel => panel.rear.x = length)
@@ -120,6 +122,12 @@ fn Setting.put_in_plan(self, take plan: Plan, number: F64) -> Plan {
 
 fn row_count(number: F64) -> RowCount? {
   if number == number.round() { RowCount.of(try number.to_int()) } else { none }
+}
+
+fn move_position(edit plan: Plan, number: Number, move: fn(edit Point)) {
+  for edit position in plan.positions {
+    if position.number == number { move(edit position.place) }
+  }
 }
 
 fn change_panel(edit plan: Plan, letter: Letter, change: fn(edit Panel)) {

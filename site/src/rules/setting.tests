@@ -11,7 +11,7 @@ fn design() -> Design {
 
 const entries: List<(Setting, Text)> = [
   (:length, "21.50"), (:height, "9.25"), (:rows, "12"), (:first_row, "6.40"), (:spacing, "0.90"),
-  (:rise, "0.15"), (:speaker_x, "2.35"), (:speaker_y, "2.45"), (:front_x(:b), "7.10"),
+  (:rise, "0.15"), (:speaker_x(1), "2.35"), (:speaker_y(1), "2.45"), (:front_x(:b), "7.10"),
   (:front_y(:b), "6.05"), (:rear_x(:b), "9.30"), (:rear_y(:b), "6.70"), (:bulge(:b), "-0.20"),
   (:helpful_within, "25.5"), (:helpful_from, "-5.0"), (:echo_after, "60.0"), (:echo_from, "-11.5"),
 ]

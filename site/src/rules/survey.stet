@@ -1,18 +1,22 @@
-// Listens in every row. The fans propose paths, and the exact test of obstruction decides.
+// Listens in every row to one position. The fans propose paths, and the exact test of obstruction
+// decides.
 import ./acoustics { is_on, measure }
 import ./fan { Fan, fans }
 import ./hall { Plan }
 import ./obstruction {
   Blocked, Obstacles, is_clear, is_rightly_blocked, is_unobstructed, stands_in,
 }
+import ./position { Number, Position }
 import ./reflection { Contact, Reflection }
 import ./segment { Point, Segment }
 import ./surface { Reflector, Surface, reflectors, reflects_in }
 import ./vector { Vector }
 import ./verdict { Limits, Verdict, is_fair, judge }
 
+// What one row hears from one position.
 pub data Row {
   key number: Int,
+  position: Number,
   ear: Point,
   // Both lists are in order of delay.
   heard: List<Reflection>,
@@ -27,15 +31,15 @@ pub fn Row.losses(self, limits: Limits) -> List<Blocked> {
   @blocked.filter(blocked => limits.effect_of(blocked.path).matters())
 }
 
-spec fn is_sound(row: Row, plan: Plan, limits: Limits) -> Bool {
+spec fn is_sound(row: Row, speaker: Point, plan: Plan, limits: Limits) -> Bool {
   is_fair(row.verdict, row.heard, limits) and every path in row.heard {
-    path.speaker == plan.speaker and path.ear == row.ear and is_unobstructed(path, plan)
+    path.speaker == speaker and path.ear == row.ear and is_unobstructed(path, plan)
   }
 }
 
 // A row is hidden exactly when its direct sound is blocked, and whatever is named is in the way.
-spec fn names_its_blockers(row: Row, plan: Plan) -> Bool {
-  direct = Segment { from: plan.speaker, to: row.ear }
+spec fn names_its_blockers(row: Row, speaker: Point, plan: Plan) -> Bool {
+  direct = Segment { from: speaker, to: row.ear }
   (row.hidden_by is none) == is_clear(direct, plan)
     and if row.hidden_by is some(surface) { stands_in(surface, direct, plan) }
     and every blocked in row.blocked { is_rightly_blocked(blocked, plan) }
@@ -59,11 +63,13 @@ spec fn found_by(all_fans: [Fan], speaker: Point, ear: Point) -> [Reflection] {
     .map(bounces => measure(speaker, bounces, ear))
 }
 
-pub fn survey(plan: Plan, limits: Limits) -> List<Row> {
+pub fn survey(plan: Plan, position: Position, limits: Limits) -> List<Row> {
   claim result.size == plan.seating.rows
   claim every i, row in result { row.number == i + 1 and row.ear == plan.seating.ear(i + 1) }
   claim every row in result {
-    is_sound(row, plan, limits) and names_its_blockers(row, plan)
+    row.position == position.number
+      and is_sound(row, position.place, plan, limits)
+      and names_its_blockers(row, position.place, plan)
   }
 
   claim every row in result {
@@ -76,7 +82,7 @@ pub fn survey(plan: Plan, limits: Limits) -> List<Row> {
 
   // Each path that's found and is clear is counted once, and the rest are listed as blocked.
   claim every row in result {
-    found = found_by(fans(Vector.of(plan.speaker), reflectors(plan)), plan.speaker, row.ear)
+    found = found_by(fans(Vector.of(position.place), reflectors(plan)), position.place, row.ear)
     is_permutation(row.heard, found.filter(path => is_unobstructed(path, plan)))
       and is_permutation(
         row.blocked.map(it => it.path),
@@ -85,11 +91,11 @@ pub fn survey(plan: Plan, limits: Limits) -> List<Row> {
   }
 
   surfaces = reflectors(plan)
-  all_fans = fans(Vector.of(plan.speaker), surfaces)
+  all_fans = fans(Vector.of(position.place), surfaces)
   obstacles = Obstacles(plan)
   List.filled_by(plan.seating.rows, i => {
     ear = plan.seating.ear(i + 1)
-    row = listen(i + 1, ear, propose(all_fans, plan.speaker, ear), obstacles, limits)
+    row = listen(i + 1, position, ear, propose(all_fans, position.place, ear), obstacles, limits)
 
     // An echo is blamed on a surface that its path bounces on, which is one of the hall's.
     proof blames_one_of(row, surfaces, plan, limits)
@@ -121,16 +127,17 @@ fn propose(all_fans: [Fan], speaker: Point, ear: Point) -> List<Reflection> {
 
 fn listen(
   number: Int,
+  position: Position,
   ear: Point,
   proposed: [Reflection],
   obstacles: Obstacles,
   limits: Limits,
 ) -> Row {
-  claim result.number == number and result.ear == ear
+  claim result.number == number and result.position == position.number and result.ear == ear
   claim result.heard == proposed.filter(path => is_unobstructed(path, obstacles.plan))
   claim result.blocked.map(it => it.path)
     == proposed.filter(path => not is_unobstructed(path, obstacles.plan))
-  claim names_its_blockers(result, obstacles.plan)
+  claim names_its_blockers(result, position.place, obstacles.plan)
   claim is_fair(result.verdict, result.heard, limits)
   claim every path in result.heard { proposed.has(path) and is_unobstructed(path, obstacles.plan) }
 
@@ -139,6 +146,14 @@ fn listen(
     if obstacles.block(path) is some(stopped) { blocked.push(stopped) } else { heard.push(path) }
   }
 
-  hidden_by = obstacles.stop_on(Segment { from: obstacles.plan.speaker, to: ear })?.surface
-  Row { number, ear, hidden_by, verdict: judge(heard, limits), heard, blocked }
+  hidden_by = obstacles.stop_on(Segment { from: position.place, to: ear })?.surface
+  Row {
+    number,
+    position: position.number,
+    ear,
+    hidden_by,
+    verdict: judge(heard, limits),
+    heard,
+    blocked,
+  }
 }

@@ -1,9 +1,9 @@
 import ./hall { Hall }
-import ./halls { box, box_with, panel_at }
+import ./halls { box, box_with, only, panel_at, rows_of }
 import ./panel { Panel }
 import ./seating { Seating }
 
-fn row_in(plan: Plan, number: Int) -> Row { survey(plan, Limits {})[number - 1] }
+fn row_in(plan: Plan, number: Int) -> Row { rows_of(plan, Limits {})[number - 1] }
 
 fn heard(row: Row) -> List<Text> { row.heard.map(path => "{path.route()} {path.delay}") }
 
@@ -69,7 +69,7 @@ test "a panel that lies on a wall or the roof takes over its reflection" {
 
 test "an absorbing panel that's pushed against the rear wall cures its echoes" {
   lining = Panel { ..panel_at(:a, (20_000, 0), (20_000, 8000)), finish: :absorber }
-  expect survey(box_with([lining]), Limits {}).all(row => row.verdict.kind() != :echo)
+  expect rows_of(box_with([lining]), Limits {}).all(row => row.verdict.kind() != :echo)
 }
 
 // Where the sound strikes, at x = 5.53, the two are 4 mm apart.
@@ -84,7 +84,7 @@ test "a panel reflects if it lies on the floor, but not from just under it" {
   expect heard(row_in(box_with([panel_at(:a, (6000, 0), (9000, 0))]), 5)).has("Panel A 1.8")
   sunk = Plan {
     ..box_with([panel_at(:a, (3000, 597), (4000, 597))]),
-    speaker: Point { x: 500, y: 1600 },
+    positions: only(Point { x: 500, y: 1600 }),
   }
 
   expect blocker_of("Panel A", row_in(sunk, 1)) == :floor
@@ -95,12 +95,12 @@ type Tilt = Int where -800 <= it <= 800
 
 test "a curved panel doesn't block its own reflections" (bend: Bend, tilt: Tilt) {
   hall = box_with([panel_at(:a, (3000, 6000 - tilt), (9000, 6000 + tilt), bulge: bend * 10)])
-  rows = survey(hall, Limits {})
+  rows = rows_of(hall, Limits {})
   expect rows.all(row => blocker_of("Panel A", row) is none)
 }
 
 test "a panel right on the speaker stops everything, and nothing panics" {
-  rows = survey(box_with([panel_at(:a, (1000, 2200), (3000, 2200))]), Limits {})
+  rows = rows_of(box_with([panel_at(:a, (1000, 2200), (3000, 2200))]), Limits {})
   expect rows.all(row => row.heard.is_empty() and row.verdict == :nothing)
 }
 
@@ -109,7 +109,7 @@ test "a panel right on the speaker stops everything, and nothing panics" {
 test "an echo that goes right into a corner comes back" {
   seating = Seating { rows: 17, first_row: 6000, spacing: 1000, rise: 300 }
   speaker = Point { x: 2000, y: each(1990, 2010, 2000) }
-  row = row_in(Plan { length: 42_000, height: 10_000, seating, speaker }, 17)
+  row = row_in(Plan { length: 42_000, height: 10_000, seating, positions: only(speaker) }, 17)
   expect row.verdict is :echo(_, path) and path.delay == 118.9
 }
 
@@ -141,7 +141,13 @@ test "a bare corner sends one reflection to a row, however squarely it's struck"
   }
 
   speaker.y += off
-  hall = Hall.of(Plan { length: max(corner.x, 20_000), height: corner.y, seating, speaker })
+  hall = Hall.of(Plan {
+    length: max(corner.x, 20_000),
+    height: corner.y,
+    seating,
+    positions: only(speaker),
+  })
+
   wall = if is_front { Surface.front_wall } else { Surface.rear_wall }
   row = row_in(hall else panic("it fits"), 9)
   paths = row.heard.filter(path => path.strikes(:roof) and path.strikes(wall))

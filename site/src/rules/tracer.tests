@@ -75,7 +75,8 @@ pub type Model { plan: Plan, speaker: Place, faces: List<Face>, traces: List<Tra
 const rays = 720
 
 pub fn Model.new(plan: Plan) -> Model {
-  var model = Model { plan, speaker: place_of(plan.speaker), faces: faces_in(plan), traces: [] }
+  [position] = plan.positions else panic("the tracer takes one position at a time")
+  var model = Model { plan, speaker: place_of(position.place), faces: faces_in(plan), traces: [] }
   var traces: List<Trace> = [model.trace(0.001)]
   for i in 1..=rays {
     model.fill(edit traces, model.trace(0.001 + tau * F64(i) / F64(rays)), 24)

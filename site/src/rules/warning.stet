@@ -1,5 +1,6 @@
 // The echo warnings: each surface that's to blame for an echo, and the rows that hear it.
 import ./hall { Plan }
+import ./position { Position }
 import ./surface { Surface, reflectors, reflects_in }
 import ./survey { Row, survey }
 import ./verdict { Limits, echoes, is_fair }
@@ -49,14 +50,14 @@ pub fn warnings(plan: Plan, rows: [Row], limits: Limits) -> List<Warning> {
 
 // The harm to rule out is a list of warnings that contradicts the verdicts beside it. A row with an
 // echo is listed under the surface that its verdict names, and no other row is listed at all.
-pub proof fn warnings_match_verdicts(plan: Plan, limits: Limits) {
-  claim if survey(plan, limits) returns rows {
+pub proof fn warnings_match_verdicts(plan: Plan, position: Position, limits: Limits) {
+  claim if survey(plan, position, limits) returns rows {
     if warnings(plan, rows, limits) returns all {
       every row in rows { agrees(row, all) }
     }
   }
 
-  rows = survey(plan, limits)
+  rows = survey(plan, position, limits)
   all = warnings(plan, rows, limits)
   prove every i, row in rows { agrees(row, all) } by {
     prove is_fair(row.verdict, row.heard, limits)

@@ -2,7 +2,7 @@
 import math { tau }
 import ./arc { Arc }
 import ./hall { Plan }
-import ./segment { chain }
+import ./segment { Point, chain }
 import ./surface { reflectors }
 import ./vector { Ray, Vector }
 
@@ -22,14 +22,14 @@ const panel_lead = 1e-9
 data Target { arc: Arc, absorbs: Bool, lead: F64 = 0.0 }
 
 // A speck ends on the floor, on an absorber, or where it would bounce for the third time.
-pub fn flights(plan: Plan) -> List<Flight> {
+pub fn flights(plan: Plan, speaker: Point) -> List<Flight> {
   targets = targets_in(plan)
   var found = List<Flight>()
   for i in 0..directions {
     // No speck sets out at a multiple of 45°, or it could go exactly into a joint and slip through.
     angle = tau * (F64(i) + 0.4) / F64(directions)
     var ray = Ray {
-      origin: Vector.of(plan.speaker),
+      origin: Vector.of(speaker),
       direction: Vector { x: angle.cos(), y: angle.sin() },
     }
 

@@ -1,20 +1,19 @@
 import ./examples { Example }
-import ./halls { box_with, panel_at, random_hall }
+import ./halls { box_with, panel_at, random_hall, rows_of, speaker_in }
 import ./panel { Panel }
 import ./surface { Surface }
-import ./survey { survey }
 import ./tracer { Model, Place }
 import ./verdict { Limits }
 
 // The two are worked out in different ways, so each is a check on the other.
 test "the wavefront passes each ear just when the survey says that a reflection does" {
   hall = each(Example.first_sketch, Example.vault, Example.bare).hall()
-  all = flights(hall)
-  for row in survey(hall, Limits {}) {
+  all = flights(hall, speaker_in(hall))
+  for row in rows_of(hall, Limits {}) {
     ear = Vector.of(row.ear)
     for path in row.heard {
       if path.level < -14 { continue }
-      traveled = Vector.of(hall.speaker).distance_to(ear) + F64(path.delay.units) * 0.0343
+      traveled = Vector.of(speaker_in(hall)).distance_to(ear) + F64(path.delay.units) * 0.0343
       specks =
         all.filter(it => it.bounces == path.contacts().size).filter_map(it => it.position(traveled))
       expect specks.any(speck => speck.distance_to(ear) < 0.35)
@@ -24,7 +23,7 @@ test "the wavefront passes each ear just when the survey says that a reflection 
 
 test "no sound leaves the hall" {
   hall = Example.first_sketch.hall()
-  for flight in flights(hall) {
+  for flight in flights(hall, speaker_in(hall)) {
     end = flight.ray.at(flight.to - flight.from).nearest_point()
     expect 0 <= end.x <= hall.length and 0 <= end.y <= hall.height
   }
@@ -32,7 +31,9 @@ test "no sound leaves the hall" {
 
 test "a clap doesn't bounce off a wall that's lined with an absorbing panel" {
   lining = Panel { ..panel_at(:a, (20_000, 0), (20_000, 8000)), finish: :absorber }
-  expect flights(box_with([lining])).count(flight => flight.ray.origin.x > 19.99) == 0
+  expect flights(box_with([lining]), speaker_in(box_with([])))
+      .count(flight => flight.ray.origin.x > 19.99)
+    == 0
 }
 
 fn absorbs(surface: Surface, plan: Plan) -> Bool {
@@ -41,7 +42,7 @@ fn absorbs(surface: Surface, plan: Plan) -> Bool {
 
 // Each speck has to fly to what the tracer meets first, and to bounce unless that absorbs it.
 fn expect_true_flights(hall: Plan) {
-  (model, all) = (Model(hall), flights(hall))
+  (model, all) = (Model(hall), flights(hall, speaker_in(hall)))
   for i, flight in all {
     length = flight.to - flight.from
     [start, short, beyond] = [0.0, length - 1e-7, length + 1e-7]

@@ -1,10 +1,10 @@
 // Compares the survey of a whole hall with the tracer's answer.
 import ./examples { Example }
 import ./hall { Hall }
-import ./halls { largest, random_hall }
+import ./halls { largest, random_hall, rows_of, speaker_in }
 import ./obstruction { Blocked }
 import ./reflection { Reflection }
-import ./survey { Row, survey }
+import ./survey { Row }
 import ./tracer { Arrival, Model, Place, distance, length_of, place_of }
 import ./verdict { Limits }
 
@@ -27,7 +27,7 @@ fn is_rounded(tenths: Int, exact: F64) -> Bool { (F64(tenths) / 10.0 - exact).ab
 
 pub fn disagreements(hall: Hall) -> List<Text> {
   model = Model(hall)
-  survey(hall, Limits {}).flat_map(row => {
+  rows_of(hall, Limits {}).flat_map(row => {
     arrivals = model.arrivals(place_of(row.ear))
     found = arrivals.filter_map(arrival => miscount(arrival, row, model))
       + row.heard.filter_map(path => misreport(path, arrivals, model))
@@ -35,7 +35,7 @@ pub fn disagreements(hall: Hall) -> List<Text> {
       + (copy row.heard + row.blocked.map(it => it.path)).filter_map(
         path => loose_legs(path, model)
       )
-      + [wrong_shadow(row, place_of(hall.speaker), model)].filter_map(it => it)
+      + [wrong_shadow(row, place_of(speaker_in(hall)), model)].filter_map(it => it)
     found.map(it => "row {row.number}: {it}")
   })
 }
@@ -115,7 +115,7 @@ test "the random halls have paths from panel to panel, and few paths are in doub
   for seed in 0..30 {
     hall = random_hall(seed)
     model = Model(hall)
-    paths = survey(hall, Limits {}).flat_map(row => row.heard)
+    paths = rows_of(hall, Limits {}).flat_map(row => row.heard)
     counted += paths.size
     between_panels += paths.count(
       path => path.first.surface is :panel(_) and path.second?.surface is some(:panel(_))

@@ -1,5 +1,5 @@
 import random
-import test_tabs { BrowserTab, css, open_tab, wait }
+import test_tabs { BrowserTab, TabStorageArea, css, open_tab, wait }
 import ../pages { open_file, open_with, saved }
 import ../rules/halls { box_with, panel_at, random_hall }
 import ../rules/verdict { Limits }
@@ -97,4 +97,43 @@ test "opening what's already open doesn't promise an Undo" {
   tab = open_tab("/")
   choose_example(tab, :first_sketch)
   expect tab.has_text(css(".toast"), "You already have “A first sketch” open.")
+}
+
+// "A first sketch", as the page saved it when there was one speaker.
+const earlier_sketch = """
+  \{"hall":\{"length":25000,"height":10000,
+  "seating":\{"rows":16,"first_row":7000,"spacing":1050,"rise":220},"speaker":\{"x":3000,"y":2250},
+  "panels":[
+  \{"letter":"a","front":\{"x":1500,"y":5000},"rear":\{"x":5000,"y":6300},"bulge":60,"finish":"timber"},
+  \{"letter":"b","front":\{"x":6000,"y":6800},"rear":\{"x":9500,"y":7400},"bulge":60,"finish":"timber"},
+  \{"letter":"c","front":\{"x":11000,"y":7800},"rear":\{"x":14500,"y":7600},"bulge":0,"finish":"timber"}],
+  "front_wall":"timber","roof":"plaster","rear_wall":"plaster"},
+  "limits":\{"helpful_within":30.0,"helpful_from":-8.0,"echo_after":50.0,"echo_from":-14.0}}
+  """
+
+test "a file from before there were positions opens with the same answers" {
+  tab = open_with(Example.bare.hall())
+  open_file(tab, earlier_sketch)
+  expect saved(tab) == Design { hall: Example.first_sketch.hall() }
+  expect tab.texts(css(".tally li"))
+    == ["10 rows helped", "4 rows with an echo", "2 rows with nothing"]
+  expect tab.texts(css(".warning-line")) == ["Rear wall echoes in rows 5–8"]
+}
+
+test "a design that was kept before there were positions still opens" {
+  tab = open_tab("/")
+  area = each(TabStorageArea.local, TabStorageArea.unsent)
+  tab.store(area, "design", earlier_sketch.replace(`"x":3000`, `"x":1230`))
+  tab.reload()
+  tab.click("Seats and speaker")
+  expect tab.value("Speaker along") == "1.23" and tab.count(css(".alert")) == 0
+}
+
+test "a design that was set aside before there were positions can still be had back" {
+  tab = open_with(Example.bare.hall())
+  shelved = "\{\"design\":{earlier_sketch},\"at\":\"2027-01-01T00:00:00Z\"}"
+  tab.store_file("earlier designs/old", shelved.bytes)
+  tab.reload()
+  bring_back(tab, 1)
+  expect saved(tab) == Design { hall: Example.first_sketch.hall() }
 }

@@ -20,7 +20,7 @@ pub fn remove(panel: Panel) { studio.propose(without_panel(studio.hall, panel.le
 
 // The way may be blocked, or the panel may be too short to aim finely in whole centimeters.
 pub fn aim(panel: Panel) {
-  turned = aimed(panel, studio.hall.speaker, selection.row.ear)
+  turned = aimed(panel, selection.position.place, selection.row.ear)
   if not studio.propose(studio.hall.with_panel(turned)) { return }
   if selection.row.heard.any(path => path.second is none and path.strikes(:panel(panel.letter))) {
     return

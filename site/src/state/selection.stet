@@ -15,3 +15,5 @@ var wanted_panel = Letter.a
 pub live panel = studio.hall.panel(@wanted_panel) else studio.hall.panels.first()
 
 pub fn choose_panel(letter: Letter) { @wanted_panel = letter }
+
+pub live position = studio.hall.positions_in_order()[0]

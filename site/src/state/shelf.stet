@@ -7,7 +7,7 @@ import ../rules/design { Design }
 import ../rules/examples { Example }
 
 pub data Shelved { design: Design, at: Moment }
-pub Shelved is Json
+pub Shelved is Json { is_saved = true }
 
 live shelved = storage.records<Shelved>("earlier designs")
 

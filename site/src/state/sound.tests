@@ -1,11 +1,10 @@
 import test_tabs { open_tab, wait }
-import ../rules/halls { box }
-import ../rules/survey { survey }
+import ../rules/halls { box, rows_of }
 import ../rules/verdict { Limits }
 
 // The roof's reflection in row 5 is 20 ms late and 6.1 dB down, which is half the amplitude.
 test "each reflection is played at its own time and strength" {
-  row = survey(box(), Limits {})[4]
+  row = rows_of(box(), Limits {})[4]
   played = sounds(row).map(sound => (sound.seconds, sound.amplitude.round_to(2)))
   expect played.size == 8 and played.has((0.0, 1.0)) and played.has((0.02, 0.5))
   expect sounds(Row { ..row, hidden_by: :floor }).all(sound => sound.seconds > 0.0)

@@ -26,7 +26,7 @@ pub var draft: Hall? = none
 pub live hall = @draft else @saved.value.hall
 pub live limits = @saved.value.limits
 pub live design = Design { hall: @hall, limits: @limits }
-pub live rows = survey(@hall, @limits)
+pub live rows = survey(@hall, @hall.positions_in_order()[0], @limits)
 
 pub live can_undo = @history.can_undo()
 pub live can_redo = @history.can_redo()

@@ -2,6 +2,7 @@
 import icons { Icon }
 import ../rules/acoustics { speed_of_sound }
 import ../rules/hall { Plan }
+import ../rules/segment { Point }
 import ../rules/wavefront { Flight, flights }
 import ./frame { Frame }
 
@@ -27,12 +28,14 @@ pub view ClapButton() {
   </div>
 }
 
-pub view Clap(plan: Plan, frame: Frame) {
-  if @is_clapping { <Wavefront plan={plan} frame={frame}/> }
+pub view Clap(plan: Plan, speaker: Point, frame: Frame) {
+  if @is_clapping {
+    <Wavefront plan={plan} speaker={speaker} frame={frame}/>
+  }
 }
 
-view Wavefront(plan: Plan, frame: Frame) {
-  live all = flights(plan)
+view Wavefront(plan: Plan, speaker: Point, frame: Frame) {
+  live all = flights(plan, speaker)
   live farthest = @all.map(flight => flight.to).max_by(to => to.ordered_bits()) else 0.0
 
   task spread {

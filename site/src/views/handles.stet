@@ -31,7 +31,7 @@ pub view HangingPanel(panel: Panel, plan: Plan, frame: Frame, is_chosen: Bool) {
 }
 
 fn knobs_in(plan: Plan) -> List<Handle> {
-  var knobs: List<Handle> = [:speaker]
+  var knobs: List<Handle> = plan.positions_in_order().map(it => Handle.speaker(it.number))
   for panel in plan.panels {
     for grip in [Grip.front, Grip.bulge, Grip.rear] { knobs.push(:panel(panel.letter, grip)) }
   }
@@ -79,7 +79,7 @@ view Knob(handle: Handle, plan: Plan, frame: Frame, is_chosen: Bool) {
     <circle class="halo" r="15"/>
     <circle class="reach" r={min(room, 15.0)} style.--room="{room}px"/>
     match handle {
-      :speaker => <circle class="ring" r="12"/>
+      :speaker(_) => <circle class="ring" r="12"/>
       :slope => <path class="dot" d="M 0 -12 l 7 9 h -14 Z M 0 12 l 7 -9 h -14 Z"/>
       :panel(_, :bulge) => <path class="dot" d="M 0 -7.5 L 7.5 0 L 0 7.5 L -7.5 0 Z"/>
       :panel(_, _) => <circle class="dot" r="6.5"/>
@@ -111,7 +111,7 @@ view Grabbable(handle: Handle, children: view(), ...g) {
 
 fn name_of(handle: Handle) -> Text {
   match handle {
-    :speaker => "Move the speaker"
+    :speaker(_) => "Move the speaker"
     :slope => "Slope the seats"
     :panel(letter, :whole) => "Move Panel {letter.capital()}"
     :panel(letter, :bulge) => "Bend Panel {letter.capital()}"

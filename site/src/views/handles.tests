@@ -3,7 +3,7 @@ import test_tabs { BrowserTab, css, open_tab, wait }
 import ../pages { open_with, saved, verdicts }
 import ../rules/examples { Example }
 import ../rules/hall { Hall }
-import ../rules/halls { box_with, finished_with_d_at, largest, panel_at, random_hall }
+import ../rules/halls { box_with, finished_with_d_at, largest, panel_at, random_hall, speaker_in }
 import ../rules/segment { Point }
 
 with test_tabs
@@ -44,7 +44,7 @@ test "each handle follows the pointer" {
 
   hall = saved(tab).hall
   expect hall.panels == [panel_at(:a, (5000, 6000), (9000, 6000), bulge: 500)]
-  expect hall.speaker == Point { x: 3000, y: 3200 } and hall.seating.rise == 200
+  expect speaker_in(hall) == Point { x: 3000, y: 3200 } and hall.seating.rise == 200
 }
 
 test "the verdicts follow a drag, and the whole drag is one step to undo" {
@@ -169,7 +169,7 @@ test "in a crowded hall and on any screen, each knob answers a press on its midd
   hall = crowded_halls()[each(0..3)]
   tab = open_with(hall)
   tab.resize(each(1280, 390), 800)
-  var handles: List<Handle> = [:speaker, :slope]
+  var handles: List<Handle> = [:speaker(1), :slope]
   for panel in hall.panels {
     for grip in [Grip.front, Grip.bulge, Grip.rear] { handles.push(:panel(panel.letter, grip)) }
   }

@@ -109,7 +109,11 @@ view PanelButtons(panel: Panel) {
 }
 
 view Seats() {
-  <Fields settings={[:rows, :first_row, :spacing, :rise, :speaker_x, :speaker_y]}></Fields>
+  live number = selection.position.number
+
+  <Fields
+    settings={[:rows, :first_row, :spacing, :rise, :speaker_x(@number), :speaker_y(@number)]}
+  ></Fields>
   <p class="hint">
     "The seats slope at {studio.hall.seating.degrees().to_fixed(1)}°, and ears are 1.2 m above each step. The stage is 0.6 m high, and ends 2 m before the first row."
   </p>

@@ -4,7 +4,7 @@ import ../pages { open_file, open_with, saved, verdicts }
 import ../rules/design { Design }
 import ../rules/examples { Example }
 import ../rules/hall { Hall }
-import ../rules/halls { box_with, finished_with_d_at, panel_at }
+import ../rules/halls { box_with, finished_with_d_at, panel_at, speaker_in }
 
 with test_tabs
 
@@ -170,7 +170,7 @@ test "a design with a sunk panel can be changed and mended, and Undo sinks it ag
   tab = open_panel_d(finished_with_d_at(500))
   tab.click("Seats and speaker")
   enter(tab, "Speaker along", "2.50")
-  expect saved(tab).hall.speaker.x == 2500
+  expect speaker_in(saved(tab).hall).x == 2500
   tab.click(role(:tab, "Panels"))
   enter(tab, "Front end up", "7.70")
   expect tab.value("Front end up") == "7.70" and marks(tab) == ["Sunk in the floor"]

@@ -47,10 +47,10 @@ view Rulers(plan: Plan, frame: Frame) {
 }
 
 // Above the height of a tall person's mouth, the speaker becomes a loudspeaker on a wire.
-pub view Speaker(plan: Plan, frame: Frame) {
-  live drop = meters(plan.speaker.y - stage_height)
+pub view Speaker(place: Point, plan: Plan, frame: Frame) {
+  live drop = meters(place.y - stage_height)
 
-  <g class="speaker" transform={frame.figure_at(plan.speaker)}>
+  <g class="speaker" transform={frame.figure_at(place)}>
     if @drop <= 2.0 {
       <circle cx="-0.12" cy="-0.05" r="0.15"/>
       <path
@@ -58,7 +58,7 @@ pub view Speaker(plan: Plan, frame: Frame) {
         d="M -0.14 0.24 V {@drop * 0.52} L -0.28 {@drop - 0.05} M -0.14 {@drop * 0.52} L 0 {@drop - 0.05} M -0.14 0.28 l 0.2 0.3 l 0.28 -0.12"
       />
     } else {
-      <path class="wire" d="M -0.25 0 V {meters(plan.speaker.y - plan.height)}"/>
+      <path class="wire" d="M -0.25 0 V {meters(place.y - plan.height)}"/>
       <path d="M -0.5 -0.18 L 0 -0.34 V 0.34 L -0.5 0.18 Z"/>
     }
   </g>

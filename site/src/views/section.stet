@@ -56,9 +56,14 @@ view Drawing() {
         on.choose={selection.choose_row(row.number)}
       />
     }
-    <Paths row={selection.row} speaker={studio.hall.speaker} limits={studio.limits} frame={@frame}/>
-    <Clap plan={studio.hall} frame={@frame}/>
-    <Speaker plan={studio.hall} frame={@frame}/>
+    <Paths
+      row={selection.row}
+      speaker={selection.position.place}
+      limits={studio.limits}
+      frame={@frame}
+    />
+    <Clap plan={studio.hall} speaker={selection.position.place} frame={@frame}/>
+    <Speaker place={selection.position.place} plan={studio.hall} frame={@frame}/>
     for panel in studio.hall.panels {
       <HangingPanel
         panel={panel}

@@ -3,11 +3,11 @@
 import test_tabs { BrowserTab, css }
 import ../pages { open_with }
 import ../rules/hall { Hall }
-import ../rules/halls { random_hall }
+import ../rules/halls { random_hall, rows_of }
 import ../rules/reflection { Reflection }
 import ../rules/schedule { runs }
 import ../rules/surface { reflectors }
-import ../rules/survey { Row, survey }
+import ../rules/survey { Row }
 import ../rules/verdict { Limits }
 
 const limits = Limits { helpful_within: 22, helpful_from: -13, echo_after: 38, echo_from: -17 }
@@ -18,7 +18,7 @@ fn helps(path: Reflection) -> Bool { path.delay <= 22 and path.level >= -13 }
 fn echoes(path: Reflection) -> Bool { path.delay > 38 and path.level >= -17 }
 
 test "the crowded halls have the cases that are easy to show wrongly" {
-  rows = crowded_halls().flat_map(hall => survey(hall, limits))
+  rows = crowded_halls().flat_map(hall => rows_of(hall, limits))
   lost = rows.flat_map(row => row.losses(limits))
   expect rows.any(row => row.verdict is :echo(culprit, path) and culprit != path.first.surface)
   expect rows.any(row => row.verdict is :helped(path) and path.second is not none)
@@ -60,7 +60,7 @@ test "each row's card, table, chart and paths show what it hears" with test_tabs
   set_time_limit(120s)
   hall = crowded_halls()[each(0, 1)]
   tab = open_with(hall, limits: limits)
-  rows = survey(hall, limits)
+  rows = rows_of(hall, limits)
   expect tab.texts(css(".row-card small")) == rows.map(headline)
   expect tones(tab, ".coverage .ray") == tones_of(rows.flat_map(row => row.heard))
   for row in rows {
@@ -98,7 +98,7 @@ fn numbers(rows: [Row], is_heard: fn(Reflection) -> Bool) -> Text {
 test "the warnings and the schedule list every surface's rows" with test_tabs {
   hall = crowded_halls()[each(0, 1)]
   tab = open_with(hall, limits: limits)
-  rows = survey(hall, limits)
+  rows = rows_of(hall, limits)
   var warned = List<Text>(), helped = List<Text>(), echoed = List<Text>()
   for it in reflectors(hall) {
     blamed = numbers(rows, path => echoes(path) and path.culprit() == it.surface)
