@@ -137,3 +137,15 @@ fn random_panel(edit rng: random.Rng, letter: Letter, plan: Plan) -> Panel {
 }
 
 fn random_finish(edit rng: random.Rng) -> Finish { Finish.all[rng.below(Finish.all.size)] }
+
+// Two to four positions anywhere in range, listed in any order.
+pub fn with_random_positions(hall: Hall, seed: Int) -> Hall {
+  var rng = random.new(seed), positions = List<(Int, Int, Int)>()
+  for number in rng.sample([1, 2, 3, 4], rng.between(2, 4)) {
+    x = rng.between(50, hall.seating.stage_edge() / 10) * 10
+    y = rng.between(160, if rng.chance(0.8) { 240 } else { hall.height / 10 - 50 }) * 10
+    positions.push((number, x, y))
+  }
+
+  Hall.of(spoken_from(hall, positions)) else panic("they're in range")
+}

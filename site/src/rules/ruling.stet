@@ -1,0 +1,53 @@
+// Judges a hall from all of its positions. Each is surveyed alone, and a row's worst verdict
+// stands.
+import ./hall { Hall }
+import ./position { Number }
+import ./survey { Row, survey }
+import ./verdict { Kind, Limits }
+
+// What every row hears from one position.
+pub data Survey { key position: Number, rows: List<Row> }
+
+// These are in order of number.
+pub fn surveys(hall: Hall, limits: Limits) -> List<Survey> {
+  hall.positions_in_order()
+    .map(it => Survey { position: it.number, rows: survey(hall, it, limits) })
+}
+
+// Each row as it's heard from the position that decides it, so with the verdict that stands.
+pub fn rulings(all: [Survey]) -> List<Row> {
+  require all.size >= 1, every it in all { it.rows.size == all[0].rows.size }
+  claim result.size == all[0].rows.size
+  claim every i, ruling in result {
+    any it in all { it.rows[i] == ruling } and every it in all { prevails(ruling, it.rows[i]) }
+  }
+
+  List.filled_by(all[0].rows.size, i => {
+    deciding = all.min_by(it => precedence(it.rows[i])) else panic("there's a survey")
+    deciding.rows[i]
+  })
+}
+
+// Whether the first of two positions decides a row, in the words of the rule.
+spec fn prevails(row: Row, other: Row) -> Bool {
+  is_lowest = row.position <= other.position
+  match (row.verdict, other.verdict) {
+    (:echo(_, own), :echo(_, rival)) =>
+      own.level > rival.level or (own.level == rival.level and is_lowest)
+    (:echo(_, _), _) => true
+    (:nothing, :nothing) => is_lowest
+    (:nothing, :helped(_)) => true
+    (:helped(own), :helped(rival)) =>
+      own.level < rival.level or (own.level == rival.level and is_lowest)
+    else => false
+  }
+}
+
+// The least of these decides.
+fn precedence(row: Row) -> (Int, Int, Int) {
+  match row.verdict {
+    :echo(_, strongest) => (0, -strongest.level.units, row.position)
+    :nothing => (1, 0, row.position)
+    :helped(strongest) => (2, strongest.level.units, row.position)
+  }
+}
