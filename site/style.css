@@ -144,6 +144,7 @@ hgroup p { margin: 0 }
 .chosen-row > header { display: flex; flex-wrap: wrap; gap: 0.7rem; align-items: start; margin-bottom: 0.5rem }
 .chosen-row > header .verdict-mark { width: 1.7rem; height: 1.7rem; margin-top: 0.1rem }
 .chosen-row hgroup { flex: 1 1 15rem; margin: 0 }
+.chosen-row h3 { display: flex; gap: 0.45rem; align-items: center; margin-bottom: 0.4rem; padding-top: 0.6rem; border-top: 1px solid var(--border); font: 600 0.95rem var(--font-sans) }
 .chosen-row .alert { margin-block: 0.5rem }
 
 .evidence { display: flex; flex-wrap: wrap; gap: 0.5rem 1.25rem; align-items: start }

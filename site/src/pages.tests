@@ -2,7 +2,8 @@
 import json
 import test_tabs { BrowserTab, css, open_tab }
 import ./rules/design { Design }
-import ./rules/hall { Hall }
+import ./rules/hall { Hall, Plan }
+import ./rules/halls { spoken_from }
 import ./rules/verdict { Limits }
 
 pub fn open_with(hall: Hall, limits: Limits = Limits {}) -> BrowserTab {
@@ -10,6 +11,12 @@ pub fn open_with(hall: Hall, limits: Limits = Limits {}) -> BrowserTab {
   tab.store(:unsent, "design", json.encode(Design { hall, limits }))
   tab.reload()
   tab
+}
+
+// Opens an example's plan with positions 1, 2 and so on this far along, at the usual height.
+pub fn open_spoken_from(plan: Plan, alongs: [Int]) -> BrowserTab {
+  positions = List.filled_by(alongs.size, i => (i + 1, alongs[i], 2250))
+  open_with(Hall.of(spoken_from(plan, positions)) else panic("they're in range"))
 }
 
 pub fn open_file(tab: BrowserTab, text: Str) {

@@ -1,14 +1,15 @@
 import json
+import ./ruling { rulings, surveys }
 import ./schedule { schedule, to_csv }
-import ./survey { survey }
 import ./wavefront { flights }
 
 // This is none if the text isn't a design. Otherwise it does all that the page would with it.
 pub fn study(text: Str) -> Text? {
   design = try json.try_decode<Design>(text)
   for it in design.hall.positions { _ = flights(design.hall, it.place) }
-  rows = design.hall.positions.flat_map(it => survey(design.hall, it, design.limits))
-  to_csv(schedule(design.hall, rows, design.limits))
+  all = surveys(design.hall, design.limits)
+  _ = rulings(all)
+  to_csv(schedule(design.hall, all, design.limits))
 }
 
 // A file as the page writes it, with every part of the format.

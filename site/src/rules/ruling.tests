@@ -1,4 +1,3 @@
-import random
 import ./examples { Example }
 import ./hall { Plan }
 import ./halls { only, random_hall, rows_of, spoken_from, with_random_positions }

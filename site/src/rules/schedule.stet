@@ -5,12 +5,12 @@ import ./floor { clearance }
 import ./hall { Plan, headroom }
 import ./obstruction { first_panel_on, misses }
 import ./panel { Letter, Panel }
+import ./reflection { Reflection }
+import ./ruling { Survey }
 import ./segment { Point, Segment }
 import ./surface { Surface }
-import ./survey { Row }
 import ./vector { Meters, in_meters }
-import ./verdict { Limits, helps }
-import ./warning { lists_echoes, rows_echoed_by }
+import ./verdict { Limits, echoes, helps }
 
 // A place where a rod holds a panel. The height is above the floor of the first row. The
 // figures are rounded here, so the ones that are proved are the ones that are shown.
@@ -49,7 +49,7 @@ pub fn Hanging.lowness(self) -> Lowness? {
   if @clearance < 0 { :sunk } else if @clearance < in_meters(headroom) { :too_low } else { none }
 }
 
-pub fn schedule(plan: Plan, rows: [Row], limits: Limits) -> List<Hanging> {
+pub fn schedule(plan: Plan, surveys: [Survey], limits: Limits) -> List<Hanging> {
   claim result.size == plan.panels.size
   claim every i, it in result {
     it.panel == plan.panels[i]
@@ -66,8 +66,8 @@ pub fn schedule(plan: Plan, rows: [Row], limits: Limits) -> List<Hanging> {
   }
 
   claim every it in result {
-    lists_help(it.helped_rows, :panel(it.panel.letter), rows, limits)
-      and lists_echoes(it.echoed_rows, :panel(it.panel.letter), rows, limits)
+    lists(it.helped_rows, :help, :panel(it.panel.letter), surveys, limits)
+      and lists(it.echoed_rows, :echo, :panel(it.panel.letter), surveys, limits)
   }
 
   plan.panels.map(panel => Hanging {
@@ -76,8 +76,8 @@ pub fn schedule(plan: Plan, rows: [Row], limits: Limits) -> List<Hanging> {
     middle: hanger(panel.arc().apex.nearest_point(), panel, plan),
     rear: hanger(panel.rear, panel, plan),
     clearance: Meters.units(clearance(panel, plan).floor_div(10)),
-    helped_rows: rows_helped_by(:panel(panel.letter), rows, limits),
-    echoed_rows: rows_echoed_by(:panel(panel.letter), rows, limits),
+    helped_rows: rows_served_by(:panel(panel.letter), :help, surveys, limits),
+    echoed_rows: rows_served_by(:panel(panel.letter), :echo, surveys, limits),
   })
 }
 
@@ -114,21 +114,54 @@ fn hanger(point: Point, own: Panel, plan: Plan) -> Hanger {
   }
 }
 
-spec fn lists_help(numbers: [Int], surface: Surface, rows: [Row], limits: Limits) -> Bool {
-  numbers
-    == rows
-      .filter(row => any path in row.heard { helps(path, limits) and path.strikes(surface) })
-      .map(row => row.number)
+// What a surface can do for a row.
+type Service = help | echo
+
+spec fn serves(service: Service, surface: Surface, path: Reflection, limits: Limits) -> Bool {
+  match service {
+    :help => helps(path, limits) and path.strikes(surface)
+    :echo => echoes(path, limits) and path.culprit() == surface
+  }
 }
 
-fn rows_helped_by(surface: Surface, rows: [Row], limits: Limits) -> List<Int> {
-  claim lists_help(result, surface, rows, limits)
+// The numbers go up, and are those of just the rows that are served so from any position.
+spec fn lists(
+  numbers: [Int],
+  service: Service,
+  surface: Surface,
+  surveys: [Survey],
+  limits: Limits,
+) -> Bool {
+  every i in 1..numbers.size { numbers[i - 1] < numbers[i] } and every number: Int {
+    numbers.has(number) == any it in surveys {
+      any row in it.rows {
+        row.number == number and any path in row.heard { serves(service, surface, path, limits) }
+      }
+    }
+  }
+}
 
-  rows
-    .filter(
-      row => row.heard.any(path => limits.effect_of(path) == :helpful and path.strikes(surface))
-    )
-    .map(row => row.number)
+fn rows_served_by(
+  surface: Surface,
+  service: Service,
+  surveys: [Survey],
+  limits: Limits,
+) -> List<Int> {
+  claim lists(result, service, surface, surveys, limits)
+
+  var numbers = Set<Int>()
+  for it in surveys {
+    for row in it.rows {
+      is_served = row.heard.any(path => match service {
+        :help => limits.effect_of(path) == :helpful and path.strikes(surface)
+        :echo => limits.effect_of(path) == :echo and path.culprit() == surface
+      })
+
+      if is_served { numbers.add(row.number) }
+    }
+  }
+
+  numbers.keys().sorted()
 }
 
 // Writes ascending numbers as in "1–3, 7".

@@ -35,7 +35,7 @@ test "a surface is credited with help that it gives on the second bounce" {
   limits = Limits { helpful_within: 50, helpful_from: -10 }
   var rows = rows_of(box(), limits)
   for edit row in rows { row.heard.retain(path => path.second is not none) }
-  expect rows_helped_by(:rear_wall, rows, limits) == [8, 9, 10]
+  expect rows_served_by(:rear_wall, :help, [Survey { position: 1, rows }], limits) == [8, 9, 10]
 }
 
 fn length_in(cell: Str) -> F64 { cell.to_float() else panic("{cell} isn't a length") }

@@ -1,13 +1,38 @@
 // What the person is looking at.
 import ../rules/panel { Letter }
+import ../rules/position { Number }
 import ./studio
+
+var wanted_position: Number = 1
+
+// This falls back on the lowest position.
+pub live position = studio.hall.position(@wanted_position) else studio.hall.positions_in_order()[0]
+
+pub fn choose_position(number: Number) { @wanted_position = number }
+
+// What every row hears from the chosen position.
+pub live survey =
+  studio.surveys.first_where(it => it.position == @position.number) else panic("each is surveyed")
 
 var wanted_row = 7
 
 // There's always a row to look at, even after rows are taken away.
-pub live row = studio.rows[@wanted_row.clamp(1, studio.rows.size) - 1]
+pub live ruling = studio.rulings[@wanted_row.clamp(1, studio.rulings.size) - 1]
 
-pub fn choose_row(number: Int) { @wanted_row = number }
+// The same row as it's heard from the chosen position, which may not be the one that decides it.
+pub live row = @survey.rows[@ruling.number - 1]
+
+// Chooses the position that decides the row too. Past either end there's no row, so nothing
+// changes.
+pub fn choose_row(number: Int) {
+  deciding = studio.rulings.get(number - 1) else return
+  choose_row_from(number, deciding.position)
+}
+
+pub fn choose_row_from(number: Int, from: Number) {
+  @wanted_row = number
+  choose_position(from)
+}
 
 var wanted_panel = Letter.a
 
@@ -15,5 +40,3 @@ var wanted_panel = Letter.a
 pub live panel = studio.hall.panel(@wanted_panel) else studio.hall.panels.first()
 
 pub fn choose_panel(letter: Letter) { @wanted_panel = letter }
-
-pub live position = studio.hall.positions_in_order()[0]

@@ -5,8 +5,8 @@ import widgets/toasts
 import ../rules/design { Design }
 import ../rules/examples { Example }
 import ../rules/hall { Hall, Plan }
+import ../rules/ruling
 import ../rules/setting { checked }
-import ../rules/survey { survey }
 
 // Earlier versions of the page kept the design here. It stands in until the first change.
 live inherited = storage.slot("design", Design { hall: Example.first_sketch.hall() })
@@ -26,7 +26,10 @@ pub var draft: Hall? = none
 pub live hall = @draft else @saved.value.hall
 pub live limits = @saved.value.limits
 pub live design = Design { hall: @hall, limits: @limits }
-pub live rows = survey(@hall, @hall.positions_in_order()[0], @limits)
+pub live surveys = ruling.surveys(@hall, @limits)
+
+// Each row as it's heard from the position that decides it.
+pub live rulings = ruling.rulings(@surveys)
 
 pub live can_undo = @history.can_undo()
 pub live can_redo = @history.can_redo()

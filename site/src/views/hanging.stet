@@ -7,7 +7,7 @@ import ../rules/schedule { Hanger, Hanging, runs, schedule, to_csv }
 import ../rules/vector { Meters, in_meters }
 import ../state/studio
 
-live hangings = schedule(studio.hall, studio.rows, studio.limits)
+live hangings = schedule(studio.hall, studio.surveys, studio.limits)
 
 data Line {
   name: Text,

@@ -12,17 +12,18 @@ import ./chart { LargeChart, SmallChart, span_for }
 import ./tally { Mark }
 import ./words
 
-live span = span_for(studio.rows, studio.limits)
+live span = span_for(studio.surveys.flat_map(it => it.rows), studio.limits)
 
 pub view ChosenRow() {
   live row = selection.row
+  live ruling = selection.ruling
 
   <section class="sheet chosen-row" id="chosen-row" aria-label="The chosen row">
     <header>
-      <Mark kind={@row.verdict.kind()}/>
+      <Mark kind={@ruling.verdict.kind()}/>
       <hgroup aria-live="polite">
-        <h2>"Row {@row.number}: {words.headline(@row.verdict)}"</h2>
-        <p>{words.reason(@row.verdict, studio.limits)}</p>
+        <h2>"Row {@row.number}: {words.ruling(@ruling, studio.hall)}"</h2>
+        <p>{words.reason(@ruling.verdict, studio.limits)}</p>
       </hgroup>
       <div class="row tools">
         <button
@@ -43,13 +44,19 @@ pub view ChosenRow() {
         <button
           class="ghost icon"
           aria-label="Next row"
-          disabled={@row.number == studio.rows.size}
+          disabled={@row.number == studio.rulings.size}
           on.click={selection.choose_row(@row.number + 1)}
         >
           <Icon name={icons.chevron_right}/>
         </button>
       </div>
     </header>
+    if studio.hall.has_several_positions() {
+      <h3>
+        <Mark kind={@row.verdict.kind()}/>
+        "From position {@row.position}: {words.headline(@row.verdict)}"
+      </h3>
+    }
     if @row.hidden_by is some(surface) {
       <p class="alert warning">
         "The direct sound is blocked by {surface.phrase()}. Delays and strengths are measured against what it would have been."
@@ -127,7 +134,7 @@ pub view EveryRow() {
       </p>
     </hgroup>
     <div class="cards">
-      for row in studio.rows {
+      for row in studio.rulings {
         <button
           class="plain row-card"
           aria-pressed={row.number == selection.row.number}
@@ -138,7 +145,7 @@ pub view EveryRow() {
         >
           <span class="title"><Mark kind={row.verdict.kind()}/><b>"Row {row.number}"</b></span>
           <SmallChart row={row} limits={studio.limits} span={@span}/>
-          <small>{words.headline(row.verdict)}</small>
+          <small>{words.ruling(row, studio.hall)}</small>
         </button>
       }
     </div>

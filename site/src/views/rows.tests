@@ -1,5 +1,6 @@
 import test_tabs { BrowserTab, css }
-import ../pages { open_with }
+import ../pages { open_spoken_from, open_with, verdicts }
+import ../rules/examples { Example }
 import ../rules/halls { box_with, panel_at }
 
 with test_tabs
@@ -82,4 +83,30 @@ test "an echo that has bounced twice names the other surface too" {
   tab = open_with(box_with([]))
   expect tab.texts(css(".chosen-row h2")) == ["Row 7: Echo from the rear wall"]
   expect tab.has_text(css(".chosen-row hgroup p"), " dB, by way of the roof.")
+}
+
+test "the seats, the totals and the cards give the worst verdict, and a panel any position's rows" {
+  tab = open_spoken_from(Example.finished.hall(), [3000, 4000, 5000, 1000])
+  expect verdicts(tab) == "nnnnhhhhhhhnhhhh"
+  expect tab.texts(css(".tally li"))
+    == ["11 rows helped", "0 rows with an echo", "5 rows with nothing"]
+  cards = tab.texts(css(".row-card small"))
+  for (row, position) in [(1, 2), (2, 3), (3, 3), (4, 2), (12, 4)] {
+    expect cards[row - 1] == "Nothing helpful (position {position})"
+    expect tab.count(css(".row-card:nth-child({row}) .stem.helpful")) == 0
+  }
+
+  expect tab.texts(css(".hanging td:nth-last-child(2)")) == ["1–11", "4–16", "9–16", "14–16"]
+}
+
+test "however a row is chosen, its deciding position is chosen too" {
+  tab = open_spoken_from(Example.finished.hall(), [3000, 4000, 5000, 1000])
+  tab.click(css(".row-card:nth-child(12)"))
+  expect tab.texts(css(".chosen-row h3")) == ["From position 4: Nothing helpful"]
+  tab.click(css(".listener[data-row='4']"))
+  expect tab.texts(css(".chosen-row h3")) == ["From position 2: Nothing helpful"]
+  tab.click("Previous row")
+  expect tab.texts(css(".chosen-row h3")) == ["From position 3: Nothing helpful"]
+  tab.press("]")
+  expect tab.texts(css(".chosen-row h3")) == ["From position 2: Nothing helpful"]
 }

@@ -12,7 +12,7 @@ import ./tally { Tally }
 
 pub view Stage() {
   <section class="stage" aria-label="Drawing">
-    <header><Tally rows={studio.rows}/><ClapButton/></header>
+    <header><Tally rows={studio.rulings}/><ClapButton/></header>
     <Zoomable label="Drawing"><Drawing/></Zoomable>
     <footer>
       <p>"Drag a panel, its ends ● or its bulge ◆, the speaker, or the slope ▲. Click a seat."</p>
@@ -46,12 +46,12 @@ view Drawing() {
     on.pointercancel={dragging.cancel()}
   >
     <Room plan={studio.hall} frame={@frame}/>
-    <Coverage rows={studio.rows} limits={studio.limits} frame={@frame}/>
-    for row in studio.rows {
+    <Coverage rows={selection.survey.rows} limits={studio.limits} frame={@frame}/>
+    for row in studio.rulings {
       <Listener
         row={row}
+        plan={studio.hall}
         frame={@frame}
-        spacing={studio.hall.seating.spacing}
         is_chosen={row.number == selection.row.number}
         on.choose={selection.choose_row(row.number)}
       />

@@ -1,21 +1,26 @@
-// Every surface that causes an echo, and the rows that hear it.
+// Every surface that causes an echo from each position, and the rows that hear it.
 import ../rules/schedule { runs }
 import ../rules/warning { warnings }
 import ../state/selection
 import ../state/studio
 import ./tally { Mark }
+import ./words
 
-live listed = warnings(studio.hall, studio.rows, studio.limits)
+live listed = warnings(studio.hall, studio.surveys, studio.limits)
 
 pub view Warnings() {
   <section class="sheet stack warnings" aria-labelledby="warnings-title">
     <h2 id="warnings-title">"Echo warnings"</h2>
-    for warning in @listed {
-      <button class="plain warning-line" on.click={selection.choose_row(warning.rows[0])}>
+    for warning in @listed key (warning.surface, warning.position) {
+      <button
+        class="plain warning-line"
+        on.click={selection.choose_row_from(warning.rows[0], warning.position)}
+      >
         <Mark kind={:echo}/>
         <span>
           <b>{warning.surface.label()}</b>
           " echoes in {if warning.rows.size == 1 { "row" } else { "rows" }} {runs(warning.rows)}"
+          {words.position_note(warning.position, studio.hall)}
         </span>
       </button>
     }

@@ -1,5 +1,7 @@
 import test_tabs { css, open_tab }
-import ../pages { open_with }
+import ../pages { open_spoken_from, open_with }
+import ../rules/examples { Example }
+import ../rules/hall { Plan }
 import ../rules/halls { box_with, long_hall }
 
 with test_tabs
@@ -38,4 +40,42 @@ test "an echo from right in a bare corner is listed under the rear wall, and not
   expect tab.is_visible("It comes 118.9 ms after the direct sound, at −9.8 dB, by way of the roof.")
   [line] = tab.texts(css(".warning-line")) else panic("there should be one warning")
   expect line.starts_with("Rear wall echoes in rows") and line.ends_with("–17")
+}
+
+test "a warning names its position, and leads to its first row from there" {
+  tab = open_spoken_from(Example.first_sketch.hall(), [3000, 1000])
+  expect tab.texts(css(".warning-line"))
+    == ["Rear wall echoes in rows 5–8 (position 1)", "Rear wall echoes in rows 6–10 (position 2)"]
+  tab.click("Rear wall echoes in rows 6–10 (position 2)")
+  expect tab.has_text(css(".chosen-row h2"), "Row 6:")
+  expect tab.texts(css(".chosen-row h3")) == ["From position 2: Echo from the rear wall"]
+}
+
+test "the warnings go by surface and then by number, whichever position is chosen" {
+  tab = open_spoken_from(Plan { ..Example.vault.hall(), rear_wall: :plaster }, [3000, 1000])
+  for (row, heading, reason) in [
+    (6, "Echo from Panel A (position 1)", "It comes 50.3 ms after the direct sound, at −4.1 dB"),
+    (
+      12,
+      "Echo from the rear wall (position 2)",
+      "It comes 63.8 ms after the direct sound, at −7.4 dB",
+    ),
+  ] {
+    tab.click(css(".row-card:nth-child({row})"))
+    expect tab.texts(css(".chosen-row h2")) == ["Row {row}: {heading}"]
+    expect tab.has_text(css(".chosen-row hgroup p"), reason)
+    expect tab.texts(css(".hanging td:last-child")) == ["2–6, 9–11"]
+    expect tab.texts(css(".warning-line")) == [
+      "Roof echoes in rows 12–14 (position 1)",
+      "Roof echoes in rows 13–14 (position 2)",
+      "Rear wall echoes in rows 6–11 (position 1)",
+      "Rear wall echoes in rows 5–12 (position 2)",
+      "Panel A echoes in rows 2–6, 9–11 (position 1)",
+    ]
+  }
+
+  // Position 2 decides row 12, but this warning is about position 1.
+  tab.click("Roof echoes in rows 12–14 (position 1)")
+  expect tab.texts(css(".chosen-row h2")) == ["Row 12: Echo from the rear wall (position 2)"]
+  expect tab.texts(css(".chosen-row h3")) == ["From position 1: Echo from the roof"]
 }

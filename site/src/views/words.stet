@@ -1,5 +1,8 @@
 // How figures and verdicts are put into words.
+import ../rules/hall { Plan }
+import ../rules/position { Number }
 import ../rules/reflection { Decibels, Reflection }
+import ../rules/survey { Row }
 import ../rules/verdict { Limits, Verdict }
 
 pub fn signed(level: Decibels) -> Text {
@@ -13,6 +16,15 @@ pub fn headline(verdict: Verdict) -> Text {
     :echo(culprit, _) => "Echo from {culprit.phrase()}"
     :nothing => "Nothing helpful"
   }
+}
+
+// A headline that names the row's position.
+pub fn ruling(row: Row, plan: Plan) -> Text {
+  "{headline(row.verdict)}{position_note(row.position, plan)}"
+}
+
+pub fn position_note(number: Number, plan: Plan) -> Text {
+  if plan.has_several_positions() { " (position {number})" } else { "" }
 }
 
 // Why a row has its verdict.
