@@ -53,6 +53,12 @@
 .tally .none { color: var(--dim) }
 .tally .none svg { opacity: 0.4 }
 
+.picker { display: flex; flex-wrap: wrap; gap: 0.2rem 1rem; align-items: center; justify-content: space-between; padding: 0.5rem 1rem 0 }
+.numbers { display: flex; gap: 0.3rem; align-items: center }
+.numbers span { margin-right: 0.2rem; color: var(--dim); font-size: 0.85rem }
+.numbers button { width: 2rem; padding-inline: 0 }
+.numbers [aria-pressed=true] { color: light-dark(#fff, #111823); background: var(--wood); border-color: var(--wood); font-weight: 700 }
+
 .stage > footer { display: grid; gap: 0.1rem; padding: 0.2rem 8.5rem 0.7rem 1rem; color: var(--dim); font-size: 0.85rem }
 .stage > footer p { margin: 0 }
 .legend { display: flex; flex-wrap: wrap; gap: 0.2rem 0.8rem; margin: 0; padding: 0; list-style: none }
@@ -234,7 +240,8 @@ dialog.help h2 { outline: none }
 @media print {
   .stage { color-scheme: light }
   .tools, .clap-button, .letters, .knob, .body .reach, .zoomable-buttons, .stage > footer p, .hanging > header button { display: none !important }
-  .inspector > :first-child { display: none }
+  .inspector > :first-child, .numbers [aria-pressed=false] { display: none }
+  .numbers [aria-pressed=true] { width: auto; color: var(--ink); background: none; border: 0; box-shadow: none }
   .page { padding: 0 }
   main { display: block }
   main > * { margin-bottom: 1rem }

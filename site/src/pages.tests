@@ -39,3 +39,12 @@ pub fn verdicts(tab: BrowserTab) -> Text {
 
   letters
 }
+
+// Each saved position, as its number, along and up.
+pub fn places(tab: BrowserTab) -> List<(Int, Int, Int)> {
+  saved(tab).hall.positions.map(it => (Int(it.number), Int(it.place.x), Int(it.place.y)))
+}
+
+pub fn chosen_position(tab: BrowserTab) -> Text {
+  tab.texts(css(".numbers [aria-pressed=true]")).join(" and ")
+}

@@ -35,7 +35,7 @@ test "a tab that slept through another's work doesn't save over it" {
   expect pages.saved(tab).hall.panels[0].front.y == 7000
 }
 
-type Step = nudge | enter | finish | add | remove | aim | example | undo | redo
+type Step = nudge | enter | finish | add | remove | aim | add_position | example | undo | redo
 
 fn perform(tab: BrowserTab, step: Step) {
   match step {
@@ -48,6 +48,7 @@ fn perform(tab: BrowserTab, step: Step) {
     :add => tab.click("Add a panel")
     :remove => tab.click("Remove Panel A")
     :aim => tab.click("Aim at row 7")
+    :add_position => tab.click("Add position")
     :example => {
       tab.click("Examples")
       tab.click("A bare room")

@@ -106,6 +106,9 @@ view PanelButtons(panel: Panel) {
       <Icon name={icons.trash_2}/>"Remove"
     </button>
   </div>
+  if studio.hall.has_several_positions() {
+    <p class="hint">"It's aimed from " <b>"position {selection.position.number}"</b> "."</p>
+  }
 }
 
 view Seats() {
@@ -114,6 +117,9 @@ view Seats() {
   <Fields
     settings={[:rows, :first_row, :spacing, :rise, :speaker_x(@number), :speaker_y(@number)]}
   ></Fields>
+  if studio.hall.has_several_positions() {
+    <p class="hint">"The speaker's figures are for " <b>"position {@number}"</b> "."</p>
+  }
   <p class="hint">
     "The seats slope at {studio.hall.seating.degrees().to_fixed(1)}°, and ears are 1.2 m above each step. The stage is 0.6 m high, and ends 2 m before the first row."
   </p>

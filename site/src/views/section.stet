@@ -6,6 +6,7 @@ import ../state/selection
 import ./clap { Clap, ClapButton }
 import ./frame { Frame, width }
 import ./handles { HangingPanel, Knobs, Readout }
+import ./picker { PositionPicker }
 import ./rays { Coverage, Paths }
 import ./room { Listener, Room, Speaker }
 import ./tally { Tally }
@@ -13,6 +14,7 @@ import ./tally { Tally }
 pub view Stage() {
   <section class="stage" aria-label="Drawing">
     <header><Tally rows={studio.rulings}/><ClapButton/></header>
+    <PositionPicker/>
     <Zoomable label="Drawing"><Drawing/></Zoomable>
     <footer>
       <p>"Drag a panel, its ends ● or its bulge ◆, the speaker, or the slope ▲. Click a seat."</p>

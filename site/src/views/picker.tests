@@ -1,0 +1,148 @@
+import test_tabs { BrowserTab, css, open_tab, role }
+import ../pages { chosen_position, open_file, open_spoken_from, open_with, places, saved, verdicts }
+import ../rules/examples { Example }
+import ../rules/halls { panel_at }
+
+with test_tabs
+
+fn open_finished() -> BrowserTab { open_with(Example.finished.hall()) }
+
+fn enter(tab: BrowserTab, label: Str, text: Str) {
+  tab.click("Seats and speaker")
+  tab.type(label, text)
+  tab.press("enter")
+}
+
+fn card(tab: BrowserTab, row: Int) -> Text { tab.texts(css(".row-card small"))[row - 1] }
+
+test "a new position is a meter forward and is chosen, and choosing isn't a step to undo" {
+  tab = open_finished()
+  expect tab.is_disabled("Remove position")
+  tab.click("Add position")
+  expect places(tab) == [(1, 3000, 2250), (2, 4000, 2250)] and chosen_position(tab) == "2"
+  expect tab.texts(css(".tally li"))
+    == ["14 rows helped", "0 rows with an echo", "2 rows with nothing"]
+  expect card(tab, 1) == "Nothing helpful (position 2)" and card(tab, 4) == card(tab, 1)
+
+  for name in ["Position 1", "Position 2"] { tab.click(name) }
+  tab.click("Undo")
+  expect places(tab) == [(1, 3000, 2250)]
+    and chosen_position(tab) == "1"
+    and tab.is_disabled("Undo")
+  expect verdicts(tab) == "hhhhhhhhhhhhhhhh" and card(tab, 1) == "Helped by Panel A"
+  tab.click("Redo")
+  expect places(tab).size == 2 and verdicts(tab) == "nhhnhhhhhhhhhhhh"
+}
+
+test "there can be four positions, and the others keep their numbers when one is removed" {
+  tab = open_finished()
+  for _ in 0..3 { tab.click("Add position") }
+  expect places(tab).map(it => it.1) == [3000, 4000, 5000, 5000] and tab.is_disabled("Add position")
+  enter(tab, "Speaker along", "1.00")
+  expect verdicts(tab) == "nnnnhhhhhhhnhhhh"
+
+  tab.click("Position 2")
+  tab.click("Remove position")
+  expect places(tab) == [(1, 3000, 2250), (3, 5000, 2250), (4, 1000, 2250)]
+  expect chosen_position(tab) == "1" and verdicts(tab) == "nnnhhhhhhhhnhhhh"
+  expect card(tab, 1) == "Nothing helpful (position 3)"
+  tab.click("Add position")
+  expect places(tab)[1] == (2, 4000, 2250) and chosen_position(tab) == "2"
+}
+
+test "a new position is as high as the chosen one, and a lone position isn't named" {
+  tab = open_spoken_from(Example.first_sketch.hall(), [1000, 3000])
+  tab.click("Remove position")
+  expect chosen_position(tab) == "2" and tab.is_disabled("Remove position")
+  expect card(tab, 1) == "Nothing helpful"
+  expect tab.texts(css(".warning-line")) == ["Rear wall echoes in rows 5–8"]
+  enter(tab, "Speaker up", "1.50")
+  expect tab.has_text(role(:alert), "The speaker has to be over the stage")
+
+  enter(tab, "Speaker up", "3.10")
+  tab.click("Add position")
+  expect places(tab) == [(1, 4000, 3100), (2, 3000, 3100)] and chosen_position(tab) == "1"
+}
+
+test "when two positions coincide, every row has its first verdict, decided by position 1" {
+  tab = open_tab("/")
+  cards = tab.texts(css(".row-card small"))
+  tab.click("Add position")
+  enter(tab, "Speaker along", "1.00")
+  expect verdicts(tab) == "nnhheeeeeehhhhhh"
+  enter(tab, "Speaker along", "3.00")
+  expect tab.texts(css(".row-card small")) == cards.map(words => "{words} (position 1)")
+}
+
+test "an entry that would put any position off the stage is refused, and names it" {
+  tab = open_finished()
+  tab.click("Add position")
+  tab.click("Position 1")
+  enter(tab, "First row at", "6.00")
+  accepted = saved(tab)
+  enter(tab, "First row at", "5.99")
+  expect tab.texts(role(:alert)) == [
+    "Position 2 has to be over the stage, at least 1 m above it and 0.5 m from the wall and the roof.",
+  ]
+  expect accepted.hall.seating.first_row == 6000 and saved(tab) == accepted
+}
+
+test "a half-typed entry goes to its own position when another is chosen" {
+  tab = open_spoken_from(Example.finished.hall(), [3000, 4000])
+  tab.click("Seats and speaker")
+  tab.type("Speaker along", "1.5")
+  tab.click("Position 2")
+  expect places(tab) == [(1, 1500, 2250), (2, 4000, 2250)] and tab.value("Speaker along") == "4.00"
+  expect tab.is_visible("The speaker's figures are for position 2.")
+}
+
+test "a panel is aimed from the chosen position" {
+  tab = open_finished()
+  tab.click("Add position")
+  tab.click("Position 1")
+  tab.click(css(".listener[data-row='4']"))
+  expect chosen_position(tab) == "2"
+  tab.click(role(:button, "Panel B"))
+  tab.click("Aim at row 4")
+  expect saved(tab).hall.panels[1] == panel_at(:b, (5990, 6050), (8730, 5860), bulge: 20)
+
+  tab.click("Undo")
+  tab.click("Position 1")
+  tab.click("Aim at row 4")
+  expect saved(tab).hall.panels[1] == panel_at(:b, (5990, 6130), (8710, 5770), bulge: 20)
+}
+
+test "positions are kept, saved and set aside with the design" {
+  tab = open_spoken_from(Example.finished.hall(), [3000, 4000, 5000, 1000])
+  tab.click("Position 2")
+  tab.click("Remove position")
+  cards = tab.texts(css(".row-card small"))
+  tab.click("Save to a file")
+  file = tab.downloads()[0].text()
+  tab.reload()
+  expect tab.texts(css(".row-card small")) == cards
+
+  tab.click("Examples")
+  tab.click("A bare room")
+  expect places(tab) == [(1, 3000, 2250)]
+  if each(true, false) {
+    open_file(tab, file)
+  } else {
+    tab.click("Examples")
+    tab.click("Your earlier designs")
+    tab.click(css(".earlier-designs [role=menuitem]"))
+  }
+
+  expect places(tab) == [(1, 3000, 2250), (3, 5000, 2250), (4, 1000, 2250)]
+  expect tab.texts(css(".numbers button")) == ["1", "3", "4"]
+  expect tab.texts(css(".row-card small")) == cards
+}
+
+test "a file whose positions are wrong is refused like any damaged file" {
+  tab = open_spoken_from(Example.finished.hall(), [3000, 4000])
+  tab.click("Save to a file")
+  good = tab.downloads()[0].text()
+  open_file(tab, good.replace(`"number":2`, each(`"number":1`, `"number":5`)))
+  expect tab.has_text(css(".toast"), "hall.json isn't a design that this page can open.")
+  expect tab.is_disabled("Undo")
+}
