@@ -83,7 +83,8 @@
 .finish-perforated { stroke: var(--wood); stroke-dasharray: 7 3; stroke-linecap: butt }
 .finish-absorber { stroke: #7f8fe0; stroke-dasharray: 2 2.5; stroke-linecap: butt }
 
-.speaker { fill: var(--ink); pointer-events: none }
+.speaker { fill: var(--ink) }
+.speaker:not(.chosen) { opacity: 0.4; cursor: pointer }
 .speaker .limbs { fill: none; stroke: var(--ink); stroke-width: 0.15 }
 .speaker .wire { stroke: var(--dim); stroke-width: 0.03 }
 
@@ -124,12 +125,18 @@
 .body, .knob { cursor: grab; outline: none }
 .held { cursor: grabbing }
 .knob :is(.reach, .halo) { fill: transparent }
-.knob :not(.reach) { pointer-events: none }
+.knob > :not(.reach, .tag) { pointer-events: none }
 .body .reach { stroke: var(--wood); stroke-opacity: 0; stroke-width: 22 }
 .chosen .body .reach, .body:hover .reach { stroke-opacity: 0.13 }
 .body:focus-visible .reach { stroke-opacity: 0.4 }
 .knob .dot { fill: light-dark(#fff, #111823); stroke: var(--wood); stroke-width: 2 }
 .knob .ring { fill: none; stroke: var(--wood); stroke-width: 2 }
+.knob:not(.chosen) .ring { stroke-opacity: 0.55 }
+.tag path { stroke: var(--dim); pointer-events: none }
+.tag circle { fill: light-dark(#fff, #111823); stroke: var(--wood); stroke-width: 1.5 }
+.section .tag text { fill: var(--ink); font-weight: 700; pointer-events: none }
+.chosen .tag circle { fill: var(--wood) }
+.section .chosen .tag text { fill: light-dark(#fff, #111823) }
 .knob.chosen .dot, .knob:hover .dot { fill: var(--wood) }
 .knob:hover .halo, .knob.held .halo { fill: var(--wood); fill-opacity: 0.25 }
 .knob:focus-visible .halo { stroke: var(--ink); stroke-width: 2 }
@@ -239,7 +246,7 @@ dialog.help h2 { outline: none }
 
 @media print {
   .stage { color-scheme: light }
-  .tools, .clap-button, .letters, .knob, .body .reach, .zoomable-buttons, .stage > footer p, .hanging > header button { display: none !important }
+  .tools, .clap-button, .letters, .knob > :not(.tag), .body .reach, .zoomable-buttons, .stage > footer p, .hanging > header button { display: none !important }
   .inspector > :first-child, .numbers [aria-pressed=false] { display: none }
   .numbers [aria-pressed=true] { width: auto; color: var(--ink); background: none; border: 0; box-shadow: none }
   .page { padding: 0 }

@@ -1,6 +1,6 @@
 import random
 import ./floor { clearance }
-import ./halls { box_with, finished_with_d_at, panel_at, random_hall, speaker_in }
+import ./halls { box_with, finished_with_d_at, panel_at, random_hall, speaker_in, spoken_from }
 import ./tracer { Model }
 
 fn hall() -> Hall {
@@ -49,12 +49,15 @@ type Centimeters = Int where -500 <= it <= 2500
 test "a drag moves nothing but what's held, and holding still moves nothing" (
   moves: [(Handle, Centimeters, Centimeters); 4],
 ) {
-  var now = hall()
+  var now: Hall = spoken_from(hall(), [(1, 2000, 2200), (3, 3000, 2200)])
   for (handle, x, y) in moves {
     before = now
     if handle.place(now) is some(place) { expect drag(now, handle, place) == now }
     now = drag(now, handle, Point { x: x * 10, y: y * 10 })
-    expect speaker_in(now) == speaker_in(before) or handle == :speaker(1)
+    for it in before.positions {
+      expect now.position(it.number) == it or handle == :speaker(it.number)
+    }
+
     expect now.seating == before.seating or handle == :slope
     for panel in before.panels {
       is_held = handle is :panel(letter, _) and letter == panel.letter

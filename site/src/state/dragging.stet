@@ -65,8 +65,17 @@ task cancel_on_leaving {
 
 fn position(event: PointerEvent) -> Vector { Vector { x: event.client_x, y: event.client_y } }
 
-pub fn select(handle: Handle) {
-  if handle is :panel(letter, _) { selection.choose_panel(letter) }
+fn select(handle: Handle) {
+  match handle {
+    :speaker(number) => selection.choose_position(number)
+    :panel(letter, _) => selection.choose_panel(letter)
+    :slope => {}
+  }
+}
+
+// The Tab key passes every position on its way to the fields, so that doesn't choose one.
+pub fn focus(handle: Handle) {
+  if handle is :panel(_, _) { select(handle) }
 }
 
 pub fn press_key(handle: Handle, event: KeyEvent) {
@@ -82,6 +91,7 @@ pub fn press_key(handle: Handle, event: KeyEvent) {
   event.prevent_default()
   event.stop_propagation()
   if @held is not none { return }
+  select(handle)
   stride = if event.shift { 5 } else { 1 }
   nudged = nudge(studio.hall, handle, right * stride, up * stride)
   studio.change_hall(nudged, continues_last_step: event.repeat)

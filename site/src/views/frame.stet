@@ -28,6 +28,8 @@ pub fn Frame.y(self, millimeters: Int) -> F64 {
   (@ground - meters(millimeters) * @scale).round_to(1)
 }
 
+pub fn Frame.spot(self, point: Point) -> Vector { Vector { x: @x(point.x), y: @y(point.y) } }
+
 pub fn Frame.pair(self, point: Point) -> Text { "{@x(point.x)},{@y(point.y)}" }
 
 // The `points` of a polyline or a polygon.

@@ -2,6 +2,7 @@
 import ../rules/hall { Plan }
 import ../rules/handle { Grip, Handle }
 import ../rules/panel { Letter, Panel }
+import ../rules/position { Number }
 import ../rules/segment { Point }
 import ../rules/vector { Vector, in_meters, meters }
 import ../state/dragging
@@ -21,7 +22,7 @@ pub view HangingPanel(panel: Panel, plan: Plan, frame: Frame, is_chosen: Bool) {
       d="M {frame.pair(panel.front)} V {@roof} M {frame.pair(panel.rear)} V {@roof}"
     />
     <polyline class="face finish-{panel.finish.name}" points={@outline}/>
-    <Grabbable handle={:panel(panel.letter, :whole)} class="body">
+    <Grabbable handle={:panel(panel.letter, :whole)} plan={plan} class="body">
       <polyline class="reach" points={@outline}/>
       <text x={frame.x(@apex.x)} y={frame.y(@apex.y) + @label_offset} text-anchor="middle">
         {panel.letter.capital()}
@@ -41,9 +42,9 @@ fn knobs_in(plan: Plan) -> List<Handle> {
 }
 
 // How far a knob can reach and leave the others their share, in meters.
-fn room_around(knob: Handle, place: Point, plan: Plan) -> F64 {
+fn room_around(knob: Handle, place: Point, others: [Handle], plan: Plan) -> F64 {
   var room = meters(plan.length)
-  for other in knobs_in(plan) {
+  for other in others {
     if other != knob and other.place(plan) is some(there) {
       room = min(room, Vector.of(place).distance_to(Vector.of(there)) / 2.0)
     }
@@ -52,34 +53,90 @@ fn room_around(knob: Handle, place: Point, plan: Plan) -> F64 {
   room
 }
 
+// A knob always reaches this far, in the drawing's units. So of two in the very same place, one can
+// still be pressed.
+const least_room = 3.0
+
+// Positions that are too close to share a place leave it to the chosen one, or else the lowest. The
+// others can be pressed by their numbers.
+fn pressable_knobs(plan: Plan, frame: Frame, speaking: Number) -> List<Handle> {
+  var knobs = knobs_in(plan), taken = List<Vector>()
+  for it in plan.positions.sorted_by(it => (it.number != speaking, it.number)) {
+    spot = frame.spot(it.place)
+    if taken.any(other => other.distance_to(spot) < 2.0 * least_room) {
+      knobs.retain(knob => knob != :speaker(it.number))
+    } else {
+      taken.push(spot)
+    }
+  }
+
+  knobs
+}
+
+// A position's number goes this far above it, and stays this far from knobs and other numbers.
+const tag_height = 26.0
+const tag_room = 22.0
+
+// How far each position's number is moved to the right, to be clear. A lone position has no number.
+fn tag_shifts(plan: Plan, frame: Frame) -> Map<Handle, F64> {
+  var shifts = Map<Handle, F64>()
+  if not plan.has_several_positions() { return shifts }
+  var taken = knobs_in(plan).filter_map(knob => frame.spot(try knob.place(plan)))
+  for it in plan.positions.sorted_by(it => (it.place.x, it.number)) {
+    above = frame.spot(it.place) - Vector { y: tag_height }
+    var tag = above
+    while taken.any(other => other.distance_to(tag) < tag_room) { tag.x += 1.0 }
+    taken.push(tag)
+    shifts[:speaker(it.number)] = (tag.x - above.x).round()
+  }
+
+  shifts
+}
+
 // These are drawn after all the panels, so that no panel covers a knob.
-pub view Knobs(plan: Plan, frame: Frame, chosen: Letter?) {
+pub view Knobs(plan: Plan, frame: Frame, chosen: Letter?, speaking: Number) {
+  live pressable = pressable_knobs(plan, frame, speaking)
+  live shifts = tag_shifts(plan, frame)
+
   for knob in knobs_in(plan) key knob {
     <Knob
       handle={knob}
       plan={plan}
       frame={frame}
-      is_chosen={knob is :panel(letter, _) and letter == chosen}
+      pressable={@pressable}
+      tag_shift={@shifts.get(knob)}
+      is_chosen={knob == :speaker(speaking) or (knob is :panel(letter, _) and letter == chosen)}
     />
   }
 }
 
-view Knob(handle: Handle, plan: Plan, frame: Frame, is_chosen: Bool) {
+view Knob(
+  handle: Handle,
+  plan: Plan,
+  frame: Frame,
+  pressable: [Handle],
+  tag_shift: F64?,
+  is_chosen: Bool,
+) {
   place = handle.place(plan) else return
-
-  // Of two knobs in the very same place, one can still be pressed.
-  room = max(room_around(handle, place, plan) * frame.scale, 3.0).round_to(1)
+  room = max(room_around(handle, place, pressable, plan) * frame.scale, least_room).round_to(1)
 
   <Grabbable
     handle={handle}
+    plan={plan}
     class="knob"
     class.chosen={is_chosen}
     transform="translate({frame.pair(place)})"
   >
     <circle class="halo" r="15"/>
-    <circle class="reach" r={min(room, 15.0)} style.--room="{room}px"/>
+    if pressable.has(handle) {
+      <circle class="reach" r={min(room, 15.0)} style.--room="{room}px"/>
+    }
     match handle {
-      :speaker(_) => <circle class="ring" r="12"/>
+      :speaker(number) => {
+        <circle class="ring" r="12"/>
+        if tag_shift is some(shift) { <Tag number={number} shift={shift}/> }
+      }
       :slope => <path class="dot" d="M 0 -12 l 7 9 h -14 Z M 0 12 l 7 -9 h -14 Z"/>
       :panel(_, :bulge) => <path class="dot" d="M 0 -7.5 L 7.5 0 L 0 7.5 L -7.5 0 Z"/>
       :panel(_, _) => <circle class="dot" r="6.5"/>
@@ -87,14 +144,22 @@ view Knob(handle: Handle, plan: Plan, frame: Frame, is_chosen: Bool) {
   </Grabbable>
 }
 
+view Tag(number: Number, shift: F64) {
+  <g class="tag" data-position="{number}" transform="translate({shift} {-tag_height})">
+    <path d="M 0 0 L {-shift} {tag_height - 12.0}"/>
+    <circle r="10"/>
+    <text y="4.5" text-anchor="middle">"{number}"</text>
+  </g>
+}
+
 // The empty pointermove makes this follow the pointer. The moves themselves bubble up to the svg.
-view Grabbable(handle: Handle, children: view(), ...g) {
+view Grabbable(handle: Handle, plan: Plan, children: view(), ...g) {
   <g
     ...
     class.held={dragging.held == handle}
     role="button"
     aria-roledescription="drag handle"
-    aria-label={name_of(handle)}
+    aria-label={name_of(handle, plan)}
     tabindex="0"
     on.pointerdown={
       event.stop_propagation()
@@ -102,16 +167,20 @@ view Grabbable(handle: Handle, children: view(), ...g) {
     }
     on.pointermove={}
     on.dblclick={event.stop_propagation()}
-    on.focus={dragging.select(handle)}
+    on.focus={dragging.focus(handle)}
     on.keydown={dragging.press_key(handle, event)}
   >
     children()
   </g>
 }
 
-fn name_of(handle: Handle) -> Text {
+fn name_of(handle: Handle, plan: Plan) -> Text {
   match handle {
-    :speaker(_) => "Move the speaker"
+    :speaker(number) => if plan.has_several_positions() {
+      "Move position {number}"
+    } else {
+      "Move the speaker"
+    }
     :slope => "Slope the seats"
     :panel(letter, :whole) => "Move Panel {letter.capital()}"
     :panel(letter, :bulge) => "Bend Panel {letter.capital()}"

@@ -1,6 +1,6 @@
 import random
 import test_tabs { BrowserTab, css, open_tab, wait }
-import ../pages { open_with, saved, verdicts }
+import ../pages { chosen_position, open_spoken_from, open_with, places, saved, verdicts }
 import ../rules/examples { Example }
 import ../rules/hall { Hall }
 import ../rules/halls { box_with, finished_with_d_at, largest, panel_at, random_hall, speaker_in }
@@ -179,7 +179,7 @@ test "in a crowded hall and on any screen, each knob answers a press on its midd
     place = handle.place(hall) else panic("the hall has it")
     tab.point_at(css(".section"), frame.x(place.x), frame.y(place.y))
     tab.pointer_down()
-    expect tab.attribute(css(".held"), "aria-label") == name_of(handle)
+    expect tab.attribute(css(".held"), "aria-label") == name_of(handle, hall)
     tab.pointer_up()
   }
 }
@@ -240,4 +240,78 @@ test "the slope stops when the steps reach a panel" {
   tab = open_with(hall)
   drag_to_height(tab, hall, Handle.slope.place(hall) else panic("the hall has it"), 7000)
   expect saved(tab).hall.seating.rise == 270
+}
+
+// Puts the pointer at a place in the examples' hall, in millimeters.
+fn point_in_example(tab: BrowserTab, x: Int, y: Int) {
+  frame = Frame(Example.finished.hall())
+  tab.point_at(css(".section"), frame.x(x), frame.y(y))
+}
+
+fn drag_along(tab: BrowserTab, from: Int, to: Int) {
+  point_in_example(tab, from, 2250)
+  tab.pointer_down()
+  point_in_example(tab, to, 2250)
+  tab.pointer_up()
+}
+
+fn tag(number: Int) -> Text { css(".tag[data-position='{number}'] circle") }
+
+test "a position is chosen and dragged by itself, and stops at the stage's edge" {
+  tab = open_spoken_from(Example.finished.hall(), [3000, 4000])
+  tab.click("Seats and speaker")
+  tab.type("First row at", "6.00")
+  tab.click("Position 2")
+  drag_along(tab, 3000, 9000)
+  expect places(tab) == [(1, 4000, 2250), (2, 4000, 2250)] and chosen_position(tab) == "1"
+}
+
+test "positions that coincide each show a number that chooses them, and the chosen one is dragged" {
+  tab = open_spoken_from(Example.finished.hall(), [5000, 5000, 5000, 5000])
+  boxes = tab.bounding_boxes(css(".tag circle"))
+  expect tab.texts(css(".tag text")) == ["1", "2", "3", "4"]
+  for i, box in boxes { expect not boxes[..i].any(other => other.overlaps(box)) }
+  for number in [4, 1, 3, 2] {
+    tab.click(tag(number))
+    expect chosen_position(tab) == "{number}"
+    expect tab.texts(css(".knob.chosen .tag text")) == ["{number}"]
+  }
+
+  expect tab.is_disabled("Undo")
+  drag_along(tab, 5000, 2000)
+  expect places(tab).map(it => it.1) == [5000, 2000, 5000, 5000]
+}
+
+test "a click on a speaker's figure chooses its position, and the rays and the clap start there" {
+  tab = open_spoken_from(Example.finished.hall(), [3000, 1000])
+  point_in_example(tab, 860, 1700)
+  tab.pointer_down()
+  tab.pointer_up()
+  expect chosen_position(tab) == "2" and tab.count(css(".speaker")) == 2
+
+  // The drawing has 44.48 units to a meter, with the front wall at x = 44 and the floor at y =
+  // 484.8.
+  rays = ".paths polyline, .coverage polyline"
+  expect tab.count(css(rays)) > 16
+  expect tab.count(css(":is({rays}):not([points^='88.5,384.7 '])")) == 0
+  tab.click("Watch a clap")
+  wait(100ms)
+  speck = (tab.attribute(css(".bounces-0"), "d") else "").cut(',').0[1..].to_float()
+  expect 88.5 < (speck else 0.0) < 133.0
+}
+
+test "an arrow key moves and chooses a position, but passing it with Tab doesn't" {
+  tab = open_spoken_from(Example.finished.hall(), [3000, 4000])
+  tab.focus("Move position 2")
+  expect chosen_position(tab) == "1"
+  tab.press("up")
+  expect places(tab) == [(1, 3000, 2250), (2, 4000, 2300)] and chosen_position(tab) == "2"
+}
+
+test "a half-typed entry goes to its own position when another is pressed in the drawing" {
+  tab = open_spoken_from(Example.finished.hall(), [3000, 4000])
+  tab.click("Seats and speaker")
+  tab.type("Speaker up", "3")
+  tab.click(tag(2))
+  expect places(tab) == [(1, 3000, 3000), (2, 4000, 2250)] and tab.value("Speaker up") == "2.25"
 }

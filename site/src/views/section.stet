@@ -36,6 +36,7 @@ view Legend() {
 
 view Drawing() {
   live frame = Frame(studio.hall)
+  live speaking = selection.position.number
 
   <svg
     class="section"
@@ -65,7 +66,16 @@ view Drawing() {
       frame={@frame}
     />
     <Clap plan={studio.hall} speaker={selection.position.place} frame={@frame}/>
-    <Speaker place={selection.position.place} plan={studio.hall} frame={@frame}/>
+    // The chosen position is drawn last, in front of any that it coincides with.
+    for position in studio.hall.positions.sorted_by(it => it.number == @speaking) {
+      <Speaker
+        place={position.place}
+        plan={studio.hall}
+        frame={@frame}
+        is_chosen={position.number == @speaking}
+        on.choose={selection.choose_position(position.number)}
+      />
+    }
     for panel in studio.hall.panels {
       <HangingPanel
         panel={panel}
@@ -74,7 +84,7 @@ view Drawing() {
         is_chosen={panel.letter == selection.panel?.letter}
       />
     }
-    <Knobs plan={studio.hall} frame={@frame} chosen={selection.panel?.letter}/>
+    <Knobs plan={studio.hall} frame={@frame} chosen={selection.panel?.letter} speaking={@speaking}/>
     if dragging.held is some(handle) {
       <Readout handle={handle} plan={studio.hall} frame={@frame}/>
     }
