@@ -147,7 +147,8 @@
 
 /* What the rows hear */
 
-main { display: grid; gap: 1rem; grid-template-columns: minmax(0, 1fr) }
+main, .study { display: grid; gap: 1rem; grid-template-columns: minmax(0, 1fr) }
+.study { grid-auto-rows: min-content }
 main h2 { font-size: 1.2rem }
 hgroup p { margin: 0 }
 .tools { --gap: 0.25rem }
@@ -185,6 +186,14 @@ hgroup p { margin: 0 }
 .chart .direct { --tone: var(--foreground) }
 .chart :is(.stem, .direct) { fill: var(--tone); stroke: var(--tone); stroke-width: 1.5 }
 
+.verdict-grid hgroup { display: flex; flex-wrap: wrap; gap: 0 1rem; align-items: baseline; margin: 0 }
+.verdict-grid table { font-size: 0.8rem }
+.verdict-grid :is(td, th) { height: 1.7rem; min-width: 0; padding: 0; text-align: center }
+.verdict-grid :is(td, th):first-child { width: 4.6rem; padding-right: 0.3rem; text-align: start }
+.verdict-grid td button { display: flex; justify-content: center; width: 100%; min-height: 0; padding: 0.2rem 0.1rem; border-radius: 6px }
+.verdict-grid td button:is(:hover, [aria-pressed=true]) { background: var(--border) }
+.verdict-grid td button[aria-pressed=true] { box-shadow: inset 0 0 0 2px var(--primary) }
+
 .every-row { margin-top: 0.75rem }
 .cards { display: grid; gap: 0.6rem; grid-template-columns: repeat(auto-fill, minmax(9.8rem, 1fr)); margin-top: 0.7rem }
 .row-card { display: grid; gap: 0.35rem; align-content: start; padding: 0.6rem 0.7rem; text-align: start; background: var(--card); border: 1px solid var(--border); border-radius: 10px }
@@ -217,10 +226,10 @@ hgroup p { margin: 0 }
 .letters [aria-pressed=true] { color: var(--primary-foreground); background: var(--primary); border-color: var(--primary) }
 
 @media screen and (min-width: 66rem) {
-  main { grid-template-columns: minmax(0, 1fr) 20.5rem; grid-template-rows: auto 1fr }
+  main { grid-template-columns: minmax(0, 1fr) 20.5rem }
   main > * { grid-column: 1 / -1 }
-  .stage, .chosen-row { grid-column: 1 }
-  .inspector { grid-area: 1 / 2 / 3 }
+  .study { grid-column: 1 }
+  .inspector { grid-column: 2 }
 }
 
 /* Help */
@@ -250,9 +259,11 @@ dialog.help h2 { outline: none }
   .inspector > :first-child, .numbers [aria-pressed=false] { display: none }
   .numbers [aria-pressed=true] { width: auto; color: var(--ink); background: none; border: 0; box-shadow: none }
   .page { padding: 0 }
-  main { display: block }
-  main > * { margin-bottom: 1rem }
+  main, .study { display: block }
+  :is(main, .study) > * { margin-bottom: 1rem }
   .sheet, .row-card { break-inside: avoid }
+  .verdict-grid td button { padding-inline: 0 }
+  .verdict-grid .verdict-mark { width: 1rem; height: 1rem }
   .arrivals { height: auto }
   .hanging table { font-size: 0.85rem }
   .hanging :is(td, th) { padding-inline: 0.3rem; white-space: normal }

@@ -4,6 +4,7 @@ import widgets/tooltips
 import ./state/dragging
 import ./state/selection
 import ./state/studio
+import ./views/grid { VerdictGrid }
 import ./views/hanging { HangingHeights }
 import ./views/help { Help }
 import ./views/inspector { Inspector }
@@ -49,8 +50,11 @@ view Page() {
       </p>
     }
     <main>
-      <Stage/>
-      <ChosenRow/>
+      <div class="study">
+        <Stage/>
+        if studio.hall.has_several_positions() { <VerdictGrid/> }
+        <ChosenRow/>
+      </div>
       <Inspector/>
       <EveryRow/>
       <HangingHeights/>

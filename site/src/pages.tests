@@ -6,8 +6,8 @@ import ./rules/hall { Hall, Plan }
 import ./rules/halls { spoken_from }
 import ./rules/verdict { Limits }
 
-pub fn open_with(hall: Hall, limits: Limits = Limits {}) -> BrowserTab {
-  tab = open_tab("/")
+pub fn open_with(hall: Hall, limits: Limits = Limits {}, browser: Str = "tab") -> BrowserTab {
+  tab = open_tab("/", browser: browser)
   tab.store(:unsent, "design", json.encode(Design { hall, limits }))
   tab.reload()
   tab

@@ -85,6 +85,11 @@ pub fn largest() -> Hall {
   Hall.of(Plan { ..box(), length: 45_000, height: 18_000, seating, panels }) else panic("it fits")
 }
 
+pub fn largest_with_four() -> Hall {
+  positions = [(1, 2000, 2200), (2, 3500, 2200), (3, 5000, 2200), (4, 1000, 6000)]
+  Hall.of(spoken_from(largest(), positions)) else panic("they're in range")
+}
+
 // A hall of any size, crowded with flat and curved panels of every finish.
 pub fn random_hall(seed: Int) -> Hall {
   var rng = random.new(seed)
