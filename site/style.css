@@ -151,6 +151,7 @@ main, .study { display: grid; gap: 1rem; grid-template-columns: minmax(0, 1fr) }
 .study { grid-auto-rows: min-content }
 main h2 { font-size: 1.2rem }
 hgroup p { margin: 0 }
+.unbroken { white-space: nowrap }
 .tools { --gap: 0.25rem }
 
 .sheet { background: var(--card); border: 1px solid var(--border); border-radius: 12px; padding: 0.9rem 1.1rem }
@@ -158,12 +159,12 @@ hgroup p { margin: 0 }
 .chosen-row > header { display: flex; flex-wrap: wrap; gap: 0.7rem; align-items: start; margin-bottom: 0.5rem }
 .chosen-row > header .verdict-mark { width: 1.7rem; height: 1.7rem; margin-top: 0.1rem }
 .chosen-row hgroup { flex: 1 1 15rem; margin: 0 }
-.chosen-row h3 { display: flex; gap: 0.45rem; align-items: center; margin-bottom: 0.4rem; padding-top: 0.6rem; border-top: 1px solid var(--border); font: 600 0.95rem var(--font-sans) }
+.chosen-row h3 { display: flex; gap: 0.45rem; align-items: center; margin-block: 0 0.6rem; padding-top: 0.6rem; border-top: 1px solid var(--border); font: 600 0.95rem var(--font-sans) }
 .chosen-row .alert { margin-block: 0.5rem }
 
 .evidence { display: flex; flex-wrap: wrap; gap: 0.5rem 1.25rem; align-items: start }
 .evidence .chart { flex: 1 1 19rem; min-width: 0 }
-.arrivals { flex: 1 1 32rem; min-width: 0; height: 13.5rem; font-size: 0.9rem }
+.arrivals { flex: 1 1 32rem; min-width: 0; min-height: 13.5rem; font-size: 0.9rem }
 .sheet tr { --row-background: var(--card) }
 .sheet th { background: var(--card) }
 .outcome { color: var(--muted-foreground) }
@@ -247,7 +248,7 @@ dialog.help h2 { outline: none }
   .page { padding-inline: 0.6rem }
   .tally { font-size: 0.85rem; column-gap: 0.8rem }
   .knob .reach { r: min(26px, var(--room)) }
-  .arrivals { height: auto; max-height: 24rem }
+  .arrivals { min-height: 0 }
   .stage > footer .legend { margin-right: -7.5rem }
 }
 
@@ -264,7 +265,7 @@ dialog.help h2 { outline: none }
   .sheet, .row-card { break-inside: avoid }
   .verdict-grid td button { padding-inline: 0 }
   .verdict-grid .verdict-mark { width: 1rem; height: 1rem }
-  .arrivals { height: auto }
+  .arrivals { min-height: 0 }
   .hanging table { font-size: 0.85rem }
   .hanging :is(td, th) { padding-inline: 0.3rem; white-space: normal }
 }

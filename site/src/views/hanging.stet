@@ -92,6 +92,10 @@ view Cell(line: Line, field: Str) {
 
 view Height(hanger: Hanger) {
   <b>"{hanger.height} m"</b>
-  <small>"at {hanger.along} m, rod {hanger.rod} m"</small>
+  <small>
+    <span class="unbroken">"at {hanger.along} m,"</span>
+    " "
+    <span class="unbroken">"rod {hanger.rod} m"</span>
+  </small>
   if hanger.warning() is some(warning) { <small class="danger">{warning}</small> }
 }

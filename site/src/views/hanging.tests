@@ -4,7 +4,7 @@ import test_tabs { BrowserTab, css, open_tab, role }
 import ../pages { open_file, open_with, saved }
 import ../rules/design { Design }
 import ../rules/examples { Example }
-import ../rules/halls { box_with, finished_with_d_at, panel_at }
+import ../rules/halls { box_with, finished_with_d_at, largest, panel_at }
 
 with test_tabs
 
@@ -178,4 +178,16 @@ test "the hanging heights fit on a sheet of A4" {
   tab.resize(718, 1000)
   tab.set_printing(true)
   expect not tab.overflows_horizontally(css(".hanging"))
+}
+
+test "on paper, a rod's length stays on a line with its word" {
+  hall = each(Example.finished.hall(), largest())
+  tab = open_with(hall)
+  tab.set_printing(true)
+  for width in [718, 642] {
+    tab.resize(width, 1000)
+    rods = css(".hanging .unbroken:last-child")
+    expect tab.texts(rods).count(words => words.starts_with("rod ")) == 3 * hall.panels.size
+    expect tab.bounding_boxes(rods).all(box => box.height < 20.0)
+  }
 }

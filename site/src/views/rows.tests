@@ -1,7 +1,8 @@
 import test_tabs { BrowserTab, css }
 import ../pages { open_spoken_from, open_with, verdicts }
 import ../rules/examples { Example }
-import ../rules/halls { box_with, panel_at }
+import ../rules/halls { box_with, panel_at, random_hall, rows_of }
+import ../rules/verdict { Limits }
 
 with test_tabs
 
@@ -109,4 +110,22 @@ test "however a row is chosen, its deciding position is chosen too" {
   expect tab.texts(css(".chosen-row h3")) == ["From position 3: Nothing helpful"]
   tab.press("]")
   expect tab.texts(css(".chosen-row h3")) == ["From position 2: Nothing helpful"]
+}
+
+// The second hall's row has far more lines than the window has room for.
+test "the whole of a row's table shows, without scrolling inside it" {
+  set_time_limit(120s)
+  lax = Limits { helpful_within: 50, helpful_from: -30, echo_from: -30 }
+  (hall, limits, number) =
+    each((Example.first_sketch.hall(), Limits {}, 14), (random_hall(565), lax, 2))
+  row = rows_of(hall, limits)[number - 1]
+  tab = open_with(hall, limits: limits)
+  for width in [1280, 390] {
+    tab.resize(width, 400)
+    tab.click(css(".row-card:nth-child({number})"))
+    boxes = tab.bounding_boxes(css(".arrivals tbody tr"))
+    expect boxes.size == row.heard.size + row.losses(limits).size and boxes.size > 6
+    (table, last) = (tab.bounding_box(css(".arrivals")), boxes[boxes.size - 1])
+    expect last.y + last.height <= table.y + table.height + 1.0
+  }
 }

@@ -4,7 +4,6 @@ import ../rules/warning { warnings }
 import ../state/selection
 import ../state/studio
 import ./tally { Mark }
-import ./words
 
 live listed = warnings(studio.hall, studio.surveys, studio.limits)
 
@@ -20,7 +19,9 @@ pub view Warnings() {
         <span>
           <b>{warning.surface.label()}</b>
           " echoes in {if warning.rows.size == 1 { "row" } else { "rows" }} {runs(warning.rows)}"
-          {words.position_note(warning.position, studio.hall)}
+          if studio.hall.has_several_positions() {
+            " " <span class="unbroken">"(position {warning.position})"</span>
+          }
         </span>
       </button>
     }

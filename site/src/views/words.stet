@@ -1,6 +1,5 @@
 // How figures and verdicts are put into words.
 import ../rules/hall { Plan }
-import ../rules/position { Number }
 import ../rules/reflection { Decibels, Reflection }
 import ../rules/survey { Row }
 import ../rules/verdict { Limits, Verdict }
@@ -20,11 +19,8 @@ pub fn headline(verdict: Verdict) -> Text {
 
 // A headline that names the row's position.
 pub fn ruling(row: Row, plan: Plan) -> Text {
-  "{headline(row.verdict)}{position_note(row.position, plan)}"
-}
-
-pub fn position_note(number: Number, plan: Plan) -> Text {
-  if plan.has_several_positions() { " (position {number})" } else { "" }
+  words = headline(row.verdict)
+  if plan.has_several_positions() { "{words} (position {row.position})" } else { words }
 }
 
 // Why a row has its verdict.
