@@ -254,15 +254,26 @@ dialog.help h2 { outline: none }
 
 /* Paper */
 
+.figures { display: none; font-size: 0.8rem }
+.parts { display: grid; gap: 0 1.2rem; grid-template-columns: repeat(auto-fill, minmax(10rem, 1fr)) }
+.parts:first-of-type { grid-template-columns: repeat(2, minmax(0, 1fr)) }
+.part h3 { margin: 0.7rem 0 0.2rem; padding-bottom: 0.1rem; border-bottom: 1px solid var(--border); font: 600 0.85rem var(--font-sans) }
+.part dl { display: block; margin: 0 }
+.part dl div { display: flex; gap: 0.3rem; justify-content: space-between }
+.part :is(dt, dd) { margin: 0; font: inherit }
+.part dd { white-space: nowrap }
+
 @media print {
   .stage { color-scheme: light }
   .tools, .clap-button, .letters, .knob > :not(.tag), .body .reach, .zoomable-buttons, .stage > footer p, .hanging > header button { display: none !important }
   .inspector > :first-child, .numbers [aria-pressed=false] { display: none }
   .numbers [aria-pressed=true] { width: auto; color: var(--ink); background: none; border: 0; box-shadow: none }
+  .figures { display: block }
   .page { padding: 0 }
   main, .study { display: block }
   :is(main, .study) > * { margin-bottom: 1rem }
   .sheet, .row-card { break-inside: avoid }
+  .verdict-grid th { font-size: 0.7rem }
   .verdict-grid td button { padding-inline: 0 }
   .verdict-grid .verdict-mark { width: 1rem; height: 1rem }
   .arrivals { min-height: 0 }

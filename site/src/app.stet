@@ -4,6 +4,7 @@ import widgets/tooltips
 import ./state/dragging
 import ./state/selection
 import ./state/studio
+import ./views/figures { Figures }
 import ./views/grid { VerdictGrid }
 import ./views/hanging { HangingHeights }
 import ./views/help { Help }
@@ -58,6 +59,7 @@ view Page() {
       <Inspector/>
       <EveryRow/>
       <HangingHeights/>
+      <Figures/>
     </main>
     if @shows_help {
       <Help on.close={@shows_help = false}><shortcuts.Sheet commands={commands}/></Help>

@@ -39,6 +39,10 @@ fn Setting.is_limit(self) -> Bool {
   self is :helpful_within | :helpful_from | :echo_after | :echo_from
 }
 
+pub fn settings_of(letter: Letter) -> List<Setting> {
+  [:front_x(letter), :front_y(letter), :rear_x(letter), :rear_y(letter), :bulge(letter)]
+}
+
 // Why a change wasn't made, as a sentence.
 pub data Refusal { reason: Text }
 

@@ -4,6 +4,7 @@ import widgets/tabs
 import ../rules/hall { Plan }
 import ../rules/panel { Panel }
 import ../rules/rigging { free_letter }
+import ../rules/setting { settings_of }
 import ../state/panels
 import ../state/selection
 import ../state/studio
@@ -78,17 +79,7 @@ view Panels() {
 }
 
 view PanelFields(panel: Panel) {
-  live letter = panel.letter
-
-  <Fields
-    settings={[
-      :front_x(@letter),
-      :front_y(@letter),
-      :rear_x(@letter),
-      :rear_y(@letter),
-      :bulge(@letter),
-    ]}
-  >
+  <Fields settings={settings_of(panel.letter)}>
     <FinishField
       label="Finish"
       finish={panel.finish}
