@@ -19,6 +19,10 @@ pub view Help(children: view(), on.close) {
     <p>
       "The strongest echo is the one that's named. If it has bounced twice, the blame goes to the surface that adds more to its delay. Right in a square corner, that's the one that the sound meets more squarely."
     </p>
+    <h3>"Positions"</h3>
+    <p>
+      "The speaker can have up to four positions. Each is judged alone, and a row gets the worst of their verdicts: an echo, or else nothing, or else the weakest help. The rays, the large chart, Listen, the clap and Aim all use the position that's chosen."
+    </p>
     <h3>"Strength"</h3>
     <p>
       "Strength is an estimate at 1 kHz. It allows for distance, the finish, the spreading or focusing of a curve, the size of a panel, and a voice being quieter behind. The floor absorbs sound, and listeners don't block it. There are no side walls and no reverberation."

@@ -1,5 +1,6 @@
-// The buttons that choose, add and remove the speaker's positions.
+// The buttons that choose, add and remove the speaker's positions, and the note that names one.
 import icons { Icon }
+import ../rules/position { Number }
 import ../rules/staging { free_number }
 import ../state/positions
 import ../state/selection
@@ -37,4 +38,9 @@ pub view PositionPicker() {
       </button>
     </div>
   </div>
+}
+
+// This follows a verdict or a warning. A lone position isn't named.
+pub view PositionNote(number: Number) {
+  if studio.hall.has_several_positions() { " " <span class="unbroken">"(position {number})"</span> }
 }

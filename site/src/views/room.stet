@@ -66,9 +66,9 @@ pub view Speaker(place: Point, plan: Plan, frame: Frame, is_chosen: Bool, on.cho
 
 // A listener, and the badge below the floor that gives the row's number and verdict. The rows'
 // cards do the same job for the keyboard.
-pub view Listener(row: Row, plan: Plan, frame: Frame, is_chosen: Bool, on.choose) {
+pub view Listener(row: Row, frame: Frame, spacing: Int, is_chosen: Bool, on.choose) {
   live x = frame.x(row.ear.x)
-  live width = meters(plan.seating.spacing) * frame.scale
+  live width = meters(spacing) * frame.scale
   live top = frame.y(row.ear.y + 400)
 
   <g
@@ -78,7 +78,7 @@ pub view Listener(row: Row, plan: Plan, frame: Frame, is_chosen: Bool, on.choose
     data-row="{row.number}"
     on.click={on.choose()}
   >
-    <title>"Row {row.number}: {words.ruling(row, plan)}"</title>
+    <title>"Row {row.number}: {words.headline(row.verdict)}"</title>
     <rect
       class="column"
       x={@x - @width / 2.0}

@@ -9,6 +9,7 @@ import ../state/selection
 import ../state/sound
 import ../state/studio
 import ./chart { LargeChart, SmallChart, span_for }
+import ./picker { PositionNote }
 import ./tally { Mark }
 import ./words
 
@@ -22,7 +23,10 @@ pub view ChosenRow() {
     <header>
       <Mark kind={@ruling.verdict.kind()}/>
       <hgroup aria-live="polite">
-        <h2>"Row {@row.number}: {words.ruling(@ruling, studio.hall)}"</h2>
+        <h2>
+          "Row {@row.number}: {words.headline(@ruling.verdict)}"
+          <PositionNote number={@ruling.position}/>
+        </h2>
         <p>{words.reason(@ruling.verdict, studio.limits)}</p>
       </hgroup>
       <div class="row tools">
@@ -145,7 +149,7 @@ pub view EveryRow() {
         >
           <span class="title"><Mark kind={row.verdict.kind()}/><b>"Row {row.number}"</b></span>
           <SmallChart row={row} limits={studio.limits} span={@span}/>
-          <small>{words.ruling(row, studio.hall)}</small>
+          <small>{words.headline(row.verdict)}<PositionNote number={row.position}/></small>
         </button>
       }
     </div>

@@ -53,8 +53,8 @@ view Drawing() {
     for row in studio.rulings {
       <Listener
         row={row}
-        plan={studio.hall}
         frame={@frame}
+        spacing={studio.hall.seating.spacing}
         is_chosen={row.number == selection.row.number}
         on.choose={selection.choose_row(row.number)}
       />

@@ -3,6 +3,7 @@ import ../rules/schedule { runs }
 import ../rules/warning { warnings }
 import ../state/selection
 import ../state/studio
+import ./picker { PositionNote }
 import ./tally { Mark }
 
 live listed = warnings(studio.hall, studio.surveys, studio.limits)
@@ -19,9 +20,7 @@ pub view Warnings() {
         <span>
           <b>{warning.surface.label()}</b>
           " echoes in {if warning.rows.size == 1 { "row" } else { "rows" }} {runs(warning.rows)}"
-          if studio.hall.has_several_positions() {
-            " " <span class="unbroken">"(position {warning.position})"</span>
-          }
+          <PositionNote number={warning.position}/>
         </span>
       </button>
     }

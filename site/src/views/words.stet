@@ -1,7 +1,5 @@
 // How figures and verdicts are put into words.
-import ../rules/hall { Plan }
 import ../rules/reflection { Decibels, Reflection }
-import ../rules/survey { Row }
 import ../rules/verdict { Limits, Verdict }
 
 pub fn signed(level: Decibels) -> Text {
@@ -15,12 +13,6 @@ pub fn headline(verdict: Verdict) -> Text {
     :echo(culprit, _) => "Echo from {culprit.phrase()}"
     :nothing => "Nothing helpful"
   }
-}
-
-// A headline that names the row's position.
-pub fn ruling(row: Row, plan: Plan) -> Text {
-  words = headline(row.verdict)
-  if plan.has_several_positions() { "{words} (position {row.position})" } else { words }
 }
 
 // Why a row has its verdict.
