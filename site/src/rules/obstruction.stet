@@ -2,7 +2,7 @@
 import ./hall { Plan }
 import ./panel { Letter, Panel }
 import ./reflection { Contact, Reflection }
-import ./segment { Segment, chain }
+import ./segment { Bounds, Segment, bounds_of, chain }
 import ./surface { Surface, front_wall, rear_wall, roof }
 import ./vector { Vector }
 
@@ -56,7 +56,18 @@ pub spec fn stands_in(surface: Surface, leg: Segment, plan: Plan) -> Bool {
   }
 }
 
-data Obstacle { surface: Surface, pieces: List<Segment> }
+type Obstacle { surface: Surface, pieces: List<Segment>, bounds: Bounds }
+  claim every line: Segment { @bounds.is_near(line) or misses(line, @pieces) }
+
+fn Obstacle.new(surface: Surface, pieces: List<Segment>) -> Obstacle {
+  Obstacle { surface, bounds: bounds_of(pieces), pieces }
+}
+
+fn Obstacle.is_touched_by(self, line: Segment) -> Bool {
+  claim result == not misses(line, @pieces)
+
+  @bounds.is_near(line) and @pieces.any(piece => line.touches(piece))
+}
 
 // Everything in a hall that can stop sound, cut into straight pieces once for all the paths.
 pub type Obstacles { pub readonly plan: Plan, all: List<Obstacle> }
@@ -76,13 +87,12 @@ pub fn Obstacles.new(plan: Plan) -> Obstacles {
   claim result.plan == plan
 
   shell: List<Obstacle> = [
-    Obstacle { surface: :front_wall, pieces: [front_wall(plan)] },
-    Obstacle { surface: :roof, pieces: [roof(plan)] },
-    Obstacle { surface: :rear_wall, pieces: [rear_wall(plan)] },
-    Obstacle { surface: :floor, pieces: chain(plan.seating.floor(plan.length)) },
+    Obstacle(:front_wall, [front_wall(plan)]),
+    Obstacle(:roof, [roof(plan)]),
+    Obstacle(:rear_wall, [rear_wall(plan)]),
+    Obstacle(:floor, chain(plan.seating.floor(plan.length))),
   ]
-  panels =
-    plan.panels.map(panel => Obstacle { surface: :panel(panel.letter), pieces: panel.pieces() })
+  panels = plan.panels.map(panel => Obstacle(:panel(panel.letter), panel.pieces()))
   Obstacles { plan, all: shell + panels }
 }
 
@@ -94,7 +104,7 @@ pub fn Obstacles.stop_on(self, leg: Segment) -> Stop? {
   claim (result is none) == is_clear(leg, @plan)
   claim if result is some(stop) { stands_in(stop.surface, leg, @plan) }
 
-  in_the_way = @all.filter(obstacle => obstacle.pieces.any(piece => leg.touches(piece)))
+  in_the_way = @all.filter(obstacle => obstacle.is_touched_by(leg))
   nearest = try in_the_way.min_by(obstacle => share_before(obstacle.pieces, leg).ordered_bits())
   (from, to) = (Vector.of(leg.from), Vector.of(leg.to))
   Stop { surface: nearest.surface, place: from + (to - from) * share_before(nearest.pieces, leg) }
@@ -146,8 +156,9 @@ fn Obstacles.cover_on(self, contact: Contact) -> Stop? {
 fn Obstacle.covers(self, contact: Contact) -> Bool {
   gap = contact.gap()
   match @surface {
-    :panel(_) => @surface != contact.surface and @pieces.any(piece => gap.touches(piece))
-    :floor => @pieces.any(step => gap.touches(step) and step.side_of(contact.spot) != 0)
+    :panel(_) => @surface != contact.surface and @is_touched_by(gap)
+    :floor => @is_touched_by(gap)
+      and @pieces.any(step => gap.touches(step) and step.side_of(contact.spot) != 0)
     :front_wall | :roof | :rear_wall => false
   }
 }

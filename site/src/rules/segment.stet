@@ -33,6 +33,32 @@ pub fn chains_touch(these: [Segment], those: [Segment]) -> Bool {
   these.any(this => those.any(that => this.touches(that)))
 }
 
+// An upright rectangle. It's far quicker to test one of these than all the pieces that are in it.
+pub data Bounds { left: Int, right: Int, bottom: Int, top: Int }
+
+pub fn bounds_of(pieces: [Segment]) -> Bounds {
+  claim every line: Segment {
+    every piece in pieces {
+      if line.touches(piece) { result.is_near(line) }
+    }
+  }
+
+  var it = Bounds { left: reach, right: -reach, bottom: reach, top: -reach }
+  for piece in pieces {
+    it.left = min(it.left, min(piece.from.x, piece.to.x))
+    it.right = max(it.right, max(piece.from.x, piece.to.x))
+    it.bottom = min(it.bottom, min(piece.from.y, piece.to.y))
+    it.top = max(it.top, max(piece.from.y, piece.to.y))
+  }
+
+  it
+}
+
+pub fn Bounds.is_near(self, line: Segment) -> Bool {
+  spans_overlap(line.from.x, line.to.x, @left, @right)
+    and spans_overlap(line.from.y, line.to.y, @bottom, @top)
+}
+
 fn spans_overlap(a: Int, b: Int, c: Int, d: Int) -> Bool {
   min(a, b) <= max(c, d) and min(c, d) <= max(a, b)
 }
