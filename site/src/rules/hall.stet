@@ -214,6 +214,11 @@ pub fn Plan.position(self, number: Number) -> Position? {
   @positions.first_where(it => it.number == number)
 }
 
+// The plan as it would be if this were its only position. It has none if it had no such number.
+pub fn Plan.alone(self, number: Number) -> Plan {
+  Plan { ..self, positions: @positions.filter(it => it.number == number) }
+}
+
 // Returns the plan with this position in place of the one that has its number.
 pub fn Plan.with_position(self, position: Position) -> Plan {
   positions =

@@ -1,6 +1,6 @@
 // Judges a hall from all of its positions. Each is surveyed alone, and a row's worst verdict
 // stands.
-import ./hall { Hall }
+import ./hall { Plan }
 import ./position { Number }
 import ./survey { Row, survey }
 import ./verdict { Kind, Limits }
@@ -9,9 +9,9 @@ import ./verdict { Kind, Limits }
 pub data Survey { key position: Number, rows: List<Row> }
 
 // These are in order of number.
-pub fn surveys(hall: Hall, limits: Limits) -> List<Survey> {
-  hall.positions_in_order()
-    .map(it => Survey { position: it.number, rows: survey(hall, it, limits) })
+pub fn surveys(plan: Plan, limits: Limits) -> List<Survey> {
+  plan.positions_in_order()
+    .map(it => Survey { position: it.number, rows: survey(plan, it, limits) })
 }
 
 // Each row as it's heard from the position that decides it, so with the verdict that stands.

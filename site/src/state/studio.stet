@@ -5,6 +5,7 @@ import widgets/toasts
 import ../rules/design { Design }
 import ../rules/examples { Example }
 import ../rules/hall { Hall, Plan }
+import ../rules/position { Number }
 import ../rules/ruling
 import ../rules/setting { checked }
 
@@ -26,7 +27,19 @@ pub var draft: Hall? = none
 pub live hall = @draft else @saved.value.hall
 pub live limits = @saved.value.limits
 pub live design = Design { hall: @hall, limits: @limits }
-pub live surveys = ruling.surveys(@hall, @limits)
+
+// Each position is surveyed by itself, so that dragging one costs no more than it would alone.
+helper surveyor(number: Number) {
+  live alone = @hall.alone(number)
+  pub live found = ruling.surveys(@alone, @limits)
+}
+
+live first = surveyor(1)
+live second = surveyor(2)
+live third = surveyor(3)
+live fourth = surveyor(4)
+
+pub live surveys = @first.found + @second.found + @third.found + @fourth.found
 
 // Each row as it's heard from the position that decides it.
 pub live rulings = ruling.rulings(@surveys)

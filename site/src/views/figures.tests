@@ -1,7 +1,6 @@
 import test_tabs { BrowserTab, css }
 import ../pages { open_spoken_from, open_with }
 import ../rules/examples { Example }
-import ../rules/hall { Plan }
 import ../rules/halls { box_with, largest_with_four, panel_at, spoken_from }
 import ../rules/panel { Panel }
 

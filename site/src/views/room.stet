@@ -50,7 +50,13 @@ view Rulers(plan: Plan, frame: Frame) {
 pub view Speaker(place: Point, plan: Plan, frame: Frame, is_chosen: Bool, on.choose) {
   live drop = meters(place.y - stage_height)
 
-  <g class="speaker" class.chosen={is_chosen} role="presentation" transform={frame.figure_at(place)} on.click={on.choose()}>
+  <g
+    class="speaker"
+    class.chosen={is_chosen}
+    role="presentation"
+    transform={frame.figure_at(place)}
+    on.click={on.choose()}
+  >
     if @drop <= 2.0 {
       <circle cx="-0.12" cy="-0.05" r="0.15"/>
       <path
