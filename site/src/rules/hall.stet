@@ -158,6 +158,14 @@ pub fn Plan.flaw(self) -> Flaw? {
 fn Plan.repeats(self, number: Number) -> Bool { @positions.count(it => it.number == number) > 1 }
 
 fn Plan.lowest_off_stage(self) -> Number? {
+  claim every it in @positions {
+    can_speak_at(it.place, self) or (result is some(lowest) and lowest <= it.number)
+  }
+
+  claim if result is some(lowest) {
+    any it in @positions { it.number == lowest and not can_speak_at(it.place, self) }
+  }
+
   @positions.filter(it => not @is_on_stage(it.place)).min_by(it => it.number)?.number
 }
 

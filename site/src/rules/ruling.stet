@@ -1,15 +1,29 @@
 // Judges a hall from all of its positions. Each is surveyed alone, and a row's worst verdict
 // stands.
 import ./hall { Plan }
-import ./position { Number }
+import ./position { Number, Position }
 import ./survey { Row, survey }
 import ./verdict { Kind, Limits }
 
 // What every row hears from one position.
 pub data Survey { key position: Number, rows: List<Row> }
 
+pub spec fn is_survey_of(it: Survey, position: Position, plan: Plan, limits: Limits) -> Bool {
+  it.position == position.number and identical(it.rows, survey(plan, position, limits))
+}
+
 // These are in order of number.
 pub fn surveys(plan: Plan, limits: Limits) -> List<Survey> {
+  claim result.size == plan.positions.size
+  claim every i in 1..result.size { result[i - 1].position <= result[i].position }
+  claim every position in plan.positions {
+    any it in result { is_survey_of(it, position, plan, limits) }
+  }
+
+  claim every it in result {
+    any position in plan.positions { is_survey_of(it, position, plan, limits) }
+  }
+
   plan.positions_in_order()
     .map(it => Survey { position: it.number, rows: survey(plan, it, limits) })
 }
@@ -19,7 +33,8 @@ pub fn rulings(all: [Survey]) -> List<Row> {
   require all.size >= 1, every it in all { it.rows.size == all[0].rows.size }
   claim result.size == all[0].rows.size
   claim every i, ruling in result {
-    any it in all { it.rows[i] == ruling } and every it in all { prevails(ruling, it.rows[i]) }
+    any it in all { identical(it.rows[i], ruling) }
+      and every it in all { prevails(ruling, it.rows[i]) }
   }
 
   List.filled_by(all[0].rows.size, i => {
@@ -49,5 +64,30 @@ fn precedence(row: Row) -> (Int, Int, Int) {
     :echo(_, strongest) => (0, -strongest.level.units, row.position)
     :nothing => (1, 0, row.position)
     :helped(strongest) => (2, strongest.level.units, row.position)
+  }
+}
+
+spec fn badness(kind: Kind) -> Int {
+  match kind {
+    :helped => 0
+    :nothing => 1
+    :echo => 2
+  }
+}
+
+// The harm to rule out is a row that passes although one position fails it. Whatever other
+// positions are added, and wherever they come in the order, no row's verdict gets better.
+pub proof fn another_position_never_improves_a_row(some_of: [Survey], all: [Survey]) {
+  require some_of.size >= 1, every it in all { it.rows.size == all[0].rows.size }
+  require every it in some_of {
+    any other in all { identical(it, other) }
+  }
+
+  claim if rulings(some_of) returns before {
+    if rulings(all) returns after {
+      every i, row in after {
+        badness(row.verdict.kind()) >= badness(before[i].verdict.kind())
+      }
+    }
   }
 }

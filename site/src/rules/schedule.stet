@@ -9,6 +9,7 @@ import ./reflection { Reflection }
 import ./ruling { Survey }
 import ./segment { Point, Segment }
 import ./surface { Surface }
+import ./survey { Row }
 import ./vector { Meters, in_meters }
 import ./verdict { Limits, echoes, helps }
 
@@ -149,19 +150,19 @@ fn rows_served_by(
 ) -> List<Int> {
   claim lists(result, service, surface, surveys, limits)
 
-  var numbers = Set<Int>()
-  for it in surveys {
-    for row in it.rows {
-      is_served = row.heard.any(path => match service {
-        :help => limits.effect_of(path) == :helpful and path.strikes(surface)
-        :echo => limits.effect_of(path) == :echo and path.culprit() == surface
-      })
+  numbers = surveys.flat_map(
+    it => it.rows.filter(row => is_served_by(surface, service, row, limits)).map(row => row.number)
+  )
+  Set.of(numbers).keys().sorted()
+}
 
-      if is_served { numbers.add(row.number) }
-    }
-  }
+fn is_served_by(surface: Surface, service: Service, row: Row, limits: Limits) -> Bool {
+  claim result == any path in row.heard { serves(service, surface, path, limits) }
 
-  numbers.keys().sorted()
+  row.heard.any(path => match service {
+    :help => limits.effect_of(path) == :helpful and path.strikes(surface)
+    :echo => limits.effect_of(path) == :echo and path.culprit() == surface
+  })
 }
 
 // Writes ascending numbers as in "1–3, 7".

@@ -44,7 +44,9 @@ pub fn bounds_of(pieces: [Segment]) -> Bounds {
   }
 
   var it = Bounds { left: reach, right: -reach, bottom: reach, top: -reach }
-  for piece in pieces {
+  for at, piece in pieces {
+    invariant every earlier in pieces[..at] { it.holds(earlier.from) and it.holds(earlier.to) }
+
     it.left = min(it.left, min(piece.from.x, piece.to.x))
     it.right = max(it.right, max(piece.from.x, piece.to.x))
     it.bottom = min(it.bottom, min(piece.from.y, piece.to.y))
@@ -52,6 +54,10 @@ pub fn bounds_of(pieces: [Segment]) -> Bounds {
   }
 
   it
+}
+
+spec fn Bounds.holds(self, point: Point) -> Bool {
+  @left <= point.x <= @right and @bottom <= point.y <= @top
 }
 
 pub fn Bounds.is_near(self, line: Segment) -> Bool {

@@ -22,6 +22,13 @@ pub fn free_number(plan: Plan) -> Number? {
 
 // The position to add after the one that stands here. This is none if there's no number for it.
 pub fn next_position(hall: Hall, from: Point) -> Position? {
+  claim (result is none) == (free_number(hall) is none)
+  claim if result is some(it) {
+    it.number == free_number(hall)
+      and it.place.y == from.y
+      and it.place.x == min(from.x + 1000, hall.seating.first_row - 2000)
+  }
+
   number = try free_number(hall)
   Position { number, place: Point { ..from, x: min(from.x + stride, hall.seating.stage_edge()) } }
 }

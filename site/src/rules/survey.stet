@@ -157,3 +157,17 @@ fn listen(
     blocked,
   }
 }
+
+// The harm to rule out is one position that changes what's heard from another.
+pub proof fn other_positions_change_nothing(
+  plan: Plan,
+  others: List<Position>,
+  position: Position,
+  limits: Limits,
+) {
+  claim if survey(plan, position, limits) returns rows {
+    if survey(Plan { ..plan, positions: others }, position, limits) returns same {
+      identical(rows, same)
+    }
+  }
+}

@@ -34,30 +34,55 @@ spec fn is_listed(row: Row, surface: Surface, position: Number, all: [Warning]) 
   }
 }
 
+// A warning lists just the rows that hear its surface's echo from its own position.
+spec fn is_earned(it: Warning, surveys: [Survey], limits: Limits) -> Bool {
+  it.rows.size > 0 and any own in surveys {
+    own.position == it.position and lists_echoes(it.rows, it.surface, own.rows, limits)
+  }
+}
+
+// Every row that hears this surface's echo from any position is listed under the two.
+spec fn lists_all(surface: Surface, surveys: [Survey], limits: Limits, all: [Warning]) -> Bool {
+  every own in surveys {
+    every row in own.rows {
+      if hears_echo_from(surface, row, limits) { is_listed(row, surface, own.position, all) }
+    }
+  }
+}
+
 // These are in order of surface, and then in the order of the surveys.
 pub fn warnings(plan: Plan, surveys: [Survey], limits: Limits) -> List<Warning> {
-  claim every it in result {
-    it.rows.size > 0 and any own in surveys {
-      own.position == it.position and lists_echoes(it.rows, it.surface, own.rows, limits)
-    }
+  claim every it in result { is_earned(it, surveys, limits) }
+  claim every surface: Surface {
+    if reflects_in(surface, plan) { lists_all(surface, surveys, limits, result) }
   }
 
-  claim every own in surveys {
-    every row in own.rows {
-      every surface: Surface {
-        if reflects_in(surface, plan) and hears_echo_from(surface, row, limits) {
-          is_listed(row, surface, own.position, result)
-        }
-      }
-    }
+  surfaces = reflectors(plan).map(it => it.surface)
+  prove every surface: Surface {
+    if reflects_in(surface, plan) { surfaces.has(surface) }
   }
 
-  reflectors(plan)
-    .flat_map(it => surveys.map(own => Warning {
-      surface: it.surface,
+  var all = List<Warning>()
+  for at, surface in surfaces {
+    invariant every it in all { is_earned(it, surveys, limits) }
+    invariant every earlier in surfaces[..at] { lists_all(earlier, surveys, limits, all) }
+
+    all.append(warnings_about(surface, surveys, limits))
+  }
+
+  all
+}
+
+fn warnings_about(surface: Surface, surveys: [Survey], limits: Limits) -> List<Warning> {
+  claim every it in result { is_earned(it, surveys, limits) }
+  claim lists_all(surface, surveys, limits, result)
+
+  surveys
+    .map(own => Warning {
+      surface,
       position: own.position,
-      rows: rows_echoed_by(it.surface, own.rows, limits),
-    }))
+      rows: rows_echoed_by(surface, own.rows, limits),
+    })
     .filter(warning => not warning.rows.is_empty())
 }
 
@@ -71,6 +96,41 @@ pub proof fn warnings_match_verdicts(hall: Hall, limits: Limits) {
         every row in rows { agrees(row, all) }
       }
     }
+  }
+
+  surveys = ruling.surveys(hall, limits)
+  rows = rulings(surveys)
+  all = warnings(hall, surveys, limits)
+  prove every own in surveys { is_well_judged(own, hall, limits) }
+  prove every i, row in rows { agrees(row, all) } by {
+    prove row.number == i + 1
+    if row.verdict is :echo(culprit, _) {
+      // The strongest echo is one that the row hears, from a surface that the hall has.
+      prove hears_echo_from(culprit, row, limits) and reflects_in(culprit, hall)
+    } else {
+      // An echo from any position would have decided the row.
+      prove every own in surveys { own.rows[i].verdict is not :echo(_, _) }
+      prove every warning in all { not warning.rows.has(row.number) } by {
+        prove every own in surveys {
+          if lists_echoes(warning.rows, warning.surface, own.rows, limits) {
+            not warning.rows.has(i + 1)
+          }
+        } by {
+          if lists_echoes(warning.rows, warning.surface, own.rows, limits) {
+            is_left_out(warning, own.rows, i, limits)
+          }
+        }
+      }
+    }
+  }
+}
+
+spec fn is_well_judged(own: Survey, plan: Plan, limits: Limits) -> Bool {
+  own.rows.size == plan.seating.rows and every i, row in own.rows {
+    row.number == i + 1
+      and row.position == own.position
+      and is_fair(row.verdict, row.heard, limits)
+      and if row.verdict is :echo(culprit, _) { reflects_in(culprit, plan) }
   }
 }
 
