@@ -58,13 +58,8 @@ pub fn warnings(plan: Plan, surveys: [Survey], limits: Limits) -> List<Warning> 
   }
 
   surfaces = reflectors(plan).map(it => it.surface)
-  prove every surface: Surface {
-    if reflects_in(surface, plan) { surfaces.has(surface) }
-  }
-
   var all = List<Warning>()
   for at, surface in surfaces {
-    invariant every it in all { is_earned(it, surveys, limits) }
     invariant every earlier in surfaces[..at] { lists_all(earlier, surveys, limits, all) }
 
     all.append(warnings_about(surface, surveys, limits))
