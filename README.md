@@ -10,10 +10,11 @@ Bend the panels of a lecture hall's ceiling, and see which rows get helpful earl
 ## Using it
 
 - **Drag** a panel, its ends or its bulge, the speaker, or the slope of the seats. The arrow keys move a handle too, Escape abandons a drag, and every figure can be typed.
+- **Add positions** for the speaker, up to four, to judge one ceiling from wherever people speak. Click one or its number to choose it. A grid shows each position's own verdict in each row.
 - **Click a seat** for its paths, its arrival chart, and the reflections that were blocked and by what. **Listen** plays a tap as that row hears it, and **Aim at row** tilts a panel toward it. The page says if the reflection still doesn't get there, as when it's blocked, or a panel under 1 m can't be aimed finely enough in whole centimeters.
 - **Enter the limits** for a helpful reflection and for an echo, each as a delay and a strength.
 - **Watch a clap** spread through the hall in slow motion.
-- **Take away** the hanging heights on paper or as CSV. The design is kept in the browser, and can be saved to a file.
+- **Take away** the hanging heights on paper or as CSV. The paper also has the grid, and all that it takes to enter the design again. The design is kept in the browser, and can be saved to a file.
 - **Go back** to a design of your own that an example or a file replaced, under Examples. Those stay until the browser's data is cleared. Undo lasts only until a reload, or a change in another tab.
 
 ## The rules
@@ -32,6 +33,10 @@ Bend the panels of a lecture hall's ceiling, and see which rows get helpful earl
 The smaller rules, and the limits:
 
 - Panels are circular arcs that reflect from both faces. A hall has up to 8 of them and 30 rows. They can't cross each other, the walls or the roof. They may overlap. One with 0.00 to 2.39 m of headroom is allowed, and marked "Too low to walk under". A new panel goes where it has headroom, if there's such a place.
+- "Add position" takes the lowest free number, and stands 1 m nearer the seats than the chosen position, or at the stage's edge. "Remove position" chooses the lowest that's left, and so does any other change that takes the chosen one away. A refusal names the lowest position that would be out of range.
+- Pressing or moving a position's handle chooses it, but passing it with Tab doesn't. Where positions coincide, their handle moves the chosen one, and each can be dragged by its number. A lone position keeps its number, which isn't shown in the drawing.
+- The chosen row's heading, and the sentence under it, are about the deciding position. A second heading names the position that the chart and the table are for. Previous row, Next row and their keys choose the deciding position too.
+- A file may list its positions in any order. A page from before there were positions can't open what this one saves.
 - A panel that lies right on a wall, the roof or the floor is in front of it, so it takes over the reflections there.
 - At the edge of a step or the stage, headroom is measured from the upper level. So a panel can lie on a tread, but one that's flat against a riser is sunk.
 - A drag is one change, so a sunk panel can be lifted out and put back before it's let go. An entry that would sink a panel and break another rule too is told of the other rule, unless that's only to stay inside the hall.
@@ -43,20 +48,22 @@ The smaller rules, and the limits:
 
 ## What's proved
 
-These hold for every hall, in the code under site/src/rules. Each is about a call that returns, so none rules out a panic.
+These hold for every hall, and from each of its positions, in the code under site/src/rules. Each is about a call that returns, so none rules out a panic.
 
 - **Nothing stands in the way of the legs that are drawn for a counted reflection.** They run from the speaker to that row's ear, and none touches a wall, the roof, the floor or the outline of any panel. They turn 5 mm short of a surface, and at least 1 mm in from its ends, and neither another panel nor the floor is in that gap (survey, obstruction). The sound's own path is a few millimeters from them, and isn't proved to be clear.
 - **The test for touching is exact.** It says yes just when two segments share a point (segment). The walls, the roof and the floor join up, and each ear is 1.2 m above its own step of that floor (surface, seating).
 - **No path that's found is lost.** Both walls, the roof and every panel go into the search with their own shape and finish, and every route of one or two bounces is set up. Each path that it finds is counted if it's clear, and is otherwise listed as blocked, by a surface that's in its way (surface, fan, survey). Whether the search finds them all is only tested.
 - **The way around a square corner is found once.** Where a level surface touches an upright one, their two routes never both give a row a path. One of them does if the speaker and the ear are in line with the corner, between the two surfaces (corner, fan). Telling which surfaces make a corner, and that its path isn't then taken for blocked, are only tested.
 - **A bounce is placed from the shape of the surface that it names,** or 1 mm along it, to be out of a corner. The legs turn on the speaker's side of the first surface, and the ear's side of the second. The delay is the detour by way of those same bounces, at 343 m/s (acoustics, survey). That a bounce is really on the surface, between its ends and where the angles are equal, is only tested.
-- **Each row has one verdict,** the one that rule 2 gives for the reflections counted there and their delays and strengths. More reflections or stricter echo limits never clear an echo (survey, verdict).
-- **An echo names a surface** that the hall has, on the path of the row's strongest echo. The row is listed in the echo warnings under that surface. A warning lists just the rows that hear an echo which is blamed on its surface, so never a row with another verdict (verdict, warning).
+- **Each row has one verdict from each position,** the one that rule 2 gives for the reflections counted there and their delays and strengths. More reflections or stricter echo limits never clear an echo (survey, verdict).
+- **A position gives what it would give alone.** Whatever the other positions are, each row has the same reflections, blocked paths and verdict from it (survey).
+- **The verdict that stands is the deciding position's,** by rule 8, and judging from more positions never improves it. Every position of a hall is surveyed (ruling). The page surveys them one at a time and joins the answers, and that joining is only tested.
+- **An echo names a surface** that the hall has, on the path of the row's strongest echo. The row is listed in the echo warnings under that surface and the deciding position. A warning lists just the rows that hear an echo from its position which is blamed on its surface, so never a row with another verdict, and no such row is left out (verdict, warning). The order of the warnings is only tested.
 - **A row says that its direct sound is blocked** exactly when it is, and names something that's in the way (survey).
-- **Every panel is in the hanging schedule.** Its ends and its middle are listed to the nearest centimeter, and each height and its rod add up to the roof's height as that's shown. It's marked as sunk just when its listed headroom is below 0.00 m, and as too low just when that's 0.00 to 2.39 m. It lists just the rows that it sends a helpful reflection to, and those with an echo that's blamed on it (schedule). Working out the middle and the headroom is only tested.
+- **Every panel is in the hanging schedule.** Its ends and its middle are listed to the nearest centimeter, and each height and its rod add up to the roof's height as that's shown. It's marked as sunk just when its listed headroom is below 0.00 m, and as too low just when that's 0.00 to 2.39 m. It lists just the rows that it sends a helpful reflection to, and those with an echo that's blamed on it, from any position (schedule). Working out the middle and the headroom is only tested.
 - **A rod is marked exactly when it touches the outline of another panel,** and it does touch the one that's named (schedule). That this is the lowest is only tested.
 - **No entry, drag, arrow key or new panel sinks a panel,** by the same headroom that the schedule lists (setting, handle, rigging). The check that entries and aims go through refuses a plan just when it doesn't fit together or would sink one (setting). That the page uses these, and that a drag goes all the way to the floor, are only tested.
-- **A hall is accepted exactly when its parts fit together:** the seats and the speaker are in range, and the panels have different letters, a size and a bulge that are allowed, and outlines that stay within the walls and the roof and don't touch (hall). A sunk panel is no bar to that, so such a design opens.
+- **A hall is accepted exactly when its parts fit together:** the seats are in range, there are one to four positions that have different numbers and are in range, and the panels have different letters, a size and a bulge that are allowed, and outlines that stay within the walls and the roof and don't touch (hall). A sunk panel is no bar to that, so such a design opens.
 
 Those last two are checks that are made at run time: the first on every such change, and the second whenever a hall is changed or opened.
 
@@ -68,13 +75,18 @@ A slow ray tracer, with geometry of its own, works out whole halls separately: t
 - **The outlines that block sound.** A curved panel's runs from end to end, within 3 mm of its arc. So a path that clears or clips an edge by a few millimeters may be judged either way.
 - **Strengths,** including what each finish does to them, against the tracer and figures worked out by hand. Delays are compared in the same way, and with the length of the legs that were checked.
 - **Which of two surfaces is blamed** for an echo, including in every kind of square corner, and that the first of several obstacles is the one that's named.
+- **Adding, removing, moving and choosing positions,** and that a design from before there were positions opens from a file, from the browser's storage and from the earlier designs.
 - **Dragging, adding and aiming panels, and the clap,** whose every flight is compared with the tracer.
 - **A panel's middle and its headroom,** and which panel a rod meets first. Those last two are compared with a plumb line. Also which panel a refusal names, the CSV's text, and how row numbers are written as runs.
 - **All that the page shows and does.** Page tests read back the drawing, charts, tables, warnings and files, including every row of two crowded halls under unusual limits. They try crowded handles, interrupted drags, refused entries, damaged files and storage, and a second tab that's awake or frozen. They check that the print styles fit the paper's width. No test hears the sound, breaks the printout into pages or kills the browser.
 
+## Speed
+
+These are frames of a drag with four positions, in Chromium with no GPU. In the finished example one takes about 24 ms. In the largest hall, with 30 rows and 8 deeply curved panels, dragging a position takes about 45 ms, as any drag there does with one position. Dragging a panel there takes about 75 ms, since all four are surveyed again.
+
 ## The code
 
-- site/src/rules has the geometry, the acoustics and the verdicts, with no vars or views. `fan` proposes paths in floating point, with `corner` for those around a square corner, `obstruction` decides in whole millimeters, and `survey` joins them. `floor` has headroom, and the rule against sinking a panel. tracer.tests is the model that they're compared with, and has to stay apart from their code.
+- site/src/rules has the geometry, the acoustics and the verdicts, with no vars or views. `fan` proposes paths in floating point, with `corner` for those around a square corner, `obstruction` decides in whole millimeters, and `survey` joins them for one position. `ruling` takes the worst of the positions. `floor` has headroom, and the rule against sinking a panel. tracer.tests is the model that they're compared with, and has to stay apart from their code.
 - site/src/state has the design, its history, the designs that were set aside, the selection and the drag.
 - site/src/views draws them.
 
