@@ -280,6 +280,10 @@ test "positions that coincide each show a number that chooses them, and the chos
   expect tab.is_disabled("Undo")
   drag_along(tab, 5000, 2000)
   expect places(tab).map(it => it.1) == [5000, 2000, 5000, 5000]
+
+  // The others can be dragged by their numbers.
+  tab.drag(tag(4), tag(2))
+  expect places(tab)[3].1 < 2000 and places(tab)[..3].map(it => it.1) == [5000, 2000, 5000]
 }
 
 test "a click on a speaker's figure chooses its position, and the rays and the clap start there" {
