@@ -10,6 +10,7 @@ Bend the panels of a lecture hall's ceiling, and see which rows get helpful earl
 ## Using it
 
 - **Drag** a panel, its ends or its bulge, the speaker, or the slope of the seats. The arrow keys move a handle too, Escape abandons a drag, and every figure can be typed.
+- **Name a panel** as the architect's drawings do, and the page, the paper and the CSV call it that.
 - **Add positions** for the speaker, up to four, to judge one ceiling from wherever people speak. Click one or its number to choose it. A grid shows each position's own verdict in each row.
 - **Click a seat** for its paths, its arrival chart, and the reflections that were blocked and by what. **Listen** plays a tap as that row hears it, and **Aim at row** tilts a panel toward it. The page says if the reflection still doesn't get there, as when it's blocked, or a panel under 1 m can't be aimed finely enough in whole centimeters.
 - **Enter the limits** for a helpful reflection and for an echo, each as a delay and a strength.
@@ -29,6 +30,8 @@ Bend the panels of a lecture hall's ceiling, and see which rows get helpful earl
 8. A row's one verdict is the worst that any position gives it, so adding a position never improves it. The position with the strongest echo **decides**, or else the lowest-numbered that gives nothing, or else the one whose strongest help is weakest. Strengths are compared as shown, and ties go to the lowest number. "Helps rows" and "Echoes in rows" list a row if any position earns it.
 9. One position is **chosen**, which isn't a step for Undo. The rays, the chosen row's chart and table, Listen, the clap, Aim at row and the speaker's two fields use it. Choosing a row chooses its deciding position too.
 10. Positions are kept, saved, set aside and undone with the design. A design from before there were positions opens as position 1, with the same answers. A file with none, over four, a repeated number or one out of range is refused. With one position there's no grid, and no verdict, warning or refusal names it.
+11. A panel may have a **name** of up to 24 characters, counted after the spaces at either end are dropped and each run of them inside becomes one. A longer one is refused, and the old name stays. The name stands wherever "Panel B" would. The drawing and the buttons that choose a panel keep its letter, and the hanging heights and the printed design have both, as in "R2 (B)". The CSV has the letter in its first column and the name in its last. A long name wraps, and isn't cut off.
+12. Naming a panel changes no reflection, figure or verdict. Names are kept, saved, set aside and undone with the design, and a file with one that's too long is refused. New panels, the examples and designs from before there were names have none.
 
 The smaller rules, and the limits:
 
@@ -37,6 +40,9 @@ The smaller rules, and the limits:
 - Pressing or moving a position's handle chooses it, but passing it with Tab doesn't. Where positions coincide, their handle moves the chosen one, and each can be dragged by its number. A lone position keeps its number, which isn't shown in the drawing.
 - The chosen row's heading, and the sentence under it, are about the deciding position. A second heading names the position that the chart and the table are for. Previous row, Next row and their keys choose the deciding position too.
 - A file may list its positions in any order. A page from before there were positions can't open what this one saves.
+- A name's characters are those that a person sees, so a letter with its accent is one, however it's encoded. Tabs and no-break spaces count as spaces, and a name in a file is tidied like one that's typed. Two panels may have the same name.
+- In the CSV, a name that a spreadsheet would run as a formula or change as a number, such as `=A1` or `007`, has a ' before it.
+- A page from before there were names opens what this one saves, but drops the names.
 - A panel that lies right on a wall, the roof or the floor is in front of it, so it takes over the reflections there.
 - At the edge of a step or the stage, headroom is measured from the upper level. So a panel can lie on a tread, but one that's flat against a riser is sunk.
 - A drag is one change, so a sunk panel can be lifted out and put back before it's let go. An entry that would sink a panel and break another rule too is told of the other rule, unless that's only to stay inside the hall.
