@@ -18,8 +18,10 @@ const sample = """
   "seating":\{"rows":4,"first_row":7000,"spacing":1050,"rise":220},
   "positions":[\{"number":1,"place":\{"x":3000,"y":2250}},\{"number":3,"place":\{"x":5000,"y":1600}}],
   "panels":[
-  \{"letter":"a","front":\{"x":1500,"y":5000},"rear":\{"x":5000,"y":6300},"bulge":60,"finish":"timber"},
-  \{"letter":"c","front":\{"x":11000,"y":7800},"rear":\{"x":14500,"y":7600},"bulge":0,"finish":"absorber"}],
+  \{"letter":"a","front":\{"x":1500,"y":5000},"rear":\{"x":5000,"y":6300},"bulge":60,"finish":"timber",
+  "name":"Bühne"},
+  \{"letter":"c","front":\{"x":11000,"y":7800},"rear":\{"x":14500,"y":7600},"bulge":0,"finish":"absorber",
+  "name":""}],
   "front_wall":"timber","roof":"plaster","rear_wall":"perforated"},
   "limits":\{"helpful_within":25.5,"helpful_from":-8.0,"echo_after":50.0,"echo_from":-14.0}}
   """
@@ -27,6 +29,19 @@ const sample = """
 test "a saved file opens, and is written back as it was" {
   expect json.encode(json.decode<Design>(sample)) == sample.replace("\n", "")
   expect study(sample)?.lines().size == 7
+}
+
+test "a file from before there were names opens with none, and loses nothing" {
+  line = sample.replace("\n", "")
+  earlier = line.replace(`,"name":"Bühne"`, "").replace(`,"name":""`, "")
+  expect not earlier.contains("name")
+  expect json.encode(json.decode<Design>(earlier)) == line.replace("Bühne", "")
+}
+
+test "a name in a file is tidied, and the file is refused if one is too long" {
+  untidy = sample.replace("Bühne", " Reflector  over  the  stage ")
+  expect "{json.decode<Design>(untidy).hall.panels[0].name}" == "Reflector over the stage"
+  expect study(sample.replace("Bühne", "Reflector above the stage")) is none
 }
 
 // The same file as it was written when there was one speaker.
@@ -42,7 +57,7 @@ const earlier_sample = """
 
 test "a file with one speaker opens as position 1, and loses nothing" {
   expected = sample.replace(`,{"number":3,"place":{"x":5000,"y":1600}}`, "").replace("\n", "")
-  expect json.encode(json.decode<Design>(earlier_sample)) == expected
+  expect json.encode(json.decode<Design>(earlier_sample)) == expected.replace("Bühne", "")
 }
 
 // Whether the sample opens with these positions, each as its number and how far along it is.

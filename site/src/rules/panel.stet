@@ -1,5 +1,6 @@
 import json { Json }
 import ./arc { Arc }
+import ./name { Name, no_name }
 import ./segment { Coordinate, Point, Segment, chain }
 import ./vector { Vector, meters, millimeters }
 
@@ -29,11 +30,12 @@ pub data Panel {
   rear: Point,
   bulge: Coordinate = 0,
   finish: Finish = :timber,
+  name: Name = no_name,
 }
 
 pub Panel is Json
 
-pub fn Panel.name(self) -> Text { "Panel {@letter.capital()}" }
+pub fn Panel.label(self) -> Text { "Panel {@letter.capital()}" }
 
 pub fn Panel.arc(self) -> Arc {
   Arc(Vector.of(@front), Vector.of(@rear), bulge: meters(@bulge))

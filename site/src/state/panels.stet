@@ -27,7 +27,7 @@ pub fn aim(panel: Panel) {
   }
 
   toasts.show(
-    "{panel.name()} is tilted toward row {selection.row.number}, but its reflection doesn't get there.",
+    "{panel.label()} is tilted toward row {selection.row.number}, but its reflection doesn't get there.",
     kind: :warning,
   )
 }

@@ -54,7 +54,7 @@ view Panels() {
   <div class="letters" role="group" aria-label="Panels">
     for panel in studio.hall.panels {
       <button
-        aria-label={panel.name()}
+        aria-label={panel.label()}
         aria-pressed={panel.letter == selection.panel?.letter}
         on.click={selection.choose_panel(panel.letter)}
       >
@@ -93,7 +93,7 @@ view PanelButtons(panel: Panel) {
     <button on.click={panels.aim(panel)}>
       <Icon name={icons.crosshair}/>"Aim at row {selection.row.number}"
     </button>
-    <button class="ghost end" aria-label="Remove {panel.name()}" on.click={panels.remove(panel)}>
+    <button class="ghost end" aria-label="Remove {panel.label()}" on.click={panels.remove(panel)}>
       <Icon name={icons.trash_2}/>"Remove"
     </button>
   </div>
