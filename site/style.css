@@ -217,6 +217,7 @@ hgroup p { margin: 0 }
 .inspector label { font-size: 0.85rem; gap: 0.15rem; min-width: 0 }
 .inspector :is(input, select) { width: 100%; min-width: 0; font-variant-numeric: tabular-nums }
 .fields { display: grid; gap: 0.55rem 0.7rem; grid-template-columns: 1fr 1fr }
+.fields .name { grid-column: 1 / -1 }
 .hint { margin: 0; color: var(--muted-foreground); font-size: 0.85rem }
 
 .warning-line { display: flex; gap: 0.5rem; align-items: start; justify-content: start; text-align: start; white-space: normal }

@@ -1,5 +1,6 @@
 // A hall in side view, and what makes one fit to study. Lengths are in millimeters.
 import json { Json }
+import ./name { Name }
 import ./panel { Finish, Letter, Panel, longest, shortest }
 import ./position { Number, Position }
 import ./seating { Seating, stage_height }
@@ -210,6 +211,11 @@ pub fn Plan.panel(self, letter: Letter) -> Panel? {
 // Returns the plan with this panel in place of the one that has its letter.
 pub fn Plan.with_panel(self, panel: Panel) -> Plan {
   panels = @panels.map(other => if other.letter == panel.letter { panel } else { other })
+  Plan { ..self, panels }
+}
+
+pub fn Plan.with_name(self, letter: Letter, name: Name) -> Plan {
+  panels = @panels.map(panel => if panel.letter == letter { Panel { ..panel, name } } else { panel })
   Plan { ..self, panels }
 }
 

@@ -14,6 +14,7 @@ const entries: List<(Setting, Text)> = [
   (:rise, "0.15"), (:speaker_x(1), "2.35"), (:speaker_y(1), "2.45"), (:front_x(:b), "7.10"),
   (:front_y(:b), "6.05"), (:rear_x(:b), "9.30"), (:rear_y(:b), "6.70"), (:bulge(:b), "-0.20"),
   (:helpful_within, "25.5"), (:helpful_from, "-5.0"), (:echo_after, "60.0"), (:echo_from, "-11.5"),
+  (:panel_name(:b), "R2"),
 ]
 
 test "each setting reads back as it was entered, and changes no other" {
@@ -37,6 +38,7 @@ test "an entry that can't be used is refused with a reason" {
   expect reason(:length, "12") == "The last row has to be at least 0.5 m from the rear wall."
   expect reason(:rows, "7.5") == "A hall has 2 to 30 whole rows."
   expect reason(:height, "6.1") == "Panel B has to stay inside the hall."
+  expect reason(:panel_name(:a), "W".repeat(25)) == "A name has at most 24 characters."
   expect reason(:echo_after, "29.9") == "Echoes can't begin before helpful reflections end."
   expect reason(:echo_after, "30") == "accepted"
 }

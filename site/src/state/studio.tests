@@ -35,13 +35,28 @@ test "a tab that slept through another's work doesn't save over it" {
   expect pages.saved(tab).hall.panels[0].front.y == 7000
 }
 
-type Step = nudge | enter | finish | add | remove | aim | add_position | example | undo | redo
+type Step =
+  | nudge
+  | enter
+  | rename
+  | finish
+  | add
+  | remove
+  | aim
+  | add_position
+  | example
+  | undo
+  | redo
 
 fn perform(tab: BrowserTab, step: Step) {
   match step {
     :nudge => tab.press_in("Move Panel A", "left")
     :enter => {
       tab.type("Echo after", "60")
+      tab.press("enter")
+    }
+    :rename => {
+      tab.type("Name", "R2")
       tab.press("enter")
     }
     :finish => tab.type("Finish", "Plaster")

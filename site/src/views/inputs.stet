@@ -19,13 +19,15 @@ pub view Fields(settings: [Setting], children: view()) {
 
 view Field(setting: Setting) {
   text = setting.text_in(studio.design) else return
+  is_name = setting is :panel_name(_)
 
-  <label>
+  <label class.name={is_name}>
     {setting.label}
     <span class="input">
       <input
-        type="number"
-        step={setting.step()}
+        type={if is_name { "text" } else { "number" }}
+        step={if is_name { none } else { setting.step() }}
+        autocapitalize="off"
         aria-label={setting.label}
         value={text}
         on.change={entries.enter(setting, value)}

@@ -4,7 +4,7 @@ import widgets/tabs
 import ../rules/hall { Plan }
 import ../rules/panel { Panel }
 import ../rules/rigging { free_letter }
-import ../rules/setting { settings_of }
+import ../rules/setting { Setting, settings_of }
 import ../state/panels
 import ../state/selection
 import ../state/studio
@@ -79,7 +79,7 @@ view Panels() {
 }
 
 view PanelFields(panel: Panel) {
-  <Fields settings={settings_of(panel.letter)}>
+  <Fields settings={[Setting.panel_name(panel.letter)] + settings_of(panel.letter)}>
     <FinishField
       label="Finish"
       finish={panel.finish}
