@@ -1,3 +1,4 @@
+import ./halls { unnamed }
 import ./arc { Arc }
 import ./panel { Finish }
 import ./surface { Reflector }
@@ -55,7 +56,7 @@ test "two bounces add up their losses, and the wall is blamed and not the ceilin
   bounces = [Bounce { reflector: roof, offset: 8.0 }, Bounce { reflector: wall, offset: -3.25 }]
   found = measure(Point { x: 2000, y: 2000 }, bounces, Point { x: 6000, y: 2000 })
   expect (found.delay, found.level) == (88.0, -22.8)
-  expect found.route() == "Roof → Rear wall" and found.culprit() == :rear_wall
+  expect found.route(unnamed) == "Roof → Rear wall" and found.culprit() == :rear_wall
 
   backward = Reflection {
     ..found,

@@ -1,7 +1,7 @@
 // A hall in side view, and what makes one fit to study. Lengths are in millimeters.
 import json { Json }
 import ./name { Name }
-import ./panel { Finish, Letter, Panel, longest, shortest }
+import ./panel { Finish, Letter, Names, Panel, longest, shortest }
 import ./position { Number, Position }
 import ./seating { Seating, stage_height }
 import ./segment { Point, Segment, chains_touch }
@@ -78,7 +78,7 @@ pub type Flaw =
 
 const speaking_range = "over the stage, at least 1 m above it and 0.5 m from the wall and the roof"
 
-pub fn Flaw.explanation(self) -> Text {
+pub fn Flaw.explanation(self, names: Names) -> Text {
   match self {
     :seats_too_long => "The last row has to be at least 0.5 m from the rear wall."
     :seats_too_high => "The last row needs 2.4 m of headroom under the roof."
@@ -86,11 +86,11 @@ pub fn Flaw.explanation(self) -> Text {
     :speaker_off_stage => "The speaker has to be {speaking_range}."
     :position_off_stage(number) => "Position {number} has to be {speaking_range}."
     :letter_repeated(letter) => "There can only be one Panel {letter.capital()}."
-    :wrong_size(letter) => "Panel {letter.capital()} has to be 0.5 to 12 m long."
-    :reversed(letter) => "The front end of Panel {letter.capital()} can't be behind its rear end."
-    :too_bent(letter) => "Panel {letter.capital()} can bulge by at most a quarter of its length."
-    :outside(letter) => "Panel {letter.capital()} has to stay inside the hall."
-    :crossed(one, other) => "Panel {one.capital()} can't pass through Panel {other.capital()}."
+    :wrong_size(letter) => "{names.label(letter)} has to be 0.5 to 12 m long."
+    :reversed(letter) => "The front end of {names.label(letter)} can't be behind its rear end."
+    :too_bent(letter) => "{names.label(letter)} can bulge by at most a quarter of its length."
+    :outside(letter) => "{names.label(letter)} has to stay inside the hall."
+    :crossed(one, other) => "{names.label(one)} can't pass through {names.label(other)}."
   }
 }
 

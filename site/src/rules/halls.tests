@@ -2,12 +2,14 @@
 import random
 import ./examples { Example }
 import ./hall { Hall, Plan }
-import ./panel { Finish, Letter, Panel }
+import ./panel { Finish, Letter, Names, Panel }
 import ./position { Position }
 import ./seating { Seating }
 import ./segment { Point }
 import ./survey { Row, survey }
 import ./verdict { Limits }
+
+pub const unnamed = Names([])
 
 // The positions of a hall that has just one.
 pub fn only(speaker: Point) -> List<Position> { [Position { number: 1, place: speaker }] }

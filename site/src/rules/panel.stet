@@ -35,7 +35,23 @@ pub data Panel {
 
 pub Panel is Json
 
-pub fn Panel.label(self) -> Text { "Panel {@letter.capital()}" }
+// What the page calls the panel.
+pub fn Panel.label(self) -> Text { label_for(@letter, @name) }
+
+fn label_for(letter: Letter, name: Name) -> Text {
+  if name == no_name { "Panel {letter.capital()}" } else { "{name}" }
+}
+
+// The names of a hall's panels, for wording whatever knows a panel only by its letter.
+pub type Names { by_letter: Map<Letter, Name> }
+
+pub fn Names.new(panels: [Panel]) -> Names {
+  Names { by_letter: Map.of(panels, panel => (panel.letter, panel.name)) }
+}
+
+pub fn Names.label(self, letter: Letter) -> Text {
+  label_for(letter, @by_letter.get(letter) else no_name)
+}
 
 pub fn Panel.arc(self) -> Arc {
   Arc(Vector.of(@front), Vector.of(@rear), bulge: meters(@bulge))

@@ -1,5 +1,6 @@
 // One path from the speaker to an ear, and how it sounds beside the direct sound.
 import ./arc { Stance }
+import ./panel { Names }
 import ./segment { Point, Segment, chain }
 import ./surface { Surface }
 import ./vector { Vector }
@@ -44,8 +45,8 @@ pub fn Reflection.strikes(self, surface: Surface) -> Bool {
   @first.surface == surface or @second?.surface == surface
 }
 
-pub fn Reflection.route(self) -> Text {
-  @contacts().map(contact => contact.surface.label()).join(" → ")
+pub fn Reflection.route(self, names: Names) -> Text {
+  @contacts().map(contact => contact.surface.label(names)).join(" → ")
 }
 
 // The surface that's most to blame for the delay. Of two, it's the one whose removal would shorten

@@ -1,4 +1,4 @@
-import ./halls { box, box_with, largest, panel_at, random_hall, rows_of, speaker_in }
+import ./halls { box, box_with, largest, panel_at, random_hall, rows_of, speaker_in, unnamed }
 import ./schedule { schedule }
 import ./seating { Seating }
 import ./vector { Meters }
@@ -24,14 +24,14 @@ test "an aimed panel reaches its row from near its middle, which stays put" {
   expect (turned.chord() - panel.chord()).abs() <= 15 and turned.bulge == panel.bulge
 
   paths =
-    rows_of(box_with([turned]), Limits {})[row - 1].heard.filter(path => path.route() == "Panel A")
+    rows_of(box_with([turned]), Limits {})[row - 1].heard.filter(path => path.route(unnamed) == "Panel A")
   expect paths.any(path => Vector.of(path.first.point).distance_to(panel.arc().apex) < 0.1)
 }
 
 fn largest_with(panel: Panel) -> Plan { Plan { ..largest(), panels: [panel] } }
 
 fn reaches(plan: Plan, row: Int) -> Bool {
-  rows_of(plan, Limits {})[row - 1].heard.any(path => path.route() == "Panel A")
+  rows_of(plan, Limits {})[row - 1].heard.any(path => path.route(unnamed) == "Panel A")
 }
 
 test "the shortest and the longest panel can be aimed at every row" {

@@ -1,6 +1,6 @@
 import ./examples { Example }
 import ./hall { Plan }
-import ./halls { only, random_hall, rows_of, spoken_from, with_random_positions }
+import ./halls { only, random_hall, rows_of, spoken_from, with_random_positions, unnamed }
 import ./reflection { Decibels }
 import ./verdict { Verdict }
 
@@ -13,9 +13,9 @@ fn kinds(rows: [Row]) -> Text { rows.map(row => row.verdict.kind().name[..1]).jo
 
 fn summary(row: Row) -> Text {
   match row.verdict {
-    :helped(path) => "{path.route()} helps from {row.position}: {path.delay}, {path.level}"
+    :helped(path) => "{path.route(unnamed)} helps from {row.position}: {path.delay}, {path.level}"
     :echo(culprit, path) =>
-      "{culprit.label()} echoes from {row.position}: {path.delay}, {path.level}"
+      "{culprit.label(unnamed)} echoes from {row.position}: {path.delay}, {path.level}"
     :nothing => "nothing from {row.position}"
   }
 }

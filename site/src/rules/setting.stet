@@ -3,7 +3,7 @@ import ./design { Design }
 import ./floor { newly_sunk, sinks_nothing }
 import ./hall { Hall, Height, Length, Plan }
 import ./name { Name, longest_name }
-import ./panel { Letter, Panel }
+import ./panel { Letter, Names, Panel }
 import ./position { Number }
 import ./reflection { Decibels, Milliseconds, tenths }
 import ./seating { FirstRow, Rise, RowCount, Spacing }
@@ -56,10 +56,10 @@ pub fn checked(before: Hall, plan: Plan) -> Hall {
   // A panel that would leave by the bottom of the hall is told of the floor, which it meets first.
   flaw = plan.flaw()
   if flaw is none | some(:outside(_)) and newly_sunk(before, plan) is some(letter) {
-    fail refusal("Panel {letter.capital()} has to stay above the floor.")
+    fail refusal("{Names(plan.panels).label(letter)} has to stay above the floor.")
   }
 
-  if flaw is some(found) { fail refusal(found.explanation()) }
+  if flaw is some(found) { fail refusal(found.explanation(Names(plan.panels))) }
   plan
 }
 

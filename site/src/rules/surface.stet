@@ -1,25 +1,25 @@
 // The things in a hall that sound can strike.
 import ./arc { Arc }
 import ./hall { Hall, Plan }
-import ./panel { Finish, Letter }
+import ./panel { Finish, Letter, Names }
 import ./segment { Point, Segment }
 import ./vector { Vector }
 
 pub type Surface = front_wall | roof | rear_wall | floor | panel(Letter)
 
-pub fn Surface.label(self) -> Text {
+pub fn Surface.label(self, names: Names) -> Text {
   match self {
     :front_wall => "Front wall"
     :roof => "Roof"
     :rear_wall => "Rear wall"
     :floor => "Floor"
-    :panel(letter) => "Panel {letter.capital()}"
+    :panel(letter) => names.label(letter)
   }
 }
 
 // The name as it's written inside a sentence.
-pub fn Surface.phrase(self) -> Text {
-  if self is :panel(_) { @label() } else { "the {@label().lower_ascii()}" }
+pub fn Surface.phrase(self, names: Names) -> Text {
+  if self is :panel(_) { @label(names) } else { "the {@label(names).lower_ascii()}" }
 }
 
 pub data Reflector { surface: Surface, arc: Arc, finish: Finish }

@@ -1,14 +1,14 @@
 import ./hall { Hall }
-import ./halls { box, box_with, only, panel_at, rows_of }
+import ./halls { box, box_with, only, panel_at, rows_of, unnamed }
 import ./panel { Panel }
 import ./seating { Seating }
 
 fn row_in(plan: Plan, number: Int) -> Row { rows_of(plan, Limits {})[number - 1] }
 
-fn heard(row: Row) -> List<Text> { row.heard.map(path => "{path.route()} {path.delay}") }
+fn heard(row: Row) -> List<Text> { row.heard.map(path => "{path.route(unnamed)} {path.delay}") }
 
 fn blocker_of(route: Str, row: Row) -> Surface? {
-  row.blocked.first_where(blocked => blocked.path.route() == route)?.stop.surface
+  row.blocked.first_where(blocked => blocked.path.route(unnamed) == route)?.stop.surface
 }
 
 // Each delay is from a mirror image of the speaker, who is at (2, 2.2), to the ear at (10, 1.2).
@@ -40,7 +40,7 @@ test "a path goes through a gap between panels" {
 test "a panel blocks the middle leg, and the path is followed as far as that" {
   row = row_in(box_with([panel_at(:a, (18_000, 6000), (18_000, 7500))]), 5)
   blocked =
-    row.blocked.first_where(it => it.path.route() == "Roof → Rear wall") else panic("it's blocked")
+    row.blocked.first_where(it => it.path.route(unnamed) == "Roof → Rear wall") else panic("it's blocked")
   expect blocked.clear_legs == 1 and blocked.stop.surface == :panel(:a)
   expect blocked.stop.place.distance_to(Vector { x: 18.0, y: 6.6 }) < 0.01
 }
@@ -63,8 +63,8 @@ test "a panel that lies on a wall or the roof takes over its reflection" {
     (Surface.roof, "20.0", (2000, 8000), (12_000, 8000)),
   )
   row = row_in(box_with([panel_at(:a, front, rear)]), 5)
-  expect heard(row).has("Panel A {delay}") and blocker_of(surface.label(), row) == :panel(:a)
-  expect not row.heard.any(path => path.route() == surface.label())
+  expect heard(row).has("Panel A {delay}") and blocker_of(surface.label(unnamed), row) == :panel(:a)
+  expect not row.heard.any(path => path.route(unnamed) == surface.label(unnamed))
 }
 
 test "an absorbing panel that's pushed against the rear wall cures its echoes" {

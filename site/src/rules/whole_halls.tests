@@ -1,7 +1,7 @@
 // Compares the survey of a whole hall with the tracer's answer.
 import ./examples { Example }
 import ./hall { Hall }
-import ./halls { largest, random_hall, rows_of, speaker_in }
+import ./halls { largest, random_hall, rows_of, speaker_in, unnamed }
 import ./obstruction { Blocked }
 import ./reflection { Reflection }
 import ./survey { Row }
@@ -44,38 +44,38 @@ pub fn disagreements(hall: Hall) -> List<Text> {
 fn miscount(arrival: Arrival, row: Row, model: Model) -> Text? {
   times = row.heard.count(path => is_same(path, arrival))
   if times == 1 or model.is_marginal(arrival.stops) { return none }
-  "{arrival.surfaces.map(it => it.label()).join(" → ")} is counted {times} times"
+  "{arrival.surfaces.map(it => it.label(unnamed)).join(" → ")} is counted {times} times"
 }
 
 // Each path that's counted has to be one that the tracer finds, with the same figures and blame.
 fn misreport(path: Reflection, arrivals: [Arrival], model: Model) -> Text? {
   arrival = arrivals.first_where(it => is_same(path, it)) else {
-    return if model.is_marginal(stops_of(path)) { none } else { "{path.route()} doesn't arrive" }
+    return if model.is_marginal(stops_of(path)) { none } else { "{path.route(unnamed)} doesn't arrive" }
   }
 
   if not is_rounded(path.delay.units, arrival.delay) {
-    return "{path.route()} comes after {arrival.delay} ms, and not {path.delay}"
+    return "{path.route(unnamed)} comes after {arrival.delay} ms, and not {path.delay}"
   }
 
   if not is_rounded(path.level.units, arrival.level) {
-    return "{path.route()} comes at {arrival.level} dB, and not {path.level}"
+    return "{path.route(unnamed)} comes at {arrival.level} dB, and not {path.level}"
   }
 
   culprit = try arrival.culprit()
-  if path.culprit() == culprit { none } else { "{path.route()} is the fault of {culprit.phrase()}" }
+  if path.culprit() == culprit { none } else { "{path.route(unnamed)} is the fault of {culprit.phrase(unnamed)}" }
 }
 
 // Whether or not a path is clear, the legs that are checked have to be those of the sound that's
 // timed. Standing 5 mm off two surfaces can change their length by 0.07 ms, and rounding adds 0.05.
 fn loose_legs(path: Reflection, model: Model) -> Text? {
   if path.contacts().any(it => model.gap_to(it.surface, place_of(it.point)) > 0.006) {
-    return "{path.route()} turns away from its surface"
+    return "{path.route(unnamed)} turns away from its surface"
   }
 
   corners = [place_of(path.speaker)] + path.legs().map(leg => place_of(leg.to))
   delay = (length_of(corners) - distance(corners[0], place_of(path.ear))) / 0.343
   if (F64(path.delay.units) / 10.0 - delay).abs() < 0.12 { return none }
-  "the legs of {path.route()} take {delay} ms, and not {path.delay}"
+  "the legs of {path.route(unnamed)} take {delay} ms, and not {path.delay}"
 }
 
 // A blocked path has to stop on the first thing in its way. If that's nothing, the surface at the
@@ -87,7 +87,7 @@ fn wrong_stop(blocked: Blocked, model: Model) -> Text? {
   surface = model.first_between(from, to) else blocked.stop.surface
   if surface == blocked.stop.surface and model.gap_to(surface, stop) < 0.01 { return none }
   if model.is_marginal([from, to]) { return none }
-  "{blocked.path.route()} is stopped on {surface.phrase()}"
+  "{blocked.path.route(unnamed)} is stopped on {surface.phrase(unnamed)}"
 }
 
 fn wrong_shadow(row: Row, speaker: Place, model: Model) -> Text? {

@@ -5,6 +5,7 @@ import widgets/toasts
 import ../rules/design { Design }
 import ../rules/examples { Example }
 import ../rules/hall { Hall, Plan }
+import ../rules/panel { Names }
 import ../rules/position { Number }
 import ../rules/ruling
 import ../rules/setting { checked }
@@ -27,6 +28,9 @@ pub var draft: Hall? = none
 pub live hall = @draft else @saved.value.hall
 pub live limits = @saved.value.limits
 pub live design = Design { hall: @hall, limits: @limits }
+
+// A drag leaves this as it is, so wording that reads it isn't worked out again in each frame.
+pub live names = Names(@hall.panels)
 
 // Each position is surveyed by itself, so that dragging one costs no more than it would alone.
 helper surveyor(number: Number) {

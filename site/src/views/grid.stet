@@ -43,7 +43,7 @@ view GridMark(position: Number, number: Int) {
   live verdict =
     studio.surveys.first_where(it => it.position == position)?.rows.get(number - 1)?.verdict
   own = @verdict else return
-  label = "Row {number} from position {position}: {words.headline(own)}"
+  label = "Row {number} from position {position}: {words.headline(own, studio.names)}"
 
   <button
     class="plain"

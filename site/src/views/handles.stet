@@ -1,11 +1,12 @@
 // The panels in the drawing, and the handles that move things.
 import ../rules/hall { Plan }
 import ../rules/handle { Grip, Handle }
-import ../rules/panel { Letter, Panel }
+import ../rules/panel { Letter, Names, Panel }
 import ../rules/position { Number }
 import ../rules/segment { Point }
 import ../rules/vector { Vector, in_meters, meters }
 import ../state/dragging
+import ../state/studio
 import ./frame { Frame, width }
 
 pub view HangingPanel(panel: Panel, plan: Plan, frame: Frame, is_chosen: Bool) {
@@ -159,7 +160,7 @@ view Grabbable(handle: Handle, plan: Plan, children: view(), ...g) {
     class.held={dragging.held == handle}
     role="button"
     aria-roledescription="drag handle"
-    aria-label={name_of(handle, plan)}
+    aria-label={name_of(handle, plan, studio.names)}
     tabindex="0"
     on.pointerdown={
       event.stop_propagation()
@@ -174,7 +175,7 @@ view Grabbable(handle: Handle, plan: Plan, children: view(), ...g) {
   </g>
 }
 
-fn name_of(handle: Handle, plan: Plan) -> Text {
+fn name_of(handle: Handle, plan: Plan, names: Names) -> Text {
   match handle {
     :speaker(number) => if plan.has_several_positions() {
       "Move position {number}"
@@ -182,9 +183,9 @@ fn name_of(handle: Handle, plan: Plan) -> Text {
       "Move the speaker"
     }
     :slope => "Slope the seats"
-    :panel(letter, :whole) => "Move Panel {letter.capital()}"
-    :panel(letter, :bulge) => "Bend Panel {letter.capital()}"
-    :panel(letter, grip) => "Move the {grip.name} end of Panel {letter.capital()}"
+    :panel(letter, :whole) => "Move {names.label(letter)}"
+    :panel(letter, :bulge) => "Bend {names.label(letter)}"
+    :panel(letter, grip) => "Move the {grip.name} end of {names.label(letter)}"
   }
 }
 

@@ -179,7 +179,7 @@ test "in a crowded hall and on any screen, each knob answers a press on its midd
     place = handle.place(hall) else panic("the hall has it")
     tab.point_at(css(".section"), frame.x(place.x), frame.y(place.y))
     tab.pointer_down()
-    expect tab.attribute(css(".held"), "aria-label") == name_of(handle, hall)
+    expect tab.attribute(css(".held"), "aria-label") == name_of(handle, hall, Names(hall.panels))
     tab.pointer_up()
   }
 }

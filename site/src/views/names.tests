@@ -1,7 +1,8 @@
 // Naming panels, and all the places where their names show.
 import test_tabs { BrowserTab, css, open_tab, role }
-import ../pages { open_file, open_with, saved }
+import ../pages { open_file, open_with, saved, verdicts }
 import ../rules/examples { Example }
+import ../rules/halls { box_with, panel_at }
 
 with test_tabs
 
@@ -103,4 +104,93 @@ test "a file with too long a name is refused, and the design stays" {
 
 test "the examples have no names" {
   expect Example.all.all(example => example.hall().panels.all(panel => "{panel.name}" == ""))
+}
+
+// Each line of the chosen row's table.
+fn arrivals(tab: BrowserTab) -> List<Text> {
+  tab.texts(css(".arrivals tbody td")).chunks(4).map(line => line.join(" | ")).list()
+}
+
+test "an echo's warning, heading and paths use the name" {
+  tab = open_with(Example.vault.hall())
+  rename(tab, "A", "Barrel vault")
+  expect tab.texts(css(".warning-line")) == ["Barrel vault echoes in rows 2–6, 9–11"]
+  tab.click(css(".row-card:nth-child(6)"))
+  expect tab.texts(css(".chosen-row h2")) == ["Row 6: Echo from Barrel vault"]
+  expect arrivals(tab).has("Barrel vault | 50.3 ms | −4.1 dB | Echo")
+  expect arrivals(tab)
+    .any(it => it.starts_with("Roof |") and it.ends_with("| Blocked by Barrel vault"))
+
+  tab.click("Add position")
+  expect tab.texts(css(".warning-line")) == [
+    "Barrel vault echoes in rows 2–6, 9–11 (position 1)",
+    "Barrel vault echoes in rows 2–5, 10–13 (position 2)",
+  ]
+  tab.click("Row 6 from position 1: Echo from Barrel vault")
+  expect tab.texts(css(".chosen-row h3")) == ["From position 1: Echo from Barrel vault"]
+}
+
+test "help and paths use the names, and the drawing and the buttons keep the letters" {
+  tab = open_named()
+  expect verdicts(tab) == "hhhhhhhhhhhhhhhh"
+  expect tab.texts(css(".chosen-row hgroup > *")) == [
+    "Row 7: Helped by R2",
+    "The strongest help comes 6.4 ms after the direct sound, at −3.3 dB.",
+  ]
+  expect arrivals(tab).any(it => it.starts_with("Front wall → Stage canopy | 19.3 ms"))
+  expect arrivals(tab).any(it => it.starts_with("Panel C → Rear wall | 73.1 ms"))
+  expect tab.texts(css(each(".panel text", ".letters [aria-pressed]"))) == ["A", "B", "C", "D"]
+}
+
+test "refusals use the names" {
+  tab = open_named()
+  for (label, typed, reasons) in [
+    ("Bulge", "1.00", "R2 can bulge by at most a quarter of its length."),
+    ("Front end up", "-0.10", "R2 has to stay above the floor."),
+    ("Front end up", "10.10", "R2 has to stay inside the hall."),
+    ("Front end along", "9.00", "The front end of R2 can't be behind its rear end."),
+    ("Rear end along", "20.00", "R2 has to be 0.5 to 12 m long."),
+    ("Front end along", "3.00", ""),
+    ("Front end up", "4.50", "Stage canopy can't pass through R2."),
+  ] {
+    enter(tab, label, typed)
+    expect tab.texts(role(:alert)).join(" ") == reasons
+  }
+}
+
+test "a blocked direct sound and an aim that misses use the name" {
+  tab = open_with(box_with([
+    panel_at(:a, (9500, 1000), (9500, 3000)), panel_at(:b, (3000, 1800), (5000, 1800)),
+  ]))
+  rename(tab, "A", "Screen")
+  expect tab.has_text(css(".chosen-row .alert"), "The direct sound is blocked by Screen.")
+  rename(tab, "B", "Desk")
+  tab.click("Aim at row 7")
+  expect tab.has_text(css(".toast"), "Desk is tilted toward row 7, but")
+}
+
+test "a name stays through a drag, a bend and an aim, and goes with its panel" {
+  tab = open_named()
+  for handle in ["Move the rear end of R2", "Bend R2"] {
+    before = saved(tab)
+    tab.point_at(handle, 15.0, 15.0)
+    tab.pointer_down()
+    tab.point_at(handle, 15.0, 22.0)
+    tab.pointer_up()
+    expect saved(tab) != before and saved_names(tab) == both_names
+  }
+
+  tab.press_in("Move R2", "up")
+  tab.click(css(".row-card:nth-child(4)"))
+  unaimed = saved(tab)
+  tab.click("Aim at row 4")
+  expect saved(tab) != unaimed and saved_names(tab) == both_names and tab.value("Name") == "R2"
+
+  enter(tab, "Name", "   ")
+  expect tab.value("Name") == "" and tab.is_visible("Remove Panel B")
+  tab.click("Undo")
+  tab.click("Remove R2")
+  tab.click("Add a panel")
+  expect tab.value("Name") == "" and tab.is_visible("Remove Panel B")
+  expect saved_names(tab) == ["Stage canopy", "", "", ""]
 }

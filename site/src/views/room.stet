@@ -1,6 +1,6 @@
 // The parts of the drawing that only show the hall: its shell, its rulers and its people.
 import ../rules/hall { Plan }
-import ../rules/panel { Finish }
+import ../rules/panel { Finish, Names }
 import ../rules/seating { stage_height }
 import ../rules/segment { Point, Segment }
 import ../rules/surface { front_wall, rear_wall, roof }
@@ -72,7 +72,7 @@ pub view Speaker(place: Point, plan: Plan, frame: Frame, is_chosen: Bool, on.cho
 
 // A listener, and the badge below the floor that gives the row's number and verdict. The rows'
 // cards do the same job for the keyboard.
-pub view Listener(row: Row, frame: Frame, spacing: Int, is_chosen: Bool, on.choose) {
+pub view Listener(row: Row, names: Names, frame: Frame, spacing: Int, is_chosen: Bool, on.choose) {
   live x = frame.x(row.ear.x)
   live width = meters(spacing) * frame.scale
   live top = frame.y(row.ear.y + 400)
@@ -84,7 +84,7 @@ pub view Listener(row: Row, frame: Frame, spacing: Int, is_chosen: Bool, on.choo
     data-row="{row.number}"
     on.click={on.choose()}
   >
-    <title>"Row {row.number}: {words.headline(row.verdict)}"</title>
+    <title>"Row {row.number}: {words.headline(row.verdict, names)}"</title>
     <rect
       class="column"
       x={@x - @width / 2.0}

@@ -2,6 +2,7 @@
 import fields
 import icons { Icon }
 import extra/data_table { column }
+import ../rules/panel { Names }
 import ../rules/reflection { Decibels, Milliseconds, Reflection }
 import ../rules/survey { Row }
 import ../rules/verdict { Limits }
@@ -24,10 +25,10 @@ pub view ChosenRow() {
       <Mark kind={@ruling.verdict.kind()}/>
       <hgroup aria-live="polite">
         <h2>
-          "Row {@row.number}: {words.headline(@ruling.verdict)}"
+          "Row {@row.number}: {words.headline(@ruling.verdict, studio.names)}"
           <PositionNote number={@ruling.position}/>
         </h2>
-        <p>{words.reason(@ruling.verdict, studio.limits)}</p>
+        <p>{words.reason(@ruling.verdict, studio.limits, studio.names)}</p>
       </hgroup>
       <div class="row tools">
         <button
@@ -58,12 +59,12 @@ pub view ChosenRow() {
     if studio.hall.has_several_positions() {
       <h3>
         <Mark kind={@row.verdict.kind()}/>
-        "From position {@row.position}: {words.headline(@row.verdict)}"
+        "From position {@row.position}: {words.headline(@row.verdict, studio.names)}"
       </h3>
     }
     if @row.hidden_by is some(surface) {
       <p class="alert warning">
-        "The direct sound is blocked by {surface.phrase()}. Delays and strengths are measured against what it would have been."
+        "The direct sound is blocked by {surface.phrase(studio.names)}. Delays and strengths are measured against what it would have been."
       </p>
     }
     <div class="evidence">
@@ -85,22 +86,23 @@ data Arrival {
 Arrival is fields.Fields
 
 // The reflections that count come first, and then the blocked paths that would have mattered.
-fn arrivals(row: Row, limits: Limits) -> List<Arrival> {
+fn arrivals(row: Row, limits: Limits, names: Names) -> List<Arrival> {
   var found = List<Arrival>()
   for path in row.heard {
     effect = limits.effect_of(path)
-    found.push(arrival(found.size, path, effect.label, effect.name))
+    found.push(arrival(found.size, path, names, effect.label, effect.name))
   }
 
   for lost in row.losses(limits) {
-    found.push(arrival(found.size, lost.path, "Blocked by {lost.stop.surface.phrase()}", "blocked"))
+    outcome = "Blocked by {lost.stop.surface.phrase(names)}"
+    found.push(arrival(found.size, lost.path, names, outcome, "blocked"))
   }
 
   found
 }
 
-fn arrival(id: Int, path: Reflection, outcome: Str, tone: Str) -> Arrival {
-  Arrival { id, route: path.route(), delay: path.delay, level: path.level, outcome, tone }
+fn arrival(id: Int, path: Reflection, names: Names, outcome: Str, tone: Str) -> Arrival {
+  Arrival { id, route: path.route(names), delay: path.delay, level: path.level, outcome, tone }
 }
 
 view ArrivalTable(row: Row, limits: Limits) {
@@ -110,7 +112,7 @@ view ArrivalTable(row: Row, limits: Limits) {
     column("level", "Strength", width: 90),
     column("outcome", "Outcome", width: 165),
   ]
-  live table = data_table.table(arrivals(row, limits), it => "{it.id}", @columns, is_paged: false)
+  live table = data_table.table(arrivals(row, limits, studio.names), it => "{it.id}", @columns, is_paged: false)
 
   <data_table.Table
     table={@table}
@@ -149,7 +151,7 @@ pub view EveryRow() {
         >
           <span class="title"><Mark kind={row.verdict.kind()}/><b>"Row {row.number}"</b></span>
           <SmallChart row={row} limits={studio.limits} span={@span}/>
-          <small>{words.headline(row.verdict)}<PositionNote number={row.position}/></small>
+          <small>{words.headline(row.verdict, studio.names)}<PositionNote number={row.position}/></small>
         </button>
       }
     </div>

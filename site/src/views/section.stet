@@ -53,6 +53,7 @@ view Drawing() {
     for row in studio.rulings {
       <Listener
         row={row}
+        names={studio.names}
         frame={@frame}
         spacing={studio.hall.seating.spacing}
         is_chosen={row.number == selection.row.number}

@@ -18,7 +18,7 @@ pub view Warnings() {
       >
         <Mark kind={:echo}/>
         <span>
-          <b>{warning.surface.label()}</b>
+          <b>{warning.surface.label(studio.names)}</b>
           " echoes in {if warning.rows.size == 1 { "row" } else { "rows" }} {runs(warning.rows)}"
           <PositionNote number={warning.position}/>
         </span>

@@ -3,7 +3,7 @@
 import test_tabs { BrowserTab, css }
 import ../pages { open_with }
 import ../rules/hall { Hall }
-import ../rules/halls { random_hall, rows_of }
+import ../rules/halls { random_hall, rows_of, unnamed }
 import ../rules/reflection { Reflection }
 import ../rules/schedule { runs }
 import ../rules/surface { reflectors }
@@ -29,10 +29,10 @@ test "the crowded halls have the cases that are easy to show wrongly" {
 
 fn headline(row: Row) -> Text {
   match row.verdict {
-    :echo(culprit, _) => "Echo from {culprit.phrase()}"
+    :echo(culprit, _) => "Echo from {culprit.phrase(unnamed)}"
     :helped(path) => match path.second {
-      none => "Helped by {path.first.surface.phrase()}"
-      some(second) => "Helped by {path.first.surface.phrase()} and {second.surface.phrase()}"
+      none => "Helped by {path.first.surface.phrase(unnamed)}"
+      some(second) => "Helped by {path.first.surface.phrase(unnamed)} and {second.surface.phrase(unnamed)}"
     }
     :nothing => "Nothing helpful"
   }
@@ -40,7 +40,7 @@ fn headline(row: Row) -> Text {
 
 fn figures(path: Reflection) -> Text {
   level = "{if path.level > 0 { "+" } else { "" }}{path.level}".replace("-", "−")
-  "{path.route()} | {path.delay} ms | {level} dB"
+  "{path.route(unnamed)} | {path.delay} ms | {level} dB"
 }
 
 fn outcome(path: Reflection) -> Str {
@@ -76,7 +76,7 @@ test "each row's card, table, chart and paths show what it hears" with test_tabs
 
     lost = row.blocked.filter(it => helps(it.path) or echoes(it.path))
     expected = row.heard.map(path => "{figures(path)} | {outcome(path)}")
-      + lost.map(it => "{figures(it.path)} | Blocked by {it.stop.surface.phrase()}")
+      + lost.map(it => "{figures(it.path)} | Blocked by {it.stop.surface.phrase(unnamed)}")
     cells = tab.texts(css(".arrivals tbody td"))
     if not expected.is_empty() {
       expect cells.chunks(4).map(line => line.join(" | ")).list() == expected
@@ -104,7 +104,7 @@ test "the warnings and the schedule list every surface's rows" with test_tabs {
     blamed = numbers(rows, path => echoes(path) and path.culprit() == it.surface)
     noun = if blamed.to_int() is none { "rows" } else { "row" }
     if blamed != "None" {
-      warned.push("{it.surface.label()} echoes in {noun} {blamed}")
+      warned.push("{it.surface.label(unnamed)} echoes in {noun} {blamed}")
     }
 
     if it.surface is :panel(_) {

@@ -1,4 +1,5 @@
 // How figures and verdicts are put into words.
+import ../rules/panel { Names }
 import ../rules/reflection { Decibels, Reflection }
 import ../rules/verdict { Limits, Verdict }
 
@@ -6,22 +7,22 @@ pub fn signed(level: Decibels) -> Text {
   if level < 0 { "−{level.abs()}" } else if level > 0 { "+{level}" } else { "{level}" }
 }
 
-pub fn headline(verdict: Verdict) -> Text {
+pub fn headline(verdict: Verdict, names: Names) -> Text {
   match verdict {
     :helped(strongest) =>
-      "Helped by {strongest.contacts().map(it => it.surface.phrase()).join(" and ")}"
-    :echo(culprit, _) => "Echo from {culprit.phrase()}"
+      "Helped by {strongest.contacts().map(it => it.surface.phrase(names)).join(" and ")}"
+    :echo(culprit, _) => "Echo from {culprit.phrase(names)}"
     :nothing => "Nothing helpful"
   }
 }
 
 // Why a row has its verdict.
-pub fn reason(verdict: Verdict, limits: Limits) -> Text {
+pub fn reason(verdict: Verdict, limits: Limits, names: Names) -> Text {
   match verdict {
     :helped(strongest) => "The strongest help comes {timing(strongest)}."
     :echo(culprit, strongest) => {
       others = strongest.contacts().filter(contact => contact.surface != culprit)
-      way = others.map(other => ", by way of {other.surface.phrase()}").join("")
+      way = others.map(other => ", by way of {other.surface.phrase(names)}").join("")
       "It comes {timing(strongest)}{way}."
     }
     :nothing =>
