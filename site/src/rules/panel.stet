@@ -38,6 +38,11 @@ pub Panel is Json
 // What the page calls the panel.
 pub fn Panel.label(self) -> Text { label_for(@letter, @name) }
 
+// This has the letter too, so that a named panel can be found in the drawing.
+pub fn Panel.heading(self) -> Text {
+  if @name == no_name { @label() } else { "{@name} ({@letter.capital()})" }
+}
+
 fn label_for(letter: Letter, name: Name) -> Text {
   if name == no_name { "Panel {letter.capital()}" } else { "{name}" }
 }

@@ -4,7 +4,7 @@ import fields
 import ./floor { clearance }
 import ./hall { Plan, headroom }
 import ./obstruction { first_panel_on, misses }
-import ./panel { Letter, Panel }
+import ./panel { Letter, Names, Panel }
 import ./reflection { Reflection }
 import ./ruling { Survey }
 import ./segment { Point, Segment }
@@ -25,7 +25,7 @@ pub data Hanger {
 
 pub Hanger is fields.Fields
 
-pub fn Hanger.warning(self) -> Text? { "Rod meets Panel {(try @meets).capital()}" }
+pub fn Hanger.warning(self, names: Names) -> Text? { "Rod meets {names.label(try @meets)}" }
 
 pub data Hanging {
   panel: Panel,
@@ -181,7 +181,10 @@ pub fn runs(numbers: [Int]) -> Text {
 
 // The first character tells a spreadsheet that the text is UTF-8.
 pub fn to_csv(hangings: [Hanging]) -> Text {
-  var sheet = csv.Writer.for_people(',', [:words, :words])
+  names = Names(hangings.map(it => it.panel))
+  var sheet = csv.Writer.for_people(',', [
+    :words, :words, :general, :general, :general, :general, :general, :general, :general, :words,
+  ])
   sheet.write_row([
     "Panel",
     "Point",
@@ -192,16 +195,17 @@ pub fn to_csv(hangings: [Hanging]) -> Text {
     "Finish",
     "Headroom (m)",
     "Warning",
+    "Name",
   ])
   for it in hangings {
     for (point, at) in [("Front end", it.front), ("Middle", it.middle), ("Rear end", it.rear)] {
       figures = [at.along, at.height, at.rod].map(length => "{length}")
-      warnings: List<Text?> = [it.lowness()?.label, at.warning()]
+      warnings: List<Text?> = [it.lowness()?.label, at.warning(names)]
       warning = warnings.filter_map(words => words).join("; ")
       sheet.write_row(
         [it.panel.letter.capital(), point]
           + figures
-          + [it.panel.shape(), it.panel.finish.label, "{it.clearance}", warning]
+          + [it.panel.shape(), it.panel.finish.label, "{it.clearance}", warning, "{it.panel.name}"]
       )
     }
   }

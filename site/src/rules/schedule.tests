@@ -52,7 +52,7 @@ test "the download's places are each panel's ends and middle, and its rods reach
     var places = List<Place>()
     for line in lines[1 + 3 * i..4 + 3 * i] {
       cells = line.split(',').list()
-      expect cells[0] == panel.letter.capital() and cells[cells.size - 3] == panel.finish.label
+      expect cells[0] == panel.letter.capital() and cells[cells.size - 4] == panel.finish.label
       expect (length_in(cells[3]) + length_in(cells[4]) - F64(hall.height) / 1000.0).abs() < 1e-9
       places.push(Place { x: length_in(cells[2]), y: length_in(cells[3]) })
     }
@@ -84,7 +84,7 @@ test "each line of the download has its panel's headroom, and just the warnings 
   hall = random_hall(seed)
   hangings = schedule(hall, [], Limits {})
   lines = csv.rows(to_csv(hangings), ',')
-  expect lines[0][7..] == ["Headroom (m)", "Warning"]
+  expect lines[0][7..] == ["Headroom (m)", "Warning", "Name"]
   for i, cells in lines[1..] {
     least = clearance(hall.panels[i / 3], hall)
     expect 0.0 <= F64(least) - (length_in(cells[7]) * 1000.0).round() < 10.0

@@ -25,7 +25,7 @@ Line is fields.Fields
 
 fn line_for(it: Hanging) -> Line {
   Line {
-    name: it.panel.label(),
+    name: it.panel.heading(),
     shape: "{in_meters(it.panel.chord())} m. {it.panel.shape()}",
     front: it.front,
     middle: it.middle,
@@ -97,5 +97,5 @@ view Height(hanger: Hanger) {
     " "
     <span class="unbroken">"rod {hanger.rod} m"</span>
   </small>
-  if hanger.warning() is some(warning) { <small class="danger">{warning}</small> }
+  if hanger.warning(studio.names) is some(warning) { <small class="danger">{warning}</small> }
 }

@@ -40,9 +40,9 @@ test "the download has the same figures" {
   tab = open_two()
   tab.click("Download CSV")
   lines = tab.downloads()[0].text().replace("\"", "").lines()
-  expect lines.size == 7 and lines[1] == "A,Front end,4.00,6.00,2.00,Flat,Timber,5.40,"
+  expect lines.size == 7 and lines[1] == "A,Front end,4.00,6.00,2.00,Flat,Timber,5.40,,"
   expect lines[5]
-    == "C,Middle,17.10,4.30,3.70,Concave, radius 6.5 m,Timber,2.00,Too low to walk under"
+    == "C,Middle,17.10,4.30,3.70,Concave, radius 6.5 m,Timber,2.00,Too low to walk under,"
 }
 
 test "a hall with no panels has nothing to hang" {
@@ -60,7 +60,7 @@ test "a height and its rod add up to the roof, on the page and in the download" 
   expect tab.texts(css(".hanging tbody tr:last-child small"))[2] == "at 12.75 m, rod 2.29 m"
   tab.click("Download CSV")
   expect tab.downloads()[0].text().replace("\"", "").lines()[8]
-    == "C,Middle,12.75,7.71,2.29,Flat,Timber,6.07,"
+    == "C,Middle,12.75,7.71,2.29,Flat,Timber,6.07,,"
 }
 
 // The first panel is 2.3975 m above the stage's edge.
@@ -78,7 +78,7 @@ test "the download warns of a panel that's too low, as the page does" {
   tab = open_two()
   tab.click("Download CSV")
   lines = tab.downloads()[0].text().replace("\"", "").lines()
-  expect lines[1].ends_with(",5.40,") and lines[4].ends_with(",2.00,Too low to walk under")
+  expect lines[1].ends_with(",5.40,,") and lines[4].ends_with(",2.00,Too low to walk under,")
 }
 
 // The Warning column of the download, from its first point to its last.

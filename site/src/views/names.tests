@@ -1,8 +1,9 @@
 // Naming panels, and all the places where their names show.
+import csv
 import test_tabs { BrowserTab, css, open_tab, role }
 import ../pages { open_file, open_with, saved, verdicts }
 import ../rules/examples { Example }
-import ../rules/halls { box_with, panel_at }
+import ../rules/halls { box_with, panel_at, random_hall }
 
 with test_tabs
 
@@ -193,4 +194,73 @@ test "a name stays through a drag, a bend and an aim, and goes with its panel" {
   tab.click("Add a panel")
   expect tab.value("Name") == "" and tab.is_visible("Remove Panel B")
   expect saved_names(tab) == ["Stage canopy", "", "", ""]
+}
+
+test "the hanging heights and the printed design head a named panel with its letter too" {
+  tab = open_named()
+  headings: List<Text> = ["Stage canopy (A)", "R2 (B)", "Panel C", "Panel D"]
+  expect tab.texts(css(".hanging td:first-child b")) == headings
+  expect tab.name_of(css(".letters [aria-pressed=true]")) == "R2 (B)"
+  tab.set_printing(true)
+  expect tab.texts(css(".hanging td:first-child b")) == headings
+  expect tab.texts(css(".parts:last-child h3")) == headings
+}
+
+fn download(tab: BrowserTab) -> Text {
+  tab.click("Download CSV")
+  tab.downloads()[0].text()
+}
+
+test "a rod's mark uses the name, and the download has it in a last column" {
+  tab = open_named()
+  enter(tab, "Front end along", "5.00")
+  expect tab.texts(css(".hanging tbody tr:first-child td:nth-child(4) .danger")) == ["Rod meets R2"]
+  lines = download(tab).lines()
+  expect lines.size == 13 and lines[0].ends_with(",Warning,Name")
+  expect lines[3]
+    == `A,Rear end,5.60,5.00,5.00,"Convex, radius 24.6 m",Timber,3.90,Rod meets R2,Stage canopy`
+  expect lines[4..7].all(line => line.starts_with("B,") and line.ends_with(",,R2"))
+  expect lines[7..].all(line => line.ends_with(",,"))
+}
+
+test "a name is shown as it's typed, and is one cell that a spreadsheet won't run or change" {
+  (name, cell) = each(
+    (`R2, "east"`, `R2, "east"`),
+    ("<b>Bühne</b>", "<b>Bühne</b>"),
+    ("=A1", "'=A1"),
+    ("007", "'007"),
+  )
+  tab = open_with(Example.finished.hall())
+  rename(tab, "B", name)
+  expect tab.texts(css(".chosen-row h2")) == ["Row 7: Helped by {name}"]
+  lines = csv.rows(download(tab), ',')
+  expect lines.all(cells => cells.size == 10) and lines[4][9] == cell
+}
+
+test "two panels may have one name, and are still told apart" {
+  tab = open_with(Example.finished.hall())
+  for letter in ["A", "B"] { rename(tab, letter, "Panel C") }
+  expect tab.texts(css(".hanging td:first-child b"))
+    == ["Panel C (A)", "Panel C (B)", "Panel C", "Panel D"]
+}
+
+// What the page says about sound and rods once a row is chosen.
+fn wording(tab: BrowserTab, card: Int) -> Text {
+  tab.click(css(".row-card:nth-child({card})"))
+  tab.texts(css(".chosen-row, .warnings, .cards, .listener title, .hanging .danger")).join(" ")
+}
+
+test "in a crowded hall, names take the place of the letters and change nothing else" {
+  set_time_limit(120s)
+  hall = random_hall(each(24, 374))
+  tab = open_with(hall)
+  before = List.filled_by(hall.seating.rows, i => wording(tab, i + 1))
+  expect before.all(it => it.contains("Panel "))
+
+  for panel in hall.panels {
+    rename(tab, panel.letter.capital(), "Sail {panel.letter.capital()}")
+  }
+
+  for i, it in before { expect wording(tab, i + 1) == it.replace("Panel ", "Sail ") }
+  expect tab.count(css("[aria-label*='Panel '], [data-tip*='Panel ']")) == 0
 }
