@@ -152,6 +152,8 @@ main, .study { display: grid; gap: 1rem; grid-template-columns: minmax(0, 1fr) }
 main h2 { font-size: 1.2rem }
 hgroup p { margin: 0 }
 .unbroken { white-space: nowrap }
+/* A panel's name can be in any of these, and may be one long word. */
+.alert, .toast, [role=tooltip], .chosen-row :is(hgroup, h3), .arrivals td:is(:first-child, :last-child), .warning-line, .row-card small, .hanging td:first-child b, .hanging .danger, .part h3 { white-space: normal; overflow-wrap: anywhere }
 .tools { --gap: 0.25rem }
 
 .sheet { background: var(--card); border: 1px solid var(--border); border-radius: 12px; padding: 0.9rem 1.1rem }

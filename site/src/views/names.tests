@@ -1,9 +1,11 @@
 // Naming panels, and all the places where their names show.
 import csv
-import test_tabs { BrowserTab, css, open_tab, role }
+import test_tabs { BrowserTab, css, open_tab, role, wait }
 import ../pages { open_file, open_with, saved, verdicts }
 import ../rules/examples { Example }
-import ../rules/halls { box_with, panel_at, random_hall }
+import ../rules/halls { box_with, largest_with_four, panel_at, random_hall }
+import ../rules/name { Name }
+import ../rules/verdict { Limits }
 
 with test_tabs
 
@@ -263,4 +265,67 @@ test "in a crowded hall, names take the place of the letters and change nothing 
 
   for i, it in before { expect wording(tab, i + 1) == it.replace("Panel ", "Sail ") }
   expect tab.count(css("[aria-label*='Panel '], [data-tip*='Panel ']")) == 0
+}
+
+const widest = "W".repeat(24)
+
+// Nothing is wider than the page, scrolls sideways, or is cut off by its cell.
+fn fits(tab: BrowserTab) -> Bool {
+  not tab.overflows_horizontally(
+    css(
+      "html, .sheet, .alert, .row-card, .warning-line, .part, .arrivals, .arrivals td, .hanging td, .hanging div"
+    )
+  )
+}
+
+// The paper is A4, with margins of 1 cm and of 2 cm.
+test "the widest name shows whole on a phone and on paper" {
+  (width, is_paper) = each((390, false), (718, true), (642, true))
+  tab = open_with(Example.vault.hall())
+  rename(tab, "A", widest)
+  tab.click(css(".row-card:nth-child(6)"))
+  enter(tab, "Bulge", "9")
+  tab.resize(width, 800)
+  tab.set_printing(is_paper)
+  expect tab.texts(css(".warning-line b")) == [widest]
+  expect tab.texts(css(".row-card[aria-pressed=true] small")) == ["Echo from {widest}"]
+  expect tab.texts(css(".hanging td:first-child b")) == ["{widest} (A)"]
+  if is_paper {
+    expect tab.texts(css(".parts:last-child h3")) == ["{widest} (A)"]
+  }
+
+  expect fits(tab)
+}
+
+test "the widest name fits a phone in a toast and in a tooltip" {
+  tab = open_with(Example.vault.hall())
+  tab.resize(390, 800)
+  rename(tab, "A", widest)
+  tab.type("Bulge", "9")
+  tab.click("Add position")
+  tab.hover("Row 6 from position 1: Echo from {widest}")
+  wait(1s)
+  for popup in [css(".toast"), role(:tooltip)] {
+    box = tab.bounding_box(popup)
+    expect tab.has_text(popup, widest) and not tab.overflows_horizontally(popup)
+    expect box.x >= 0.0 and box.x + box.width <= 390.0
+  }
+}
+
+test "with the widest name on every panel, all fits and no arrival is left out" {
+  set_time_limit(120s)
+  var hall = each(largest_with_four(), random_hall(702))
+  limits = Limits { helpful_within: 50, helpful_from: -30, echo_from: -30 }
+  plain = open_with(hall, limits: limits, browser: "plain")
+  plain.click(css(".row-card:nth-child(1)"))
+
+  name = Name.read(widest) else panic("it's short enough")
+  for panel in copy hall.panels { hall = hall.with_name(panel.letter, name) }
+  tab = open_with(hall, limits: limits)
+  tab.click(css(".row-card:nth-child(1)"))
+  for (width, is_paper) in [(1400, false), (390, false), (718, true), (642, true)] {
+    tab.resize(width, 800)
+    tab.set_printing(is_paper)
+    expect fits(tab) and arrivals(tab).size == arrivals(plain).size
+  }
 }
