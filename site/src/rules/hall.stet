@@ -215,8 +215,19 @@ pub fn Plan.with_panel(self, panel: Panel) -> Plan {
 }
 
 pub fn Plan.with_name(self, letter: Letter, name: Name) -> Plan {
-  panels = @panels.map(panel => if panel.letter == letter { Panel { ..panel, name } } else { panel })
+  claim result == Plan { ..self, panels: result.panels } and result.panels.size == @panels.size
+  claim every i, was in @panels {
+    result.panels[i] == Panel { ..was, name: if was.letter == letter { name } else { was.name } }
+  }
+
+  panels =
+    @panels.map(panel => if panel.letter == letter { Panel { ..panel, name } } else { panel })
   Plan { ..self, panels }
+}
+
+// The harm to rule out is a hall that's refused, or no longer opens, because of a name.
+pub proof fn a_name_is_no_flaw(plan: Plan, letter: Letter, name: Name) {
+  claim fits_together(plan.with_name(letter, name)) == fits_together(plan)
 }
 
 // With just one, the page speaks of "the speaker", and names no position.

@@ -1,6 +1,7 @@
 // Decides whether anything stands in a path's way.
 import ./hall { Plan }
-import ./panel { Letter, Panel }
+import ./name { Name }
+import ./panel { Letter }
 import ./reflection { Contact, Reflection }
 import ./segment { Bounds, Segment, bounds_of, chain }
 import ./surface { Surface, front_wall, rear_wall, roof }
@@ -96,6 +97,12 @@ pub fn Obstacles.new(plan: Plan) -> Obstacles {
   Obstacles { plan, all: shell + panels }
 }
 
+pub proof fn a_name_moves_no_obstacle(plan: Plan, letter: Letter, name: Name) {
+  claim if Obstacles(plan) returns before {
+    if Obstacles(plan.with_name(letter, name)) returns after { identical(before.all, after.all) }
+  }
+}
+
 // Where sound is stopped, and by what.
 pub data Stop { surface: Surface, place: Vector }
 
@@ -110,17 +117,15 @@ pub fn Obstacles.stop_on(self, leg: Segment) -> Stop? {
   Stop { surface: nearest.surface, place: from + (to - from) * share_before(nearest.pieces, leg) }
 }
 
-// The first of these panels that a line runs into.
-pub fn first_panel_on(line: Segment, panels: [Panel]) -> Letter? {
+// The first of these panels that a line runs into. Each is its letter and its pieces.
+pub fn first_panel_on(line: Segment, panels: [(Letter, List<Segment>)]) -> Letter? {
   claim match result {
-    none => every panel in panels { misses(line, panel.pieces()) }
-    some(letter) => any panel in panels {
-      panel.letter == letter and not misses(line, panel.pieces())
-    }
+    none => every panel in panels { misses(line, panel.1) }
+    some(letter) => any panel in panels { panel.0 == letter and not misses(line, panel.1) }
   }
 
-  in_the_way = panels.filter(panel => panel.pieces().any(piece => line.touches(piece)))
-  in_the_way.min_by(panel => share_before(panel.pieces(), line).ordered_bits())?.letter
+  in_the_way = panels.filter(((_, pieces)) => pieces.any(piece => line.touches(piece)))
+  in_the_way.min_by(((_, pieces)) => share_before(pieces, line).ordered_bits())?.0
 }
 
 // The share of a leg that comes before it meets one of these pieces.

@@ -23,8 +23,8 @@ test "an aimed panel reaches its row from near its middle, which stays put" {
   expect turned.arc().apex.distance_to(panel.arc().apex) < 0.01
   expect (turned.chord() - panel.chord()).abs() <= 15 and turned.bulge == panel.bulge
 
-  paths =
-    rows_of(box_with([turned]), Limits {})[row - 1].heard.filter(path => path.route(unnamed) == "Panel A")
+  paths = rows_of(box_with([turned]), Limits {})[row - 1].heard
+    .filter(path => path.route(unnamed) == "Panel A")
   expect paths.any(path => Vector.of(path.first.point).distance_to(panel.arc().apex) < 0.1)
 }
 

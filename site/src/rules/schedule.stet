@@ -3,6 +3,7 @@ import csv
 import fields
 import ./floor { clearance }
 import ./hall { Plan, headroom }
+import ./name { Name }
 import ./obstruction { first_panel_on, misses }
 import ./panel { Letter, Names, Panel }
 import ./reflection { Reflection }
@@ -82,6 +83,32 @@ pub fn schedule(plan: Plan, surveys: [Survey], limits: Limits) -> List<Hanging> 
   })
 }
 
+// The harm to rule out is a name that changes a figure or a mark, of its own panel or another.
+pub proof fn a_name_changes_no_figure(
+  plan: Plan,
+  letter: Letter,
+  name: Name,
+  surveys: [Survey],
+  limits: Limits,
+) {
+  claim if schedule(plan, surveys, limits) returns before {
+    if schedule(plan.with_name(letter, name), surveys, limits) returns after {
+      every i, it in after { it == Hanging { ..before[i], panel: it.panel } }
+    }
+  }
+
+  named = plan.with_name(letter, name)
+  prove identical(
+    plan.panels.map(panel => (panel.letter, panel.pieces())),
+    named.panels.map(panel => (panel.letter, panel.pieces())),
+  )
+  prove every point: Point {
+    every i, panel in plan.panels {
+      hanger(point, panel, plan) == hanger(point, named.panels[i], named)
+    }
+  }
+}
+
 // The listed place is the point's, to the nearest centimeter, and the listed height and rod add up
 // to the roof's height as that's shown.
 spec fn holds(it: Hanger, point: Point, plan: Plan) -> Bool {
@@ -111,8 +138,12 @@ fn hanger(point: Point, own: Panel, plan: Plan) -> Hanger {
     along: in_meters(point.x),
     height,
     rod: in_meters(plan.height) - height,
-    meets: first_panel_on(rod, plan.panels.filter(other => other.letter != own.letter)),
+    meets: first_panel_on(rod, outlines_besides(own.letter, plan)),
   }
+}
+
+fn outlines_besides(own: Letter, plan: Plan) -> List<(Letter, List<Segment>)> {
+  plan.panels.map(panel => (panel.letter, panel.pieces())).filter(other => other.0 != own)
 }
 
 // What a surface can do for a row.

@@ -93,6 +93,14 @@ pub fn Setting.text_in(self, design: Design) -> Text? {
 // Fails with a Refusal if the entry can't be used.
 pub fn Setting.entered(self, design: Design, typed: Str) -> Design {
   claim if succeeds { sinks_nothing(design.hall, result.hall) }
+  claim if self is :panel_name(letter) {
+    match Name.read(typed) {
+      none => fails
+      some(name) => succeeds
+        and result.hall == design.hall.with_name(letter, name)
+        and result.limits == design.limits
+    }
+  }
 
   if self is :panel_name(letter) {
     name = Name.read(typed) else fail refusal("A name has at most {longest_name} characters.")

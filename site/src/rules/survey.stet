@@ -3,9 +3,11 @@
 import ./acoustics { is_on, measure }
 import ./fan { Fan, fans }
 import ./hall { Plan }
+import ./name { Name }
 import ./obstruction {
   Blocked, Obstacles, is_clear, is_rightly_blocked, is_unobstructed, stands_in,
 }
+import ./panel { Letter }
 import ./position { Number, Position }
 import ./reflection { Contact, Reflection }
 import ./segment { Point, Segment }
@@ -170,4 +172,21 @@ pub proof fn other_positions_change_nothing(
       identical(rows, same)
     }
   }
+}
+
+// The harm to rule out is a name that changes what's heard.
+pub proof fn a_name_changes_nothing_heard(
+  plan: Plan,
+  letter: Letter,
+  name: Name,
+  position: Position,
+  limits: Limits,
+) {
+  claim if survey(plan, position, limits) returns rows {
+    if survey(plan.with_name(letter, name), position, limits) returns same { identical(rows, same) }
+  }
+
+  named = plan.with_name(letter, name)
+  prove identical(reflectors(plan), reflectors(named))
+  obstruction.a_name_moves_no_obstacle(plan, letter, name)
 }

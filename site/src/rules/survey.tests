@@ -39,8 +39,8 @@ test "a path goes through a gap between panels" {
 // This path goes from the roof at x = 14.89 to the rear wall at y = 5.7.
 test "a panel blocks the middle leg, and the path is followed as far as that" {
   row = row_in(box_with([panel_at(:a, (18_000, 6000), (18_000, 7500))]), 5)
-  blocked =
-    row.blocked.first_where(it => it.path.route(unnamed) == "Roof → Rear wall") else panic("it's blocked")
+  blocked = row.blocked.first_where(it => it.path.route(unnamed) == "Roof → Rear wall")
+    else panic("it's blocked")
   expect blocked.clear_legs == 1 and blocked.stop.surface == :panel(:a)
   expect blocked.stop.place.distance_to(Vector { x: 18.0, y: 6.6 }) < 0.01
 }

@@ -50,7 +50,11 @@ fn miscount(arrival: Arrival, row: Row, model: Model) -> Text? {
 // Each path that's counted has to be one that the tracer finds, with the same figures and blame.
 fn misreport(path: Reflection, arrivals: [Arrival], model: Model) -> Text? {
   arrival = arrivals.first_where(it => is_same(path, it)) else {
-    return if model.is_marginal(stops_of(path)) { none } else { "{path.route(unnamed)} doesn't arrive" }
+    return if model.is_marginal(stops_of(path)) {
+      none
+    } else {
+      "{path.route(unnamed)} doesn't arrive"
+    }
   }
 
   if not is_rounded(path.delay.units, arrival.delay) {
@@ -62,7 +66,11 @@ fn misreport(path: Reflection, arrivals: [Arrival], model: Model) -> Text? {
   }
 
   culprit = try arrival.culprit()
-  if path.culprit() == culprit { none } else { "{path.route(unnamed)} is the fault of {culprit.phrase(unnamed)}" }
+  if path.culprit() == culprit {
+    none
+  } else {
+    "{path.route(unnamed)} is the fault of {culprit.phrase(unnamed)}"
+  }
 }
 
 // Whether or not a path is clear, the legs that are checked have to be those of the sound that's

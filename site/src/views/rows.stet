@@ -112,7 +112,12 @@ view ArrivalTable(row: Row, limits: Limits) {
     column("level", "Strength", width: 90),
     column("outcome", "Outcome", width: 165),
   ]
-  live table = data_table.table(arrivals(row, limits, studio.names), it => "{it.id}", @columns, is_paged: false)
+  live table = data_table.table(
+    arrivals(row, limits, studio.names),
+    it => "{it.id}",
+    @columns,
+    is_paged: false,
+  )
 
   <data_table.Table
     table={@table}
@@ -151,7 +156,9 @@ pub view EveryRow() {
         >
           <span class="title"><Mark kind={row.verdict.kind()}/><b>"Row {row.number}"</b></span>
           <SmallChart row={row} limits={studio.limits} span={@span}/>
-          <small>{words.headline(row.verdict, studio.names)}<PositionNote number={row.position}/></small>
+          <small>
+            {words.headline(row.verdict, studio.names)}<PositionNote number={row.position}/>
+          </small>
         </button>
       }
     </div>

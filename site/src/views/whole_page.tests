@@ -32,7 +32,8 @@ fn headline(row: Row) -> Text {
     :echo(culprit, _) => "Echo from {culprit.phrase(unnamed)}"
     :helped(path) => match path.second {
       none => "Helped by {path.first.surface.phrase(unnamed)}"
-      some(second) => "Helped by {path.first.surface.phrase(unnamed)} and {second.surface.phrase(unnamed)}"
+      some(second) =>
+        "Helped by {path.first.surface.phrase(unnamed)} and {second.surface.phrase(unnamed)}"
     }
     :nothing => "Nothing helpful"
   }
