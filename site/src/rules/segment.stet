@@ -96,11 +96,11 @@ pub proof fn no_crossing_is_missed(a: Segment, i: Int, b: Segment, j: Int, steps
 
   // The shared point is inside a's bounding box.
   blend_lies_between(a.from.x, a.to.x, i, steps)
-  blend_lies_between(a.from.y, a.to.y, i, steps)
+  blend_lies_between(a.from.y, a.to.y, i, steps)  // Up as well as along.
 
   // It's inside b's too, so the boxes overlap.
   blend_lies_between(b.from.x, b.to.x, j, steps)
-  blend_lies_between(b.from.y, b.to.y, j, steps)
+  blend_lies_between(b.from.y, b.to.y, j, steps)  // Up as well as along.
 
   // Nor can either segment lie wholly to one side of the other.
   straddles(a, i, b, j, steps)
