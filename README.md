@@ -40,7 +40,7 @@ The smaller rules, and the limits:
 - Pressing or moving a position's handle chooses it, but passing it with Tab doesn't. Where positions coincide, their handle moves the chosen one, and each can be dragged by its number. A lone position keeps its number, which isn't shown in the drawing.
 - The chosen row's heading, and the sentence under it, are about the deciding position. A second heading names the position that the chart and the table are for. Previous row, Next row and their keys choose the deciding position too.
 - A file may list its positions in any order. A page from before there were positions can't open what this one saves.
-- A name's characters are those that a person sees, so a letter with its accent is one, however it's encoded. Tabs and no-break spaces count as spaces, and a name in a file is tidied like one that's typed. Two panels may have the same name.
+- A name's characters are those that a person sees, so a letter with its accent is one, however it's encoded. Tabs and no-break spaces count as spaces, and a name in a file is tidied like one that's typed. Two panels may have the same name. The Name field is one line, so a name of very wide letters scrolls in it. A screen reader hears a panel's button as "R2 (B)".
 - In the CSV, a name that a spreadsheet would run as a formula or change as a number, such as `=A1` or `007`, has a ' before it.
 - A page from before there were names opens what this one saves, but drops the names.
 - A panel that lies right on a wall, the roof or the floor is in front of it, so it takes over the reflections there.
@@ -68,6 +68,7 @@ These hold for every hall, and from each of its positions, in the code under sit
 - **A row says that its direct sound is blocked** exactly when it is, and names something that's in the way (survey).
 - **Every panel is in the hanging schedule.** Its ends and its middle are listed to the nearest centimeter, and each height and its rod add up to the roof's height as that's shown. It's marked as sunk just when its listed headroom is below 0.00 m, and as too low just when that's 0.00 to 2.39 m. It lists just the rows that it sends a helpful reflection to, and those with an echo that's blamed on it, from any position (schedule). Working out the middle and the headroom is only tested.
 - **A rod is marked exactly when it touches the outline of another panel,** and it does touch the one that's named (schedule). That this is the lowest is only tested.
+- **Naming a panel changes nothing else.** From each position, every row has the same reflections, blocked paths and verdict, the hanging schedule has the same figures, marks and rows, and the hall is still accepted (survey, schedule, hall). An entry for a name changes just that panel's name, and no name has over 24 characters (setting, name). Tidying a name, accepting every one that's short enough, and the wording that uses it are only tested.
 - **No entry, drag, arrow key or new panel sinks a panel,** by the same headroom that the schedule lists (setting, handle, rigging). The check that entries and aims go through refuses a plan just when it doesn't fit together or would sink one (setting). That the page uses these, and that a drag goes all the way to the floor, are only tested.
 - **A hall is accepted exactly when its parts fit together:** the seats are in range, there are one to four positions that have different numbers and are in range, and the panels have different letters, a size and a bulge that are allowed, and outlines that stay within the walls and the roof and don't touch (hall). A sunk panel is no bar to that, so such a design opens.
 
@@ -82,13 +83,14 @@ A slow ray tracer, with geometry of its own, works out whole halls separately: t
 - **Strengths,** including what each finish does to them, against the tracer and figures worked out by hand. Delays are compared in the same way, and with the length of the legs that were checked.
 - **Which of two surfaces is blamed** for an echo, including in every kind of square corner, and that the first of several obstacles is the one that's named.
 - **Adding, removing, moving and choosing positions,** and that a design from before there were positions opens from a file, from the browser's storage and from the earlier designs.
+- **Names:** where they show, that they stay through drags, aims, Undo and saving, that a design from before them opens with none, and that 24 Ws fit a phone and the paper.
 - **Dragging, adding and aiming panels, and the clap,** whose every flight is compared with the tracer.
 - **A panel's middle and its headroom,** and which panel a rod meets first. Those last two are compared with a plumb line. Also which panel a refusal names, the CSV's text, and how row numbers are written as runs.
 - **All that the page shows and does.** Page tests read back the drawing, charts, tables, warnings and files, including every row of two crowded halls under unusual limits. They try crowded handles, interrupted drags, refused entries, damaged files and storage, and a second tab that's awake or frozen. They check that the print styles fit the paper's width. No test hears the sound, breaks the printout into pages or kills the browser.
 
 ## Speed
 
-These are frames of a drag with four positions, in Chromium with no GPU. In the finished example one takes about 24 ms. In the largest hall, with 30 rows and 8 deeply curved panels, dragging a position takes about 45 ms, as any drag there does with one position. Dragging a panel there takes about 75 ms, since all four are surveyed again.
+These are frames of a drag with four positions, in Chromium with no GPU. In the finished example one takes about 24 ms. In the largest hall, with 30 rows and 8 deeply curved panels, dragging a position takes about 45 ms, as any drag there does with one position. Dragging a panel there takes about 75 ms, since all four are surveyed again. That's fast enough, and the verdicts mustn't lag behind a drag to make it faster.
 
 ## The code
 
