@@ -54,25 +54,43 @@ The smaller rules, and the limits:
 
 ## What's proved
 
-These hold for every hall, and from each of its positions, in the code under site/src/rules. Each is about a call that returns, so none rules out a panic.
+These hold for every hall, from each of its positions. The claims are in site/src/rules, in the files named in parentheses. They all share three limits:
 
-- **Nothing stands in the way of the legs that are drawn for a counted reflection.** They run from the speaker to that row's ear, and none touches a wall, the roof, the floor or the outline of any panel. They turn 5 mm short of a surface, and at least 1 mm in from its ends, and neither another panel nor the floor is in that gap (survey, obstruction). The sound's own path is a few millimeters from them, and isn't proved to be clear.
-- **The test for touching is exact.** It says yes just when two segments share a point (segment). The walls, the roof and the floor join up, and each ear is 1.2 m above its own step of that floor (surface, seating).
-- **No path that's found is lost.** Both walls, the roof and every panel go into the search with their own shape and finish, and every route of one or two bounces is set up. Each path that it finds is counted if it's clear, and is otherwise listed as blocked, by a surface that's in its way (surface, fan, survey). Whether the search finds them all is only tested.
-- **The way around a square corner is found once.** Where a level surface touches an upright one, their two routes never both give a row a path. One of them does if the speaker and the ear are in line with the corner, between the two surfaces (corner, fan). Telling which surfaces make a corner, and that its path isn't then taken for blocked, are only tested.
-- **A bounce is placed from the shape of the surface that it names,** or 1 mm along it, to be out of a corner. The legs turn on the speaker's side of the first surface, and the ear's side of the second. The delay is the detour by way of those same bounces, at 343 m/s (acoustics, survey). That a bounce is really on the surface, between its ends and where the angles are equal, is only tested.
-- **Each row has one verdict from each position,** the one that rule 2 gives for the reflections counted there and their delays and strengths. More reflections or stricter echo limits never clear an echo (survey, verdict).
-- **A position gives what it would give alone.** Whatever the other positions are, each row has the same reflections, blocked paths and verdict from it (survey).
-- **The verdict that stands is the deciding position's,** by rule 8, and judging from more positions never improves it. Every position of a hall is surveyed (ruling). The page surveys them one at a time and joins the answers, and that joining is only tested.
-- **An echo names a surface** that the hall has, on the path of the row's strongest echo. The row is listed in the echo warnings under that surface and the deciding position. A warning lists just the rows that hear an echo from its position which is blamed on its surface, so never a row with another verdict, and no such row is left out (verdict, warning). The order of the warnings is only tested.
-- **A row says that its direct sound is blocked** exactly when it is, and names something that's in the way (survey).
-- **Every panel is in the hanging schedule.** Its ends and its middle are listed to the nearest centimeter, and each height and its rod add up to the roof's height as that's shown. It's marked as sunk just when its listed headroom is below 0.00 m, and as too low just when that's 0.00 to 2.39 m. It lists just the rows that it sends a helpful reflection to, and those with an echo that's blamed on it, from any position (schedule). Working out the middle and the headroom is only tested.
-- **A rod is marked exactly when it touches the outline of another panel,** and it does touch the one that's named (schedule). That this is the lowest is only tested.
-- **Naming a panel changes nothing else.** From each position, every row has the same reflections, blocked paths and verdict, the hanging schedule has the same figures, marks and rows, and the hall is still accepted (survey, schedule, hall). An entry for a name changes just that panel's name, and no name has over 24 characters (setting, name). Tidying a name, accepting every one that's short enough, and the wording that uses it are only tested.
-- **No entry, drag, arrow key or new panel sinks a panel,** by the same headroom that the schedule lists (setting, handle, rigging). The check that entries and aims go through refuses a plan just when it doesn't fit together or would sink one (setting). That the page uses these, and that a drag goes all the way to the floor, are only tested.
-- **A hall is accepted exactly when its parts fit together:** the seats are in range, there are one to four positions that have different numbers and are in range, and the panels have different letters, a size and a bulge that are allowed, and outlines that stay within the walls and the roof and don't touch (hall). A sunk panel is no bar to that, so such a design opens.
+- They're about the answers that the rules work out, and don't rule out a panic. That a typed figure, a drag or a file reaches the rules as it was meant, and that the page, the paper and the CSV show their answers, is only tested.
+- They take the geometry as given. A panel's curve, length, middle and headroom, and the arithmetic of distances, are only tested. So is its *outline*, the chain of straight pieces that stands for it when anything touches it.
+- They're about the paths that the search finds, and the strengths that are estimated for them. Both are only tested, and the search can miss a path right at a focus (REVIEWS.md).
 
-Those last two are checks that are made at run time: the first on every such change, and the second whenever a hall is changed or opened.
+Paths:
+
+- **A reflection counts only if its drawn path is clear.** It runs from the speaker to that row's ear, and no leg touches a wall, the roof, the floor or an outline. It turns 5 mm short of each surface, with no other panel or floor in that gap (survey, obstruction). The sound's true path is a few millimeters away, and isn't proved to be clear.
+- **The test for touching is exact.** It says yes just when two straight pieces share a point (segment). The walls, the roof and the floor leave no gap, and each ear is 1.2 m above its own step (surface, seating).
+- **Every route of one or two bounces is searched,** among both walls, the roof and all the panels, each with its own finish. A path that's found is counted if it's clear, and otherwise is put down to a surface that's in its way (surface, fan, survey). The page lists a blocked path only if it would have helped or echoed, and picking those out is only tested.
+- **Sound that goes right into a square corner is found once,** and no way around such a corner is found twice (corner, fan). Telling which surfaces make a corner, and that this path isn't then taken for blocked, are only tested.
+- **A delay belongs to the path that's shown.** It's the detour by way of that path's bounces, at 343 m/s. Each bounce is worked out from the surface that it names, and is on the side that faces the speaker, or for a second bounce the ear (acoustics, survey). That it's between the surface's ends, where the angles are equal, is only tested.
+- **A row's direct sound is reported as blocked exactly when it is,** and what's named is in the way (survey). The page says so only for the chosen row and position.
+
+Verdicts:
+
+- **Each row has one verdict from each position,** the one that rule 2 gives. More reflections or stricter echo limits never clear an echo (survey, verdict).
+- **A position gives what it would give alone,** whatever the other positions are (survey).
+- **The verdict that stands is the deciding position's,** by rule 8, so adding a position never improves it (ruling). The page works out each position separately, and putting their answers together is only tested.
+- **An echo names a surface on the path of the row's strongest echo** (verdict). Which of two bounces gets the blame is only tested.
+- **The echo warnings agree with the verdicts.** Each lists just the rows that hear an echo from its position which is blamed on its surface. So every row with an echo is listed, and no other row is (warning). Their order is only tested.
+
+Hanging heights:
+
+- **Every panel is listed,** with its ends and its middle to the nearest centimeter. Each height and its rod add up to the roof's height as that's shown (schedule).
+- **A panel is marked by its listed headroom:** as sunk just when that's below 0.00 m, and as too low just when it's 0.00 to 2.39 m (schedule).
+- **A panel lists just the rows that it helps, and those with an echo that's blamed on it,** from any position (schedule).
+- **A rod is marked exactly when it touches another panel's outline,** and it does touch the one that's named (schedule). That this is the lowest is only tested.
+
+Changes:
+
+- **Naming a panel changes nothing else:** no reflection, blocked path, verdict, hanging figure or mark, and no other panel's name. It never makes a hall unacceptable, and no name has over 24 characters (survey, schedule, hall, setting, name). Tidying the spaces, and accepting every name that's short enough, are only tested.
+- **No entry, aim, drag, arrow key or new panel sinks a panel that wasn't sunk.** The check on entries and aims refuses a hall just when its parts don't fit together or a panel would sink (setting, handle, rigging). That a drag goes all the way to the floor is only tested.
+- **A hall is accepted exactly when its parts fit together.** The seats and one to four differently numbered positions are in range. Each panel has its own letter, an allowed length and bulge, and a front end that isn't behind its rear end. The outlines stay inside the hall, and don't touch each other (hall). A sunk panel is no bar, so a design with one opens.
+
+The last two hold because they're checked as the page runs: the first on every such change, and the second whenever a hall is changed or opened.
 
 ## What's only tested
 
