@@ -1,10 +1,14 @@
 // Naming panels, and all the places where their names show.
 import csv
+import json
 import test_tabs { BrowserTab, css, open_tab, role, wait }
 import ../pages { open_file, open_with, saved, verdicts }
+import ../rules/design { Design }
 import ../rules/examples { Example }
+import ../rules/hall { Plan }
 import ../rules/halls { box_with, largest_with_four, panel_at, random_hall }
 import ../rules/name { Name }
+import ../rules/panel { Panel }
 import ../rules/verdict { Limits }
 
 with test_tabs
@@ -131,6 +135,40 @@ test "an echo's warning, heading and paths use the name" {
   ]
   tab.click("Row 6 from position 1: Echo from Barrel vault")
   expect tab.texts(css(".chosen-row h3")) == ["From position 1: Echo from Barrel vault"]
+}
+
+test "a panel that's named after another surface isn't taken for it" {
+  tab = open_with(Example.vault.hall())
+  rename(tab, "A", "Rear wall")
+  expect tab.texts(css(".warning-line")) == ["Rear wall (A) echoes in rows 2–6, 9–11"]
+
+  rename(tab, "A", "the roof")
+  tab.click(css(".row-card:nth-child(6)"))
+  expect tab.texts(css(".chosen-row h2")) == ["Row 6: Echo from the roof (A)"]
+  expect arrivals(tab)
+    .any(it => it.starts_with("Roof |") and it.ends_with("| Blocked by the roof (A)"))
+
+  rename(tab, "A", "Panel B")
+  tab.click("Add a panel")
+  expect tab.texts(css(".warning-line"))[0].starts_with("Panel B (A) echoes")
+  expect tab.texts(css(".hanging td:first-child b")) == ["Panel B (A)", "Panel B"]
+}
+
+test "the warnings tell two panels of one name apart" {
+  panels: List<Panel> = [
+    panel_at(:a, (1000, 13_800), (7000, 13_800)),
+    panel_at(:b, (7500, 14_800), (13_000, 14_800)),
+  ]
+  name = Name.read("R2") else panic("it's short enough")
+  plan = Plan { ..Example.bare.hall(), height: 15_500, panels }
+  tab = open_tab("/")
+  open_file(tab, json.encode(Design { hall: plan.with_name(:a, name).with_name(:b, name) }))
+  expect tab.texts(css(".warning-line")) == [
+    "Roof echoes in rows 12–14",
+    "Rear wall echoes in rows 6–11",
+    "R2 (A) echoes in row 4",
+    "R2 (B) echoes in row 6",
+  ]
 }
 
 test "help and paths use the names, and the drawing and the buttons keep the letters" {
