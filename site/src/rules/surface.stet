@@ -22,6 +22,13 @@ pub fn Surface.phrase(self, names: Names) -> Text {
   if self is :panel(_) { @label(names) } else { "the {@label(names).lower_ascii()}" }
 }
 
+// The harm to rule out is a warning that could be taken for another surface's.
+pub proof fn no_two_surfaces_read_alike(one: Surface, other: Surface, names: Names) {
+  require one != other
+  claim one.label(names) != other.label(names)
+  claim one.phrase(names) != other.phrase(names)
+}
+
 pub data Reflector { surface: Surface, arc: Arc, finish: Finish }
 
 // Whether the hall has this surface, and it's one that reflects.
