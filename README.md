@@ -30,7 +30,7 @@ Bend the panels of a lecture hall's ceiling, and see which rows get helpful earl
 8. A row's one verdict is the worst that any position gives it, so adding a position never improves it. The position with the strongest echo **decides**, or else the lowest-numbered that gives nothing, or else the one whose strongest help is weakest. Strengths are compared as shown, and ties go to the lowest number. "Helps rows" and "Echoes in rows" list a row if any position earns it.
 9. One position is **chosen**, which isn't a step for Undo. The rays, the chosen row's chart and table, Listen, the clap, Aim at row and the speaker's two fields use it. Choosing a row chooses its deciding position too.
 10. Positions are kept, saved, set aside and undone with the design. A design from before there were positions opens as position 1, with the same answers. A file with none, over four, a repeated number or one out of range is refused. With one position there's no grid, and no verdict, warning or refusal names it.
-11. A panel may have a **name** of up to 24 characters, counted after the spaces at either end are dropped and each run of them inside becomes one. A longer one is refused, and the old name stays. The name stands wherever "Panel B" would. The drawing and the buttons that choose a panel keep its letter, and the hanging heights and the printed design have both, as in "R2 (B)". The CSV has the letter in its first column and the name in its last. A long name wraps, and isn't cut off.
+11. A panel may have a **name** of up to 24 characters, counted after the spaces at either end are dropped and each run of them inside becomes one. A longer one is refused, and the old name stays. The name and the letter stand wherever "Panel B" would, as in "R2 (B)", so a panel can't be taken for another surface. The drawing and the buttons that choose a panel keep just its letter, and the Name field has the bare name. The CSV has the letter in its first column and the bare name in its last. A long name wraps, and isn't cut off.
 12. Naming a panel changes no reflection, figure or verdict. Names are kept, saved, set aside and undone with the design, and a file with one that's too long is refused. New panels, the examples and designs from before there were names have none.
 
 The smaller rules, and the limits:
@@ -40,7 +40,7 @@ The smaller rules, and the limits:
 - Pressing or moving a position's handle chooses it, but passing it with Tab doesn't. Where positions coincide, their handle moves the chosen one, and each can be dragged by its number. A lone position keeps its number, which isn't shown in the drawing.
 - The chosen row's heading, and the sentence under it, are about the deciding position. A second heading names the position that the chart and the table are for. Previous row, Next row and their keys choose the deciding position too.
 - A file may list its positions in any order. A page from before there were positions can't open what this one saves.
-- A name's characters are those that a person sees, so a letter with its accent is one, however it's encoded. Tabs and no-break spaces count as spaces, and a name in a file is tidied like one that's typed. Two panels may have the same name. The Name field is one line, so a name of very wide letters scrolls in it. A screen reader hears a panel's button as "R2 (B)".
+- A name's characters are those that a person sees, so a letter with its accent is one, however it's encoded. Tabs and no-break spaces count as spaces, and a name in a file is tidied like one that's typed. A panel may have another's name, or a wall's. The Name field is one line, so a name of very wide letters scrolls in it. A screen reader hears a panel's button as "R2 (B)".
 - In the CSV, a name that a spreadsheet would run as a formula or change as a number, such as `=A1` or `007`, has a ' before it.
 - A page from before there were names opens what this one saves, but drops the names.
 - A panel that lies right on a wall, the roof or the floor is in front of it, so it takes over the reflections there.
@@ -75,6 +75,7 @@ Verdicts:
 - **A position gives what it would give alone,** whatever the other positions are (survey).
 - **The verdict that stands is the deciding position's,** by rule 8, so adding a position never improves it (ruling). The page works out each position separately, and putting their answers together is only tested.
 - **An echo names a surface on the path of the row's strongest echo** (verdict). Which of two bounces gets the blame is only tested.
+- **No two surfaces are called the same,** whatever the panels are named, so a warning identifies just one (surface). That's about their text, and not how a font draws it.
 - **The echo warnings agree with the verdicts.** Each lists just the rows that hear an echo from its position which is blamed on its surface. So every row with an echo is listed, and no other row is (warning). Their order is only tested.
 
 Hanging heights:

@@ -38,13 +38,9 @@ pub Panel is Json
 // What the page calls the panel.
 pub fn Panel.label(self) -> Text { label_for(@letter, @name) }
 
-// This has the letter too, so that a named panel can be found in the drawing.
-pub fn Panel.heading(self) -> Text {
-  if @name == no_name { @label() } else { "{@name} ({@letter.capital()})" }
-}
-
+// A name could be another panel's or a wall's, so it never stands without its letter.
 fn label_for(letter: Letter, name: Name) -> Text {
-  if name == no_name { "Panel {letter.capital()}" } else { "{name}" }
+  if name == no_name { "Panel {letter.capital()}" } else { "{name} ({letter.capital()})" }
 }
 
 // The names of a hall's panels, for wording whatever knows a panel only by its letter.

@@ -27,7 +27,7 @@ pub view Figures() {
     </div>
     <div class="parts">
       for panel in @hall.panels {
-        <Part title={panel.heading()} settings={settings_of(panel.letter)}>
+        <Part title={panel.label()} settings={settings_of(panel.letter)}>
           <FinishLine label="Finish" finish={panel.finish}/>
         </Part>
       }

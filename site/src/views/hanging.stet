@@ -25,7 +25,7 @@ Line is fields.Fields
 
 fn line_for(it: Hanging) -> Line {
   Line {
-    name: it.panel.heading(),
+    name: it.panel.label(),
     shape: "{in_meters(it.panel.chord())} m. {it.panel.shape()}",
     front: it.front,
     middle: it.middle,

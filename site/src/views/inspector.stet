@@ -54,7 +54,7 @@ view Panels() {
   <div class="letters" role="group" aria-label="Panels">
     for panel in studio.hall.panels {
       <button
-        aria-label={panel.heading()}
+        aria-label={panel.label()}
         aria-pressed={panel.letter == selection.panel?.letter}
         on.click={selection.choose_panel(panel.letter)}
       >

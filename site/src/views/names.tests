@@ -121,20 +121,20 @@ fn arrivals(tab: BrowserTab) -> List<Text> {
 test "an echo's warning, heading and paths use the name" {
   tab = open_with(Example.vault.hall())
   rename(tab, "A", "Barrel vault")
-  expect tab.texts(css(".warning-line")) == ["Barrel vault echoes in rows 2–6, 9–11"]
+  expect tab.texts(css(".warning-line")) == ["Barrel vault (A) echoes in rows 2–6, 9–11"]
   tab.click(css(".row-card:nth-child(6)"))
-  expect tab.texts(css(".chosen-row h2")) == ["Row 6: Echo from Barrel vault"]
-  expect arrivals(tab).has("Barrel vault | 50.3 ms | −4.1 dB | Echo")
+  expect tab.texts(css(".chosen-row h2")) == ["Row 6: Echo from Barrel vault (A)"]
+  expect arrivals(tab).has("Barrel vault (A) | 50.3 ms | −4.1 dB | Echo")
   expect arrivals(tab)
-    .any(it => it.starts_with("Roof |") and it.ends_with("| Blocked by Barrel vault"))
+    .any(it => it.starts_with("Roof |") and it.ends_with("| Blocked by Barrel vault (A)"))
 
   tab.click("Add position")
   expect tab.texts(css(".warning-line")) == [
-    "Barrel vault echoes in rows 2–6, 9–11 (position 1)",
-    "Barrel vault echoes in rows 2–5, 10–13 (position 2)",
+    "Barrel vault (A) echoes in rows 2–6, 9–11 (position 1)",
+    "Barrel vault (A) echoes in rows 2–5, 10–13 (position 2)",
   ]
-  tab.click("Row 6 from position 1: Echo from Barrel vault")
-  expect tab.texts(css(".chosen-row h3")) == ["From position 1: Echo from Barrel vault"]
+  tab.click("Row 6 from position 1: Echo from Barrel vault (A)")
+  expect tab.texts(css(".chosen-row h3")) == ["From position 1: Echo from Barrel vault (A)"]
 }
 
 test "a panel that's named after another surface isn't taken for it" {
@@ -175,10 +175,10 @@ test "help and paths use the names, and the drawing and the buttons keep the let
   tab = open_named()
   expect verdicts(tab) == "hhhhhhhhhhhhhhhh"
   expect tab.texts(css(".chosen-row hgroup > *")) == [
-    "Row 7: Helped by R2",
+    "Row 7: Helped by R2 (B)",
     "The strongest help comes 6.4 ms after the direct sound, at −3.3 dB.",
   ]
-  expect arrivals(tab).any(it => it.starts_with("Front wall → Stage canopy | 19.3 ms"))
+  expect arrivals(tab).any(it => it.starts_with("Front wall → Stage canopy (A) | 19.3 ms"))
   expect arrivals(tab).any(it => it.starts_with("Panel C → Rear wall | 73.1 ms"))
   expect tab.texts(css(each(".panel text", ".letters [aria-pressed]"))) == ["A", "B", "C", "D"]
 }
@@ -186,13 +186,13 @@ test "help and paths use the names, and the drawing and the buttons keep the let
 test "refusals use the names" {
   tab = open_named()
   for (label, typed, reasons) in [
-    ("Bulge", "1.00", "R2 can bulge by at most a quarter of its length."),
-    ("Front end up", "-0.10", "R2 has to stay above the floor."),
-    ("Front end up", "10.10", "R2 has to stay inside the hall."),
-    ("Front end along", "9.00", "The front end of R2 can't be behind its rear end."),
-    ("Rear end along", "20.00", "R2 has to be 0.5 to 12 m long."),
+    ("Bulge", "1.00", "R2 (B) can bulge by at most a quarter of its length."),
+    ("Front end up", "-0.10", "R2 (B) has to stay above the floor."),
+    ("Front end up", "10.10", "R2 (B) has to stay inside the hall."),
+    ("Front end along", "9.00", "The front end of R2 (B) can't be behind its rear end."),
+    ("Rear end along", "20.00", "R2 (B) has to be 0.5 to 12 m long."),
     ("Front end along", "3.00", ""),
-    ("Front end up", "4.50", "Stage canopy can't pass through R2."),
+    ("Front end up", "4.50", "Stage canopy (A) can't pass through R2 (B)."),
   ] {
     enter(tab, label, typed)
     expect tab.texts(role(:alert)).join(" ") == reasons
@@ -204,15 +204,15 @@ test "a blocked direct sound and an aim that misses use the name" {
     panel_at(:a, (9500, 1000), (9500, 3000)), panel_at(:b, (3000, 1800), (5000, 1800)),
   ]))
   rename(tab, "A", "Screen")
-  expect tab.has_text(css(".chosen-row .alert"), "The direct sound is blocked by Screen.")
+  expect tab.has_text(css(".chosen-row .alert"), "The direct sound is blocked by Screen (A).")
   rename(tab, "B", "Desk")
   tab.click("Aim at row 7")
-  expect tab.has_text(css(".toast"), "Desk is tilted toward row 7, but")
+  expect tab.has_text(css(".toast"), "Desk (B) is tilted toward row 7, but")
 }
 
 test "a name stays through a drag, a bend and an aim, and goes with its panel" {
   tab = open_named()
-  for handle in ["Move the rear end of R2", "Bend R2"] {
+  for handle in ["Move the rear end of R2 (B)", "Bend R2 (B)"] {
     before = saved(tab)
     tab.point_at(handle, 15.0, 15.0)
     tab.pointer_down()
@@ -221,7 +221,7 @@ test "a name stays through a drag, a bend and an aim, and goes with its panel" {
     expect saved(tab) != before and saved_names(tab) == both_names
   }
 
-  tab.press_in("Move R2", "up")
+  tab.press_in("Move R2 (B)", "up")
   tab.click(css(".row-card:nth-child(4)"))
   unaimed = saved(tab)
   tab.click("Aim at row 4")
@@ -230,7 +230,7 @@ test "a name stays through a drag, a bend and an aim, and goes with its panel" {
   enter(tab, "Name", "   ")
   expect tab.value("Name") == "" and tab.is_visible("Remove Panel B")
   tab.click("Undo")
-  tab.click("Remove R2")
+  tab.click("Remove R2 (B)")
   tab.click("Add a panel")
   expect tab.value("Name") == "" and tab.is_visible("Remove Panel B")
   expect saved_names(tab) == ["Stage canopy", "", "", ""]
@@ -254,11 +254,12 @@ fn download(tab: BrowserTab) -> Text {
 test "a rod's mark uses the name, and the download has it in a last column" {
   tab = open_named()
   enter(tab, "Front end along", "5.00")
-  expect tab.texts(css(".hanging tbody tr:first-child td:nth-child(4) .danger")) == ["Rod meets R2"]
+  expect tab.texts(css(".hanging tbody tr:first-child td:nth-child(4) .danger"))
+    == ["Rod meets R2 (B)"]
   lines = download(tab).lines()
   expect lines.size == 13 and lines[0].ends_with(",Warning,Name")
   expect lines[3]
-    == `A,Rear end,5.60,5.00,5.00,"Convex, radius 24.6 m",Timber,3.90,Rod meets R2,Stage canopy`
+    == `A,Rear end,5.60,5.00,5.00,"Convex, radius 24.6 m",Timber,3.90,Rod meets R2 (B),Stage canopy`
   expect lines[4..7].all(line => line.starts_with("B,") and line.ends_with(",,R2"))
   expect lines[7..].all(line => line.ends_with(",,"))
 }
@@ -272,7 +273,7 @@ test "a name is shown as it's typed, and is one cell that a spreadsheet won't ru
   )
   tab = open_with(Example.finished.hall())
   rename(tab, "B", name)
-  expect tab.texts(css(".chosen-row h2")) == ["Row 7: Helped by {name}"]
+  expect tab.texts(css(".chosen-row h2")) == ["Row 7: Helped by {name} (B)"]
   lines = csv.rows(download(tab), ',')
   expect lines.all(cells => cells.size == 10) and lines[4][9] == cell
 }
@@ -290,18 +291,21 @@ fn wording(tab: BrowserTab, card: Int) -> Text {
   tab.texts(css(".chosen-row, .warnings, .cards, .listener title, .hanging .danger")).join(" ")
 }
 
-test "in a crowded hall, names take the place of the letters and change nothing else" {
+test "in a crowded hall, each name comes with its letter and changes nothing else" {
   set_time_limit(120s)
   hall = random_hall(each(24, 374))
   tab = open_with(hall)
   before = List.filled_by(hall.seating.rows, i => wording(tab, i + 1))
   expect before.all(it => it.contains("Panel "))
 
+  var expected = before
   for panel in hall.panels {
-    rename(tab, panel.letter.capital(), "Sail {panel.letter.capital()}")
+    letter = panel.letter.capital()
+    rename(tab, letter, "Sail")
+    expected = expected.map(it => it.replace("Panel {letter}", "Sail ({letter})"))
   }
 
-  for i, it in before { expect wording(tab, i + 1) == it.replace("Panel ", "Sail ") }
+  for i, it in expected { expect wording(tab, i + 1) == it }
   expect tab.count(css("[aria-label*='Panel '], [data-tip*='Panel ']")) == 0
 }
 
@@ -325,8 +329,8 @@ test "the widest name shows whole on a phone and on paper" {
   enter(tab, "Bulge", "9")
   tab.resize(width, 800)
   tab.set_printing(is_paper)
-  expect tab.texts(css(".warning-line b")) == [widest]
-  expect tab.texts(css(".row-card[aria-pressed=true] small")) == ["Echo from {widest}"]
+  expect tab.texts(css(".warning-line b")) == ["{widest} (A)"]
+  expect tab.texts(css(".row-card[aria-pressed=true] small")) == ["Echo from {widest} (A)"]
   expect tab.texts(css(".hanging td:first-child b")) == ["{widest} (A)"]
   if is_paper {
     expect tab.texts(css(".parts:last-child h3")) == ["{widest} (A)"]
@@ -341,7 +345,7 @@ test "the widest name fits a phone in a toast and in a tooltip" {
   rename(tab, "A", widest)
   tab.type("Bulge", "9")
   tab.click("Add position")
-  tab.hover("Row 6 from position 1: Echo from {widest}")
+  tab.hover("Row 6 from position 1: Echo from {widest} (A)")
   wait(1s)
   for popup in [css(".toast"), role(:tooltip)] {
     box = tab.bounding_box(popup)
