@@ -40,6 +40,11 @@ pub fn verdicts(tab: BrowserTab) -> Text {
   letters
 }
 
+// Each line of the chosen row's table.
+pub fn arrivals(tab: BrowserTab) -> List<Text> {
+  tab.texts(css(".arrivals tbody td")).chunks(4).map(line => line.join(" | ")).list()
+}
+
 // Each saved position, as its number, along and up.
 pub fn places(tab: BrowserTab) -> List<(Int, Int, Int)> {
   saved(tab).hall.positions.map(it => (Int(it.number), Int(it.place.x), Int(it.place.y)))

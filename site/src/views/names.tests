@@ -2,7 +2,7 @@
 import csv
 import json
 import test_tabs { BrowserTab, css, open_tab, role, wait }
-import ../pages { open_file, open_with, saved, verdicts }
+import ../pages { arrivals, open_file, open_with, saved, verdicts }
 import ../rules/design { Design }
 import ../rules/examples { Example }
 import ../rules/hall { Plan }
@@ -111,11 +111,6 @@ test "a file with too long a name is refused, and the design stays" {
 
 test "the examples have no names" {
   expect Example.all.all(example => example.hall().panels.all(panel => "{panel.name}" == ""))
-}
-
-// Each line of the chosen row's table.
-fn arrivals(tab: BrowserTab) -> List<Text> {
-  tab.texts(css(".arrivals tbody td")).chunks(4).map(line => line.join(" | ")).list()
 }
 
 test "an echo's warning, heading and paths use the name" {
