@@ -244,13 +244,35 @@ fn Model.energy(self, ray: Trace, stops: [Place]) -> F64 {
   share *= voice(ray.legs[0].way) / voice(heading(@speaker, ear))
   for i, leg in ray.legs[..bounces] {
     face = @faces[leg.face]
-    shown = distance(face.from, face.to) * dot(leg.way, face.normal(leg.end()))
+    slant = dot(leg.way, face.normal(leg.end()))
     before = length_of(stops[..i + 2])
     zone = 0.343 * before * (length - before) / length
-    share *= reflected(@finish_of(face.surface)) * min(shown * shown / zone, 1.0)
+    own = reflected(@finish_of(face.surface))
+    var kept = own * face.share_of(zone, slant)
+    for whole in @faces {
+      if not face.lines(whole) { continue }
+      kept = max(kept, min(own, reflected(@finish_of(whole.surface))) * whole.share_of(zone, slant))
+    }
+
+    share *= kept
   }
 
   share
+}
+
+// How much of the zone that a whole reflection needs is filled by what the sound sees of a face.
+fn Face.share_of(self, zone: F64, slant: F64) -> F64 {
+  min((distance(@from, @to) * slant).powi(2) / zone, 1.0)
+}
+
+// Whether this is a flat panel that runs along a wall or the roof, at most 0.10 m from it.
+fn Face.lines(self, whole: Face) -> Bool {
+  way = heading(whole.from, whole.to)
+  @surface is :panel(_)
+    and whole.surface is :front_wall | :roof | :rear_wall
+    and @center is none
+    and cross(way, @to - @from) == 0.0
+    and cross(way, @from - whole.from).abs() < 0.1001
 }
 
 // How wide the beam has become, in meters for each radian that it began with.

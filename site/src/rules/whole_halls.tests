@@ -1,8 +1,10 @@
 // Compares the survey of a whole hall with the tracer's answer.
+import random
 import ./examples { Example }
-import ./hall { Hall }
-import ./halls { largest, random_hall, rows_of, speaker_in, unnamed }
+import ./hall { Hall, Plan }
+import ./halls { largest, panel_at, random_hall, rows_of, speaker_in, unnamed }
 import ./obstruction { Blocked }
+import ./panel { Finish, Panel }
 import ./reflection { Reflection }
 import ./survey { Row }
 import ./tracer { Arrival, Model, Place, distance, length_of, place_of }
@@ -132,4 +134,73 @@ test "the random halls have paths from panel to panel, and few paths are in doub
   }
 
   expect between_panels >= 30 and in_doubt * 20 < counted
+}
+
+type Side = front_wall | roof | rear_wall
+
+// A flat panel of that side's own finish, which runs along some of it at this distance.
+fn patch(plan: Plan, side: Side, gap: Int, seed: Int) -> Panel {
+  var rng = random.new(seed)
+  (least, most, finish) = match side {
+    :front_wall => (600, plan.height, plan.front_wall)
+    :roof => (0, plan.length, plan.roof)
+    :rear_wall => (plan.seating.level_of(plan.seating.rows), plan.height, plan.rear_wall)
+  }
+
+  size = rng.between(500, 2400)
+  from = rng.between(least, most - size)
+  ends = rng.sample([from, from + size], 2)
+  panel = match side {
+    :front_wall => panel_at(:a, (gap, ends[0]), (gap, ends[1]))
+    :roof => panel_at(:a, (from, plan.height - gap), (from + size, plan.height - gap))
+    :rear_wall => panel_at(:a, (plan.length - gap, ends[0]), (plan.length - gap, ends[1]))
+  }
+
+  Panel { ..panel, finish }
+}
+
+// This knows nothing of how strength is estimated. The hall is physically the same.
+test "a panel that's laid on a surface of its own finish changes nothing that's heard" (
+  side: Side,
+  seed: Int,
+) {
+  set_time_limit(120s)
+  bare = Plan { ..random_hall(seed), panels: [] }
+  patched = Plan { ..bare, panels: [patch(bare, side, 0, seed)] }
+  (model, rows) = (Model(patched), rows_of(patched, Limits {}))
+  for i, row in rows_of(bare, Limits {}) {
+    figures = rows[i].heard.map(path => (path.delay, path.level))
+    for path in row.heard {
+      expect figures.has((path.delay, path.level)) or model.is_marginal(stops_of(path))
+    }
+  }
+}
+
+table Gap  | millimeters: Int {
+  touching | 0
+  near     | 50
+  farthest | 100
+  too_far  | 101
+}
+
+type Fault = tilted | curved
+
+test "the survey agrees with the tracer on a panel that lines a surface, or all but does" (
+  side: Side,
+  gap: Gap,
+  finish: Finish,
+  fault: Fault?,
+  seed: Int,
+) {
+  set_time_limit(120s)
+  bare = Plan { ..random_hall(seed), panels: [] }
+  var panel = Panel { ..patch(bare, side, gap.millimeters, seed), finish }
+  match fault {
+    some(:tilted) => if side == :roof { panel.rear.y -= 10 } else { panel.rear.x += 10 }
+    some(:curved) => panel.bulge = 10
+    none => {}
+  }
+
+  // A panel that touches a wall can't be tilted or bent into it.
+  expect disagreements(Hall.of(Plan { ..bare, panels: [panel] }) else return) == []
 }
