@@ -32,6 +32,7 @@ Bend the panels of a lecture hall's ceiling, and see which rows get helpful earl
 10. Positions are kept, saved, set aside and undone with the design. A design from before there were positions opens as position 1, with the same answers. A file with none, over four, a repeated number or one out of range is refused. With one position there's no grid, and no verdict, warning or refusal names it.
 11. A panel may have a **name** of up to 24 characters, counted after the spaces at either end are dropped and each run of them inside becomes one. A longer one is refused, and the old name stays. The name and the letter stand wherever "Panel B" would, as in "R2 (B)", so a panel can't be taken for another surface. The drawing and the buttons that choose a panel keep just its letter, and the Name field has the bare name. The CSV has the letter in its first column and the bare name in its last. A long name wraps, and isn't cut off.
 12. Naming a panel changes no reflection, figure or verdict. Names are kept, saved, set aside and undone with the design, and a file with one that's too long is refused. New panels, the examples and designs from before there were names have none.
+13. A flat panel **lines** the roof if it's level and at most 0.10 m below it, and a wall if it's upright and at most 0.10 m from it. A bounce on it is the stronger of what the panel gives by itself, and what it would give with that whole surface's size and the duller of their two finishes. Lining changes no path, blocking or blame. Any other small panel, or a small absorbing patch, may cure an echo here that it wouldn't in a real hall.
 
 The smaller rules, and the limits:
 
@@ -100,6 +101,7 @@ A slow ray tracer, with geometry of its own, works out whole halls separately: t
 - **Finding the paths.** Away from square corners, the search is numerical. Each row has to count just the paths that the tracer finds, once each, with every bounce within 1 mm. A path is let off if it comes within a centimeter of an edge or of skimming a curve, if someone is that close to a surface, or if it bounces where two surfaces are within 3 mm without coinciding. That's under one path in twenty. The search is also compared with mirror images, and sound that goes into or just beside every kind of square corner has to be counted once, with the tracer's delay and strength.
 - **The outlines that block sound.** A curved panel's runs from end to end, within 3 mm of its arc. So a path that clears or clips an edge by a few millimeters may be judged either way.
 - **Strengths,** including what each finish does to them, against the tracer and figures worked out by hand. Delays are compared in the same way, and with the length of the legs that were checked.
+- **Linings,** against the tracer, on both sides of 0.10 m and just out of level, upright or flat. A panel that's laid right on a surface of its own finish has to leave every delay and strength as it was.
 - **Which of two surfaces is blamed** for an echo, including in every kind of square corner, and that the first of several obstacles is the one that's named.
 - **Adding, removing, moving and choosing positions,** and that a design from before there were positions opens from a file, from the browser's storage and from the earlier designs.
 - **Names:** where they show, that they stay through drags, aims, Undo and saving, that a design from before them opens with none, and that 24 Ws fit a phone and the paper.

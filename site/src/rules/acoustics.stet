@@ -3,6 +3,7 @@ import ./arc { Arc }
 import ./fan { Bounce }
 import ./reflection { Contact, Decibels, Milliseconds, Reflection, tenths }
 import ./segment { Point }
+import ./surface { Reflector }
 import ./vector { Vector, meters }
 
 // In meters a second, for air at 20 °C.
@@ -121,11 +122,20 @@ fn energy(stops: [Vector], bounces: [Bounce]) -> F64 {
     spreading * focusing(stops, bounces) * voice(stops[1] - speaker) / voice(ear - speaker)
   for i, bounce in bounces {
     (before, after) = (length_through(stops[..i + 2]), length_through(stops[i + 1..]))
-    face = 2.0 * bounce.reflector.arc.half_chord * incidence(bounce, person_facing(i, stops)).abs()
-    share *= bounce.reflector.finish.reflects * diffraction(face, before, after)
+    cosine = incidence(bounce, person_facing(i, stops)).abs()
+    share *= reflected(bounce.reflector, cosine, before, after)
   }
 
   share
+}
+
+// The share of the energy that one bounce passes on. Sound that bends around a lining meets the
+// surface behind it, so the two reflect as one, with the duller of their finishes.
+fn reflected(it: Reflector, cosine: F64, before: F64, after: F64) -> F64 {
+  alone = it.finish.reflects * diffraction(2.0 * it.arc.half_chord * cosine, before, after)
+  backing = it.backing else return alone
+  duller = min(it.finish.reflects, backing.finish.reflects)
+  max(alone, duller * diffraction(backing.size * cosine, before, after))
 }
 
 // The cosine of the angle of incidence. It's negative for sound that strikes a panel's top.

@@ -1,7 +1,7 @@
 // The things in a hall that sound can strike.
 import ./arc { Arc }
 import ./hall { Hall, Plan }
-import ./panel { Finish, Letter, Names }
+import ./panel { Finish, Letter, Names, Panel }
 import ./segment { Point, Segment }
 import ./vector { Vector }
 
@@ -29,7 +29,10 @@ pub proof fn no_two_surfaces_read_alike(one: Surface, other: Surface, names: Nam
   claim one.phrase(names) != other.phrase(names)
 }
 
-pub data Reflector { surface: Surface, arc: Arc, finish: Finish }
+// The wall or the roof that a panel lines. Its size is in meters.
+pub data Backing { size: F64, finish: Finish }
+
+pub data Reflector { surface: Surface, arc: Arc, finish: Finish, backing: Backing? = none }
 
 // Whether the hall has this surface, and it's one that reflects.
 pub spec fn reflects_in(surface: Surface, plan: Plan) -> Bool {
@@ -60,10 +63,29 @@ pub fn reflectors(plan: Plan) -> List<Reflector> {
     flat(:rear_wall, rear_wall(plan), plan.rear_wall),
   ]
   for panel in plan.panels {
-    found.push(Reflector { surface: :panel(panel.letter), arc: panel.arc(), finish: panel.finish })
+    found.push(Reflector {
+      surface: :panel(panel.letter),
+      arc: panel.arc(),
+      finish: panel.finish,
+      backing: backing_of(panel, plan),
+    })
   }
 
   found
+}
+
+// A flat panel lines a wall or the roof if it runs along it, at most this many millimeters away.
+const lining_gap = 100
+
+fn backing_of(panel: Panel, plan: Plan) -> Backing? {
+  (line, finish) = match panel.arc().stance() {
+    :level if plan.height - panel.front.y <= lining_gap => (roof(plan), plan.roof)
+    :upright if panel.front.x <= lining_gap => (front_wall(plan), plan.front_wall)
+    :upright if plan.length - panel.front.x <= lining_gap => (rear_wall(plan), plan.rear_wall)
+    else => return none
+  }
+
+  Backing { size: Vector.of(line.from).distance_to(Vector.of(line.to)), finish }
 }
 
 spec fn is_flat(it: Reflector, surface: Surface, line: Segment, finish: Finish) -> Bool {

@@ -27,6 +27,9 @@ pub view Help(children: view(), on.close) {
     <p>
       "Strength is an estimate at 1 kHz. It allows for distance, the finish, the spreading or focusing of a curve, the size of a panel, and a voice being quieter behind. The floor absorbs sound, and listeners don't block it. There are no side walls and no reverberation."
     </p>
+    <p>
+      "A flat panel that runs along the roof or a wall, at most 0.10 m from it, reflects as part of that surface. Any other small panel, or a small absorbing patch, may cure an echo here that it wouldn't in a real hall."
+    </p>
     <h3>"Keys"</h3>
     <p>
       "Tab to a handle, and move it with the arrow keys. Shift makes the steps five times as large."
