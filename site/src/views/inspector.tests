@@ -1,17 +1,12 @@
 import json
 import test_tabs { BrowserTab, css, open_tab, role }
-import ../pages { open_file, open_with, saved, verdicts }
+import ../pages { enter, open_file, open_with, saved, verdicts }
 import ../rules/design { Design }
 import ../rules/examples { Example }
 import ../rules/hall { Hall }
 import ../rules/halls { box_with, finished_with_d_at, panel_at, speaker_in }
 
 with test_tabs
-
-fn enter(tab: BrowserTab, label: Str, text: Str) {
-  tab.type(label, text)
-  tab.press("enter")
-}
 
 // These were worked out from mirror images. The roof's reflection comes 26.5 to 14.8 ms late, and
 // reaches -8 dB from row 4 on. The rear wall's, alone or by way of the roof, is an echo in rows 3

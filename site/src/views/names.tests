@@ -2,7 +2,7 @@
 import csv
 import json
 import test_tabs { BrowserTab, css, open_tab, role, wait }
-import ../pages { arrivals, open_file, open_with, saved, verdicts }
+import ../pages { arrivals, enter, open_file, open_with, saved, verdicts }
 import ../rules/design { Design }
 import ../rules/examples { Example }
 import ../rules/hall { Plan }
@@ -12,11 +12,6 @@ import ../rules/panel { Panel }
 import ../rules/verdict { Limits }
 
 with test_tabs
-
-fn enter(tab: BrowserTab, label: Str, text: Str) {
-  tab.type(label, text)
-  tab.press("enter")
-}
 
 fn choose(tab: BrowserTab, letter: Str) { tab.click(css(".letters [aria-pressed]", text: letter)) }
 
