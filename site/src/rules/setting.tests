@@ -81,3 +81,79 @@ test "a panel that can't be built is told so, though it would be in the floor to
 test "no number breaks a setting" (setting: Setting, number: F64) {
   _ = reason(setting, "{number}")
 }
+
+const figures: List<(Setting, Text)> = entries.filter(it => it.0 is not :panel_name(_))
+
+test "each figure may have any sign and decimal mark, and its own unit" {
+  (setting, plain) = figures[each(0..figures.size)]
+  signs: List<Text> = if plain.starts_with("-") { ["-", "−"] } else { ["", "+"] }
+  for sign in signs {
+    for mark in [".", ","] {
+      for ending in ["", setting.unit, " {setting.unit}", "\u{a0}{setting.unit} "] {
+        typed = " {sign}{plain.replace("-", "").replace(".", mark)}{ending}"
+        expect setting.text_in(setting.entered(design(), typed)) == plain
+      }
+    }
+  }
+}
+
+table Key  | typed: Str {
+  zero     | "0"
+  one      | "1"
+  five     | "5"
+  point    | "."
+  comma    | ","
+  hyphen   | "-"
+  minus    | "−"
+  plus     | "+"
+  space    | " "
+  own_unit | "dB"
+  meters   | "m"
+  exponent | "e"
+  dash     | "–"
+}
+
+// Reads the keys one at a time, as a person would. This is none if they aren't a figure.
+fn meant_by(keys: [Key]) -> F64? {
+  var sign = 1.0, whole = 0.0, scale = 1.0, taken = List<Key>(), is_over = false
+  for key in keys {
+    has_mark = taken.has(:point) or taken.has(:comma)
+    match key {
+      :space if taken.is_empty() => continue
+      :hyphen | :minus if taken.is_empty() => sign = -1.0
+      :plus if taken.is_empty() => {}
+      :zero | :one | :five if not is_over => {
+        whole = whole * 10.0 + F64(key.typed[0] - '0')
+        if has_mark { scale *= 10.0 }
+      }
+      :point | :comma if not is_over and not has_mark => {}
+      :space => is_over = true
+      :own_unit if not taken.has(:own_unit) => is_over = true
+      else => return none
+    }
+
+    taken.push(key)
+  }
+
+  if taken.any(key => key is :zero | :one | :five) { sign * whole / scale } else { none }
+}
+
+test "any four keys are entered as the figure that they mean, or are refused" {
+  set_time_limit(120s)
+  (first, start) = (Key.all[each(0..Key.all.size)], design())
+  for second in Key.all {
+    for third in Key.all {
+      for fourth in Key.all {
+        keys = [first, second, third, fourth]
+        typed = keys.map(key => key.typed).join("")
+        outcome = "{Setting.echo_from.entered(start, typed).limits.echo_from}" catch e { e.reason }
+        match meant_by(keys) {
+          none => expect outcome == "Echo from has to be a number."
+          some(meant) if -30.0 <= meant <= 6.0 =>
+            expect ((outcome.to_float() else 99.0) - meant).abs() < 0.0501
+          some(_) => expect outcome == "A strength limit is −30 to +6 dB."
+        }
+      }
+    }
+  }
+}

@@ -41,3 +41,50 @@ test "a length may have a comma, a minus sign or its unit, and anything else is 
   tab.press_in("Front end up", "up")
   expect tab.value("Front end up") == "4.51" and saved(tab).hall.panels[0].front.y == 4510
 }
+
+// Each figure's field, what's typed into it, and what it holds then and a step higher.
+fn fields_under(tab_name: Str) -> List<(Text, Text, Text, Text)> {
+  match tab_name {
+    "Panels" => [
+      ("Front end along", "+1,25 m", "1.25", "1.26"),
+      ("Front end up", "5,1m", "5.10", "5.11"),
+      ("Rear end along", "4,75", "4.75", "4.76"),
+      ("Rear end up", "6, m", "6.00", "6.01"),
+      ("Bulge", "−,01 m", "-0.01", "0.00"),
+    ]
+    "Seats and speaker" => [
+      ("Rows", "+12,0", "12", "13"),
+      ("First row at", "6,5 m", "6.50", "6.51"),
+      ("Row spacing", "0,99 m", "0.99", "1.00"),
+      ("Rise per row", "0,28 m", "0.28", "0.29"),
+      ("Speaker along", "2,5 m", "2.50", "2.51"),
+      ("Speaker up", "2,3 m", "2.30", "2.31"),
+    ]
+    else => [
+      ("Length", "26,5 m", "26.50", "26.51"),
+      ("Roof height", "9,5 m", "9.50", "9.51"),
+      ("Helpful within", "2,5 ms", "2.5", "2.6"),
+      ("Helpful from", "−1,5 dB", "-1.5", "-1.4"),
+      ("Echo after", "60,5ms", "60.5", "60.6"),
+      ("Echo from", "−3,0 dB", "-3.0", "-2.9"),
+    ]
+  }
+}
+
+// The rules can only read what the browser's field lets through.
+test "every figure's field takes all that's typed, refuses a stray letter, and steps" {
+  set_time_limit(120s)
+  tab = open_tab("/")
+  tab_name = each("Panels", "Seats and speaker", "Room")
+  tab.click(role(:tab, tab_name))
+  for (label, typed, shown, higher) in fields_under(tab_name) {
+    enter(tab, label, typed)
+    expect tab.value(label) == shown and tab.count(role(:alert)) == 0
+    enter(tab, label, "{higher}x")
+    expect tab.value(label) == shown and tab.texts(role(:alert)) == ["{label} has to be a number."]
+    tab.press("up")
+    expect tab.value(label) == higher
+    tab.press("down")
+    expect tab.value(label) == shown
+  }
+}
