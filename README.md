@@ -33,6 +33,7 @@ Bend the panels of a lecture hall's ceiling, and see which rows get helpful earl
 11. A panel may have a **name** of up to 24 characters, counted after the spaces at either end are dropped and each run of them inside becomes one. A longer one is refused, and the old name stays. The name and the letter stand wherever "Panel B" would, as in "R2 (B)", so a panel can't be taken for another surface. The drawing and the buttons that choose a panel keep just its letter, and the Name field has the bare name. The CSV has the letter in its first column and the bare name in its last. A long name wraps, and isn't cut off.
 12. Naming a panel changes no reflection, figure or verdict. Names are kept, saved, set aside and undone with the design, and a file with one that's too long is refused. New panels, the examples and designs from before there were names have none.
 13. A flat panel **lines** the roof if it's level and at most 0.10 m below it, and a wall if it's upright and at most 0.10 m from it. A bounce on it is the stronger of what the panel gives by itself, and what it would give with that whole surface's size and the duller of their two finishes. Lining changes no path, blocking or blame. Any other small panel, or a small absorbing patch, may cure an echo here that it wouldn't in a real hall.
+14. An entry is made, or refused with its reason. A **figure** may have "-", "−" or "+" before it, a decimal point or comma, and its field's own unit after it. Anything else, such as `4 ft` or `1e3`, "has to be a number". A comma never marks thousands. Lengths are kept to the nearest centimeter and limits to a tenth, and the up and down keys step by that much, or by one row.
 
 The smaller rules, and the limits:
 
@@ -42,6 +43,7 @@ The smaller rules, and the limits:
 - The chosen row's heading, and the sentence under it, are about the deciding position. A second heading names the position that the chart and the table are for. Previous row, Next row and their keys choose the deciding position too.
 - A file may list its positions in any order. A page from before there were positions can't open what this one saves.
 - A name's characters are those that a person sees, so a letter with its accent is one, however it's encoded. Tabs and no-break spaces count as spaces, and a name in a file is tidied like one that's typed. A panel may have another's name, or a wall's. The Name field is one line, so a name of very wide letters scrolls in it. A screen reader hears a panel's button as "R2 (B)".
+- On a phone, a figure that may be negative brings up the whole keyboard, since some keypads have no minus sign.
 - In the CSV, a name that a spreadsheet would run as a formula or change as a number, such as `=A1` or `007`, has a ' before it.
 - A page from before there were names opens what this one saves, but drops the names.
 - A panel that lies right on a wall, the roof or the floor is in front of it, so it takes over the reflections there.
@@ -104,6 +106,7 @@ A slow ray tracer, with geometry of its own, works out whole halls separately: t
 - **Linings,** against the tracer, on both sides of 0.10 m and just out of level, upright or flat. A panel that's laid right on a surface of its own finish has to leave every delay and strength as it was.
 - **Which of two surfaces is blamed** for an echo, including in every kind of square corner, and that the first of several obstacles is the one that's named.
 - **Adding, removing, moving and choosing positions,** and that a design from before there were positions opens from a file, from the browser's storage and from the earlier designs.
+- **Reading a figure,** against a plain reader for every run of four keys, and through every field in Chromium. No real phone's keyboard has been tried.
 - **Names:** where they show, that they stay through drags, aims, Undo and saving, that a design from before them opens with none, and that 24 Ws fit a phone and the paper.
 - **Dragging, adding and aiming panels, and the clap,** whose every flight is compared with the tracer.
 - **A panel's middle and its headroom,** and which panel a rod meets first. Those last two are compared with a plumb line. Also which panel a refusal names, the CSV's text, and how row numbers are written as runs.

@@ -1,4 +1,5 @@
 // The figures and names that can be typed, and how each is read into a design.
+import unicode
 import ./design { Design }
 import ./floor { newly_sunk, sinks_nothing }
 import ./hall { Hall, Height, Length, Plan }
@@ -33,12 +34,29 @@ pub table Setting    | label: Str        | unit: Str {
 }
 
 // The finest difference that's kept.
-pub fn Setting.step(self) -> F64 {
+fn Setting.step(self) -> F64 {
   if self == :rows { 1.0 } else if @is_limit() { 0.1 } else { 0.01 }
 }
 
 fn Setting.is_limit(self) -> Bool {
   self is :helpful_within | :helpful_from | :echo_after | :echo_from
+}
+
+pub fn Setting.may_be_negative(self) -> Bool { self is :bulge(_) | :helpful_from | :echo_from }
+
+// A figure is digits, with or without a sign, a decimal point or comma, and the setting's unit.
+fn Setting.number_in(self, typed: Str) -> F64? {
+  entry = unicode.trim(typed)
+  figure = unicode.trim(entry.strip_suffix(@unit) else entry).replace("−", "-").replace(",", ".")
+
+  // to_float would take an exponent too.
+  if figure.bytes.all(c => c is '0'..='9' | '.' | '+' | '-') { figure.to_float() } else { none }
+}
+
+// The entry that's this many steps from what's typed. One that isn't a number stays as it is.
+pub fn Setting.stepped(self, typed: Str, steps: Int) -> Text {
+  number = @number_in(typed) else return typed
+  (number + F64(steps) * @step()).to_fixed(2)
 }
 
 pub fn settings_of(letter: Letter) -> List<Setting> {
@@ -107,7 +125,7 @@ pub fn Setting.entered(self, design: Design, typed: Str) -> Design {
     return Design { ..design, hall: checked(design.hall, design.hall.with_name(letter, name)) }
   }
 
-  number = typed.trim().to_float() else fail Refusal { reason: "{@label} has to be a number." }
+  number = @number_in(typed) else fail Refusal { reason: "{@label} has to be a number." }
   if @is_limit() {
     Design { ..design, limits: @put_in_limits(design.limits, number) }
   } else {

@@ -79,7 +79,10 @@ test "a panel that can't be built is told so, though it would be in the floor to
 }
 
 test "no number breaks a setting" (setting: Setting, number: F64) {
-  _ = reason(setting, "{number}")
+  for typed in ["{number}", number.to_fixed(3)] {
+    _ = reason(setting, typed)
+    _ = reason(setting, setting.stepped(typed, 1))
+  }
 }
 
 const figures: List<(Setting, Text)> = entries.filter(it => it.0 is not :panel_name(_))

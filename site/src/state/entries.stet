@@ -1,4 +1,5 @@
 // Takes what's typed into the settings' fields.
+import browser
 import widgets/toasts
 import ../rules/setting { Setting }
 import ./studio
@@ -28,6 +29,24 @@ pub fn enter(setting: Setting, typed: Str) {
 
   studio.change(changed)
 }
+
+// The up and down keys step the figure that's in the field, whether or not it has been entered.
+pub fn press_key(setting: Setting, typed: Str, event: KeyEvent) {
+  steps = match event.key {
+    "ArrowUp" => 1
+    "ArrowDown" => -1
+    else => return
+  }
+
+  if event.alt or event.ctrl or event.meta { return }
+  event.prevent_default()
+  enter(setting, setting.stepped(typed, steps))
+
+  // A step that changes nothing draws nothing, which would leave what was typed in the field.
+  if focused_field() is some(field) { field.value = setting.text_in(studio.design) else return }
+}
+
+fn focused_field() -> HTMLInputElement? { document.active_element?.as<HTMLInputElement>() }
 
 // The reason goes under the field only while the person is still in it. A click that leaves the
 // field may take it away, and a line that appeared just then would move what's being clicked.

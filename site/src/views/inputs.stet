@@ -17,6 +17,9 @@ pub view Fields(settings: [Setting], children: view()) {
   }
 }
 
+// A browser's own number field silently drops what it doesn't know, such as "−" or a comma. So a
+// figure is typed as text, and a phone's keypad is only asked for where its lack of a minus sign
+// doesn't matter.
 view Field(setting: Setting) {
   text = setting.text_in(studio.design) else return
   is_name = setting is :panel_name(_)
@@ -25,12 +28,13 @@ view Field(setting: Setting) {
     {setting.label}
     <span class="input">
       <input
-        type={if is_name { "text" } else { "number" }}
-        step={if is_name { none } else { setting.step() }}
+        type="text"
+        inputmode={if is_name or setting.may_be_negative() { "text" } else { "decimal" }}
         autocapitalize="off"
         aria-label={setting.label}
         value={text}
         on.change={entries.enter(setting, value)}
+        on.keydown={if not is_name { entries.press_key(setting, value, event) }}
       />
       <span>{setting.unit}</span>
     </span>

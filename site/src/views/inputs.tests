@@ -88,3 +88,33 @@ test "every figure's field takes all that's typed, refuses a stray letter, and s
     expect tab.value(label) == shown
   }
 }
+
+test "the keys step what's been typed, and leave the field showing what the design has" {
+  tab = open_tab("/")
+  for (typed, key, shown, reasons) in [
+    ("4,2", "up", "4.21", ""),
+    ("4.22", "down", "4.21", ""),
+    ("10", "up", "4.21", "Panel A has to stay inside the hall."),
+    ("4 ft", "down", "4.21", "Front end up has to be a number."),
+  ] {
+    tab.type("Front end up", typed)
+    tab.press(key)
+    expect tab.value("Front end up") == shown and tab.texts(role(:alert)).join(" ") == reasons
+    tab.press("tab")
+    expect saved(tab).hall.panels[0].front.y == 4210
+  }
+
+  enter(tab, "Name", "12")
+  tab.press("up")
+  expect tab.value("Name") == "12"
+}
+
+// An iPhone's numeric keypads have no minus sign.
+test "a phone gets its whole keyboard for a figure that may be negative" {
+  tab = open_tab("/")
+  for label in ["Bulge", "Helpful from", "Echo from"] {
+    expect tab.attribute(label, "inputmode") == "text"
+  }
+
+  expect tab.attribute("Front end up", "inputmode") == "decimal"
+}
