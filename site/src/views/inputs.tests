@@ -1,6 +1,6 @@
 // How the fields take what's typed into them.
-import test_tabs { BrowserTab, css, open_tab, role }
-import ../pages { enter, open_with, saved }
+import test_tabs { BrowserTab, css, open_blank_tab, open_tab, role }
+import ../pages { chosen_position, enter, open_with, places, saved }
 import ../rules/examples { Example }
 
 with test_tabs
@@ -117,4 +117,41 @@ test "a phone gets its whole keyboard for a figure that may be negative" {
   }
 
   expect tab.attribute("Front end up", "inputmode") == "decimal"
+}
+
+fn open_touch_screen() -> BrowserTab {
+  tab = open_blank_tab()
+  tab.add_touch_screen()
+  tab.visit("/")
+  tab
+}
+
+fn type_for_a_and_tap_c(tab: BrowserTab, label: Str, text: Str) {
+  tab.tap(css(".letters [aria-pressed]", text: "A"))
+  tab.type(label, text)
+  tab.tap("Move the rear end of Panel C")
+  expect tab.texts(css(".letters [aria-pressed=true]")) == ["C"]
+  expect tab.value("Name") == "" and tab.value("Front end up") == "7.80"
+}
+
+test "a tap on another panel makes the entry, or refuses it, for the panel that it was typed for" {
+  tab = open_touch_screen()
+  type_for_a_and_tap_c(tab, "Name", "R1")
+  expect saved(tab).hall.panels.map(it => "{it.name}") == ["R1", "", ""]
+  type_for_a_and_tap_c(tab, "Front end up", "4")
+  expect saved(tab).hall.panels[0].front.y == 4000
+  type_for_a_and_tap_c(tab, "Front end up", "40")
+  expect tab.has_text(
+    css(".toast"),
+    "Front end up wasn't changed. R1 (A) has to stay inside the hall.",
+  )
+  expect saved(tab).hall.panels[0].front.y == 4000
+}
+
+test "a tap on another position makes the entry for the position that it was typed for" {
+  tab = open_touch_screen()
+  for button in ["Add position", "Seats and speaker"] { tab.tap(button) }
+  tab.type("Speaker up", "3")
+  tab.tap("Move position 1")
+  expect places(tab) == [(1, 3000, 2250), (2, 4000, 3000)] and chosen_position(tab) == "1"
 }
