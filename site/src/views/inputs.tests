@@ -2,6 +2,7 @@
 import test_tabs { BrowserTab, css, open_blank_tab, open_tab, role }
 import ../pages { chosen_position, enter, open_with, places, saved }
 import ../rules/examples { Example }
+import ../rules/setting { Setting }
 
 with test_tabs
 
@@ -154,4 +155,47 @@ test "a tap on another position makes the entry for the position that it was typ
   tab.type("Speaker up", "3")
   tab.tap("Move position 1")
   expect places(tab) == [(1, 3000, 2250), (2, 4000, 3000)] and chosen_position(tab) == "1"
+}
+
+type Touch = tap(Text) | drag(Text) | interrupted(Text)
+
+fn touch(tab: BrowserTab, it: Touch) {
+  match it {
+    :tap(target) => tab.tap(target)
+    :drag(knob) | :interrupted(knob) => {
+      tab.finger_down(knob, 15.0, 15.0)
+      tab.finger_move(knob, 15.0, 25.0)
+      if it is :drag(_) { tab.finger_up() } else { tab.cancel_touch() }
+    }
+  }
+}
+
+// There's one of each kind of thing that a finger can choose, move or press.
+test "whatever a finger does next, an entry is made where it was typed, or is refused" {
+  set_time_limit(120s)
+  (setting, next) = each(
+    (Setting.front_y(:a), Touch.tap("Move the rear end of Panel A")),
+    (:front_y(:a), :tap(css("[data-panel=b] text"))),
+    (:front_y(:a), :tap("Panel B")),
+    (:front_y(:a), :tap("Add a panel")),
+    (:front_y(:a), :drag("Bend Panel B")),
+    (:front_y(:a), :interrupted("Move the rear end of Panel C")),
+    (:speaker_y(2), :tap(css("[data-position='1'] circle"))),
+    (:speaker_y(2), :tap(css(".listener[data-row='7']"))),
+    (:speaker_y(2), :tap("Room")),
+    (:speaker_y(2), :drag("Move position 1")),
+    (:echo_from, :drag("Move the rear end of Panel B")),
+    (:echo_from, :tap("Slope the seats")),
+  )
+  tab = open_touch_screen()
+  tab.tap("Add position")
+  for typed in ["4.1", "40"] {
+    tab.tap("Position 2")
+    tab.tap(role(:tab, if setting is :speaker_y(_) { "Seats and speaker" } else { "Panels" }))
+    if setting is :front_y(_) { tab.tap("Panel A") }
+    tab.type(setting.label, typed)
+    touch(tab, next)
+    expect setting.text_in(saved(tab))?.to_float() == 4.1
+    expect tab.has_text(css("body"), "{setting.label} wasn't changed.") == (typed == "40")
+  }
 }
