@@ -33,7 +33,7 @@ Bend the panels of a lecture hall's ceiling, and see which rows get helpful earl
 11. A panel may have a **name** of up to 24 characters, counted after the spaces at either end are dropped and each run of them inside becomes one. A longer one is refused, and the old name stays. The name and the letter stand wherever "Panel B" would, as in "R2 (B)", so a panel can't be taken for another surface. The drawing and the buttons that choose a panel keep just its letter, and the Name field has the bare name. The CSV has the letter in its first column and the bare name in its last. A long name wraps, and isn't cut off.
 12. Naming a panel changes no reflection, figure or verdict. Names are kept, saved, set aside and undone with the design, and a file with one that's too long is refused. New panels, the examples and designs from before there were names have none.
 13. A flat panel **lines** the roof if it's level and at most 0.10 m below it, and a wall if it's upright and at most 0.10 m from it. A bounce on it is the stronger of what the panel gives by itself, and what it would give with that whole surface's size and the duller of their two finishes. Lining changes no path, blocking or blame. Any other small panel, or a small absorbing patch, may cure an echo here that it wouldn't in a real hall.
-14. An entry is made, or refused with its reason. A **figure** may have "-", "−" or "+" before it, a decimal point or comma, and its field's own unit after it. Anything else, such as `4 ft` or `1e3`, "has to be a number". A comma never marks thousands. Lengths are kept to the nearest centimeter and limits to a tenth, and the up and down keys step by that much, or by one row.
+14. An entry is made, or refused with its reason, for the panel or position that it was typed for, whether Enter, a click or a touch ends it. A **figure** may have "-", "−" or "+" before it, a decimal point or comma, and its field's own unit after it. Anything else, such as `4 ft` or `1e3`, "has to be a number". A comma never marks thousands. Lengths are kept to the nearest centimeter and limits to a tenth, and the up and down keys step by that much, or by one row.
 
 The smaller rules, and the limits:
 
@@ -110,7 +110,7 @@ A slow ray tracer, with geometry of its own, works out whole halls separately: t
 - **Names:** where they show, that they stay through drags, aims, Undo and saving, that a design from before them opens with none, and that 24 Ws fit a phone and the paper.
 - **Dragging, adding and aiming panels, and the clap,** whose every flight is compared with the tracer.
 - **A panel's middle and its headroom,** and which panel a rod meets first. Those last two are compared with a plumb line. Also which panel a refusal names, the CSV's text, and how row numbers are written as runs.
-- **All that the page shows and does.** Page tests read back the drawing, charts, tables, warnings and files, including every row of two crowded halls under unusual limits. They try crowded handles, interrupted drags, refused entries, damaged files and storage, and a second tab that's awake or frozen. They check that the print styles fit the paper's width. No test hears the sound, breaks the printout into pages or kills the browser.
+- **All that the page shows and does.** Page tests read back the drawing, charts, tables, warnings and files, including every row of two crowded halls under unusual limits. They try crowded handles, interrupted drags, refused entries, half-typed ones that a finger ends, damaged files and storage, and a second tab that's awake or frozen. They check that the print styles fit the paper's width. No test hears the sound, breaks the printout into pages or kills the browser.
 
 ## Speed
 

@@ -1,8 +1,10 @@
 // Moves the drawing's handles with a pointer or with the arrow keys.
+import browser
 import ../rules/hall { Hall }
 import ../rules/handle { Handle, drag_on, nudge, shifted }
 import ../rules/segment { Point }
 import ../rules/vector { Vector, millimeters }
+import ./entries
 import ./selection
 import ./studio
 
@@ -23,8 +25,18 @@ var grab: Grab? = none
 
 pub live held = if studio.draft is none { none } else { @grab?.handle }
 
-pub fn press(handle: Handle, event: PointerEvent) {
+pub action press(handle: Handle, event: PointerEvent) {
+  skip if running
+
   if event.button != 0 or @held is not none { return }
+
+  // Unlike a mouse, a finger leaves the focus in a field. What's typed there has to be entered
+  // before the drag begins, and before another choice takes the field away.
+  if entries.focused_field() is some(field) {
+    field.blur()
+    await next_draw()
+  }
+
   start = handle.place(studio.hall) else return
   select(handle)
   @grab = Grab { handle, pointer: event.id, pressed_at: position(event), began: studio.hall, start }

@@ -46,7 +46,7 @@ pub fn press_key(setting: Setting, typed: Str, event: KeyEvent) {
   if focused_field() is some(field) { field.value = setting.text_in(studio.design) else return }
 }
 
-fn focused_field() -> HTMLInputElement? { document.active_element?.as<HTMLInputElement>() }
+pub fn focused_field() -> HTMLInputElement? { document.active_element?.as<HTMLInputElement>() }
 
 // The reason goes under the field only while the person is still in it. A click that leaves the
 // field may take it away, and a line that appeared just then would move what's being clicked.

@@ -162,12 +162,22 @@ type Touch = tap(Text) | drag(Text) | interrupted(Text)
 fn touch(tab: BrowserTab, it: Touch) {
   match it {
     :tap(target) => tab.tap(target)
-    :drag(knob) | :interrupted(knob) => {
-      tab.finger_down(knob, 15.0, 15.0)
-      tab.finger_move(knob, 15.0, 25.0)
+    :drag(name) | :interrupted(name) => {
+      knob = css("[aria-label='{name}'] .reach")
+      tab.finger_down(knob, 10.0, 10.0)
+      tab.finger_move(knob, 10.0, 18.0)
       if it is :drag(_) { tab.finger_up() } else { tab.cancel_touch() }
     }
   }
+}
+
+test "an entry and the finger's drag that ends it are both made, as two steps" {
+  tab = open_touch_screen()
+  tab.type("Front end up", "4")
+  touch(tab, :drag("Move the rear end of Panel A"))
+  expect tab.value("Front end up") == "4.00" and saved(tab).hall.panels[0].rear.y < 6300
+  tab.tap("Undo")
+  expect tab.value("Front end up") == "4.00" and tab.value("Rear end up") == "6.30"
 }
 
 // There's one of each kind of thing that a finger can choose, move or press.
