@@ -60,6 +60,9 @@ pub fn without_panel(plan: Plan, letter: Letter) -> Plan {
 
 // Tilts a panel about its middle, so that the middle reflects the speaker to the ear.
 pub fn aimed(panel: Panel, speaker: Point, ear: Point) -> Panel {
+  claim (result.chord() - panel.chord()).abs() < 10
+  claim not is_turned_around(panel, result)
+
   apex = panel.arc().apex
   facing = ((Vector.of(speaker) - apex).unit() + (Vector.of(ear) - apex).unit()).unit()
 
@@ -85,6 +88,20 @@ pub fn aimed(panel: Panel, speaker: Point, ear: Point) -> Panel {
     )
   )
   best else panic("there are sixteen choices")
+}
+
+// Whether the two bulge in directions that are over 90° apart.
+spec fn is_turned_around(before: Panel, after: Panel) -> Bool {
+  along = (before.rear.x - before.front.x) * (after.rear.x - after.front.x)
+    + (before.rear.y - before.front.y) * (after.rear.y - after.front.y)
+  along * before.bulge * after.bulge < 0
+}
+
+// The harm to rule out is a panel that creeps or shrinks as Aim is clicked again.
+pub proof fn aiming_again_changes_nothing(panel: Panel, speaker: Point, ear: Point) {
+  claim if aimed(panel, speaker, ear) returns once {
+    if aimed(once, speaker, ear) returns twice { twice == once }
+  }
 }
 
 // The corners of the square centimeter that a place is in.
