@@ -53,6 +53,7 @@ pub fn reflectors(plan: Plan) -> List<Reflector> {
     result[3 + i].surface == :panel(panel.letter)
       and result[3 + i].finish == panel.finish
       and identical(result[3 + i].arc, panel.arc())
+      and identical(result[3 + i].backing, backing_of(panel, plan))
   }
 
   claim every it in result { reflects_in(it.surface, plan) }
@@ -91,6 +92,7 @@ fn backing_of(panel: Panel, plan: Plan) -> Backing? {
 spec fn is_flat(it: Reflector, surface: Surface, line: Segment, finish: Finish) -> Bool {
   it.surface == surface
     and it.finish == finish
+    and it.backing is none
     and identical(it.arc, Arc(Vector.of(line.from), Vector.of(line.to)))
 }
 
