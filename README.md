@@ -34,6 +34,7 @@ Bend the panels of a lecture hall's ceiling, and see which rows get helpful earl
 12. Naming a panel changes no reflection, figure or verdict. Names are kept, saved, set aside and undone with the design, and a file with one that's too long is refused. New panels, the examples and designs from before there were names have none.
 13. A flat panel **lines** the roof if it's level and at most 0.10 m below it, and a wall if it's upright and at most 0.10 m from it. A bounce on it is the stronger of what the panel gives by itself, and what it would give with that whole surface's size and the duller of their two finishes. Lining changes no path, blocking or blame. Any other small panel, or a small absorbing patch, may cure an echo here that it wouldn't in a real hall.
 14. An entry is made, or refused with its reason, for the panel or position that it was typed for, whether Enter, a click or a touch ends it. A **figure** may have "-", "−" or "+" before it, a decimal point or comma, and its field's own unit after it. Anything else, such as `4 ft` or `1e3`, "has to be a number". A comma never marks thousands. Lengths are kept to the nearest centimeter and limits to a tenth, and the up and down keys step by that much, or by one row.
+15. **Aim** only tilts a panel, about its middle and by the smaller turn, so at most 90°. Past upright, the ends swap names and the bulge changes sign, so that the curve is the same. If that turn would break a rule, it's refused, and the larger one isn't tried. An aim changes the length by at most 1 cm, and repeating it changes nothing.
 
 The smaller rules, and the limits:
 
@@ -48,6 +49,7 @@ The smaller rules, and the limits:
 - A page from before there were names opens what this one saves, but drops the names.
 - A panel that lies right on a wall, the roof or the floor is in front of it, so it takes over the reflections there.
 - At the edge of a step or the stage, headroom is measured from the upper level. So a panel can lie on a tread, but one that's flat against a riser is sunk.
+- Aim leaves a panel alone if it's off by no more than rounding its ends to centimeters explains, which is under 1° for the shortest that's well away from both people. Aims at different rows may each change the length by up to 1 cm. A 12 m panel with a bulge of 3.00 m may lose 1 cm of that, since no shorter one may bulge so far.
 - A drag is one change, so a sunk panel can be lifted out and put back before it's let go. An entry that would sink a panel and break another rule too is told of the other rule, unless that's only to stay inside the hall.
 - A rod is at its panel's end or middle to the millimeter, and meets a curved panel by its outline. So one that only skims a curve, within 3 mm, may be marked or not.
 - The floor absorbs sound, and listeners don't block it. There are no side walls and no reverberation.
@@ -91,6 +93,7 @@ Hanging heights:
 Changes:
 
 - **Naming a panel changes nothing else:** no reflection, blocked path, verdict, hanging figure or mark, and no other panel's name. It never makes a hall unacceptable, and no name has over 24 characters (survey, schedule, hall, setting, name). Tidying the spaces, and accepting every name that's short enough, are only tested.
+- **An aim changes a panel's length by at most 1 cm, and never turns its bulge by over 90°. Repeating it changes nothing** (rigging). Aim checks each tilt that it tries, and leaves the panel alone if none will do. That it does find one, which sends the sound to the row and keeps the bulge's depth, is only tested.
 - **No entry, aim, drag, arrow key or new panel sinks a panel that wasn't sunk.** The check on entries and aims refuses a hall just when its parts don't fit together or a panel would sink (setting, handle, rigging). That a drag goes all the way to the floor is only tested.
 - **A hall is accepted exactly when its parts fit together.** The seats and one to four differently numbered positions are in range. Each panel has its own letter, an allowed length and bulge, and a front end that isn't behind its rear end. The outlines stay inside the hall, and don't touch each other (hall). A sunk panel is no bar, so a design with one opens.
 

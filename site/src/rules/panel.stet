@@ -69,6 +69,15 @@ pub fn Panel.eased(self) -> Panel {
   Panel { ..self, bulge: @bulge.clamp(-@deepest_bulge(), @deepest_bulge()) }
 }
 
+// The same curve, with the end that's nearer the front wall as its front end.
+pub fn Panel.front_first(self) -> Panel {
+  if @front.x <= @rear.x {
+    self
+  } else {
+    Panel { ..self, front: @rear, rear: @front, bulge: -@bulge }
+  }
+}
+
 pub fn Panel.pieces(self) -> List<Segment> { chain(@arc().outline()) }
 
 // The shape as someone underneath sees it.

@@ -58,43 +58,88 @@ pub fn without_panel(plan: Plan, letter: Letter) -> Plan {
   Plan { ..plan, panels: plan.panels.filter(panel => panel.letter != letter) }
 }
 
-// Tilts a panel about its middle, so that the middle reflects the speaker to the ear.
+// Tilts a panel about its middle, so that the middle reflects the speaker to the ear. One that's
+// already aimed stays as it is, since rounding its ends again would wear it down.
 pub fn aimed(panel: Panel, speaker: Point, ear: Point) -> Panel {
   claim (result.chord() - panel.chord()).abs() < 10
   claim not is_turned_around(panel, result)
+  claim result == panel or (is_aimed(result, speaker, ear) and not is_aimed(panel, speaker, ear))
 
+  if is_aimed(panel, speaker, ear) { return panel }
   apex = panel.arc().apex
-  facing = ((Vector.of(speaker) - apex).unit() + (Vector.of(ear) - apex).unit()).unit()
+  facing = facing_at(apex, speaker, ear)
 
-  // A panel that's below both people has to reflect with its top.
-  down = if facing.y > 0.0 { -facing } else { facing }
-  middle = apex - down * meters(panel.bulge)
-  to_front = down.turned_right() * panel.arc().half_chord
-  choices = centimeters_around(middle + to_front).flat_map(
-    front => centimeters_around(middle - to_front)
-      .map(rear => Panel { ..panel, front, rear }.eased())
+  // Either face may do the reflecting, whichever takes the smaller turn.
+  choices = (tilts_of(panel, facing) + tilts_of(panel, -facing)).filter(
+    it => keeps_length(panel, it) and is_aimed(it, speaker, ear)
   )
 
-  // Moving an end by a few millimeters can make a panel too short or too long, and tilts a short
-  // one enough to miss. So this takes the best aim among those that keep the panel's length and
-  // its middle within a centimeter.
+  // Moving an end by a few millimeters tilts a short panel enough to miss. So this takes the best
+  // aim among those that keep the panel's bulge, and its middle within a centimeter.
   best = choices.min_by(
     it => (
-      not (shortest <= it.chord() <= longest),
-      max((it.chord() - panel.chord()).abs(), 10),
+      it.bulge.abs() != panel.bulge.abs(),
       max(millimeters(it.arc().apex.distance_to(apex)), 9),
-      it.bulge != panel.bulge,
       it.arc().reflect(0.0, Vector.of(speaker)).miss(Vector.of(ear)).abs().ordered_bits(),
     )
   )
-  best else panic("there are sixteen choices")
+  best else panel
+}
+
+// The way that a mirror at this place has to face, with one side or the other.
+fn facing_at(place: Vector, speaker: Point, ear: Point) -> Vector {
+  (back, onward) = ((Vector.of(speaker) - place).unit(), (Vector.of(ear) - place).unit())
+
+  // Both give the same line, but the sum vanishes right between the two people.
+  (if back.dot(onward) < 0.0 { (onward - back).turned_right() } else { back + onward }).unit()
+}
+
+// No place is this many meters from the nearest that's in whole centimeters.
+const rounding = 0.0075
+
+// Whether the panel is off its aim by no more than rounding explains. That tilts it, and also
+// moves its middle to where a slightly different tilt is needed.
+fn is_aimed(panel: Panel, speaker: Point, ear: Point) -> Bool {
+  arc = panel.arc()
+  nearest = min(arc.apex.distance_to(Vector.of(speaker)), arc.apex.distance_to(Vector.of(ear)))
+  error = arc.normal_at(0.0).cross(facing_at(arc.apex, speaker, ear)).abs()
+  error <= rounding / (2.0 * arc.half_chord) + rounding / nearest
+}
+
+// The panel with its underside facing this way, and its ends rounded in each way that they can be.
+fn tilts_of(panel: Panel, down: Vector) -> List<Panel> {
+  claim every it in result { not is_turned_around(panel, it) }
+
+  middle = panel.arc().apex - down * meters(panel.bulge)
+  to_front = down.turned_right() * panel.arc().half_chord
+  centimeters_around(middle + to_front).flat_map(
+    front => centimeters_around(middle - to_front).filter_map(rear => turned_to(panel, front, rear))
+  )
+}
+
+// The panel with its ends moved to these places, unless that turns it by over 90°.
+fn turned_to(panel: Panel, front: Point, rear: Point) -> Panel? {
+  claim if result is some(it) { not is_turned_around(panel, it) }
+
+  (run, climb) = (panel.rear.x - panel.front.x, panel.rear.y - panel.front.y)
+  if run * (rear.x - front.x) + climb * (rear.y - front.y) < 0 { return none }
+  Panel { ..panel, front, rear }.front_first().eased()
+}
+
+// Chords are rounded to a millimeter, so two that differ by 10 could be over a centimeter apart.
+fn keeps_length(before: Panel, after: Panel) -> Bool {
+  shortest <= after.chord() <= longest and (after.chord() - before.chord()).abs() < 10
 }
 
 // Whether the two bulge in directions that are over 90° apart.
 spec fn is_turned_around(before: Panel, after: Panel) -> Bool {
+  opaque
+
   along = (before.rear.x - before.front.x) * (after.rear.x - after.front.x)
     + (before.rear.y - before.front.y) * (after.rear.y - after.front.y)
-  along * before.bulge * after.bulge < 0
+  before.bulge != 0
+    and after.bulge != 0
+    and if (before.bulge > 0) == (after.bulge > 0) { along < 0 } else { along > 0 }
 }
 
 // The harm to rule out is a panel that creeps or shrinks as Aim is clicked again.

@@ -125,6 +125,12 @@ test "however a panel stands, Aim only tilts it, by the smaller turn, and just o
   }
 }
 
+test "a panel that's right between the speaker and the ear is laid along the way" {
+  panel = panel_at(:a, (4000, 2000), (6000, 2400))
+  turned = aimed(panel, Point { x: 2000, y: 2200 }, Point { x: 9000, y: 2200 })
+  expect turned.front.y == turned.rear.y and (turned.chord() - panel.chord()).abs() < 10
+}
+
 // The headroom of each panel, after as many as there can be are added to a hall that had none.
 fn headrooms_when_filled(plan: Plan) -> List<Meters> {
   var hall = Hall.of(Plan { ..plan, panels: [] }) else panic("the seats fit")
