@@ -12,7 +12,7 @@ Bend the panels of a lecture hall's ceiling, and see which rows get helpful earl
 - **Drag** a panel, its ends or its bulge, the speaker, or the slope of the seats. The arrow keys move a handle too, Escape abandons a drag, and every figure can be typed.
 - **Name a panel** as the architect's drawings do, and the page, the paper and the CSV call it that.
 - **Add positions** for the speaker, up to four, to judge one ceiling from wherever people speak. Click one or its number to choose it. A grid shows each position's own verdict in each row.
-- **Click a seat** for its paths, its arrival chart, and the reflections that were blocked and by what. **Listen** plays a tap as that row hears it, and **Aim at row** tilts a panel toward it. The page says if the reflection still doesn't get there, as when it's blocked, or a panel under 1 m can't be aimed finely enough in whole centimeters.
+- **Click a seat** for its paths, its arrival chart, and the reflections that were blocked and by what. **Listen** plays a tap as that row hears it, and **Aim at row** tilts a panel toward it. The page says if the reflection still doesn't get there, as when it's blocked, or a panel of 1 m or less can't be aimed finely enough in whole centimeters.
 - **Enter the limits** for a helpful reflection and for an echo, each as a delay and a strength.
 - **Watch a clap** spread through the hall in slow motion.
 - **Take away** the hanging heights on paper or as CSV. The paper also has the grid, and all that it takes to enter the design again. The design is kept in the browser, and can be saved to a file.
@@ -49,7 +49,7 @@ The smaller rules, and the limits:
 - A page from before there were names opens what this one saves, but drops the names.
 - A panel that lies right on a wall, the roof or the floor is in front of it, so it takes over the reflections there.
 - At the edge of a step or the stage, headroom is measured from the upper level. So a panel can lie on a tread, but one that's flat against a riser is sunk.
-- Aim leaves a panel alone if it's off by no more than rounding its ends to centimeters explains, which is under 1° for the shortest that's well away from both people. Aims at different rows may each change the length by up to 1 cm. A 12 m panel with a bulge of 3.00 m may lose 1 cm of that, since no shorter one may bulge so far.
+- Aim leaves a panel alone if it's off by no more than rounding its ends to centimeters explains, so a short one may not move for the very next row. Aims at different rows may each change the length by up to 1 cm. A 12 m panel with a bulge of 3.00 m may lose 1 cm of that, since no shorter one may bulge so far.
 - A drag is one change, so a sunk panel can be lifted out and put back before it's let go. An entry that would sink a panel and break another rule too is told of the other rule, unless that's only to stay inside the hall.
 - A rod is at its panel's end or middle to the millimeter, and meets a curved panel by its outline. So one that only skims a curve, within 3 mm, may be marked or not.
 - The floor absorbs sound, and listeners don't block it. There are no side walls and no reverberation.

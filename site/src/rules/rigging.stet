@@ -94,8 +94,12 @@ fn facing_at(place: Vector, speaker: Point, ear: Point) -> Vector {
   (if back.dot(onward) < 0.0 { (onward - back).turned_right() } else { back + onward }).unit()
 }
 
-// No place is this many meters from the nearest that's in whole centimeters.
-const rounding = 0.0075
+// How far out of line whole centimeters may have to leave a panel's ends, in meters. That's just
+// over half a centimeter, or half its diagonal if a limit rules out the shorter or longer choices.
+fn rounding_of(panel: Panel) -> F64 {
+  least = max(shortest, 4 * panel.bulge.abs())
+  if least + 15 <= panel.chord() <= longest - 15 { 0.0052 } else { 0.0075 }
+}
 
 // Whether the panel is off its aim by no more than rounding explains. That tilts it, and also
 // moves its middle to where a slightly different tilt is needed.
@@ -103,7 +107,7 @@ fn is_aimed(panel: Panel, speaker: Point, ear: Point) -> Bool {
   arc = panel.arc()
   nearest = min(arc.apex.distance_to(Vector.of(speaker)), arc.apex.distance_to(Vector.of(ear)))
   error = arc.normal_at(0.0).cross(facing_at(arc.apex, speaker, ear)).abs()
-  error <= rounding / (2.0 * arc.half_chord) + rounding / nearest
+  error <= rounding_of(panel) * (1.0 / (2.0 * arc.half_chord) + 1.0 / nearest)
 }
 
 // The panel with its underside facing this way, and its ends rounded in each way that they can be.

@@ -45,6 +45,15 @@ test "the shortest and the longest panel can be aimed at every row" {
   expect reaches(turned, row) or (plan.panels[0].chord() == 500 and row is 18 | 20 | 23 | 27 | 30)
 }
 
+test "a short panel that's aimed at one row isn't taken to be aimed at the next" {
+  x = each(10_000, 14_000, 18_000, 22_000)
+  var plan = largest_with(panel_at(:a, (x, 12_000), (x + 1000, 12_000)))
+  for row in 1..=30 {
+    plan = largest_with(aimed(plan.panels[0], speaker_in(plan), plan.seating.ear(row)))
+    expect reaches(plan, row)
+  }
+}
+
 type Along = Int where 700 <= it <= 2000
 type Up = Int where 1000 <= it <= 1150
 type Extent = shortest | longest | any(Length)
