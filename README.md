@@ -38,24 +38,29 @@ Bend the panels of a lecture hall's ceiling, and see which rows get helpful earl
 
 The smaller rules, and the limits:
 
-- Panels are circular arcs that reflect from both faces. A hall has up to 8 of them and 30 rows. They can't cross each other, the walls or the roof. They may overlap. One with 0.00 to 2.39 m of headroom is allowed, and marked "Too low to walk under". A new panel goes where it has headroom, if there's such a place.
+- Panels are circular arcs that reflect from both faces. A hall has up to 8 of them and 30 rows. They can't cross each other, the walls or the roof. They may overlap. One with 0.00 to 2.39 m of headroom is allowed, and marked "Too low to walk under". Add prefers a place with headroom, but only tries heights 0.25 m apart, so in a low hall it can miss one and hang the panel too low.
 - "Add position" takes the lowest free number, and stands 1 m nearer the seats than the chosen position, or at the stage's edge. "Remove position" chooses the lowest that's left, and so does any other change that takes the chosen one away. A refusal names the lowest position that would be out of range.
 - Pressing or moving a position's handle chooses it, but passing it with Tab doesn't. Where positions coincide, their handle moves the chosen one, and each can be dragged by its number. A lone position keeps its number, which isn't shown in the drawing.
 - The chosen row's heading, and the sentence under it, are about the deciding position. A second heading names the position that the chart and the table are for. Previous row, Next row and their keys choose the deciding position too.
 - A file may list its positions in any order. A page from before there were positions can't open what this one saves.
 - A name's characters are those that a person sees, so a letter with its accent is one, however it's encoded. Tabs and no-break spaces count as spaces, and a name in a file is tidied like one that's typed. A panel may have another's name, or a wall's. The Name field is one line, so a name of very wide letters scrolls in it. A screen reader hears a panel's button as "R2 (B)".
 - On a phone, a figure that may be negative brings up the whole keyboard, since some keypads have no minus sign.
-- In the CSV, a name that a spreadsheet would run as a formula or change as a number, such as `=A1` or `007`, has a ' before it.
-- A page from before there were names opens what this one saves, but drops the names.
+- In the CSV, a name that looks like a formula or a number that would be changed, such as `=A1`, `007` or `2.01`, has a ' before it, which a spreadsheet may show. One such as `MAR1` has none, and may be read as a date.
+- A page from before there were names opens what this one saves, but drops the names with no warning.
 - A panel that lies right on a wall, the roof or the floor is in front of it, so it takes over the reflections there.
 - At the edge of a step or the stage, headroom is measured from the upper level. So a panel can lie on a tread, but one that's flat against a riser is sunk.
 - Aim leaves a panel alone if it's off by no more than rounding its ends to centimeters explains, so a short one may not move for the very next row. Aims at different rows may each change the length by up to 1 cm. A 12 m panel with a bulge of 3.00 m may lose 1 cm of that, since no shorter one may bulge so far.
-- A drag is one change, so a sunk panel can be lifted out and put back before it's let go. An entry that would sink a panel and break another rule too is told of the other rule, unless that's only to stay inside the hall.
-- A rod is at its panel's end or middle to the millimeter, and meets a curved panel by its outline. So one that only skims a curve, within 3 mm, may be marked or not.
+- A drag is one change, so a sunk panel can be lifted out and put back before it's let go. An entry that would sink a panel and break another rule too is told of the other rule, unless that's only to stay inside the hall. Rarely, an entry that goes through the roof is refused with the floor's message.
+- A rod is at its panel's end or middle to the millimeter, and meets a curved panel by its outline. So one that only skims a curve, within 3 mm, may be marked or not. One that passes through its own panel isn't marked.
 - The floor absorbs sound, and listeners don't block it. There are no side walls and no reverberation.
 - Strength is an estimate at 1 kHz, relative to the direct sound. It allows for distance, finish, curvature (with at most 6 dB of focusing), the size of a reflector, and a voice being quieter behind. It hasn't been compared with a real hall.
 - Hanging figures are to the nearest centimeter, and a rod is the roof's height less the listed height. Headroom is rounded down.
-- If the direct sound is blocked, the row says so, and is judged against the direct sound that it would have had. So the first sound to reach it can be an echo.
+- A row whose direct sound is blocked is judged against the direct sound that it would have had. So it can count as helped, or the first sound to reach it can be an echo. The page only says that it's blocked while that row and position are chosen.
+- A panel may pass right through the speaker, even one that Add hangs. It then blocks every path, so the echoes go too.
+- An echo that's only just blocked gets no warning, though a centimeter's error in hanging could let it through.
+- Rarely, the search misses a path to a row that's right on a curve's focus, and the row can then get the wrong verdict.
+- The paper has only the part of the drawing that's zoomed in on. It may also show a limit that's been typed but not entered, beside verdicts that don't use it yet.
+- If the browser's data is cleared, an open page goes back to "A first sketch" at once, with no message and no Undo. Only a saved file outlasts that.
 
 ## What's proved
 
@@ -63,7 +68,7 @@ These hold for every hall, from each of its positions. The claims are in site/sr
 
 - They're about the answers that the rules work out, and don't rule out a panic. That a typed figure, a drag or a file reaches the rules as it was meant, and that the page, the paper and the CSV show their answers, is only tested.
 - They take the geometry as given. A panel's curve, length, middle and headroom, and the arithmetic of distances, are only tested. So is its *outline*, the chain of straight pieces that stands for it when anything touches it.
-- They're about the paths that the search finds, and the strengths that are estimated for them. Both are only tested, and the search can miss a path right at a focus (REVIEWS.md).
+- They're about the paths that the search finds, and the strengths that are estimated for them. Both are only tested, and the search can miss a path right at a focus.
 
 Paths:
 
@@ -121,7 +126,7 @@ These are frames of a drag with four positions, in Chromium with no GPU. In the 
 
 ## The code
 
-- site/src/rules has the geometry, the acoustics and the verdicts, with no vars or views. `fan` proposes paths in floating point, with `corner` for those around a square corner, `obstruction` decides in whole millimeters, and `survey` joins them for one position. `ruling` takes the worst of the positions. `floor` has headroom, and the rule against sinking a panel. tracer.tests is the model that they're compared with, and has to stay apart from their code.
+- site/src/rules has the geometry, the acoustics and the verdicts, with no vars or views. `fan` proposes paths in floating point, with `corner` for those around a square corner, `obstruction` decides in whole millimeters, and `survey` joins them for one position. `ruling` takes the worst of the positions. `floor` has headroom, and the rule against sinking a panel. `setting` reads what's typed, and `rigging` adds and aims panels. tracer.tests is the model that they're compared with, and has to stay apart from their code.
 - site/src/state has the design, its history, the designs that were set aside, the selection and the drag.
 - site/src/views draws them.
 

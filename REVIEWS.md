@@ -1,5 +1,7 @@
 # Reviews
 
+Since these reviews, bugs 1 and 2 of the first and bugs 1 to 3 of the second have been fixed, and the first question of each has been settled. The rest stand, and README.md gives them as limits.
+
 ## 2027-01-09, at 60824cd
 
 I drove the built page in Chromium with a mouse, keys and emulated touch. I tried half-typed entries, odd names and figures, damaged and repeated files, 45 earlier designs, a killed browser, files to and from the build before names, and the largest hall printed to PDF. In 30 random halls with 2 to 4 positions, I worked out the verdicts, warnings and helped rows again from the page's tables, added up the rods, and dragged panels at the floor. Those all agreed. I also compared the survey with the tracer in 40,000 halls with concave ceilings, which all agreed, and in 6,000 with round figures, where one path search failed (bug 3).
