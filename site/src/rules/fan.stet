@@ -74,14 +74,18 @@ pub fn fans(source: Vector, reflectors: [Reflector]) -> List<Fan> {
   claim every fan in result { fan.keeps_to(reflectors) }
 
   var found = List<Fan>()
-  for first in reflectors {
+  for done, first in reflectors {
+    invariant every earlier in reflectors[..done] {
+      is_followed(earlier, reflectors, source, found)
+    }
+
     single = spread(Route { source, first, second: none }, [])
     for at, second in reflectors {
-      invariant every earlier in reflectors[..at] {
-        if earlier.surface != first.surface or first.arc.curvature != 0.0 {
-          any fan in found { fan.takes(source, first, earlier) }
-        }
+      invariant every earlier in reflectors[..done] {
+        is_followed(earlier, reflectors, source, found)
       }
+
+      invariant is_followed(first, reflectors[..at], source, found)
 
       if second.surface == first.surface and first.arc.curvature == 0.0 { continue }
 
@@ -94,6 +98,15 @@ pub fn fans(source: Vector, reflectors: [Reflector]) -> List<Fan> {
   }
 
   found
+}
+
+// Whether there's a fan from this surface to each of the others that can come after it.
+spec fn is_followed(first: Reflector, others: [Reflector], source: Vector, found: [Fan]) -> Bool {
+  every second in others {
+    if second.surface != first.surface or first.arc.curvature != 0.0 {
+      any fan in found { fan.takes(source, first, second) }
+    }
+  }
 }
 
 fn spread(route: Route, edges: [F64]) -> Fan {
