@@ -29,6 +29,10 @@ pub fn enter(tab: BrowserTab, label: Str, text: Str) {
   tab.press("enter")
 }
 
+pub fn choose_panel(tab: BrowserTab, letter: Str) {
+  tab.click(css(".letters [aria-pressed]", text: letter))
+}
+
 pub fn saved(tab: BrowserTab) -> Design {
   json.try_decode<Design>(tab.stored(:unsent, "design") else "") else panic("no design is saved")
 }

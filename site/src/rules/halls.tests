@@ -56,6 +56,11 @@ pub fn box_with(panels: List<Panel>) -> Hall {
   Hall.of(Plan { ..box(), panels }) else panic("those panels don't fit the box")
 }
 
+// "A bare room", which is the other examples' hall with nothing in it.
+pub fn bare_with(panels: List<Panel>, roof: Finish = :plaster) -> Hall {
+  Hall.of(Plan { ..Example.bare.hall(), panels, roof }) else panic("those panels don't fit")
+}
+
 // Row 17's ear is at (22, 6), on the line from a speaker at (2, 2) to the corner at (42, 10).
 pub fn long_hall(height: Int, speaker_up: Int, panels: List<Panel>, rear_wall: Finish) -> Hall {
   seating = Seating { rows: 17, first_row: 6000, spacing: 1000, rise: 300 }

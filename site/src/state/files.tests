@@ -1,6 +1,6 @@
 import random
 import test_tabs { BrowserTab, TabStorageArea, css, open_tab, wait }
-import ../pages { open_file, open_with, saved }
+import ../pages { enter, open_file, open_with, saved }
 import ../rules/halls { box_with, panel_at, random_hall }
 import ../rules/verdict { Limits }
 
@@ -38,10 +38,7 @@ fn wander(seed: Int) -> (BrowserTab, List<Design>) {
     before = saved(tab)
     match Step.all[rng.below(Step.all.size)] {
       :nudge => tab.press_in("Move the speaker", "up")
-      :limit => {
-        tab.type("Echo after", "{60 + i}")
-        tab.press("enter")
-      }
+      :limit => enter(tab, "Echo after", "{60 + i}")
       :example => {
         choose_example(tab, Example.all[rng.below(Example.all.size)])
         if not Example.all.any(it => it.hall() == before.hall) { replaced.push(before) }

@@ -2,15 +2,10 @@
 import test_tabs { BrowserTab, css, open_tab, role }
 import ../pages { arrivals, open_with, saved }
 import ../rules/examples { Example }
-import ../rules/hall { Hall, Plan }
-import ../rules/halls { panel_at }
+import ../rules/halls { bare_with, panel_at }
 import ../rules/segment { Point }
 
 with test_tabs
-
-fn open_bare_with(panel: Panel) -> BrowserTab {
-  open_with(Hall.of(Plan { ..Example.bare.hall(), panels: [panel] }) else panic("it fits"))
-}
 
 fn aim_at(tab: BrowserTab, row: Int) {
   tab.click(css(".row-card:nth-child({row})"))
@@ -22,7 +17,7 @@ fn is_near(point: Point, x: Int, y: Int) -> Bool {
 }
 
 test "a panel that's aimed past upright swaps its ends, and still bulges toward the seats" {
-  tab = open_bare_with(panel_at(:a, (1000, 1000), (1000, 3000), bulge: 150))
+  tab = open_with(bare_with([panel_at(:a, (1000, 1000), (1000, 3000), bulge: 150)]))
   aim_at(tab, 12)
   panel = saved(tab).hall.panels[0]
   expect is_near(panel.front, 890, 2980) and is_near(panel.rear, 1110, 990)
@@ -34,7 +29,7 @@ test "a panel that's aimed past upright swaps its ends, and still bulges toward 
 
 test "a panel isn't turned around to fit where the smaller turn would leave the hall" {
   panel = panel_at(:a, (24_300, 5000), (24_300, 8000), bulge: -300)
-  tab = open_bare_with(panel)
+  tab = open_with(bare_with([panel]))
   aim_at(tab, 16)
   expect tab.has_text(css(".toast"), "Panel A has to stay inside the hall.")
   expect saved(tab).hall.panels == [panel] and tab.is_disabled("Undo")

@@ -1,6 +1,6 @@
 import json
 import test_tabs { BrowserTab, TabStorageArea, css, open_blank_tab, open_tab }
-import ../pages { open_with }
+import ../pages { enter, open_with }
 import ../rules/halls { box_with, panel_at }
 
 with test_tabs
@@ -51,14 +51,8 @@ type Step =
 fn perform(tab: BrowserTab, step: Step) {
   match step {
     :nudge => tab.press_in("Move Panel A", "left")
-    :enter => {
-      tab.type("Echo after", "60")
-      tab.press("enter")
-    }
-    :rename => {
-      tab.type("Name", "R2")
-      tab.press("enter")
-    }
+    :enter => enter(tab, "Echo after", "60")
+    :rename => enter(tab, "Name", "R2")
     :finish => tab.type("Finish", "Plaster")
     :add => tab.click("Add a panel")
     :remove => tab.click("Remove Panel A")

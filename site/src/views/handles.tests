@@ -5,6 +5,7 @@ import ../rules/examples { Example }
 import ../rules/hall { Hall }
 import ../rules/halls { box_with, finished_with_d_at, largest, panel_at, random_hall, speaker_in }
 import ../rules/segment { Point }
+import ../rules/vector { millimeters }
 
 with test_tabs
 
@@ -12,9 +13,10 @@ fn open_box() -> BrowserTab {
   open_with(box_with([panel_at(:a, (3000, 6000), (7000, 6000))]))
 }
 
-// Puts the pointer at a place in the box, which is 20 m by 8 m, and is drawn at 55.6 units a meter.
+// Puts the pointer at a place in the saved hall, in meters along and up.
 fn point_to(tab: BrowserTab, x: F64, y: F64) {
-  tab.point_at(css(".section"), 44.0 + x * 55.6, 40.0 + (8.0 - y) * 55.6)
+  frame = Frame(saved(tab).hall)
+  tab.point_at(css(".section"), frame.x(millimeters(x)), frame.y(millimeters(y)))
 }
 
 fn start_drag(tab: BrowserTab, from: (F64, F64), to: (F64, F64)) {
@@ -30,6 +32,7 @@ fn drag(tab: BrowserTab, from: (F64, F64), to: (F64, F64)) {
 
 fn face(tab: BrowserTab) -> Text? { tab.attribute(css(".panel .face"), "points") }
 
+// The box is 20 m by 8 m. It's drawn at 55.6 units a meter, from a top left corner at (44, 40).
 const first_face = "210.8,151.2 433.2,151.2"
 
 test "each handle follows the pointer" {
@@ -174,10 +177,9 @@ test "in a crowded hall and on any screen, each knob answers a press on its midd
     for grip in [Grip.front, Grip.bulge, Grip.rear] { handles.push(:panel(panel.letter, grip)) }
   }
 
-  frame = Frame(hall)
   for handle in handles {
     place = handle.place(hall) else panic("the hall has it")
-    tab.point_at(css(".section"), frame.x(place.x), frame.y(place.y))
+    point_to(tab, meters(place.x), meters(place.y))
     tab.pointer_down()
     expect tab.attribute(css(".held"), "aria-label") == name_of(handle, hall, Names(hall.panels))
     tab.pointer_up()
@@ -217,42 +219,18 @@ test "an end that's been left right on the speaker can be dragged off again" {
   expect saved(tab).hall.panels == [panel_at(:a, (2000, 4000), (5000, 5000))]
 }
 
-// Drags from a place in any hall, straight up or down to a height.
-fn drag_to_height(tab: BrowserTab, hall: Hall, from: Point, height: Int) {
-  frame = Frame(hall)
-  tab.point_at(css(".section"), frame.x(from.x), frame.y(from.y))
-  tab.pointer_down()
-  tab.point_at(css(".section"), frame.x(from.x), frame.y(height))
-  tab.pointer_up()
-}
-
 // The nose of row 10's step is at (15.75, 1.98). Panel D is 0.15 m higher there than at its front.
 test "a panel that's dragged into the steps stops on them" {
-  hall = Example.finished.hall()
-  tab = open_with(hall)
-  drag_to_height(tab, hall, Point { x: 13_850, y: 7735 }, 300)
+  tab = open_with(Example.finished.hall())
+  drag(tab, (13.85, 7.735), (13.85, 0.3))
   expect saved(tab).hall.panels[3] == panel_at(:d, (13_000, 1830), (16_400, 2030), bulge: 20)
   expect tab.texts(css(".hanging tbody tr:last-child td"))[4].starts_with("0.00 m")
 }
 
 test "the slope stops when the steps reach a panel" {
-  hall = finished_with_d_at(2500)
-  tab = open_with(hall)
-  drag_to_height(tab, hall, Handle.slope.place(hall) else panic("the hall has it"), 7000)
+  tab = open_with(finished_with_d_at(2500))
+  drag(tab, (23.2, 3.3), (23.2, 7.0))
   expect saved(tab).hall.seating.rise == 270
-}
-
-// Puts the pointer at a place in the examples' hall, in millimeters.
-fn point_in_example(tab: BrowserTab, x: Int, y: Int) {
-  frame = Frame(Example.finished.hall())
-  tab.point_at(css(".section"), frame.x(x), frame.y(y))
-}
-
-fn drag_along(tab: BrowserTab, from: Int, to: Int) {
-  point_in_example(tab, from, 2250)
-  tab.pointer_down()
-  point_in_example(tab, to, 2250)
-  tab.pointer_up()
 }
 
 fn tag(number: Int) -> Text { css(".tag[data-position='{number}'] circle") }
@@ -262,7 +240,7 @@ test "a position is chosen and dragged by itself, and stops at the stage's edge"
   tab.click("Seats and speaker")
   tab.type("First row at", "6.00")
   tab.click("Position 2")
-  drag_along(tab, 3000, 9000)
+  drag(tab, (3.0, 2.25), (9.0, 2.25))
   expect places(tab) == [(1, 4000, 2250), (2, 4000, 2250)] and chosen_position(tab) == "1"
 }
 
@@ -278,7 +256,7 @@ test "positions that coincide each show a number that chooses them, and the chos
   }
 
   expect tab.is_disabled("Undo")
-  drag_along(tab, 5000, 2000)
+  drag(tab, (5.0, 2.25), (2.0, 2.25))
   expect places(tab).map(it => it.1) == [5000, 2000, 5000, 5000]
 
   // The others can be dragged by their numbers.
@@ -288,9 +266,7 @@ test "positions that coincide each show a number that chooses them, and the chos
 
 test "a click on a speaker's figure chooses its position, and the rays and the clap start there" {
   tab = open_spoken_from(Example.finished.hall(), [3000, 1000])
-  point_in_example(tab, 860, 1700)
-  tab.pointer_down()
-  tab.pointer_up()
+  drag(tab, (0.86, 1.7), (0.86, 1.7))
   expect chosen_position(tab) == "2" and tab.count(css(".speaker")) == 2
 
   // The drawing has 44.48 units to a meter, with the front wall at x = 44 and the floor at y =

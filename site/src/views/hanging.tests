@@ -1,7 +1,7 @@
 import csv
 import json
-import test_tabs { BrowserTab, css, open_tab, role }
-import ../pages { open_file, open_with, saved }
+import test_tabs { BrowserTab, css, open_tab }
+import ../pages { choose_panel, enter, open_file, open_with, saved }
 import ../rules/design { Design }
 import ../rules/examples { Example }
 import ../rules/halls { box_with, finished_with_d_at, largest, panel_at }
@@ -53,9 +53,8 @@ test "a hall with no panels has nothing to hang" {
 // The middle is 7.705 m up, so a height and a rod that were each rounded would come to 10.01 m.
 test "a height and its rod add up to the roof, on the page and in the download" {
   tab = open_tab("/")
-  tab.click(role(:button, "Panel C"))
-  tab.type("Rear end up", "7.61")
-  tab.press("enter")
+  choose_panel(tab, "C")
+  enter(tab, "Rear end up", "7.61")
   expect tab.texts(css(".hanging tbody tr:last-child b"))[2] == "7.71 m"
   expect tab.texts(css(".hanging tbody tr:last-child small"))[2] == "at 12.75 m, rod 2.29 m"
   tab.click("Download CSV")
@@ -108,12 +107,6 @@ test "a panel is sunk as soon as its headroom is below 0.00 m" {
   expect tab.texts(css(".hanging .danger")) == [mark]
 }
 
-fn enter(tab: BrowserTab, panel: Str, label: Str, text: Str) {
-  tab.click(role(:button, panel))
-  tab.type(label, text)
-  tab.press("enter")
-}
-
 // Each mark on a rod, after the rod's panel and place.
 fn marked_rods(tab: BrowserTab) -> List<Text> {
   var found = List<Text>()
@@ -130,18 +123,21 @@ fn marked_rods(tab: BrowserTab) -> List<Text> {
 test "a rod is marked when it touches the very end of another panel, and keeps its length" {
   tab = open_with(Example.finished.hall())
   expect marked_rods(tab) == []
-  enter(tab, "Panel B", "Front end along", "5.60")
+  choose_panel(tab, "B")
+  enter(tab, "Front end along", "5.60")
   expect marked_rods(tab) == ["Panel A rear: Rod meets Panel B"]
   expect tab.texts(css(".hanging tbody tr:first-child td:nth-child(4) small"))
     == ["at 5.60 m, rod 5.00 m", "Rod meets Panel B"]
-  enter(tab, "Panel B", "Front end along", "5.61")
+  enter(tab, "Front end along", "5.61")
   expect marked_rods(tab) == []
 }
 
 test "each rod names its lowest panel, on paper too, and in the download after any other warning" {
   tab = open_with(Example.finished.hall())
-  enter(tab, "Panel B", "Front end along", "5.00")
-  enter(tab, "Panel C", "Front end along", "4.50")
+  choose_panel(tab, "B")
+  enter(tab, "Front end along", "5.00")
+  choose_panel(tab, "C")
+  enter(tab, "Front end along", "4.50")
   marked: List<Text> = [
     "Panel A rear: Rod meets Panel B",
     "Panel B front: Rod meets Panel C",
@@ -150,7 +146,8 @@ test "each rod names its lowest panel, on paper too, and in the download after a
   ]
   expect marked_rods(tab) == marked
 
-  enter(tab, "Panel A", "Front end up", "2.90")
+  choose_panel(tab, "A")
+  enter(tab, "Front end up", "2.90")
   expect downloaded_warnings(tab) == [
     "Too low to walk under",
     "Too low to walk under",

@@ -1,6 +1,6 @@
 import json
 import test_tabs { BrowserTab, css, open_tab, role }
-import ../pages { enter, open_file, open_with, saved, verdicts }
+import ../pages { choose_panel, enter, open_file, open_with, saved, verdicts }
 import ../rules/design { Design }
 import ../rules/examples { Example }
 import ../rules/hall { Hall }
@@ -68,7 +68,7 @@ test "panels can be added, aimed and removed" {
 
   tab.click(css(".row-card:nth-child(10)"))
   expect not tab.texts(css(".arrivals td")).has("Panel A")
-  tab.click(role(:button, "Panel A"))
+  choose_panel(tab, "A")
   tab.click("Aim at row 10")
   expect tab.texts(css(".arrivals td")).has("Panel A")
 
@@ -93,7 +93,7 @@ test "any centimeter or tenth is a valid entry" {
 
 test "each finish goes to its own surface" {
   tab = open_tab("/")
-  tab.click(role(:button, "Panel B"))
+  choose_panel(tab, "B")
   tab.type("Finish", "Plaster")
   tab.click("Room")
   tab.type("Front wall", "Perforated board")
@@ -134,7 +134,7 @@ test "aiming says so just when the panel's reflection doesn't reach the row" {
 
 fn open_panel_d(hall: Hall) -> BrowserTab {
   tab = open_with(hall)
-  tab.click(role(:button, "Panel D"))
+  choose_panel(tab, "D")
   tab
 }
 

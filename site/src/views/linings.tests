@@ -1,16 +1,10 @@
 // Flat panels that line the roof or a wall of the bare room.
 import test_tabs { BrowserTab, css }
 import ../pages { arrivals, open_with }
-import ../rules/examples { Example }
-import ../rules/hall { Hall, Plan }
-import ../rules/halls { panel_at }
+import ../rules/halls { bare_with, panel_at }
 import ../rules/panel { Finish, Letter, Panel }
 
 with test_tabs
-
-fn open_bare(panels: List<Panel>, roof: Finish = :plaster) -> BrowserTab {
-  open_with(Hall.of(Plan { ..Example.bare.hall(), panels, roof }) else panic("they fit"))
-}
 
 fn level(letter: Letter, from: Int, to: Int, up: Int = 10_000, finish: Finish = :plaster) -> Panel {
   Panel { ..panel_at(letter, (from, up), (to, up)), finish }
@@ -24,7 +18,7 @@ test "plaster on or just under a plaster roof cures no echo, until it's over 0.1
     (9900, "77.5 ms | −11.4 dB | Echo", "6–11"),
     (9890, "77.5 ms | −24.2 dB | Too faint", "10–11"),
   )
-  tab = open_bare([level(:a, 19_500, 20_500, up: up)])
+  tab = open_with(bare_with([level(:a, 19_500, 20_500, up: up)]))
   expect arrivals(tab).has("Panel A → Rear wall | {heard}")
   expect warnings(tab) == ["Rear wall echoes in rows {rows}"]
 }
@@ -35,18 +29,22 @@ test "a lining takes the duller of two finishes, but is never weaker than it is 
     (:perforated, :plaster, "−15.2 dB | Too faint"),
     (:plaster, :absorber, "−24.1 dB | Too faint"),
   )
-  tab = open_bare([level(:a, 19_500, 20_500, finish: finish)], roof: roof)
+  tab = open_with(bare_with([level(:a, 19_500, 20_500, finish: finish)], roof: roof))
   expect arrivals(tab).has("Panel A → Rear wall | 77.8 ms | {heard}")
 }
 
 test "a panel that lines the rear wall takes over its echoes, and the blame for them" {
-  tab = open_bare([Panel { ..panel_at(:a, (25_000, 7400), (25_000, 8400)), finish: :plaster }])
+  tab = open_with(bare_with([
+    Panel { ..panel_at(:a, (25_000, 7400), (25_000, 8400)), finish: :plaster },
+  ]))
   expect tab.texts(css(".chosen-row h2")) == ["Row 7: Echo from Panel A"]
   expect arrivals(tab).has("Roof → Panel A | 77.8 ms | −11.4 dB | Echo")
   expect warnings(tab) == ["Rear wall echoes in rows 10–11", "Panel A echoes in rows 5–9"]
 }
 
 test "three plaster panels side by side on the roof cure no echo" {
-  tab = open_bare([level(:a, 18_500, 19_490), level(:b, 19_500, 21_000), level(:c, 21_010, 22_500)])
+  tab = open_with(bare_with([
+    level(:a, 18_500, 19_490), level(:b, 19_500, 21_000), level(:c, 21_010, 22_500),
+  ]))
   expect warnings(tab) == ["Rear wall echoes in rows 5–11"]
 }

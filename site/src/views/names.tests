@@ -2,7 +2,7 @@
 import csv
 import json
 import test_tabs { BrowserTab, css, open_tab, role, wait }
-import ../pages { arrivals, enter, open_file, open_with, saved, verdicts }
+import ../pages { arrivals, choose_panel, enter, open_file, open_with, saved, verdicts }
 import ../rules/design { Design }
 import ../rules/examples { Example }
 import ../rules/hall { Plan }
@@ -13,10 +13,8 @@ import ../rules/verdict { Limits }
 
 with test_tabs
 
-fn choose(tab: BrowserTab, letter: Str) { tab.click(css(".letters [aria-pressed]", text: letter)) }
-
 fn rename(tab: BrowserTab, letter: Str, name: Str) {
-  choose(tab, letter)
+  choose_panel(tab, letter)
   enter(tab, "Name", name)
 }
 
@@ -34,7 +32,7 @@ const both_names: List<Text> = ["Stage canopy", "R2", "", ""]
 
 test "a name starts empty, has its spaces tidied, and is one step to undo" {
   tab = open_with(Example.finished.hall())
-  choose(tab, "B")
+  choose_panel(tab, "B")
   expect tab.value("Name") == ""
   enter(tab, "Name", "  R2   north ")
   expect tab.value("Name") == "R2 north" and saved_names(tab) == ["", "R2 north", "", ""]

@@ -1,17 +1,14 @@
 import test_tabs { BrowserTab, css, open_tab, role }
-import ../pages { chosen_position, open_file, open_spoken_from, open_with, places, saved, verdicts }
+import ../pages {
+  choose_panel, chosen_position, enter, open_file, open_spoken_from, open_with, places, saved,
+  verdicts,
+}
 import ../rules/examples { Example }
 import ../rules/halls { panel_at }
 
 with test_tabs
 
 fn open_finished() -> BrowserTab { open_with(Example.finished.hall()) }
-
-fn enter(tab: BrowserTab, label: Str, text: Str) {
-  tab.click("Seats and speaker")
-  tab.type(label, text)
-  tab.press("enter")
-}
 
 fn card(tab: BrowserTab, row: Int) -> Text { tab.texts(css(".row-card small"))[row - 1] }
 
@@ -38,6 +35,7 @@ test "there can be four positions, and the others keep their numbers when one is
   tab = open_finished()
   for _ in 0..3 { tab.click("Add position") }
   expect places(tab).map(it => it.1) == [3000, 4000, 5000, 5000] and tab.is_disabled("Add position")
+  tab.click("Seats and speaker")
   enter(tab, "Speaker along", "1.00")
   expect verdicts(tab) == "nnnnhhhhhhhnhhhh"
 
@@ -56,6 +54,7 @@ test "a new position is as high as the chosen one, and a lone position isn't nam
   expect chosen_position(tab) == "2" and tab.is_disabled("Remove position")
   expect card(tab, 1) == "Nothing helpful"
   expect tab.texts(css(".warning-line")) == ["Rear wall echoes in rows 5–8"]
+  tab.click("Seats and speaker")
   enter(tab, "Speaker up", "1.50")
   expect tab.has_text(role(:alert), "The speaker has to be over the stage")
 
@@ -68,6 +67,7 @@ test "when two positions coincide, every row has its first verdict, decided by p
   tab = open_tab("/")
   cards = tab.texts(css(".row-card small"))
   tab.click("Add position")
+  tab.click("Seats and speaker")
   enter(tab, "Speaker along", "1.00")
   expect verdicts(tab) == "nnhheeeeeehhhhhh"
   enter(tab, "Speaker along", "3.00")
@@ -78,6 +78,7 @@ test "an entry that would put any position off the stage is refused, and names i
   tab = open_finished()
   tab.click("Add position")
   tab.click("Position 1")
+  tab.click("Seats and speaker")
   enter(tab, "First row at", "6.00")
   accepted = saved(tab)
   enter(tab, "First row at", "5.99")
@@ -102,7 +103,7 @@ test "a panel is aimed from the chosen position" {
   tab.click("Position 1")
   tab.click(css(".listener[data-row='4']"))
   expect chosen_position(tab) == "2"
-  tab.click(role(:button, "Panel B"))
+  choose_panel(tab, "B")
   tab.click("Aim at row 4")
   expect saved(tab).hall.panels[1] == panel_at(:b, (5990, 6050), (8730, 5860), bulge: 20)
 

@@ -13,14 +13,10 @@ fn open_row_5() -> BrowserTab {
   tab
 }
 
-fn lines(tab: BrowserTab) -> List<Text> {
-  tab.texts(css(".arrivals tbody td")).chunks(4).map(cells => cells.join(" | ")).list()
-}
-
 // These were worked out from mirror images of the speaker.
 test "the chosen row lists what it hears, and what's blocked" {
   tab = open_row_5()
-  expect lines(tab) == [
+  expect pages.arrivals(tab) == [
     "Panel A | 10.7 ms | −4.0 dB | Helpful",
     "Front wall | 11.6 ms | −15.9 dB | Too faint",
     "Rear wall | 58.2 ms | −11.0 dB | Echo",

@@ -1,5 +1,5 @@
 import test_tabs { css, open_tab }
-import ../pages { open_spoken_from, open_with }
+import ../pages { enter, open_spoken_from, open_with }
 import ../rules/examples { Example }
 import ../rules/hall { Plan }
 import ../rules/halls { box_with, long_hall }
@@ -20,8 +20,7 @@ test "a panel is blamed for its own echoes" {
   tab.click("A vault that focuses")
   expect tab.texts(css(".warning-line")) == ["Panel A echoes in rows 2–6, 9–11"]
   expect tab.texts(css(".hanging td:last-child")) == ["2–6, 9–11"]
-  tab.type("Echo after", "150")
-  tab.press("enter")
+  enter(tab, "Echo after", "150")
   expect tab.count(css(".warning-line")) == 0 and tab.is_visible("No row hears an echo.")
 }
 

@@ -1,7 +1,7 @@
 // Reads the whole page back in crowded halls, under limits that all differ from the usual ones.
 // The survey is checked elsewhere, so here it says what each part of the page has to show.
 import test_tabs { BrowserTab, css }
-import ../pages { open_with }
+import ../pages { arrivals, open_with }
 import ../rules/hall { Hall }
 import ../rules/halls { random_hall, rows_of, unnamed }
 import ../rules/reflection { Reflection }
@@ -78,10 +78,7 @@ test "each row's card, table, chart and paths show what it hears" with test_tabs
     lost = row.blocked.filter(it => helps(it.path) or echoes(it.path))
     expected = row.heard.map(path => "{figures(path)} | {outcome(path)}")
       + lost.map(it => "{figures(it.path)} | Blocked by {it.stop.surface.phrase(unnamed)}")
-    cells = tab.texts(css(".arrivals tbody td"))
-    if not expected.is_empty() {
-      expect cells.chunks(4).map(line => line.join(" | ")).list() == expected
-    }
+    if not expected.is_empty() { expect arrivals(tab) == expected }
 
     // A blocked path is drawn through its clear legs, and on to where it's stopped.
     for i, it in lost {
