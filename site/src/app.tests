@@ -1,5 +1,7 @@
 import test_tabs { css, open_tab }
-import ./pages { open_file, open_with, saved, verdicts }
+import ./pages {
+  choose_example, choose_row, open_file, open_with, row_heading, save_file, saved, totals, verdicts,
+}
 import ./rules/halls { largest, random_hall, rows_of }
 import ./rules/verdict { Limits }
 
@@ -7,8 +9,7 @@ with test_tabs
 
 test "the first sketch has some rows of each kind" {
   tab = open_tab("/")
-  expect tab.texts(css(".tally li"))
-    == ["10 rows helped", "4 rows with an echo", "2 rows with nothing"]
+  expect totals(tab) == ["10 rows helped", "4 rows with an echo", "2 rows with nothing"]
   expect tab.count(css(".listener")) == 16 and tab.count(css(".panel")) == 3
   expect tab.texts(css(".listener.echo text")) == ["5", "6", "7", "8"]
   expect tab.texts(css(".listener.nothing text")) == ["1", "2"]
@@ -17,8 +18,7 @@ test "the first sketch has some rows of each kind" {
 test "an example takes the place of the hall, keeps the limits, and can be undone" {
   tab = open_tab("/")
   tab.type("Echo after", "55")
-  tab.click("Examples")
-  tab.click("The same hall, finished")
+  choose_example(tab, :finished)
   expect verdicts(tab) == "hhhhhhhhhhhhhhhh" and tab.value("Echo after") == "55.0"
   tab.click("Undo")
   expect verdicts(tab) == "nnhheeeehhhhhhhh"
@@ -28,17 +28,16 @@ test "a design that's saved to a file opens in another browser" {
   tab = open_tab("/")
   tab.type("Echo from", "-11")
   tab.click("Add a panel")
-  tab.click("Save to a file")
+  file = save_file(tab)
   other = open_tab("/", browser: "laptop")
-  open_file(other, tab.downloads()[0].text())
+  open_file(other, file)
   expect saved(other) == saved(tab) and other.value("Echo from") == "-11.0"
   expect other.count(css(".panel")) == 4
 }
 
 test "a file that's damaged, or whose hall can't be built, changes nothing" {
   tab = open_tab("/")
-  tab.click("Save to a file")
-  good = tab.downloads()[0].text()
+  good = save_file(tab)
   open_file(tab, each("", good[..50], good.replace("25000", "12000"), good.replace(`"b"`, `"a"`)))
   expect tab.has_text(css(".toast"), "hall.json isn't a design that this page can open.")
   expect tab.is_disabled("Undo")
@@ -48,7 +47,7 @@ test "the keys step through the rows, and stop at the first" {
   tab = open_tab("/")
   for _ in 0..9 { tab.press("[") }
   tab.press("]")
-  expect tab.texts(css(".chosen-row h2")) == ["Row 2: Nothing helpful"]
+  expect row_heading(tab) == "Row 2: Nothing helpful"
   expect tab.is_visible("No reflection within 30.0 ms reaches −8.0 dB.")
 }
 
@@ -84,7 +83,7 @@ test "nothing runs off the paper, and every arrival and panel is printed" {
   limits = Limits { helpful_within: 50, helpful_from: -30, echo_from: -30 }
   hall = each(largest(), random_hall(702))
   tab = open_with(hall, limits: limits)
-  tab.click(css(".row-card:nth-child(1)"))
+  choose_row(tab, 1)
   tab.set_printing(true)
   row = rows_of(hall, limits)[0]
   for width in [718, 740, 642] {

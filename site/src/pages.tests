@@ -1,7 +1,9 @@
-// What the page tests share.
+// What the page tests share: first the ways to open the page, then the steps that a person takes,
+// and then what can be read back.
 import json
 import test_tabs { BrowserTab, css, open_tab }
 import ./rules/design { Design }
+import ./rules/examples { Example }
 import ./rules/hall { Hall, Plan }
 import ./rules/halls { spoken_from }
 import ./rules/verdict { Limits }
@@ -19,11 +21,6 @@ pub fn open_spoken_from(plan: Plan, alongs: [Int]) -> BrowserTab {
   open_with(Hall.of(spoken_from(plan, positions)) else panic("they're in range"))
 }
 
-pub fn open_file(tab: BrowserTab, text: Str) {
-  tab.add_file("hall.json", "application/json", text.bytes)
-  tab.type(css("input[type=file]"), "hall.json")
-}
-
 pub fn enter(tab: BrowserTab, label: Str, text: Str) {
   tab.type(label, text)
   tab.press("enter")
@@ -33,8 +30,50 @@ pub fn choose_panel(tab: BrowserTab, letter: Str) {
   tab.click(css(".letters [aria-pressed]", text: letter))
 }
 
+pub fn choose_row(tab: BrowserTab, row: Int) { tab.click(css(".row-card:nth-child({row})")) }
+
+pub fn choose_example(tab: BrowserTab, example: Example) {
+  tab.click("Examples")
+  tab.click(example.title)
+}
+
+// Opens the menu of earlier designs, and returns its lines.
+pub fn list_earlier_designs(tab: BrowserTab) -> List<Text> {
+  tab.click("Examples")
+  tab.click("Your earlier designs")
+  tab.texts(css(".earlier-designs [role=menuitem]"))
+}
+
+// Places count from the bottom of the list, so they stay put when another design is set aside.
+pub fn bring_back(tab: BrowserTab, place: Int) {
+  _ = list_earlier_designs(tab)
+  tab.click(css(".earlier-designs [role=menuitem]:nth-last-child({place})"))
+}
+
+pub fn open_file(tab: BrowserTab, text: Str) {
+  tab.add_file("hall.json", "application/json", text.bytes)
+  tab.type(css("input[type=file]"), "hall.json")
+}
+
+pub fn save_file(tab: BrowserTab) -> Text { download(tab, "Save to a file") }
+pub fn download_csv(tab: BrowserTab) -> Text { download(tab, "Download CSV") }
+
+fn download(tab: BrowserTab, button: Str) -> Text {
+  tab.click(button)
+  (tab.downloads().last() else panic("nothing was downloaded")).text()
+}
+
 pub fn saved(tab: BrowserTab) -> Design {
   json.try_decode<Design>(tab.stored(:unsent, "design") else "") else panic("no design is saved")
+}
+
+// Each saved position, as its number, along and up.
+pub fn places(tab: BrowserTab) -> List<(Int, Int, Int)> {
+  saved(tab).hall.positions.map(it => (Int(it.number), Int(it.place.x), Int(it.place.y)))
+}
+
+pub fn chosen_position(tab: BrowserTab) -> Text {
+  tab.texts(css(".numbers [aria-pressed=true]")).join(" and ")
 }
 
 // The first letter of each row's verdict, as the drawing shows it.
@@ -49,16 +88,24 @@ pub fn verdicts(tab: BrowserTab) -> Text {
   letters
 }
 
+pub fn totals(tab: BrowserTab) -> List<Text> { tab.texts(css(".tally li")) }
+pub fn row_cards(tab: BrowserTab) -> List<Text> { tab.texts(css(".row-card small")) }
+pub fn warning_lines(tab: BrowserTab) -> List<Text> { tab.texts(css(".warning-line")) }
+
+// The chosen row's verdict that stands, and below that its verdict from the chosen position.
+pub fn row_heading(tab: BrowserTab) -> Text { tab.texts(css(".chosen-row h2")).join(" and ") }
+pub fn position_heading(tab: BrowserTab) -> Text { tab.texts(css(".chosen-row h3")).join(" and ") }
+
 // Each line of the chosen row's table.
 pub fn arrivals(tab: BrowserTab) -> List<Text> {
   tab.texts(css(".arrivals tbody td")).chunks(4).map(line => line.join(" | ")).list()
 }
 
-// Each saved position, as its number, along and up.
-pub fn places(tab: BrowserTab) -> List<(Int, Int, Int)> {
-  saved(tab).hall.positions.map(it => (Int(it.number), Int(it.place.x), Int(it.place.y)))
+// Three columns of the hanging heights.
+pub fn hung_panels(tab: BrowserTab) -> List<Text> { tab.texts(css(".hanging td:first-child b")) }
+
+pub fn helped_rows(tab: BrowserTab) -> List<Text> {
+  tab.texts(css(".hanging td:nth-last-child(2)"))
 }
 
-pub fn chosen_position(tab: BrowserTab) -> Text {
-  tab.texts(css(".numbers [aria-pressed=true]")).join(" and ")
-}
+pub fn echoed_rows(tab: BrowserTab) -> List<Text> { tab.texts(css(".hanging td:last-child")) }

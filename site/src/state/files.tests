@@ -1,22 +1,13 @@
 import random
 import test_tabs { BrowserTab, TabStorageArea, css, open_tab, wait }
-import ../pages { enter, open_file, open_with, saved }
+import ../pages {
+  bring_back, choose_example, enter, list_earlier_designs, open_file, open_with, saved, totals,
+  warning_lines,
+}
 import ../rules/halls { box_with, panel_at, random_hall }
 import ../rules/verdict { Limits }
 
 with test_tabs
-
-fn choose_example(tab: BrowserTab, example: Example) {
-  tab.click("Examples")
-  tab.click(example.title)
-}
-
-// Places count from the bottom of the list, so they stay put when another design is set aside.
-fn bring_back(tab: BrowserTab, place: Int) {
-  tab.click("Examples")
-  tab.click("Your earlier designs")
-  tab.click(css(".earlier-designs [role=menuitem]:nth-last-child({place})"))
-}
 
 test "a design that an example took the place of can be had back after a reload" {
   own = box_with([panel_at(:a, (3000, 6000), (7000, 6000))])
@@ -65,9 +56,7 @@ test "whatever is opened, in whichever tab, every design that it replaced can be
 
   wait(1s)
   tab.reload()
-  tab.click("Examples")
-  tab.click("Your earlier designs")
-  count = tab.count(css(".earlier-designs [role=menuitem]"))
+  count = list_earlier_designs(tab).size
   tab.reload()
 
   var offered = List<Design>()
@@ -84,9 +73,7 @@ test "browsing the examples sets aside only the person's own design, and only on
   choose_example(tab, :vault)
   tab.click("Undo")
   for example in Example.all { choose_example(tab, example) }
-  tab.click("Examples")
-  tab.click("Your earlier designs")
-  [line] = tab.texts(css(".earlier-designs [role=menuitem]")) else panic("there should be one")
+  [line] = list_earlier_designs(tab) else panic("there should be one")
   expect line.starts_with("Mar 1, 2027") and line.ends_with(": 10 rows, 1 panel")
 }
 
@@ -112,9 +99,8 @@ test "a file from before there were positions opens with the same answers" {
   tab = open_with(Example.bare.hall())
   open_file(tab, earlier_sketch)
   expect saved(tab) == Design { hall: Example.first_sketch.hall() }
-  expect tab.texts(css(".tally li"))
-    == ["10 rows helped", "4 rows with an echo", "2 rows with nothing"]
-  expect tab.texts(css(".warning-line")) == ["Rear wall echoes in rows 5–8"]
+  expect totals(tab) == ["10 rows helped", "4 rows with an echo", "2 rows with nothing"]
+  expect warning_lines(tab) == ["Rear wall echoes in rows 5–8"]
 }
 
 test "a design that was kept before there were positions still opens" {

@@ -1,6 +1,6 @@
 // What Aim does to a panel on the page.
 import test_tabs { BrowserTab, css, open_tab, role }
-import ../pages { arrivals, open_with, saved }
+import ../pages { arrivals, choose_row, helped_rows, open_with, saved }
 import ../rules/examples { Example }
 import ../rules/halls { bare_with, panel_at }
 import ../rules/segment { Point }
@@ -8,7 +8,7 @@ import ../rules/segment { Point }
 with test_tabs
 
 fn aim_at(tab: BrowserTab, row: Int) {
-  tab.click(css(".row-card:nth-child({row})"))
+  choose_row(tab, row)
   tab.click("Aim at row {row}")
 }
 
@@ -24,7 +24,7 @@ test "a panel that's aimed past upright swaps its ends, and still bulges toward 
   expect tab.value("Bulge") == "-0.15"
   singles = arrivals(tab).filter(it => it.starts_with("Panel A |"))
   expect singles.size == 1 and singles[0].contains("| −17.2 dB |")
-  expect tab.texts(css(".hanging td:nth-last-child(2)")) == ["None"]
+  expect helped_rows(tab) == ["None"]
 }
 
 test "a panel isn't turned around to fit where the smaller turn would leave the hall" {

@@ -1,6 +1,6 @@
 import json
 import test_tabs { BrowserTab, TabStorageArea, css, open_blank_tab, open_tab }
-import ../pages { enter, open_with }
+import ../pages { choose_example, enter, open_with }
 import ../rules/halls { box_with, panel_at }
 
 with test_tabs
@@ -58,10 +58,7 @@ fn perform(tab: BrowserTab, step: Step) {
     :remove => tab.click("Remove Panel A")
     :aim => tab.click("Aim at row 7")
     :add_position => tab.click("Add position")
-    :example => {
-      tab.click("Examples")
-      tab.click("A bare room")
-    }
+    :example => choose_example(tab, :bare)
     :undo => tab.click("Undo")
     :redo => tab.click("Redo")
   }

@@ -1,5 +1,8 @@
 import test_tabs { BrowserTab, css }
-import ../pages { chosen_position, open_spoken_from, open_with }
+import ../pages {
+  arrivals, choose_row, chosen_position, open_spoken_from, open_with, position_heading, row_heading,
+  totals, warning_lines,
+}
 import ../rules/examples { Example }
 import ../rules/hall { Plan }
 import ../rules/halls { random_hall, rows_of, with_random_positions }
@@ -31,17 +34,17 @@ test "there's a grid just while there are several positions" {
 
 test "a mark chooses its row and its position, and changes no verdict" {
   tab = open_spoken_from(Example.finished.hall(), [3000, 4000])
-  tab.click(css(".row-card:nth-child(7)"))
-  expect tab.texts(css(".arrivals td")).join(" | ").contains("Panel B | 7.4 ms | −3.7 dB")
-  totals = tab.texts(css(".tally li"))
+  choose_row(tab, 7)
+  expect arrivals(tab).any(it => it.starts_with("Panel B | 7.4 ms | −3.7 dB"))
+  before = totals(tab)
 
-  tab.click(css(".row-card:nth-child(1)"))
+  choose_row(tab, 1)
   tab.click(css(".verdict-grid [aria-label^='Row 7 from position 1:']"))
-  expect chosen_position(tab) == "1" and tab.texts(css(".tally li")) == totals
-  expect tab.texts(css(".arrivals td")).join(" | ").contains("Panel B | 6.4 ms | −3.3 dB")
-  expect tab.texts(css(".chosen-row h2")) == ["Row 7: Helped by Panel B (position 2)"]
+  expect chosen_position(tab) == "1" and totals(tab) == before
+  expect arrivals(tab).any(it => it.starts_with("Panel B | 6.4 ms | −3.3 dB"))
+  expect row_heading(tab) == "Row 7: Helped by Panel B (position 2)"
   expect tab.is_visible("The strongest help comes 7.4 ms after the direct sound, at −3.7 dB.")
-  expect tab.has_text(css(".chosen-row h3"), "From position 1:")
+  expect position_heading(tab).starts_with("From position 1:")
   expect tab.count(css(".verdict-grid tr:first-child td:nth-child(8) [aria-pressed=true]")) == 1
   expect tab.count(css(".verdict-grid [aria-pressed=true]")) == 1
 }
@@ -52,7 +55,7 @@ test "in a crowded hall, each position's marks and warnings are those that it ha
   (hall, limits) =
     (with_random_positions(random_hall(seed), seed), Limits { echo_after: 38, echo_from: -17 })
   tab = open_with(hall, limits: limits)
-  lines = tab.texts(css(".warning-line"))
+  lines = warning_lines(tab)
   expect lines.size >= 2
   for i, it in hall.positions.sorted_by(it => it.number) {
     alone = Plan { ..hall, positions: [it] }
@@ -62,6 +65,6 @@ test "in a crowded hall, each position's marks and warnings are those that it ha
 
     other = open_with(alone, limits: limits, browser: "alone {i}")
     own = lines.filter_map(line => Text(try line.strip_suffix(" (position {it.number})")))
-    expect own == other.texts(css(".warning-line"))
+    expect own == warning_lines(other)
   }
 }

@@ -1,7 +1,7 @@
 import csv
 import json
 import test_tabs { BrowserTab, css, open_tab }
-import ../pages { choose_panel, enter, open_file, open_with, saved }
+import ../pages { choose_panel, download_csv, enter, hung_panels, open_file, open_with, saved }
 import ../rules/design { Design }
 import ../rules/examples { Example }
 import ../rules/halls { box_with, finished_with_d_at, largest, panel_at }
@@ -38,8 +38,7 @@ test "a panel's headroom, and the rows that it helps" {
 
 test "the download has the same figures" {
   tab = open_two()
-  tab.click("Download CSV")
-  lines = tab.downloads()[0].text().replace("\"", "").lines()
+  lines = download_csv(tab).replace("\"", "").lines()
   expect lines.size == 7 and lines[1] == "A,Front end,4.00,6.00,2.00,Flat,Timber,5.40,,"
   expect lines[5]
     == "C,Middle,17.10,4.30,3.70,Concave, radius 6.5 m,Timber,2.00,Too low to walk under,"
@@ -57,8 +56,7 @@ test "a height and its rod add up to the roof, on the page and in the download" 
   enter(tab, "Rear end up", "7.61")
   expect tab.texts(css(".hanging tbody tr:last-child b"))[2] == "7.71 m"
   expect tab.texts(css(".hanging tbody tr:last-child small"))[2] == "at 12.75 m, rod 2.29 m"
-  tab.click("Download CSV")
-  expect tab.downloads()[0].text().replace("\"", "").lines()[8]
+  expect download_csv(tab).replace("\"", "").lines()[8]
     == "C,Middle,12.75,7.71,2.29,Flat,Timber,6.07,,"
 }
 
@@ -75,15 +73,13 @@ test "a panel that's marked too low isn't shown with 2.40 m of headroom" {
 
 test "the download warns of a panel that's too low, as the page does" {
   tab = open_two()
-  tab.click("Download CSV")
-  lines = tab.downloads()[0].text().replace("\"", "").lines()
+  lines = download_csv(tab).replace("\"", "").lines()
   expect lines[1].ends_with(",5.40,,") and lines[4].ends_with(",2.00,Too low to walk under,")
 }
 
 // The Warning column of the download, from its first point to its last.
 fn downloaded_warnings(tab: BrowserTab) -> List<Text> {
-  tab.click("Download CSV")
-  csv.rows(tab.downloads()[0].text(), ',')[1..].map(cells => cells[8])
+  csv.rows(download_csv(tab), ',')[1..].map(cells => cells[8])
 }
 
 test "a file or a kept design with a sunk panel opens unchanged, and that panel is marked" {
@@ -110,7 +106,7 @@ test "a panel is sunk as soon as its headroom is below 0.00 m" {
 // Each mark on a rod, after the rod's panel and place.
 fn marked_rods(tab: BrowserTab) -> List<Text> {
   var found = List<Text>()
-  for row, name in tab.texts(css(".hanging tbody td:first-child b")) {
+  for row, name in hung_panels(tab) {
     for i, point in ["front", "middle", "rear"] {
       cell = ".hanging tbody tr:nth-child({row + 1}) td:nth-child({i + 2})"
       for mark in tab.texts(css("{cell} .danger")) { found.push("{name} {point}: {mark}") }

@@ -1,6 +1,6 @@
 // How the fields take what's typed into them.
 import test_tabs { BrowserTab, css, open_blank_tab, open_tab, role }
-import ../pages { chosen_position, enter, open_with, places, saved }
+import ../pages { chosen_position, enter, open_with, places, saved, warning_lines }
 import ../rules/examples { Example }
 import ../rules/setting { Setting }
 
@@ -18,9 +18,9 @@ test "a limit keeps its sign and its decimals, whether it's typed or pasted" {
   for typed in ["−5.0", "-5,0", "−5.0 dB"] {
     if is_pasted { paste(tab, "Echo from", typed) } else { enter(tab, "Echo from", typed) }
     expect tab.value("Echo from") == "-5.0"
-    expect tab.texts(css(".warning-line")) == ["Panel A echoes in row 6"]
+    expect warning_lines(tab) == ["Panel A echoes in row 6"]
     enter(tab, "Echo from", "+5.0")
-    expect tab.value("Echo from") == "5.0" and tab.count(css(".warning-line")) == 0
+    expect tab.value("Echo from") == "5.0" and warning_lines(tab) == []
   }
 }
 

@@ -1,6 +1,8 @@
 import json
 import test_tabs { BrowserTab, css, open_tab, role }
-import ../pages { choose_panel, enter, open_file, open_with, saved, verdicts }
+import ../pages {
+  arrivals, choose_panel, choose_row, enter, open_file, open_with, row_heading, saved, verdicts,
+}
 import ../rules/design { Design }
 import ../rules/examples { Example }
 import ../rules/hall { Hall }
@@ -56,7 +58,7 @@ test "when the chosen row is taken away, the last one is shown" {
   tab = open_tab("/")
   tab.click("Seats and speaker")
   enter(tab, "Rows", "4")
-  expect tab.count(css(".row-card")) == 4 and tab.has_text(css(".chosen-row h2"), "Row 4:")
+  expect tab.count(css(".row-card")) == 4 and row_heading(tab).starts_with("Row 4:")
   expect tab.is_disabled("Next row")
 }
 
@@ -66,11 +68,11 @@ test "panels can be added, aimed and removed" {
   for _ in 0..2 { tab.click("Add a panel") }
   expect tab.texts(css(".letters [aria-pressed=true]")) == ["B"]
 
-  tab.click(css(".row-card:nth-child(10)"))
-  expect not tab.texts(css(".arrivals td")).has("Panel A")
+  choose_row(tab, 10)
+  expect not arrivals(tab).any(it => it.starts_with("Panel A |"))
   choose_panel(tab, "A")
   tab.click("Aim at row 10")
-  expect tab.texts(css(".arrivals td")).has("Panel A")
+  expect arrivals(tab).any(it => it.starts_with("Panel A |"))
 
   tab.click("Remove Panel A")
   expect tab.texts(css(".panel text")) == ["B"] and tab.is_visible("Remove Panel B")

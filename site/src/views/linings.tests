@@ -1,6 +1,6 @@
 // Flat panels that line the roof or a wall of the bare room.
-import test_tabs { BrowserTab, css }
-import ../pages { arrivals, open_with }
+import test_tabs
+import ../pages { arrivals, open_with, row_heading, warning_lines }
 import ../rules/halls { bare_with, panel_at }
 import ../rules/panel { Finish, Letter, Panel }
 
@@ -10,8 +10,6 @@ fn level(letter: Letter, from: Int, to: Int, up: Int = 10_000, finish: Finish = 
   Panel { ..panel_at(letter, (from, up), (to, up)), finish }
 }
 
-fn warnings(tab: BrowserTab) -> List<Text> { tab.texts(css(".warning-line")) }
-
 test "plaster on or just under a plaster roof cures no echo, until it's over 0.10 m below" {
   (up, heard, rows) = each(
     (10_000, "77.8 ms | −11.4 dB | Echo", "5–11"),
@@ -20,7 +18,7 @@ test "plaster on or just under a plaster roof cures no echo, until it's over 0.1
   )
   tab = open_with(bare_with([level(:a, 19_500, 20_500, up: up)]))
   expect arrivals(tab).has("Panel A → Rear wall | {heard}")
-  expect warnings(tab) == ["Rear wall echoes in rows {rows}"]
+  expect warning_lines(tab) == ["Rear wall echoes in rows {rows}"]
 }
 
 test "a lining takes the duller of two finishes, but is never weaker than it is by itself" {
@@ -37,14 +35,14 @@ test "a panel that lines the rear wall takes over its echoes, and the blame for 
   tab = open_with(bare_with([
     Panel { ..panel_at(:a, (25_000, 7400), (25_000, 8400)), finish: :plaster },
   ]))
-  expect tab.texts(css(".chosen-row h2")) == ["Row 7: Echo from Panel A"]
+  expect row_heading(tab) == "Row 7: Echo from Panel A"
   expect arrivals(tab).has("Roof → Panel A | 77.8 ms | −11.4 dB | Echo")
-  expect warnings(tab) == ["Rear wall echoes in rows 10–11", "Panel A echoes in rows 5–9"]
+  expect warning_lines(tab) == ["Rear wall echoes in rows 10–11", "Panel A echoes in rows 5–9"]
 }
 
 test "three plaster panels side by side on the roof cure no echo" {
   tab = open_with(bare_with([
     level(:a, 18_500, 19_490), level(:b, 19_500, 21_000), level(:c, 21_010, 22_500),
   ]))
-  expect warnings(tab) == ["Rear wall echoes in rows 5–11"]
+  expect warning_lines(tab) == ["Rear wall echoes in rows 5–11"]
 }

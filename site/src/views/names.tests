@@ -2,7 +2,10 @@
 import csv
 import json
 import test_tabs { BrowserTab, css, open_tab, role, wait }
-import ../pages { arrivals, choose_panel, enter, open_file, open_with, saved, verdicts }
+import ../pages {
+  arrivals, bring_back, choose_example, choose_panel, choose_row, download_csv, enter, hung_panels,
+  open_file, open_with, position_heading, row_heading, save_file, saved, verdicts, warning_lines,
+}
 import ../rules/design { Design }
 import ../rules/examples { Example }
 import ../rules/hall { Plan }
@@ -69,35 +72,26 @@ test "a half-typed name goes to its own panel when another is chosen" {
 test "the page's own keys can be typed in a name" {
   tab = open_tab("/")
   for key in ["[", "?", "enter"] { tab.press_in("Name", key) }
-  expect saved_names(tab)[0] == "[?" and tab.has_text(css(".chosen-row h2"), "Row 7:")
+  expect saved_names(tab)[0] == "[?" and row_heading(tab).starts_with("Row 7:")
   expect tab.count(css("dialog")) == 0
 }
 
 test "names outlast a reload, and come back from a file or from the earlier designs" {
   tab = open_named()
-  tab.click("Save to a file")
-  file = tab.downloads()[0].text()
+  file = save_file(tab)
   tab.reload()
   expect tab.value("Name") == "Stage canopy" and saved_names(tab) == both_names
 
-  tab.click("Examples")
-  tab.click("A bare room")
+  choose_example(tab, :bare)
   expect saved_names(tab) == []
-  if each(false, true) {
-    open_file(tab, file)
-  } else {
-    tab.click("Examples")
-    tab.click("Your earlier designs")
-    tab.click(css(".earlier-designs [role=menuitem]"))
-  }
+  if each(false, true) { open_file(tab, file) } else { bring_back(tab, 1) }
 
   expect tab.value("Name") == "Stage canopy" and saved_names(tab) == both_names
 }
 
 test "a file with too long a name is refused, and the design stays" {
   tab = open_named()
-  tab.click("Save to a file")
-  open_file(tab, tab.downloads()[0].text().replace("R2", "Reflector above the stage"))
+  open_file(tab, save_file(tab).replace("R2", "Reflector above the stage"))
   expect tab.has_text(css(".toast"), "hall.json isn't a design that this page can open.")
   expect tab.value("Name") == "R2" and saved_names(tab) == both_names
 }
@@ -109,37 +103,37 @@ test "the examples have no names" {
 test "an echo's warning, heading and paths use the name" {
   tab = open_with(Example.vault.hall())
   rename(tab, "A", "Barrel vault")
-  expect tab.texts(css(".warning-line")) == ["Barrel vault (A) echoes in rows 2–6, 9–11"]
-  tab.click(css(".row-card:nth-child(6)"))
-  expect tab.texts(css(".chosen-row h2")) == ["Row 6: Echo from Barrel vault (A)"]
+  expect warning_lines(tab) == ["Barrel vault (A) echoes in rows 2–6, 9–11"]
+  choose_row(tab, 6)
+  expect row_heading(tab) == "Row 6: Echo from Barrel vault (A)"
   expect arrivals(tab).has("Barrel vault (A) | 50.3 ms | −4.1 dB | Echo")
   expect arrivals(tab)
     .any(it => it.starts_with("Roof |") and it.ends_with("| Blocked by Barrel vault (A)"))
 
   tab.click("Add position")
-  expect tab.texts(css(".warning-line")) == [
+  expect warning_lines(tab) == [
     "Barrel vault (A) echoes in rows 2–6, 9–11 (position 1)",
     "Barrel vault (A) echoes in rows 2–5, 10–13 (position 2)",
   ]
   tab.click("Row 6 from position 1: Echo from Barrel vault (A)")
-  expect tab.texts(css(".chosen-row h3")) == ["From position 1: Echo from Barrel vault (A)"]
+  expect position_heading(tab) == "From position 1: Echo from Barrel vault (A)"
 }
 
 test "a panel that's named after another surface isn't taken for it" {
   tab = open_with(Example.vault.hall())
   rename(tab, "A", "Rear wall")
-  expect tab.texts(css(".warning-line")) == ["Rear wall (A) echoes in rows 2–6, 9–11"]
+  expect warning_lines(tab) == ["Rear wall (A) echoes in rows 2–6, 9–11"]
 
   rename(tab, "A", "the roof")
-  tab.click(css(".row-card:nth-child(6)"))
-  expect tab.texts(css(".chosen-row h2")) == ["Row 6: Echo from the roof (A)"]
+  choose_row(tab, 6)
+  expect row_heading(tab) == "Row 6: Echo from the roof (A)"
   expect arrivals(tab)
     .any(it => it.starts_with("Roof |") and it.ends_with("| Blocked by the roof (A)"))
 
   rename(tab, "A", "Panel B")
   tab.click("Add a panel")
-  expect tab.texts(css(".warning-line"))[0].starts_with("Panel B (A) echoes")
-  expect tab.texts(css(".hanging td:first-child b")) == ["Panel B (A)", "Panel B"]
+  expect warning_lines(tab)[0].starts_with("Panel B (A) echoes")
+  expect hung_panels(tab) == ["Panel B (A)", "Panel B"]
 }
 
 test "the warnings tell two panels of one name apart" {
@@ -151,7 +145,7 @@ test "the warnings tell two panels of one name apart" {
   plan = Plan { ..Example.bare.hall(), height: 15_500, panels }
   tab = open_tab("/")
   open_file(tab, json.encode(Design { hall: plan.with_name(:a, name).with_name(:b, name) }))
-  expect tab.texts(css(".warning-line")) == [
+  expect warning_lines(tab) == [
     "Roof echoes in rows 12–14",
     "Rear wall echoes in rows 6–11",
     "R2 (A) echoes in row 4",
@@ -210,7 +204,7 @@ test "a name stays through a drag, a bend and an aim, and goes with its panel" {
   }
 
   tab.press_in("Move R2 (B)", "up")
-  tab.click(css(".row-card:nth-child(4)"))
+  choose_row(tab, 4)
   unaimed = saved(tab)
   tab.click("Aim at row 4")
   expect saved(tab) != unaimed and saved_names(tab) == both_names and tab.value("Name") == "R2"
@@ -227,16 +221,11 @@ test "a name stays through a drag, a bend and an aim, and goes with its panel" {
 test "the hanging heights and the printed design head a named panel with its letter too" {
   tab = open_named()
   headings: List<Text> = ["Stage canopy (A)", "R2 (B)", "Panel C", "Panel D"]
-  expect tab.texts(css(".hanging td:first-child b")) == headings
+  expect hung_panels(tab) == headings
   expect tab.name_of(css(".letters [aria-pressed=true]")) == "R2 (B)"
   tab.set_printing(true)
-  expect tab.texts(css(".hanging td:first-child b")) == headings
+  expect hung_panels(tab) == headings
   expect tab.texts(css(".parts:last-child h3")) == headings
-}
-
-fn download(tab: BrowserTab) -> Text {
-  tab.click("Download CSV")
-  tab.downloads()[0].text()
 }
 
 test "a rod's mark uses the name, and the download has it in a last column" {
@@ -244,7 +233,7 @@ test "a rod's mark uses the name, and the download has it in a last column" {
   enter(tab, "Front end along", "5.00")
   expect tab.texts(css(".hanging tbody tr:first-child td:nth-child(4) .danger"))
     == ["Rod meets R2 (B)"]
-  lines = download(tab).lines()
+  lines = download_csv(tab).lines()
   expect lines.size == 13 and lines[0].ends_with(",Warning,Name")
   expect lines[3]
     == `A,Rear end,5.60,5.00,5.00,"Convex, radius 24.6 m",Timber,3.90,Rod meets R2 (B),Stage canopy`
@@ -261,21 +250,20 @@ test "a name is shown as it's typed, and is one cell that a spreadsheet won't ru
   )
   tab = open_with(Example.finished.hall())
   rename(tab, "B", name)
-  expect tab.texts(css(".chosen-row h2")) == ["Row 7: Helped by {name} (B)"]
-  lines = csv.rows(download(tab), ',')
+  expect row_heading(tab) == "Row 7: Helped by {name} (B)"
+  lines = csv.rows(download_csv(tab), ',')
   expect lines.all(cells => cells.size == 10) and lines[4][9] == cell
 }
 
 test "two panels may have one name, and are still told apart" {
   tab = open_with(Example.finished.hall())
   for letter in ["A", "B"] { rename(tab, letter, "Panel C") }
-  expect tab.texts(css(".hanging td:first-child b"))
-    == ["Panel C (A)", "Panel C (B)", "Panel C", "Panel D"]
+  expect hung_panels(tab) == ["Panel C (A)", "Panel C (B)", "Panel C", "Panel D"]
 }
 
 // What the page says about sound and rods once a row is chosen.
-fn wording(tab: BrowserTab, card: Int) -> Text {
-  tab.click(css(".row-card:nth-child({card})"))
+fn wording(tab: BrowserTab, row: Int) -> Text {
+  choose_row(tab, row)
   tab.texts(css(".chosen-row, .warnings, .cards, .listener title, .hanging .danger")).join(" ")
 }
 
@@ -313,13 +301,13 @@ test "the widest name shows whole on a phone and on paper" {
   (width, is_paper) = each((390, false), (718, true), (642, true))
   tab = open_with(Example.vault.hall())
   rename(tab, "A", widest)
-  tab.click(css(".row-card:nth-child(6)"))
+  choose_row(tab, 6)
   enter(tab, "Bulge", "9")
   tab.resize(width, 800)
   tab.set_printing(is_paper)
   expect tab.texts(css(".warning-line b")) == ["{widest} (A)"]
   expect tab.texts(css(".row-card[aria-pressed=true] small")) == ["Echo from {widest} (A)"]
-  expect tab.texts(css(".hanging td:first-child b")) == ["{widest} (A)"]
+  expect hung_panels(tab) == ["{widest} (A)"]
   if is_paper {
     expect tab.texts(css(".parts:last-child h3")) == ["{widest} (A)"]
   }
@@ -347,12 +335,12 @@ test "with the widest name on every panel, all fits and no arrival is left out" 
   var hall = each(largest_with_four(), random_hall(702))
   limits = Limits { helpful_within: 50, helpful_from: -30, echo_from: -30 }
   plain = open_with(hall, limits: limits, browser: "plain")
-  plain.click(css(".row-card:nth-child(1)"))
+  choose_row(plain, 1)
 
   name = Name.read(widest) else panic("it's short enough")
   for panel in copy hall.panels { hall = hall.with_name(panel.letter, name) }
   tab = open_with(hall, limits: limits)
-  tab.click(css(".row-card:nth-child(1)"))
+  choose_row(tab, 1)
   for (width, is_paper) in [(1400, false), (390, false), (718, true), (642, true)] {
     tab.resize(width, 800)
     tab.set_printing(is_paper)

@@ -1,7 +1,7 @@
 import test_tabs { BrowserTab, css, open_tab, role }
 import ../pages {
-  choose_panel, chosen_position, enter, open_file, open_spoken_from, open_with, places, saved,
-  verdicts,
+  bring_back, choose_example, choose_panel, chosen_position, enter, open_file, open_spoken_from,
+  open_with, places, row_cards, save_file, saved, totals, verdicts, warning_lines,
 }
 import ../rules/examples { Example }
 import ../rules/halls { panel_at }
@@ -10,23 +10,21 @@ with test_tabs
 
 fn open_finished() -> BrowserTab { open_with(Example.finished.hall()) }
 
-fn card(tab: BrowserTab, row: Int) -> Text { tab.texts(css(".row-card small"))[row - 1] }
-
 test "a new position is a meter forward and is chosen, and choosing isn't a step to undo" {
   tab = open_finished()
   expect tab.is_disabled("Remove position")
   tab.click("Add position")
   expect places(tab) == [(1, 3000, 2250), (2, 4000, 2250)] and chosen_position(tab) == "2"
-  expect tab.texts(css(".tally li"))
-    == ["14 rows helped", "0 rows with an echo", "2 rows with nothing"]
-  expect card(tab, 1) == "Nothing helpful (position 2)" and card(tab, 4) == card(tab, 1)
+  expect totals(tab) == ["14 rows helped", "0 rows with an echo", "2 rows with nothing"]
+  expect row_cards(tab)[0] == "Nothing helpful (position 2)"
+    and row_cards(tab)[3] == row_cards(tab)[0]
 
   for name in ["Position 1", "Position 2"] { tab.click(name) }
   tab.click("Undo")
   expect places(tab) == [(1, 3000, 2250)]
     and chosen_position(tab) == "1"
     and tab.is_disabled("Undo")
-  expect verdicts(tab) == "hhhhhhhhhhhhhhhh" and card(tab, 1) == "Helped by Panel A"
+  expect verdicts(tab) == "hhhhhhhhhhhhhhhh" and row_cards(tab)[0] == "Helped by Panel A"
   tab.click("Redo")
   expect places(tab).size == 2 and verdicts(tab) == "nhhnhhhhhhhhhhhh"
 }
@@ -43,7 +41,7 @@ test "there can be four positions, and the others keep their numbers when one is
   tab.click("Remove position")
   expect places(tab) == [(1, 3000, 2250), (3, 5000, 2250), (4, 1000, 2250)]
   expect chosen_position(tab) == "1" and verdicts(tab) == "nnnhhhhhhhhnhhhh"
-  expect card(tab, 1) == "Nothing helpful (position 3)"
+  expect row_cards(tab)[0] == "Nothing helpful (position 3)"
   tab.click("Add position")
   expect places(tab)[1] == (2, 4000, 2250) and chosen_position(tab) == "2"
 }
@@ -52,8 +50,8 @@ test "a new position is as high as the chosen one, and a lone position isn't nam
   tab = open_spoken_from(Example.first_sketch.hall(), [1000, 3000])
   tab.click("Remove position")
   expect chosen_position(tab) == "2" and tab.is_disabled("Remove position")
-  expect card(tab, 1) == "Nothing helpful"
-  expect tab.texts(css(".warning-line")) == ["Rear wall echoes in rows 5–8"]
+  expect row_cards(tab)[0] == "Nothing helpful"
+  expect warning_lines(tab) == ["Rear wall echoes in rows 5–8"]
   tab.click("Seats and speaker")
   enter(tab, "Speaker up", "1.50")
   expect tab.has_text(role(:alert), "The speaker has to be over the stage")
@@ -65,13 +63,13 @@ test "a new position is as high as the chosen one, and a lone position isn't nam
 
 test "when two positions coincide, every row has its first verdict, decided by position 1" {
   tab = open_tab("/")
-  cards = tab.texts(css(".row-card small"))
+  cards = row_cards(tab)
   tab.click("Add position")
   tab.click("Seats and speaker")
   enter(tab, "Speaker along", "1.00")
   expect verdicts(tab) == "nnhheeeeeehhhhhh"
   enter(tab, "Speaker along", "3.00")
-  expect tab.texts(css(".row-card small")) == cards.map(words => "{words} (position 1)")
+  expect row_cards(tab) == cards.map(words => "{words} (position 1)")
 }
 
 test "an entry that would put any position off the stage is refused, and names it" {
@@ -117,32 +115,23 @@ test "positions are kept, saved and set aside with the design" {
   tab = open_spoken_from(Example.finished.hall(), [3000, 4000, 5000, 1000])
   tab.click("Position 2")
   tab.click("Remove position")
-  cards = tab.texts(css(".row-card small"))
-  tab.click("Save to a file")
-  file = tab.downloads()[0].text()
+  cards = row_cards(tab)
+  file = save_file(tab)
   tab.reload()
-  expect tab.texts(css(".row-card small")) == cards
+  expect row_cards(tab) == cards
 
-  tab.click("Examples")
-  tab.click("A bare room")
+  choose_example(tab, :bare)
   expect places(tab) == [(1, 3000, 2250)]
-  if each(true, false) {
-    open_file(tab, file)
-  } else {
-    tab.click("Examples")
-    tab.click("Your earlier designs")
-    tab.click(css(".earlier-designs [role=menuitem]"))
-  }
+  if each(true, false) { open_file(tab, file) } else { bring_back(tab, 1) }
 
   expect places(tab) == [(1, 3000, 2250), (3, 5000, 2250), (4, 1000, 2250)]
   expect tab.texts(css(".numbers button")) == ["1", "3", "4"]
-  expect tab.texts(css(".row-card small")) == cards
+  expect row_cards(tab) == cards
 }
 
 test "a file whose positions are wrong is refused like any damaged file" {
   tab = open_spoken_from(Example.finished.hall(), [3000, 4000])
-  tab.click("Save to a file")
-  good = tab.downloads()[0].text()
+  good = save_file(tab)
   open_file(tab, good.replace(`"number":2`, each(`"number":1`, `"number":5`)))
   expect tab.has_text(css(".toast"), "hall.json isn't a design that this page can open.")
   expect tab.is_disabled("Undo")

@@ -1,5 +1,8 @@
 import test_tabs { BrowserTab, css }
-import ../pages { open_spoken_from, open_with, verdicts }
+import ../pages {
+  choose_row, helped_rows, open_spoken_from, open_with, position_heading, row_cards, row_heading,
+  totals, verdicts,
+}
 import ../rules/examples { Example }
 import ../rules/halls { box_with, panel_at, random_hall, rows_of }
 import ../rules/verdict { Limits }
@@ -9,7 +12,7 @@ with test_tabs
 // In row 5 this panel gives a reflection from (5.53, 6), and blocks the roof's.
 fn open_row_5() -> BrowserTab {
   tab = open_with(box_with([panel_at(:a, (4000, 6000), (8000, 6000))]))
-  tab.click(css(".row-card:nth-child(5)"))
+  choose_row(tab, 5)
   tab
 }
 
@@ -29,7 +32,7 @@ test "the chosen row lists what it hears, and what's blocked" {
 
 test "an echo names its surface, in the heading, on the row's card and in the drawing" {
   tab = open_row_5()
-  expect tab.texts(css(".chosen-row h2")) == ["Row 5: Echo from the rear wall"]
+  expect row_heading(tab) == "Row 5: Echo from the rear wall"
   expect tab.is_visible("It comes 58.2 ms after the direct sound, at −11.0 dB.")
   expect tab.texts(css(".row-card[aria-pressed=true] small")) == ["Echo from the rear wall"]
   expect tab.count(css(".row-card .chart")) == 10
@@ -78,34 +81,33 @@ test "each card charts its own row, and the drawing has every path that matters"
 
 test "an echo that has bounced twice names the other surface too" {
   tab = open_with(box_with([]))
-  expect tab.texts(css(".chosen-row h2")) == ["Row 7: Echo from the rear wall"]
+  expect row_heading(tab) == "Row 7: Echo from the rear wall"
   expect tab.has_text(css(".chosen-row hgroup p"), " dB, by way of the roof.")
 }
 
 test "the seats, the totals and the cards give the worst verdict, and a panel any position's rows" {
   tab = open_spoken_from(Example.finished.hall(), [3000, 4000, 5000, 1000])
   expect verdicts(tab) == "nnnnhhhhhhhnhhhh"
-  expect tab.texts(css(".tally li"))
-    == ["11 rows helped", "0 rows with an echo", "5 rows with nothing"]
-  cards = tab.texts(css(".row-card small"))
+  expect totals(tab) == ["11 rows helped", "0 rows with an echo", "5 rows with nothing"]
+  cards = row_cards(tab)
   for (row, position) in [(1, 2), (2, 3), (3, 3), (4, 2), (12, 4)] {
     expect cards[row - 1] == "Nothing helpful (position {position})"
     expect tab.count(css(".row-card:nth-child({row}) .stem.helpful")) == 0
   }
 
-  expect tab.texts(css(".hanging td:nth-last-child(2)")) == ["1–11", "4–16", "9–16", "14–16"]
+  expect helped_rows(tab) == ["1–11", "4–16", "9–16", "14–16"]
 }
 
 test "however a row is chosen, its deciding position is chosen too" {
   tab = open_spoken_from(Example.finished.hall(), [3000, 4000, 5000, 1000])
-  tab.click(css(".row-card:nth-child(12)"))
-  expect tab.texts(css(".chosen-row h3")) == ["From position 4: Nothing helpful"]
+  choose_row(tab, 12)
+  expect position_heading(tab) == "From position 4: Nothing helpful"
   tab.click(css(".listener[data-row='4']"))
-  expect tab.texts(css(".chosen-row h3")) == ["From position 2: Nothing helpful"]
+  expect position_heading(tab) == "From position 2: Nothing helpful"
   tab.click("Previous row")
-  expect tab.texts(css(".chosen-row h3")) == ["From position 3: Nothing helpful"]
+  expect position_heading(tab) == "From position 3: Nothing helpful"
   tab.press("]")
-  expect tab.texts(css(".chosen-row h3")) == ["From position 2: Nothing helpful"]
+  expect position_heading(tab) == "From position 2: Nothing helpful"
 }
 
 // The second hall's row has far more lines than the window has room for.
@@ -118,7 +120,7 @@ test "the whole of a row's table shows, without scrolling inside it" {
   tab = open_with(hall, limits: limits)
   for width in [1280, 390] {
     tab.resize(width, 400)
-    tab.click(css(".row-card:nth-child({number})"))
+    choose_row(tab, number)
     boxes = tab.bounding_boxes(css(".arrivals tbody tr"))
     expect boxes.size == row.heard.size + row.losses(limits).size and boxes.size > 6
     (table, last) = (tab.bounding_box(css(".arrivals")), boxes[boxes.size - 1])

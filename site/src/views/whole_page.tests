@@ -1,7 +1,9 @@
 // Reads the whole page back in crowded halls, under limits that all differ from the usual ones.
 // The survey is checked elsewhere, so here it says what each part of the page has to show.
 import test_tabs { BrowserTab, css }
-import ../pages { arrivals, open_with }
+import ../pages {
+  arrivals, choose_row, echoed_rows, helped_rows, open_with, row_cards, row_heading, warning_lines,
+}
 import ../rules/hall { Hall }
 import ../rules/halls { random_hall, rows_of, unnamed }
 import ../rules/reflection { Reflection }
@@ -62,15 +64,15 @@ test "each row's card, table, chart and paths show what it hears" with test_tabs
   hall = crowded_halls()[each(0, 1)]
   tab = open_with(hall, limits: limits)
   rows = rows_of(hall, limits)
-  expect tab.texts(css(".row-card small")) == rows.map(headline)
+  expect row_cards(tab) == rows.map(headline)
   expect tones(tab, ".coverage .ray") == tones_of(rows.flat_map(row => row.heard))
   for row in rows {
     (card, kind) = (".row-card:nth-child({row.number})", row.verdict.kind().name)
     expect tab.count(css("{card} .verdict-mark.{kind}")) == 1
     expect tab.count(css(".listener.{kind}[data-row='{row.number}']")) == 1
 
-    tab.click(css(card))
-    expect tab.texts(css(".chosen-row h2")) == ["Row {row.number}: {headline(row)}"]
+    choose_row(tab, row.number)
+    expect row_heading(tab) == "Row {row.number}: {headline(row)}"
     for part in ["{card} .stem", ".large .stem", ".paths .ray"] {
       expect tones(tab, part) == tones_of(row.heard)
     }
@@ -111,7 +113,7 @@ test "the warnings and the schedule list every surface's rows" with test_tabs {
     }
   }
 
-  expect warned.size >= 2 and tab.texts(css(".warning-line")) == warned
-  expect tab.texts(css(".hanging td:nth-last-child(2)")) == helped
-  expect tab.texts(css(".hanging td:last-child")) == echoed
+  expect warned.size >= 2 and warning_lines(tab) == warned
+  expect helped_rows(tab) == helped
+  expect echoed_rows(tab) == echoed
 }
