@@ -67,6 +67,8 @@ pub fn saved(tab: BrowserTab) -> Design {
   json.try_decode<Design>(tab.stored(:unsent, "design") else "") else panic("no design is saved")
 }
 
+pub fn saved_names(tab: BrowserTab) -> List<Text> { saved(tab).hall.panels.map(it => "{it.name}") }
+
 // Each saved position, as its number, along and up.
 pub fn places(tab: BrowserTab) -> List<(Int, Int, Int)> {
   saved(tab).hall.positions.map(it => (Int(it.number), Int(it.place.x), Int(it.place.y)))

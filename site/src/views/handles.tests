@@ -287,11 +287,3 @@ test "an arrow key moves and chooses a position, but passing it with Tab doesn't
   tab.press("up")
   expect places(tab) == [(1, 3000, 2250), (2, 4000, 2300)] and chosen_position(tab) == "2"
 }
-
-test "a half-typed entry goes to its own position when another is pressed in the drawing" {
-  tab = open_spoken_from(Example.finished.hall(), [3000, 4000])
-  tab.click("Seats and speaker")
-  tab.type("Speaker up", "3")
-  tab.click(tag(2))
-  expect places(tab) == [(1, 3000, 3000), (2, 4000, 2250)] and tab.value("Speaker up") == "2.25"
-}

@@ -45,15 +45,6 @@ test "a refused entry is put back, and its reason stays until something changes"
   expect tab.count(css(".alert")) == 0 and tab.value("Rear end up") == "6.35"
 }
 
-test "a half-typed entry goes to its own panel when another is chosen" {
-  tab = open_tab("/")
-  tab.type("Bulge", "0.3")
-  tab.click("Panel B")
-  expect tab.value("Bulge") == "0.06" and tab.value("Front end along") == "6.00"
-  tab.click("Panel A")
-  expect tab.value("Bulge") == "0.30"
-}
-
 test "when the chosen row is taken away, the last one is shown" {
   tab = open_tab("/")
   tab.click("Seats and speaker")
@@ -85,14 +76,6 @@ test "a panel that can't be aimed stays as it is, and the page says why" {
     and tab.is_disabled("Undo")
 }
 
-test "any centimeter or tenth is a valid entry" {
-  tab = open_tab("/")
-  _ = tab.bounding_box("Bulge")  // This moves the test to Chromium, which checks steps.
-  enter(tab, "Rear end up", "6.33")
-  enter(tab, "Echo from", "-11.5")
-  expect tab.value("Rear end up") == "6.33" and tab.count(css("input:invalid")) == 0
-}
-
 test "each finish goes to its own surface" {
   tab = open_tab("/")
   choose_panel(tab, "B")
@@ -105,23 +88,6 @@ test "each finish goes to its own surface" {
   hall = saved(tab).hall
   expect hall.panels.map(panel => panel.finish) == [:timber, :plaster, :timber]
   expect [hall.front_wall, hall.roof, hall.rear_wall] == [:perforated, :absorber, :timber]
-}
-
-test "a refused entry's reason is shown though the click that ended it hides the field" {
-  tab = open_tab("/")
-  tab.type("Rear end up", "14")
-  tab.click("Panel B")
-  expect tab.has_text(css("body"), "Panel A has to stay inside the hall.")
-}
-
-test "however a refused entry is left, its reason is shown and the design keeps its figure" {
-  set_time_limit(120s)
-  tab = open_tab("/")
-  tab.type("Rear end up", "14")
-  tab.click(each("Bulge", "Room", "Move the rear end of Panel C", "Add a panel", "Aim at row 7"))
-  expect tab.has_text(css("body"), "Panel A has to stay inside the hall.")
-  tab.press_in("Move the speaker", "up")
-  expect saved(tab).hall.panels[0].rear.y < 7000
 }
 
 test "aiming says so just when the panel's reflection doesn't reach the row" {

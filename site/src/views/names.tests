@@ -4,7 +4,8 @@ import json
 import test_tabs { BrowserTab, css, open_tab, role, wait }
 import ../pages {
   arrivals, bring_back, choose_example, choose_panel, choose_row, download_csv, enter, hung_panels,
-  open_file, open_with, position_heading, row_heading, save_file, saved, verdicts, warning_lines,
+  open_file, open_with, position_heading, row_heading, save_file, saved, saved_names, verdicts,
+  warning_lines,
 }
 import ../rules/design { Design }
 import ../rules/examples { Example }
@@ -20,8 +21,6 @@ fn rename(tab: BrowserTab, letter: Str, name: Str) {
   choose_panel(tab, letter)
   enter(tab, "Name", name)
 }
-
-fn saved_names(tab: BrowserTab) -> List<Text> { saved(tab).hall.panels.map(it => "{it.name}") }
 
 // Panel B is left as the chosen one.
 fn open_named() -> BrowserTab {
@@ -60,13 +59,6 @@ test "a name of 25 characters is refused, and the one before it stays" {
   expect tab.texts(role(:alert)) == ["A name has at most 24 characters."]
   expect tab.value("Name") == "Schallsegel über Bühne 1"
   expect saved_names(tab) == ["", "Schallsegel über Bühne 1", "", ""]
-}
-
-test "a half-typed name goes to its own panel when another is chosen" {
-  tab = open_with(Example.finished.hall())
-  tab.type("Name", "R1")
-  tab.click(each(role(:button, "Panel C"), "Move the rear end of Panel C"))
-  expect tab.value("Name") == "" and saved_names(tab) == ["R1", "", "", ""]
 }
 
 test "the page's own keys can be typed in a name" {

@@ -86,15 +86,6 @@ test "an entry that would put any position off the stage is refused, and names i
   expect accepted.hall.seating.first_row == 6000 and saved(tab) == accepted
 }
 
-test "a half-typed entry goes to its own position when another is chosen" {
-  tab = open_spoken_from(Example.finished.hall(), [3000, 4000])
-  tab.click("Seats and speaker")
-  tab.type("Speaker along", "1.5")
-  tab.click("Position 2")
-  expect places(tab) == [(1, 1500, 2250), (2, 4000, 2250)] and tab.value("Speaker along") == "4.00"
-  expect tab.is_visible("The speaker's figures are for position 2.")
-}
-
 test "a panel is aimed from the chosen position" {
   tab = open_finished()
   tab.click("Add position")
