@@ -9,6 +9,7 @@ import ./segment { Point }
 import ./surface { Surface }
 import ./survey { Row }
 import ./tracer { Model, Place, distance, place_of }
+import ./vector { Vector }
 import ./verdict { Limits }
 
 fn plaster(front: (Int, Int), rear: (Int, Int)) -> Panel {
@@ -16,6 +17,13 @@ fn plaster(front: (Int, Int), rear: (Int, Int)) -> Panel {
 }
 
 fn last_row(hall: Hall) -> Row { rows_of(hall, Limits {})[hall.seating.rows - 1] }
+
+// Row 17's ear is at (22, 6), on the line from the speaker to the top of the rear wall. The sound
+// goes 40.79 m there and 20.40 m back, where the direct sound goes 20.40 m.
+test "an echo that goes right into a corner comes back" {
+  row = last_row(long_hall(10_000, each(1990, 2010, 2000), [], :plaster))
+  expect row.verdict is :echo(_, path) and path.delay == 118.9
+}
 
 test "an echo comes back once from where a level panel touches the rear wall" {
   panel = plaster((34_000, 10_000), (42_000, 10_000))
@@ -53,6 +61,50 @@ test "an echo comes back once from a hair's breadth beside a bare corner" {
   })
 
   expect row.heard.count(path => path.strikes(:roof) and path.strikes(:rear_wall)) == 1
+}
+
+type Decimeters = Int where 0 <= it <= 6
+type FewMillimeters = Int where -4 <= it <= 4
+
+// The last row's ear is on the line through the speaker and a top corner, or a few millimeters off.
+test "a bare corner sends one reflection to a row, however squarely it's struck" (
+  is_front: Bool,
+  rise: Decimeters,
+  spacing: Decimeters,
+  along: Decimeters,
+  up: Decimeters,
+  off: FewMillimeters,
+) {
+  seating = Seating {
+    rows: 9,
+    first_row: 8000,
+    spacing: 800 + spacing * 100,
+    rise: 300 + rise * 50,
+  }
+
+  ear = seating.last_ear()
+  var speaker = Point { x: 1000 + along * 100, y: 1700 + up * 100 }
+  var corner = Point { x: 2 * ear.x - speaker.x, y: 2 * ear.y - speaker.y }
+  if is_front {
+    corner = Point { x: 0, y: 9000 + up * 400 }
+    speaker = Point { x: ear.x / 4, y: (3 * corner.y + ear.y) / 4 }
+  }
+
+  speaker.y += off
+  hall = Hall.of(Plan {
+    length: max(corner.x, 20_000),
+    height: corner.y,
+    seating,
+    positions: only(speaker),
+  })
+
+  wall = if is_front { Surface.front_wall } else { Surface.rear_wall }
+  row = last_row(hall else panic("it fits"))
+  paths = row.heard.filter(path => path.strikes(:roof) and path.strikes(wall))
+
+  image = Vector.of(corner) * 2.0 - Vector.of(speaker)
+  detour = image.distance_to(Vector.of(ear)) - Vector.of(speaker).distance_to(Vector.of(ear))
+  expect paths.size == 1 and (F64(paths[0].delay.units) / 10.0 - detour / 0.343).abs() < 0.051
 }
 
 // Every way to make a square corner. A shelf is a level panel that touches a wall, and a baffle is

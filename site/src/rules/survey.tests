@@ -1,4 +1,3 @@
-import ./hall { Hall }
 import ./halls { box, box_with, only, panel_at, rows_of, unnamed }
 import ./panel { Panel }
 import ./seating { Seating }
@@ -102,59 +101,6 @@ test "a curved panel doesn't block its own reflections" (bend: Bend, tilt: Tilt)
 test "a panel right on the speaker stops everything, and nothing panics" {
   rows = rows_of(box_with([panel_at(:a, (1000, 2200), (3000, 2200))]), Limits {})
   expect rows.all(row => row.heard.is_empty() and row.verdict == :nothing)
-}
-
-// Row 17's ear is at (22, 6), on the line from the speaker to the top of the rear wall. The sound
-// goes 40.79 m there and 20.40 m back, where the direct sound goes 20.40 m.
-test "an echo that goes right into a corner comes back" {
-  seating = Seating { rows: 17, first_row: 6000, spacing: 1000, rise: 300 }
-  speaker = Point { x: 2000, y: each(1990, 2010, 2000) }
-  row = row_in(Plan { length: 42_000, height: 10_000, seating, positions: only(speaker) }, 17)
-  expect row.verdict is :echo(_, path) and path.delay == 118.9
-}
-
-type Decimeters = Int where 0 <= it <= 6
-type Millimeters = Int where -4 <= it <= 4
-
-// The last row's ear is on the line through the speaker and a top corner, or a few millimeters off.
-test "a bare corner sends one reflection to a row, however squarely it's struck" (
-  is_front: Bool,
-  rise: Decimeters,
-  spacing: Decimeters,
-  along: Decimeters,
-  up: Decimeters,
-  off: Millimeters,
-) {
-  seating = Seating {
-    rows: 9,
-    first_row: 8000,
-    spacing: 800 + spacing * 100,
-    rise: 300 + rise * 50,
-  }
-
-  ear = seating.last_ear()
-  var speaker = Point { x: 1000 + along * 100, y: 1700 + up * 100 }
-  var corner = Point { x: 2 * ear.x - speaker.x, y: 2 * ear.y - speaker.y }
-  if is_front {
-    corner = Point { x: 0, y: 9000 + up * 400 }
-    speaker = Point { x: ear.x / 4, y: (3 * corner.y + ear.y) / 4 }
-  }
-
-  speaker.y += off
-  hall = Hall.of(Plan {
-    length: max(corner.x, 20_000),
-    height: corner.y,
-    seating,
-    positions: only(speaker),
-  })
-
-  wall = if is_front { Surface.front_wall } else { Surface.rear_wall }
-  row = row_in(hall else panic("it fits"), 9)
-  paths = row.heard.filter(path => path.strikes(:roof) and path.strikes(wall))
-
-  image = Vector.of(corner) * 2.0 - Vector.of(speaker)
-  detour = image.distance_to(Vector.of(ear)) - Vector.of(speaker).distance_to(Vector.of(ear))
-  expect paths.size == 1 and (F64(paths[0].delay.units) / 10.0 - detour / 0.343).abs() < 0.051
 }
 
 // The speaker and row 6's ear are both 2.2 m up.
