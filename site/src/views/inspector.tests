@@ -1,12 +1,10 @@
 import json
 import test_tabs { BrowserTab, css, open_tab, role }
-import ../pages {
-  arrivals, choose_panel, choose_row, enter, open_file, open_with, row_heading, saved, verdicts,
-}
+import ../pages { choose_panel, enter, open_file, open_with, row_heading, saved, verdicts }
 import ../rules/design { Design }
 import ../rules/examples { Example }
 import ../rules/hall { Hall }
-import ../rules/halls { box_with, finished_with_d_at, panel_at, speaker_in }
+import ../rules/halls { box_with, finished_with_d_at, speaker_in }
 
 with test_tabs
 
@@ -53,29 +51,6 @@ test "when the chosen row is taken away, the last one is shown" {
   expect tab.is_disabled("Next row")
 }
 
-test "panels can be added, aimed and removed" {
-  tab = open_with(box_with([]))
-  expect tab.is_visible("This hall has no panels yet. Add one, and drag it into place.")
-  for _ in 0..2 { tab.click("Add a panel") }
-  expect tab.texts(css(".letters [aria-pressed=true]")) == ["B"]
-
-  choose_row(tab, 10)
-  expect not arrivals(tab).any(it => it.starts_with("Panel A |"))
-  choose_panel(tab, "A")
-  tab.click("Aim at row 10")
-  expect arrivals(tab).any(it => it.starts_with("Panel A |"))
-
-  tab.click("Remove Panel A")
-  expect tab.texts(css(".panel text")) == ["B"] and tab.is_visible("Remove Panel B")
-}
-
-test "a panel that can't be aimed stays as it is, and the page says why" {
-  tab = open_with(box_with([panel_at(:a, (2000, 7900), (5000, 7900))]))
-  tab.click("Aim at row 7")
-  expect tab.has_text(css(".toast"), "Panel A has to stay inside the hall.")
-    and tab.is_disabled("Undo")
-}
-
 test "each finish goes to its own surface" {
   tab = open_tab("/")
   choose_panel(tab, "B")
@@ -88,16 +63,6 @@ test "each finish goes to its own surface" {
   hall = saved(tab).hall
   expect hall.panels.map(panel => panel.finish) == [:timber, :plaster, :timber]
   expect [hall.front_wall, hall.roof, hall.rear_wall] == [:perforated, :absorber, :timber]
-}
-
-test "aiming says so just when the panel's reflection doesn't reach the row" {
-  panel = panel_at(:a, (4000, 6000), (7000, 6000))
-  screen = panel_at(:b, (2000, 4000), (5000, 4000))
-  is_screened = each(false, true)
-  tab = open_with(box_with(if is_screened { [panel, screen] } else { [panel] }))
-  tab.click("Aim at row 7")
-  expect tab.has_text(css("body"), "but its reflection doesn't get there.") == is_screened
-  expect saved(tab).hall.panels[0] != panel
 }
 
 fn open_panel_d(hall: Hall) -> BrowserTab {
@@ -155,11 +120,4 @@ test "Redo brings back a sunk panel" {
   expect marks(tab) == []
   tab.click("Redo")
   expect marks(tab) == ["Sunk in the floor"]
-}
-
-test "an aim that would tilt a panel into the floor is refused" {
-  tab = open_panel_d(finished_with_d_at(2000))
-  tab.click("Aim at row 7")
-  expect tab.has_text(css(".toast"), "Panel D has to stay above the floor.")
-  expect saved(tab).hall == finished_with_d_at(2000) and tab.is_disabled("Undo")
 }

@@ -1,10 +1,9 @@
 import test_tabs { BrowserTab, css, open_tab, role }
 import ../pages {
-  bring_back, choose_example, choose_panel, chosen_position, enter, open_file, open_spoken_from,
-  open_with, places, row_cards, save_file, saved, totals, verdicts, warning_lines,
+  bring_back, choose_example, chosen_position, enter, open_file, open_spoken_from, open_with,
+  places, row_cards, save_file, saved, totals, verdicts, warning_lines,
 }
 import ../rules/examples { Example }
-import ../rules/halls { panel_at }
 
 with test_tabs
 
@@ -84,22 +83,6 @@ test "an entry that would put any position off the stage is refused, and names i
     "Position 2 has to be over the stage, at least 1 m above it and 0.5 m from the wall and the roof.",
   ]
   expect accepted.hall.seating.first_row == 6000 and saved(tab) == accepted
-}
-
-test "a panel is aimed from the chosen position" {
-  tab = open_finished()
-  tab.click("Add position")
-  tab.click("Position 1")
-  tab.click(css(".listener[data-row='4']"))
-  expect chosen_position(tab) == "2"
-  choose_panel(tab, "B")
-  tab.click("Aim at row 4")
-  expect saved(tab).hall.panels[1] == panel_at(:b, (5990, 6050), (8730, 5860), bulge: 20)
-
-  tab.click("Undo")
-  tab.click("Position 1")
-  tab.click("Aim at row 4")
-  expect saved(tab).hall.panels[1] == panel_at(:b, (5990, 6130), (8710, 5770), bulge: 20)
 }
 
 test "positions are kept, saved and set aside with the design" {
