@@ -1,6 +1,7 @@
-import test_tabs { css, open_tab }
+import test_tabs { css, open_tab, role }
 import ./pages {
-  choose_example, choose_row, open_file, open_with, row_heading, save_file, saved, totals, verdicts,
+  choose_example, choose_row, download_csv, enter, open_file, open_with, row_heading, save_file,
+  saved, totals, verdicts, warning_lines,
 }
 import ./rules/halls { largest, random_hall, rows_of }
 import ./rules/verdict { Limits }
@@ -13,6 +14,28 @@ test "the first sketch has some rows of each kind" {
   expect tab.count(css(".listener")) == 16 and tab.count(css(".panel")) == 3
   expect tab.texts(css(".listener.echo text")) == ["5", "6", "7", "8"]
   expect tab.texts(css(".listener.nothing text")) == ["1", "2"]
+}
+
+// README.md walks through this.
+test "an absorber and a lower Panel A mend the first sketch" {
+  tab = open_tab("/")
+  expect verdicts(tab) == "nnhheeeehhhhhhhh"
+  expect warning_lines(tab) == ["Rear wall echoes in rows 5–8"]
+
+  tab.click("Room")
+  tab.type("Rear wall", "Fabric absorber")
+  expect totals(tab)[0] == "14 rows helped" and tab.is_visible("No row hears an echo.")
+
+  tab.click(role(:tab, "Panels"))
+  enter(tab, "Front end up", "4.00")
+  enter(tab, "Rear end up", "4.80")
+  expect totals(tab)[0] == "16 rows helped"
+
+  choose_row(tab, 1)
+  expect row_heading(tab) == "Row 1: Helped by Panel A"
+  expect tab.is_visible("The strongest help comes 8.2 ms after the direct sound, at −6.9 dB.")
+  expect download_csv(tab).lines()[2]
+    == `A,Middle,3.26,4.34,5.66,"Convex, radius 26.9 m",Timber,3.40,,`
 }
 
 test "an example takes the place of the hall, keeps the limits, and can be undone" {

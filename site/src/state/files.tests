@@ -1,8 +1,8 @@
 import random
 import test_tabs { BrowserTab, TabStorageArea, css, open_tab, wait }
 import ../pages {
-  bring_back, choose_example, enter, list_earlier_designs, open_file, open_with, saved, totals,
-  warning_lines,
+  bring_back, choose_example, enter, list_earlier_designs, open_file, open_with, save_file, saved,
+  totals, warning_lines,
 }
 import ../rules/halls { box_with, panel_at, random_hall }
 import ../rules/verdict { Limits }
@@ -81,6 +81,17 @@ test "opening what's already open doesn't promise an Undo" {
   tab = open_tab("/")
   choose_example(tab, :first_sketch)
   expect tab.has_text(css(".toast"), "You already have “A first sketch” open.")
+}
+
+test "a file of 100,000 bytes opens, and a longer one doesn't" {
+  tab = open_tab("/")
+  file = save_file(tab)
+  tab.click("Add a panel")
+  open_file(tab, file + " ".repeat(100_001 - file.size))
+  expect tab.has_text(css(".toast"), "hall.json isn't a design that this page can open.")
+  expect tab.count(css(".panel")) == 4
+  open_file(tab, file + " ".repeat(100_000 - file.size))
+  expect tab.count(css(".panel")) == 3
 }
 
 // "A first sketch", as the page saved it when there was one speaker.

@@ -74,6 +74,17 @@ test "Escape abandons a drag, though the pointer goes on" {
   expect face(tab) == first_face and tab.is_disabled("Undo")
 }
 
+test "switching to another tab abandons a drag" {
+  tab = open_with(Example.first_sketch.hall())
+  start_drag(tab, (5.0, 6.3), (5.0, 5.3))
+  expect tab.value("Rear end up") == "5.30"
+  tab.hide()
+  tab.show()
+  expect tab.value("Rear end along") == "5.00" and tab.value("Rear end up") == "6.30"
+  tab.pointer_up()
+  expect saved(tab).hall == Example.first_sketch.hall() and tab.is_disabled("Undo")
+}
+
 test "undoing in the middle of a drag ends the drag" {
   tab = open_box()
   drag(tab, (7.0, 6.0), (8.0, 7.0))
@@ -141,6 +152,17 @@ test "each press of an arrow key is a step to undo" {
   for _ in 0..2 { tab.press_in("Move Panel A", "up") }
   tab.click("Undo")
   expect saved(tab).hall.panels == [panel_at(:a, (3000, 6050), (7000, 6050))]
+}
+
+test "an arrow key that's held down is one step to undo" {
+  tab = open_tab("/")
+  tab.focus("Move Panel A")
+  tab.key_down("up")
+  for _ in 0..3 { tab.key_repeat("up") }
+  tab.key_up("up")
+  expect saved(tab).hall.panels[0] == panel_at(:a, (1500, 5200), (5000, 6500), bulge: 60)
+  tab.click("Undo")
+  expect saved(tab).hall == Example.first_sketch.hall() and tab.is_disabled("Undo")
 }
 
 test "a panel's end can be dragged though the next panel begins 20 cm from it" {

@@ -44,6 +44,14 @@ test "the download has the same figures" {
     == "C,Middle,17.10,4.30,3.70,Concave, radius 6.5 m,Timber,2.00,Too low to walk under,"
 }
 
+test "the panels can be sorted by headroom, and the download keeps its order" {
+  tab = open_tab("/")
+  for _ in 0..2 { tab.click("Headroom") }
+  expect hung_panels(tab) == ["Panel B", "Panel C", "Panel A"]
+  expect tab.texts(css(".hanging td:nth-child(5)")) == ["6.71 m", "6.06 m", "4.40 m"]
+  expect csv.rows(download_csv(tab), ',')[1..].map(cells => cells[0]).join("") == "AAABBBCCC"
+}
+
 test "a hall with no panels has nothing to hang" {
   tab = open_with(box_with([]))
   expect tab.is_visible("There are no panels to hang.") and tab.is_disabled("Download CSV")

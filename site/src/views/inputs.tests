@@ -116,6 +116,42 @@ test "the keys step what's been typed, and leave the field showing what the desi
   expect tab.value("Name") == "12"
 }
 
+test "a figure that's just out of range is refused with its reason, and is no step to undo" {
+  tab = open_tab("/")
+  for (tab_name, label, typed, reason) in [
+    ("Room", "Roof height", "3.99", "The roof is 4 to 18 m high."),
+    ("Room", "Roof height", "5.69", "The last row needs 2.4 m of headroom under the roof."),
+    ("Seats and speaker", "Row spacing", "0.79", "Rows are 0.8 to 1.5 m apart."),
+    ("Seats and speaker", "Rise per row", "0.61", "Each row rises by 0 to 0.6 m."),
+    (
+      "Seats and speaker",
+      "First row at",
+      "15.01",
+      "The first row is 4 to 15 m from the front wall.",
+    ),
+    ("Panels", "Echo after", "150.1", "A delay limit is 1 to 150 ms."),
+  ] {
+    tab.click(role(:tab, tab_name))
+    enter(tab, label, typed)
+    expect tab.texts(role(:alert)) == [reason] and tab.is_disabled("Undo")
+  }
+}
+
+test "the up key stops at the end of a limit's range, and says why" {
+  tab = open_tab("/")
+  enter(tab, "Echo from", "6")
+  tab.press("up")
+  expect tab.value("Echo from") == "6.0"
+  expect tab.texts(role(:alert)) == ["A strength limit is −30 to +6 dB."]
+  tab.press("down")
+  expect tab.value("Echo from") == "5.9" and tab.count(role(:alert)) == 0
+
+  enter(tab, "Helpful within", "50")
+  tab.press("up")
+  expect tab.value("Helpful within") == "50.0"
+  expect tab.texts(role(:alert)) == ["Echoes can't begin before helpful reflections end."]
+}
+
 // An iPhone's numeric keypads have no minus sign.
 test "a phone gets its whole keyboard for a figure that may be negative" {
   tab = open_tab("/")

@@ -40,6 +40,12 @@ test "a panel that lines the rear wall takes over its echoes, and the blame for 
   expect warning_lines(tab) == ["Rear wall echoes in rows 10–11", "Panel A echoes in rows 5–9"]
 }
 
+test "a panel lines the front wall until it's over 0.10 m from it" {
+  (along, heard) = each((100, "16.9 ms | −16.3 dB"), (110, "16.8 ms | −19.9 dB"))
+  tab = open_with(bare_with([panel_at(:a, (along, 2000), (along, 2600))]))
+  expect arrivals(tab).has("Panel A | {heard} | Too faint")
+}
+
 test "three plaster panels side by side on the roof cure no echo" {
   tab = open_with(bare_with([
     level(:a, 18_500, 19_490), level(:b, 19_500, 21_000), level(:c, 21_010, 22_500),

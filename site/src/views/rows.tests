@@ -1,4 +1,4 @@
-import test_tabs { BrowserTab, css }
+import test_tabs { BrowserTab, css, open_tab }
 import ../pages {
   choose_row, helped_rows, open_spoken_from, open_with, position_heading, row_cards, row_heading,
   totals, verdicts,
@@ -28,6 +28,14 @@ test "the chosen row lists what it hears, and what's blocked" {
     "Rear wall → Front wall | 116.5 ms | −16.1 dB | Too faint",
     "Roof | 20.0 ms | −6.1 dB | Blocked by Panel A",
   ]
+}
+
+test "a row's paths can be sorted by strength" {
+  tab = open_tab("/")
+  tab.click("Strength")
+  expect row_heading(tab).starts_with("Row 7:")
+  expect tab.texts(css(".arrivals td:first-child"))
+    == ["Front wall", "Roof → Rear wall", "Roof", "Panel A", "Panel B"]
 }
 
 test "an echo names its surface, in the heading, on the row's card and in the drawing" {
