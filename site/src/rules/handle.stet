@@ -1,5 +1,5 @@
 // The parts of a hall that can be dragged, and what dragging each one does.
-import ./floor { changed_to, sinks_nothing }
+import ./change { changed_to, sinks_nothing }
 import ./hall { Hall, Plan }
 import ./panel { Letter, Panel }
 import ./position { Number, Position }

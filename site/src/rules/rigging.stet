@@ -1,5 +1,5 @@
 // Adding, removing and aiming panels.
-import ./floor { changed_to, sinks_nothing }
+import ./change { changed_to, sinks_nothing }
 import ./hall { Hall, Plan, headroom }
 import ./panel { Letter, Panel, longest, shortest }
 import ./segment { Point }

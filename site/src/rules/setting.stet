@@ -1,10 +1,10 @@
 // The figures and names that can be typed, and how each is read into a design.
 import unicode
+import ./change { checked, refusal, sinks_nothing }
 import ./design { Design }
-import ./floor { newly_sunk, sinks_nothing }
 import ./hall { Hall, Height, Length, Plan }
 import ./name { Name, longest_name }
-import ./panel { Letter, Names, Panel }
+import ./panel { Letter, Panel }
 import ./position { Number }
 import ./reflection { Decibels, Milliseconds, tenths }
 import ./seating { FirstRow, Rise, RowCount, Spacing }
@@ -63,24 +63,6 @@ pub fn settings_of(letter: Letter) -> List<Setting> {
   [:front_x(letter), :front_y(letter), :rear_x(letter), :rear_y(letter), :bulge(letter)]
 }
 
-// Why a change wasn't made, as a sentence.
-pub data Refusal { reason: Text }
-
-// Fails with a Refusal if the hall can't be changed to this plan.
-pub fn checked(before: Hall, plan: Plan) -> Hall {
-  claim succeeds == (plan.flaw() is none and sinks_nothing(before, plan))
-  claim if succeeds { result == plan }
-
-  // A panel that would leave by the bottom of the hall is told of the floor, which it meets first.
-  flaw = plan.flaw()
-  if flaw is none | some(:outside(_)) and newly_sunk(before, plan) is some(letter) {
-    fail refusal("{Names(plan.panels).label(letter)} has to stay above the floor.")
-  }
-
-  if flaw is some(found) { fail refusal(found.explanation(Names(plan.panels))) }
-  plan
-}
-
 // This is none for a position or a panel that isn't there.
 pub fn Setting.text_in(self, design: Design) -> Text? {
   (hall, limits) = (design.hall, design.limits)
@@ -125,7 +107,7 @@ pub fn Setting.entered(self, design: Design, typed: Str) -> Design {
     return Design { ..design, hall: checked(design.hall, design.hall.with_name(letter, name)) }
   }
 
-  number = @number_in(typed) else fail Refusal { reason: "{@label} has to be a number." }
+  number = @number_in(typed) else fail refusal("{@label} has to be a number.")
   if @is_limit() {
     Design { ..design, limits: @put_in_limits(design.limits, number) }
   } else {
@@ -195,5 +177,3 @@ fn level_limit(number: F64) -> LevelLimit {
   LevelLimit.of(Decibels.units(tenths(number)))
     else fail refusal("A strength limit is −30 to +6 dB.")
 }
-
-fn refusal(reason: Str) -> Refusal { Refusal { reason } }

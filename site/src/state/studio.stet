@@ -2,13 +2,13 @@
 import storage
 import extra/undo { History }
 import widgets/toasts
+import ../rules/change { checked }
 import ../rules/design { Design }
 import ../rules/examples { Example }
 import ../rules/hall { Hall, Plan }
 import ../rules/panel { Names }
 import ../rules/position { Number }
 import ../rules/ruling
-import ../rules/setting { checked }
 
 // Earlier versions of the page kept the design here. It stands in until the first change.
 live inherited = storage.slot("design", Design { hall: Example.first_sketch.hall() })
