@@ -1,9 +1,8 @@
-// The figures and names that can be typed, and how each is read into a design.
+// The figures that can be typed, and how each is read into a design.
 import unicode
 import ./change { checked, refusal, sinks_nothing }
 import ./design { Design }
 import ./hall { Hall, Height, Length, Plan }
-import ./name { Name, longest_name }
 import ./panel { Letter, Panel }
 import ./position { Number }
 import ./reflection { Decibels, Milliseconds, tenths }
@@ -12,25 +11,24 @@ import ./segment { Point }
 import ./vector { in_meters, millimeters }
 import ./verdict { DelayLimit, LevelLimit, Limits }
 
-pub table Setting    | label: Str        | unit: Str {
-  length             | "Length"          | "m"
-  height             | "Roof height"     | "m"
-  rows               | "Rows"            | ""
-  first_row          | "First row at"    | "m"
-  spacing            | "Row spacing"     | "m"
-  rise               | "Rise per row"    | "m"
-  speaker_x(Number)  | "Speaker along"   | "m"
-  speaker_y(Number)  | "Speaker up"      | "m"
-  panel_name(Letter) | "Name"            | ""
-  front_x(Letter)    | "Front end along" | "m"
-  front_y(Letter)    | "Front end up"    | "m"
-  rear_x(Letter)     | "Rear end along"  | "m"
-  rear_y(Letter)     | "Rear end up"     | "m"
-  bulge(Letter)      | "Bulge"           | "m"
-  helpful_within     | "Helpful within"  | "ms"
-  helpful_from       | "Helpful from"    | "dB"
-  echo_after         | "Echo after"      | "ms"
-  echo_from          | "Echo from"       | "dB"
+pub table Setting   | label: Str        | unit: Str {
+  length            | "Length"          | "m"
+  height            | "Roof height"     | "m"
+  rows              | "Rows"            | ""
+  first_row         | "First row at"    | "m"
+  spacing           | "Row spacing"     | "m"
+  rise              | "Rise per row"    | "m"
+  speaker_x(Number) | "Speaker along"   | "m"
+  speaker_y(Number) | "Speaker up"      | "m"
+  front_x(Letter)   | "Front end along" | "m"
+  front_y(Letter)   | "Front end up"    | "m"
+  rear_x(Letter)    | "Rear end along"  | "m"
+  rear_y(Letter)    | "Rear end up"     | "m"
+  bulge(Letter)     | "Bulge"           | "m"
+  helpful_within    | "Helpful within"  | "ms"
+  helpful_from      | "Helpful from"    | "dB"
+  echo_after        | "Echo after"      | "ms"
+  echo_from         | "Echo from"       | "dB"
 }
 
 // The finest difference that's kept.
@@ -79,7 +77,6 @@ pub fn Setting.text_in(self, design: Design) -> Text? {
     :rear_x(letter) => try hall.panel(letter)?.rear.x
     :rear_y(letter) => try hall.panel(letter)?.rear.y
     :bulge(letter) => try hall.panel(letter)?.bulge
-    :panel_name(letter) => return "{try hall.panel(letter)?.name}"
     :rows => return "{hall.seating.rows}"
     :helpful_within => return "{limits.helpful_within}"
     :helpful_from => return "{limits.helpful_from}"
@@ -93,19 +90,6 @@ pub fn Setting.text_in(self, design: Design) -> Text? {
 // Fails with a Refusal if the entry can't be used.
 pub fn Setting.entered(self, design: Design, typed: Str) -> Design {
   claim if succeeds { sinks_nothing(design.hall, result.hall) }
-  claim if self is :panel_name(letter) {
-    match Name.read(typed) {
-      none => fails
-      some(name) => succeeds
-        and result.hall == design.hall.with_name(letter, name)
-        and result.limits == design.limits
-    }
-  }
-
-  if self is :panel_name(letter) {
-    name = Name.read(typed) else fail refusal("A name has at most {longest_name} characters.")
-    return Design { ..design, hall: checked(design.hall, design.hall.with_name(letter, name)) }
-  }
 
   number = @number_in(typed) else fail refusal("{@label} has to be a number.")
   if @is_limit() {
@@ -134,7 +118,7 @@ fn Setting.put_in_plan(self, take plan: Plan, number: F64) -> Plan {
     :rear_x(letter) => change_panel(edit plan, letter, panel => panel.rear.x = length)
     :rear_y(letter) => change_panel(edit plan, letter, panel => panel.rear.y = length)
     :bulge(letter) => change_panel(edit plan, letter, panel => panel.bulge = length)
-    :panel_name(_) | :helpful_within | :helpful_from | :echo_after | :echo_from => {}
+    :helpful_within | :helpful_from | :echo_after | :echo_from => {}
   }
 
   plan

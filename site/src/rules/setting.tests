@@ -1,4 +1,5 @@
 import ./halls { box_with, finished_with_d_at, panel_at }
+import ./naming { renamed }
 import ./seating { Seating }
 
 fn design() -> Design {
@@ -14,17 +15,17 @@ const entries: List<(Setting, Text)> = [
   (:rise, "0.15"), (:speaker_x(1), "2.35"), (:speaker_y(1), "2.45"), (:front_x(:b), "7.10"),
   (:front_y(:b), "6.05"), (:rear_x(:b), "9.30"), (:rear_y(:b), "6.70"), (:bulge(:b), "-0.20"),
   (:helpful_within, "25.5"), (:helpful_from, "-5.0"), (:echo_after, "60.0"), (:echo_from, "-11.5"),
-  (:panel_name(:b), "R2"),
 ]
 
 test "each setting reads back as it was entered, and changes no other" {
   (setting, typed) = entries[each(0..entries.size)]
-  changed = setting.entered(design(), typed)
+  changed = setting.entered(renamed(design(), :b, "R2"), typed)
   for (other, _) in entries {
     expect other.text_in(changed) == if other == setting { typed } else { other.text_in(design()) }
   }
 
   expect changed.hall.panel(:a) == design().hall.panel(:a)
+  expect "{changed.hall.panels[1].name}" == "R2"
 }
 
 fn reason(setting: Setting, typed: Str, hall: Hall = design().hall) -> Text {
@@ -38,7 +39,6 @@ test "an entry that can't be used is refused with a reason" {
   expect reason(:length, "12") == "The last row has to be at least 0.5 m from the rear wall."
   expect reason(:rows, "7.5") == "A hall has 2 to 30 whole rows."
   expect reason(:height, "6.1") == "Panel B has to stay inside the hall."
-  expect reason(:panel_name(:a), "W".repeat(25)) == "A name has at most 24 characters."
   expect reason(:echo_after, "29.9") == "Echoes can't begin before helpful reflections end."
   expect reason(:echo_after, "30") == "accepted"
 }
@@ -85,10 +85,8 @@ test "no number breaks a setting" (setting: Setting, number: F64) {
   }
 }
 
-const figures: List<(Setting, Text)> = entries.filter(it => it.0 is not :panel_name(_))
-
 test "each figure may have any sign and decimal mark, and its own unit" {
-  (setting, plain) = figures[each(0..figures.size)]
+  (setting, plain) = entries[each(0..entries.size)]
   signs: List<Text> = if plain.starts_with("-") { ["-", "−"] } else { ["", "+"] }
   for sign in signs {
     for mark in [".", ","] {

@@ -1,16 +1,27 @@
-// Takes what's typed into the settings' fields.
+// Takes what's typed into the fields.
 import browser
 import widgets/toasts
+import ../rules/naming { renamed }
+import ../rules/panel { Letter }
 import ../rules/setting { Setting }
 import ./studio
 
-data Complaint { setting: Setting, reason: Text }
+pub type Field = figure(Setting) | name(Letter)
+
+pub fn Field.label(self) -> Text {
+  match self {
+    :figure(setting) => setting.label
+    :name(_) => "Name"
+  }
+}
+
+data Complaint { field: Field, reason: Text }
 
 var latest: Complaint? = none
 
-pub fn complaint_about(setting: Setting) -> Text? {
+pub fn complaint_about(field: Field) -> Text? {
   complaint = try @latest
-  if complaint.setting == setting { complaint.reason } else { none }
+  if complaint.field == field { complaint.reason } else { none }
 }
 
 // A complaint is only shown until the design next changes.
@@ -20,10 +31,13 @@ task forget_complaint {
   @latest = none
 }
 
-pub fn enter(setting: Setting, typed: Str) {
+pub fn enter(field: Field, typed: Str) {
   @latest = none
-  changed = setting.entered(studio.design, typed) catch e {
-    complain(setting, e.reason)
+  changed = match field {
+    :figure(setting) => setting.entered(studio.design, typed)
+    :name(letter) => renamed(studio.design, letter, typed)
+  } catch e {
+    complain(field, e.reason)
     return
   }
 
@@ -40,20 +54,20 @@ pub fn press_key(setting: Setting, typed: Str, event: KeyEvent) {
 
   if event.alt or event.ctrl or event.meta { return }
   event.prevent_default()
-  enter(setting, setting.stepped(typed, steps))
+  enter(:figure(setting), setting.stepped(typed, steps))
 
   // A step that changes nothing draws nothing, which would leave what was typed in the field.
-  if focused_field() is some(field) { field.value = setting.text_in(studio.design) else return }
+  if focused_field() is some(input) { input.value = setting.text_in(studio.design) else return }
 }
 
 pub fn focused_field() -> HTMLInputElement? { document.active_element?.as<HTMLInputElement>() }
 
 // The reason goes under the field only while the person is still in it. A click that leaves the
 // field may take it away, and a line that appeared just then would move what's being clicked.
-fn complain(setting: Setting, reason: Str) {
+fn complain(field: Field, reason: Str) {
   if Window.find("input:focus", "").is_empty() {
-    toasts.show("{setting.label} wasn't changed. {reason}", kind: :warning)
+    toasts.show("{field.label()} wasn't changed. {reason}", kind: :warning)
   } else {
-    @latest = Complaint { setting, reason }
+    @latest = Complaint { field, reason }
   }
 }

@@ -4,11 +4,10 @@ import widgets/tabs
 import ../rules/hall { Plan }
 import ../rules/panel { Panel }
 import ../rules/rigging { free_letter }
-import ../rules/setting { Setting, settings_of }
 import ../state/panels
 import ../state/selection
 import ../state/studio
-import ./inputs { Fields, FinishField }
+import ./inputs { Fields, FinishField, PanelFields }
 import ./warnings { Warnings }
 
 table Tab | label: Str {
@@ -41,7 +40,7 @@ pub view Inspector() {
     </div>
     <div class="sheet stack">
       <h2>"Limits"</h2>
-      <Fields settings={[:helpful_within, :helpful_from, :echo_after, :echo_from]}></Fields>
+      <Fields settings={[:helpful_within, :helpful_from, :echo_after, :echo_from]}/>
       <p class="hint">
         "Delay and strength are measured against the direct sound. One echo outweighs any help."
       </p>
@@ -71,21 +70,14 @@ view Panels() {
     </button>
   </div>
   if selection.panel is some(panel) {
-    <PanelFields panel={panel}/>
+    <PanelFields
+      panel={panel}
+      on.finish={studio.propose(studio.hall.with_panel(Panel { ..panel, finish: value }))}
+    />
     <PanelButtons panel={panel}/>
   } else {
     <p class="hint">"This hall has no panels yet. Add one, and drag it into place."</p>
   }
-}
-
-view PanelFields(panel: Panel) {
-  <Fields settings={[Setting.panel_name(panel.letter)] + settings_of(panel.letter)}>
-    <FinishField
-      label="Finish"
-      finish={panel.finish}
-      on.choose={studio.propose(studio.hall.with_panel(Panel { ..panel, finish: value }))}
-    />
-  </Fields>
 }
 
 view PanelButtons(panel: Panel) {
@@ -107,7 +99,7 @@ view Seats() {
 
   <Fields
     settings={[:rows, :first_row, :spacing, :rise, :speaker_x(@number), :speaker_y(@number)]}
-  ></Fields>
+  />
   if studio.hall.has_several_positions() {
     <p class="hint">"The speaker's figures are for " <b>"position {@number}"</b> "."</p>
   }
@@ -119,7 +111,7 @@ view Seats() {
 view Shell() {
   live hall = studio.hall
 
-  <Fields settings={[:length, :height]}></Fields>
+  <Fields settings={[:length, :height]}/>
   <FinishField
     label="Front wall"
     finish={@hall.front_wall}
