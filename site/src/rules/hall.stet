@@ -204,8 +204,8 @@ fn Plan.flaw_in(self, panel: Panel) -> Flaw? {
 
 fn Plan.encloses(self, point: Point) -> Bool { 0 <= point.x <= @length and 0 <= point.y <= @height }
 
-pub fn Plan.panel(self, letter: Letter) -> Panel? {
-  @panels.first_where(panel => panel.letter == letter)
+pub fn Plan.panel(self, letter: Letter) -> edit Panel? {
+  @panels[try @panels.find_where(panel => panel.letter == letter)]
 }
 
 // Returns the plan with this panel in place of the one that has its letter.
@@ -235,8 +235,8 @@ pub fn Plan.has_several_positions(self) -> Bool { @positions.size > 1 }
 
 pub fn Plan.positions_in_order(self) -> List<Position> { @positions.sorted_by(it => it.number) }
 
-pub fn Plan.position(self, number: Number) -> Position? {
-  @positions.first_where(it => it.number == number)
+pub fn Plan.position(self, number: Number) -> edit Position? {
+  @positions[try @positions.find_where(it => it.number == number)]
 }
 
 // The plan as it would be if this were its only position. It has none if it had no such number.

@@ -3,11 +3,10 @@ import unicode
 import ./change { checked, refusal, sinks_nothing }
 import ./design { Design }
 import ./hall { Hall, Height, Length, Plan }
-import ./panel { Letter, Panel }
+import ./panel { Letter }
 import ./position { Number }
 import ./reflection { Decibels, Milliseconds, tenths }
 import ./seating { FirstRow, Rise, RowCount, Spacing }
-import ./segment { Point }
 import ./vector { in_meters, millimeters }
 import ./verdict { DelayLimit, LevelLimit, Limits }
 
@@ -33,11 +32,11 @@ pub table Setting   | label: Str        | unit: Str {
 
 // The finest difference that's kept.
 fn Setting.step(self) -> F64 {
-  if self == :rows { 1.0 } else if @is_limit() { 0.1 } else { 0.01 }
-}
-
-fn Setting.is_limit(self) -> Bool {
-  self is :helpful_within | :helpful_from | :echo_after | :echo_from
+  match self {
+    :rows => 1.0
+    :helpful_within | :helpful_from | :echo_after | :echo_from => 0.1
+    else => 0.01
+  }
 }
 
 pub fn Setting.may_be_negative(self) -> Bool { self is :bulge(_) | :helpful_from | :echo_from }
@@ -92,15 +91,9 @@ pub fn Setting.entered(self, design: Design, typed: Str) -> Design {
   claim if succeeds { sinks_nothing(design.hall, result.hall) }
 
   number = @number_in(typed) else fail refusal("{@label} has to be a number.")
-  if @is_limit() {
-    Design { ..design, limits: @put_in_limits(design.limits, number) }
-  } else {
-    Design { ..design, hall: checked(design.hall, @put_in_plan(design.hall, number)) }
-  }
-}
-
-fn Setting.put_in_plan(self, take plan: Plan, number: F64) -> Plan {
   length = millimeters((number * 100.0).round() / 100.0)
+  limits = design.limits
+  var plan: Plan = design.hall
   match self {
     :length => plan.length = Length.of(length) else fail refusal("A hall is 10 to 45 m long.")
     :height => plan.height = Height.of(length) else fail refusal("The roof is 4 to 18 m high.")
@@ -111,45 +104,36 @@ fn Setting.put_in_plan(self, take plan: Plan, number: F64) -> Plan {
     :spacing =>
       plan.seating.spacing = Spacing.of(length) else fail refusal("Rows are 0.8 to 1.5 m apart.")
     :rise => plan.seating.rise = Rise.of(length) else fail refusal("Each row rises by 0 to 0.6 m.")
-    :speaker_x(which) => move_position(edit plan, which, place => place.x = length)
-    :speaker_y(which) => move_position(edit plan, which, place => place.y = length)
-    :front_x(letter) => change_panel(edit plan, letter, panel => panel.front.x = length)
-    :front_y(letter) => change_panel(edit plan, letter, panel => panel.front.y = length)
-    :rear_x(letter) => change_panel(edit plan, letter, panel => panel.rear.x = length)
-    :rear_y(letter) => change_panel(edit plan, letter, panel => panel.rear.y = length)
-    :bulge(letter) => change_panel(edit plan, letter, panel => panel.bulge = length)
-    :helpful_within | :helpful_from | :echo_after | :echo_from => {}
+    :speaker_x(which) => if edit plan.position(which) is some(it) { it.place.x = length }
+    :speaker_y(which) => if edit plan.position(which) is some(it) { it.place.y = length }
+    :front_x(letter) => if edit plan.panel(letter) is some(it) { it.front.x = length }
+    :front_y(letter) => if edit plan.panel(letter) is some(it) { it.front.y = length }
+    :rear_x(letter) => if edit plan.panel(letter) is some(it) { it.rear.x = length }
+    :rear_y(letter) => if edit plan.panel(letter) is some(it) { it.rear.y = length }
+    :bulge(letter) => if edit plan.panel(letter) is some(it) { it.bulge = length }
+    :helpful_within => return with_delays(design, delay_limit(number), limits.echo_after)
+    :echo_after => return with_delays(design, limits.helpful_within, delay_limit(number))
+    :helpful_from => return with_levels(design, level_limit(number), limits.echo_from)
+    :echo_from => return with_levels(design, limits.helpful_from, level_limit(number))
   }
 
-  plan
+  Design { hall: checked(design.hall, plan), limits }
 }
 
 fn row_count(number: F64) -> RowCount? {
   if number == number.round() { RowCount.of(try number.to_int()) } else { none }
 }
 
-fn move_position(edit plan: Plan, number: Number, move: fn(edit Point)) {
-  for edit position in plan.positions {
-    if position.number == number { move(edit position.place) }
-  }
-}
-
-fn change_panel(edit plan: Plan, letter: Letter, change: fn(edit Panel)) {
-  for edit panel in plan.panels {
-    if panel.letter == letter { change(edit panel) }
-  }
-}
-
-fn Setting.put_in_limits(self, limits: Limits, number: F64) -> Limits {
-  helpful_within = if self == :helpful_within { delay_limit(number) } else { limits.helpful_within }
-  helpful_from = if self == :helpful_from { level_limit(number) } else { limits.helpful_from }
-  echo_after = if self == :echo_after { delay_limit(number) } else { limits.echo_after }
-  echo_from = if self == :echo_from { level_limit(number) } else { limits.echo_from }
+fn with_delays(design: Design, helpful_within: DelayLimit, echo_after: DelayLimit) -> Design {
   if helpful_within > echo_after {
     fail refusal("Echoes can't begin before helpful reflections end.")
   }
 
-  Limits { helpful_within, helpful_from, echo_after, echo_from }
+  Design { ..design, limits: Limits { ..design.limits, helpful_within, echo_after } }
+}
+
+fn with_levels(design: Design, helpful_from: LevelLimit, echo_from: LevelLimit) -> Design {
+  Design { ..design, limits: Limits { ..design.limits, helpful_from, echo_from } }
 }
 
 fn delay_limit(number: F64) -> DelayLimit {
