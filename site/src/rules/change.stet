@@ -1,5 +1,5 @@
 // The rule for every change to a hall: its parts still fit together, and no panel sinks.
-import ./floor { clearance }
+import ./floor { headroom }
 import ./hall { Hall, Plan }
 import ./panel { Letter, Names }
 
@@ -39,8 +39,8 @@ fn reason_against(before: Plan, after: Plan) -> Text {
 // Every panel that's in the floor after a change was in it before.
 pub spec fn sinks_nothing(before: Plan, after: Plan) -> Bool {
   every panel in after.panels {
-    clearance(panel, after) >= 0
-      or any was in before.panels { was.letter == panel.letter and clearance(was, before) < 0 }
+    headroom(panel, after) >= 0
+      or any was in before.panels { was.letter == panel.letter and headroom(was, before) < 0 }
   }
 }
 
@@ -54,5 +54,5 @@ fn newly_sunk(before: Plan, after: Plan) -> Letter? {
 
 // Whether the plan has a panel with this letter whose headroom is below zero.
 fn is_sunk(letter: Letter, plan: Plan) -> Bool {
-  plan.panels.any(panel => panel.letter == letter and clearance(panel, plan) < 0)
+  plan.panels.any(panel => panel.letter == letter and headroom(panel, plan) < 0)
 }

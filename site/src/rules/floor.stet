@@ -3,8 +3,9 @@ import ./hall { Plan }
 import ./panel { Panel }
 import ./segment { Segment }
 
+// The least height of a panel above the floor that's right below it. This is negative if it's sunk.
 // A straight piece comes closest to the floor at one of its own ends, or over the edge of a step.
-pub fn clearance(panel: Panel, plan: Plan) -> Int {
+pub fn headroom(panel: Panel, plan: Plan) -> Int {
   edges = plan.seating.floor(plan.length).map(corner => corner.x)
   var least = plan.height
   for piece in panel.pieces() {

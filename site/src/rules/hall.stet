@@ -7,7 +7,7 @@ import ./seating { Seating, stage_height }
 import ./segment { Point, Segment, chains_touch }
 
 // People need this much height wherever they walk.
-pub const headroom = 2400
+pub const walking_height = 2400
 
 // The last row and the speaker keep this far from the walls and the roof.
 const margin = 500
@@ -143,7 +143,7 @@ pub fn Plan.flaw(self) -> Flaw? {
   claim (result is none) == fits_together(self)
 
   if @seating.last_ear().x > @length - margin { return :seats_too_long }
-  if @seating.level_of(@seating.rows) > @height - headroom { return :seats_too_high }
+  if @seating.level_of(@seating.rows) > @height - walking_height { return :seats_too_high }
   if @positions.is_empty() or @positions.any(it => @repeats(it.number)) { return :misnumbered }
   if @lowest_off_stage() is some(number) {
     return if @has_several_positions() { :position_off_stage(number) } else { :speaker_off_stage }

@@ -1,5 +1,5 @@
 import random
-import ./floor { clearance }
+import ./floor { headroom }
 import ./halls { box_with, finished_with_d_at, panel_at, random_hall, speaker_in, spoken_from }
 import ./tracer { Model }
 
@@ -72,7 +72,7 @@ test "an end, a bulge and a whole panel all come to rest on the floor" {
     (finished_with_d_at(2020), Handle.panel(:d, each(Grip.front, :rear, :bulge, :whole)))
   place = handle.place(start) else panic("the hall has it")
   moved = drag(start, handle, Point { ..place, y: each(100, -5000) })
-  expect 0 <= clearance(moved.panels[3], moved) < 10
+  expect 0 <= headroom(moved.panels[3], moved) < 10
 }
 
 // Panel D sags by 12 mm where it crosses the nose of that step.

@@ -23,3 +23,9 @@ test "a panel's pieces run from end to end, within 3 mm of its curve" (
     expect model.gap_to(:panel(:a), (from + to) / 2.0) < 0.003
   }
 }
+
+test "a panel's shape is named as it's seen from below" {
+  shapes =
+    [500, 0, -500].map(bulge => panel_at(:a, (2000, 6000), (7000, 6000), bulge: bulge).shape())
+  expect shapes == ["Convex, radius 6.5 m", "Flat", "Concave, radius 6.5 m"]
+}

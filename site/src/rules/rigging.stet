@@ -1,6 +1,6 @@
 // Adding, removing and aiming panels.
 import ./change { changed_to, sinks_nothing }
-import ./hall { Hall, Plan, headroom }
+import ./hall { Hall, Plan, walking_height }
 import ./panel { Letter, Panel, longest, shortest }
 import ./segment { Point }
 import ./vector { Vector, meters, millimeters }
@@ -44,7 +44,7 @@ fn with_another(plan: Plan, panel: Panel) -> Plan { Plan { ..plan, panels: plan.
 // The floor only drops at the stage's edge, so under a level panel it's highest at one end.
 fn lack_of_headroom(panel: Panel, plan: Plan) -> Int {
   floor = max(plan.seating.floor_at(panel.front.x), plan.seating.floor_at(panel.rear.x))
-  max(floor + headroom - panel.front.y, 0)
+  max(floor + walking_height - panel.front.y, 0)
 }
 
 // How much of a panel is above or below the others, or within half a meter of being so.

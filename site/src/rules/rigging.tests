@@ -144,7 +144,7 @@ test "a panel that's right between the speaker and the ear is laid along the way
 fn headrooms_when_filled(plan: Plan) -> List<Meters> {
   var hall = Hall.of(Plan { ..plan, panels: [] }) else panic("the seats fit")
   for _ in 0..8 { hall = with_new_panel(hall) else panic("there's room") }
-  schedule(hall, [], Limits {}).map(it => it.clearance)
+  schedule(hall, [], Limits {}).map(it => it.headroom)
 }
 
 test "a new panel isn't hung among steep seats" {

@@ -1,8 +1,8 @@
 // The hanging schedule: where each panel goes, and what it does for the rows.
 import csv
 import fields
-import ./floor { clearance }
-import ./hall { Plan, headroom }
+import ./floor { headroom }
+import ./hall { Plan, walking_height }
 import ./name { Name }
 import ./obstruction { first_panel_on, misses }
 import ./panel { Letter, Names, Panel }
@@ -34,7 +34,7 @@ pub data Hanging {
   middle: Hanger,
   rear: Hanger,
   // The least height above the stage or the steps that are right below the panel, rounded down.
-  clearance: Meters,
+  headroom: Meters,
   helped_rows: List<Int>,
   echoed_rows: List<Int>,
 }
@@ -45,10 +45,16 @@ pub table Lowness | label: Str {
 }
 
 pub fn Hanging.lowness(self) -> Lowness? {
-  claim (result == :sunk) == (@clearance < 0.00)
-  claim (result == :too_low) == (0.00 <= @clearance <= 2.39)
+  claim (result == :sunk) == (@headroom < 0.00)
+  claim (result == :too_low) == (0.00 <= @headroom <= 2.39)
 
-  if @clearance < 0 { :sunk } else if @clearance < in_meters(headroom) { :too_low } else { none }
+  if @headroom < 0 {
+    :sunk
+  } else if @headroom < in_meters(walking_height) {
+    :too_low
+  } else {
+    none
+  }
 }
 
 pub fn schedule(plan: Plan, surveys: [Survey], limits: Limits) -> List<Hanging> {
@@ -58,7 +64,7 @@ pub fn schedule(plan: Plan, surveys: [Survey], limits: Limits) -> List<Hanging> 
       and holds(it.front, it.panel.front, plan)
       and holds(it.middle, it.panel.arc().apex.nearest_point(), plan)
       and holds(it.rear, it.panel.rear, plan)
-      and 0 <= clearance(it.panel, plan) - it.clearance.units * 10 < 10
+      and 0 <= headroom(it.panel, plan) - it.headroom.units * 10 < 10
   }
 
   claim every it in result {
@@ -77,7 +83,7 @@ pub fn schedule(plan: Plan, surveys: [Survey], limits: Limits) -> List<Hanging> 
     front: hanger(panel.front, panel, plan),
     middle: hanger(panel.arc().apex.nearest_point(), panel, plan),
     rear: hanger(panel.rear, panel, plan),
-    clearance: Meters.units(clearance(panel, plan).floor_div(10)),
+    headroom: Meters.units(headroom(panel, plan).floor_div(10)),
     helped_rows: rows_served_by(:panel(panel.letter), :help, surveys, limits),
     echoed_rows: rows_served_by(:panel(panel.letter), :echo, surveys, limits),
   })
@@ -236,7 +242,7 @@ pub fn to_csv(hangings: [Hanging]) -> Text {
       sheet.write_row(
         [it.panel.letter.capital(), point]
           + figures
-          + [it.panel.shape(), it.panel.finish.label, "{it.clearance}", warning, "{it.panel.name}"]
+          + [it.panel.shape(), it.panel.finish.label, "{it.headroom}", warning, "{it.panel.name}"]
       )
     }
   }

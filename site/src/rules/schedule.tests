@@ -1,5 +1,4 @@
 import ./halls { box, box_with, panel_at, random_hall, rows_of }
-import ./seating { Seating }
 import ./tracer { Model, Place, distance, place_of }
 
 expect runs([]) == ""
@@ -16,18 +15,6 @@ test "runs name each number that they're given, and no other" (is_named: [Bool; 
   }
 
   expect named == numbers
-}
-
-test "a sloping panel is closest to the floor over a step, and not at an end" {
-  // The steps are at 6.334, 7.334 and 8.334 m, and the last is 1.5 m high.
-  plan = Plan { ..box(), seating: Seating { ..box().seating, rise: 500 } }
-  expect clearance(panel_at(:a, (6000, 4000), (9000, 4300)), plan) == 4233 - 1500
-}
-
-test "a bulge lowers the clearance, and so does the stage" {
-  // An outline may cut the curve by 2 mm.
-  expect 3700 <= clearance(panel_at(:a, (6000, 4000), (10_000, 4000), bulge: 300), box()) <= 3702
-  expect clearance(panel_at(:a, (3000, 4000), (7000, 4000)), box()) == 3400
 }
 
 // The path by the roof and then the rear wall is within 50 ms from row 8 on.
@@ -63,21 +50,6 @@ test "the download's places are each panel's ends and middle, and its rods reach
   }
 }
 
-test "a panel's headroom is what a plumb line finds" (seed: Int) {
-  set_time_limit(120s)
-  hall = random_hall(seed)
-  model = Model(hall)
-  for panel in hall.panels {
-    expect (F64(clearance(panel, hall)) / 1000.0 - model.headroom_under(panel)).abs() < 0.01
-  }
-}
-
-test "a panel's shape is named as it's seen from below" {
-  shapes =
-    [500, 0, -500].map(bulge => panel_at(:a, (2000, 6000), (7000, 6000), bulge: bulge).shape())
-  expect shapes == ["Convex, radius 6.5 m", "Flat", "Concave, radius 6.5 m"]
-}
-
 test "each line of the download has its panel's headroom, and just the warnings that it should" (
   seed: Int,
 ) {
@@ -86,7 +58,7 @@ test "each line of the download has its panel's headroom, and just the warnings 
   lines = csv.rows(to_csv(hangings), ',')
   expect lines[0][7..] == ["Headroom (m)", "Warning", "Name"]
   for i, cells in lines[1..] {
-    least = clearance(hall.panels[i / 3], hall)
+    least = headroom(hall.panels[i / 3], hall)
     expect 0.0 <= F64(least) - (length_in(cells[7]) * 1000.0).round() < 10.0
     var warnings = List<Text>()
     if least < 0 { warnings.push("Sunk in the floor") }

@@ -15,7 +15,7 @@ data Line {
   front: Hanger,
   middle: Hanger,
   rear: Hanger,
-  clearance: Meters,
+  headroom: Meters,
   warning: Text?,
   helps: Text,
   echoes: Text,
@@ -30,7 +30,7 @@ fn line_for(it: Hanging) -> Line {
     front: it.front,
     middle: it.middle,
     rear: it.rear,
-    clearance: it.clearance,
+    headroom: it.headroom,
     warning: it.lowness()?.label,
     helps: if it.helped_rows.is_empty() { "None" } else { runs(it.helped_rows) },
     echoes: if it.echoed_rows.is_empty() { "None" } else { runs(it.echoed_rows) },
@@ -43,7 +43,7 @@ pub view HangingHeights() {
     column("front.height", "Front end"),
     column("middle.height", "Middle"),
     column("rear.height", "Rear end"),
-    column("clearance", "Headroom"),
+    column("headroom", "Headroom"),
     column("helps", "Helps rows", sortable: false),
     column("echoes", "Echoes in rows", sortable: false),
   ]
@@ -80,8 +80,8 @@ view Cell(line: Line, field: Str) {
       "front.height" => <Height hanger={line.front}/>
       "middle.height" => <Height hanger={line.middle}/>
       "rear.height" => <Height hanger={line.rear}/>
-      "clearance" => {
-        "{line.clearance} m"
+      "headroom" => {
+        "{line.headroom} m"
         if line.warning is some(warning) { <small class="danger">{warning}</small> }
       }
       "helps" => "{line.helps}"
