@@ -1,6 +1,7 @@
 import json
 import ./ruling { rulings, surveys }
-import ./schedule { schedule, to_csv }
+import ./schedule { schedule }
+import ./spreadsheet { to_csv }
 import ./wavefront { flights }
 
 // This is none if the text isn't a design. Otherwise it does all that the page would with it.

@@ -1,5 +1,4 @@
 // The hanging schedule: where each panel goes, and what it does for the rows.
-import csv
 import fields
 import ./floor { headroom }
 import ./hall { Plan, walking_height }
@@ -200,52 +199,4 @@ fn is_served_by(surface: Surface, service: Service, row: Row, limits: Limits) ->
     :help => limits.effect_of(path) == :helpful and path.strikes(surface)
     :echo => limits.effect_of(path) == :echo and path.culprit() == surface
   })
-}
-
-// Writes ascending numbers as in "1–3, 7".
-pub fn runs(numbers: [Int]) -> Text {
-  var spans = List<(Int, Int)>()
-  for number in numbers {
-    if edit spans.last() is some(span) and span.1 + 1 == number {
-      span.1 = number
-    } else {
-      spans.push((number, number))
-    }
-  }
-
-  spans.map(((first, last)) => if first == last { "{first}" } else { "{first}–{last}" }).join(", ")
-}
-
-// The first character tells a spreadsheet that the text is UTF-8.
-pub fn to_csv(hangings: [Hanging]) -> Text {
-  names = Names(hangings.map(it => it.panel))
-  var sheet = csv.Writer.for_people(',', [
-    :words, :words, :general, :general, :general, :general, :general, :general, :general, :words,
-  ])
-  sheet.write_row([
-    "Panel",
-    "Point",
-    "From front wall (m)",
-    "Height (m)",
-    "Rod (m)",
-    "Shape",
-    "Finish",
-    "Headroom (m)",
-    "Warning",
-    "Name",
-  ])
-  for it in hangings {
-    for (point, at) in [("Front end", it.front), ("Middle", it.middle), ("Rear end", it.rear)] {
-      figures = [at.along, at.height, at.rod].map(length => "{length}")
-      warnings: List<Text?> = [it.lowness()?.label, at.warning(names)]
-      warning = warnings.filter_map(words => words).join("; ")
-      sheet.write_row(
-        [it.panel.letter.capital(), point]
-          + figures
-          + [it.panel.shape(), it.panel.finish.label, "{it.headroom}", warning, "{it.panel.name}"]
-      )
-    }
-  }
-
-  "\u{feff}{sheet.take_text()}"
 }

@@ -3,9 +3,11 @@ import browser
 import fields
 import icons { Icon }
 import extra/data_table { column }
-import ../rules/schedule { Hanger, Hanging, runs, schedule, to_csv }
+import ../rules/schedule { Hanger, Hanging, schedule }
+import ../rules/spreadsheet { to_csv }
 import ../rules/vector { Meters, in_meters }
 import ../state/studio
+import ./words { runs }
 
 live hangings = schedule(studio.hall, studio.surveys, studio.limits)
 

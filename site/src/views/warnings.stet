@@ -1,10 +1,10 @@
 // Every surface that causes an echo from each position, and the rows that hear it.
-import ../rules/schedule { runs }
 import ../rules/warning { warnings }
 import ../state/selection
 import ../state/studio
 import ./picker { PositionNote }
 import ./tally { Mark }
+import ./words { runs }
 
 live listed = warnings(studio.hall, studio.surveys, studio.limits)
 

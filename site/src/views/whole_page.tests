@@ -7,10 +7,10 @@ import ../pages {
 import ../rules/hall { Hall }
 import ../rules/halls { random_hall, rows_of, unnamed }
 import ../rules/reflection { Reflection }
-import ../rules/schedule { runs }
 import ../rules/surface { reflectors }
 import ../rules/survey { Row }
 import ../rules/verdict { Limits }
+import ./words { runs }
 
 const limits = Limits { helpful_within: 22, helpful_from: -13, echo_after: 38, echo_from: -17 }
 

@@ -1,4 +1,4 @@
-// How figures and verdicts are put into words.
+// How figures, verdicts and lists of rows are put into words.
 import ../rules/panel { Names }
 import ../rules/reflection { Decibels, Reflection }
 import ../rules/verdict { Limits, Verdict }
@@ -32,4 +32,18 @@ pub fn reason(verdict: Verdict, limits: Limits, names: Names) -> Text {
 
 fn timing(path: Reflection) -> Text {
   "{path.delay} ms after the direct sound, at {signed(path.level)} dB"
+}
+
+// Writes ascending numbers as in "1–3, 7".
+pub fn runs(numbers: [Int]) -> Text {
+  var spans = List<(Int, Int)>()
+  for number in numbers {
+    if edit spans.last() is some(span) and span.1 + 1 == number {
+      span.1 = number
+    } else {
+      spans.push((number, number))
+    }
+  }
+
+  spans.map(((first, last)) => if first == last { "{first}" } else { "{first}–{last}" }).join(", ")
 }
