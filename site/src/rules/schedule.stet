@@ -5,13 +5,11 @@ import ./hall { Plan, walking_height }
 import ./name { Name }
 import ./obstruction { first_panel_on, misses }
 import ./panel { Letter, Names, Panel }
-import ./reflection { Reflection }
 import ./ruling { Survey }
 import ./segment { Point, Segment }
-import ./surface { Surface }
-import ./survey { Row }
+import ./service { lists, rows_ever_served_by }
 import ./vector { Meters, in_meters }
-import ./verdict { Limits, echoes, helps }
+import ./verdict { Limits }
 
 // A place where a rod holds a panel. The height is above the floor of the first row. The
 // figures are rounded here, so the ones that are proved are the ones that are shown.
@@ -83,8 +81,8 @@ pub fn schedule(plan: Plan, surveys: [Survey], limits: Limits) -> List<Hanging> 
     middle: hanger(panel.arc().apex.nearest_point(), panel, plan),
     rear: hanger(panel.rear, panel, plan),
     headroom: Meters.units(headroom(panel, plan).floor_div(10)),
-    helped_rows: rows_served_by(:panel(panel.letter), :help, surveys, limits),
-    echoed_rows: rows_served_by(:panel(panel.letter), :echo, surveys, limits),
+    helped_rows: rows_ever_served_by(:panel(panel.letter), :help, surveys, limits),
+    echoed_rows: rows_ever_served_by(:panel(panel.letter), :echo, surveys, limits),
   })
 }
 
@@ -149,54 +147,4 @@ fn hanger(point: Point, own: Panel, plan: Plan) -> Hanger {
 
 fn outlines_besides(own: Letter, plan: Plan) -> List<(Letter, List<Segment>)> {
   plan.panels.map(panel => (panel.letter, panel.pieces())).filter(other => other.0 != own)
-}
-
-// What a surface can do for a row.
-type Service = help | echo
-
-spec fn serves(service: Service, surface: Surface, path: Reflection, limits: Limits) -> Bool {
-  match service {
-    :help => helps(path, limits) and path.strikes(surface)
-    :echo => echoes(path, limits) and path.culprit() == surface
-  }
-}
-
-// The numbers go up, and are those of just the rows that are served so from any position.
-spec fn lists(
-  numbers: [Int],
-  service: Service,
-  surface: Surface,
-  surveys: [Survey],
-  limits: Limits,
-) -> Bool {
-  every i in 1..numbers.size { numbers[i - 1] < numbers[i] } and every number: Int {
-    numbers.has(number) == any it in surveys {
-      any row in it.rows {
-        row.number == number and any path in row.heard { serves(service, surface, path, limits) }
-      }
-    }
-  }
-}
-
-fn rows_served_by(
-  surface: Surface,
-  service: Service,
-  surveys: [Survey],
-  limits: Limits,
-) -> List<Int> {
-  claim lists(result, service, surface, surveys, limits)
-
-  numbers = surveys.flat_map(
-    it => it.rows.filter(row => is_served_by(surface, service, row, limits)).map(row => row.number)
-  )
-  Set.of(numbers).keys().sorted()
-}
-
-fn is_served_by(surface: Surface, service: Service, row: Row, limits: Limits) -> Bool {
-  claim result == any path in row.heard { serves(service, surface, path, limits) }
-
-  row.heard.any(path => match service {
-    :help => limits.effect_of(path) == :helpful and path.strikes(surface)
-    :echo => limits.effect_of(path) == :echo and path.culprit() == surface
-  })
 }

@@ -1,13 +1,6 @@
-import ./halls { box, box_with, panel_at, random_hall, rows_of }
+import ./halls { box_with, panel_at, random_hall }
+import ./surface { Surface }
 import ./tracer { Model, place_of }
-
-// The path by the roof and then the rear wall is within 50 ms from row 8 on.
-test "a surface is credited with help that it gives on the second bounce" {
-  limits = Limits { helpful_within: 50, helpful_from: -10 }
-  var rows = rows_of(box(), limits)
-  for edit row in rows { row.heard.retain(path => path.second is not none) }
-  expect rows_served_by(:rear_wall, :help, [Survey { position: 1, rows }], limits) == [8, 9, 10]
-}
 
 fn rods_in(panels: List<Panel>) -> List<List<Letter?>> {
   schedule(box_with(panels), [], Limits {})

@@ -3,6 +3,7 @@
 import ./hall { Hall, Plan }
 import ./position { Number }
 import ./ruling { Survey, rulings }
+import ./service { rows_served_by }
 import ./surface { Surface, reflectors, reflects_in }
 import ./survey { Row }
 import ./verdict { Limits, echoes, is_fair }
@@ -16,16 +17,6 @@ spec fn hears_echo_from(surface: Surface, row: Row, limits: Limits) -> Bool {
 // The numbers are those of the rows that hear an echo from the surface, all of them and no others.
 spec fn lists_echoes(numbers: [Int], surface: Surface, rows: [Row], limits: Limits) -> Bool {
   numbers == rows.filter(row => hears_echo_from(surface, row, limits)).map(row => row.number)
-}
-
-fn rows_echoed_by(surface: Surface, rows: [Row], limits: Limits) -> List<Int> {
-  claim lists_echoes(result, surface, rows, limits)
-
-  rows
-    .filter(
-      row => row.heard.any(path => limits.effect_of(path) == :echo and path.culprit() == surface)
-    )
-    .map(row => row.number)
 }
 
 spec fn is_listed(row: Row, surface: Surface, position: Number, all: [Warning]) -> Bool {
@@ -76,7 +67,7 @@ fn warnings_about(surface: Surface, surveys: [Survey], limits: Limits) -> List<W
     .map(own => Warning {
       surface,
       position: own.position,
-      rows: rows_echoed_by(surface, own.rows, limits),
+      rows: rows_served_by(surface, :echo, own, limits),
     })
     .filter(warning => not warning.rows.is_empty())
 }
