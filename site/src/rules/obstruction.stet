@@ -83,6 +83,11 @@ pub type Obstacles { pub readonly plan: Plan, all: List<Obstacle> }
       misses(leg, obstacle.pieces) or stands_in(obstacle.surface, leg, @plan)
     }
   }
+  claim every panel in @plan.panels {
+    any obstacle in @all {
+      obstacle.surface == :panel(panel.letter) and obstacle.pieces == panel.pieces()
+    }
+  }
 
 pub fn Obstacles.new(plan: Plan) -> Obstacles {
   claim result.plan == plan
@@ -111,21 +116,27 @@ pub fn Obstacles.stop_on(self, leg: Segment) -> Stop? {
   claim (result is none) == is_clear(leg, @plan)
   claim if result is some(stop) { stands_in(stop.surface, leg, @plan) }
 
-  in_the_way = @all.filter(obstacle => obstacle.is_touched_by(leg))
-  nearest = try in_the_way.min_by(obstacle => share_before(obstacle.pieces, leg).ordered_bits())
+  nearest = try @first_on(leg, _ => true)
   (from, to) = (Vector.of(leg.from), Vector.of(leg.to))
   Stop { surface: nearest.surface, place: from + (to - from) * share_before(nearest.pieces, leg) }
 }
 
-// The first of these panels that a line runs into. Each is its letter and its pieces.
-pub fn first_panel_on(line: Segment, panels: [(Letter, List<Segment>)]) -> Letter? {
+// The first panel that a line runs into, other than this one. The walls and the floor don't count.
+pub fn Obstacles.other_panel_on(self, line: Segment, own: Letter) -> Letter? {
   claim match result {
-    none => every panel in panels { misses(line, panel.1) }
-    some(letter) => any panel in panels { panel.0 == letter and not misses(line, panel.1) }
+    none => every other in @plan.panels { other.letter == own or misses(line, other.pieces()) }
+    some(letter) => letter != own and stands_in(:panel(letter), line, @plan)
   }
 
-  in_the_way = panels.filter(((_, pieces)) => pieces.any(piece => line.touches(piece)))
-  in_the_way.min_by(((_, pieces)) => share_before(pieces, line).ordered_bits())?.0
+  nearest = try @first_on(line, surface => surface is :panel(letter) and letter != own)
+  if nearest.surface is :panel(letter) { letter } else { panic("only panels were tried") }
+}
+
+// Of the obstacles whose surfaces count, the one that a line meets first.
+fn Obstacles.first_on(self, line: Segment, counts: fn(Surface) -> Bool) -> Obstacle? {
+  @all
+    .filter(obstacle => counts(obstacle.surface) and obstacle.is_touched_by(line))
+    .min_by(obstacle => share_before(obstacle.pieces, line).ordered_bits())
 }
 
 // The share of a leg that comes before it meets one of these pieces.

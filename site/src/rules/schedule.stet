@@ -1,29 +1,15 @@
 // The hanging schedule: where each panel goes, and what it does for the rows.
-import fields
 import ./floor { headroom }
 import ./hall { Plan, walking_height }
+import ./hanger { Hanger, holds, is_rightly_marked }
 import ./name { Name }
-import ./obstruction { first_panel_on, misses }
-import ./panel { Letter, Names, Panel }
+import ./obstruction { Obstacles }
+import ./panel { Letter, Panel }
 import ./ruling { Survey }
-import ./segment { Point, Segment }
+import ./segment { Point }
 import ./service { lists, rows_ever_served_by }
 import ./vector { Meters, in_meters }
 import ./verdict { Limits }
-
-// A place where a rod holds a panel. The height is above the floor of the first row. The
-// figures are rounded here, so the ones that are proved are the ones that are shown.
-pub data Hanger {
-  along: Meters,
-  height: Meters,
-  rod: Meters,
-  // The lowest of the other panels that the rod touches on its way to the roof.
-  meets: Letter?,
-}
-
-pub Hanger is fields.Fields
-
-pub fn Hanger.warning(self, names: Names) -> Text? { "Rod meets {names.label(try @meets)}" }
 
 pub data Hanging {
   panel: Panel,
@@ -75,11 +61,12 @@ pub fn schedule(plan: Plan, surveys: [Survey], limits: Limits) -> List<Hanging> 
       and lists(it.echoed_rows, :echo, :panel(it.panel.letter), surveys, limits)
   }
 
+  obstacles = Obstacles(plan)
   plan.panels.map(panel => Hanging {
     panel,
-    front: hanger(panel.front, panel, plan),
-    middle: hanger(panel.arc().apex.nearest_point(), panel, plan),
-    rear: hanger(panel.rear, panel, plan),
+    front: Hanger(panel.front, panel, obstacles),
+    middle: Hanger(panel.arc().apex.nearest_point(), panel, obstacles),
+    rear: Hanger(panel.rear, panel, obstacles),
     headroom: Meters.units(headroom(panel, plan).floor_div(10)),
     helped_rows: rows_ever_served_by(:panel(panel.letter), :help, surveys, limits),
     echoed_rows: rows_ever_served_by(:panel(panel.letter), :echo, surveys, limits),
@@ -101,50 +88,10 @@ pub proof fn a_name_changes_no_figure(
   }
 
   named = plan.with_name(letter, name)
-  prove identical(
-    plan.panels.map(panel => (panel.letter, panel.pieces())),
-    named.panels.map(panel => (panel.letter, panel.pieces())),
-  )
+  obstruction.a_name_moves_no_obstacle(plan, letter, name)
   prove every point: Point {
     every i, panel in plan.panels {
-      hanger(point, panel, plan) == hanger(point, named.panels[i], named)
+      Hanger(point, panel, Obstacles(plan)) == Hanger(point, named.panels[i], Obstacles(named))
     }
   }
-}
-
-// The listed place is the point's, to the nearest centimeter, and the listed height and rod add up
-// to the roof's height as that's shown.
-spec fn holds(it: Hanger, point: Point, plan: Plan) -> Bool {
-  (it.along.units * 10 - point.x).abs() <= 5
-    and (it.height.units * 10 - point.y).abs() <= 5
-    and it.height.units + it.rod.units == in_meters(plan.height).units
-}
-
-// A rod is marked exactly when another panel is in its way, and the one that's named is.
-spec fn is_rightly_marked(it: Hanger, point: Point, own: Panel, plan: Plan) -> Bool {
-  opaque
-
-  rod = Segment { from: point, to: Point { x: point.x, y: plan.height } }
-  match it.meets {
-    none => every other in plan.panels { other.letter == own.letter or misses(rod, other.pieces()) }
-    some(letter) => letter != own.letter
-      and any other in plan.panels { other.letter == letter and not misses(rod, other.pieces()) }
-  }
-}
-
-fn hanger(point: Point, own: Panel, plan: Plan) -> Hanger {
-  claim is_rightly_marked(result, point, own, plan)
-
-  height = in_meters(point.y)
-  rod = Segment { from: point, to: Point { ..point, y: plan.height } }
-  Hanger {
-    along: in_meters(point.x),
-    height,
-    rod: in_meters(plan.height) - height,
-    meets: first_panel_on(rod, outlines_besides(own.letter, plan)),
-  }
-}
-
-fn outlines_besides(own: Letter, plan: Plan) -> List<(Letter, List<Segment>)> {
-  plan.panels.map(panel => (panel.letter, panel.pieces())).filter(other => other.0 != own)
 }

@@ -3,7 +3,8 @@ import browser
 import fields
 import icons { Icon }
 import extra/data_table { column }
-import ../rules/schedule { Hanger, Hanging, schedule }
+import ../rules/hanger { Hanger }
+import ../rules/schedule { Hanging, schedule }
 import ../rules/spreadsheet { to_csv }
 import ../rules/vector { Meters, in_meters }
 import ../state/studio

@@ -1,6 +1,8 @@
 import ./halls { box_with, panel_at, random_hall }
+import ./schedule { schedule }
 import ./surface { Surface }
 import ./tracer { Model, place_of }
+import ./verdict { Limits }
 
 fn rods_in(panels: List<Panel>) -> List<List<Letter?>> {
   schedule(box_with(panels), [], Limits {})
