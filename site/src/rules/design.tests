@@ -1,7 +1,8 @@
 import json
-import ./ruling { rulings, surveys }
+import ./ruling { rulings }
 import ./schedule { schedule }
 import ./spreadsheet { to_csv }
+import ./survey { surveys }
 import ./wavefront { flights }
 
 // This is none if the text isn't a design. Otherwise it does all that the page would with it.

@@ -30,7 +30,7 @@ fn only_position(plan: Plan) -> Position {
 pub fn speaker_in(plan: Plan) -> Point { only_position(plan).place }
 
 pub fn rows_of(plan: Plan, limits: Limits) -> List<Row> {
-  survey(plan, only_position(plan), limits)
+  survey(plan, only_position(plan), limits).rows
 }
 
 // A bare room with a level floor. The ears are 1.2 m up, at 6, 7 … 15 m from the front wall.

@@ -1,32 +1,7 @@
 // Judges a hall from all of its positions. Each is surveyed alone, and a row's worst verdict
 // stands.
-import ./hall { Plan }
-import ./position { Number, Position }
-import ./survey { Row, survey }
-import ./verdict { Kind, Limits }
-
-// What every row hears from one position.
-pub data Survey { key position: Number, rows: List<Row> }
-
-pub spec fn is_survey_of(it: Survey, position: Position, plan: Plan, limits: Limits) -> Bool {
-  it.position == position.number and identical(it.rows, survey(plan, position, limits))
-}
-
-// These are in order of number.
-pub fn surveys(plan: Plan, limits: Limits) -> List<Survey> {
-  claim result.size == plan.positions.size
-  claim every i in 1..result.size { result[i - 1].position <= result[i].position }
-  claim every position in plan.positions {
-    any it in result { is_survey_of(it, position, plan, limits) }
-  }
-
-  claim every it in result {
-    any position in plan.positions { is_survey_of(it, position, plan, limits) }
-  }
-
-  plan.positions_in_order()
-    .map(it => Survey { position: it.number, rows: survey(plan, it, limits) })
-}
+import ./survey { Row, Survey }
+import ./verdict { Kind }
 
 // Each row as it's heard from the position that decides it, so with the verdict that stands.
 pub fn rulings(all: [Survey]) -> List<Row> {

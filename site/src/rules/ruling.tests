@@ -2,7 +2,8 @@ import ./examples { Example }
 import ./hall { Plan }
 import ./halls { only, random_hall, rows_of, spoken_from, with_random_positions, unnamed }
 import ./reflection { Decibels }
-import ./verdict { Verdict }
+import ./survey { surveys }
+import ./verdict { Limits }
 
 // The example with position 2 this far along, at the height of position 1.
 fn with_second(plan: Plan, along: Int) -> List<Row> {

@@ -5,9 +5,9 @@ import ./hanger { Hanger, holds, is_rightly_marked }
 import ./name { Name }
 import ./obstruction { Obstacles }
 import ./panel { Letter, Panel }
-import ./ruling { Survey }
 import ./segment { Point }
 import ./service { lists, rows_ever_served_by }
+import ./survey { Survey }
 import ./vector { Meters, in_meters }
 import ./verdict { Limits }
 

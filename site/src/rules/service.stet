@@ -1,8 +1,7 @@
 // What a surface does for the rows: which it helps, and which hear an echo that's blamed on it.
 import ./reflection { Reflection }
-import ./ruling { Survey }
 import ./surface { Surface }
-import ./survey { Row }
+import ./survey { Row, Survey }
 import ./verdict { Limits, echoes, helps }
 
 pub type Service = help | echo

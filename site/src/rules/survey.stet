@@ -28,6 +28,9 @@ pub data Row {
   verdict: Verdict,
 }
 
+// What every row hears from one position.
+pub data Survey { key position: Number, rows: List<Row> }
+
 // The blocked paths that would have helped or echoed.
 pub fn Row.losses(self, limits: Limits) -> List<Blocked> {
   @blocked.filter(blocked => limits.effect_of(blocked.path).matters())
@@ -65,25 +68,26 @@ spec fn found_by(all_fans: [Fan], speaker: Point, ear: Point) -> [Reflection] {
     .map(bounces => measure(speaker, bounces, ear))
 }
 
-pub fn survey(plan: Plan, position: Position, limits: Limits) -> List<Row> {
-  claim result.size == plan.seating.rows
-  claim every i, row in result { row.number == i + 1 and row.ear == plan.seating.ear(i + 1) }
-  claim every row in result {
+pub fn survey(plan: Plan, position: Position, limits: Limits) -> Survey {
+  claim result.position == position.number
+  claim result.rows.size == plan.seating.rows
+  claim every i, row in result.rows { row.number == i + 1 and row.ear == plan.seating.ear(i + 1) }
+  claim every row in result.rows {
     row.position == position.number
       and is_sound(row, position.place, plan, limits)
       and names_its_blockers(row, position.place, plan)
   }
 
-  claim every row in result {
+  claim every row in result.rows {
     every path in row.heard { bounces_on(path, reflectors(plan)) }
   }
 
-  claim every row in result {
+  claim every row in result.rows {
     if row.verdict is :echo(culprit, _) { reflects_in(culprit, plan) }
   }
 
   // Each path that's found and is clear is counted once, and the rest are listed as blocked.
-  claim every row in result {
+  claim every row in result.rows {
     found = found_by(fans(Vector.of(position.place), reflectors(plan)), position.place, row.ear)
     is_permutation(row.heard, found.filter(path => is_unobstructed(path, plan)))
       and is_permutation(
@@ -95,7 +99,7 @@ pub fn survey(plan: Plan, position: Position, limits: Limits) -> List<Row> {
   surfaces = reflectors(plan)
   all_fans = fans(Vector.of(position.place), surfaces)
   obstacles = Obstacles(plan)
-  List.filled_by(plan.seating.rows, i => {
+  rows = List.filled_by(plan.seating.rows, i => {
     ear = plan.seating.ear(i + 1)
     row = listen(i + 1, position, ear, propose(all_fans, position.place, ear), obstacles, limits)
 
@@ -103,6 +107,8 @@ pub fn survey(plan: Plan, position: Position, limits: Limits) -> List<Row> {
     proof blames_one_of(row, surfaces, plan, limits)
     row
   })
+
+  Survey { position: position.number, rows }
 }
 
 proof fn blames_one_of(row: Row, surfaces: [Reflector], plan: Plan, limits: Limits) {
@@ -160,6 +166,21 @@ fn listen(
   }
 }
 
+// A survey from each position, in order of number.
+pub fn surveys(plan: Plan, limits: Limits) -> List<Survey> {
+  claim result.size == plan.positions.size
+  claim every i in 1..result.size { result[i - 1].position <= result[i].position }
+  claim every position in plan.positions {
+    any it in result { identical(it, survey(plan, position, limits)) }
+  }
+
+  claim every it in result {
+    any position in plan.positions { identical(it, survey(plan, position, limits)) }
+  }
+
+  plan.positions_in_order().map(it => survey(plan, it, limits))
+}
+
 // The harm to rule out is one position that changes what's heard from another.
 pub proof fn other_positions_change_nothing(
   plan: Plan,
@@ -167,9 +188,9 @@ pub proof fn other_positions_change_nothing(
   position: Position,
   limits: Limits,
 ) {
-  claim if survey(plan, position, limits) returns rows {
-    if survey(Plan { ..plan, positions: others }, position, limits) returns same {
-      identical(rows, same)
+  claim if survey(plan, position, limits) returns before {
+    if survey(Plan { ..plan, positions: others }, position, limits) returns after {
+      identical(before, after)
     }
   }
 }
@@ -182,8 +203,10 @@ pub proof fn a_name_changes_nothing_heard(
   position: Position,
   limits: Limits,
 ) {
-  claim if survey(plan, position, limits) returns rows {
-    if survey(plan.with_name(letter, name), position, limits) returns same { identical(rows, same) }
+  claim if survey(plan, position, limits) returns before {
+    if survey(plan.with_name(letter, name), position, limits) returns after {
+      identical(before, after)
+    }
   }
 
   named = plan.with_name(letter, name)

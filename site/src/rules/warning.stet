@@ -2,10 +2,10 @@
 // hear it.
 import ./hall { Hall, Plan }
 import ./position { Number }
-import ./ruling { Survey, rulings }
+import ./ruling { rulings }
 import ./service { rows_served_by }
 import ./surface { Surface, reflectors, reflects_in }
-import ./survey { Row }
+import ./survey { Row, Survey }
 import ./verdict { Limits, echoes, is_fair }
 
 pub data Warning { surface: Surface, position: Number, rows: List<Int> }
@@ -76,7 +76,7 @@ fn warnings_about(surface: Surface, surveys: [Survey], limits: Limits) -> List<W
 // echo is listed under the surface and the position that its verdict names, and no other row is
 // listed at all.
 pub proof fn warnings_match_verdicts(hall: Hall, limits: Limits) {
-  claim if ruling.surveys(hall, limits) returns surveys {
+  claim if survey.surveys(hall, limits) returns surveys {
     if rulings(surveys) returns rows {
       if warnings(hall, surveys, limits) returns all {
         every row in rows { agrees(row, all) }
@@ -84,7 +84,7 @@ pub proof fn warnings_match_verdicts(hall: Hall, limits: Limits) {
     }
   }
 
-  surveys = ruling.surveys(hall, limits)
+  surveys = survey.surveys(hall, limits)
   rows = rulings(surveys)
   all = warnings(hall, surveys, limits)
   prove every own in surveys { is_well_judged(own, hall, limits) }

@@ -7,8 +7,9 @@ import ../rules/design { Design }
 import ../rules/examples { Example }
 import ../rules/hall { Hall, Plan }
 import ../rules/panel { Names }
-import ../rules/position { Number }
+import ../rules/position { Number, most_positions }
 import ../rules/ruling
+import ../rules/survey { Survey, survey }
 
 // Earlier versions of the page kept the design here. It stands in until the first change.
 live inherited = storage.slot("design", Design { hall: Example.first_sketch.hall() })
@@ -35,15 +36,21 @@ pub live names = Names(@hall.panels)
 // Each position is surveyed by itself, so that dragging one costs no more than it would alone.
 helper surveyor(number: Number) {
   live alone = @hall.alone(number)
-  pub live found = ruling.surveys(@alone, @limits)
+  pub live found = @alone.position(number).map(position => survey(@alone, position, @limits))
 }
 
+// Stet can't make helpers in a loop, so each number has a line here.
 live first = surveyor(1)
 live second = surveyor(2)
 live third = surveyor(3)
 live fourth = surveyor(4)
 
-pub live surveys = @first.found + @second.found + @third.found + @fourth.found
+pub live surveys = in_use([@first.found, @second.found, @third.found, @fourth.found])
+
+// The array's size has the compiler check that there's a surveyor for every number.
+fn in_use(by_number: [Survey?; most_positions]) -> List<Survey> {
+  by_number.filter_map(found => found)
+}
 
 // Each row as it's heard from the position that decides it.
 pub live rulings = ruling.rulings(@surveys)
