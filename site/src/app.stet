@@ -31,8 +31,8 @@ fn run(shortcut: Shortcut) {
     :undo => studio.undo()
     :redo => studio.redo()
     :cancel_drag => dragging.cancel()
-    :previous_row => selection.choose_row(selection.row.number - 1)
-    :next_row => selection.choose_row(selection.row.number + 1)
+    :previous_row => selection.choose_row(selection.row_number - 1)
+    :next_row => selection.choose_row(selection.row_number + 1)
     :help => @shows_help = true
   }
 }

@@ -7,7 +7,7 @@ import ./reflection { Decibels }
 import ./seating { FirstRow, Seating }
 import ./segment { Point }
 import ./surface { Surface }
-import ./survey { Row }
+import ./survey { SurveyRow }
 import ./tracer { Model, Place, distance, place_of }
 import ./vector { Vector }
 import ./verdict { Limits }
@@ -16,7 +16,7 @@ fn plaster(front: (Int, Int), rear: (Int, Int)) -> Panel {
   Panel { ..panel_at(:a, front, rear), finish: :plaster }
 }
 
-fn last_row(hall: Hall) -> Row { rows_of(hall, Limits {})[hall.seating.rows - 1] }
+fn last_row(hall: Hall) -> SurveyRow { rows_of(hall, Limits {})[hall.seating.rows - 1] }
 
 // Row 17's ear is at (22, 6), on the line from the speaker to the top of the rear wall. The sound
 // goes 40.79 m there and 20.40 m back, where the direct sound goes 20.40 m.

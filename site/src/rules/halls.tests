@@ -6,7 +6,7 @@ import ./panel { Finish, Letter, Names, Panel }
 import ./position { Position }
 import ./seating { Seating }
 import ./segment { Point }
-import ./survey { Row, survey }
+import ./survey { SurveyRow, survey }
 import ./verdict { Limits }
 
 pub const unnamed = Names([])
@@ -29,7 +29,7 @@ fn only_position(plan: Plan) -> Position {
 
 pub fn speaker_in(plan: Plan) -> Point { only_position(plan).place }
 
-pub fn rows_of(plan: Plan, limits: Limits) -> List<Row> {
+pub fn rows_of(plan: Plan, limits: Limits) -> List<SurveyRow> {
   survey(plan, only_position(plan), limits).rows
 }
 

@@ -1,25 +1,30 @@
 // Judges a hall from all of its positions. Each is surveyed alone, and a row's worst verdict
 // stands.
-import ./survey { Row, Survey }
-import ./verdict { Kind }
+import ./survey { Survey, SurveyRow }
+import ./verdict { Kind, Verdict }
 
-// Each row as it's heard from the position that decides it, so with the verdict that stands.
-pub fn rulings(all: [Survey]) -> List<Row> {
+// The verdict that stands for a row, with all that the row hears from the position that decides it.
+pub data Ruling { deciding: SurveyRow }
+
+pub fn Ruling.row_number(self) -> Int { @deciding.number }
+pub fn Ruling.verdict(self) -> read Verdict { @deciding.verdict }
+
+pub fn rulings(all: [Survey]) -> List<Ruling> {
   require all.size >= 1, every it in all { it.rows.size == all[0].rows.size }
   claim result.size == all[0].rows.size
   claim every i, ruling in result {
-    any it in all { identical(it.rows[i], ruling) }
-      and every it in all { prevails(ruling, it.rows[i]) }
+    any it in all { identical(it.rows[i], ruling.deciding) }
+      and every it in all { prevails(ruling.deciding, it.rows[i]) }
   }
 
   List.filled_by(all[0].rows.size, i => {
     deciding = all.min_by(it => precedence(it.rows[i])) else panic("there's a survey")
-    deciding.rows[i]
+    Ruling { deciding: deciding.rows[i] }
   })
 }
 
 // Whether the first of two positions decides a row, in the words of the rule.
-spec fn prevails(row: Row, other: Row) -> Bool {
+spec fn prevails(row: SurveyRow, other: SurveyRow) -> Bool {
   is_lowest = row.position <= other.position
   match (row.verdict, other.verdict) {
     (:echo(_, own), :echo(_, rival)) =>
@@ -34,7 +39,7 @@ spec fn prevails(row: Row, other: Row) -> Bool {
 }
 
 // The least of these decides.
-fn precedence(row: Row) -> (Int, Int, Int) {
+fn precedence(row: SurveyRow) -> (Int, Int, Int) {
   match row.verdict {
     :echo(_, strongest) => (0, -strongest.level.units, row.position)
     :nothing => (1, 0, row.position)
@@ -60,8 +65,8 @@ pub proof fn another_position_never_improves_a_row(some_of: [Survey], all: [Surv
 
   claim if rulings(some_of) returns before {
     if rulings(all) returns after {
-      every i, row in after {
-        badness(row.verdict.kind()) >= badness(before[i].verdict.kind())
+      every i, ruling in after {
+        badness(ruling.verdict().kind()) >= badness(before[i].verdict().kind())
       }
     }
   }

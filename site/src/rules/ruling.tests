@@ -5,14 +5,16 @@ import ./reflection { Decibels }
 import ./survey { surveys }
 import ./verdict { Limits }
 
+fn deciding_rows(all: [Survey]) -> List<SurveyRow> { rulings(all).map(it => it.deciding) }
+
 // The example with position 2 this far along, at the height of position 1.
-fn with_second(plan: Plan, along: Int) -> List<Row> {
-  rulings(surveys(spoken_from(plan, [(1, 3000, 2250), (2, along, 2250)]), Limits {}))
+fn with_second(plan: Plan, along: Int) -> List<SurveyRow> {
+  deciding_rows(surveys(spoken_from(plan, [(1, 3000, 2250), (2, along, 2250)]), Limits {}))
 }
 
-fn kinds(rows: [Row]) -> Text { rows.map(row => row.verdict.kind().name[..1]).join("") }
+fn kinds(rows: [SurveyRow]) -> Text { rows.map(row => row.verdict.kind().name[..1]).join("") }
 
-fn summary(row: Row) -> Text {
+fn summary(row: SurveyRow) -> Text {
   match row.verdict {
     :helped(path) => "{path.route(unnamed)} helps from {row.position}: {path.delay}, {path.level}"
     :echo(culprit, path) =>
@@ -46,10 +48,10 @@ test "of positions that coincide, the lowest decides, however they're listed" {
     spoken_from(Example.first_sketch.hall(), [(4, 3000, 2250), (2, 3000, 2250), (3, 3000, 2250)])
   all = surveys(plan, Limits {})
   expect all.map(it => it.position) == [2, 3, 4]
-  expect rulings(all) == all[0].rows and kinds(all[0].rows) == "nnhheeeehhhhhhhh"
+  expect deciding_rows(all) == all[0].rows and kinds(all[0].rows) == "nnhheeeehhhhhhhh"
 }
 
-fn level_of(row: Row) -> Decibels {
+fn level_of(row: SurveyRow) -> Decibels {
   match row.verdict {
     :helped(path) | :echo(_, path) => path.level
     :nothing => 0
@@ -57,7 +59,7 @@ fn level_of(row: Row) -> Decibels {
 }
 
 // The rule, step by step. The rows are in order of position.
-fn slowly_decided(rows: [Row]) -> Row? {
+fn slowly_decided(rows: [SurveyRow]) -> SurveyRow? {
   echoed = rows.filter(row => row.verdict.kind() == :echo)
   if echoed.map(level_of).max() is some(loudest) {
     return echoed.first_where(row => level_of(row) == loudest)
@@ -76,5 +78,7 @@ test "each position gives what it would alone, and the rule picks among those" (
     .map(it => rows_of(Plan { ..hall, positions: [it] }, Limits {}))
   all = surveys(hall, Limits {})
   expect all.map(it => it.rows) == alone
-  for i, ruling in rulings(all) { expect ruling == slowly_decided(alone.map(rows => rows[i])) }
+  for i, ruling in rulings(all) {
+    expect ruling.deciding == slowly_decided(alone.map(rows => rows[i]))
+  }
 }

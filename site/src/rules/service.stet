@@ -1,7 +1,7 @@
 // What a surface does for the rows: which it helps, and which hear an echo that's blamed on it.
 import ./reflection { Reflection }
 import ./surface { Surface }
-import ./survey { Row, Survey }
+import ./survey { Survey, SurveyRow }
 import ./verdict { Limits, echoes, helps }
 
 pub type Service = help | echo
@@ -13,7 +13,7 @@ spec fn serves(service: Service, surface: Surface, path: Reflection, limits: Lim
   }
 }
 
-fn is_served_by(surface: Surface, service: Service, row: Row, limits: Limits) -> Bool {
+fn is_served_by(surface: Surface, service: Service, row: SurveyRow, limits: Limits) -> Bool {
   claim result == any path in row.heard { serves(service, surface, path, limits) }
 
   row.heard.any(path => match service {

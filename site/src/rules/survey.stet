@@ -16,7 +16,7 @@ import ./vector { Vector }
 import ./verdict { Limits, Verdict, is_fair, judge }
 
 // What one row hears from one position.
-pub data Row {
+pub data SurveyRow {
   key number: Int,
   position: Number,
   ear: Point,
@@ -29,21 +29,21 @@ pub data Row {
 }
 
 // What every row hears from one position.
-pub data Survey { key position: Number, rows: List<Row> }
+pub data Survey { key position: Number, rows: List<SurveyRow> }
 
 // The blocked paths that would have helped or echoed.
-pub fn Row.losses(self, limits: Limits) -> List<Blocked> {
+pub fn SurveyRow.losses(self, limits: Limits) -> List<Blocked> {
   @blocked.filter(blocked => limits.effect_of(blocked.path).matters())
 }
 
-spec fn is_sound(row: Row, speaker: Point, plan: Plan, limits: Limits) -> Bool {
+spec fn is_sound(row: SurveyRow, speaker: Point, plan: Plan, limits: Limits) -> Bool {
   is_fair(row.verdict, row.heard, limits) and every path in row.heard {
     path.speaker == speaker and path.ear == row.ear and is_unobstructed(path, plan)
   }
 }
 
 // A row is hidden exactly when its direct sound is blocked, and whatever is named is in the way.
-spec fn names_its_blockers(row: Row, speaker: Point, plan: Plan) -> Bool {
+spec fn names_its_blockers(row: SurveyRow, speaker: Point, plan: Plan) -> Bool {
   direct = Segment { from: speaker, to: row.ear }
   (row.hidden_by is none) == is_clear(direct, plan)
     and if row.hidden_by is some(surface) { stands_in(surface, direct, plan) }
@@ -111,7 +111,7 @@ pub fn survey(plan: Plan, position: Position, limits: Limits) -> Survey {
   Survey { position: position.number, rows }
 }
 
-proof fn blames_one_of(row: Row, surfaces: [Reflector], plan: Plan, limits: Limits) {
+proof fn blames_one_of(row: SurveyRow, surfaces: [Reflector], plan: Plan, limits: Limits) {
   require is_fair(row.verdict, row.heard, limits)
   require every path in row.heard { bounces_on(path, surfaces) }
   require every it in surfaces { reflects_in(it.surface, plan) }
@@ -140,7 +140,7 @@ fn listen(
   proposed: [Reflection],
   obstacles: Obstacles,
   limits: Limits,
-) -> Row {
+) -> SurveyRow {
   claim result.number == number and result.position == position.number and result.ear == ear
   claim result.heard == proposed.filter(path => is_unobstructed(path, obstacles.plan))
   claim result.blocked.map(it => it.path)
@@ -155,7 +155,7 @@ fn listen(
   }
 
   hidden_by = obstacles.stop_on(Segment { from: position.place, to: ear })?.surface
-  Row {
+  SurveyRow {
     number,
     position: position.number,
     ear,

@@ -2,11 +2,13 @@ import ./halls { box, box_with, only, panel_at, rows_of, unnamed }
 import ./panel { Panel }
 import ./seating { Seating }
 
-fn row_in(plan: Plan, number: Int) -> Row { rows_of(plan, Limits {})[number - 1] }
+fn row_in(plan: Plan, number: Int) -> SurveyRow { rows_of(plan, Limits {})[number - 1] }
 
-fn heard(row: Row) -> List<Text> { row.heard.map(path => "{path.route(unnamed)} {path.delay}") }
+fn heard(row: SurveyRow) -> List<Text> {
+  row.heard.map(path => "{path.route(unnamed)} {path.delay}")
+}
 
-fn blocker_of(route: Str, row: Row) -> Surface? {
+fn blocker_of(route: Str, row: SurveyRow) -> Surface? {
   row.blocked.first_where(blocked => blocked.path.route(unnamed) == route)?.stop.surface
 }
 
@@ -104,7 +106,7 @@ test "a panel right on the speaker stops everything, and nothing panics" {
 }
 
 // The speaker and row 6's ear are both 2.2 m up.
-fn row_6_behind(panels: List<Panel>) -> Row {
+fn row_6_behind(panels: List<Panel>) -> SurveyRow {
   row_in(Plan { ..box(), seating: Seating { ..box().seating, rise: 200 }, panels }, 6)
 }
 

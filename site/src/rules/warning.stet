@@ -5,21 +5,21 @@ import ./position { Number }
 import ./ruling { rulings }
 import ./service { rows_served_by }
 import ./surface { Surface, reflectors, reflects_in }
-import ./survey { Row, Survey }
+import ./survey { Survey, SurveyRow }
 import ./verdict { Limits, echoes, is_fair }
 
 pub data Warning { surface: Surface, position: Number, rows: List<Int> }
 
-spec fn hears_echo_from(surface: Surface, row: Row, limits: Limits) -> Bool {
+spec fn hears_echo_from(surface: Surface, row: SurveyRow, limits: Limits) -> Bool {
   any path in row.heard { echoes(path, limits) and path.culprit() == surface }
 }
 
 // The numbers are those of the rows that hear an echo from the surface, all of them and no others.
-spec fn lists_echoes(numbers: [Int], surface: Surface, rows: [Row], limits: Limits) -> Bool {
+spec fn lists_echoes(numbers: [Int], surface: Surface, rows: [SurveyRow], limits: Limits) -> Bool {
   numbers == rows.filter(row => hears_echo_from(surface, row, limits)).map(row => row.number)
 }
 
-spec fn is_listed(row: Row, surface: Surface, position: Number, all: [Warning]) -> Bool {
+spec fn is_listed(row: SurveyRow, surface: Surface, position: Number, all: [Warning]) -> Bool {
   any it in all {
     it.surface == surface and it.position == position and it.rows.has(row.number)
   }
@@ -77,18 +77,19 @@ fn warnings_about(surface: Surface, surveys: [Survey], limits: Limits) -> List<W
 // listed at all.
 pub proof fn warnings_match_verdicts(hall: Hall, limits: Limits) {
   claim if survey.surveys(hall, limits) returns surveys {
-    if rulings(surveys) returns rows {
+    if rulings(surveys) returns standing {
       if warnings(hall, surveys, limits) returns all {
-        every row in rows { agrees(row, all) }
+        every it in standing { agrees(it.deciding, all) }
       }
     }
   }
 
   surveys = survey.surveys(hall, limits)
-  rows = rulings(surveys)
+  standing = rulings(surveys)
   all = warnings(hall, surveys, limits)
   prove every own in surveys { is_well_judged(own, hall, limits) }
-  prove every i, row in rows { agrees(row, all) } by {
+  prove every i, it in standing { agrees(it.deciding, all) } by {
+    row = it.deciding
     prove row.number == i + 1
     if row.verdict is :echo(culprit, _) {
       // The strongest echo is one that the row hears, from a surface that the hall has.
@@ -120,14 +121,14 @@ spec fn is_well_judged(own: Survey, plan: Plan, limits: Limits) -> Bool {
   }
 }
 
-spec fn agrees(row: Row, all: [Warning]) -> Bool {
+spec fn agrees(row: SurveyRow, all: [Warning]) -> Bool {
   match row.verdict {
     :echo(culprit, _) => is_listed(row, culprit, row.position, all)
     :helped(_) | :nothing => every warning in all { not warning.rows.has(row.number) }
   }
 }
 
-proof fn is_left_out(warning: Warning, rows: [Row], at: Int, limits: Limits) {
+proof fn is_left_out(warning: Warning, rows: [SurveyRow], at: Int, limits: Limits) {
   require every i, row in rows { row.number == i + 1 }
   require 0 <= at < rows.size, not hears_echo_from(warning.surface, rows[at], limits)
   require lists_echoes(warning.rows, warning.surface, rows, limits)

@@ -6,7 +6,7 @@ import ./halls { largest, panel_at, random_hall, rows_of, speaker_in, unnamed }
 import ./obstruction { Blocked }
 import ./panel { Finish, Panel }
 import ./reflection { Reflection }
-import ./survey { Row }
+import ./survey { SurveyRow }
 import ./tracer { Arrival, Model, Place, distance, length_of, place_of }
 import ./verdict { Limits }
 
@@ -43,7 +43,7 @@ pub fn disagreements(hall: Hall) -> List<Text> {
 }
 
 // Each path that the tracer finds has to be counted once.
-fn miscount(arrival: Arrival, row: Row, model: Model) -> Text? {
+fn miscount(arrival: Arrival, row: SurveyRow, model: Model) -> Text? {
   times = row.heard.count(path => is_same(path, arrival))
   if times == 1 or model.is_marginal(arrival.stops) { return none }
   "{arrival.surfaces.map(it => it.label(unnamed)).join(" → ")} is counted {times} times"
@@ -100,7 +100,7 @@ fn wrong_stop(blocked: Blocked, model: Model) -> Text? {
   "{blocked.path.route(unnamed)} is stopped on {surface.phrase(unnamed)}"
 }
 
-fn wrong_shadow(row: Row, speaker: Place, model: Model) -> Text? {
+fn wrong_shadow(row: SurveyRow, speaker: Place, model: Model) -> Text? {
   ear = place_of(row.ear)
   if row.hidden_by == model.first_between(speaker, ear) { return none }
   if model.is_marginal([speaker, ear]) { none } else { "the direct sound is misjudged" }

@@ -20,14 +20,12 @@ pub fn remove(panel: Panel) { studio.propose(without_panel(studio.hall, panel.le
 
 // The way may be blocked, or the panel may be too short to aim finely in whole centimeters.
 pub fn aim(panel: Panel) {
-  turned = aimed(panel, selection.position.place, selection.row.ear)
+  turned = aimed(panel, selection.position.place, selection.survey_row.ear)
   if not studio.propose(studio.hall.with_panel(turned)) { return }
-  if selection.row.heard.any(path => path.second is none and path.strikes(:panel(panel.letter))) {
-    return
-  }
-
+  heard = selection.survey_row.heard
+  if heard.any(path => path.second is none and path.strikes(:panel(panel.letter))) { return }
   toasts.show(
-    "{panel.label()} is tilted toward row {selection.row.number}, but its reflection doesn't get there.",
+    "{panel.label()} is tilted toward row {selection.row_number}, but its reflection doesn't get there.",
     kind: :warning,
   )
 }

@@ -17,16 +17,15 @@ pub live survey =
 var wanted_row = 7
 
 // There's always a row to look at, even after rows are taken away.
-pub live ruling = studio.rulings[@wanted_row.clamp(1, studio.rulings.size) - 1]
+pub live row_number = @wanted_row.clamp(1, studio.rulings.size)
 
-// The same row as it's heard from the chosen position, which may not be the one that decides it.
-pub live row = @survey.rows[@ruling.number - 1]
+pub live ruling = studio.rulings[@row_number - 1]
+pub live survey_row = @survey.rows[@row_number - 1]
 
 // Chooses the position that decides the row too. Past either end there's no row, so nothing
 // changes.
 pub fn choose_row(number: Int) {
-  deciding = studio.rulings.get(number - 1) else return
-  choose_row_from(number, deciding.position)
+  choose_row_from(number, studio.rulings.get(number - 1)?.deciding.position else return)
 }
 
 pub fn choose_row_from(number: Int, from: Number) {

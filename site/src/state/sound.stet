@@ -1,7 +1,7 @@
 // Plays a tap as one row would hear it.
 import browser
 import widgets/toasts
-import ../rules/survey { Row }
+import ../rules/survey { SurveyRow }
 
 // In seconds.
 const pause = 0.7
@@ -11,7 +11,7 @@ const ring = 0.04
 var audio: AudioContext? = none
 
 // The direct sound is played alone first, to compare with.
-pub action play(row: Row) {
+pub action play(row: SurveyRow) {
   skip if running
 
   if @audio is none and window.supports("AudioContext") { @audio = AudioContext() }
@@ -28,7 +28,7 @@ pub action play(row: Row) {
 
 data Sound { seconds: F64, amplitude: F64 }
 
-fn sounds(row: Row) -> List<Sound> {
+fn sounds(row: SurveyRow) -> List<Sound> {
   var found = row.heard.map(path => Sound {
     seconds: F64(path.delay.units) / 10_000.0,
     amplitude: 10.0.pow(F64(path.level.units) / 200.0),

@@ -7,7 +7,7 @@ test "each reflection is played at its own time and strength" {
   row = rows_of(box(), Limits {})[4]
   played = sounds(row).map(sound => (sound.seconds, sound.amplitude.round_to(2)))
   expect played.size == 8 and played.has((0.0, 1.0)) and played.has((0.02, 0.5))
-  expect sounds(Row { ..row, hidden_by: :floor }).all(sound => sound.seconds > 0.0)
+  expect sounds(SurveyRow { ..row, hidden_by: :floor }).all(sound => sound.seconds > 0.0)
 }
 
 test "Listen can't be pressed again until the taps are over" with test_tabs {

@@ -52,7 +52,6 @@ fn in_use(by_number: [Survey?; most_positions]) -> List<Survey> {
   by_number.filter_map(found => found)
 }
 
-// Each row as it's heard from the position that decides it.
 pub live rulings = ruling.rulings(@surveys)
 
 pub live can_undo = @history.can_undo()

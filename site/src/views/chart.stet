@@ -1,7 +1,7 @@
 // An arrival chart: a stem for each sound that reaches a row, placed by its delay and as tall as it
 // is strong. The shaded zones are those of the limits.
 import ../rules/reflection { Decibels, Milliseconds }
-import ../rules/survey { Row }
+import ../rules/survey { SurveyRow }
 import ../rules/verdict { Limits }
 import ./words { signed }
 
@@ -9,7 +9,7 @@ const quietest: Decibels = -30
 const loudest: Decibels = 10
 
 // Every row's chart covers the same milliseconds, so that they can be compared.
-pub fn span_for(rows: [Row], limits: Limits) -> Int {
+pub fn span_for(rows: [SurveyRow], limits: Limits) -> Int {
   audible = rows.flat_map(row => row.heard.filter(path => path.level >= quietest))
   latest = max(audible.map(path => path.delay).max() else 0, limits.echo_after + 20)
   latest.units.ceil_div(500) * 50
@@ -26,7 +26,7 @@ fn Plot.y(self, level: Decibels) -> F64 {
   (@top + @height * F64((loudest - level).units) / F64((loudest - quietest).units)).round_to(1)
 }
 
-pub view SmallChart(row: Row, limits: Limits, span: Int) {
+pub view SmallChart(row: SurveyRow, limits: Limits, span: Int) {
   <svg class="chart" viewBox="0 0 200 56" aria-hidden="true">
     <Arrivals
       row={row}
@@ -37,7 +37,7 @@ pub view SmallChart(row: Row, limits: Limits, span: Int) {
   </svg>
 }
 
-pub view LargeChart(row: Row, limits: Limits, span: Int) {
+pub view LargeChart(row: SurveyRow, limits: Limits, span: Int) {
   live plot = Plot { left: 52.0, top: 8.0, width: 424.0, height: 160.0, span }
 
   <svg
@@ -77,7 +77,7 @@ view Axes(plot: Plot) {
   </g>
 }
 
-view Arrivals(row: Row, limits: Limits, plot: Plot, dot: F64) {
+view Arrivals(row: SurveyRow, limits: Limits, plot: Plot, dot: F64) {
   live right = plot.left + plot.width
   live bottom = plot.y(quietest)
 

@@ -18,7 +18,7 @@ test "an echo that's exactly as weak as a limit can be is still charted" with te
 }
 
 // Lengthens the box until a row hears a late reflection of just this strength.
-fn hall_with_level(level: Decibels, limits: Limits) -> (Hall, Row) {
+fn hall_with_level(level: Decibels, limits: Limits) -> (Hall, SurveyRow) {
   for length in 20_000..45_000 by 100 {
     hall = Hall.of(Plan { ..box(), length }) else continue
     for row in rows_of(hall, limits) {

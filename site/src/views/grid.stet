@@ -49,7 +49,7 @@ view GridMark(position: Number, number: Int) {
     class="plain"
     aria-label={label}
     data-tip={label}
-    aria-pressed={number == selection.row.number and position == selection.row.position}
+    aria-pressed={number == selection.row_number and position == selection.position.number}
     on.click={selection.choose_row_from(number, position)}
   >
     <Mark kind={own.kind()}/>

@@ -83,7 +83,7 @@ view Panels() {
 view PanelButtons(panel: Panel) {
   <div class="row">
     <button on.click={panels.aim(panel)}>
-      <Icon name={icons.crosshair}/>"Aim at row {selection.row.number}"
+      <Icon name={icons.crosshair}/>"Aim at row {selection.row_number}"
     </button>
     <button class="ghost end" aria-label="Remove {panel.label()}" on.click={panels.remove(panel)}>
       <Icon name={icons.trash_2}/>"Remove"

@@ -2,7 +2,7 @@
 import ../rules/obstruction { Blocked }
 import ../rules/reflection { Reflection }
 import ../rules/segment { Point }
-import ../rules/survey { Row }
+import ../rules/survey { SurveyRow }
 import ../rules/verdict { Limits }
 import ./frame { Frame }
 
@@ -11,7 +11,7 @@ fn corners(path: Reflection) -> List<Point> {
 }
 
 // Every path that helps a row or echoes in it, drawn faintly.
-pub view Coverage(rows: [Row], limits: Limits, frame: Frame) {
+pub view Coverage(rows: [SurveyRow], limits: Limits, frame: Frame) {
   <g class="coverage">
     for row in rows {
       for i, path in row.heard key i {
@@ -25,7 +25,7 @@ pub view Coverage(rows: [Row], limits: Limits, frame: Frame) {
 }
 
 // All that reaches one row, and the paths that would have mattered to it but are blocked.
-pub view Paths(row: Row, speaker: Point, limits: Limits, frame: Frame) {
+pub view Paths(row: SurveyRow, speaker: Point, limits: Limits, frame: Frame) {
   <g class="paths">
     for i, blocked in row.losses(limits) key i { <BlockedPath blocked={blocked} frame={frame}/> }
     if row.hidden_by is none {

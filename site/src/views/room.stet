@@ -1,10 +1,10 @@
 // The parts of the drawing that only show the hall: its shell, its rulers and its people.
 import ../rules/hall { Plan }
 import ../rules/panel { Finish, Names }
+import ../rules/ruling { Ruling }
 import ../rules/seating { stage_height }
 import ../rules/segment { Point, Segment }
 import ../rules/surface { front_wall, rear_wall, roof }
-import ../rules/survey { Row }
 import ../rules/vector { meters }
 import ../rules/verdict { Kind }
 import ./frame { Frame }
@@ -72,19 +72,26 @@ pub view Speaker(place: Point, plan: Plan, frame: Frame, is_chosen: Bool, on.cho
 
 // A listener, and the badge below the floor that gives the row's number and verdict. The rows'
 // cards do the same job for the keyboard.
-pub view Listener(row: Row, names: Names, frame: Frame, spacing: Int, is_chosen: Bool, on.choose) {
-  live x = frame.x(row.ear.x)
+pub view Listener(
+  ruling: Ruling,
+  names: Names,
+  frame: Frame,
+  spacing: Int,
+  is_chosen: Bool,
+  on.choose,
+) {
+  live x = frame.x(ruling.deciding.ear.x)
   live width = meters(spacing) * frame.scale
-  live top = frame.y(row.ear.y + 400)
+  live top = frame.y(ruling.deciding.ear.y + 400)
 
   <g
-    class="listener {row.verdict.kind().name}"
+    class="listener {ruling.verdict().kind().name}"
     class.chosen={is_chosen}
     role="presentation"
-    data-row="{row.number}"
+    data-row="{ruling.row_number()}"
     on.click={on.choose()}
   >
-    <title>"Row {row.number}: {words.headline(row.verdict, names)}"</title>
+    <title>"Row {ruling.row_number()}: {words.headline(ruling.verdict(), names)}"</title>
     <rect
       class="column"
       x={@x - @width / 2.0}
@@ -93,14 +100,14 @@ pub view Listener(row: Row, names: Names, frame: Frame, spacing: Int, is_chosen:
       height={frame.ground + 56.0 - @top}
       rx="6"
     />
-    <g transform={frame.figure_at(row.ear)}>
+    <g transform={frame.figure_at(ruling.deciding.ear)}>
       <path class="chair" d="M 0.2 0.3 L 0.16 0.82 H -0.24 M 0.02 0.82 V 1.2"/>
       <circle class="head" r="0.14"/>
       <path class="limbs" d="M 0.03 0.26 L 0.02 0.68 H -0.36 V 1.12"/>
     </g>
     <g transform="translate({@x} {frame.ground + 24.0})">
-      <Badge kind={row.verdict.kind()}/>
-      <text y="25" text-anchor="middle">"{row.number}"</text>
+      <Badge kind={ruling.verdict().kind()}/>
+      <text y="25" text-anchor="middle">"{ruling.row_number()}"</text>
     </g>
   </g>
 }

@@ -4,7 +4,8 @@ import icons { Icon }
 import extra/data_table { column }
 import ../rules/panel { Names }
 import ../rules/reflection { Decibels, Milliseconds, Reflection }
-import ../rules/survey { Row }
+import ../rules/ruling { Ruling }
+import ../rules/survey { SurveyRow }
 import ../rules/verdict { Limits }
 import ../state/selection
 import ../state/sound
@@ -17,18 +18,18 @@ import ./words
 live span = span_for(studio.surveys.flat_map(it => it.rows), studio.limits)
 
 pub view ChosenRow() {
-  live row = selection.row
+  live row = selection.survey_row
   live ruling = selection.ruling
 
   <section class="sheet chosen-row" id="chosen-row" aria-label="The chosen row">
     <header>
-      <Mark kind={@ruling.verdict.kind()}/>
+      <Mark kind={@ruling.verdict().kind()}/>
       <hgroup aria-live="polite">
         <h2>
-          "Row {@row.number}: {words.headline(@ruling.verdict, studio.names)}"
-          <PositionNote number={@ruling.position}/>
+          "Row {@row.number}: {words.headline(@ruling.verdict(), studio.names)}"
+          <PositionNote number={@ruling.deciding.position}/>
         </h2>
-        <p>{words.reason(@ruling.verdict, studio.limits, studio.names)}</p>
+        <p>{words.reason(@ruling.verdict(), studio.limits, studio.names)}</p>
       </hgroup>
       <div class="row tools">
         <button
@@ -86,7 +87,7 @@ data Arrival {
 Arrival is fields.Fields
 
 // The reflections that count come first, and then the blocked paths that would have mattered.
-fn arrivals(row: Row, limits: Limits, names: Names) -> List<Arrival> {
+fn arrivals(row: SurveyRow, limits: Limits, names: Names) -> List<Arrival> {
   var found = List<Arrival>()
   for path in row.heard {
     effect = limits.effect_of(path)
@@ -105,7 +106,7 @@ fn arrival(id: Int, path: Reflection, names: Names, outcome: Str, tone: Str) -> 
   Arrival { id, route: path.route(names), delay: path.delay, level: path.level, outcome, tone }
 }
 
-view ArrivalTable(row: Row, limits: Limits) {
+view ArrivalTable(row: SurveyRow, limits: Limits) {
   live columns = [
     column("route", "Path", width: 170),
     column("delay", "Delay", width: 80),
@@ -145,22 +146,27 @@ pub view EveryRow() {
       </p>
     </hgroup>
     <div class="cards">
-      for row in studio.rulings {
-        <button
-          class="plain row-card"
-          aria-pressed={row.number == selection.row.number}
-          on.click={
-            selection.choose_row(row.number)
-            Window.scroll_into_view("chosen-row")
-          }
-        >
-          <span class="title"><Mark kind={row.verdict.kind()}/><b>"Row {row.number}"</b></span>
-          <SmallChart row={row} limits={studio.limits} span={@span}/>
-          <small>
-            {words.headline(row.verdict, studio.names)}<PositionNote number={row.position}/>
-          </small>
-        </button>
-      }
+      for ruling in studio.rulings key ruling.row_number() { <RowCard ruling={ruling}/> }
     </div>
   </section>
+}
+
+view RowCard(ruling: Ruling) {
+  live number = ruling.row_number()
+
+  <button
+    class="plain row-card"
+    aria-pressed={@number == selection.row_number}
+    on.click={
+      selection.choose_row(@number)
+      Window.scroll_into_view("chosen-row")
+    }
+  >
+    <span class="title"><Mark kind={ruling.verdict().kind()}/><b>"Row {@number}"</b></span>
+    <SmallChart row={ruling.deciding} limits={studio.limits} span={@span}/>
+    <small>
+      {words.headline(ruling.verdict(), studio.names)}
+      <PositionNote number={ruling.deciding.position}/>
+    </small>
+  </button>
 }

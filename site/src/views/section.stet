@@ -13,7 +13,7 @@ import ./tally { Tally }
 
 pub view Stage() {
   <section class="stage" aria-label="Drawing">
-    <header><Tally rows={studio.rulings}/><ClapButton/></header>
+    <header><Tally rulings={studio.rulings}/><ClapButton/></header>
     <PositionPicker/>
     <Zoomable label="Drawing"><Drawing/></Zoomable>
     <footer>
@@ -50,18 +50,18 @@ view Drawing() {
   >
     <Room plan={studio.hall} frame={@frame}/>
     <Coverage rows={selection.survey.rows} limits={studio.limits} frame={@frame}/>
-    for row in studio.rulings {
+    for ruling in studio.rulings key ruling.row_number() {
       <Listener
-        row={row}
+        ruling={ruling}
         names={studio.names}
         frame={@frame}
         spacing={studio.hall.seating.spacing}
-        is_chosen={row.number == selection.row.number}
-        on.choose={selection.choose_row(row.number)}
+        is_chosen={ruling.row_number() == selection.row_number}
+        on.choose={selection.choose_row(ruling.row_number())}
       />
     }
     <Paths
-      row={selection.row}
+      row={selection.survey_row}
       speaker={selection.position.place}
       limits={studio.limits}
       frame={@frame}

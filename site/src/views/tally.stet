@@ -1,5 +1,5 @@
 // How many rows get each verdict.
-import ../rules/survey { Row }
+import ../rules/ruling { Ruling }
 import ../rules/verdict { Kind }
 import ./room { Badge }
 
@@ -15,10 +15,10 @@ table phrase(kind: Kind) -> Str {
   :nothing => "with nothing"
 }
 
-pub view Tally(rows: [Row]) {
+pub view Tally(rulings: [Ruling]) {
   <ul class="tally" aria-label="Verdicts">
     for kind in Kind.all {
-      count = rows.count(row => row.verdict.kind() == kind)
+      count = rulings.count(it => it.verdict().kind() == kind)
       <li class.none={count == 0}>
         <Mark kind={kind}/><span><b>{count.with_noun("row", "rows")}</b>" {phrase(kind)}"</span>
       </li>

@@ -8,7 +8,7 @@ import ../rules/hall { Hall }
 import ../rules/halls { random_hall, rows_of, unnamed }
 import ../rules/reflection { Reflection }
 import ../rules/surface { reflectors }
-import ../rules/survey { Row }
+import ../rules/survey { SurveyRow }
 import ../rules/verdict { Limits }
 import ./words { runs }
 
@@ -29,7 +29,7 @@ test "the crowded halls have the cases that are easy to show wrongly" {
   expect lost.any(it => it.stop.surface == :floor)
 }
 
-fn headline(row: Row) -> Text {
+fn headline(row: SurveyRow) -> Text {
   match row.verdict {
     :echo(culprit, _) => "Echo from {culprit.phrase(unnamed)}"
     :helped(path) => match path.second {
@@ -90,7 +90,7 @@ test "each row's card, table, chart and paths show what it hears" with test_tabs
   }
 }
 
-fn numbers(rows: [Row], is_heard: fn(Reflection) -> Bool) -> Text {
+fn numbers(rows: [SurveyRow], is_heard: fn(Reflection) -> Bool) -> Text {
   found = rows.filter(row => row.heard.any(path => is_heard(path))).map(row => row.number)
   if found.is_empty() { "None" } else { runs(found) }
 }
