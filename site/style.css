@@ -8,7 +8,7 @@
 }
 
 /* The drawing is dark in either scheme, so these are worked out again inside it. */
-:root, .stage {
+:root, .drawing {
   --helped: light-dark(#0b7f63, #4fdcae);
   --echo: light-dark(#cc3428, #ff7466);
   --nothing: light-dark(#737a86, #8e99ab);
@@ -35,7 +35,7 @@
 
 /* The drawing */
 
-.stage {
+.drawing {
   color-scheme: dark;
   --ink: light-dark(#1c2430, #e9edf4);
   --dim: light-dark(#5d6675, #97a3b6);
@@ -46,7 +46,7 @@
   overflow: hidden;
 }
 
-.stage > header { display: flex; flex-wrap: wrap; gap: 0.5rem 1rem; align-items: center; justify-content: space-between; padding: 0.75rem 1rem 0 }
+.drawing > header { display: flex; flex-wrap: wrap; gap: 0.5rem 1rem; align-items: center; justify-content: space-between; padding: 0.75rem 1rem 0 }
 
 .tally { display: flex; flex-wrap: wrap; gap: 0.3rem 1.3rem; margin: 0; padding: 0; list-style: none }
 .tally li { display: flex; gap: 0.45rem; align-items: center; margin: 0; font-variant-numeric: tabular-nums }
@@ -59,15 +59,15 @@
 .numbers button { width: 2rem; padding-inline: 0 }
 .numbers [aria-pressed=true] { color: light-dark(#fff, #111823); background: var(--wood); border-color: var(--wood); font-weight: 700 }
 
-.stage > footer { display: grid; gap: 0.1rem; padding: 0.2rem 8.5rem 0.7rem 1rem; color: var(--dim); font-size: 0.85rem }
-.stage > footer p { margin: 0 }
+.drawing > footer { display: grid; gap: 0.1rem; padding: 0.2rem 8.5rem 0.7rem 1rem; color: var(--dim); font-size: 0.85rem }
+.drawing > footer p { margin: 0 }
 .legend { display: flex; flex-wrap: wrap; gap: 0.2rem 0.8rem; margin: 0; padding: 0; list-style: none }
 .legend li { display: flex; gap: 0.3rem; align-items: center; margin: 0 }
 .legend li::before { content: ""; width: 0.9rem; border-top: 2px solid var(--tone, var(--ink)) }
 .legend .blocked::before { border-top: 2px dotted var(--dim) }
 
 /* In the footer, the zoom buttons cover nothing. */
-.stage .zoomable-buttons { inset: calc(100% + 0.5rem) 1rem auto auto }
+.drawing .zoomable-buttons { inset: calc(100% + 0.5rem) 1rem auto auto }
 
 .section { display: block; width: 100%; user-select: none; touch-action: none; stroke-linejoin: round; stroke-linecap: round }
 .section polyline { fill: none }
@@ -252,7 +252,7 @@ dialog.help h2 { outline: none }
   .tally { font-size: 0.85rem; column-gap: 0.8rem }
   .knob .reach { r: min(26px, var(--room)) }
   .arrivals { min-height: 0 }
-  .stage > footer .legend { margin-right: -7.5rem }
+  .drawing > footer .legend { margin-right: -7.5rem }
 }
 
 /* Paper */
@@ -267,8 +267,8 @@ dialog.help h2 { outline: none }
 .part dd { white-space: nowrap }
 
 @media print {
-  .stage { color-scheme: light }
-  .tools, .clap-button, .letters, .knob > :not(.tag), .body .reach, .zoomable-buttons, .stage > footer p, .hanging > header button { display: none !important }
+  .drawing { color-scheme: light }
+  .tools, .clap-button, .letters, .knob > :not(.tag), .body .reach, .zoomable-buttons, .drawing > footer p, .hanging > header button { display: none !important }
   .inspector > :first-child, .numbers [aria-pressed=false] { display: none }
   .numbers [aria-pressed=true] { width: auto; color: var(--ink); background: none; border: 0; box-shadow: none }
   .figures { display: block }

@@ -4,6 +4,7 @@ import widgets/tooltips
 import ./state/dragging
 import ./state/selection
 import ./state/studio
+import ./views/drawing { Drawing }
 import ./views/figures { Figures }
 import ./views/grid { VerdictGrid }
 import ./views/hanging { HangingHeights }
@@ -11,7 +12,6 @@ import ./views/help { Help }
 import ./views/inspector { Inspector }
 import ./views/masthead { Masthead }
 import ./views/rows { ChosenRow, EveryRow }
-import ./views/section { Stage }
 
 type Shortcut = undo | redo | cancel_drag | previous_row | next_row | help
 
@@ -52,7 +52,7 @@ view Page() {
     }
     <main>
       <div class="study">
-        <Stage/>
+        <Drawing/>
         if studio.hall.has_several_positions() { <VerdictGrid/> }
         <ChosenRow/>
       </div>

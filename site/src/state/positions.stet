@@ -1,5 +1,5 @@
 // What the buttons for positions do.
-import ../rules/staging { next_position, with_new_position, without_position }
+import ../rules/positioning { next_position, with_new_position, without_position }
 import ./selection
 import ./studio
 

@@ -1,7 +1,7 @@
 // The buttons that choose, add and remove the speaker's positions, and the note that names one.
 import icons { Icon }
 import ../rules/position { Number }
-import ../rules/staging { free_number }
+import ../rules/positioning { free_number }
 import ../state/positions
 import ../state/selection
 import ../state/studio

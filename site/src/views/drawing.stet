@@ -1,4 +1,4 @@
-// The hall in side view.
+// The hall in side view, with the totals and the controls around it.
 import extra/zoomable { Zoomable }
 import ../state/dragging
 import ../state/studio
@@ -11,11 +11,11 @@ import ./rays { Coverage, Paths }
 import ./room { Listener, Room, Speaker }
 import ./tally { Tally }
 
-pub view Stage() {
-  <section class="stage" aria-label="Drawing">
+pub view Drawing() {
+  <section class="drawing" aria-label="Drawing">
     <header><Tally rulings={studio.rulings}/><ClapButton/></header>
     <PositionPicker/>
-    <Zoomable label="Drawing"><Drawing/></Zoomable>
+    <Zoomable label="Drawing"><SideView/></Zoomable>
     <footer>
       <p>"Drag a panel, its ends ● or its bulge ◆, the speaker, or the slope ▲. Click a seat."</p>
       <Legend/>
@@ -34,7 +34,7 @@ view Legend() {
   </ul>
 }
 
-view Drawing() {
+view SideView() {
   live frame = Frame(studio.hall)
   live speaking = selection.position.number
 
