@@ -1,7 +1,8 @@
 // What the buttons for panels do.
 import widgets/toasts
+import ../rules/aim { aimed }
 import ../rules/panel { Panel }
-import ../rules/rigging { aimed, free_letter, with_new_panel, without_panel }
+import ../rules/rigging { free_letter, with_new_panel, without_panel }
 import ./selection
 import ./studio
 
