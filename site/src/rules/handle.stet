@@ -5,13 +5,10 @@ import ./panel { Letter, Panel }
 import ./position { Number, Position }
 import ./seating { Rise, Seating }
 import ./segment { Coordinate, Point, reach }
-import ./vector { Vector, millimeters }
+import ./vector { Vector, centimeter, millimeters }
 
 pub type Grip = front | rear | bulge | whole
 pub type Handle = speaker(Number) | slope | panel(Letter, Grip)
-
-// Drags go by whole centimeters.
-const grain = 10
 
 // This is none for a position or a panel that isn't there.
 pub fn Handle.place(self, plan: Plan) -> Point? {
@@ -48,7 +45,7 @@ pub fn drag_on(began: Hall, hall: Hall, handle: Handle, target: Point) -> Hall {
 
 fn slide(began: Hall, hall: Hall, handle: Handle, target: Point) -> Hall {
   start = handle.place(hall) else return hall
-  steps = max((target.x - start.x).abs(), (target.y - start.y).abs()) / grain
+  steps = max((target.x - start.x).abs(), (target.y - start.y).abs()) / centimeter
   var best = hall, reached = 0, too_far = steps + 1
   while too_far - reached > 1 {
     middle = (reached + too_far) / 2
@@ -72,7 +69,7 @@ pub fn shifted(point: Point, right: Int, up: Int) -> Point {
   }
 }
 
-fn snapped(length: Int) -> Int { (length + grain / 2).floor_div(grain) * grain }
+fn snapped(length: Int) -> Int { (length + centimeter / 2).floor_div(centimeter) * centimeter }
 
 fn placed(plan: Plan, handle: Handle, place: Point) -> Hall? {
   changed_to(plan, match handle {
@@ -107,13 +104,13 @@ pub fn nudge(hall: Hall, handle: Handle, right: Int, up: Int) -> Hall {
 
   start = handle.place(hall) else return hall
   target = match handle {
-    :slope => shifted(start, 0, up * grain * (hall.seating.rows - 1))
+    :slope => shifted(start, 0, up * centimeter * (hall.seating.rows - 1))
     :panel(letter, :bulge) => {
       panel = hall.panel(letter) else return hall
-      outward = panel.arc().normal_at(0.0) * (F64((right - up) * grain) / 1000.0)
+      outward = panel.arc().normal_at(0.0) * (F64((right - up) * centimeter) / 1000.0)
       (panel.arc().apex + outward).nearest_point()
     }
-    else => shifted(start, right * 5 * grain, up * 5 * grain)
+    else => shifted(start, right * 5 * centimeter, up * 5 * centimeter)
   }
 
   drag(hall, handle, target)

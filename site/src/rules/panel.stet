@@ -2,7 +2,7 @@ import json { Json }
 import ./arc { Arc }
 import ./name { Name, no_name }
 import ./segment { Coordinate, Point, Segment, chain }
-import ./vector { Vector, meters, millimeters }
+import ./vector { Vector, centimeter, meters, millimeters }
 
 // The share of the sound's energy that a finish reflects is typical of speech, around 1 kHz.
 pub table Finish | label: Str         | reflects: F64 {
@@ -61,8 +61,14 @@ pub fn Panel.arc(self) -> Arc {
 // The straight distance between the ends.
 pub fn Panel.chord(self) -> Int { millimeters(Vector.of(@front).distance_to(Vector.of(@rear))) }
 
-// A panel can be bent by a quarter of its chord either way, in whole centimeters.
-pub fn Panel.deepest_bulge(self) -> Int { @chord() / 40 * 10 }
+// A panel can be bent by a quarter of its chord either way.
+const chord_per_bulge = 4
+
+// This is in whole centimeters.
+pub fn Panel.deepest_bulge(self) -> Int { @chord() / (chord_per_bulge * centimeter) * centimeter }
+
+// How short the panel may be made, and still have all of its bulge.
+pub fn Panel.shortest_chord(self) -> Int { max(shortest, chord_per_bulge * @bulge.abs()) }
 
 // A panel that has been shortened gives up as much of its bulge as it has to.
 pub fn Panel.eased(self) -> Panel {

@@ -6,6 +6,14 @@ import ./segment { Point }
 
 const new_length = 3000
 
+// The places that are tried for a new panel's front end form a grid, which begins here.
+const first_place = Point { x: 2000, y: 3000 }
+const step_along = 500
+const step_up = 250
+
+// Panels that come this close to being one above the other count as overlapping.
+const elbow_room = 500
+
 pub fn free_letter(plan: Plan) -> Letter? {
   Letter.all.first_where(letter => plan.panel(letter) is none)
 }
@@ -18,8 +26,8 @@ pub fn with_new_panel(hall: Hall) -> Hall? {
 
   letter = try free_letter(hall)
   var choices = List<Panel>()
-  for y in 3000..hall.height by 250 {
-    for x in 2000..=hall.length - new_length by 500 {
+  for y in first_place.y..hall.height by step_up {
+    for x in first_place.x..=hall.length - new_length by step_along {
       choices.push(Panel { letter, front: Point { x, y }, rear: Point { x: x + new_length, y } })
     }
   }
@@ -46,11 +54,12 @@ fn lack_of_headroom(panel: Panel, plan: Plan) -> Int {
   max(floor + walking_height - panel.front.y, 0)
 }
 
-// How much of a panel is above or below the others, or within half a meter of being so.
+// How much of a panel is above or below the others, or nearly so.
 fn overlap(panel: Panel, others: [Panel]) -> Int {
-  others.sum(
-    other => max(min(panel.rear.x, other.rear.x) - max(panel.front.x, other.front.x) + 500, 0)
-  )
+  others.sum(other => {
+    shared = min(panel.rear.x, other.rear.x) - max(panel.front.x, other.front.x)
+    max(shared + elbow_room, 0)
+  })
 }
 
 pub fn without_panel(plan: Plan, letter: Letter) -> Plan {

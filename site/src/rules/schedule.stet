@@ -8,7 +8,7 @@ import ./panel { Letter, Panel }
 import ./segment { Point }
 import ./service { lists, rows_ever_served_by }
 import ./survey { Survey }
-import ./vector { Meters, in_meters }
+import ./vector { Meters, centimeter, in_meters }
 import ./verdict { Limits }
 
 pub data Hanging {
@@ -67,7 +67,7 @@ pub fn schedule(plan: Plan, surveys: [Survey], limits: Limits) -> List<Hanging> 
     front: Hanger(panel.front, panel, obstacles),
     middle: Hanger(panel.arc().apex.nearest_point(), panel, obstacles),
     rear: Hanger(panel.rear, panel, obstacles),
-    headroom: Meters.units(headroom(panel, plan).floor_div(10)),
+    headroom: Meters.units(headroom(panel, plan).floor_div(centimeter)),
     helped_rows: rows_ever_served_by(:panel(panel.letter), :help, surveys, limits),
     echoed_rows: rows_ever_served_by(:panel(panel.letter), :echo, surveys, limits),
   })

@@ -6,6 +6,9 @@ pub Vector is vector
 
 pub fn Vector.of(point: Point) -> Vector { Vector { x: meters(point.x), y: meters(point.y) } }
 
+// In millimeters. Entries, drags and aims all go by whole centimeters.
+pub const centimeter = 10
+
 pub fn meters(millimeters: Int) -> F64 { F64(millimeters) / 1000.0 }
 
 pub fn millimeters(length: F64) -> Coordinate {
