@@ -1,10 +1,9 @@
 // Works out how late and how strong a path's sound is, compared with the direct sound.
-import ./arc { Arc }
-import ./fan { Bounce }
-import ./reflection { Contact, Decibels, Milliseconds, Reflection, tenths }
+import ./bounce { Bounce, is_contact_at }
+import ./reflection { Decibels, Milliseconds, Reflection, tenths }
 import ./segment { Point }
 import ./surface { Reflector }
-import ./vector { Vector, meters }
+import ./vector { Vector }
 
 // In meters a second, for air at 20 °C.
 pub const speed_of_sound = 343.0
@@ -17,42 +16,6 @@ const strongest_focus = 4.0
 
 // A share of the direct sound's energy, which stands for anything weaker. It's -99 dB.
 const faintest = 1.26e-10
-
-// A contact stands this many meters off its surface. That's more than an outline and rounding can
-// be out by, so a surface can be checked as an obstacle to the very legs that end on it.
-const standoff = 0.005
-
-// It also keeps this far in from the ends of its surface, so that in a corner it's clear of both.
-const end_margin = 0.001
-
-// The contact names the bounce's surface, has its place but for any sidestep, and turns just off
-// it.
-pub spec fn is_contact_at(contact: Contact, bounce: Bounce, person: Vector) -> Bool {
-  offset = bounce.offset + meters(bounce.sidestep)
-  contact.surface == bounce.reflector.surface
-    and contact.stance == bounce.reflector.arc.stance()
-    and contact.spot == bounce.reflector.arc.point_at(offset).nearest_point()
-    and is_on(contact.spot, bounce.reflector.arc)
-    and stands_off(contact.point, bounce, offset, person)
-}
-
-pub spec fn is_on(spot: Point, arc: Arc) -> Bool {
-  opaque
-
-  any offset: F64 { spot == arc.point_at(offset).nearest_point() }
-}
-
-// The point is 5 mm along the normal, on the person's side. That's measured from the offset, or
-// from 1 mm inside the surface's end if the offset is nearer to that.
-spec fn stands_off(point: Point, bounce: Bounce, offset: F64, person: Vector) -> Bool {
-  opaque
-
-  (place, normal) = (bounce.position(), bounce.normal())
-  inner = bounce.reflector.arc.half_chord - 0.001
-  foot = bounce.reflector.arc.point_at(max(min(offset, inner), -inner))
-  (if normal.dot(person - place) > 0.0 { point == (foot + normal * 0.005).nearest_point() })
-    and if normal.dot(person - place) < 0.0 { point == (foot + normal * -0.005).nearest_point() }
-}
 
 // How much farther it is by way of the bounces than straight, in meters.
 spec fn detour_by(bounces: [Bounce], speaker: Vector, ear: Vector) -> F64 {
@@ -78,8 +41,8 @@ pub fn measure(speaker: Point, bounces: [Bounce], ear: Point) -> Reflection {
   detour = length_through(stops) - Vector.of(speaker).distance_to(Vector.of(ear))
   Reflection {
     speaker,
-    first: contact(bounces[0], person_facing(0, stops)),
-    second: if bounces.size > 1 { contact(bounces[1], person_facing(1, stops)) } else { none },
+    first: bounces[0].contact(person_facing(0, stops)),
+    second: if bounces.size > 1 { bounces[1].contact(person_facing(1, stops)) } else { none },
     ear,
     delay: Milliseconds.units(tenths(detour / speed_of_sound * 1000.0)),
     level: Decibels.units(tenths(10.0 * energy(stops, bounces).max_ignoring_nan(faintest).log10())),
@@ -96,22 +59,6 @@ fn length_through(stops: [Vector]) -> F64 {
 // that it came at, and the leg between the two can't show that, since in a corner it has no length.
 fn person_facing(bounce: Int, stops: [Vector]) -> Vector {
   if bounce == 0 { stops[0] } else { stops[stops.size - 1] }
-}
-
-fn contact(bounce: Bounce, person: Vector) -> Contact {
-  claim is_contact_at(result, bounce, person)
-
-  is_on_top = bounce.normal().dot(person - bounce.position()) < 0.0
-  lift = bounce.normal() * if is_on_top { -standoff } else { standoff }
-  inner = bounce.reflector.arc.half_chord - end_margin
-  offset = bounce.offset + meters(bounce.sidestep)
-  foot = bounce.reflector.arc.point_at(max(min(offset, inner), -inner))
-  Contact {
-    surface: bounce.reflector.surface,
-    stance: bounce.reflector.arc.stance(),
-    spot: bounce.reflector.arc.point_at(offset).nearest_point(),
-    point: (foot + lift).nearest_point(),
-  }
 }
 
 // The energy that arrives, as a share of the direct sound's.

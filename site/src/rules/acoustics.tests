@@ -10,10 +10,7 @@ fn under_panel(chord: F64, bulge: F64 = 0.0, finish: Finish = :plaster) -> Refle
     Vector { x: 6.0 + chord / 2.0, y: 5.0 + bulge },
   )
   reflector = Reflector { surface: :panel(:a), arc: Arc(from, to, bulge: bulge), finish }
-  measure(Point { x: 2000, y: 2000 }, [Bounce { reflector, offset: 0.0 }], Point {
-    x: 10_000,
-    y: 2000,
-  })
+  measure(Point { x: 2000, y: 2000 }, [Bounce(reflector, 0.0)], Point { x: 10_000, y: 2000 })
 }
 
 // The detour is 2 m. Distance costs 1.94 dB, the voice 0.12 dB and the plaster 0.13 dB.
@@ -53,7 +50,7 @@ test "two bounces add up their losses, and the wall is blamed and not the ceilin
 
   // The ear's image is at (34, 14), which is 34.18 m away where the ear is 4 m. Distance costs
   // 18.63 dB, the voice 0.01 dB, the plaster 0.13 dB and the board 3.98 dB.
-  bounces = [Bounce { reflector: roof, offset: 8.0 }, Bounce { reflector: wall, offset: -3.25 }]
+  bounces = [Bounce(roof, 8.0), Bounce(wall, -3.25)]
   found = measure(Point { x: 2000, y: 2000 }, bounces, Point { x: 6000, y: 2000 })
   expect (found.delay, found.level) == (88.0, -22.8)
   expect found.route(unnamed) == "Roof → Rear wall" and found.culprit() == :rear_wall
@@ -72,11 +69,7 @@ test "two bounces add up their losses, and the wall is blamed and not the ceilin
 // This is the concave panel above, turned upside down.
 test "a panel that's convex underneath gathers the sound that strikes its top" {
   arc = Arc(Vector { x: 3.0, y: 6.0 }, Vector { x: 9.0, y: 6.0 }, bulge: 1.0)
-  bounce = Bounce {
-    reflector: Reflector { surface: :panel(:a), arc, finish: :plaster },
-    offset: 0.0,
-  }
-
+  bounce = Bounce(Reflector { surface: :panel(:a), arc, finish: :plaster }, 0.0)
   found = measure(Point { x: 2000, y: 8000 }, [bounce], Point { x: 10_000, y: 8000 })
   expect found.level == -0.4 and found.first.point == Point { x: 6000, y: 5005 }
 }

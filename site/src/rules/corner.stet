@@ -3,7 +3,7 @@
 // Sound that goes right into one is at the very edge of two routes, and a search would find it in
 // neither or in both. So the way around a corner is worked out directly, and which surface comes
 // first is decided in whole millimeters.
-import ./fan { Bounce }
+import ./bounce { Bounce }
 import ./segment { Point, Segment }
 import ./surface { Reflector }
 
@@ -63,10 +63,7 @@ fn Corner.bounce(self, reflector: Reflector, way: (Int, Int), lead: Int, span: I
   if lead >= max(start, end) * span { return none }
 
   outward = if start < end { 1 } else { -1 }
-  from_middle = F64(lead) / F64(span) - F64(start + end) / 2.0
-  Bounce {
-    reflector,
-    offset: F64(outward) * from_middle / 1000.0,
-    sidestep: if 2 * lead <= span { outward } else { 0 },
-  }
+  gap = F64(lead) / F64(span)
+  from_middle = gap - F64(start + end) / 2.0
+  Bounce.by_corner(reflector, F64(outward) * from_middle / 1000.0, gap, outward)
 }

@@ -2,6 +2,7 @@
 //
 // A fan is all the sound that takes one route, such as "Panel A, then the rear wall". Its rays are
 // worked out once. A listener is reached wherever two neighboring rays pass on opposite sides.
+import ./bounce { Bounce }
 import ./corner { Corner, corner_of }
 import ./surface { Reflector }
 import ./vector { Ray, Vector }
@@ -18,15 +19,6 @@ const inset = 1e-7
 // A ray that passes this close to its target has reached it, in meters.
 const close_enough = 1e-4
 const near_miss = 0.1
-
-// A bounce that rounds to a square corner would be on both of its surfaces. So its contact is moved
-// this many millimeters along its own, out of the corner.
-pub type Sidestep = Int where -1 <= it <= 1
-
-pub data Bounce { reflector: Reflector, offset: F64, sidestep: Sidestep = 0 }
-
-pub fn Bounce.position(self) -> Vector { @reflector.arc.point_at(@offset) }
-pub fn Bounce.normal(self) -> Vector { @reflector.arc.normal_at(@offset) }
 
 data Route { source: Vector, first: Reflector, second: Reflector? }
 
@@ -228,12 +220,9 @@ pub proof fn a_corner_is_turned_once(
 fn Route.corner(self) -> Corner? { corner_of(@first, try @second) }
 
 fn Route.bounces(self, offset: F64) -> List<Bounce>? {
-  first = Bounce { reflector: @first, offset }
+  first = Bounce(@first, offset)
   reflector = @second else return [first]
-  [
-    first,
-    Bounce { reflector, offset: try reflector.arc.struck_by(@first.arc.reflect(offset, @source)) },
-  ]
+  [first, Bounce(reflector, try reflector.arc.struck_by(@first.arc.reflect(offset, @source)))]
 }
 
 fn Fan.offsets_reaching(self, target: Vector) -> List<F64> {

@@ -1,6 +1,7 @@
 // Listens in every row to one position. The fans propose paths, and the exact test of obstruction
 // decides.
-import ./acoustics { is_on, measure }
+import ./acoustics { measure }
+import ./bounce { is_on }
 import ./fan { Fan, fans }
 import ./hall { Plan }
 import ./name { Name }
