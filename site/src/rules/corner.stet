@@ -1,7 +1,7 @@
 // Square corners, where a level surface touches an upright one.
 //
-// Sound that goes right into one is at the very edge of two routes, and a search would find it in
-// neither or in both. So the way around a corner is worked out directly, and which surface comes
+// Sound that goes right into one is at the very edge of two routes, and a fan of rays would find it
+// in neither or in both. So the way around a corner is worked out directly, and which surface comes
 // first is decided in whole millimeters.
 import ./bounce { Bounce }
 import ./segment { Point, Segment }

@@ -1,9 +1,8 @@
-// Finds the paths that obey the law of reflection, as if nothing were in their way.
+// Finds the paths along one route by following rays.
 //
 // A fan is all the sound that takes one route, such as "Panel A, then the rear wall". Its rays are
 // worked out once. A listener is reached wherever two neighboring rays pass on opposite sides.
 import ./bounce { Bounce }
-import ./corner { Corner, corner_of }
 import ./surface { Reflector }
 import ./vector { Ray, Vector }
 
@@ -20,7 +19,16 @@ const inset = 1e-7
 const close_enough = 1e-4
 const near_miss = 0.1
 
-data Route { source: Vector, first: Reflector, second: Reflector? }
+pub data Route { source: Vector, first: Reflector, second: Reflector? }
+
+pub spec fn Route.is_taken_by(self, path: [Bounce]) -> Bool {
+  match @second {
+    none => path.size == 1 and identical(path[0].reflector, @first)
+    some(second) => path.size == 2
+      and identical(path[0].reflector, @first)
+      and identical(path[1].reflector, second)
+  }
+}
 
 // The ray that leaves the route's last surface, for sound that struck its first at `offset`.
 data Shot { offset: F64, ray: Ray }
@@ -34,78 +42,22 @@ fn Route.shoot(self, offset: F64) -> Shot? {
 // A strip lies between two neighboring rays.
 data Strip { left: Shot, right: Shot }
 
-pub type Fan { route: Route, strips: List<Strip> }
+pub type Fan { pub readonly route: Route, strips: List<Strip> }
 
-pub spec fn Fan.takes(self, source: Vector, first: Reflector, second: Reflector?) -> Bool {
-  identical(@route, Route { source, first, second })
+// The sound that bounces once, on this surface.
+pub fn Fan.new(source: Vector, first: Reflector) -> Fan {
+  spread(Route { source, first, second: none }, [])
 }
 
-pub spec fn Fan.keeps_to(self, reflectors: [Reflector]) -> Bool {
-  is_among(@route.first, reflectors)
-    and if @route.second is some(second) { is_among(second, reflectors) }
-}
-
-pub spec fn is_among(reflector: Reflector, reflectors: [Reflector]) -> Bool {
-  any other in reflectors { identical(other, reflector) }
-}
-
-// A fan for every route of one bounce or two. A curved panel may follow itself.
-pub fn fans(source: Vector, reflectors: [Reflector]) -> List<Fan> {
-  claim every first in reflectors {
-    any fan in result { fan.takes(source, first, none) }
-  }
-
-  claim every first in reflectors {
-    every second in reflectors {
-      if second.surface != first.surface or first.arc.curvature != 0.0 {
-        any fan in result { fan.takes(source, first, second) }
-      }
-    }
-  }
-
-  claim every fan in result { fan.keeps_to(reflectors) }
-
-  var found = List<Fan>()
-  for done, first in reflectors {
-    invariant every earlier in reflectors[..done] {
-      is_followed(earlier, reflectors, source, found)
-    }
-
-    single = spread(Route { source, first, second: none }, [])
-    for at, second in reflectors {
-      invariant every earlier in reflectors[..done] {
-        is_followed(earlier, reflectors, source, found)
-      }
-
-      invariant is_followed(first, reflectors[..at], source, found)
-
-      if second.surface == first.surface and first.arc.curvature == 0.0 { continue }
-
-      // A small surface could hide between two rays, so rays are aimed at both of its ends.
-      edges = second.arc.ends().flat_map(end => single.offsets_reaching(end))
-      found.push(spread(Route { source, first, second }, edges))
-    }
-
-    found.push(single)
-  }
-
-  found
-}
-
-// Whether there's a fan from this surface to each of the others that can come after it.
-spec fn is_followed(first: Reflector, others: [Reflector], source: Vector, found: [Fan]) -> Bool {
-  every second in others {
-    if second.surface != first.surface or first.arc.curvature != 0.0 {
-      any fan in found { fan.takes(source, first, second) }
-    }
-  }
+// The part of a single bounce's sound that goes on to bounce on this surface.
+pub fn Fan.followed_by(self, second: Reflector) -> Fan {
+  // A small surface could hide between two rays, so rays are aimed at both of its ends.
+  edges = second.arc.ends().flat_map(end => @offsets_reaching(end))
+  spread(Route { ..@route, second }, edges)
 }
 
 fn spread(route: Route, edges: [F64]) -> Fan {
   claim identical(result.route, route)
-
-  // The way around a square corner needs no search.
-  if route.corner() is not none { return Fan { route, strips: [] } }
 
   half_chord = route.first.arc.half_chord
   stops = ([-half_chord, half_chord] + edges).sorted_by(offset => offset.ordered_bits())
@@ -178,46 +130,12 @@ fn Route.add_strips(self, edit strips: List<Strip>, left: Shot, right: Shot, spl
   }
 }
 
-pub spec fn Fan.is_route_of(self, path: [Bounce]) -> Bool {
-  match @route.second {
-    none => path.size == 1 and identical(path[0].reflector, @route.first)
-    some(second) => path.size == 2
-      and identical(path[0].reflector, @route.first)
-      and identical(path[1].reflector, second)
-  }
-}
-
 // The bounces of each path that this fan takes to the target. A concave surface may have several.
 pub fn Fan.paths_to(self, target: Vector) -> List<List<Bounce>> {
-  claim every path in result { @is_route_of(path) }
-
-  if @route.corner() is some(corner) {
-    // Both routes around a corner get the same path, and it belongs to just one of them.
-    path = corner.path(@route.source.nearest_point(), target.nearest_point()) else return []
-    return if path[0].reflector.arc.stance() == @route.first.arc.stance() { [path] } else { [] }
-  }
+  claim every path in result { @route.is_taken_by(path) }
 
   @offsets_reaching(target).filter_map(offset => @route.bounces(offset))
 }
-
-// The harms to rule out are an echo from a square corner that's lost, and one that's found twice.
-// Between them, the two routes around a corner find its one path once.
-pub proof fn a_corner_is_turned_once(
-  fan: Fan,
-  opposite: Fan,
-  source: Vector,
-  one: Reflector,
-  other: Reflector,
-  target: Vector,
-) {
-  require fan.takes(source, one, other), opposite.takes(source, other, one)
-  claim if corner_of(one, other) is some(corner) {
-    is_found = corner.path(source.nearest_point(), target.nearest_point()) is not none
-    fan.paths_to(target).size + opposite.paths_to(target).size == if is_found { 1 } else { 0 }
-  }
-}
-
-fn Route.corner(self) -> Corner? { corner_of(@first, try @second) }
 
 fn Route.bounces(self, offset: F64) -> List<Bounce>? {
   first = Bounce(@first, offset)

@@ -1,8 +1,7 @@
-// Listens in every row to one position. The fans propose paths, and the exact test of obstruction
-// decides.
+// Listens in every row to one position. The searches propose paths, and the exact test of
+// obstruction decides.
 import ./acoustics { measure }
 import ./bounce { is_on }
-import ./fan { Fan, fans }
 import ./hall { Plan }
 import ./name { Name }
 import ./obstruction {
@@ -11,6 +10,7 @@ import ./obstruction {
 import ./panel { Letter }
 import ./position { Number, Position }
 import ./reflection { Contact, Reflection }
+import ./search { Search, searches }
 import ./segment { Point, Segment }
 import ./surface { Reflector, Surface, reflectors, reflects_in }
 import ./vector { Vector }
@@ -62,10 +62,10 @@ spec fn bounces_on(path: Reflection, surfaces: [Reflector]) -> Bool {
   lies_on(path.first, surfaces) and if path.second is some(second) { lies_on(second, surfaces) }
 }
 
-// Every path that any of the fans takes to the ear.
-spec fn found_by(all_fans: [Fan], speaker: Point, ear: Point) -> [Reflection] {
-  all_fans
-    .flat_map(fan => fan.paths_to(Vector.of(ear)))
+// Every path that any of the searches takes to the ear.
+spec fn found_by(all_searches: [Search], speaker: Point, ear: Point) -> [Reflection] {
+  all_searches
+    .flat_map(search => search.paths_to(Vector.of(ear)))
     .map(bounces => measure(speaker, bounces, ear))
 }
 
@@ -89,7 +89,7 @@ pub fn survey(plan: Plan, position: Position, limits: Limits) -> Survey {
 
   // Each path that's found and is clear is counted once, and the rest are listed as blocked.
   claim every row in result.rows {
-    found = found_by(fans(Vector.of(position.place), reflectors(plan)), position.place, row.ear)
+    found = found_by(searches(Vector.of(position.place), reflectors(plan)), position.place, row.ear)
     is_permutation(row.heard, found.filter(path => is_unobstructed(path, plan)))
       and is_permutation(
         row.blocked.map(it => it.path),
@@ -98,11 +98,18 @@ pub fn survey(plan: Plan, position: Position, limits: Limits) -> Survey {
   }
 
   surfaces = reflectors(plan)
-  all_fans = fans(Vector.of(position.place), surfaces)
+  all_searches = searches(Vector.of(position.place), surfaces)
   obstacles = Obstacles(plan)
   rows = List.filled_by(plan.seating.rows, i => {
     ear = plan.seating.ear(i + 1)
-    row = listen(i + 1, position, ear, propose(all_fans, position.place, ear), obstacles, limits)
+    row = listen(
+      i + 1,
+      position,
+      ear,
+      propose(all_searches, position.place, ear),
+      obstacles,
+      limits,
+    )
 
     // An echo is blamed on a surface that its path bounces on, which is one of the hall's.
     proof blames_one_of(row, surfaces, plan, limits)
@@ -119,17 +126,17 @@ proof fn blames_one_of(row: SurveyRow, surfaces: [Reflector], plan: Plan, limits
   claim if row.verdict is :echo(culprit, _) { reflects_in(culprit, plan) }
 }
 
-fn propose(all_fans: [Fan], speaker: Point, ear: Point) -> List<Reflection> {
+fn propose(all_searches: [Search], speaker: Point, ear: Point) -> List<Reflection> {
   claim every path in result { path.speaker == speaker and path.ear == ear }
-  claim is_permutation(result, found_by(all_fans, speaker, ear))
+  claim is_permutation(result, found_by(all_searches, speaker, ear))
   claim every surfaces: List<Reflector> {
-    if every fan in all_fans { fan.keeps_to(surfaces) } {
+    if every search in all_searches { search.keeps_to(surfaces) } {
       every path in result { bounces_on(path, surfaces) }
     }
   }
 
-  all_fans
-    .flat_map(fan => fan.paths_to(Vector.of(ear)))
+  all_searches
+    .flat_map(search => search.paths_to(Vector.of(ear)))
     .map(bounces => measure(speaker, bounces, ear))
     .sorted_by(path => path.delay)
 }

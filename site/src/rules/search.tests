@@ -1,6 +1,7 @@
 import ./arc { Arc }
 import ./panel { Letter }
 import ./segment { chain, chains_touch }
+import ./vector { Ray }
 
 fn at(x: F64, y: F64) -> Vector { Vector { x, y } }
 
@@ -9,7 +10,7 @@ fn mirror(letter: Letter, from: Vector, to: Vector, bulge: F64 = 0.0) -> Reflect
 }
 
 fn paths(source: Vector, mirrors: [Reflector], target: Vector) -> List<List<Bounce>> {
-  fans(source, mirrors).flat_map(fan => fan.paths_to(target))
+  searches(source, mirrors).flat_map(search => search.paths_to(target))
 }
 
 fn places(source: Vector, mirrors: [Reflector], target: Vector) -> List<Text> {
