@@ -1,6 +1,6 @@
 import ./examples { Example }
 import ./hall { Plan }
-import ./halls { only, random_hall, rows_of, spoken_from, with_random_positions, unnamed }
+import ./halls { random_hall, rows_of, spoken_from, with_random_positions, unnamed }
 import ./reflection { Decibels }
 import ./survey { surveys }
 import ./verdict { Limits }

@@ -31,13 +31,8 @@ pub fn Hanging.lowness(self) -> Lowness? {
   claim (result == :sunk) == (@headroom < 0.00)
   claim (result == :too_low) == (0.00 <= @headroom <= 2.39)
 
-  if @headroom < 0 {
-    :sunk
-  } else if @headroom < in_meters(walking_height) {
-    :too_low
-  } else {
-    none
-  }
+  if @headroom < 0 { return :sunk }
+  if @headroom < in_meters(walking_height) { :too_low } else { none }
 }
 
 pub fn schedule(plan: Plan, surveys: [Survey], limits: Limits) -> List<Hanging> {

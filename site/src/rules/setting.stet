@@ -2,7 +2,7 @@
 import unicode
 import ./change { checked, refusal, sinks_nothing }
 import ./design { Design }
-import ./hall { Hall, Height, Length, Plan }
+import ./hall { Height, Length, Plan }
 import ./panel { Letter }
 import ./position { Number }
 import ./reflection { Decibels, Milliseconds, tenths }

@@ -1,3 +1,4 @@
+import ./hall { Hall }
 import ./halls { box_with, finished_with_d_at, panel_at }
 import ./naming { renamed }
 import ./seating { Seating }
